@@ -1,0 +1,88 @@
+// The results of a project's tests, arranged by test and then by build.
+
+pub type Outcome = passed | failed | skipped
+
+// One test, run once. `build` and `machine` are positions in the History's lists.
+pub data Run { build: Int, attempt: Int, machine: Int, outcome: Outcome, millis: Int }
+
+pub data Build { name: Text, started: Moment }
+
+// A test's runs are in order of build, and then of attempt.
+pub data Test { name: Text, runs: List<Run> }
+
+// Tests are in order of name, and builds in order of time.
+pub data History { tests: List<Test>, builds: List<Build>, machines: List<Text> }
+
+// The builds from `first` to `last`, including both.
+pub data Span { first: Int, last: Int }
+
+pub fn Span.has(self, build: Int) -> Bool { @first <= build <= @last }
+
+pub fn Span.size(self) -> Int { @last - @first + 1 }
+
+pub fn Span.overlaps(self, other: Span) -> Bool {
+  max(@first, other.first) <= min(@last, other.last)
+}
+
+pub fn History.span(self) -> Span { Span { first: 0, last: @builds.size - 1 } }
+
+pub fn Test.runs_in(self, span: Span) -> [Run] {
+  from = @runs.partition_point(run => run.build < span.first)
+  to = @runs.partition_point(run => run.build <= span.last)
+  @runs[from..to]
+}
+
+// A run as a file reports it, with names in place of positions.
+pub data Report {
+  test: Str,
+  build: Str,
+  attempt: Int,
+  machine: Str,
+  outcome: Outcome,
+  started: Moment,
+  millis: Int,
+}
+
+// Collects reports, in any order, to make a History.
+pub type Recorder {
+  runs: Map<Text, List<Run>> = Map(),
+  builds: List<Build> = [],
+  build_numbers: Map<Text, Int> = Map(),
+  machine_numbers: Map<Text, Int> = Map(),
+}
+
+pub fn Recorder.new() -> Recorder { Recorder {} }
+
+pub fn Recorder.add(edit self, report: Report) {
+  Report { attempt, outcome, started, millis, .. } = report
+  build = number_for(edit @build_numbers, report.build)
+  machine = number_for(edit @machine_numbers, report.machine)
+  if build == @builds.size { @builds.push(Build { name: report.build, started }) }
+  if started < @builds[build].started { @builds[build].started = started }
+  @runs.get_or_insert(report.test, []).push(Run { build, attempt, machine, outcome, millis })
+}
+
+fn number_for(edit numbers: Map<Text, Int>, name: Str) -> Int {
+  next = numbers.size
+  numbers.get_or_insert(name, next)
+}
+
+pub fn Recorder.history(self) -> History {
+  // Among builds that began together, a shorter name is first, so that 99 comes before 100.
+  builds = @builds.sorted_by(build => (build.started.ms(), build.name.size, build.name[..]))
+  var positions = List.filled(builds.size, 0)
+  for position, build in builds {
+    number = @build_numbers.get(build.name) else panic("every build was given a number")
+    positions[number] = position
+  }
+
+  var tests = List<Test>()
+  for name, recorded in @runs {
+    var runs = recorded.map(run => Run { ..run, build: positions[run.build] })
+    runs.sort_by(run => (run.build, run.attempt, run.machine))
+    tests.push(Test { name, runs })
+  }
+
+  tests.sort_by(test => test.name[..])
+  History { tests, builds, machines: @machine_numbers.keys() }
+}

@@ -1,0 +1,61 @@
+import ./history { Run }
+
+const header = "test,build,attempt,machine,outcome,started,seconds\n"
+
+fn refusal(text: Str) -> Text {
+  _ = read_results(text) catch error { return error.why }
+  "accepted"
+}
+
+test "rows in any order are arranged by test, time and attempt" {
+  history = read_results(
+    header + """
+      b,late,2,oak,passed,2026-03-09T12:00:00Z,1.5
+      b,late,1,elm,FAIL,2026-03-02 10:00:00,2
+      a,early,1,oak,skip,2026-03-01,
+      b,early,1,oak,ok,2026-03-05T09:00:00+01:00,0.25
+      """
+  )
+  expect history.builds.map(build => "{build.name} {time.date(build.started)}")
+    == ["early 2026-03-01", "late 2026-03-02"]
+  expect history.machines == ["oak", "elm"]
+  expect history.tests[0].runs.map(run => run.outcome) == [:skipped]
+  expect history.tests[1].runs == [
+    Run { build: 0, attempt: 1, machine: 0, outcome: :passed, millis: 250 },
+    Run { build: 1, attempt: 1, machine: 1, outcome: :failed, millis: 2000 },
+    Run { build: 1, attempt: 2, machine: 0, outcome: :passed, millis: 1500 },
+  ]
+  expect read_results(write_results(history)) == history
+}
+
+test "builds of the same day are in the order of their numbers" {
+  history = read_results(header + "a,100,1,oak,ok,2026-03-01,1\na,99,1,oak,ok,2026-03-01,1")
+  expect history.builds.map(build => build.name) == ["99", "100"]
+}
+
+test "columns may be in any order, with others among them" {
+  text = "Seconds;Note; Test;Build;Attempt;Machine;Outcome;Started\n3;hi;a;1;1;oak;ok;2026-03-01"
+  expect read_results(text).tests[0].runs[0].millis == 3000
+}
+
+test "a file with no results is refused" {
+  expect refusal(" \n") == "It is empty."
+  expect refusal(header) == "It has a header, but no results."
+  expect refusal("test,build,outcome,started,seconds\n") == "Its header lacks: attempt, machine."
+}
+
+test "a bad row is refused, with its line" {
+  expect refusal(header + "a,1,1,oak,maybe,2026-03-01,1")
+    == "Line 2: outcome should be passed, failed or skipped, not “maybe”."
+  expect refusal(header + "a,1,0,oak,ok,2026-03-01,1")
+    == "Line 2: attempt should be a whole number from 1 up, not “0”."
+  expect refusal(header + "a,1,1,oak,ok,Monday,1")
+    == "Line 2: started should be a time such as 2026-03-09T14:30:00Z, not “Monday”."
+  expect refusal(header + "a,1,1,oak,ok,2026-03-01,") == "Line 2: seconds is blank."
+  expect refusal(header + "a,1,1,oak,ok,2026-03-01,1\na,1,1,oak,fail,2026-03-01,1")
+    == "Line 3: this run is already on line 2."
+  expect refusal(header + "a,1").starts_with("Line 2: ")
+  seconds = each("-1", "NaN", "1e300")
+  expect refusal(header + "a,1,1,oak,ok,2026-03-01,{seconds}")
+    == "Line 2: seconds should be a length of time such as 12.5, not “{seconds}”."
+}

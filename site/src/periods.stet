@@ -1,0 +1,93 @@
+// Divides a test's history into healthy, unreliable and broken periods.
+//
+// change_points only proposes where to cut. What's said about each piece is worked out here, from
+// the runs themselves.
+import ./change_points { steady_stretches }
+import ./history { Outcome, Run, Span }
+import ./tally { Tally, Verdict, tally_of }
+
+// `onset` has the builds in which the turn may have come. It's none if no turn was seen.
+pub data Period { span: Span, verdict: Verdict, tally: Tally, onset: Span? }
+
+// A test that fails once in n runs may well pass n times before it first fails, but seldom 3n.
+const lucky_streaks = 3
+
+spec fn happened(runs: [Run], outcome: Outcome, first: Int, last: Int) -> Bool {
+  any run in runs { run.outcome == outcome and first <= run.build <= last }
+}
+
+// It really passed just before the range, and never within it.
+spec fn brackets_break(runs: [Run], range: Span) -> Bool {
+  happened(runs, :passed, range.first - 1, range.first - 1)
+    and not happened(runs, :passed, range.first, range.last - 1)
+}
+
+// A period is called broken if nothing in it really passed, and a break reaches back over any
+// skipped builds to the last real pass.
+spec fn is_honest(runs: [Run], period: Period) -> Bool {
+  Span { first, last } = period.span
+  if period.verdict != :broken { return happened(runs, :passed, first, last) }
+  happened(runs, :failed, first, last)
+    and not happened(runs, :passed, first, last)
+    and match period.onset {
+      some(range) => range.last == first and brackets_break(runs, range)
+      none => every run in runs { run.outcome != :passed or run.build >= first }
+    }
+}
+
+pub fn periods_of(runs: [Run]) -> List<Period> {
+  claim every period in result { is_honest(runs, period) }
+
+  var periods = List<Period>()
+  for stretch in steady_stretches(runs) {
+    period = period_in(runs, stretch, periods.last()) else continue
+    if periods.last() is some(previous)
+        and previous.verdict == period.verdict
+        and period.verdict != :unreliable {
+      joined = Span { first: previous.span.first, last: stretch.last }
+      _ = periods.pop()
+      if period_in(runs, joined, periods.last()) is some(whole) { periods.push(whole) }
+    } else {
+      periods.push(period)
+    }
+  }
+
+  periods
+}
+
+fn period_in(runs: [Run], span: Span, previous: Period?) -> Period? {
+  claim if result is some(period) { is_honest(runs, period) }
+
+  tally = tally_of(runs.filter(run => span.has(run.build)))
+  verdict = try tally.verdict()
+  onset = match verdict {
+    :broken => break_range(runs, span.first)
+    else => previous.map(before => turn_range(runs, before, span.first, tally))
+  }
+
+  Period { span, verdict, tally, onset }
+}
+
+// The builds that could have broken a test which was first seen broken in `first_failure`.
+fn break_range(runs: [Run], first_failure: Int) -> Span? {
+  claim match result {
+    some(range) => range.last == first_failure and brackets_break(runs, range)
+    none => every run in runs { run.outcome != :passed or run.build >= first_failure }
+  }
+
+  passes = runs.filter(run => run.outcome == :passed and run.build < first_failure)
+  last_pass = try passes.max_by(run => run.build)
+  Span { first: last_pass.build + 1, last: first_failure }
+}
+
+// A test that turns unreliable may go on passing by luck, so that turn reaches further back.
+fn turn_range(runs: [Run], before: Period, first_seen: Int, tally: Tally) -> Span {
+  var first = before.span.last + 1
+  if before.verdict == :healthy and tally.failures > 0 {
+    earlier = runs.filter(run => run.outcome != :skipped and before.span.has(run.build))
+    lucky_runs = lucky_streaks * tally.passes / tally.failures
+    if earlier.get(max(earlier.size - lucky_runs, 0)) is some(run) { first = run.build }
+  }
+
+  Span { first, last: first_seen }
+}

@@ -1,0 +1,79 @@
+import random
+import ./sketches { failures, passes, runs_for }
+
+fn outline(letters: Text) -> List<Text> {
+  periods_of(runs_for(letters)).map(it => "{it.verdict.name} {it.span.first}-{it.span.last}")
+}
+
+fn onsets(letters: Text) -> List<Span?> { periods_of(runs_for(letters)).map(it => it.onset) }
+
+test "a break and its mending are found to the build" {
+  letters = passes(30) + failures(5) + passes(30)
+  expect outline(letters) == ["healthy 0-29", "broken 30-34", "healthy 35-64"]
+  expect onsets(letters) == [none, Span { first: 30, last: 30 }, Span { first: 35, last: 35 }]
+}
+
+test "a break among skipped builds is a range, and the skips belong to no period" {
+  letters = passes(30) + "ssss" + failures(6)
+  expect outline(letters) == ["healthy 0-29", "broken 34-39"]
+  expect onsets(letters)[1] == Span { first: 30, last: 34 }
+}
+
+test "skipping a broken test doesn't mend it" {
+  expect outline(passes(20) + "xxxx" + "s".repeat(30) + "xxss") == ["healthy 0-19", "broken 20-55"]
+}
+
+test "a test that was only ever skipped has no periods" { expect outline("sssss").is_empty() }
+
+test "a test that never passed has no onset" {
+  expect outline("ssxxx") == ["broken 2-4"] and onsets("ssxxx") == [none]
+}
+
+test "a lone failure doesn't end a healthy period, wherever it falls" {
+  (before, after) = (each(0, 3, 700), each(1, 40))
+  expect outline(passes(before) + "x" + passes(after)) == ["healthy 0-{before + after}"]
+  expect outline(passes(after) + "x" + passes(before)) == ["healthy 0-{before + after}"]
+}
+
+test "an unreliable period may have begun before its first failure" {
+  letters = passes(100) + "x...".repeat(10) + "x" + passes(100)
+  expect outline(letters) == ["healthy 0-99", "unreliable 100-140", "healthy 141-240"]
+
+  // It has 30 passes to 11 failures, and 3 × 30 / 11 is 8 lucky runs.
+  expect onsets(letters)[1] == Span { first: 92, last: 100 }
+}
+
+test "a test that always passes on its rerun is unreliable, and not broken" {
+  expect outline(passes(50) + "r".repeat(10)) == ["healthy 0-49", "unreliable 50-59"]
+}
+
+test "an unreliable test that gets worse has a period for each rate" {
+  letters = ("x" + passes(19)).repeat(10) + "x.".repeat(30)
+  expect outline(letters) == ["unreliable 0-199", "unreliable 200-259"]
+}
+
+test "a steady rate is seldom cut by chance" {
+  var rng = random.new(1), cuts = 0
+  for _ in 0..50 {
+    letters = List.filled_by(400, _ => if rng.chance(0.2) { "x" } else { "." }).join("")
+    cuts += outline(letters).size - 1
+  }
+
+  expect cuts <= 3
+}
+
+test "skips change nothing, and each real run is in just one period" (
+  streaks: List<(Outcome, u8)>,
+) {
+  outcomes = streaks.flat_map(((outcome, length)) => List.filled(length % 16, outcome))
+  runs = List.filled_by(outcomes.size, at => {
+    Run { build: at / 2, attempt: at % 2 + 1, machine: 0, outcome: outcomes[at], millis: 0 }
+  })
+
+  real = runs.filter(run => run.outcome != :skipped)
+  periods = periods_of(runs)
+  expect periods == periods_of(real)
+  for run in real {
+    expect periods.count(period => period.span.has(run.build)) == 1
+  }
+}

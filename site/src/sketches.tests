@@ -1,0 +1,44 @@
+// Lets a test sketch a history as text, with one letter for each build:
+//   .  passed    x  failed    s  skipped    r  failed, then passed on a rerun    _  no result
+import time
+import ./history { History, Outcome, Recorder, Report, Run }
+
+table outcomes_for(letter: u8) -> List<Outcome> {
+  '.'  => [:passed]
+  'x'  => [:failed]
+  's'  => [:skipped]
+  'r'  => [:failed, :passed]
+  else => []
+}
+
+// Builds are named from 0, and come one a day from New Year 2026. Machines take turns by the build,
+// and each run takes a minute.
+pub fn sketch(tests: [(Text, Text)], machines: List<Text> = ["oak"]) -> History {
+  new_year = time.parse("2026-01-01T09:00:00Z") else panic("that's a time")
+  var recorder = Recorder()
+  for (test, letters) in tests {
+    for number, letter in letters.bytes {
+      (build, started) = ("{number}", new_year + 24h * number)
+      machine = machines[number % machines.size]
+      for at, outcome in outcomes_for(letter) {
+        recorder.add(Report {
+          test,
+          build,
+          attempt: at + 1,
+          machine,
+          outcome,
+          started,
+          millis: 60_000,
+        })
+      }
+    }
+  }
+
+  recorder.history()
+}
+
+pub fn passes(count: Size) -> Text { ".".repeat(count) }
+
+pub fn failures(count: Size) -> Text { "x".repeat(count) }
+
+pub fn runs_for(letters: Text) -> List<Run> { sketch([("test", letters)]).tests[0].runs }

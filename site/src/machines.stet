@@ -1,0 +1,127 @@
+// Notices trouble that's confined to one machine.
+//
+// A failure is "peculiar" if its test kept passing on the other machines around that time. Every
+// machine has a few of those. One is in trouble while it has far more of them than the others do.
+import ./change_points { steady_stretches }
+import ./history { History, Run, Span, Test }
+import ./tally { Tally, tally_of }
+
+pub data Trouble {
+  machine: Int,
+  span: Span,
+  // For each test that it hit, the positions of the runs that it's blamed for.
+  blamed: Map<Int, List<Int>>,
+}
+
+// This many runs on other machines, on each side of a failure, have to pass for it to be peculiar.
+const witness_count = 12
+
+// Witnesses are looked for this many runs away, and no further.
+const farthest_witness = 200
+
+// A machine has to be this many times worse than the others,
+const least_rate_ratio = 3.0
+
+// and a fault has to explain that some 8,000 (e to the 9th) times better than chance does.
+const least_evidence = 9.0
+
+pub fn find_troubles(history: History) -> List<Trouble> {
+  if history.machines.size < 2 { return [] }
+  jobs = jobs_of(history)
+  var troubles = List<Trouble>()
+  for machine in 0..history.machines.size {
+    for span in troubled_spans(jobs, machine) {
+      var blamed = Map<Int, List<Int>>()
+      for number, test in history.tests {
+        positions = blamed_runs(test, machine, span)
+        if not positions.is_empty() { blamed[number] = positions }
+      }
+
+      if not blamed.is_empty() { troubles.push(Trouble { machine, span, blamed }) }
+    }
+  }
+
+  troubles
+}
+
+// A job is all that one machine ran in one attempt. Here it fails if it had a peculiar failure, so
+// one bad moment that fails a hundred tests is only counted once.
+fn jobs_of(history: History) -> List<Run> {
+  var builds = List.filled(history.builds.size, List<Run>())
+  for test in history.tests {
+    for at, run in test.runs {
+      if run.outcome == :skipped { continue }
+      edit jobs = builds[run.build]
+      place = jobs.find_where(job => job.attempt == run.attempt and job.machine == run.machine)
+        else jobs.size
+      if place == jobs.size { jobs.push(Run { ..run, outcome: :passed }) }
+      if fails_alone(test.runs, at, witness_count) { jobs[place].outcome = :failed }
+    }
+  }
+
+  builds.flat_map(jobs => jobs)
+}
+
+fn troubled_spans(jobs: [Run], machine: Int) -> List<Span> {
+  own = jobs.filter(job => job.machine == machine)
+  var spans = List<Span>(), was_troubled = false
+  for span in steady_stretches(own) {
+    here = tally_of(own.filter(job => span.has(job.build)))
+    elsewhere = tally_of(jobs.filter(job => job.machine != machine and span.has(job.build)))
+    is_troubled = is_far_worse(here, elsewhere)
+    if is_troubled and was_troubled {
+      spans[spans.size - 1].last = span.last
+    } else if is_troubled {
+      spans.push(span)
+    }
+
+    was_troubled = is_troubled
+  }
+
+  spans
+}
+
+fn is_far_worse(here: Tally, elsewhere: Tally) -> Bool {
+  both = here.plus(elsewhere)
+  apart = here.surprise(here.rate()) + elsewhere.surprise(elsewhere.rate())
+  here.rate() >= least_rate_ratio * elsewhere.rate()
+    and both.surprise(both.rate()) - apart >= least_evidence
+}
+
+// A test that's unreliable everywhere has a peculiar failure now and then, by chance. So a machine
+// is only blamed if most are peculiar, and never for one that's next to a failure elsewhere.
+fn blamed_runs(test: Test, machine: Int, span: Span) -> List<Int> {
+  passed_elsewhere =
+    test.runs_in(span).any(run => run.machine != machine and run.outcome == :passed)
+  if not passed_elsewhere { return [] }
+  var suspects = List<Int>()
+  for at, run in test.runs {
+    if run.machine == machine and span.has(run.build) and fails_alone(test.runs, at, 1) {
+      suspects.push(at)
+    }
+  }
+
+  peculiar = suspects.count(at => fails_alone(test.runs, at, witness_count))
+  if peculiar * 2 > suspects.size { suspects } else { [] }
+}
+
+// Whether this run failed while the nearest ones on other machines really passed.
+fn fails_alone(runs: [Run], at: Int, each_side: Int) -> Bool {
+  if runs[at].outcome != :failed { return false }
+  others = witnesses(runs, at, -1, each_side).plus(witnesses(runs, at, 1, each_side))
+  others.passes > 0 and others.failures == 0
+}
+
+// A skip takes up a witness's place without passing, or else passes from long before would count.
+fn witnesses(runs: [Run], at: Int, direction: Int, wanted: Int) -> Tally {
+  var tally = Tally {}, asked = 0
+  for distance in 1..=farthest_witness {
+    run = runs.get(at + direction * distance) else break
+    if run.machine == runs[at].machine { continue }
+    tally.add(run)
+    asked += 1
+    if asked == wanted or tally.failures > 0 { break }
+  }
+
+  tally
+}

@@ -1,0 +1,48 @@
+import random
+import ./sketches { failures, passes, sketch }
+
+// The machines take turns, so elm has builds 1, 4, 7 and so on.
+fn troubles_in(tests: [(Text, Text)]) -> List<Trouble> {
+  find_troubles(sketch(tests, machines: ["oak", "elm", "ash"]))
+}
+
+const elm_fails = passes(60) + ".x.".repeat(10) + passes(60)
+
+test "a machine is blamed for the tests that fail only on it, while they do" {
+  [trouble] = troubles_in([("a", passes(150)), ("b", elm_fails)]) else panic("expected one")
+  expect trouble.machine == 1 and trouble.span == Span { first: 61, last: 88 }
+  expect trouble.blamed.keys() == [1]
+  expect trouble.blamed.get(1) == List.filled_by(10, n => 61 + 3 * n)
+}
+
+test "it isn't blamed for a test that's broken or unreliable everywhere at the time" {
+  broken = passes(66) + failures(6) + passes(78)
+  troubles = troubles_in([("a", broken), ("b", elm_fails), ("c", "x......".repeat(21))])
+  expect troubles.map(trouble => trouble.blamed.keys()) == [[1]]
+}
+
+test "a machine that fails a different test each time is noticed" {
+  tests = List.filled_by(10, n => ("test {n}", passes(61 + 3 * n) + "x" + passes(88 - 3 * n)))
+  expect troubles_in(tests).map(trouble => trouble.blamed.size) == [10]
+}
+
+test "skips on the other machines are no evidence against this one" {
+  expect troubles_in([("a", passes(150)), ("b", elm_fails.replace(".", "s"))]).is_empty()
+  skipped_meanwhile = passes(60) + each("sxs", "_x_").repeat(10) + passes(60)
+  expect troubles_in([("a", passes(150)), ("b", skipped_meanwhile)]).is_empty()
+}
+
+test "one bad moment isn't a bad machine" {
+  expect troubles_in(List.filled_by(30, n => ("test {n}", passes(40) + "x" + passes(40))))
+    .is_empty()
+}
+
+test "failures that fall at random blame no machine" {
+  var rng = random.new(each(0..20)), tests = List<(Text, Text)>()
+  for rate in [0.002, 0.01, 0.03, 0.1, 0.4] {
+    letters = List.filled_by(600, _ => if rng.chance(rate) { "x" } else { "." }).join("")
+    tests.push(("{rate}", letters))
+  }
+
+  expect troubles_in(tests).is_empty()
+}

@@ -11,6 +11,7 @@ pub data Trouble {
   span: Span,
   // For each test that it hit, the positions of the runs that it's blamed for.
   blamed: Map<Int, List<Int>>,
+  is_ongoing: Bool,
 }
 
 // This many runs on other machines, on each side of a failure, have to pass for it to be peculiar.
@@ -37,7 +38,8 @@ pub fn find_troubles(history: History) -> List<Trouble> {
         if not positions.is_empty() { blamed[number] = positions }
       }
 
-      if not blamed.is_empty() { troubles.push(Trouble { machine, span, blamed }) }
+      is_ongoing = not jobs.any(job => job.machine == machine and job.build > span.last)
+      if not blamed.is_empty() { troubles.push(Trouble { machine, span, blamed, is_ongoing }) }
     }
   }
 

@@ -1,0 +1,176 @@
+// Puts each failure down to one cause, which is one thing that somebody could repair.
+import ./groups { Group, Spell, group_spells, percent_together }
+import ./history { History, Run, Span, Test }
+import ./machines { Trouble, find_troubles }
+import ./periods { Period, periods_of }
+
+pub table Kind | label: Str {
+  broken       | "Broken"
+  unreliable   | "Unreliable"
+  machine      | "One machine"
+  lone         | "Lone failure"
+}
+
+pub data Cause {
+  kind: Kind,
+  tests: List<Int>,
+  span: Span,
+  onset: Span? = none,
+  machine: Int? = none,
+  percent_together: Int = 0,
+  is_ongoing: Bool = false,
+}
+
+// `run` is a position among the test's runs, and `cause` is one among the Diagnosis's causes.
+pub data Failure { test: Int, run: Int, build: Int, attempt: Int, cause: Int }
+
+// `periods` has a list for each test.
+pub data Diagnosis { periods: List<List<Period>>, causes: List<Cause>, failures: List<Failure> }
+
+// The causes so far, and the one that's blamed for each failure, by its test and its run.
+type Inquiry { causes: List<Cause> = [], blame: Map<(Int, Int), Int> = Map() }
+
+pub fn diagnose(history: History) -> Diagnosis {
+  claim lists_every_failure(result.failures, history.tests)
+
+  var inquiry = Inquiry {}, periods = List<List<Period>>(), spells = List<Spell>()
+  for trouble in find_troubles(history) { inquiry.blame_machine(trouble) }
+  for number, test in history.tests {
+    runs = inquiry.unexplained_runs(number, test)
+    periods.push(periods_of(runs))
+    spells.append(spells_of(number, runs, periods[number]))
+  }
+
+  // A break may interrupt an unreliable spell, so breaks take their failures first.
+  for group in group_spells(spells).sorted_by(group => group.verdict != :broken) {
+    inquiry.blame_group(group, history)
+  }
+
+  for number, test in history.tests { inquiry.blame_the_rest(number, test) }
+  Diagnosis { periods, causes: inquiry.causes, failures: failures_of(history.tests, inquiry.blame) }
+}
+
+// A machine's failures aren't held against the test. They're left out, and don't become passes.
+fn Inquiry.unexplained_runs(self, number: Int, test: Test) -> List<Run> {
+  var runs = List<Run>()
+  for at, run in test.runs {
+    if run.outcome != :failed or not @blame.has((number, at)) { runs.push(run) }
+  }
+
+  runs
+}
+
+// An unreliable spell lasts until the test is healthy, through any breaks and changes of rate.
+fn spells_of(test: Int, runs: [Run], periods: [Period]) -> List<Spell> {
+  var spells = List<Spell>(), unreliable: Int? = none
+  for at, period in periods {
+    Period { verdict, span, onset, .. } = period
+    if verdict == :healthy {
+      unreliable = none
+      continue
+    }
+
+    place = if verdict == :unreliable { unreliable else spells.size } else { spells.size }
+    if verdict == :unreliable { unreliable = place }
+    if place == spells.size {
+      spells.push(Spell { test, verdict, span, onset, failed_in: Set(), is_ongoing: false })
+    }
+
+    edit spell = spells[place]
+    spell.span.last = span.last
+    spell.is_ongoing = at == periods.size - 1
+    for run in runs {
+      if run.outcome == :failed and span.has(run.build) {
+        spell.failed_in.add((run.build, run.attempt))
+      }
+    }
+  }
+
+  if unreliable is some(place) { spells[place].is_ongoing = true }
+  spells
+}
+
+fn Inquiry.blame_machine(edit self, trouble: Trouble) {
+  Trouble { machine, span, blamed, is_ongoing } = trouble
+  for test, runs in blamed {
+    for run in runs { @blame[(test, run)] = @causes.size }
+  }
+
+  @causes.push(Cause { kind: :machine, tests: blamed.keys(), span, machine, is_ongoing })
+}
+
+fn Inquiry.blame_group(edit self, group: Group, history: History) {
+  var span = group.spells[0].span
+  for spell in group.spells {
+    @blame_next_cause(spell.test, history.tests[spell.test], spell.span)
+    span = Span { first: min(span.first, spell.span.first), last: max(span.last, spell.span.last) }
+  }
+
+  @causes.push(Cause {
+    kind: if group.verdict == :broken { :broken } else { :unreliable },
+    tests: group.spells.map(spell => spell.test).sorted(),
+    span,
+    onset: group.onset,
+    percent_together: percent_together(group.spells),
+    is_ongoing: group.spells.any(spell => spell.is_ongoing),
+  })
+}
+
+fn Inquiry.blame_the_rest(edit self, number: Int, test: Test) {
+  rest = @unexplained_runs(number, test).filter(run => run.outcome == :failed)
+  (some(first), some(last)) = (rest.first(), rest.last()) else return
+  span = Span { first: first.build, last: last.build }
+  @blame_next_cause(number, test, span)
+  @causes.push(Cause { kind: :lone, tests: [number], span })
+}
+
+// Gives this test's unexplained failures in the span to the cause that's about to be added.
+fn Inquiry.blame_next_cause(edit self, number: Int, test: Test, span: Span) {
+  for at, run in test.runs {
+    if run.outcome == :failed and span.has(run.build) and not @blame.has((number, at)) {
+      @blame[(number, at)] = @causes.size
+    }
+  }
+}
+
+pub spec fn lists_every_failure(failures: [Failure], tests: [Test]) -> Bool {
+  every number in 0..tests.size {
+    every run in tests[number].runs {
+      if run.outcome == :failed { lists(failures, number, run) }
+    }
+  }
+}
+
+spec fn lists(failures: [Failure], test: Int, run: Run) -> Bool {
+  any it in failures {
+    it.test == test and it.build == run.build and it.attempt == run.attempt
+  }
+}
+
+fn failures_of(tests: [Test], blame: Map<(Int, Int), Int>) -> List<Failure> {
+  claim lists_every_failure(result, tests)
+
+  var failures = List<Failure>()
+  for number, test in tests {
+    invariant lists_every_failure(failures, tests[..number])
+
+    failures.append(failures_in(number, test.runs, blame))
+  }
+
+  failures
+}
+
+fn failures_in(test: Int, runs: [Run], blame: Map<(Int, Int), Int>) -> List<Failure> {
+  claim every run in runs {
+    if run.outcome == :failed { lists(result, test, run) }
+  }
+
+  var failures = List<Failure>()
+  for at, run in runs {
+    if run.outcome != :failed { continue }
+    cause = blame.get((test, at)) else panic("what nothing else explains is a lone failure")
+    failures.push(Failure { test, run: at, build: run.build, attempt: run.attempt, cause })
+  }
+
+  failures
+}

@@ -1,0 +1,72 @@
+import ./sketches { failures, passes, sketch }
+
+fn causes_in(history: History) -> List<Text> {
+  diagnose(history).causes.map(cause => {
+    "{cause.kind.name} {cause.tests.map(test => history.tests[test].name).join("")}"
+  })
+}
+
+test "tests that broke in the same build are one cause, and a build later is another" {
+  history = sketch([
+    ("a", passes(30) + failures(10)), ("b", passes(31) + failures(9)),
+    ("c", passes(30) + failures(10)), ("d", passes(30) + "x" + passes(9)), ("e", passes(40)),
+  ])
+  expect causes_in(history) == ["broken ac", "broken b", "lone d"]
+  expect diagnose(history).causes.map(cause => cause.is_ongoing) == [true, true, false]
+}
+
+test "a break among skips joins the break that it's most like, and doesn't tie two together" {
+  history = sketch([
+    ("a", passes(30) + failures(8) + passes(42)),
+    ("b", passes(34) + failures(16) + passes(30)),
+    ("c", passes(28) + "ssssssss" + failures(14) + passes(30)),
+  ])
+  expect causes_in(history) == ["broken a", "broken bc"]
+  diagnosis = diagnose(history)
+  expect diagnosis.causes[1].onset == Span { first: 34, last: 34 }
+  expect diagnosis.causes[1].percent_together == 14 * 100 / 16
+  expect diagnosis.periods[2][1].onset == Span { first: 28, last: 36 }
+}
+
+test "tests that turned unreliable together are grouped, though they first failed apart" {
+  history = sketch([
+    ("a", passes(100) + "x...".repeat(15)),
+    ("b", passes(102) + "x...".repeat(15)),
+    ("c", passes(130) + "x...".repeat(8)),
+  ])
+  expect causes_in(history).sorted() == ["unreliable ab", "unreliable c"]
+}
+
+test "tests that were always unreliable are grouped only if they fail together" {
+  history =
+    sketch([("a", "x....".repeat(20)), ("b", "..x..".repeat(20)), ("c", "x....".repeat(20))])
+  expect causes_in(history) == ["unreliable ac", "unreliable b"]
+}
+
+test "a break in the middle of an unreliable spell is a cause of its own" {
+  history = sketch([("a", "..x..".repeat(10) + failures(20) + "..x..".repeat(10))])
+  expect causes_in(history) == ["broken a", "unreliable a"]
+  blamed = diagnose(history).failures.map(failure => failure.cause)
+  expect blamed == List.filled(10, 1) + List.filled(20, 0) + List.filled(10, 1)
+}
+
+test "a test that fails only on one machine stays healthy, and gains no passes by it" {
+  letters = passes(60) + ".x.".repeat(10) + passes(60)
+  history = sketch([("a", letters)], machines: ["oak", "elm", "ash"])
+  expect causes_in(history) == ["machine a"]
+  expect diagnose(history).periods[0].map(it => (it.verdict.name, it.tally.passes))
+    == [("healthy", 140)]
+}
+
+test "each failure's cause covers its test and its build" (rows: [List<(u8, u8)>; 3]) {
+  patterns = [".", ".", "x", "s", "r", ".x.", "x...", "_"]
+  tests = List.filled_by(3, n => {
+    ("{n}", rows[n].map(((pattern, count)) => patterns[pattern % 8].repeat(count % 16)).join(""))
+  })
+
+  diagnosis = diagnose(sketch(tests, machines: ["oak", "elm", "ash"]))
+  for failure in diagnosis.failures {
+    cause = diagnosis.causes[failure.cause]
+    expect cause.tests.has(failure.test) and cause.span.has(failure.build)
+  }
+}

@@ -1,0 +1,94 @@
+// Groups the tests that went bad together.
+import ./history { Span }
+import ./tally { Verdict }
+
+// A time for which one test was broken or unreliable.
+pub data Spell {
+  test: Int,
+  verdict: Verdict,
+  span: Span,
+  onset: Span?,
+  // The build and the attempt of each failure.
+  failed_in: Set<(Int, Int)>,
+  is_ongoing: Bool,
+}
+
+// `onset` has the builds in which all of its tests may have turned.
+pub type Group {
+  pub readonly verdict: Verdict,
+  pub readonly onset: Span?,
+  pub readonly spells: List<Spell>,
+}
+  claim @spells.size > 0
+  claim every spell in @spells {
+    spell.verdict == @verdict and lies_within(@onset, spell.onset)
+  }
+  claim if @spells.size > 1 and @onset is some(shared) { shared.first <= shared.last }
+
+spec fn lies_within(inner: Span?, outer: Span?) -> Bool {
+  match (inner, outer) {
+    (some(a), some(b)) => b.first <= a.first and a.last <= b.last
+    (none, none) => true
+    else => false
+  }
+}
+
+// The best-dated spells go first, so that a vague one can't tie two different turns together.
+pub fn group_spells(spells: [Spell]) -> List<Group> {
+  var groups = List<Group>()
+  for spell in spells.sorted_by(spell => spell.onset?.size() else 0) {
+    if best_group(groups, spell) is some(at) {
+      groups[at].admit(spell)
+    } else {
+      groups.push(Group { verdict: spell.verdict, onset: spell.onset, spells: [spell] })
+    }
+  }
+
+  groups
+}
+
+// If a spell's range has room for several turns, it joins the tests that it fails most like.
+fn best_group(groups: [Group], spell: Spell) -> Int? {
+  var fitting = List<Int>()
+  for at, group in groups {
+    if group.fits(spell) { fitting.push(at) }
+  }
+
+  fitting.max_by(at => spell.percent_like(groups[at].spells[0]))
+}
+
+// Tests that were bad from their first run have no turn to share, so they must fail together.
+fn Group.fits(self, spell: Spell) -> Bool {
+  if spell.verdict != @verdict or @spells.any(other => other.test == spell.test) { return false }
+  match (@onset, spell.onset) {
+    (some(shared), some(own)) => shared.overlaps(own)
+    (none, none) => spell.percent_like(@spells[0]) >= 50
+    else => false
+  }
+}
+
+fn Group.admit(edit self, spell: Spell) {
+  proved require @fits(spell)
+
+  if @onset is some(shared) and spell.onset is some(own) {
+    @onset = Span { first: max(shared.first, own.first), last: min(shared.last, own.last) }
+  }
+
+  @spells.push(spell)
+}
+
+// Of the attempts in which either test failed, the percentage in which both did.
+fn Spell.percent_like(self, other: Spell) -> Int {
+  both = @failed_in.count(attempt => other.failed_in.has(attempt))
+  both * 100 / max(@failed_in.size + other.failed_in.size - both, 1)
+}
+
+// Of the attempts in which any of these tests failed, the percentage in which several did.
+pub fn percent_together(spells: [Spell]) -> Int {
+  var failures = Map<(Int, Int), Int>()
+  for spell in spells {
+    for attempt in spell.failed_in { failures.get_or_insert(attempt, 0) += 1 }
+  }
+
+  failures.count((_, count) => count > 1) * 100 / max(failures.size, 1)
+}

@@ -1,0 +1,34 @@
+import ./diagnosis { diagnose }
+import ./results_file { read_results }
+
+// In build 1, a and then b fail. Build 2 is rerun though nothing failed.
+const results = """
+  test,build,attempt,machine,outcome,started,seconds
+  a,1,1,oak,failed,2026-03-01,1
+  b,1,1,oak,passed,2026-03-01,2
+  a,1,2,oak,passed,2026-03-01,4
+  b,1,2,oak,failed,2026-03-01,8
+  a,1,3,oak,passed,2026-03-01,16
+  b,1,3,oak,passed,2026-03-01,32
+  a,2,1,oak,skipped,2026-03-02,0
+  a,2,2,oak,passed,2026-03-02,64
+  """
+
+fn example() -> List<Rerun> {
+  history = read_results(results)
+  reruns_of(history, diagnose(history).failures)
+}
+
+test "a rerun is saved only when every failure before it in its build is repaired" {
+  (a, b) = (0, 1)
+  expect bill_for(example(), []) == Bill { reruns: 3, millis: 124_000 }
+  expect bill_for(example(), [a]).saved_millis == 12_000
+  expect bill_for(example(), [b]).saved_millis == 0
+  expect bill_for(example(), [a, b])
+    == Bill { reruns: 3, millis: 124_000, saved_reruns: 2, saved_millis: 60_000 }
+}
+
+test "a span includes the builds at both of its ends" {
+  expect reruns_in(example(), Span { first: 0, last: 0 }).map(it => it.attempt) == [2, 3]
+  expect reruns_in(example(), Span { first: 1, last: 1 }).map(it => it.millis) == [64_000]
+}

@@ -1,0 +1,96 @@
+// Finds the few repairs that would have saved the most.
+//
+// Taking the best single repair, and then the next, isn't enough: two causes that fail side by side
+// save nothing until both are repaired. So this searches the combinations, by branch and bound.
+import ./reruns { Rerun }
+
+// `is_best` is false if the search gave up before it had ruled out every other choice.
+pub data Plan { causes: List<Int>, saved_millis: Int, is_best: Bool }
+
+// The time that's saved once all of these causes have been repaired.
+data Prize { needs: List<Int>, millis: Int }
+
+type Search { best: Plan, effort_left: Int }
+
+// `effort` limits how many prizes are looked at, so that a tangled history can't freeze the page.
+pub fn best_plan(reruns: [Rerun], most: Int, effort: Int = 200_000) -> Plan {
+  var search = Search {
+    best: Plan { causes: [], saved_millis: 0, is_best: true },
+    effort_left: effort,
+  }
+
+  search.explore(prizes_of(reruns), [], 0, most)
+  saved = reruns.filter(rerun => rerun.is_saved_by(search.best.causes))
+  needed = search.best.causes.filter(cause => saved.any(rerun => rerun.causes.has(cause)))
+  Plan { ..search.best, causes: needed }
+}
+
+fn prizes_of(reruns: [Rerun]) -> List<Prize> {
+  var totals = Map<List<Int>, Int>()
+  for rerun in reruns {
+    if not rerun.causes.is_empty() {
+      totals.get_or_insert(rerun.causes.sorted(), 0) += rerun.millis
+    }
+  }
+
+  totals.map((needs, millis) => Prize { needs, millis })
+}
+
+fn Search.explore(edit self, take prizes: List<Prize>, chosen: List<Int>, saved: Int, left: Int) {
+  if saved > @best.saved_millis {
+    @best = Plan { ..@best, causes: chosen, saved_millis: saved }
+  }
+
+  prizes.retain(prize => 1 <= prize.needs.size <= left)
+  while not prizes.is_empty() {
+    shares = shares_of(prizes)
+    most_to_gain = shares[..min(left, shares.size)].sum(((_, share)) => share)
+    if saved + most_to_gain <= @best.saved_millis { return }
+    if @effort_left <= 0 {
+      @best.is_best = false
+      return
+    }
+
+    // Try every plan that has the most promising cause, and then go on without it.
+    @effort_left -= prizes.size
+    (cause, _) = shares[0]
+    rest = prizes.map(prize => Prize {
+      needs: prize.needs.filter(it => it != cause),
+      millis: prize.millis,
+    })
+
+    won = rest.sum(prize => if prize.needs.is_empty() { prize.millis } else { 0 })
+    @explore(rest, chosen + [cause], saved + won, left - 1)
+    prizes.retain(prize => not prize.needs.has(cause))
+  }
+}
+
+// Splits each prize among the causes that it needs, and puts the largest total first. No choice of
+// causes can win more than the sum of their shares.
+fn shares_of(prizes: [Prize]) -> List<(Int, Int)> {
+  var shares = Map<Int, Int>()
+  for prize in prizes {
+    for cause in prize.needs {
+      shares.get_or_insert(cause, 0) += prize.millis.ceil_div(prize.needs.size)
+    }
+  }
+
+  shares.map((cause, share) => (cause, share)).sorted_by(((cause, share)) => (-share, cause))
+}
+
+// The reruns that a cause had a part in, and the time that repairing it alone would have saved.
+pub data Stake { key cause: Int, reruns: Int = 0, millis: Int = 0, millis_alone: Int = 0 }
+
+pub fn stakes_in(reruns: [Rerun]) -> List<Stake> {
+  var stakes = Map<Int, Stake>()
+  for rerun in reruns {
+    for cause in rerun.causes {
+      edit stake = stakes.get_or_insert(cause, Stake { cause })
+      stake.reruns += 1
+      stake.millis += rerun.millis
+      if rerun.is_saved_by([cause]) { stake.millis_alone += rerun.millis }
+    }
+  }
+
+  stakes.values().sorted_by(stake => (-stake.millis, stake.cause))
+}

@@ -1,0 +1,38 @@
+import ./reruns { bill_for }
+
+type Budget = Int where 0 <= it <= 5
+
+fn rerun(millis: Int, causes: List<Int>) -> Rerun { Rerun { build: 0, attempt: 2, millis, causes } }
+
+fn causes_in(bits: Int) -> List<Int> { [0, 1, 2, 3, 4, 5, 6, 7].filter(n => (bits >> n) & 1 == 1) }
+
+const tangled = [rerun(50, [0]), rerun(40, [1, 2]), rerun(40, [2, 1]), rerun(5, [2]), rerun(99, [])]
+
+test "the best two repairs needn't include the best one" {
+  expect best_plan(tangled, 1) == Plan { causes: [0], saved_millis: 50, is_best: true }
+  expect best_plan(tangled, 2) == Plan { causes: [2, 1], saved_millis: 85, is_best: true }
+}
+
+test "a repair that saves nothing isn't proposed" {
+  expect best_plan([rerun(40, [1, 2])], 1).causes.is_empty()
+  expect best_plan([], 3).causes.is_empty()
+}
+
+test "a search that gives up says so" { expect not best_plan(tangled, 2, effort: 1).is_best }
+
+test "a stake tells having a part from being the only cause" {
+  expect stakes_in(tangled) == [
+    Stake { cause: 2, reruns: 3, millis: 85, millis_alone: 5 },
+    Stake { cause: 1, reruns: 2, millis: 80, millis_alone: 0 },
+    Stake { cause: 0, reruns: 1, millis: 50, millis_alone: 50 },
+  ]
+}
+
+test "the plan saves as much as the best of all choices" (drawn: List<(u8, u8, u8)>, most: Budget) {
+  reruns = drawn.map(((millis, a, b)) => rerun(millis, causes_in(a & b)))
+  choices = List.filled_by(256, bits => causes_in(bits)).filter(choice => choice.size <= most)
+  plan = best_plan(reruns, most)
+  expect plan.is_best and plan.causes.size <= most
+  expect plan.saved_millis == bill_for(reruns, plan.causes).saved_millis
+  expect choices.map(choice => bill_for(reruns, choice).saved_millis).max() == plan.saved_millis
+}

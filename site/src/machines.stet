@@ -32,12 +32,7 @@ pub fn find_troubles(history: History) -> List<Trouble> {
   var troubles = List<Trouble>()
   for machine in 0..history.machines.size {
     for span in troubled_spans(jobs, machine) {
-      var blamed = Map<Int, List<Int>>()
-      for number, test in history.tests {
-        positions = blamed_runs(test, machine, span)
-        if not positions.is_empty() { blamed[number] = positions }
-      }
-
+      blamed = blamed_tests(history, machine, span)
       is_ongoing = not jobs.any(job => job.machine == machine and job.build > span.last)
       if not blamed.is_empty() { troubles.push(Trouble { machine, span, blamed, is_ongoing }) }
     }
@@ -90,21 +85,37 @@ fn is_far_worse(here: Tally, elsewhere: Tally) -> Bool {
     and both.surprise(both.rate()) - apart >= least_evidence
 }
 
+fn blamed_tests(history: History, machine: Int, span: Span) -> Map<Int, List<Int>> {
+  var blamed = Map<Int, List<Int>>()
+  for number, test in history.tests {
+    positions = blamed_runs(test, machine, span)
+    if not positions.is_empty() { blamed[number] = positions }
+  }
+
+  // If the trouble nearly always hits the same tests, one that failed just once is a bystander.
+  one_offs = blamed.count((_, positions) => positions.size == 1)
+  if one_offs * 10 < blamed.values().sum(positions => positions.size) {
+    blamed.retain((_, positions) => positions.size > 1)
+  }
+
+  blamed
+}
+
 // A test that's unreliable everywhere has a peculiar failure now and then, by chance. So a machine
-// is only blamed if most are peculiar, and never for one that's next to a failure elsewhere.
+// is only blamed if most of the test's scattered failures are peculiar to it, and never for one
+// that's next to a failure elsewhere.
 fn blamed_runs(test: Test, machine: Int, span: Span) -> List<Int> {
   passed_elsewhere =
     test.runs_in(span).any(run => run.machine != machine and run.outcome == :passed)
   if not passed_elsewhere { return [] }
-  var suspects = List<Int>()
+  var suspects = List<Int>(), strays_elsewhere = 0
   for at, run in test.runs {
-    if run.machine == machine and span.has(run.build) and fails_alone(test.runs, at, 1) {
-      suspects.push(at)
-    }
+    if not span.has(run.build) or not fails_alone(test.runs, at, 1) { continue }
+    if run.machine == machine { suspects.push(at) } else { strays_elsewhere += 1 }
   }
 
   peculiar = suspects.count(at => fails_alone(test.runs, at, witness_count))
-  if peculiar * 2 > suspects.size { suspects } else { [] }
+  if peculiar * 2 > suspects.size + strays_elsewhere { suspects } else { [] }
 }
 
 // Whether this run failed while the nearest ones on other machines really passed.

@@ -60,7 +60,7 @@ fn Search.explore(edit self, take prizes: List<Prize>, chosen: List<Int>, saved:
     })
 
     won = rest.sum(prize => if prize.needs.is_empty() { prize.millis } else { 0 })
-    @explore(rest, chosen + [cause], saved + won, left - 1)
+    @explore(rest, copy chosen + [cause], saved + won, left - 1)
     prizes.retain(prize => not prize.needs.has(cause))
   }
 }

@@ -1,0 +1,81 @@
+// Works out the rectangles that show the threads at one zoom.
+import ./axis { Axis, Extent, steps_per_item }
+import ./threads { Band, Ink, Thread }
+
+// A failure is at least this many pixels wide and high.
+const least_mark = 2
+
+// Single runs are drawn once a build is this many pixels wide.
+const close_build_width = 8
+
+pub type Pixels = Int where it >= least_mark
+
+pub data Frame { builds: Axis, rows: Axis, width: Pixels, height: Pixels }
+
+pub data Patch { across: Extent, down: Extent, ink: Ink }
+
+pub fn Frame.is_close(self) -> Bool {
+  @width * steps_per_item >= close_build_width * @builds.length()
+}
+
+fn Frame.row_extent(self, row: Int, least: Int) -> Extent? {
+  @rows.extent(row * steps_per_item, (row + 1) * steps_per_item, @height, least)
+}
+
+// All that isn't a failure, to be painted first. `order` has the test that's in each row.
+pub fn Frame.ground(self, threads: [Thread], order: [Int]) -> List<Patch> {
+  var patches = List<Patch>()
+  for row, test in order {
+    down = @row_extent(row, 1) else continue
+    thread = threads[test]
+    patches.append(@patches(if @is_close() { thread.stitches } else { thread.streaks }, down, 1))
+    patches.append(@patches(thread.suspects, down, 1))
+  }
+
+  patches
+}
+
+// The failures, to be painted last. Each one that's in view gets a mark, however far out the zoom.
+pub fn Frame.marks(self, threads: [Thread], order: [Int]) -> List<Patch> {
+  claim every row in 0..order.size { @shows_row(row, threads[order[row]].failures, result) }
+
+  var marks = List<Patch>()
+  for row, test in order {
+    invariant every done in 0..row { @shows_row(done, threads[order[done]].failures, marks) }
+
+    marks.append(@row_marks(row, threads[test].failures))
+  }
+
+  marks
+}
+
+spec fn Frame.shows_row(self, row: Int, failures: [Band], marks: [Patch]) -> Bool {
+  top = row * steps_per_item
+  if top >= @rows.end or top + steps_per_item <= @rows.start { return true }
+  every failure in failures {
+    if @builds.sees(failure.from, failure.to) {
+      any mark in marks {
+        mark.ink == failure.ink
+          and @builds.is_drawn_at(failure.from, mark.across, @width, 2)
+          and @rows.is_drawn_at(top, mark.down, @height, 2)
+      }
+    }
+  }
+}
+
+fn Frame.row_marks(self, row: Int, failures: [Band]) -> List<Patch> {
+  claim @shows_row(row, failures, result)
+
+  down = @row_extent(row, least_mark) else return []
+  @patches(failures, down, least_mark)
+}
+
+fn Frame.patches(self, bands: [Band], down: Extent, least: Int) -> List<Patch> {
+  var patches = List<Patch>()
+  for band in bands {
+    across = @builds.extent(band.from, band.to, @width, least) else continue
+    patches.push(Patch { across, down, ink: band.ink })
+  }
+
+  patches
+}

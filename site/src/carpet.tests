@@ -1,0 +1,43 @@
+import ./diagnosis { diagnose }
+import ./sketches { failures, passes, sketch }
+import ./threads { threads_of }
+
+table letter_for(ink: Ink) -> Str {
+  :pass            => "."
+  :unreliable_pass => ","
+  :skip            => "s"
+  :suspect         => "?"
+  :failure(_)      => "x"
+}
+
+// Paints one test's row, with a letter for each pixel.
+fn painted(letters: Text, width: Pixels, builds: Axis? = none) -> Text {
+  history = sketch([("a", letters)])
+  threads = threads_of(history, diagnose(history))
+  frame = Frame { builds: builds else Axis(letters.size), rows: Axis(1), width, height: 10 }
+  var pixels: List<Text> = List.filled(width, " ")
+  for patch in frame.ground(threads, [0]) + frame.marks(threads, [0]) {
+    for x in patch.across.from..patch.across.to { pixels[x] = letter_for(patch.ink) }
+  }
+
+  pixels.join("")
+}
+
+test "from afar, one failure or one skip among a thousand passes still shows" {
+  expect painted(passes(500) + "x" + passes(499), 8) == "....xx.."
+  expect painted(passes(500) + "s" + passes(499), 8) == "....s..."
+}
+
+test "from close by, a build's attempts are side by side" {
+  close = Axis(1000).showing_items(499, 502)
+  expect painted(passes(500) + "rs" + passes(498), 32, builds: close)
+    == "....... xxxx....sssssss ....... "
+}
+
+test "the builds that could have broken a test are marked" {
+  expect painted(passes(10) + "sss" + failures(7), 20) == "......... ???xxxxxxx"
+}
+
+test "passes are tinted while a test is unreliable" {
+  expect painted("..x..".repeat(4), 20) == ",,xx,".repeat(4)
+}

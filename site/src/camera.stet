@@ -1,0 +1,51 @@
+// What part of the carpet is in view.
+import extra/gestures { Motion }
+import ./axis { Axis }
+import ./carpet { Frame, Pixels }
+import ./history { Span }
+import ./results
+import ./row_order { Arrangement, row_order }
+
+const tallest_row = 28
+const tallest_carpet = 520
+
+pub var arrangement = Arrangement.by_cause
+pub var search = ""
+pub var width: Pixels = 900
+
+// Each of these is none while all of its axis is in view.
+var zoomed_builds: Axis? = none
+var zoomed_rows: Axis? = none
+
+pub live order = row_order(results.history.tests, results.diagnosis.causes, @arrangement, @search)
+pub live builds = @zoomed_builds else Axis(results.history.builds.size)
+pub live rows = @zoomed_rows else Axis(@order.size)
+pub live height = min(@rows.items * tallest_row, tallest_carpet)
+pub live is_crowded = @height == tallest_carpet
+pub live frame = Frame { builds: @builds, rows: @rows, width: @width, height: @height }
+pub live span = Span { first: @builds.first_item(), last: @builds.last_item() }
+
+pub fn resize(pixels: Int) { @width = max(pixels, 2) }
+
+pub fn arrange(chosen: Arrangement) { @arrangement = chosen }
+
+pub fn search_for(text: Str) {
+  @search = text
+  @zoomed_rows = none
+}
+
+pub fn show_all() {
+  @zoomed_builds = none
+  @zoomed_rows = none
+}
+
+pub fn zoom(scale: F64) { @zoomed_builds = @builds.moved(0.5, 0.5, scale) }
+
+pub fn zoom_rows(scale: F64, about: F64 = 0.0) { @zoomed_rows = @rows.moved(about, about, scale) }
+
+// A gesture zooms through time, and only slides the rows.
+pub fn follow(motion: Motion) {
+  (across, down) = (F64(@width), F64(@height))
+  @zoomed_builds = @builds.moved((motion.x - motion.dx) / across, motion.x / across, motion.scale)
+  @zoomed_rows = @rows.moved(0.0, motion.dy / down, 1.0)
+}

@@ -1,0 +1,99 @@
+// The carpet, with the dates above it and the tests' names beside it.
+import browser
+import extra/gestures
+import ./axis { steps_per_item }
+import ./camera
+import ./paint { paint }
+import ./results
+import ./ruler { ticks_for }
+
+// A row has to be this many pixels high to have its name beside it.
+const least_named_row = 10
+
+pub view Carpet() {
+  <div class="loom">
+    <Ruler/>
+    <Names/>
+    <div class="cloth" style.height="{camera.height}px">
+      <Cloth/>
+      if camera.order.is_empty() { <p class="no-match">"No test has that in its name."</p> }
+    </div>
+  </div>
+}
+
+view Cloth() {
+  var pointers = gestures.Pointers()
+
+  task repaint {
+    restart on camera.frame, camera.order, results.threads
+
+    await next_draw()
+    canvas = document.element("canvas#carpet")
+    paint(canvas, camera.frame, results.threads, camera.order)
+  }
+
+  <canvas
+    id="carpet"
+    tabindex="0"
+    role="img"
+    aria-label="Carpet of test runs. The arrow keys move it, and plus and minus zoom."
+    class.holds-rows={not camera.rows.shows_all()}
+    on.mount={ResizeObserver(_ => camera.resize(element.client_width)).observe(element)}
+    on.pointerdown={if event.button == 0 { @pointers.press(event) }}
+    on.pointermove={if @pointers.move(event) is some(motion) { camera.follow(motion) }}
+    on.pointerup={@pointers.lift(event)}
+    on.pointercancel={@pointers.cancel(event)}
+    on.wheel={turn_wheel(event)}
+    on.keydown={press_key(event)}
+  ></canvas>
+}
+
+fn turn_wheel(event: PointerEvent) {
+  before = copy camera.frame
+  motion = gestures.wheel(event, always_zooms: event.dy.abs() > event.dx.abs())
+  if event.alt {
+    camera.zoom_rows(motion.scale, about: event.y / event.height)
+  } else {
+    camera.follow(motion)
+  }
+
+  // Once there's nothing more to zoom out to, the wheel scrolls the page.
+  if camera.frame != before or event.dy <= 0.0 or event.ctrl { event.prevent_default() }
+}
+
+fn press_key(event: KeyEvent) {
+  motion = gestures.key(event, F64(camera.width), F64(camera.height)) else return
+  event.prevent_default()
+  camera.follow(motion)
+}
+
+view Ruler() {
+  <div class="ruler" aria-hidden="true">
+    for tick in ticks_for(results.history.builds, camera.builds, camera.width) {
+      <span style.left="{camera.builds.share_at(tick.build) * 100.0}%">{tick.label}</span>
+    }
+  </div>
+}
+
+view Names() {
+  live row_height = camera.height * steps_per_item / camera.rows.length()
+
+  <div class="names">
+    if @row_height < least_named_row {
+      <p>"Make the rows taller to see their names."</p>
+    } else {
+      for row in camera.rows.first_item()..=camera.rows.last_item() {
+        test = camera.order.get(row) else continue
+        name = results.history.tests[test].name
+        <button
+          class="plain"
+          title={name}
+          style.top="{camera.rows.share_at(row) * 100.0}%"
+          style.height="{@row_height}px"
+        >
+          <bdi>{name}</bdi>
+        </button>
+      }
+    }
+  </div>
+}

@@ -1,0 +1,27 @@
+// Which tests the carpet shows, from top to bottom.
+import text_search
+import ./diagnosis { Cause }
+import ./history { Test }
+
+pub table Arrangement | label: Str {
+  by_cause            | "By cause"
+  by_name             | "By name"
+}
+
+// By cause, the tests that went bad together are neighbors, in the order that it happened.
+pub fn row_order(
+  tests: [Test],
+  causes: [Cause],
+  arrangement: Arrangement,
+  search: Str,
+) -> List<Int> {
+  var order = Set<Int>()
+  if arrangement == :by_cause {
+    for cause in causes.filter(cause => cause.kind != :lone).sorted_by(cause => cause.span.first) {
+      for test in cause.tests { order.add(test) }
+    }
+  }
+
+  for test in 0..tests.size { order.add(test) }
+  order.keys().filter(test => text_search.contains(tests[test].name, search.trim()))
+}

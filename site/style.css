@@ -25,6 +25,7 @@
 
 .page { display: grid; gap: 1rem; align-content: start; min-height: 100dvh; padding: 1rem 1.5rem 3rem }
 h1 { font: 600 1.75rem/1.1 "Iowan Old Style", Palatino, Georgia, serif }
+dialog.format { width: 38rem }
 
 main { display: grid; grid-template-columns: minmax(0, 1fr) 24rem; gap: 1.25rem 2rem }
 .workbench { --gap: 0.5rem; align-content: start }

@@ -1,14 +1,15 @@
+import uploads
 import widgets/tooltips
 import ./carpet_view { Carpet }
+import ./opening { OpenButtons, Problem }
+import ./results
 import ./toolbar { Legend, Toolbar }
+import ./words { counted }
 
 view Page() {
-  <div class="dark page">
-    <header class="row">
-      <h1>
-        <span class="ink-broken">"Broken"</span>" or just "<em class="ink-unreliable">"flaky"</em>
-      </h1>
-    </header>
+  <uploads.DropZone class="dark page" on.files={opening.open_files(value)}>
+    <Masthead/>
+    <Problem/>
     <main>
       <section class="stack workbench" aria-label="Carpet">
         <Toolbar/>
@@ -17,5 +18,20 @@ view Page() {
       </section>
     </main>
     <tooltips.Tooltips/>
-  </div>
+  </uploads.DropZone>
+}
+
+view Masthead() {
+  <header class="row">
+    <h1>
+      <span class="ink-broken">"Broken"</span>" or just "<em class="ink-unreliable">"flaky"</em>
+    </h1>
+    <p id="source" class="muted">
+      history = results.history
+      "{results.file_name else "A made-up sample"}: "
+      "{counted(history.tests.sum(test => test.runs.size), "result")} of "
+      "{counted(history.tests.size, "test")}, on {counted(history.machines.size, "machine")}"
+    </p>
+    <OpenButtons/>
+  </header>
 }

@@ -34,6 +34,11 @@ pub fn search_for(text: Str) {
   @zoomed_rows = none
 }
 
+pub fn reset() {
+  search_for("")
+  show_all()
+}
+
 pub fn show_all() {
   @zoomed_builds = none
   @zoomed_rows = none

@@ -1,0 +1,82 @@
+import test_tabs { BrowserTab, css, wait }
+import ./shop { carpet_point, open_with, point_at, shop, text_of }
+import ./sketches { passes, sketch }
+
+with test_tabs
+
+fn color_at(tab: BrowserTab, across: F64, down: F64) -> Text {
+  (x, y) = carpet_point(tab, across, down)
+  color = tab.color_at(css("#carpet"), x, y)
+  "#{color.r.hex(2)}{color.g.hex(2)}{color.b.hex(2)}"
+}
+
+test "each run is painted in its test's row, at its build, in its color" {
+  tab = open_with(shop())
+  expect text_of(tab, ".names button") == "cart | checkout | login | search | mail | print | tax"
+  expect color_at(tab, 0.295, 0.5 / 7.0) == "#17494d"
+  expect color_at(tab, 0.315, 0.5 / 7.0) == "#666c7a"
+  expect color_at(tab, 0.335, 0.5 / 7.0) == "#ff5c5c"
+  expect color_at(tab, 0.502, 2.5 / 7.0) == "#ffc247"
+  expect color_at(tab, 0.507, 2.5 / 7.0) == "#54481f"
+  expect color_at(tab, 0.802, 4.5 / 7.0) == "#ffffff"
+}
+
+test "rows can be put in order of name, and searched" {
+  tab = open_with(shop())
+  tab.click("By name")
+  expect text_of(tab, ".names button") == "cart | checkout | login | mail | print | search | tax"
+  expect color_at(tab, 0.802, 3.5 / 7.0) == "#ffffff"
+  tab.type("Find a test", "CH")
+  expect text_of(tab, ".names button") == "checkout | search"
+  expect color_at(tab, 0.975, 0.75) == "#ff5c5c"
+  tab.type("Find a test", "nothing")
+  expect tab.is_visible("No test has that in its name.")
+}
+
+test "a lone failure among 5,000 builds is painted at every zoom" {
+  set_time_limit(120s)
+  tab = open_with(sketch([("a", passes(2500) + "x" + passes(2499))]))
+  while tab.is_enabled("Zoom in") {
+    expect color_at(tab, 0.5005, 0.5) == "#ffffff" and color_at(tab, 0.48, 0.5) != "#ffffff"
+    tab.click("Zoom in")
+  }
+
+  expect color_at(tab, 0.6, 0.5) == "#ffffff" and tab.has_text(css("#in-view"), "· 4 builds")
+}
+
+test "a lone failure is painted when there are more tests than pixels" {
+  set_time_limit(120s)
+  tests = List.filled_by(1200, n => (n.zero_pad(4), "..{if n == 600 { "x" } else { "." }}.."))
+  tab = open_with(sketch(tests))
+  expect color_at(tab, 0.5, 0.501) == "#ffffff" and tab.count(css(".names button")) == 0
+  for _ in 0..5 { tab.click("Taller rows") }
+  expect tab.count(css(".names button")) == 38
+}
+
+test "dragging moves through time until the button is let go" {
+  tab = open_with(shop())
+  tab.click("Zoom in")
+  expect text_of(tab, "#in-view") == "26 Jan – 16 Mar 2026 · 50 builds"
+  point_at(tab, 0.2, 0.5)
+  tab.pointer_down()
+  point_at(tab, 0.41, 0.5)
+  tab.pointer_up()
+  point_at(tab, 0.9, 0.5)
+  expect text_of(tab, "#in-view") == "15 Jan – 6 Mar 2026 · 51 builds"
+}
+
+test "the wheel zooms in on the pointer, and the 0 key zooms back out" {
+  tab = open_with(shop())
+  for _ in 0..40 { tab.scroll_by(css("#carpet"), 0.0, -300.0) }
+  expect tab.has_text(css("#in-view"), "Feb 2026") and tab.is_disabled("Zoom in")
+  tab.press_in(css("#carpet"), "0")
+  expect tab.is_disabled("Zoom out")
+}
+
+test "a narrower window is painted again, to fit" {
+  tab = open_with(shop())
+  tab.resize(390, 800)
+  wait(100ms)
+  expect color_at(tab, 0.802, 4.5 / 7.0) == "#ffffff"
+  expect not tab.overflows_horizontally(css("html"))
+}

@@ -1,0 +1,42 @@
+import test_tabs { css, open_tab }
+import ./shop { drop_file, open_with, shop, text_of }
+
+with test_tabs
+
+test "a file replaces the sample, and the view starts over" {
+  tab = open_tab("/")
+  tab.click("Zoom in")
+  tab.type("Find a test", "db/")
+  drop_file(tab, "shop.csv", write_results(shop()))
+  expect text_of(tab, "#source") == "shop.csv: 713 results of 7 tests, on 1 machine"
+  expect text_of(tab, "#in-view") == "1 Jan – 10 Apr 2026 · 100 builds"
+  expect tab.count(css(".names button")) == 7
+  tab.click("Back to the sample")
+  expect tab.count(css(".names button")) == 40
+}
+
+test "a file that can't be read says why, and leaves what was open" {
+  tab = open_with(shop())
+  drop_file(tab, "bad.csv", "test,build,attempt,machine,outcome\n")
+  expect text_of(tab, ".alert span") == "bad.csv wasn't opened. Its header lacks: started, seconds."
+  drop_file(tab, "photo.csv", [255, 216, 255])
+  expect text_of(tab, ".alert span") == "photo.csv wasn't opened. It isn't UTF-8 text."
+  tab.drop_files(css("h1"), ["shop.csv", "bad.csv"])
+  expect text_of(tab, ".alert span") == "Open one file at a time, with all of the results in it."
+  expect tab.count(css(".names button")) == 7
+  tab.click("Dismiss")
+  expect tab.count(css(".alert")) == 0
+}
+
+test "the downloaded sample opens as the same results" {
+  set_time_limit(120s)
+  tab = open_tab("/")
+  (_, counts) = text_of(tab, "#source").cut(':')
+  tab.click("File format")
+  tab.click("Download the sample")
+  tab.click("Close")
+  drop_file(tab, "sample.csv", tab.downloads()[0].body)
+  expect text_of(tab, "#source") == "sample.csv:{counts else ""}"
+}
+
+test "the example of the format can be read" { expect read_results(example).tests.size == 2 }

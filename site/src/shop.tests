@@ -1,0 +1,48 @@
+// A small history that the page tests share, simple enough to work out by hand.
+import test_tabs { BrowserTab, css, open_tab, wait }
+import ./history { History }
+import ./results_file { write_results }
+import ./sketches { failures, passes, sketch }
+
+// There are 100 builds, from 1 January to 10 April. Their 12 reruns take 13 minutes:
+//   build 35          1 minute, after mail, cart and checkout failed
+//   build 52          2 minutes, after login and tax failed
+//   50, and 54 to 68  9 of 1 minute, after login failed
+//   build 80          1 minute, after mail failed
+pub fn shop() -> History {
+  sketch([
+    ("cart", passes(30) + "sss" + failures(7) + passes(60)),
+    ("checkout", passes(31) + "sss" + failures(6) + passes(60)),
+    ("login", passes(50) + "r.".repeat(10) + passes(30)),
+    ("mail", passes(35) + "r" + passes(44) + "r" + passes(19)),
+    ("print", "s".repeat(100)),
+    ("search", passes(95) + failures(5)),
+    ("tax", passes(52) + "r" + passes(47)),
+  ])
+}
+
+pub fn open_with(history: History) -> BrowserTab {
+  tab = open_tab("/")
+  tab.resize(1400, 900)
+  drop_file(tab, "shop.csv", write_results(history))
+  tab
+}
+
+pub fn drop_file(tab: BrowserTab, name: Str, contents: [u8]) {
+  tab.add_file(name, "text/csv", contents)
+  tab.drop_files(css("h1"), [name])
+  wait(100ms)
+}
+
+pub fn text_of(tab: BrowserTab, selector: Str) -> Text { tab.texts(css(selector)).join(" | ") }
+
+// Where a point is on the carpet, given as a share of its width and of its height.
+pub fn carpet_point(tab: BrowserTab, across: F64, down: F64) -> (F64, F64) {
+  box = tab.bounding_box(css("#carpet"))
+  (across * box.width, down * box.height)
+}
+
+pub fn point_at(tab: BrowserTab, across: F64, down: F64) {
+  (x, y) = carpet_point(tab, across, down)
+  tab.point_at(css("#carpet"), x, y)
+}

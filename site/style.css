@@ -14,6 +14,7 @@
   --lone: #ffffff;
   --healthy: #4fdcc0;
   --cursor: #7cc4ff;
+  --spent: #4a6480;
   --bare: #05080b;
 }
 
@@ -31,6 +32,6 @@ main { display: grid; grid-template-columns: minmax(0, 1fr) 24rem; gap: 1.25rem 
 .workbench { --gap: 0.5rem; align-content: start }
 
 @media (width < 62rem) {
-  .page { padding-inline: 1rem }
+  .page { padding-inline: 1rem 1.4rem }
   main { grid-template-columns: minmax(0, 1fr) }
 }

@@ -1,6 +1,7 @@
 import uploads
 import widgets/tooltips
 import ./carpet_view { Carpet }
+import ./cursors_view { Measurement, RerunChart }
 import ./opening { OpenButtons, Problem }
 import ./results
 import ./toolbar { Legend, Toolbar }
@@ -13,8 +14,9 @@ view Page() {
     <main>
       <section class="stack workbench" aria-label="Carpet">
         <Toolbar/>
-        <Carpet/>
+        <Carpet><RerunChart repaired={[]}/></Carpet>
         <Legend/>
+        <Measurement/>
       </section>
     </main>
     <tooltips.Tooltips/>

@@ -10,7 +10,8 @@ import ./ruler { ticks_for }
 // A row has to be this many pixels high to have its name beside it.
 const least_named_row = 10
 
-pub view Carpet() {
+// Its children go in the same grid, so that they line up with the builds.
+pub view Carpet(children: view()) {
   <div class="loom">
     <Ruler/>
     <Names/>
@@ -18,6 +19,7 @@ pub view Carpet() {
       <Cloth/>
       if camera.order.is_empty() { <p class="no-match">"No test has that in its name."</p> }
     </div>
+    children()
   </div>
 }
 

@@ -4,6 +4,7 @@ import icons { Icon }
 import uploads
 import widgets/dialog
 import ./camera
+import ./cursors
 import ./history { History }
 import ./results
 import ./results_file { read_results, write_results }
@@ -46,6 +47,7 @@ fn show_sample() {
 fn show(take history: History, file_name: Text?) {
   @problem = none
   camera.reset()
+  cursors.reset()
   results.replace(history, file_name)
 }
 

@@ -20,3 +20,19 @@ pub fn days_text(history: History, span: Span) -> Text {
   start = if first.year == last.year { "{first.day} {month_name(first)}" } else { day_text(from) }
   "{start} – {day_text(to)}"
 }
+
+pub fn duration_text(millis: Int) -> Text {
+  if 0 < millis < 1000 { return "{millis} ms" }
+  seconds = (millis + 500) / 1000
+  if seconds < 60 { return "{seconds} s" }
+  if seconds < 3600 { return in_sixties(seconds, "min", "s") }
+  in_sixties((seconds + 30) / 60, "h", "min")
+}
+
+fn in_sixties(count: Int, large: Str, small: Str) -> Text {
+  whole = "{(count / 60).with_commas()} {large}"
+  if count % 60 == 0 { whole } else { "{whole} {count % 60} {small}" }
+}
+
+expect [40, 59_499, 59_500, 90_000].map(duration_text) == ["40 ms", "59 s", "1 min", "1 min 30 s"]
+expect [3_599_600, 7_170_000, 7_260_000].map(duration_text) == ["1 h", "2 h", "2 h 1 min"]

@@ -23,9 +23,10 @@
 .ink-machine { color: var(--machine) }
 .ink-lone { color: var(--lone) }
 .ink-healthy { color: var(--healthy) }
+.kind { font-size: 0.72rem; font-weight: 600; letter-spacing: 0.05em; text-transform: uppercase }
 
 .page { display: grid; gap: 1rem; align-content: start; min-height: 100dvh; padding: 1rem 1.5rem 3rem }
-h1 { font: 600 1.75rem/1.1 "Iowan Old Style", Palatino, Georgia, serif }
+h1 { margin-right: 0.75rem; font: 600 1.75rem/1.1 "Iowan Old Style", Palatino, Georgia, serif }
 dialog.format { width: 38rem }
 
 main { display: grid; grid-template-columns: minmax(0, 1fr) 24rem; gap: 1.25rem 2rem }

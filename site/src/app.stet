@@ -3,6 +3,7 @@ import widgets/tooltips
 import ./carpet_view { Carpet }
 import ./cursors_view { Measurement, RerunChart }
 import ./opening { OpenButtons, Problem }
+import ./repairs_view { Repairs }
 import ./results
 import ./toolbar { Legend, Toolbar }
 import ./words { counted }
@@ -14,10 +15,11 @@ view Page() {
     <main>
       <section class="stack workbench" aria-label="Carpet">
         <Toolbar/>
-        <Carpet><RerunChart repaired={[]}/></Carpet>
+        <Carpet><RerunChart repaired={repairs_view.repaired}/></Carpet>
         <Legend/>
         <Measurement/>
       </section>
+      <aside class="stack"><Repairs/></aside>
     </main>
     <tooltips.Tooltips/>
   </uploads.DropZone>

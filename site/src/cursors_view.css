@@ -1,5 +1,11 @@
-.caption { grid-area: 3 / 1; display: grid; align-content: end; font-size: 0.75rem; text-align: end }
-.caption span { color: var(--muted-foreground) }
+.caption {
+  grid-area: 3 / 1;
+  display: grid;
+  align-content: end;
+  padding-right: 0.8rem;
+  font-size: 0.75rem;
+  text-align: end;
+}
 
 #reruns {
   grid-area: 3 / 2;
@@ -20,7 +26,7 @@
   margin-right: 1px;
   background: var(--spent);
 }
-.bar div { flex: 1; background: var(--healthy); transition: height 0.25s }
+.saved { flex: 1; background: var(--healthy) }
 
 /* Its shadow dims the bars that are outside the cursors. */
 .measured { inset-block: 0; background: #7cc4ff12; box-shadow: 0 0 0 100vw #111316b8 }

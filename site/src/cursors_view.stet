@@ -15,13 +15,14 @@ pub view RerunChart(repaired: [Int]) {
 
   <p class="caption">
     <b>"Time on reruns"</b>
-    <span>"Up to {duration_text(@tallest)} in {counted(@bars[0].builds.size(), "build")}"</span>
+    <span class="muted">"Up to {duration_text(@tallest)} in {counted(@bars[0].builds.size(), "build")}"</span>
+    <span class="wide-only ink-healthy">"Saved by the repairs"</span>
   </p>
   <Brush>
     for bar in @bars key bar.builds.first {
       if bar.bill.millis == 0 { continue }
       <Stretch class="bar" builds={bar.builds} style.height="{percent(bar.bill.millis, @tallest)}%">
-        <div style.height="{percent(bar.bill.saved_millis, bar.bill.millis)}%"></div>
+        <div class="saved" style.height="{percent(bar.bill.saved_millis, bar.bill.millis)}%"></div>
       </Stretch>
     }
     <Stretch class="measured" builds={cursors.span}/>

@@ -6,6 +6,7 @@ import widgets/dialog
 import ./camera
 import ./cursors
 import ./history { History }
+import ./repairs_view
 import ./results
 import ./results_file { read_results, write_results }
 import ./sample { sample_history }
@@ -48,6 +49,7 @@ fn show(take history: History, file_name: Text?) {
   @problem = none
   camera.reset()
   cursors.reset()
+  repairs_view.reset()
   results.replace(history, file_name)
 }
 

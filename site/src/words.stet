@@ -1,5 +1,6 @@
 // How the page writes numbers, times and findings. Dates are in UTC.
 import time
+import ./diagnosis { Cause }
 import ./history { History, Span }
 
 pub fn counted(count: Int, noun: Str) -> Text {
@@ -36,3 +37,26 @@ fn in_sixties(count: Int, large: Str, small: Str) -> Text {
 
 expect [40, 59_499, 59_500, 90_000].map(duration_text) == ["40 ms", "59 s", "1 min", "1 min 30 s"]
 expect [3_599_600, 7_170_000, 7_260_000].map(duration_text) == ["1 h", "2 h", "2 h 1 min"]
+
+// Rounding never makes "some" into none or all.
+pub fn percent_text(part: Int, whole: Int) -> Text {
+  if part == 0 { return "0%" }
+  match (part * 100 + whole / 2) / whole {
+    0 => "<1%"
+    100 if part < whole => ">99%"
+    percent => "{percent}%"
+  }
+}
+
+expect [0, 1, 666, 999, 1000].map(n => percent_text(n, 1000))
+  == ["0%", "<1%", "67%", ">99%", "100%"]
+
+pub fn cause_title(history: History, cause: Cause) -> Text {
+  if cause.machine is some(machine) { return history.machines[machine] }
+  first = history.tests[cause.tests[0]].name
+  match cause.tests {
+    [_] => first
+    [_, second] => "{first} and {history.tests[second].name}"
+    else => "{first} and {cause.tests.size - 1} more"
+  }
+}

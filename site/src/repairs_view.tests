@@ -1,0 +1,66 @@
+import test_tabs { BrowserTab, css }
+import ./shop { drop_file, open_with, shop, text_of }
+
+with test_tabs
+
+fn pick(tab: BrowserTab, title: Str) { tab.click(css(".stakes b", text: title)) }
+
+fn picked(tab: BrowserTab) -> Text { text_of(tab, ".stakes :checked + b") }
+
+test "the best repairs are picked, with what they would have saved" {
+  tab = open_with(shop())
+  expect tab.texts(css("#saving p")) == [
+    "3 repairs would have saved",
+    "12 min",
+    "92% of the 13 min between the cursors, or 11 of 12 reruns.",
+  ]
+  expect text_of(tab, ".ladder b") == "69% | 85% | 92% | 100% | 100%"
+  expect text_of(tab, ".stakes b") == "login | mail | tax | cart and checkout"
+  expect tab.texts(css(".stakes small")) == [
+    "Behind 10 reruns. Saves 9 min alone.", "Behind 2 reruns. Saves 1 min alone.",
+    "Behind 1 rerun. Saves nothing alone.", "Behind 1 rerun. Saves nothing alone.",
+  ]
+  tab.click("Best 2")
+  expect picked(tab) == "login | tax" and text_of(tab, ".figure") == "11 min"
+}
+
+test "a rerun isn't saved until all that's behind it is picked" {
+  tab = open_with(shop())
+  for title in ["login", "mail", "tax", "cart and checkout"] { pick(tab, title) }
+  expect picked(tab) == "cart and checkout" and text_of(tab, ".figure") == "0 s"
+  pick(tab, "mail")
+  expect text_of(tab, ".figure") == "2 min"
+}
+
+test "the chart colors the reruns that are saved" {
+  tab = open_with(shop())
+  tab.click("Best 1")
+  saved = tab.bounding_boxes(css(".bar .saved")).filter(box => box.height > 0.0).map(box => box.x)
+  bars = tab.bounding_boxes(css(".bar")).map(box => box.x)
+  expect saved == bars[1..2] + bars[3..11]
+}
+
+test "the plan follows the cursors" {
+  tab = open_with(shop())
+  for _ in 0..7 { tab.press_in("Start cursor", "shift+right") }
+  expect picked(tab) == "mail" and text_of(tab, ".figure") == "1 min"
+  tab.press_in("Start cursor", "end")
+  expect tab.is_visible("Nothing was rerun between the cursors.")
+}
+
+test "a new file forgets what was picked, and a rerun of a pass is never saved" {
+  tab = open_with(shop())
+  pick(tab, "mail")
+  tab.press_in("Start cursor", "shift+right")
+  drop_file(
+    tab,
+    "one.csv",
+    """
+      test,build,attempt,machine,outcome,started,seconds
+      a,1,1,oak,passed,2026-03-01,5
+      a,1,2,oak,passed,2026-03-01,5
+      """,
+  )
+  expect tab.texts(css("#saving p"))[..2] == ["0 repairs would have saved", "0 s"]
+  expect tab.has_text(css("#small-print"), "No repair saves the 1 rerun that followed no failure.")
+}

@@ -32,6 +32,15 @@ dialog.format { width: 38rem }
 main { display: grid; grid-template-columns: minmax(0, 1fr) 24rem; gap: 1.25rem 2rem }
 .workbench { --gap: 0.5rem; align-content: start }
 
+aside { display: flex; flex-direction: column; gap: 0.5rem }
+.panel { display: grid; grid-template-columns: minmax(0, 1fr); gap: 0.75rem; padding: 0.25rem 2px }
+
+/* Beside the carpet, a long panel scrolls by itself, so that the carpet stays in sight. */
+@media (width >= 62rem) {
+  aside { contain: size; min-height: 44rem }
+  .panel { overflow-y: auto; scrollbar-width: thin }
+}
+
 @media (width < 62rem) {
   .page { padding-inline: 1rem 1.4rem }
   main { grid-template-columns: minmax(0, 1fr) }

@@ -1,10 +1,13 @@
 import uploads
+import widgets/tabs
 import widgets/tooltips
 import ./carpet_view { Carpet }
 import ./cursors_view { Measurement, RerunChart }
+import ./findings_view { Alarm, Findings }
 import ./opening { OpenButtons, Problem }
 import ./repairs_view { Repairs }
 import ./results
+import ./selection { Panel }
 import ./toolbar { Legend, Toolbar }
 import ./words { counted }
 
@@ -19,7 +22,7 @@ view Page() {
         <Legend/>
         <Measurement/>
       </section>
-      <aside class="stack"><Repairs/></aside>
+      <Sidebar/>
     </main>
     <tooltips.Tooltips/>
   </uploads.DropZone>
@@ -38,4 +41,25 @@ view Masthead() {
     </p>
     <OpenButtons/>
   </header>
+}
+
+view Sidebar() {
+  <aside>
+    <Alarm/>
+    <tabs.Tabs
+      id="panels"
+      aria-label="Panels"
+      items={Panel.all}
+      selected={selection.panel}
+      on.select={selection.open_panel(value)}
+    >
+      view label(panel) { {panel.label} }
+    </tabs.Tabs>
+    <tabs.Panel id="panels" class="panel">
+      match selection.panel {
+        :repairs => <Repairs/>
+        :findings => <Findings/>
+      }
+    </tabs.Panel>
+  </aside>
 }

@@ -52,6 +52,13 @@ pub fn Axis.moved(self, from: F64, to: F64, scale: F64) -> Axis {
   @showing(start, start + length)
 }
 
+// The view that's this share of the way to another.
+pub fn Axis.toward(self, goal: Axis, share: F64) -> Axis {
+  thousandths = (share * 1000.0).to_int_clamped(0, 1000)
+  start = @start + (goal.start - @start) * thousandths / 1000
+  @showing(start, @end + (goal.end - @end) * thousandths / 1000)
+}
+
 // How far across the view an item begins, where 0 and 1 are the view's edges.
 pub fn Axis.share_at(self, item: Int) -> F64 {
   F64(item * steps_per_item - @start) / F64(@length())

@@ -37,7 +37,8 @@
   text-overflow: ellipsis;
   white-space: nowrap;
 }
-.names button:hover { color: var(--foreground) }
+.names button:hover, .names .is-lit { color: var(--foreground) }
+.names .is-lit { background: linear-gradient(to left, #7cc4ff40, transparent); font-weight: 700 }
 
 .cloth { grid-area: 2 / 2; background: var(--bare) }
 canvas { display: block; width: 100%; height: 100%; cursor: crosshair; touch-action: pan-y }

@@ -6,6 +6,7 @@ import ./camera
 import ./paint { paint }
 import ./results
 import ./ruler { ticks_for }
+import ./selection
 
 // A row has to be this many pixels high to have its name beside it.
 const least_named_row = 10
@@ -89,6 +90,7 @@ view Names() {
         name = results.history.tests[test].name
         <button
           class="plain"
+          class.is-lit={selection.lit.has(test)}
           title={name}
           style.top="{camera.rows.share_at(row) * 100.0}%"
           style.height="{@row_height}px"

@@ -15,7 +15,9 @@ pub view RerunChart(repaired: [Int]) {
 
   <p class="caption">
     <b>"Time on reruns"</b>
-    <span class="muted">"Up to {duration_text(@tallest)} in {counted(@bars[0].builds.size(), "build")}"</span>
+    <span class="muted">
+      "Up to {duration_text(@tallest)} in {counted(@bars[0].builds.size(), "build")}"
+    </span>
     <span class="wide-only ink-healthy">"Saved by the repairs"</span>
   </p>
   <Brush>

@@ -103,7 +103,7 @@ fn Inquiry.blame_group(edit self, group: Group, history: History) {
   var span = group.spells[0].span
   for spell in group.spells {
     @blame_next_cause(spell.test, history.tests[spell.test], spell.span)
-    span = Span { first: min(span.first, spell.span.first), last: max(span.last, spell.span.last) }
+    span = span.joined(spell.span)
   }
 
   @causes.push(Cause {

@@ -24,6 +24,10 @@ pub fn Span.overlaps(self, other: Span) -> Bool {
   max(@first, other.first) <= min(@last, other.last)
 }
 
+pub fn Span.joined(self, other: Span) -> Span {
+  Span { first: min(@first, other.first), last: max(@last, other.last) }
+}
+
 pub fn History.span(self) -> Span { Span { first: 0, last: @builds.size - 1 } }
 
 pub fn Test.runs_in(self, span: Span) -> [Run] {

@@ -10,6 +10,7 @@ import ./repairs_view
 import ./results
 import ./results_file { read_results, write_results }
 import ./sample { sample_history }
+import ./selection
 
 const example = """
   test,build,attempt,machine,outcome,started,seconds
@@ -50,6 +51,7 @@ fn show(take history: History, file_name: Text?) {
   camera.reset()
   cursors.reset()
   repairs_view.reset()
+  selection.reset()
   results.replace(history, file_name)
 }
 

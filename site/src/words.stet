@@ -60,3 +60,28 @@ pub fn cause_title(history: History, cause: Cause) -> Text {
     else => "{first} and {cause.tests.size - 1} more"
   }
 }
+
+pub fn cause_story(history: History, cause: Cause) -> Text {
+  if cause.kind == :machine {
+    return "{counted(cause.tests.size, "test")} failed here while passing on the other machines."
+  }
+
+  turn = turn_text(history, cause.onset, is_break: cause.kind == :broken)
+  if cause.tests.size == 1 { return turn }
+  "{turn} When one fails, another does {cause.percent_together}% of the time."
+}
+
+fn turn_text(history: History, onset: Span?, is_break: Bool = false) -> Text {
+  match onset {
+    some(range) if is_break => "Broke {range_text(history, range)}."
+    some(range) => "Probably turned unreliable {range_text(history, range)}."
+    none if is_break => "Broken from the first run."
+    none => "Unreliable from the start."
+  }
+}
+
+fn range_text(history: History, range: Span) -> Text {
+  (first, last) = (history.builds[range.first].name, history.builds[range.last].name)
+  if range.size() == 1 { return "in build {last}" }
+  "in one of the {counted(range.size(), "build")} from {first} to {last}"
+}

@@ -1,0 +1,60 @@
+// The breaks, unreliable spells and troubled machines that were found.
+import ./diagnosis { Cause }
+import ./results
+import ./selection
+import ./words { cause_story, cause_title, counted, days_text }
+
+// What's still going on comes first, with breaks ahead of the rest. Then the latest is first.
+fn by_urgency(causes: [Cause]) -> List<Int> {
+  List.filled_by(causes.size, at => at).filter(at => causes[at].kind != :lone).sorted_by(at => {
+    cause = causes[at]
+    (not cause.is_ongoing, not is_open_break(cause), -cause.span.first)
+  })
+}
+
+fn is_open_break(cause: Cause) -> Bool { cause.is_ongoing and cause.kind == :broken }
+
+live findings = by_urgency(results.diagnosis.causes)
+
+// Real breakage is what hides among the reruns, so it's announced above every panel.
+pub view Alarm() {
+  breaks = @findings.filter(at => is_open_break(results.diagnosis.causes[at]))
+  latest = breaks.first() else return
+
+  <button id="alarm" class="plain" on.click={selection.show_finding(latest)}>
+    <b>
+      "{counted(breaks.sum(at => results.diagnosis.causes[at].tests.size), "test")} still broken."
+    </b>
+    " Reruns won't help."
+  </button>
+}
+
+pub view Findings() {
+  if @findings.is_empty() {
+    <p class="empty">"No test was found broken or unreliable, and no machine in trouble."</p>
+  }
+  <ul class="findings">
+    for number in @findings {
+      <Finding number={number} cause={results.diagnosis.causes[number]}/>
+    }
+  </ul>
+}
+
+view Finding(number: Int, cause: Cause) {
+  <li class="ink-{cause.kind.name}">
+    <button
+      class="plain"
+      aria-pressed={selection.finding == number}
+      on.click={selection.show_finding(number)}
+    >
+      <span class="row">
+        <span class="kind">
+          {cause.kind.label}{if cause.is_ongoing { " · not mended" } else { "" }}
+        </span>
+        <small class="muted end">{days_text(results.history, cause.span)}</small>
+      </span>
+      <b>{cause_title(results.history, cause)}</b>
+      <span class="muted story">{cause_story(results.history, cause)}</span>
+    </button>
+  </li>
+}

@@ -1,0 +1,51 @@
+import test_tabs { css, wait }
+import ./shop { open_with, shop, text_of }
+import ./sketches { passes, sketch }
+
+with test_tabs
+
+test "findings say what turned and when, with a range for a break among skips" {
+  tab = open_with(shop())
+  tab.click("Findings")
+  expect text_of(tab, ".findings b") == "search | login | cart and checkout"
+  expect text_of(tab, ".findings small")
+    == "6 Apr – 10 Apr 2026 | 20 Feb – 10 Mar 2026 | 3 Feb – 9 Feb 2026"
+  expect tab.texts(css(".story")) == [
+    "Broke in build 95.",
+    "Probably turned unreliable in one of the 6 builds from 45 to 50.",
+    "Broke in one of the 3 builds from 31 to 33. When one fails, another does 85% of the time.",
+  ]
+}
+
+test "choosing a finding brings it into view, even if a search had hidden it" {
+  tab = open_with(shop())
+  tab.type("Find a test", "tax")
+  tab.click("Findings")
+  tab.click(css(".findings b", text: "cart and checkout"))
+  wait(1s)
+  expect text_of(tab, "#in-view") == "28 Jan – 13 Feb 2026 · 17 builds"
+  expect text_of(tab, ".names .is-lit") == "cart | checkout"
+}
+
+test "the alarm leads to the open break, and the glide there can be interrupted" {
+  tab = open_with(shop())
+  tab.click("1 test still broken. Reruns won't help.")
+  expect text_of(tab, ".names .is-lit") == "search"
+  wait(100ms)
+  tab.click("Show everything")
+  wait(1s)
+  expect tab.has_text(css("#in-view"), "· 100 builds")
+}
+
+test "trouble on one machine is named for the machine, and raises no alarm" {
+  tab = open_with(sketch([("a", passes(60) + ".x.".repeat(10))], machines: ["oak", "elm", "ash"]))
+  tab.click("Findings")
+  expect text_of(tab, ".findings b") == "elm" and tab.count(css("#alarm")) == 0
+  expect text_of(tab, ".story") == "1 test failed here while passing on the other machines."
+}
+
+test "a clean history has no findings" {
+  tab = open_with(sketch([("a", "..x..")]))
+  tab.click("Findings")
+  expect tab.is_visible("No test was found broken or unreliable, and no machine in trouble.")
+}

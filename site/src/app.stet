@@ -8,6 +8,7 @@ import ./opening { OpenButtons, Problem }
 import ./repairs_view { Repairs }
 import ./results
 import ./selection { Panel }
+import ./test_view { TestPanel }
 import ./toolbar { Legend, Toolbar }
 import ./words { counted }
 
@@ -59,6 +60,7 @@ view Sidebar() {
       match selection.panel {
         :repairs => <Repairs/>
         :findings => <Findings/>
+        :test => <TestPanel/>
       }
     </tabs.Panel>
   </aside>

@@ -8,6 +8,9 @@ const least_mark = 2
 // Single runs are drawn once a build is this many pixels wide.
 const close_build_width = 8
 
+// A pointer that's within this many pixels of a failure is taken to mean it.
+const reach = 3
+
 pub type Pixels = Int where it >= least_mark
 
 pub data Frame { builds: Axis, rows: Axis, width: Pixels, height: Pixels }
@@ -78,4 +81,18 @@ fn Frame.patches(self, bands: [Band], down: Extent, least: Int) -> List<Patch> {
   }
 
   patches
+}
+
+pub data Spot { test: Int, build: Int }
+
+// From afar, many builds share a pixel, and the one that failed is the one that can be seen.
+pub fn Frame.spot_at(self, x: F64, y: F64, threads: [Thread], order: [Int]) -> Spot? {
+  test = try order.get(@rows.item_at(y / F64(@height)))
+  var step = @builds.step_at(x / F64(@width))
+  if not @is_close()
+      and threads[test].failures.min_by(it => (it.from - step).abs()) is some(nearest) {
+    if (nearest.from - step).abs() * @width <= reach * @builds.length() { step = nearest.from }
+  }
+
+  Spot { test, build: step / steps_per_item }
 }

@@ -41,3 +41,12 @@ test "the builds that could have broken a test are marked" {
 test "passes are tinted while a test is unreliable" {
   expect painted("..x..".repeat(4), 20) == ",,xx,".repeat(4)
 }
+
+test "pointing near a distant failure finds its build" {
+  history = sketch([("a", passes(500) + "x" + passes(499))])
+  threads = threads_of(history, diagnose(history))
+  frame = Frame { builds: Axis(1000), rows: Axis(1), width: 100, height: 10 }
+  expect frame.spot_at(52.0, 5.0, threads, [0]) == Spot { test: 0, build: 500 }
+  expect frame.spot_at(55.0, 5.0, threads, [0]) == Spot { test: 0, build: 550 }
+  expect frame.spot_at(55.0, 5.0, threads, []) is none
+}

@@ -5,7 +5,7 @@
   user-select: none;
 }
 
-.ruler, .names, .cloth { position: relative; overflow: clip }
+.ruler, .names { position: relative; overflow: clip }
 
 .ruler { grid-area: 1 / 2; height: 1.4rem }
 .ruler span {
@@ -40,9 +40,27 @@
 .names button:hover, .names .is-lit { color: var(--foreground) }
 .names .is-lit { background: linear-gradient(to left, #7cc4ff40, transparent); font-weight: 700 }
 
-.cloth { grid-area: 2 / 2; background: var(--bare) }
+.cloth { grid-area: 2 / 2; position: relative; background: var(--bare) }
 canvas { display: block; width: 100%; height: 100%; cursor: crosshair; touch-action: pan-y }
 canvas:active { cursor: grabbing }
 canvas.holds-rows { touch-action: none }
 .cloth:has(canvas:focus-visible) { outline: 2px solid var(--ring); outline-offset: 2px }
 .no-match { position: absolute; inset: 0; align-content: center; text-align: center }
+
+.ring { min-width: 2px; outline: 2px solid #7cc4ffb0; outline-offset: 2px; pointer-events: none }
+
+.hint {
+  position: absolute;
+  z-index: 2;
+  width: max-content;
+  max-width: min(24rem, 50%);
+  padding: 0.4rem 0.6rem;
+  border: 1px solid var(--input);
+  border-radius: 6px;
+  background: var(--popover);
+  font-size: 0.85rem;
+  overflow-wrap: anywhere;
+  pointer-events: none;
+  translate: 12px 16px;
+}
+.hint.flipped { translate: calc(-100% - 12px) 16px }

@@ -3,10 +3,14 @@ import browser
 import extra/gestures
 import ./axis { steps_per_item }
 import ./camera
+import ./carpet { Spot }
+import ./cursors_view { Stretch }
+import ./history { Span }
 import ./paint { paint }
 import ./results
 import ./ruler { ticks_for }
 import ./selection
+import ./test_view { Runs }
 
 // A row has to be this many pixels high to have its name beside it.
 const least_named_row = 10
@@ -18,6 +22,7 @@ pub view Carpet(children: view()) {
     <Names/>
     <div class="cloth" style.height="{camera.height}px">
       <Cloth/>
+      if selection.panel == :test and selection.spot is some(spot) { <Ring spot={spot}/> }
       if camera.order.is_empty() { <p class="no-match">"No test has that in its name."</p> }
     </div>
     children()
@@ -26,6 +31,16 @@ pub view Carpet(children: view()) {
 
 view Cloth() {
   var pointers = gestures.Pointers()
+  var hover: (F64, F64)? = none
+
+  fn move(event: PointerEvent) {
+    if @pointers.move(event) is some(motion) { camera.follow(motion) }
+    @hover = if @pointers.count() == 0 { (event.x, event.y) } else { none }
+  }
+
+  fn lift(event: PointerEvent) {
+    if @pointers.lift(event) and spot_at(event.x, event.y) is some(spot) { selection.inspect(spot) }
+  }
 
   task repaint {
     restart on camera.frame, camera.order, results.threads
@@ -43,12 +58,44 @@ view Cloth() {
     class.holds-rows={not camera.rows.shows_all()}
     on.mount={ResizeObserver(_ => camera.resize(element.client_width)).observe(element)}
     on.pointerdown={if event.button == 0 { @pointers.press(event) }}
-    on.pointermove={if @pointers.move(event) is some(motion) { camera.follow(motion) }}
-    on.pointerup={@pointers.lift(event)}
+    on.pointermove={move(event)}
+    on.pointerleave={@hover = none}
+    on.pointerup={lift(event)}
     on.pointercancel={@pointers.cancel(event)}
     on.wheel={turn_wheel(event)}
     on.keydown={press_key(event)}
   ></canvas>
+  if @hover is some((x, y)) { <Hint x={x} y={y}/> }
+}
+
+fn spot_at(x: F64, y: F64) -> Spot? { camera.frame.spot_at(x, y, results.threads, camera.order) }
+
+view Hint(x: F64, y: F64) {
+  spot = spot_at(x, y) else return
+
+  <div
+    class="hint"
+    class.flipped={x * 2.0 > F64(camera.width)}
+    style.left="{x}px"
+    style.top="{y}px"
+  >
+    <b>{results.history.tests[spot.test].name}</b>
+    <Runs spot={spot}/>
+  </div>
+}
+
+// It's drawn outside the runs that it marks, so that it can't hide them.
+view Ring(spot: Spot) {
+  row = camera.order.find(spot.test) else return
+
+  if camera.span.has(spot.build) and camera.rows.first_item() <= row <= camera.rows.last_item() {
+    <Stretch
+      class="ring"
+      builds={Span { first: spot.build, last: spot.build }}
+      style.top="{max(camera.rows.share_at(row), 0.0) * 100.0}%"
+      style.bottom="{max(1.0 - camera.rows.share_at(row + 1), 0.0) * 100.0}%"
+    />
+  }
 }
 
 fn turn_wheel(event: PointerEvent) {
@@ -91,6 +138,7 @@ view Names() {
         <button
           class="plain"
           class.is-lit={selection.lit.has(test)}
+          on.click={selection.inspect_test(test)}
           title={name}
           style.top="{camera.rows.share_at(row) * 100.0}%"
           style.height="{@row_height}px"

@@ -2,6 +2,8 @@
 import time
 import ./diagnosis { Cause }
 import ./history { History, Span }
+import ./periods { Period }
+import ./tally { Verdict }
 
 pub fn counted(count: Int, noun: Str) -> Text {
   "{count.with_commas()} {noun}{if count == 1 { "" } else { "s" }}"
@@ -69,6 +71,20 @@ pub fn cause_story(history: History, cause: Cause) -> Text {
   turn = turn_text(history, cause.onset, is_break: cause.kind == :broken)
   if cause.tests.size == 1 { return turn }
   "{turn} When one fails, another does {cause.percent_together}% of the time."
+}
+
+pub fn period_story(history: History, period: Period, before: Verdict?) -> Text {
+  counts = "Failed {period.tally.failures.with_commas()} of {counted(period.tally.total(), "run")}."
+  onset = period.onset else return counts
+  turn = match (before, period.verdict) {
+    (some(:broken), :healthy) => "Mended {range_text(history, onset)}."
+    (_, :healthy) => return counts
+    (some(:unreliable), :unreliable) =>
+      "Its rate changed around build {history.builds[onset.last].name}."
+    (_, verdict) => turn_text(history, onset, is_break: verdict == :broken)
+  }
+
+  "{counts} {turn}"
 }
 
 fn turn_text(history: History, onset: Span?, is_break: Bool = false) -> Text {

@@ -1,0 +1,14 @@
+h2 { font: 600 1.15rem var(--font-mono); overflow-wrap: anywhere }
+h3 { font-size: 1rem }
+
+.card { --gap: 0.6rem; padding: 0.75rem }
+.runs p { margin: 0 }
+.run-passed { color: var(--healthy) }
+.run-failed { color: var(--broken) }
+.steppers { --gap: 0.3rem }
+
+.periods { margin: 0; padding: 0; list-style: none }
+.periods li { margin: 0; border-top: 1px solid var(--border) }
+.periods li:hover { background: var(--muted) }
+.periods button { display: grid; width: 100%; padding: 0.4rem 0 }
+.story { font-size: 0.85rem }

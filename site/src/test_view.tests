@@ -1,0 +1,42 @@
+import test_tabs { css, wait }
+import ./shop { drop_file, open_with, point_at, shop, text_of }
+import ./results_file { write_results }
+import ./sketches { passes, sketch }
+
+with test_tabs
+
+test "a test's periods give its own range, which may be wider than its group's" {
+  tab = open_with(shop())
+  tab.click(css(".names button", text: "cart"))
+  expect tab.texts(css(".periods .story")) == [
+    "Failed 0 of 30 runs.",
+    "Failed 7 of 7 runs. Broke in one of the 4 builds from 30 to 33.",
+    "Failed 0 of 60 runs. Mended in build 40.",
+  ]
+  tab.click(css(".names button", text: "print"))
+  expect tab.is_visible("It was always skipped, so nothing is known about it.")
+}
+
+test "pointing at the carpet shows single runs, and a click keeps them" {
+  tab = open_with(shop())
+  runs =
+    "Build 35, 5 Feb 2026 | Attempt 1 failed on oak in 1 min | Attempt 2 passed on oak in 1 min"
+  point_at(tab, 0.355, 4.5 / 7.0)
+  expect text_of(tab, ".hint p") == runs and text_of(tab, ".hint > b") == "mail"
+  tab.pointer_down()
+  tab.pointer_up()
+  expect text_of(tab, "#build p") == runs and tab.is_disabled("Earlier failure")
+  tab.click("Later failure")
+  wait(500ms)
+  expect tab.is_visible("Build 80, 22 Mar 2026") and tab.count(css(".hint")) == 0
+  expect text_of(tab, "#in-view") == "18 Mar – 26 Mar 2026 · 9 builds"
+}
+
+test "a smaller file can be dropped while a test is pointed at and inspected" {
+  tab = open_with(shop())
+  point_at(tab, 0.9, 0.9)
+  tab.pointer_down()
+  tab.pointer_up()
+  drop_file(tab, "tiny.csv", write_results(sketch([("a", passes(1))])))
+  expect tab.is_visible("Click the carpet, or a test's name, to see its periods and its runs.")
+}

@@ -7,6 +7,7 @@ import ./findings_view { Alarm, Findings }
 import ./opening { OpenButtons, Problem }
 import ./repairs_view { Repairs }
 import ./results
+import ./scores_view { TestTable }
 import ./selection { Panel }
 import ./test_view { TestPanel }
 import ./toolbar { Legend, Toolbar }
@@ -24,6 +25,7 @@ view Page() {
         <Measurement/>
       </section>
       <Sidebar/>
+      <TestTable key={results.file_name else ""}/>
     </main>
     <tooltips.Tooltips/>
   </uploads.DropZone>

@@ -4,6 +4,7 @@ import ./carpet { Spot }
 import ./history { Span }
 import ./periods { Period }
 import ./results
+import ./scores_view { MachineTable }
 import ./selection
 import ./words { counted, day_text, days_text, duration_text, period_story }
 
@@ -15,6 +16,7 @@ pub view TestPanel() {
       <Steppers spot={spot}/>
     </div>
     <Periods test={spot.test}/>
+    <MachineTable test={spot.test}/>
   } else {
     <p class="empty">"Click the carpet, or a test's name, to see its periods and its runs."</p>
   }

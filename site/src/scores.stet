@@ -1,0 +1,39 @@
+// The rows of the page's two tables.
+import fields
+import ./history { History, Span }
+import ./periods { Period }
+import ./tally { tally_of }
+
+pub data TestScore { number: Int, name: Text, last_seen: Text, passed: Int, failed: Int, skipped: Int, rate: F64 }
+pub TestScore is fields.Fields
+
+pub data MachineScore { name: Text, passed: Int, failed: Int }
+pub MachineScore is fields.Fields
+
+pub fn test_scores(history: History, periods: [List<Period>], span: Span) -> List<TestScore> {
+  List.filled_by(history.tests.size, number => {
+    test = history.tests[number]
+    runs = test.runs_in(span)
+    tally = tally_of(runs)
+    latest = periods[number].last_where(period => tally.total() > 0 and period.span.overlaps(span))
+    TestScore {
+      number,
+      name: test.name,
+      last_seen: latest?.verdict.name else "not run",
+      passed: tally.passes,
+      failed: tally.failures,
+      skipped: runs.size - tally.total(),
+      rate: tally.rate(),
+    }
+  })
+}
+
+pub fn machine_scores(history: History, test: Int) -> List<MachineScore> {
+  var scores = List<MachineScore>()
+  for machine, name in history.machines {
+    tally = tally_of(history.tests[test].runs.filter(run => run.machine == machine))
+    if tally.total() > 0 { scores.push(MachineScore { name, passed: tally.passes, failed: tally.failures }) }
+  }
+
+  scores
+}

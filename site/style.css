@@ -27,12 +27,14 @@
 
 .page { display: grid; gap: 1rem; align-content: start; min-height: 100dvh; padding: 1rem 1.5rem 3rem }
 h1 { margin-right: 0.75rem; font: 600 1.75rem/1.1 "Iowan Old Style", Palatino, Georgia, serif }
+.how-to { max-width: none; font-size: 0.8rem }
 dialog.format { width: 38rem }
 
 main { display: grid; grid-template-columns: minmax(0, 1fr) 24rem; gap: 1.25rem 2rem }
 .workbench { --gap: 0.5rem; align-content: start }
 
 aside { display: flex; flex-direction: column; gap: 0.5rem }
+aside [role="tablist"] { flex: none }
 .panel { display: grid; grid-template-columns: minmax(0, 1fr); gap: 0.75rem; padding: 0.25rem 2px }
 
 /* Beside the carpet, a long panel scrolls by itself, so that the carpet stays in sight. */

@@ -23,6 +23,10 @@ view Page() {
         <Carpet><RerunChart repaired={repairs_view.repaired}/></Carpet>
         <Legend/>
         <Measurement/>
+        <p class="muted how-to">
+          "Scroll or pinch to zoom, drag to move, and click for a test's runs. "
+          "Drag across the chart to measure part of the history."
+        </p>
       </section>
       <Sidebar/>
       <TestTable key={results.file_name else ""}/>

@@ -11,6 +11,15 @@
 .findings { display: grid; gap: 0.4rem; margin: 0; padding: 0; list-style: none }
 .findings li { margin: 0; border-left: 3px solid; border-radius: 0 6px 6px 0 }
 .findings li:hover, .findings li:has([aria-pressed="true"]) { background: var(--muted) }
-.findings li > button { display: grid; width: 100%; padding: 0.4rem 0.7rem; color: inherit }
+.findings li > button {
+  display: grid;
+  justify-content: stretch;
+  gap: 0.1rem;
+  width: 100%;
+  padding: 0.4rem 0.7rem;
+  color: inherit;
+}
 .findings b { color: var(--foreground); overflow-wrap: anywhere }
 .story { font-size: 0.85rem }
+.members { gap: 0 0.8rem; padding: 0 0.7rem 0.5rem; font-size: 0.85rem }
+.members button { overflow-wrap: anywhere; white-space: normal }

@@ -56,5 +56,16 @@ view Finding(number: Int, cause: Cause) {
       <b>{cause_title(results.history, cause)}</b>
       <span class="muted story">{cause_story(results.history, cause)}</span>
     </button>
+    if selection.finding == number { <Members tests={cause.tests}/> }
   </li>
+}
+
+view Members(tests: [Int]) {
+  <div class="row members">
+    for test in tests {
+      <button class="link" on.click={selection.inspect_test(test)}>
+        {results.history.tests[test].name}
+      </button>
+    }
+  </div>
 }

@@ -25,6 +25,8 @@ test "choosing a finding brings it into view, even if a search had hidden it" {
   wait(1s)
   expect text_of(tab, "#in-view") == "28 Jan – 13 Feb 2026 · 17 builds"
   expect text_of(tab, ".names .is-lit") == "cart | checkout"
+  tab.click(css(".members button", text: "checkout"))
+  expect text_of(tab, "aside h2") == "checkout"
 }
 
 test "the alarm leads to the open break, and the glide there can be interrupted" {

@@ -8,7 +8,7 @@ import ./words { cause_title, counted, duration_text, percent_text }
 const most_repairs = 5
 
 // The list begins with this many causes, and any others that are picked.
-const short_list = 8
+const short_list = 6
 
 type Choice = best(count: Int) | own(causes: List<Int>)
 

@@ -4,7 +4,16 @@ import ./history { History, Span }
 import ./periods { Period }
 import ./tally { tally_of }
 
-pub data TestScore { number: Int, name: Text, last_seen: Text, passed: Int, failed: Int, skipped: Int, rate: F64 }
+pub data TestScore {
+  number: Int,
+  name: Text,
+  last_seen: Text,
+  passed: Int,
+  failed: Int,
+  skipped: Int,
+  rate: F64,
+}
+
 pub TestScore is fields.Fields
 
 pub data MachineScore { name: Text, passed: Int, failed: Int }
@@ -32,7 +41,9 @@ pub fn machine_scores(history: History, test: Int) -> List<MachineScore> {
   var scores = List<MachineScore>()
   for machine, name in history.machines {
     tally = tally_of(history.tests[test].runs.filter(run => run.machine == machine))
-    if tally.total() > 0 { scores.push(MachineScore { name, passed: tally.passes, failed: tally.failures }) }
+    if tally.total() > 0 {
+      scores.push(MachineScore { name, passed: tally.passes, failed: tally.failures })
+    }
   }
 
   scores

@@ -1,4 +1,5 @@
 import test_tabs { css, open_tab }
+import ./shop { open_with, shop }
 
 with test_tabs
 
@@ -10,4 +11,9 @@ test "the page opens on the sample's whole year, and zooms down to a few builds"
   expect tab.has_text(css("#in-view"), "· 4 builds") and tab.is_disabled("Zoom in")
   tab.click("Show everything")
   expect tab.has_text(css("#in-view"), "· 900 builds")
+}
+
+test "nothing that someone does at random breaks the page" {
+  set_time_limit(120s)
+  open_with(shop()).run_random_steps(60)
 }

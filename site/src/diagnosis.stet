@@ -15,7 +15,9 @@ pub data Cause {
   kind: Kind,
   tests: List<Int>,
   span: Span,
+  // The builds in which all of its tests may have turned, and those in which any may have.
   onset: Span? = none,
+  widest_onset: Span? = none,
   machine: Int? = none,
   percent_together: Int = 0,
   is_ongoing: Bool = false,
@@ -111,6 +113,7 @@ fn Inquiry.blame_group(edit self, group: Group, history: History) {
     tests: group.spells.map(spell => spell.test).sorted(),
     span,
     onset: group.onset,
+    widest_onset: group.widest_onset(),
     percent_together: percent_together(group.spells),
     is_ongoing: group.spells.any(spell => spell.is_ongoing),
   })

@@ -18,13 +18,11 @@ live findings = by_urgency(results.diagnosis.causes)
 
 // Real breakage is what hides among the reruns, so it's announced above every panel.
 pub view Alarm() {
-  breaks = @findings.filter(at => is_open_break(results.diagnosis.causes[at]))
-  latest = breaks.first() else return
+  latest = @findings.first_where(at => is_open_break(results.diagnosis.causes[at])) else return
+  still_broken = results.diagnosis.periods.count(periods => periods.last()?.verdict == :broken)
 
   <button id="alarm" class="plain" on.click={selection.show_finding(latest)}>
-    <b>
-      "{counted(breaks.sum(at => results.diagnosis.causes[at].tests.size), "test")} still broken."
-    </b>
+    <b>"{counted(still_broken, "test")} still broken."</b>
     " Reruns won't help."
   </button>
 }

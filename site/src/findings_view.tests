@@ -13,7 +13,8 @@ test "findings say what turned and when, with a range for a break among skips" {
   expect tab.texts(css(".story")) == [
     "Broke in build 95.",
     "Probably turned unreliable in one of the 6 builds from 45 to 50.",
-    "Broke in one of the 3 builds from 31 to 33. When one fails, another does 85% of the time.",
+    "Broke in one of the 5 builds from 30 to 34. If they broke together, it was in one of the 3 "
+      + "builds from 31 to 33. When one fails, another does 85% of the time.",
   ]
 }
 
@@ -50,4 +51,12 @@ test "a clean history has no findings" {
   tab = open_with(sketch([("a", "..x..")]))
   tab.click("Findings")
   expect tab.is_visible("No test was found broken or unreliable, and no machine in trouble.")
+}
+
+test "the alarm leaves out the tests of a group that have been mended" {
+  tab = open_with(sketch([
+    ("a", passes(30) + "xxxxxxxx"),
+    ("b", passes(30) + "xxxxxxxx" + passes(20)),
+  ]))
+  expect text_of(tab, "#alarm b") == "1 test still broken."
 }

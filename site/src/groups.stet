@@ -77,6 +77,12 @@ fn Group.admit(edit self, spell: Spell) {
   @spells.push(spell)
 }
 
+pub fn Group.widest_onset(self) -> Span? {
+  var widest = try @onset
+  for spell in @spells { widest = widest.joined(try spell.onset) }
+  widest
+}
+
 // Of the attempts in which either test failed, the percentage in which both did.
 fn Spell.percent_like(self, other: Spell) -> Int {
   both = @failed_in.count(attempt => other.failed_in.has(attempt))

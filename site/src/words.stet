@@ -68,7 +68,12 @@ pub fn cause_story(history: History, cause: Cause) -> Text {
     return "{counted(cause.tests.size, "test")} failed here while passing on the other machines."
   }
 
-  turn = turn_text(history, cause.onset, is_break: cause.kind == :broken)
+  turn = match (cause.onset, cause.widest_onset) {
+    // One test's passes don't vouch for another that was skipped, so the whole range comes first.
+    (some(shared), some(widest)) if cause.kind == :broken and shared != widest => "Broke {range_text(history, widest)}. If they broke together, it was {range_text(history, shared)}."
+    else => turn_text(history, cause.onset, is_break: cause.kind == :broken)
+  }
+
   if cause.tests.size == 1 { return turn }
   "{turn} When one fails, another does {cause.percent_together}% of the time."
 }

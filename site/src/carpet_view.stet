@@ -43,7 +43,7 @@ view Cloth() {
   }
 
   task repaint {
-    restart on camera.frame, camera.order, results.threads
+    restart on camera.frame, camera.order, results.edition
 
     await next_draw()
     canvas = document.element("canvas#carpet")

@@ -1,5 +1,6 @@
 import test_tabs { BrowserTab, css, wait }
-import ./shop { carpet_point, open_with, point_at, shop, text_of }
+import ./results_file { write_results }
+import ./shop { carpet_point, drop_file, open_with, point_at, shop, text_of }
 import ./sketches { passes, sketch }
 
 with test_tabs
@@ -79,4 +80,10 @@ test "a narrower window is painted again, to fit" {
   wait(100ms)
   expect color_at(tab, 0.802, 4.5 / 7.0) == "#ffffff"
   expect not tab.overflows_horizontally(css("html"))
+}
+
+test "a new file of the same shape is painted afresh" {
+  tab = open_with(sketch([("a", ".....")]))
+  drop_file(tab, "next.csv", write_results(sketch([("a", "..x..")])))
+  expect color_at(tab, 0.5, 0.5) == "#ffffff"
 }

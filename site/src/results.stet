@@ -10,6 +10,9 @@ pub var history = sample_history()
 // This is none for the sample.
 pub var file_name: Text? = none
 
+// This counts the files opened. A task can watch it without keeping a copy of every run.
+pub var edition = 0
+
 pub live diagnosis = diagnose(@history)
 pub live threads = threads_of(@history, @diagnosis)
 pub live reruns = reruns_of(@history, @diagnosis.failures)
@@ -17,4 +20,5 @@ pub live reruns = reruns_of(@history, @diagnosis.failures)
 pub fn replace(take opened: History, name: Text?) {
   @history = opened
   @file_name = name
+  @edition += 1
 }

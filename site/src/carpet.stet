@@ -56,7 +56,7 @@ spec fn Frame.shows_row(self, row: Int, failures: [Band], marks: [Patch]) -> Boo
   top = row * steps_per_item
   if top >= @rows.end or top + steps_per_item <= @rows.start { return true }
   every failure in failures {
-    if @builds.sees(failure.from, failure.to) {
+    if failure.from < @builds.end and max(failure.to, failure.from + 1) > @builds.start {
       any mark in marks {
         mark.ink == failure.ink
           and @builds.is_drawn_at(failure.from, mark.across, @width, 2)

@@ -40,3 +40,13 @@ test "a smaller file can be dropped while a test is pointed at and inspected" {
   drop_file(tab, "tiny.csv", write_results(sketch([("a", passes(1))])))
   expect tab.is_visible("Click the carpet, or a test's name, to see its periods and its runs.")
 }
+
+test "a test's name, and the ring round its latest failure, line up with its row" {
+  tab = open_with(shop())
+  tab.click(css(".names button", text: "search"))
+  (carpet, ring) = (tab.bounding_box(css("#carpet")), tab.bounding_box(css(".ring")))
+  fourth_row = 3.0 * 28.0
+  expect (tab.bounding_box(css(".names .is-lit")).y - carpet.y).round() == fourth_row
+  expect (ring.y - carpet.y).round() == fourth_row
+  expect ((ring.x - carpet.x) / carpet.width * 100.0).round() == 99.0
+}

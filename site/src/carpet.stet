@@ -43,11 +43,7 @@ pub fn Frame.marks(self, threads: [Thread], order: [Int]) -> List<Patch> {
   claim every row in 0..order.size { @shows_row(row, threads[order[row]].failures, result) }
 
   var marks = List<Patch>()
-  for row, test in order {
-    invariant every done in 0..row { @shows_row(done, threads[order[done]].failures, marks) }
-
-    marks.append(@row_marks(row, threads[test].failures))
-  }
+  for row, test in order { marks.append(@row_marks(row, threads[test].failures)) }
 
   marks
 }

@@ -154,11 +154,7 @@ fn failures_of(tests: [Test], blame: Map<(Int, Int), Int>) -> List<Failure> {
   claim lists_every_failure(result, tests)
 
   var failures = List<Failure>()
-  for number, test in tests {
-    invariant lists_every_failure(failures, tests[..number])
-
-    failures.append(failures_in(number, test.runs, blame))
-  }
+  for number, test in tests { failures.append(failures_in(number, test.runs, blame)) }
 
   failures
 }

@@ -1,15 +1,9 @@
-import test_tabs { BrowserTab, css, wait }
+import test_tabs { css, wait }
 import ./results_file { write_results }
-import ./shop { carpet_point, drop_file, open_with, point_at, shop, text_of }
+import ./shop { color_at, drop_file, open_with, point_at, shop, text_of }
 import ./sketches { passes, sketch }
 
 with test_tabs
-
-fn color_at(tab: BrowserTab, across: F64, down: F64) -> Text {
-  (x, y) = carpet_point(tab, across, down)
-  color = tab.color_at(css("#carpet"), x, y)
-  "#{color.r.hex(2)}{color.g.hex(2)}{color.b.hex(2)}"
-}
 
 test "each run is painted in its test's row, at its build, in its color" {
   tab = open_with(shop())

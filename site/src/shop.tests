@@ -46,3 +46,9 @@ pub fn point_at(tab: BrowserTab, across: F64, down: F64) {
   (x, y) = carpet_point(tab, across, down)
   tab.point_at(css("#carpet"), x, y)
 }
+
+pub fn color_at(tab: BrowserTab, across: F64, down: F64) -> Text {
+  (x, y) = carpet_point(tab, across, down)
+  color = tab.color_at(css("#carpet"), x, y)
+  "#{color.r.hex(2)}{color.g.hex(2)}{color.b.hex(2)}"
+}

@@ -1,5 +1,6 @@
 // Lets a test sketch a history as text, with one letter for each build:
 //   .  passed    x  failed    s  skipped    r  failed, then passed on a rerun    _  no result
+//   X  failed, and failed again on a rerun     R  failed twice, then passed on a second rerun
 import time
 import ./history { History, Outcome, Recorder, Report, Run }
 
@@ -8,6 +9,8 @@ table outcomes_for(letter: u8) -> List<Outcome> {
   'x'  => [:failed]
   's'  => [:skipped]
   'r'  => [:failed, :passed]
+  'X'  => [:failed, :failed]
+  'R'  => [:failed, :failed, :passed]
   else => []
 }
 

@@ -35,8 +35,21 @@ spec fn is_honest(runs: [Run], period: Period) -> Bool {
     }
 }
 
+// In any stretch of these builds in which the test never passed, it failed once at most.
+spec fn hides_no_break(runs: [Run], span: Span) -> Bool {
+  every first in span.first..=span.last {
+    every last in first..=span.last {
+      happened(runs, :passed, first, last)
+        or runs.count(run => run.outcome == :failed and first <= run.build <= last) <= 1
+    }
+  }
+}
+
 pub fn periods_of(runs: [Run]) -> List<Period> {
   claim every period in result { is_honest(runs, period) }
+  claim every period in result {
+    if period.verdict == :healthy { hides_no_break(runs, period.span) }
+  }
 
   var periods = List<Period>()
   for stretch in steady_stretches(runs) {

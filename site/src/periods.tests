@@ -1,5 +1,5 @@
 import random
-import ./sketches { failures, passes, runs_for }
+import ./sketches { failures, passes, runs_for, sketch }
 
 fn outline(letters: Text) -> List<Text> {
   periods_of(runs_for(letters)).map(it => "{it.verdict.name} {it.span.first}-{it.span.last}")
@@ -76,4 +76,36 @@ test "skips change nothing, and each real run is in just one period" (
   for run in real {
     expect periods.count(period => period.span.has(run.build)) == 1
   }
+}
+
+// A build in which the test didn't pass.
+table NoPass   | letter: Str | failures: Int {
+  failed       | "x"         | 1
+  failed_twice | "X"         | 2
+  skipped      | "s"         | 0
+  missing      | "_"         | 0
+}
+
+test "among passes, any stretch with two failures and no pass is a break, with its range" (
+  before: u8,
+  stretch: List<NoPass>,
+  after: u8,
+) {
+  // The second test runs in every build, so that a build with no result still has its number.
+  start = Int(before) + 1
+  letters = passes(start) + stretch.map(it => it.letter).join("") + passes(Int(after) + 1)
+  periods = periods_of(sketch([("a", letters), ("b", passes(letters.size))]).tests[0].runs)
+  if stretch.sum(it => it.failures) < 2 {
+    expect periods.map(it => it.verdict) == [:healthy]
+    return
+  }
+
+  first = start + (stretch.find_where(it => it.failures > 0) else panic("it has failures"))
+  last = start + (stretch.find_last_where(it => it.failures > 0) else panic("it has failures"))
+  expect periods.map(it => (it.verdict, it.span)) == [
+    (:healthy, Span { first: 0, last: start - 1 }),
+    (:broken, Span { first, last }),
+    (:healthy, Span { first: start + stretch.size, last: letters.size - 1 }),
+  ]
+  expect periods[1].onset == Span { first: start, last: first }
 }

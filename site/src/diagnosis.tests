@@ -58,6 +58,29 @@ test "a test that fails only on one machine stays healthy, and gains no passes b
     == [("healthy", 140)]
 }
 
+test "failures that a machine is blamed for don't count toward a short break" {
+  machines: List<Text> = ["oak", "elm", "ash"]
+  twice_on_elm = passes(60) + ".X.".repeat(10) + passes(60)
+  expect causes_in(sketch([("a", twice_on_elm)], machines: machines)) == ["machine a"]
+
+  // Test a fails once on oak, and doesn't pass before the last of its failures on elm.
+  tests: List<(Text, Text)> = [
+    ("a", passes(60) + ".x.".repeat(25) + "xsssx." + passes(60)),
+    ("b", passes(60) + ".x.".repeat(27) + passes(60)),
+  ]
+  expect causes_in(sketch(tests, machines: machines)) == ["machine ab", "lone a"]
+}
+
+test "a short break is grouped with a long one that began with it, and is open if it comes last" {
+  history = sketch([
+    ("a", passes(100) + "X" + passes(99)),
+    ("b", passes(100) + failures(20) + passes(80)),
+    ("c", passes(199) + "X"),
+  ])
+  expect causes_in(history) == ["broken ab", "broken c"]
+  expect diagnose(history).causes.map(cause => cause.is_ongoing) == [false, true]
+}
+
 test "each failure's cause covers its test and its build" (rows: [List<(u8, u8)>; 3]) {
   patterns = [".", ".", "x", "s", "r", ".x.", "x...", "_"]
   tests = List.filled_by(3, n => {

@@ -1,13 +1,17 @@
 // Divides a test's history into healthy, unreliable and broken periods.
 //
-// change_points only proposes where to cut. What's said about each piece is worked out here, from
-// the runs themselves.
+// change_points and short_breaks only propose where to cut. What's said about each piece is worked
+// out here, from the runs themselves.
 import ./change_points { steady_stretches }
 import ./history { Outcome, Run, Span }
+import ./short_breaks { but_for_break, cut_at_breaks }
 import ./tally { Tally, Verdict, tally_of }
 
 // `onset` has the builds in which the turn may have come. It's none if no turn was seen.
 pub data Period { span: Span, verdict: Verdict, tally: Tally, onset: Span? }
+
+// A calm era is healthy, or would be but for a short break.
+data Era { span: Span, is_calm: Bool }
 
 // A test that fails once in n runs may well pass n times before it first fails, but seldom 3n.
 const lucky_streaks = 3
@@ -51,6 +55,52 @@ pub fn periods_of(runs: [Run]) -> List<Period> {
     if period.verdict == :healthy { hides_no_break(runs, period.span) }
   }
 
+  var periods = List<Period>()
+  for era in eras_of(runs) {
+    spans = if era.is_calm {
+      cut_at_breaks(runs, era.span).map(piece => piece.span)
+    } else {
+      [era.span]
+    }
+
+    for span in spans {
+      if period_in(runs, span, periods.last()) is some(period) { periods.push(period) }
+    }
+  }
+
+  periods
+}
+
+// Calm neighbors become one era, since only a break had set them apart.
+fn eras_of(runs: [Run]) -> List<Era> {
+  steady = steady_periods(runs)
+  excused = excused_spans(runs, steady)
+  var eras = List<Era>()
+  for period in steady {
+    is_calm = period.verdict == :healthy or excused.has(period.span)
+    if is_calm and eras.last()?.is_calm == true {
+      eras[eras.size - 1].span.last = period.span.last
+    } else {
+      eras.push(Era { span: period.span, is_calm })
+    }
+  }
+
+  eras
+}
+
+// A break's own failures can make a period look unreliable. These are the ones that have a break,
+// and in which nothing looks wrong once it's left out.
+fn excused_spans(runs: [Run], steady: [Period]) -> List<Span> {
+  unreliable = steady.filter(period => period.verdict == :unreliable).map(period => period.span)
+  doubted = unreliable.filter(span => cut_at_breaks(runs, span).any(piece => piece.is_break))
+  if doubted.is_empty() { return [] }
+  otherwise = steady_periods(steady.flat_map(period => but_for_break(runs, period.span)))
+  still_bad = otherwise.filter(period => period.verdict != :healthy)
+  doubted.filter(span => not still_bad.any(period => period.span.overlaps(span)))
+}
+
+// The periods as statistics alone would have them.
+fn steady_periods(runs: [Run]) -> List<Period> {
   var periods = List<Period>()
   for stretch in steady_stretches(runs) {
     period = period_in(runs, stretch, periods.last()) else continue

@@ -78,6 +78,78 @@ test "skips change nothing, and each real run is in just one period" (
   }
 }
 
+test "a break's own failures don't make the lone ones near it unreliable" {
+  expect outline(passes(95) + "x....xx....x" + passes(95))
+    == ["healthy 0-99", "broken 100-101", "healthy 102-201"]
+  expect outline(passes(100) + "Xr" + passes(100))
+    == ["healthy 0-99", "broken 100-100", "healthy 101-201"]
+}
+
+test "each side of a short break is judged by its own runs" {
+  expect outline(passes(10) + "x" + passes(40) + "x" + passes(40) + "X" + passes(400))
+    == ["unreliable 0-91", "broken 92-92", "healthy 93-492"]
+}
+
+test "a test can have several short breaks, but one that keeps on failing twice is unreliable" {
+  expect outline((passes(49) + "X").repeat(3) + passes(50)) == [
+    "healthy 0-48", "broken 49-49", "healthy 50-98", "broken 99-99", "healthy 100-148",
+    "broken 149-149", "healthy 150-199",
+  ]
+  expect outline("xx...".repeat(40)) == ["unreliable 0-199"]
+}
+
+test "failures in a row are no break at the edge of an unreliable period, or in its worst part" {
+  expect outline(passes(100) + "xx" + "...x".repeat(20)) == ["healthy 0-99", "unreliable 100-181"]
+  expect outline(("x" + passes(19)).repeat(10) + "xxxx.xxx" + (passes(19) + "x").repeat(10))
+    == ["unreliable 0-199", "unreliable 200-207", "unreliable 208-407"]
+}
+
+test "a short break is found in a test that's unreliable at another time" {
+  expect outline(passes(30) + "xx" + passes(30) + "x.".repeat(30))
+    == ["healthy 0-29", "broken 30-31", "healthy 32-61", "unreliable 62-121"]
+}
+
+// The longest stretches with two failures and no pass, found by trying each pair of failures.
+fn stretches_without_pass(runs: [Run]) -> List<Span> {
+  failed = runs.filter(run => run.outcome == :failed)
+  var found = List<Span>()
+  for at, one in failed {
+    for other in failed[at + 1..] {
+      span = Span { first: one.build, last: other.build }
+      if runs.any(run => run.outcome == :passed and span.has(run.build)) { break }
+      found.push(span)
+    }
+  }
+
+  found.filter(span => found.all(other => other == span or other.joined(span) != other))
+}
+
+test "every stretch in a healthy period is a break, and no other break is made or lost" (
+  parts: List<(u8, u8)>,
+) {
+  patterns = ["x", "xx", "X", "xsx", "x_x", "r", "R", "xr", "xxxxxx", "x.x..xx.x", "s"]
+  letters = parts.map(((pattern, gap)) => patterns[pattern % 11] + passes(gap)).join("")
+  runs = runs_for(letters + ".")
+  (steady, periods) = (steady_periods(runs), periods_of(runs))
+  stretches = stretches_without_pass(runs)
+  broken = periods.filter(it => it.verdict == :broken).map(it => it.span)
+  for span in broken { expect stretches.has(span) }
+  for span in stretches {
+    if steady.any(it => it.verdict != :unreliable and it.span.overlaps(span)) {
+      expect broken.has(span)
+    }
+  }
+
+  // A period with no such stretch stays unreliable, and a test with none is left as it was.
+  for period in steady {
+    if period.verdict == :unreliable and not stretches.any(it => it.overlaps(period.span)) {
+      expect periods.any(it => it.verdict == :unreliable and it.span == period.span)
+    }
+  }
+
+  if stretches.is_empty() { expect periods == steady }
+}
+
 // A build in which the test didn't pass.
 table NoPass   | letter: Str | failures: Int {
   failed       | "x"         | 1

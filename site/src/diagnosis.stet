@@ -1,6 +1,6 @@
 // Puts each failure down to one cause, which is one thing that somebody could repair.
 import ./groups { Group, Spell, group_spells, percent_together }
-import ./history { History, Run, Span, Test }
+import ./history { History, Run, Span, Test, runs_within }
 import ./machines { Trouble, find_troubles }
 import ./periods { Period, periods_of }
 
@@ -81,10 +81,8 @@ fn spells_of(test: Int, runs: [Run], periods: [Period]) -> List<Spell> {
     edit spell = spells[place]
     spell.span.last = span.last
     spell.is_ongoing = at == periods.size - 1
-    for run in runs {
-      if run.outcome == :failed and span.has(run.build) {
-        spell.failed_in.add((run.build, run.attempt))
-      }
+    for run in runs_within(runs, span) {
+      if run.outcome == :failed { spell.failed_in.add((run.build, run.attempt)) }
     }
   }
 
@@ -129,9 +127,10 @@ fn Inquiry.blame_the_rest(edit self, number: Int, test: Test) {
 
 // Gives this test's unexplained failures in the span to the cause that's about to be added.
 fn Inquiry.blame_next_cause(edit self, number: Int, test: Test, span: Span) {
-  for at, run in test.runs {
-    if run.outcome == :failed and span.has(run.build) and not @blame.has((number, at)) {
-      @blame[(number, at)] = @causes.size
+  start = test.runs.partition_point(run => run.build < span.first)
+  for offset, run in test.runs_in(span) {
+    if run.outcome == :failed and not @blame.has((number, start + offset)) {
+      @blame[(number, start + offset)] = @causes.size
     }
   }
 }

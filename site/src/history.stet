@@ -30,10 +30,13 @@ pub fn Span.joined(self, other: Span) -> Span {
 
 pub fn History.span(self) -> Span { Span { first: 0, last: @builds.size - 1 } }
 
-pub fn Test.runs_in(self, span: Span) -> [Run] {
-  from = @runs.partition_point(run => run.build < span.first)
-  to = @runs.partition_point(run => run.build <= span.last)
-  @runs[from..to]
+pub fn Test.runs_in(self, span: Span) -> [Run] { runs_within(@runs, span) }
+
+// The runs have to be in order of build.
+pub fn runs_within(runs: [Run], span: Span) -> [Run] {
+  from = runs.partition_point(run => run.build < span.first)
+  to = runs.partition_point(run => run.build <= span.last)
+  runs[from..to]
 }
 
 // A run as a file reports it, with names in place of positions.

@@ -3,7 +3,7 @@
 // change_points and short_breaks only propose where to cut. What's said about each piece is worked
 // out here, from the runs themselves.
 import ./change_points { steady_stretches }
-import ./history { Outcome, Run, Span }
+import ./history { Outcome, Run, Span, runs_within }
 import ./short_breaks { but_for_break, cut_at_breaks }
 import ./tally { Tally, Verdict, tally_of }
 
@@ -50,6 +50,7 @@ spec fn hides_no_break(runs: [Run], span: Span) -> Bool {
 }
 
 pub fn periods_of(runs: [Run]) -> List<Period> {
+  require every at in 1..runs.size { runs[at - 1].build <= runs[at].build }
   claim every period in result { is_honest(runs, period) }
   claim every period in result {
     if period.verdict == :healthy { hides_no_break(runs, period.span) }
@@ -121,7 +122,7 @@ fn steady_periods(runs: [Run]) -> List<Period> {
 fn period_in(runs: [Run], span: Span, previous: Period?) -> Period? {
   claim if result is some(period) { is_honest(runs, period) }
 
-  tally = tally_of(runs.filter(run => span.has(run.build)))
+  tally = tally_of(runs_within(runs, span))
   verdict = try tally.verdict()
   onset = match verdict {
     :broken => break_range(runs, span.first)
@@ -138,8 +139,8 @@ fn break_range(runs: [Run], first_failure: Int) -> Span? {
     none => every run in runs { run.outcome != :passed or run.build >= first_failure }
   }
 
-  passes = runs.filter(run => run.outcome == :passed and run.build < first_failure)
-  last_pass = try passes.max_by(run => run.build)
+  earlier = runs[..runs.partition_point(run => run.build < first_failure)]
+  last_pass = try earlier.last_where(run => run.outcome == :passed)
   Span { first: last_pass.build + 1, last: first_failure }
 }
 
@@ -147,7 +148,7 @@ fn break_range(runs: [Run], first_failure: Int) -> Span? {
 fn turn_range(runs: [Run], before: Period, first_seen: Int, tally: Tally) -> Span {
   var first = before.span.last + 1
   if before.verdict == :healthy and tally.failures > 0 {
-    earlier = runs.filter(run => run.outcome != :skipped and before.span.has(run.build))
+    earlier = runs_within(runs, before.span).filter(run => run.outcome != :skipped)
     lucky_runs = lucky_streaks * tally.passes / tally.failures
     if earlier.get(max(earlier.size - lucky_runs, 0)) is some(run) { first = run.build }
   }

@@ -1,5 +1,5 @@
 // Finds the breaks that are too short for statistics, by a rule: two failures with no pass.
-import ./history { Run, Span }
+import ./history { Run, Span, runs_within }
 
 // A piece begins and ends with a build in which the test really ran.
 pub data Piece { span: Span, is_break: Bool }
@@ -21,16 +21,15 @@ pub fn cut_at_breaks(runs: [Run], span: Span) -> List<Piece> {
   pieces
 }
 
-// Two runs in a row mean a break, unless the test passed in the build of either.
+// Two failures in a row mean a break, unless the test also passed in the build of either.
 fn broken_builds(real: [Run]) -> Set<Int> {
-  passed_in = Set.of(real.filter(run => run.outcome == :passed).map(run => run.build))
   var broken = Set<Int>()
   for at in 1..real.size {
-    (earlier, later) = (real[at - 1].build, real[at].build)
-    if not passed_in.has(earlier) and not passed_in.has(later) {
-      broken.add(earlier)
-      broken.add(later)
-    }
+    if real[at - 1].outcome != :failed or real[at].outcome != :failed { continue }
+    pair = Span { first: real[at - 1].build, last: real[at].build }
+    if runs_within(real, pair).any(run => run.outcome == :passed) { continue }
+    broken.add(pair.first)
+    broken.add(pair.last)
   }
 
   broken
@@ -55,5 +54,5 @@ pub fn but_for_break(runs: [Run], span: Span) -> List<Run> {
 }
 
 fn real_runs(runs: [Run], span: Span) -> List<Run> {
-  runs.filter(run => run.outcome != :skipped and span.has(run.build))
+  runs_within(runs, span).filter(run => run.outcome != :skipped)
 }

@@ -32,8 +32,15 @@ pub fn History.span(self) -> Span { Span { first: 0, last: @builds.size - 1 } }
 
 pub fn Test.runs_in(self, span: Span) -> [Run] { runs_within(@runs, span) }
 
-// The runs have to be in order of build.
+pub spec fn happened(runs: [Run], outcome: Outcome, first: Int, last: Int) -> Bool {
+  any run in runs { run.outcome == outcome and first <= run.build <= last }
+}
+
+pub spec fn is_in_order(runs: [Run]) -> Bool { runs.sorted((a, b) => a.build < b.build) }
+
 pub fn runs_within(runs: [Run], span: Span) -> [Run] {
+  claim if is_in_order(runs) { result == runs.filter(run => span.has(run.build)) }
+
   from = runs.partition_point(run => run.build < span.first)
   to = runs.partition_point(run => run.build <= span.last)
   runs[from..to]

@@ -3,8 +3,8 @@
 // change_points and short_breaks only propose where to cut. What's said about each piece is worked
 // out here, from the runs themselves.
 import ./change_points { steady_stretches }
-import ./history { Outcome, Run, Span, runs_within }
-import ./short_breaks { but_for_break, cut_at_breaks }
+import ./history { Run, Span, happened, is_in_order, runs_within }
+import ./short_breaks { but_for_break, cut_at_breaks, hides_no_break }
 import ./tally { Tally, Verdict, tally_of }
 
 // `onset` has the builds in which the turn may have come. It's none if no turn was seen.
@@ -15,10 +15,6 @@ data Era { span: Span, is_calm: Bool }
 
 // A test that fails once in n runs may well pass n times before it first fails, but seldom 3n.
 const lucky_streaks = 3
-
-spec fn happened(runs: [Run], outcome: Outcome, first: Int, last: Int) -> Bool {
-  any run in runs { run.outcome == outcome and first <= run.build <= last }
-}
 
 // It really passed just before the range, and never within it.
 spec fn brackets_break(runs: [Run], range: Span) -> Bool {
@@ -39,14 +35,8 @@ spec fn is_honest(runs: [Run], period: Period) -> Bool {
     }
 }
 
-// In any stretch of these builds in which the test never passed, it failed once at most.
-spec fn hides_no_break(runs: [Run], span: Span) -> Bool {
-  every first in span.first..=span.last {
-    every last in first..=span.last {
-      happened(runs, :passed, first, last)
-        or runs.count(run => run.outcome == :failed and first <= run.build <= last) <= 1
-    }
-  }
+spec fn verdict_in(runs: [Run], span: Span) -> Verdict? {
+  tally_of(runs_within(runs, span)).verdict()
 }
 
 pub fn periods_of(runs: [Run]) -> List<Period> {
@@ -74,6 +64,8 @@ pub fn periods_of(runs: [Run]) -> List<Period> {
 
 // Calm neighbors become one era, since only a break had set them apart.
 fn eras_of(runs: [Run]) -> List<Era> {
+  claim every era in result { era.is_calm or verdict_in(runs, era.span) != :healthy }
+
   steady = steady_periods(runs)
   excused = excused_spans(runs, steady)
   var eras = List<Era>()
@@ -102,6 +94,8 @@ fn excused_spans(runs: [Run], steady: [Period]) -> List<Span> {
 
 // The periods as statistics alone would have them.
 fn steady_periods(runs: [Run]) -> List<Period> {
+  claim every period in result { period.verdict == verdict_in(runs, period.span) }
+
   var periods = List<Period>()
   for stretch in steady_stretches(runs) {
     period = period_in(runs, stretch, periods.last()) else continue
@@ -120,7 +114,10 @@ fn steady_periods(runs: [Run]) -> List<Period> {
 }
 
 fn period_in(runs: [Run], span: Span, previous: Period?) -> Period? {
-  claim if result is some(period) { is_honest(runs, period) }
+  claim if is_in_order(runs) and result is some(period) { is_honest(runs, period) }
+  claim if result is some(period) {
+    period.span == span and period.verdict == verdict_in(runs, span)
+  }
 
   tally = tally_of(runs_within(runs, span))
   verdict = try tally.verdict()
@@ -134,9 +131,11 @@ fn period_in(runs: [Run], span: Span, previous: Period?) -> Period? {
 
 // The builds that could have broken a test which was first seen broken in `first_failure`.
 fn break_range(runs: [Run], first_failure: Int) -> Span? {
-  claim match result {
-    some(range) => range.last == first_failure and brackets_break(runs, range)
-    none => every run in runs { run.outcome != :passed or run.build >= first_failure }
+  claim if is_in_order(runs) {
+    match result {
+      some(range) => range.last == first_failure and brackets_break(runs, range)
+      none => every run in runs { run.outcome != :passed or run.build >= first_failure }
+    }
   }
 
   earlier = runs[..runs.partition_point(run => run.build < first_failure)]

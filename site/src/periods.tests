@@ -1,4 +1,5 @@
 import random
+import ./history { Outcome }
 import ./sketches { failures, passes, runs_for, sketch }
 
 fn outline(letters: Text) -> List<Text> {

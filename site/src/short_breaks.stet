@@ -1,15 +1,43 @@
 // Finds the breaks that are too short for statistics, by a rule: two failures with no pass.
-import ./history { Run, Span, runs_within }
+import ./history { Run, Span, happened, is_in_order, runs_within }
 
 // A piece begins and ends with a build in which the test really ran.
 pub data Piece { span: Span, is_break: Bool }
 
+// In any stretch of these builds in which the test never passed, it failed once at most.
+pub spec fn hides_no_break(runs: [Run], span: Span) -> Bool {
+  every first in span.first..=span.last {
+    every last in first..=span.last {
+      happened(runs, :passed, first, last)
+        or runs.count(run => run.outcome == :failed and first <= run.build <= last) <= 1
+    }
+  }
+}
+
+spec fn is_cut_right(runs: [Run], piece: Piece) -> Bool {
+  Span { first, last } = piece.span
+  if piece.is_break {
+    not happened(runs, :passed, first, last)
+  } else {
+    hides_no_break(runs, piece.span)
+  }
+}
+
 // Divides the span into its breaks and what lies between them.
 pub fn cut_at_breaks(runs: [Run], span: Span) -> List<Piece> {
+  claim if is_in_order(runs) {
+    every piece in result { is_cut_right(runs, piece) }
+  }
+
   real = real_runs(runs, span)
   broken = broken_builds(real)
   var pieces = List<Piece>()
-  for run in real {
+  for at, run in real {
+    invariant pieces.last()?.span.last == real[..at].last()?.build
+    invariant if is_in_order(runs) {
+      every piece in pieces { is_uniform(piece, span, real, broken) }
+    }
+
     is_break = broken.has(run.build)
     if pieces.last()?.is_break == is_break {
       pieces[pieces.size - 1].span.last = run.build
@@ -18,11 +46,21 @@ pub fn cut_at_breaks(runs: [Run], span: Span) -> List<Piece> {
     }
   }
 
+  prove if is_in_order(runs) {
+    every piece in pieces { is_cut_right(runs, piece) }
+  } by {
+    prove every piece in pieces { is_cut_right(runs, piece) } by {
+      uniform_is_right(runs, span, real, broken, piece)
+    }
+  }
+
   pieces
 }
 
 // Two failures in a row mean a break, unless the test also passed in the build of either.
 fn broken_builds(real: [Run]) -> Set<Int> {
+  claim if is_in_order(real) { marks_breaks(real, result) }
+
   var broken = Set<Int>()
   for at in 1..real.size {
     if real[at - 1].outcome != :failed or real[at].outcome != :failed { continue }
@@ -54,5 +92,61 @@ pub fn but_for_break(runs: [Run], span: Span) -> List<Run> {
 }
 
 fn real_runs(runs: [Run], span: Span) -> List<Run> {
+  claim if is_in_order(runs) {
+    is_in_order(result)
+      and result == runs.filter(run => span.has(run.build)).filter(run => run.outcome != :skipped)
+  }
+
   runs_within(runs, span).filter(run => run.outcome != :skipped)
+}
+
+// No marked build has a pass, and two failures in a row with no pass in their builds are marked.
+spec fn marks_breaks(real: [Run], broken: Set<Int>) -> Bool {
+  (every run in real { run.outcome != :passed or not broken.has(run.build) })
+    and every at in 1..real.size {
+      if real[at - 1].outcome == :failed
+          and real[at].outcome == :failed
+          and not happened(real, :passed, real[at - 1].build, real[at].build) {
+        broken.has(real[at].build)
+      }
+    }
+}
+
+// The piece lies within the whole, and either all of its builds are marked or none is.
+spec fn is_uniform(piece: Piece, whole: Span, real: [Run], broken: Set<Int>) -> Bool {
+  whole.has(piece.span.first)
+    and whole.has(piece.span.last)
+    and broken.has(piece.span.last) == piece.is_break
+    and every run in real {
+      if piece.span.has(run.build) { broken.has(run.build) == piece.is_break }
+    }
+}
+
+// A stretch that hid a break would have two failures in a row, and so a marked build.
+proof fn uniform_is_right(runs: [Run], span: Span, real: [Run], broken: Set<Int>, piece: Piece) {
+  require is_in_order(real),
+    real == runs.filter(run => span.has(run.build)).filter(run => run.outcome != :skipped)
+  require marks_breaks(real, broken), is_uniform(piece, span, real, broken)
+  claim is_cut_right(runs, piece)
+
+  if piece.is_break { return }
+  prove every first in piece.span.first..=piece.span.last {
+    every last in first..=piece.span.last {
+      happened(runs, :passed, first, last)
+        or runs.count(run => run.outcome == :failed and first <= run.build <= last) <= 1
+    }
+  } by {
+    two_in_a_row(real, first, last)
+    prove runs.count(run => run.outcome == :failed and first <= run.build <= last)
+      == real.count(run => run.outcome == :failed and first <= run.build <= last)
+  }
+}
+
+// If these builds have two failures, then two of their runs are next to each other.
+proof fn two_in_a_row(runs: [Run], first: Int, last: Int) {
+  require is_in_order(runs)
+  claim runs.count(run => run.outcome == :failed and first <= run.build <= last) <= 1
+    or any at in 1..runs.size { first <= runs[at - 1].build and runs[at].build <= last }
+
+  if runs.size > 0 { two_in_a_row(runs[..runs.size - 1], first, last) }
 }

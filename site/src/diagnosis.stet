@@ -1,6 +1,6 @@
 // Puts each failure down to one cause, which is one thing that somebody could repair.
 import ./groups { Group, Spell, group_spells, percent_together }
-import ./history { History, Run, Span, Test, runs_within }
+import ./history { History, Run, Span, Test, is_in_order, runs_within }
 import ./machines { Trouble, find_troubles }
 import ./periods { Period, periods_of }
 
@@ -54,6 +54,8 @@ pub fn diagnose(history: History) -> Diagnosis {
 
 // A machine's failures aren't held against the test. They're left out, and don't become passes.
 fn Inquiry.unexplained_runs(self, number: Int, test: Test) -> List<Run> {
+  claim is_in_order(result)
+
   var runs = List<Run>()
   for at, run in test.runs {
     if run.outcome != :failed or not @blame.has((number, at)) { runs.push(run) }

@@ -8,10 +8,17 @@ pub data Run { build: Int, attempt: Int, machine: Int, outcome: Outcome, millis:
 pub data Build { name: Text, started: Moment }
 
 // A test's runs are in order of build, and then of attempt.
-pub data Test { name: Text, runs: List<Run> }
+pub type Test { pub readonly name: Text, pub readonly runs: List<Run> }
+  claim is_in_order(@runs)
 
 // Tests are in order of name, and builds in order of time.
-pub data History { tests: List<Test>, builds: List<Build>, machines: List<Text> }
+pub type History {
+  pub readonly tests: List<Test>,
+  pub readonly builds: List<Build>,
+  pub readonly machines: List<Text>,
+}
+  claim every at in 1..@builds.size { @builds[at - 1].started <= @builds[at].started }
+  claim every test in @tests { are_within(test.runs, @builds.size) }
 
 // The builds from `first` to `last`, including both.
 pub data Span { first: Int, last: Int }
@@ -37,6 +44,10 @@ pub spec fn happened(runs: [Run], outcome: Outcome, first: Int, last: Int) -> Bo
 }
 
 pub spec fn is_in_order(runs: [Run]) -> Bool { runs.sorted((a, b) => a.build < b.build) }
+
+spec fn are_within(runs: [Run], build_count: Int) -> Bool {
+  every run in runs { 0 <= run.build < build_count }
+}
 
 pub fn runs_within(runs: [Run], span: Span) -> [Run] {
   claim if is_in_order(runs) { result == runs.filter(run => span.has(run.build)) }
@@ -83,15 +94,19 @@ fn number_for(edit numbers: Map<Text, Int>, name: Str) -> Int {
 
 pub fn Recorder.history(self) -> History {
   // Among builds that began together, a shorter name is first, so that 99 comes before 100.
-  builds = @builds.sorted_by(build => (build.started.ms(), build.name.size, build.name[..]))
+  builds = @builds.sorted_by(build => (build.started, build.name.size, build.name[..]))
   var positions = List.filled(builds.size, 0)
   for position, build in builds {
+    invariant every it in positions { 0 <= it < builds.size }
+
     number = @build_numbers.get(build.name) else panic("every build was given a number")
     positions[number] = position
   }
 
   var tests = List<Test>()
   for name, recorded in @runs {
+    invariant every test in tests { are_within(test.runs, builds.size) }
+
     var runs = recorded.map(run => Run { ..run, build: positions[run.build] })
     runs.sort_by(run => (run.build, run.attempt, run.machine))
     tests.push(Test { name, runs })

@@ -40,7 +40,7 @@ spec fn verdict_in(runs: [Run], span: Span) -> Verdict? {
 }
 
 pub fn periods_of(runs: [Run]) -> List<Period> {
-  require every at in 1..runs.size { runs[at - 1].build <= runs[at].build }
+  proved require is_in_order(runs)
   claim every period in result { is_honest(runs, period) }
   claim every period in result {
     if period.verdict == :healthy { hides_no_break(runs, period.span) }

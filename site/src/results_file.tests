@@ -33,6 +33,16 @@ test "builds of the same day are in the order of their numbers" {
   expect history.builds.map(build => build.name) == ["99", "100"]
 }
 
+test "builds that began within a millisecond are in order of time, and not of name" {
+  history = read_results(
+    header + """
+      a,1,1,oak,ok,2026-03-01T09:00:00.000900Z,1
+      a,2,1,oak,ok,2026-03-01T09:00:00.000100Z,1
+      """
+  )
+  expect history.builds.map(build => build.name) == ["2", "1"]
+}
+
 test "columns may be in any order, with others among them" {
   text = "Seconds;Note; Test;Build;Attempt;Machine;Outcome;Started\n3;hi;a;1;1;oak;ok;2026-03-01"
   expect read_results(text).tests[0].runs[0].millis == 3000
@@ -58,4 +68,37 @@ test "a bad row is refused, with its line" {
   seconds = each("-1", "NaN", "1e300")
   expect refusal(header + "a,1,1,oak,ok,2026-03-01,{seconds}")
     == "Line 2: seconds should be a length of time such as 12.5, not “{seconds}”."
+}
+
+// With so few of each, rows often share a test, a build or a time.
+type Few = Int where 1 <= it <= 3
+data Row { test: Few, build: Few, attempt: Few, machine: Few, outcome: Outcome, day: Few, secs: u8 }
+
+fn Row.run_name(self) -> Text { "t{@test},b{@build},{@attempt},m{@machine}" }
+
+test "each row of a file becomes one run, and a build starts with its earliest row" (
+  drawn: List<Row>,
+) {
+  rows = Map.of(drawn, row => (row.run_name(), row)).values()
+  if rows.is_empty() { return }
+  lines = rows.map(row => "{row.run_name()},{row.outcome.name},2026-03-0{row.day},{row.secs}")
+  history = read_results(header + lines.join("\n"))
+  found = history.tests.flat_map(test => {
+    test.runs.map(run => {
+      (build, machine) = (history.builds[run.build].name, history.machines[run.machine])
+      "{test.name},{build},{run.attempt},{machine} {run.outcome.name} {run.millis}"
+    })
+  })
+
+  wanted = rows.map(row => "{row.run_name()} {row.outcome.name} {Int(row.secs) * 1000}")
+  expect found.sorted() == wanted.sorted()
+  for build in history.builds {
+    days = rows.filter(row => "b{row.build}" == build.name).map(row => Int(row.day))
+    expect days.min() == Int(time.date(build.started).day)
+  }
+
+  for test in history.tests {
+    order = test.runs.map(run => (run.build, run.attempt))
+    expect order == order.sorted()
+  }
 }

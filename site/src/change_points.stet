@@ -2,7 +2,8 @@
 //
 // Each build is given one of a few rates. A rate costs more the worse it explains that build, and
 // each change of rate costs a toll. Viterbi's algorithm finds the cheapest choice for all builds.
-import ./history { Run, Span }
+import ./division { comes_next, divides, ends_by, is_chain, really_ran }
+import ./history { Run, Span, is_in_order }
 import ./tally { Tally }
 
 // What happened in one build in which the test really ran.
@@ -12,10 +13,15 @@ data Model { rates: List<F64>, toll: F64 }
 
 // Each stretch begins and ends with a build in which the test really ran.
 pub fn steady_stretches(runs: [Run]) -> List<Span> {
+  claim if is_in_order(runs) { divides(runs, result) }
+
   sightings = sightings_of(runs)
   levels = cheapest_levels(sightings, model_for(sightings))
   var spans = List<Span>()
   for at, sighting in sightings {
+    invariant spans.last()?.last == sightings.get(at - 1)?.build
+    invariant if is_in_order(runs) { is_chain(runs, spans) }
+
     if at > 0 and levels[at] == levels[at - 1] {
       spans[spans.size - 1].last = sighting.build
     } else {
@@ -26,9 +32,23 @@ pub fn steady_stretches(runs: [Run]) -> List<Span> {
   spans
 }
 
+spec fn misses_none(runs: [Run], sightings: [Sighting]) -> Bool {
+  every at, it in sightings {
+    really_ran(runs, it.build) and comes_next(runs, sightings.get(at - 1)?.build, it.build)
+  }
+}
+
 fn sightings_of(runs: [Run]) -> List<Sighting> {
+  claim if is_in_order(runs) {
+    misses_none(runs, result) and ends_by(runs, result.last()?.build)
+  }
+
   var sightings = List<Sighting>()
-  for run in runs {
+  for at, run in runs {
+    invariant if sightings.last() is some(last) { really_ran(runs[..at], last.build) }
+    invariant if is_in_order(runs) { ends_by(runs[..at], sightings.last()?.build) }
+    invariant if is_in_order(runs) { misses_none(runs, sightings) }
+
     if run.outcome == :skipped { continue }
     if sightings.last()?.build != run.build {
       sightings.push(Sighting { build: run.build, tally: Tally {} })

@@ -3,6 +3,7 @@
 // change_points and short_breaks only propose where to cut. What's said about each piece is worked
 // out here, from the runs themselves.
 import ./change_points { steady_stretches }
+import ./division { chain_covers, divides, is_chain, is_tight, splits }
 import ./history { Run, Span, happened, is_in_order, runs_within }
 import ./short_breaks { but_for_break, cut_at_breaks, hides_no_break }
 import ./tally { Tally, Verdict, tally_of }
@@ -46,30 +47,67 @@ pub fn periods_of(runs: [Run]) -> List<Period> {
     if period.verdict == :healthy { hides_no_break(runs, period.span) }
   }
 
-  var periods = List<Period>()
-  for era in eras_of(runs) {
-    spans = if era.is_calm {
-      cut_at_breaks(runs, era.span).map(piece => piece.span)
-    } else {
-      [era.span]
-    }
+  // The periods are in order and don't overlap, and each real run is in one of them.
+  claim every period in result { is_tight(runs, period.span) }
+  claim every later, period in result {
+    every earlier in result[..later] { earlier.span.last < period.span.first }
+  }
 
-    for span in spans {
-      if period_in(runs, span, periods.last()) is some(period) { periods.push(period) }
+  claim every run in runs {
+    if run.outcome != :skipped {
+      any period in result { period.span.first <= run.build <= period.span.last }
     }
   }
 
+  spans = cuts_of(runs)
+  var periods = List<Period>()
+  for at, span in spans {
+    invariant spans_of(periods) == spans[..at]
+
+    if period_in(runs, span, periods.last()) is some(period) { periods.push(period) }
+  }
+
+  proof chain_covers(runs, spans)
   periods
+}
+
+spec fn spans_of(periods: [Period]) -> [Span] { periods.map(period => period.span) }
+
+// The span of each period.
+fn cuts_of(runs: [Run]) -> List<Span> {
+  proved require is_in_order(runs)
+  claim divides(runs, result)
+  claim every span in result {
+    if verdict_in(runs, span) == :healthy { hides_no_break(runs, span) }
+  }
+
+  eras = eras_of(runs)
+  var spans = List<Span>()
+  for at, era in eras {
+    invariant is_chain(runs, spans) and spans.last()?.last == eras.get(at - 1)?.span.last
+
+    if era.is_calm {
+      spans.append(cut_at_breaks(runs, era.span).map(piece => piece.span))
+    } else {
+      spans.push(era.span)
+    }
+  }
+
+  spans
 }
 
 // Calm neighbors become one era, since only a break had set them apart.
 fn eras_of(runs: [Run]) -> List<Era> {
   claim every era in result { era.is_calm or verdict_in(runs, era.span) != :healthy }
+  claim if is_in_order(runs) { divides(runs, result.map(era => era.span)) }
 
   steady = steady_periods(runs)
   excused = excused_spans(runs, steady)
   var eras = List<Era>()
-  for period in steady {
+  for at, period in steady {
+    invariant eras.last()?.span.last == steady.get(at - 1)?.span.last
+    invariant if is_in_order(runs) { is_chain(runs, eras.map(era => era.span)) }
+
     is_calm = period.verdict == :healthy or excused.has(period.span)
     if is_calm and eras.last()?.is_calm == true {
       eras[eras.size - 1].span.last = period.span.last
@@ -95,9 +133,15 @@ fn excused_spans(runs: [Run], steady: [Period]) -> List<Span> {
 // The periods as statistics alone would have them.
 fn steady_periods(runs: [Run]) -> List<Period> {
   claim every period in result { period.verdict == verdict_in(runs, period.span) }
+  claim if is_in_order(runs) { divides(runs, spans_of(result)) }
 
+  stretches = steady_stretches(runs)
   var periods = List<Period>()
-  for stretch in steady_stretches(runs) {
+  for at, stretch in stretches {
+    invariant if is_in_order(runs) {
+      is_chain(runs, spans_of(periods)) and periods.last()?.span.last == stretches.get(at - 1)?.last
+    }
+
     period = period_in(runs, stretch, periods.last()) else continue
     if periods.last() is some(previous)
         and previous.verdict == period.verdict
@@ -115,6 +159,7 @@ fn steady_periods(runs: [Run]) -> List<Period> {
 
 fn period_in(runs: [Run], span: Span, previous: Period?) -> Period? {
   claim if is_in_order(runs) and result is some(period) { is_honest(runs, period) }
+  claim if is_in_order(runs) and is_tight(runs, span) { result is not none }
   claim if result is some(period) {
     period.span == span and period.verdict == verdict_in(runs, span)
   }

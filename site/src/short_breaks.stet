@@ -1,4 +1,5 @@
 // Finds the breaks that are too short for statistics, by a rule: two failures with no pass.
+import ./division { are_linked, comes_next, is_tight, splits }
 import ./history { Run, Span, happened, is_in_order, runs_within }
 
 // A piece begins and ends with a build in which the test really ran.
@@ -29,6 +30,10 @@ pub fn cut_at_breaks(runs: [Run], span: Span) -> List<Piece> {
     every piece in result { is_cut_right(runs, piece) }
   }
 
+  claim if is_in_order(runs) and is_tight(runs, span) {
+    splits(runs, span, result.map(piece => piece.span))
+  }
+
   real = real_runs(runs, span)
   broken = broken_builds(real)
   var pieces = List<Piece>()
@@ -37,6 +42,9 @@ pub fn cut_at_breaks(runs: [Run], span: Span) -> List<Piece> {
     invariant if is_in_order(runs) {
       every piece in pieces { is_uniform(piece, span, real, broken) }
     }
+    invariant pieces.first()?.span.first == real[..at].first()?.build
+    invariant if pieces.last() is some(last) { last.is_break == broken.has(last.span.last) }
+    invariant if is_in_order(runs) { are_linked(runs, pieces.map(piece => piece.span)) }
 
     is_break = broken.has(run.build)
     if pieces.last()?.is_break == is_break {

@@ -3,7 +3,7 @@
 // change_points and short_breaks only propose where to cut. What's said about each piece is worked
 // out here, from the runs themselves.
 import ./change_points { steady_stretches }
-import ./division { chain_covers, divides, is_chain, is_tight, splits }
+import ./division { chain_covers, comes_next, divides, is_chain, is_tight, splits }
 import ./history { Run, Span, happened, is_in_order, runs_within }
 import ./short_breaks { but_for_break, cut_at_breaks, hides_no_break }
 import ./tally { Tally, Verdict, tally_of }
@@ -36,15 +36,68 @@ spec fn is_honest(runs: [Run], period: Period) -> Bool {
     }
 }
 
+// Its tally has exactly the real runs in its builds, and its verdict follows from those.
+spec fn is_counted(runs: [Run], period: Period) -> Bool {
+  Span { first, last } = period.span
+  passes = runs.count(run => run.outcome == :passed and first <= run.build <= last)
+  failures = runs.count(run => run.outcome == :failed and first <= run.build <= last)
+  is_rare = failures <= 1 or failures * 50 < passes + failures
+  period.tally.passes == passes and period.tally.failures == failures and match period.verdict {
+    :healthy => passes > 0 and is_rare
+    :unreliable => passes > 0 and not is_rare
+    :broken => passes == 0
+  }
+}
+
+spec fn real_count(runs: [Run], first: Int, last: Int) -> Int {
+  runs.count(run => run.outcome != :skipped and first <= run.build <= last)
+}
+
+// Any turn but a break runs from just after the period before. If that was healthy, it also goes
+// back to the build where a lucky streak could have begun, though never out of that period.
+spec fn brackets_turn(runs: [Run], before: Period, tally: Tally, range: Span) -> Bool {
+  end = before.span.last
+  luck = if tally.failures > 0 { 3 * tally.passes / tally.failures } else { 0 }
+  streak = if before.verdict == :healthy {
+    min(luck, real_count(runs, before.span.first, end))
+  } else {
+    0
+  }
+
+  if streak == 0 { return range.first == end + 1 }
+  before.span.first <= range.first <= end
+    and real_count(runs, range.first, end) >= streak
+    and real_count(runs, range.first + 1, end) < streak
+}
+
+// Only a test's first period has no turn. A break's range is left to `is_honest`.
+spec fn is_dated(runs: [Run], before: Period?, period: Period) -> Bool {
+  if period.verdict == :broken { return true }
+  match (before, period.onset) {
+    (some(earlier), some(range)) =>
+      range.last == period.span.first and brackets_turn(runs, earlier, period.tally, range)
+    (none, none) => true
+    else => false
+  }
+}
+
 spec fn verdict_in(runs: [Run], span: Span) -> Verdict? {
   tally_of(runs_within(runs, span)).verdict()
 }
 
 pub fn periods_of(runs: [Run]) -> List<Period> {
   proved require is_in_order(runs)
-  claim every period in result { is_honest(runs, period) }
+  claim every period in result { is_honest(runs, period) and is_counted(runs, period) }
+  claim every at, period in result { is_dated(runs, result.get(at - 1), period) }
   claim every period in result {
     if period.verdict == :healthy { hides_no_break(runs, period.span) }
+  }
+
+  // No skipped build is ruled out: a turn's range has every build since the test last really ran.
+  claim every at in 1..result.size {
+    if result[at].onset is some(range) {
+      range.first <= result[at - 1].span.last + 1 and range.last == result[at].span.first
+    }
   }
 
   // The periods are in order and don't overlap, and each real run is in one of them.
@@ -64,6 +117,7 @@ pub fn periods_of(runs: [Run]) -> List<Period> {
   for at, span in spans {
     invariant spans_of(periods) == spans[..at]
 
+    prove comes_next(runs, periods.last()?.span.last, span.first)
     if period_in(runs, span, periods.last()) is some(period) { periods.push(period) }
   }
 
@@ -158,7 +212,10 @@ fn steady_periods(runs: [Run]) -> List<Period> {
 }
 
 fn period_in(runs: [Run], span: Span, previous: Period?) -> Period? {
-  claim if is_in_order(runs) and result is some(period) { is_honest(runs, period) }
+  claim if is_in_order(runs) and result is some(period) {
+    is_honest(runs, period) and is_counted(runs, period) and is_dated(runs, previous, period)
+  }
+
   claim if is_in_order(runs) and is_tight(runs, span) { result is not none }
   claim if result is some(period) {
     period.span == span and period.verdict == verdict_in(runs, span)
@@ -190,12 +247,43 @@ fn break_range(runs: [Run], first_failure: Int) -> Span? {
 
 // A test that turns unreliable may go on passing by luck, so that turn reaches further back.
 fn turn_range(runs: [Run], before: Period, first_seen: Int, tally: Tally) -> Span {
+  claim result.last == first_seen
+  claim if is_in_order(runs) and tally.passes >= 0 { brackets_turn(runs, before, tally, result) }
+
   var first = before.span.last + 1
   if before.verdict == :healthy and tally.failures > 0 {
     earlier = runs_within(runs, before.span).filter(run => run.outcome != :skipped)
     lucky_runs = lucky_streaks * tally.passes / tally.failures
-    if earlier.get(max(earlier.size - lucky_runs, 0)) is some(run) { first = run.build }
+    if earlier.get(max(earlier.size - lucky_runs, 0)) is some(run) {
+      first = run.build
+      proof counts_from(runs, before.span, earlier, max(earlier.size - lucky_runs, 0))
+    }
   }
 
   Span { first, last: first_seen }
+}
+
+// Counting back to a run by its position is the same as by its build, but for others in that build.
+proof fn counts_from(runs: [Run], span: Span, real: [Run], at: Int) {
+  require 0 <= at < real.size
+  claim if is_in_order(runs)
+      and real == runs.filter(run => span.has(run.build)).filter(run => run.outcome != :skipped) {
+    real_count(runs, span.first, span.last) == real.size
+      and real_count(runs, real[at].build, span.last) >= real.size - at
+      and real_count(runs, real[at].build + 1, span.last) < real.size - at
+  }
+
+  if not is_in_order(runs)
+      or real != runs.filter(run => span.has(run.build)).filter(run => run.outcome != :skipped) {
+    return
+  }
+
+  build = real[at].build
+  prove is_in_order(real) and span.has(build)
+  prove real_count(runs, build, span.last) == real.count(run => run.build >= build)
+  prove real_count(runs, build + 1, span.last) == real.count(run => run.build > build)
+  prove real[at..].count(run => run.build >= build) == real.size - at
+  prove real[..at + 1].count(run => run.build > build) == 0
+  count_join(real[..at], real[at..], run => run.build >= build)
+  count_join(real[..at + 1], real[at + 1..], run => run.build > build)
 }

@@ -20,6 +20,12 @@ test "a break among skipped builds is a range, and the skips belong to no period
   expect onsets(letters)[1] == Span { first: 30, last: 34 }
 }
 
+test "a mending among skipped builds is a range, from just after the last failure" {
+  letters = passes(30) + failures(5) + "sss" + passes(30)
+  expect outline(letters) == ["healthy 0-29", "broken 30-34", "healthy 38-67"]
+  expect onsets(letters)[2] == Span { first: 35, last: 38 }
+}
+
 test "skipping a broken test doesn't mend it" {
   expect outline(passes(20) + "xxxx" + "s".repeat(30) + "xxss") == ["healthy 0-19", "broken 20-55"]
 }
@@ -42,6 +48,14 @@ test "an unreliable period may have begun before its first failure" {
 
   // It has 30 passes to 11 failures, and 3 × 30 / 11 is 8 lucky runs.
   expect onsets(letters)[1] == Span { first: 92, last: 100 }
+}
+
+test "skips are no part of a lucky streak, so an unreliable turn reaches back past them" {
+  letters = passes(97) + "ss..." + "ssss" + "x...".repeat(10) + "x" + passes(100)
+  expect outline(letters) == ["healthy 0-101", "unreliable 106-146", "healthy 147-246"]
+
+  // Of its 8 lucky runs, 3 come between the skips and 5 before them.
+  expect onsets(letters)[1] == Span { first: 92, last: 106 }
 }
 
 test "a test that always passes on its rerun is unreliable, and not broken" {
@@ -149,6 +163,20 @@ test "every stretch in a healthy period is a break, and no other break is made o
   }
 
   if stretches.is_empty() { expect periods == steady }
+}
+
+test "a break is never cut in two, and only a real pass mends it" (parts: List<(u8, u8)>) {
+  patterns = [".", "x", "X", "r", "R", "s", "xs", "xx.", "xxxxxxx.", "x...", "xx........"]
+  letters = parts.map(((pattern, count)) => patterns[pattern % 11].repeat(count % 24)).join("")
+  runs = runs_for(letters + ".")
+  periods = periods_of(runs)
+  for at in 1..periods.size {
+    (before, period) = (periods[at - 1], periods[at])
+    expect period.verdict != before.verdict or period.verdict == :unreliable
+    if before.verdict == :broken and period.verdict == :healthy {
+      expect runs.any(run => run.outcome == :passed and run.build == period.span.first)
+    }
+  }
 }
 
 // A build in which the test didn't pass.

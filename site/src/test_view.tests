@@ -17,6 +17,18 @@ test "a test's periods give its own range, which may be wider than its group's" 
   expect tab.is_visible("It was always skipped, so nothing is known about it.")
 }
 
+test "a mending and an unreliable turn among skips are each told as a range" {
+  letters = passes(30) + "xxxxsss" + passes(100) + "ssss" + "x...".repeat(10) + "x"
+  tab = open_with(sketch([("a", letters)]))
+  tab.click(css(".names button", text: "a"))
+  expect tab.texts(css(".periods .story")) == [
+    "Failed 0 of 30 runs.",
+    "Failed 4 of 4 runs. Broke in build 30.",
+    "Failed 0 of 100 runs. Mended in one of the 4 builds from 34 to 37.",
+    "Failed 11 of 41 runs. Probably turned unreliable in one of the 13 builds from 129 to 141.",
+  ]
+}
+
 test "pointing at the carpet shows single runs, and a click keeps them" {
   tab = open_with(shop())
   runs =

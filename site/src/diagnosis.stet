@@ -1,7 +1,7 @@
 // Puts each failure down to one cause, which is one thing that somebody could repair.
 import ./groups { Group, Spell, group_spells, percent_together }
 import ./history { History, Run, Span, Test, is_in_order, runs_within }
-import ./machines { Trouble, find_troubles }
+import ./machines { Trouble, find_troubles, is_confined }
 import ./periods { Period, periods_of }
 
 pub table Kind | label: Str {
@@ -32,11 +32,38 @@ pub data Diagnosis { periods: List<List<Period>>, causes: List<Cause>, failures:
 // The causes so far, and the one that's blamed for each failure, by its test and its run.
 type Inquiry { causes: List<Cause> = [], blame: Map<(Int, Int), Int> = Map() }
 
+// The cause names the test, takes in the run's build, and is no machine but the run's own.
+spec fn could_explain(cause: Cause, test: Int, run: Run) -> Bool {
+  cause.tests.has(test)
+    and cause.span.has(run.build)
+    and (cause.kind != :machine or cause.machine == run.machine)
+}
+
+// All three positions exist, and that cause could explain that run.
+spec fn is_fair(causes: [Cause], cause: Int, tests: [Test], test: Int, run: Int) -> Bool {
+  0 <= cause < causes.size
+    and 0 <= test < tests.size
+    and 0 <= run < tests[test].runs.size
+    and could_explain(causes[cause], test, tests[test].runs[run])
+}
+
+spec fn Inquiry.is_fair(self, tests: [Test]) -> Bool {
+  every (test, run), cause in @blame { is_fair(@causes, cause, tests, test, run) }
+}
+
 pub fn diagnose(history: History) -> Diagnosis {
-  claim lists_every_failure(result.failures, history.tests)
+  claim lists_the_failures(result.failures, history.tests)
+  claim every it in result.failures {
+    is_fair(result.causes, it.cause, history.tests, it.test, it.run)
+  }
 
   var inquiry = Inquiry {}, periods = List<List<Period>>(), spells = List<Spell>()
-  for trouble in find_troubles(history) { inquiry.blame_machine(trouble) }
+  for trouble in find_troubles(history) {
+    invariant inquiry.is_fair(history.tests)
+
+    inquiry.blame_machine(trouble)
+  }
+
   for number, test in history.tests {
     runs = inquiry.unexplained_runs(number, test)
     periods.push(periods_of(runs))
@@ -45,10 +72,17 @@ pub fn diagnose(history: History) -> Diagnosis {
 
   // A break may interrupt an unreliable spell, so breaks take their failures first.
   for group in group_spells(spells).sorted_by(group => group.verdict != :broken) {
+    invariant inquiry.is_fair(history.tests)
+
     inquiry.blame_group(group, history)
   }
 
-  for number, test in history.tests { inquiry.blame_the_rest(number, test) }
+  for number in 0..history.tests.size {
+    invariant inquiry.is_fair(history.tests)
+
+    inquiry.blame_the_rest(number, history)
+  }
+
   Diagnosis { periods, causes: inquiry.causes, failures: failures_of(history.tests, inquiry.blame) }
 }
 
@@ -93,6 +127,20 @@ fn spells_of(test: Int, runs: [Run], periods: [Period]) -> List<Spell> {
 }
 
 fn Inquiry.blame_machine(edit self, trouble: Trouble) {
+  claim @causes.size == old @causes.size + 1
+    and identical(@causes[..old @causes.size], (old @causes)[..])
+  claim @causes.last() is some(added)
+    and added.kind == :machine
+    and added.machine == trouble.machine
+    and added.span == trouble.span
+  claim every (test, run), cause in @blame {
+    (old @blame).get((test, run)) == cause
+      or (cause == old @causes.size
+        and @causes[cause].tests.has(test)
+        and trouble.blamed.get(test) is some(runs)
+        and runs.has(run))
+  }
+
   Trouble { machine, span, blamed, is_ongoing } = trouble
   for test, runs in blamed {
     for run in runs { @blame[(test, run)] = @causes.size }
@@ -102,8 +150,18 @@ fn Inquiry.blame_machine(edit self, trouble: Trouble) {
 }
 
 fn Inquiry.blame_group(edit self, group: Group, history: History) {
+  claim if (old self).is_fair(history.tests) { @is_fair(history.tests) }
+
   var span = group.spells[0].span
-  for spell in group.spells {
+  for at, spell in group.spells {
+    invariant every (number, position), cause in @blame {
+      (old @blame).get((number, position)) == cause
+        or (cause == @causes.size
+          and (any it in group.spells[..at] { it.test == number })
+          and history.tests.get(number)?.runs.get(position) is some(run)
+          and span.has(run.build))
+    }
+
     @blame_next_cause(spell.test, history.tests[spell.test], spell.span)
     span = span.joined(spell.span)
   }
@@ -119,7 +177,10 @@ fn Inquiry.blame_group(edit self, group: Group, history: History) {
   })
 }
 
-fn Inquiry.blame_the_rest(edit self, number: Int, test: Test) {
+fn Inquiry.blame_the_rest(edit self, number: Int, history: History) {
+  claim if (old self).is_fair(history.tests) { @is_fair(history.tests) }
+
+  test = history.tests[number]
   rest = @unexplained_runs(number, test).filter(run => run.outcome == :failed)
   (some(first), some(last)) = (rest.first(), rest.last()) else return
   span = Span { first: first.build, last: last.build }
@@ -129,6 +190,16 @@ fn Inquiry.blame_the_rest(edit self, number: Int, test: Test) {
 
 // Gives this test's unexplained failures in the span to the cause that's about to be added.
 fn Inquiry.blame_next_cause(edit self, number: Int, test: Test, span: Span) {
+  claim identical(@causes, old @causes)
+  claim every key, cause in old @blame { @blame.get(key) == cause }
+  claim every (blamed, position), cause in @blame {
+    (old @blame).has((blamed, position))
+      or (cause == @causes.size
+        and blamed == number
+        and test.runs.get(position) is some(run)
+        and span.has(run.build))
+  }
+
   start = test.runs.partition_point(run => run.build < span.first)
   for offset, run in test.runs_in(span) {
     if run.outcome == :failed and not @blame.has((number, start + offset)) {
@@ -137,36 +208,58 @@ fn Inquiry.blame_next_cause(edit self, number: Int, test: Test, span: Span) {
   }
 }
 
-pub spec fn lists_every_failure(failures: [Failure], tests: [Test]) -> Bool {
-  every number in 0..tests.size {
-    every run in tests[number].runs {
-      if run.outcome == :failed { lists(failures, number, run) }
+// Each failed run is listed once, and nothing else is.
+pub spec fn lists_the_failures(failures: [Failure], tests: [Test]) -> Bool {
+  (every number, test in tests { lists_all(failures, number, test.runs) })
+    and (every it in failures {
+      0 <= it.test < tests.size and is_among(it, tests[it.test].runs)
+    })
+    and has_no_repeats(failures)
+}
+
+spec fn lists_all(failures: [Failure], test: Int, runs: [Run]) -> Bool {
+  every at, run in runs {
+    if run.outcome == :failed {
+      any it in failures { it.test == test and it.run == at }
     }
   }
 }
 
-spec fn lists(failures: [Failure], test: Int, run: Run) -> Bool {
-  any it in failures {
-    it.test == test and it.build == run.build and it.attempt == run.attempt
+spec fn is_among(failure: Failure, runs: [Run]) -> Bool {
+  run = runs.get(failure.run) else return false
+  run.outcome == :failed and run.build == failure.build and run.attempt == failure.attempt
+}
+
+spec fn has_no_repeats(failures: [Failure]) -> Bool {
+  every later, it in failures {
+    every earlier in failures[..later] { earlier.test != it.test or earlier.run != it.run }
   }
 }
 
 fn failures_of(tests: [Test], blame: Map<(Int, Int), Int>) -> List<Failure> {
-  claim lists_every_failure(result, tests)
+  claim lists_the_failures(result, tests)
+  claim every it in result { blame.get((it.test, it.run)) == it.cause }
 
   var failures = List<Failure>()
-  for number, test in tests { failures.append(failures_in(number, test.runs, blame)) }
+  for number, test in tests {
+    invariant lists_the_failures(failures, tests[..number])
+
+    failures.append(failures_in(number, test.runs, blame))
+  }
 
   failures
 }
 
 fn failures_in(test: Int, runs: [Run], blame: Map<(Int, Int), Int>) -> List<Failure> {
-  claim every run in runs {
-    if run.outcome == :failed { lists(result, test, run) }
+  claim lists_all(result, test, runs) and has_no_repeats(result)
+  claim every it in result {
+    it.test == test and is_among(it, runs) and blame.get((test, it.run)) == it.cause
   }
 
   var failures = List<Failure>()
   for at, run in runs {
+    invariant every it in failures { it.run < at }
+
     if run.outcome != :failed { continue }
     cause = blame.get((test, at)) else panic("what nothing else explains is a lone failure")
     failures.push(Failure { test, run: at, build: run.build, attempt: run.attempt, cause })

@@ -26,7 +26,30 @@ const least_rate_ratio = 3.0
 // and a fault has to explain that some 8,000 (e to the 9th) times better than chance does.
 const least_evidence = 9.0
 
+// Each of these positions has a failure on that machine, in those builds.
+spec fn failed_there(runs: [Run], positions: [Int], machine: Int, span: Span) -> Bool {
+  every at in positions {
+    runs.get(at) is some(run)
+      and run.outcome == :failed
+      and run.machine == machine
+      and span.has(run.build)
+  }
+}
+
+pub spec fn is_confined(
+  tests: [Test],
+  blamed: Map<Int, List<Int>>,
+  machine: Int,
+  span: Span,
+) -> Bool {
+  every number, positions in blamed {
+    tests.get(number) is some(test) and failed_there(test.runs, positions, machine, span)
+  }
+}
+
 pub fn find_troubles(history: History) -> List<Trouble> {
+  claim every it in result { is_confined(history.tests, it.blamed, it.machine, it.span) }
+
   if history.machines.size < 2 { return [] }
   jobs = jobs_of(history)
   var troubles = List<Trouble>()
@@ -86,6 +109,8 @@ fn is_far_worse(here: Tally, elsewhere: Tally) -> Bool {
 }
 
 fn blamed_tests(history: History, machine: Int, span: Span) -> Map<Int, List<Int>> {
+  claim is_confined(history.tests, result, machine, span)
+
   var blamed = Map<Int, List<Int>>()
   for number, test in history.tests {
     positions = blamed_runs(test, machine, span)
@@ -105,6 +130,8 @@ fn blamed_tests(history: History, machine: Int, span: Span) -> Map<Int, List<Int
 // is only blamed if most of the test's scattered failures are peculiar to it, and never for one
 // that's next to a failure elsewhere.
 fn blamed_runs(test: Test, machine: Int, span: Span) -> List<Int> {
+  claim failed_there(test.runs, result, machine, span)
+
   passed_elsewhere =
     test.runs_in(span).any(run => run.machine != machine and run.outcome == :passed)
   if not passed_elsewhere { return [] }

@@ -1,7 +1,11 @@
 // Puts each failure down to one cause, which is one thing that somebody could repair.
+import ./diagnosis_rules {
+  has_no_repeats, is_among, is_excused, is_fair, lists_all, lists_the_failures, own_runs,
+}
 import ./groups { Group, Spell, group_spells, percent_together }
 import ./history { History, Run, Span, Test, is_in_order, runs_within }
 import ./machines { Trouble, find_troubles, is_confined }
+import ./period_rules { are_periods_of }
 import ./periods { Period, periods_of }
 
 pub table Kind | label: Str {
@@ -32,39 +36,32 @@ pub data Diagnosis { periods: List<List<Period>>, causes: List<Cause>, failures:
 // The causes so far, and the one that's blamed for each failure, by its test and its run.
 type Inquiry { causes: List<Cause> = [], blame: Map<(Int, Int), Int> = Map() }
 
-// The cause names the test, takes in the run's build, and is no machine but the run's own.
-spec fn could_explain(cause: Cause, test: Int, run: Run) -> Bool {
-  cause.tests.has(test)
-    and cause.span.has(run.build)
-    and (cause.kind != :machine or cause.machine == run.machine)
-}
-
-// All three positions exist, and that cause could explain that run.
-spec fn is_fair(causes: [Cause], cause: Int, tests: [Test], test: Int, run: Int) -> Bool {
-  0 <= cause < causes.size
-    and 0 <= test < tests.size
-    and 0 <= run < tests[test].runs.size
-    and could_explain(causes[cause], test, tests[test].runs[run])
-}
-
-spec fn Inquiry.is_fair(self, tests: [Test]) -> Bool {
-  every (test, run), cause in @blame { is_fair(@causes, cause, tests, test, run) }
-}
-
 pub fn diagnose(history: History) -> Diagnosis {
   claim lists_the_failures(result.failures, history.tests)
   claim every it in result.failures {
     is_fair(result.causes, it.cause, history.tests, it.test, it.run)
   }
 
+  claim result.periods.size == history.tests.size
+  claim every number, test in history.tests {
+    are_periods_of(own_runs(result, number, test.runs), result.periods[number])
+  }
+
   var inquiry = Inquiry {}, periods = List<List<Period>>(), spells = List<Spell>()
   for trouble in find_troubles(history) {
     invariant inquiry.is_fair(history.tests)
+    invariant every cause in inquiry.causes { cause.kind == :machine }
 
     inquiry.blame_machine(trouble)
   }
 
+  spec first = inquiry  // So far, only machines have been blamed.
   for number, test in history.tests {
+    invariant periods.size == number
+    invariant every n, found in periods {
+      are_periods_of(first.unexplained(n, history.tests[n].runs), found)
+    }
+
     runs = inquiry.unexplained_runs(number, test)
     periods.push(periods_of(runs))
     spells.append(spells_of(number, runs, periods[number]))
@@ -72,26 +69,32 @@ pub fn diagnose(history: History) -> Diagnosis {
 
   // A break may interrupt an unreliable spell, so breaks take their failures first.
   for group in group_spells(spells).sorted_by(group => group.verdict != :broken) {
-    invariant inquiry.is_fair(history.tests)
+    invariant inquiry.is_fair(history.tests) and inquiry.excuses_as(first)
 
     inquiry.blame_group(group, history)
   }
 
   for number in 0..history.tests.size {
-    invariant inquiry.is_fair(history.tests)
+    invariant inquiry.is_fair(history.tests) and inquiry.excuses_as(first)
 
     inquiry.blame_the_rest(number, history)
   }
 
-  Diagnosis { periods, causes: inquiry.causes, failures: failures_of(history.tests, inquiry.blame) }
+  spec last = inquiry
+  failures = failures_of(history.tests, inquiry.blame)
+  diagnosis = Diagnosis { periods, causes: inquiry.causes, failures }
+  proof excuses_agree(diagnosis, history.tests, first, last)
+  diagnosis
 }
 
 // A machine's failures aren't held against the test. They're left out, and don't become passes.
 fn Inquiry.unexplained_runs(self, number: Int, test: Test) -> List<Run> {
-  claim is_in_order(result)
+  claim is_in_order(result) and result == @unexplained(number, test.runs)
 
   var runs = List<Run>()
   for at, run in test.runs {
+    invariant runs == @unexplained_before(at, number, test.runs)
+
     if run.outcome != :failed or not @blame.has((number, at)) { runs.push(run) }
   }
 
@@ -150,7 +153,7 @@ fn Inquiry.blame_machine(edit self, trouble: Trouble) {
 }
 
 fn Inquiry.blame_group(edit self, group: Group, history: History) {
-  claim if (old self).is_fair(history.tests) { @is_fair(history.tests) }
+  claim if (old self).is_fair(history.tests) { @is_fair(history.tests) and @excuses_as(old self) }
 
   var span = group.spells[0].span
   for at, spell in group.spells {
@@ -178,7 +181,7 @@ fn Inquiry.blame_group(edit self, group: Group, history: History) {
 }
 
 fn Inquiry.blame_the_rest(edit self, number: Int, history: History) {
-  claim if (old self).is_fair(history.tests) { @is_fair(history.tests) }
+  claim if (old self).is_fair(history.tests) { @is_fair(history.tests) and @excuses_as(old self) }
 
   test = history.tests[number]
   rest = @unexplained_runs(number, test).filter(run => run.outcome == :failed)
@@ -205,34 +208,6 @@ fn Inquiry.blame_next_cause(edit self, number: Int, test: Test, span: Span) {
     if run.outcome == :failed and not @blame.has((number, start + offset)) {
       @blame[(number, start + offset)] = @causes.size
     }
-  }
-}
-
-// Each failed run is listed once, and nothing else is.
-pub spec fn lists_the_failures(failures: [Failure], tests: [Test]) -> Bool {
-  (every number, test in tests { lists_all(failures, number, test.runs) })
-    and (every it in failures {
-      0 <= it.test < tests.size and is_among(it, tests[it.test].runs)
-    })
-    and has_no_repeats(failures)
-}
-
-spec fn lists_all(failures: [Failure], test: Int, runs: [Run]) -> Bool {
-  every at, run in runs {
-    if run.outcome == :failed {
-      any it in failures { it.test == test and it.run == at }
-    }
-  }
-}
-
-spec fn is_among(failure: Failure, runs: [Run]) -> Bool {
-  run = runs.get(failure.run) else return false
-  run.outcome == :failed and run.build == failure.build and run.attempt == failure.attempt
-}
-
-spec fn has_no_repeats(failures: [Failure]) -> Bool {
-  every later, it in failures {
-    every earlier in failures[..later] { earlier.test != it.test or earlier.run != it.run }
   }
 }
 
@@ -266,4 +241,47 @@ fn failures_in(test: Int, runs: [Run], blame: Map<(Int, Int), Int>) -> List<Fail
   }
 
   failures
+}
+
+// The rest is for proofs alone.
+
+spec fn Inquiry.is_fair(self, tests: [Test]) -> Bool {
+  every (test, run), cause in @blame { is_fair(@causes, cause, tests, test, run) }
+}
+
+spec fn Inquiry.unexplained(self, test: Int, runs: [Run]) -> [Run] {
+  @unexplained_before(runs.size, test, runs)
+}
+
+spec fn Inquiry.unexplained_before(self, end: Int, test: Int, runs: [Run]) -> [Run] {
+  require 0 <= end <= runs.size
+
+  range_list(0, end)
+    .filter(at => runs[at].outcome != :failed or not @blame.has((test, at)))
+    .map(at => runs[at])
+}
+
+spec fn Inquiry.excuses(self, run: (Int, Int)) -> Bool {
+  @blame.get(run) is some(cause) and @causes.get(cause)?.kind == :machine
+}
+
+spec fn Inquiry.excuses_as(self, other: Inquiry) -> Bool {
+  every run: (Int, Int) { @excuses(run) == other.excuses(run) }
+}
+
+// The failures that were left out of the periods are the ones that end up listed as a machine's.
+proof fn excuses_agree(diagnosis: Diagnosis, tests: [Test], first: Inquiry, last: Inquiry) {
+  require first.is_fair(tests), every cause in first.causes { cause.kind == :machine }
+  require last.excuses_as(first), identical(diagnosis.causes, last.causes)
+  require lists_the_failures(diagnosis.failures, tests)
+  require every it in diagnosis.failures { last.blame.get((it.test, it.run)) == it.cause }
+  claim every number, test in tests {
+    own_runs(diagnosis, number, test.runs) == first.unexplained(number, test.runs)
+  } by {
+    filter_same(
+      range_list(0, test.runs.size),
+      at => not is_excused(diagnosis, number, at),
+      at => test.runs[at].outcome != :failed or not first.blame.has((number, at)),
+    )
+  }
 }

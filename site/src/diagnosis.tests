@@ -1,4 +1,5 @@
 import ./sketches { failures, passes, sketch }
+import ./tally { Verdict }
 
 fn causes_in(history: History) -> List<Text> {
   diagnose(history).causes.map(cause => {
@@ -81,15 +82,47 @@ test "a short break is grouped with a long one that began with it, and is open i
   expect diagnose(history).causes.map(cause => cause.is_ongoing) == [false, true]
 }
 
-test "each failure's cause covers its test and its build" (rows: [List<(u8, u8)>; 3]) {
+// Three tests, made of streaks of these patterns. With three machines, ".x." fails on just one.
+fn drawn_history(rows: [List<(u8, u8)>; 3]) -> History {
   patterns = [".", ".", "x", "s", "r", ".x.", "x...", "_"]
   tests = List.filled_by(3, n => {
     ("{n}", rows[n].map(((pattern, count)) => patterns[pattern % 8].repeat(count % 16)).join(""))
   })
 
-  diagnosis = diagnose(sketch(tests, machines: ["oak", "elm", "ash"]))
+  sketch(tests, machines: ["oak", "elm", "ash"])
+}
+
+test "each failure's cause covers its test and its build" (rows: [List<(u8, u8)>; 3]) {
+  diagnosis = diagnose(drawn_history(rows))
   for failure in diagnosis.failures {
     cause = diagnosis.causes[failure.cause]
     expect cause.tests.has(failure.test) and cause.span.has(failure.build)
   }
+}
+
+table kind_during(verdict: Verdict) -> Kind {
+  :healthy    => :lone
+  :unreliable => :unreliable
+  :broken     => :broken
+}
+
+test "a failure's cause is of its period's kind, and one repair mends all of a period" (
+  rows: [List<(u8, u8)>; 3],
+) {
+  Diagnosis { periods, causes, failures: listed } = diagnose(drawn_history(rows))
+  own = listed.filter(it => causes[it.cause].kind != :machine)
+  for test, found in periods {
+    for period in found {
+      blamed = own.filter(it => it.test == test and period.span.has(it.build)).map(it => it.cause)
+      for cause in blamed {
+        expect causes[cause].kind == kind_during(period.verdict) and cause == blamed[0]
+      }
+    }
+
+    // A test that's still broken is announced.
+    is_announced = causes.any(it => it.kind == :broken and it.is_ongoing and it.tests.has(test))
+    if found.last()?.verdict == :broken { expect is_announced }
+  }
+
+  for cause in 0..causes.size { expect listed.any(it => it.cause == cause) }
 }

@@ -13,10 +13,9 @@ pub spec fn is_tight(runs: [Run], span: Span) -> Bool {
 // `build` is later than `after`, and the test never really ran between them. If `after` is none,
 // it never really ran before `build`.
 pub spec fn comes_next(runs: [Run], after: Int?, build: Int) -> Bool {
-  (if after is some(last) { last < build })
-    and every run in runs {
-      if run.outcome != :skipped and run.build < build { after is some(last) and run.build <= last }
-    }
+  (if after is some(last) { last < build }) and every run in runs {
+    if run.outcome != :skipped and run.build < build { after is some(last) and run.build <= last }
+  }
 }
 
 // The test never really ran after this build, or if that's none, at all.
@@ -39,7 +38,9 @@ pub spec fn divides(runs: [Run], spans: [Span]) -> Bool {
 
 // The parts are a chain from one end of the whole to the other.
 pub spec fn splits(runs: [Run], whole: Span, parts: [Span]) -> Bool {
-  parts.first()?.first == whole.first and parts.last()?.last == whole.last and are_linked(runs, parts)
+  parts.first()?.first == whole.first
+    and parts.last()?.last == whole.last
+    and are_linked(runs, parts)
 }
 
 // This is a chain that may begin anywhere.

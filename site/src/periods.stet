@@ -4,7 +4,11 @@
 // out here, from the runs themselves.
 import ./change_points { steady_stretches }
 import ./division { chain_covers, comes_next, divides, is_chain, is_tight, splits }
-import ./history { Run, Span, happened, is_in_order, runs_within }
+import ./history { Run, Span, is_in_order, runs_within }
+import ./period_rules {
+  are_periods_of, brackets_break, brackets_turn, cover_once, is_counted, is_dated, is_honest,
+  is_right, real_count,
+}
 import ./short_breaks { but_for_break, cut_at_breaks, hides_no_break }
 import ./tally { Tally, Verdict, tally_of }
 
@@ -17,111 +21,28 @@ data Era { span: Span, is_calm: Bool }
 // A test that fails once in n runs may well pass n times before it first fails, but seldom 3n.
 const lucky_streaks = 3
 
-// It really passed just before the range, and never within it.
-spec fn brackets_break(runs: [Run], range: Span) -> Bool {
-  happened(runs, :passed, range.first - 1, range.first - 1)
-    and not happened(runs, :passed, range.first, range.last - 1)
-}
-
-// A period is called broken if nothing in it really passed, and a break reaches back over any
-// skipped builds to the last real pass.
-spec fn is_honest(runs: [Run], period: Period) -> Bool {
-  Span { first, last } = period.span
-  if period.verdict != :broken { return happened(runs, :passed, first, last) }
-  happened(runs, :failed, first, last)
-    and not happened(runs, :passed, first, last)
-    and match period.onset {
-      some(range) => range.last == first and brackets_break(runs, range)
-      none => every run in runs { run.outcome != :passed or run.build >= first }
-    }
-}
-
-// Its tally has exactly the real runs in its builds, and its verdict follows from those.
-spec fn is_counted(runs: [Run], period: Period) -> Bool {
-  Span { first, last } = period.span
-  passes = runs.count(run => run.outcome == :passed and first <= run.build <= last)
-  failures = runs.count(run => run.outcome == :failed and first <= run.build <= last)
-  is_rare = failures <= 1 or failures * 50 < passes + failures
-  period.tally.passes == passes and period.tally.failures == failures and match period.verdict {
-    :healthy => passes > 0 and is_rare
-    :unreliable => passes > 0 and not is_rare
-    :broken => passes == 0
-  }
-}
-
-spec fn real_count(runs: [Run], first: Int, last: Int) -> Int {
-  runs.count(run => run.outcome != :skipped and first <= run.build <= last)
-}
-
-// Any turn but a break runs from just after the period before. If that was healthy, it also goes
-// back to the build where a lucky streak could have begun, though never out of that period.
-spec fn brackets_turn(runs: [Run], before: Period, tally: Tally, range: Span) -> Bool {
-  end = before.span.last
-  luck = if tally.failures > 0 { 3 * tally.passes / tally.failures } else { 0 }
-  streak = if before.verdict == :healthy {
-    min(luck, real_count(runs, before.span.first, end))
-  } else {
-    0
-  }
-
-  if streak == 0 { return range.first == end + 1 }
-  before.span.first <= range.first <= end
-    and real_count(runs, range.first, end) >= streak
-    and real_count(runs, range.first + 1, end) < streak
-}
-
-// Only a test's first period has no turn. A break's range is left to `is_honest`.
-spec fn is_dated(runs: [Run], before: Period?, period: Period) -> Bool {
-  if period.verdict == :broken { return true }
-  match (before, period.onset) {
-    (some(earlier), some(range)) =>
-      range.last == period.span.first and brackets_turn(runs, earlier, period.tally, range)
-    (none, none) => true
-    else => false
-  }
-}
-
 spec fn verdict_in(runs: [Run], span: Span) -> Verdict? {
   tally_of(runs_within(runs, span)).verdict()
 }
 
 pub fn periods_of(runs: [Run]) -> List<Period> {
   proved require is_in_order(runs)
-  claim every period in result { is_honest(runs, period) and is_counted(runs, period) }
-  claim every at, period in result { is_dated(runs, result.get(at - 1), period) }
-  claim every period in result {
-    if period.verdict == :healthy { hides_no_break(runs, period.span) }
-  }
-
-  // No skipped build is ruled out: a turn's range has every build since the test last really ran.
-  claim every at in 1..result.size {
-    if result[at].onset is some(range) {
-      range.first <= result[at - 1].span.last + 1 and range.last == result[at].span.first
-    }
-  }
-
-  // The periods are in order and don't overlap, and each real run is in one of them.
-  claim every period in result { is_tight(runs, period.span) }
-  claim every later, period in result {
-    every earlier in result[..later] { earlier.span.last < period.span.first }
-  }
-
-  claim every run in runs {
-    if run.outcome != :skipped {
-      any period in result { period.span.first <= run.build <= period.span.last }
-    }
-  }
+  claim are_periods_of(runs, result)
 
   spans = cuts_of(runs)
   var periods = List<Period>()
   for at, span in spans {
     invariant spans_of(periods) == spans[..at]
+    invariant every n, it in periods { is_right(runs, periods.get(n - 1), it) }
 
     prove comes_next(runs, periods.last()?.span.last, span.first)
-    if period_in(runs, span, periods.last()) is some(period) { periods.push(period) }
+    if period_in(runs, span, periods.last()) is some(period) {
+      prove is_right(runs, periods.last(), period)
+      periods.push(period)
+    }
   }
 
-  proof chain_covers(runs, spans)
+  proof division_covers_once(runs, periods)
   periods
 }
 
@@ -286,4 +207,11 @@ proof fn counts_from(runs: [Run], span: Span, real: [Run], at: Int) {
   prove real[..at + 1].count(run => run.build > build) == 0
   count_join(real[..at], real[at..], run => run.build >= build)
   count_join(real[..at + 1], real[at + 1..], run => run.build > build)
+}
+
+proof fn division_covers_once(runs: [Run], periods: [Period]) {
+  require divides(runs, spans_of(periods))
+  claim cover_once(runs, periods)
+
+  chain_covers(runs, spans_of(periods))
 }

@@ -42,6 +42,7 @@ pub fn cut_at_breaks(runs: [Run], span: Span) -> List<Piece> {
     invariant if is_in_order(runs) {
       every piece in pieces { is_uniform(piece, span, real, broken) }
     }
+
     invariant pieces.first()?.span.first == real[..at].first()?.build
     invariant if pieces.last() is some(last) { last.is_break == broken.has(last.span.last) }
     invariant if is_in_order(runs) { are_linked(runs, pieces.map(piece => piece.span)) }

@@ -1,6 +1,6 @@
 // What reruns cost, and which of them a set of repairs would have saved.
-import ./diagnosis { Failure }
-import ./history { History, Span }
+import ./diagnosis { Failure, diagnose }
+import ./history { History, Run, Span, Test }
 
 // An attempt after a build's first. `causes` are those of the failures behind it, which are all
 // the failures in that build's earlier attempts.
@@ -19,26 +19,98 @@ spec fn knows_its_causes(rerun: Rerun, failures: [Failure]) -> Bool {
     }
 }
 
+spec fn all_runs(tests: [Test]) -> [Run] { tests.flat_map(test => test.runs) }
+
+spec fn was_attempted(runs: [Run], build: Int, attempt: Int) -> Bool {
+  any run in runs { run.build == build and run.attempt == attempt }
+}
+
+spec fn time_spent(runs: [Run], build: Int, attempt: Int) -> Int {
+  runs.filter(run => run.build == build and run.attempt == attempt).sum(run => run.millis)
+}
+
+spec fn lists(reruns: [Rerun], build: Int, attempt: Int) -> Bool {
+  any it in reruns { it.build == build and it.attempt == attempt }
+}
+
+spec fn has_no_repeats(reruns: [Rerun]) -> Bool {
+  every later, it in reruns { not lists(reruns[..later], it.build, it.attempt) }
+}
+
 pub fn reruns_of(history: History, failures: [Failure]) -> List<Rerun> {
+  spec runs = all_runs(history.tests)
   claim every rerun in result { knows_its_causes(rerun, failures) }
 
+  // Each attempt after a build's first is listed once, with the time of all its runs.
+  claim every run in runs { run.attempt <= 1 or lists(result, run.build, run.attempt) }
+  claim has_no_repeats(result)
+  claim every it in result {
+    it.attempt > 1
+      and was_attempted(runs, it.build, it.attempt)
+      and it.millis == time_spent(runs, it.build, it.attempt)
+  }
+
   by_build = failures_by_build(failures)
+  all_times = rerun_times(history)
   var reruns = List<Rerun>()
-  for build, times in rerun_times(history) {
+  for build, times in all_times {
+    invariant every it in reruns {
+      0 <= it.build < build and all_times[it.build].get(it.attempt) == it.millis
+    }
+
+    invariant every done in 0..build {
+      every attempt, _ in all_times[done] { lists(reruns, done, attempt) }
+    }
+
+    invariant has_no_repeats(reruns)
+
     for attempt, millis in times {
+      invariant every it in reruns {
+        0 <= it.build <= build
+          and all_times[it.build].get(it.attempt) == it.millis
+          and (it.build < build or not _rest.has(it.attempt))
+      }
+
+      invariant every done in 0..build {
+        every other, _ in all_times[done] { lists(reruns, done, other) }
+      }
+
+      invariant every other, _ in times { _rest.has(other) or lists(reruns, build, other) }
+      invariant has_no_repeats(reruns)
+
       causes = if by_build.get(build) is some(found) { causes_before(attempt, found) } else { [] }
       reruns.push(Rerun { build, attempt, millis, causes })
     }
   }
 
+  prove every run in runs { run.attempt <= 1 or lists(reruns, run.build, run.attempt) } by {
+    prove 0 <= run.build < all_times.size
+    prove run.attempt <= 1 or all_times[run.build].has(run.attempt)
+  }
+
   reruns
+}
+
+spec fn adds_up(times: [Map<Int, Int>], runs: [Run]) -> Bool {
+  every build, by_attempt in times {
+    every attempt: Int {
+      by_attempt.has(attempt) == (attempt > 1 and was_attempted(runs, build, attempt))
+        and (attempt <= 1 or (by_attempt.get(attempt) else 0) == time_spent(runs, build, attempt))
+    }
+  }
 }
 
 // For each build, the time that each of its reruns spent running tests.
 fn rerun_times(history: History) -> List<Map<Int, Int>> {
+  claim result.size == history.builds.size and adds_up(result, all_runs(history.tests))
+
   var times = List.filled(history.builds.size, Map<Int, Int>())
-  for test in history.tests {
-    for run in test.runs {
+  for number, test in history.tests {
+    invariant adds_up(times, all_runs(history.tests[..number]))
+
+    for at, run in test.runs {
+      invariant adds_up(times, all_runs(history.tests[..number]) + test.runs[..at])
+
       if run.attempt > 1 { times[run.build].get_or_insert(run.attempt, 0) += run.millis }
     }
   }
@@ -88,7 +160,34 @@ pub proof fn saved_only_if_all_is_repaired(history: History, failures: [Failure]
   }
 }
 
+// Every failed run before this rerun in its build is listed, under a cause that's repaired.
+spec fn is_all_repaired(rerun: Rerun, tests: [Test], failures: [Failure], repaired: [Int]) -> Bool {
+  every number, test in tests {
+    every at, run in test.runs {
+      if run.outcome == :failed and run.build == rerun.build and run.attempt < rerun.attempt {
+        any it in failures {
+          it.test == number and it.run == at and repaired.has(it.cause)
+        }
+      }
+    }
+  }
+}
+
+// The same rule from end to end, in terms of the runs.
+pub proof fn no_failure_is_overlooked(history: History, repaired: [Int]) {
+  claim if diagnose(history) returns diagnosis
+      and reruns_of(history, diagnosis.failures) returns reruns {
+    every rerun in reruns {
+      if rerun.is_saved_by(repaired) {
+        is_all_repaired(rerun, history.tests, diagnosis.failures, repaired)
+      }
+    }
+  }
+}
+
 pub fn reruns_in(reruns: [Rerun], span: Span) -> List<Rerun> {
+  claim result == reruns.filter(it => span.first <= it.build <= span.last)
+
   reruns.filter(rerun => span.has(rerun.build))
 }
 

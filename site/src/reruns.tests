@@ -32,3 +32,17 @@ test "a span includes the builds at both of its ends" {
   expect reruns_in(example(), Span { first: 0, last: 0 }).map(it => it.attempt) == [2, 3]
   expect reruns_in(example(), Span { first: 1, last: 1 }).map(it => it.millis) == [64_000]
 }
+
+test "a rerun takes the time of all its tests on all machines, though an attempt is missing" {
+  history = read_results("""
+    test,build,attempt,machine,outcome,started,seconds
+    a,1,1,oak,failed,2026-03-01,1
+    a,1,4,oak,passed,2026-03-01,2
+    a,1,4,elm,failed,2026-03-01,4
+    b,1,4,oak,skipped,2026-03-01,8
+    b,1,2,oak,passed,2026-03-01,16
+    """)
+  reruns = reruns_of(history, diagnose(history).failures).sorted_by(it => it.attempt)
+  expect reruns.map(it => (it.attempt, it.millis, it.causes.size))
+    == [(2, 16_000, 1), (4, 14_000, 1)]
+}

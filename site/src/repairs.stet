@@ -2,7 +2,7 @@
 //
 // Taking the best single repair, and then the next, isn't enough: two causes that fail side by side
 // save nothing until both are repaired. So this searches the combinations, by branch and bound.
-import ./reruns { Rerun }
+import ./reruns { Rerun, are_distinct, bill_for }
 
 // `is_best` is false if the search gave up before it had ruled out every other choice.
 pub data Plan { causes: List<Int>, saved_millis: Int, is_best: Bool }
@@ -14,6 +14,14 @@ type Search { best: Plan, effort_left: Int }
 
 // `effort` limits how many prizes are looked at, so that a tangled history can't freeze the page.
 pub fn best_plan(reruns: [Rerun], most: Int, effort: Int = 200_000) -> Plan {
+  claim if bill_for(reruns, result.causes) returns bill { result.saved_millis == bill.saved_millis }
+  claim result.causes.size <= max(most, 0) and are_distinct(result.causes)
+
+  // Nobody is asked for a repair that has no part in the saving.
+  claim every cause in result.causes {
+    any it in reruns { it.causes.has(cause) and it.is_saved_by(result.causes) }
+  }
+
   var search = Search {
     best: Plan { causes: [], saved_millis: 0, is_best: true },
     effort_left: effort,
@@ -22,7 +30,14 @@ pub fn best_plan(reruns: [Rerun], most: Int, effort: Int = 200_000) -> Plan {
   search.explore(prizes_of(reruns), [], 0, most)
   saved = reruns.filter(rerun => rerun.is_saved_by(search.best.causes))
   needed = search.best.causes.filter(cause => saved.any(rerun => rerun.causes.has(cause)))
-  Plan { ..search.best, causes: needed }
+  prove every it in reruns { it.is_saved_by(needed) == it.is_saved_by(search.best.causes) } by {
+    prove if it.is_saved_by(search.best.causes) {
+      any other in saved { identical(other, it) }
+    }
+  }
+
+  proof filter_same(reruns, it => it.is_saved_by(needed), it => it.is_saved_by(search.best.causes))
+  Plan { causes: needed, saved_millis: saved.sum(it => it.millis), is_best: search.best.is_best }
 }
 
 fn prizes_of(reruns: [Rerun]) -> List<Prize> {
@@ -37,12 +52,24 @@ fn prizes_of(reruns: [Rerun]) -> List<Prize> {
 }
 
 fn Search.explore(edit self, take prizes: List<Prize>, chosen: List<Int>, saved: Int, left: Int) {
+  proved require are_distinct(chosen)
+  proved require every prize in prizes {
+    every cause in chosen { not prize.needs.has(cause) }
+  }
+
+  claim @best.causes == old @best.causes
+    or (@best.causes.size <= chosen.size + max(left, 0) and are_distinct(@best.causes))
+
   if saved > @best.saved_millis {
     @best = Plan { ..@best, causes: chosen, saved_millis: saved }
   }
 
   prizes.retain(prize => 1 <= prize.needs.size <= left)
   while not prizes.is_empty() {
+    invariant every prize in prizes {
+      every it in chosen { not prize.needs.has(it) }
+    }
+
     shares = shares_of(prizes)
     most_to_gain = shares[..min(left, shares.size)].sum(((_, share)) => share)
     if saved + most_to_gain <= @best.saved_millis { return }
@@ -54,6 +81,7 @@ fn Search.explore(edit self, take prizes: List<Prize>, chosen: List<Int>, saved:
     // Try every plan that has the most promising cause, and then go on without it.
     @effort_left -= prizes.size
     (cause, _) = shares[0]
+    prove not chosen.has(cause)
     rest = prizes.map(prize => Prize {
       needs: prize.needs.filter(it => it != cause),
       millis: prize.millis,
@@ -68,6 +96,10 @@ fn Search.explore(edit self, take prizes: List<Prize>, chosen: List<Int>, saved:
 // Splits each prize among the causes that it needs, and puts the largest total first. No choice of
 // causes can win more than the sum of their shares.
 fn shares_of(prizes: [Prize]) -> List<(Int, Int)> {
+  claim every (cause, _) in result {
+    any prize in prizes { prize.needs.has(cause) }
+  }
+
   var shares = Map<Int, Int>()
   for prize in prizes {
     for cause in prize.needs {

@@ -36,3 +36,27 @@ test "the plan saves as much as the best of all choices" (drawn: List<(u8, u8, u
   expect plan.saved_millis == bill_for(reruns, plan.causes).saved_millis
   expect choices.map(choice => bill_for(reruns, choice).saved_millis).max() == plan.saved_millis
 }
+
+test "each cause's stake is what the bill says of it" (drawn: List<(u8, u8, u8)>) {
+  reruns = drawn.map(((millis, a, b)) => rerun(millis, causes_in(a & b)))
+  stakes = stakes_in(reruns)
+  behind_some = causes_in(255).filter(cause => reruns.any(it => it.causes.has(cause)))
+  expect stakes.map(stake => stake.cause).sorted() == behind_some
+  for stake in stakes {
+    bill = bill_for(reruns.filter(it => it.causes.has(stake.cause)), [stake.cause])
+    expect (stake.reruns, stake.millis) == (bill.reruns, bill.millis)
+    expect stake.millis_alone == bill_for(reruns, [stake.cause]).saved_millis
+  }
+}
+
+test "a search with little effort is either right, or says that it gave up" (
+  drawn: List<(u8, u8, u8)>,
+  most: Budget,
+  effort: u8,
+) {
+  reruns = drawn.map(((millis, a, b)) => rerun(millis, causes_in(a & b)))
+  hurried = best_plan(reruns, most, effort: effort % 32)
+  if hurried.is_best {
+    expect hurried.saved_millis == best_plan(reruns, most).saved_millis
+  }
+}

@@ -19,6 +19,10 @@ spec fn knows_its_causes(rerun: Rerun, failures: [Failure]) -> Bool {
     }
 }
 
+pub spec fn are_distinct(causes: [Int]) -> Bool {
+  every later, cause in causes { not causes[..later].has(cause) }
+}
+
 spec fn all_runs(tests: [Test]) -> [Run] { tests.flat_map(test => test.runs) }
 
 spec fn was_attempted(runs: [Run], build: Int, attempt: Int) -> Bool {
@@ -39,7 +43,9 @@ spec fn has_no_repeats(reruns: [Rerun]) -> Bool {
 
 pub fn reruns_of(history: History, failures: [Failure]) -> List<Rerun> {
   spec runs = all_runs(history.tests)
-  claim every rerun in result { knows_its_causes(rerun, failures) }
+  claim every rerun in result {
+    knows_its_causes(rerun, failures) and are_distinct(rerun.causes)
+  }
 
   // Each attempt after a build's first is listed once, with the time of all its runs.
   claim every run in runs { run.attempt <= 1 or lists(result, run.build, run.attempt) }
@@ -129,6 +135,7 @@ fn failures_by_build(failures: [Failure]) -> Map<Int, List<Failure>> {
 }
 
 fn causes_before(attempt: Int, failures: [Failure]) -> List<Int> {
+  claim are_distinct(result)
   claim every it in failures {
     if it.attempt < attempt { result.has(it.cause) }
   }

@@ -27,6 +27,9 @@ pub live is_crowded = @height == tallest_carpet
 pub live frame = Frame { builds: @builds, rows: @rows, width: @width, height: @height }
 pub live span = Span { first: @builds.first_item(), last: @builds.last_item() }
 
+// Fully zoomed out, every build and every row is in view, whatever was open or searched for before.
+tested claim @builds.items == results.history.builds.size and @rows.items == max(@order.size, 1)
+
 pub fn resize(pixels: Int) { @width = max(pixels, 2) }
 
 pub fn arrange(chosen: Arrangement) { @arrangement = chosen }

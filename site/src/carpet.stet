@@ -1,6 +1,8 @@
 // Works out the rectangles that show the threads at one zoom.
 import ./axis { Axis, Extent, steps_per_item }
-import ./threads { Band, Ink, Thread }
+import ./diagnosis { diagnose }
+import ./history { History, Run }
+import ./threads { Band, Ink, Thread, threads_of }
 
 // A failure is at least this many pixels wide and high.
 const least_mark = 2
@@ -25,8 +27,51 @@ fn Frame.row_extent(self, row: Int, least: Int) -> Extent? {
   @rows.extent(row * steps_per_item, (row + 1) * steps_per_item, @height, least)
 }
 
-// All that isn't a failure, to be painted first. `order` has the test that's in each row.
-pub fn Frame.ground(self, threads: [Thread], order: [Int]) -> List<Patch> {
+// The rectangles, in the order to paint them. `order` has the test that's in each row.
+pub fn Frame.picture(self, threads: [Thread], order: [Int]) -> List<Patch> {
+  claim every row in 0..order.size { @shows_row(row, threads[order[row]].failures, result) }
+
+  // Only a failure is ever painted over a failure, and only a lone one over a lone one.
+  claim every at, over in result {
+    every under in result[..at] {
+      (under.ink is not :failure(_) or over.ink is :failure(_))
+        and (under.ink != :failure(:lone) or over.ink == :failure(:lone))
+    }
+  }
+
+  var patches = @ground(threads, order)
+  patches.append(@marks(threads, order).sorted_by(mark => mark.ink == :failure(:lone)))
+  patches
+}
+
+// The brief's rule from end to end: a failed run has a mark in its test's row and in its build,
+// whenever that build and some of that row are in view.
+pub proof fn every_failure_shows(history: History, order: [Int], frame: Frame, row: Int, run: Run) {
+  claim if diagnose(history) returns diagnosis
+      and threads_of(history, diagnosis) returns threads
+      and frame.picture(threads, order) returns picture
+      and order.get(row) is some(number)
+      and history.tests.get(number) is some(test)
+      and test.runs.has(run)
+      and run.outcome == :failed
+      and frame.builds.start <= run.build * steps_per_item
+      and (run.build + 1) * steps_per_item <= frame.builds.end
+      and frame.rows.start < (row + 1) * steps_per_item
+      and row * steps_per_item < frame.rows.end {
+    any step in run.build * steps_per_item..(run.build + 1) * steps_per_item {
+      any mark in picture {
+        mark.ink is :failure(_)
+          and frame.builds.is_drawn_at(step, mark.across, frame.width, 2)
+          and frame.rows.is_drawn_at(row * steps_per_item, mark.down, frame.height, 2)
+      }
+    }
+  }
+}
+
+// All that isn't a failure.
+fn Frame.ground(self, threads: [Thread], order: [Int]) -> List<Patch> {
+  claim every patch in result { patch.ink is not :failure(_) }
+
   var patches = List<Patch>()
   for row, test in order {
     down = @row_extent(row, 1) else continue
@@ -38,8 +83,10 @@ pub fn Frame.ground(self, threads: [Thread], order: [Int]) -> List<Patch> {
   patches
 }
 
-// The failures, to be painted last. Each one that's in view gets a mark, however far out the zoom.
-pub fn Frame.marks(self, threads: [Thread], order: [Int]) -> List<Patch> {
+// Each failure that's in view gets a mark, however far out the zoom.
+fn Frame.marks(self, threads: [Thread], order: [Int]) -> List<Patch> {
+  claim every mark in result { mark.ink is :failure(_) }
+  claim every test in order { 0 <= test < threads.size }
   claim every row in 0..order.size { @shows_row(row, threads[order[row]].failures, result) }
 
   var marks = List<Patch>()
@@ -64,6 +111,9 @@ spec fn Frame.shows_row(self, row: Int, failures: [Band], marks: [Patch]) -> Boo
 
 fn Frame.row_marks(self, row: Int, failures: [Band]) -> List<Patch> {
   claim @shows_row(row, failures, result)
+  claim every mark in result {
+    any band in failures { band.ink == mark.ink }
+  }
 
   down = @row_extent(row, least_mark) else return []
   @patches(failures, down, least_mark)

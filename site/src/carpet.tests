@@ -1,6 +1,4 @@
-import ./diagnosis { diagnose }
 import ./sketches { failures, passes, sketch }
-import ./threads { threads_of }
 
 table letter_for(ink: Ink) -> Str {
   :pass            => "."
@@ -16,7 +14,7 @@ fn painted(letters: Text, width: Pixels, builds: Axis? = none) -> Text {
   threads = threads_of(history, diagnose(history))
   frame = Frame { builds: builds else Axis(letters.size), rows: Axis(1), width, height: 10 }
   var pixels: List<Text> = List.filled(width, " ")
-  for patch in frame.ground(threads, [0]) + frame.marks(threads, [0]) {
+  for patch in frame.picture(threads, [0]) {
     for x in patch.across.from..patch.across.to { pixels[x] = letter_for(patch.ink) }
   }
 
@@ -49,4 +47,13 @@ test "pointing near a distant failure finds its build" {
   expect frame.spot_at(52.0, 5.0, threads, [0]) == Spot { test: 0, build: 500 }
   expect frame.spot_at(55.0, 5.0, threads, [0]) == Spot { test: 0, build: 550 }
   expect frame.spot_at(55.0, 5.0, threads, []) is none
+}
+
+test "a lone failure is painted over the break that shares its pixels" {
+  history = sketch([("a", passes(500) + "x" + passes(9) + failures(20) + passes(470))])
+  threads = threads_of(history, diagnose(history))
+  frame = Frame { builds: Axis(1000), rows: Axis(1), width: 10, height: 10 }
+  over_it = frame.picture(threads, [0]).filter(patch => patch.across.from <= 5 < patch.across.to)
+  expect over_it.any(patch => patch.ink == :failure(:broken))
+  expect over_it.last()?.ink == Ink.failure(:lone)
 }

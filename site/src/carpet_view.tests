@@ -48,6 +48,17 @@ test "a lone failure is painted when there are more tests than pixels" {
   expect tab.count(css(".names button")) == 38
 }
 
+test "after the rows are zoomed, a search or a new file still has every row in view" {
+  tab = open_with(sketch(List.filled_by(100, n => (n.zero_pad(2), "....."))))
+  tab.click("Taller rows")
+  tab.type("Find a test", "7")
+  expect tab.count(css(".names button")) == 19
+  tab.click("Taller rows")
+  drop_file(tab, "next.csv", write_results(sketch([("a", "....."), ("b", "..x..")])))
+  expect text_of(tab, ".names button") == "a | b"
+  expect color_at(tab, 0.5, 0.75) == "#ffffff"
+}
+
 test "dragging moves through time until the button is let go" {
   tab = open_with(shop())
   tab.click("Zoom in")

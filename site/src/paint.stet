@@ -21,11 +21,7 @@ pub fn paint(canvas: HTMLCanvasElement, frame: Frame, threads: [Thread], order: 
   pen = canvas.get_context("2d") else return
   pen.scale(sharpness, sharpness)
   pen.set_line_dash([3.0, 2.0])
-  for patch in frame.ground(threads, order) { paint_patch(pen, patch) }
-
-  // Only a failure is ever painted over a failure, and a lone one goes on top of the rest.
-  marks = frame.marks(threads, order).sorted_by(mark => mark.ink == :failure(:lone))
-  for mark in marks { paint_patch(pen, mark) }
+  for patch in frame.picture(threads, order) { paint_patch(pen, patch) }
 }
 
 fn paint_patch(pen: CanvasRenderingContext2D, patch: Patch) {

@@ -15,6 +15,13 @@ pub fn row_order(
   arrangement: Arrangement,
   search: Str,
 ) -> List<Int> {
+  claim every number, test in tests {
+    result.has(number)
+      == (search.trim().is_empty() or text_search.contains(test.name, search.trim()))
+  }
+
+  claim every row, number in result { not result[..row].has(number) }
+
   var order = Set<Int>()
   if arrangement == :by_cause {
     for cause in causes.filter(cause => cause.kind != :lone).sorted_by(cause => cause.span.first) {
@@ -23,5 +30,6 @@ pub fn row_order(
   }
 
   for test in 0..tests.size { order.add(test) }
-  order.keys().filter(test => text_search.contains(tests[test].name, search.trim()))
+  wanted = search.trim()
+  order.keys().filter(test => wanted.is_empty() or text_search.contains(tests[test].name, wanted))
 }

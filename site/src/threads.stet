@@ -1,7 +1,7 @@
 // Lays out each test's history as one thread of the carpet, whatever the zoom.
 import ./axis { steps_per_item }
-import ./diagnosis { Diagnosis, Kind }
-import ./history { History, Run, Span }
+import ./diagnosis { Diagnosis, Failure, Kind }
+import ./history { History, Run, Span, is_in_order }
 import ./periods { Period }
 
 pub type Ink = pass | unreliable_pass | skip | suspect | failure(Kind)
@@ -9,17 +9,54 @@ pub type Ink = pass | unreliable_pass | skip | suspect | failure(Kind)
 // A piece of a thread, in an Axis's steps.
 pub data Band { from: Int, to: Int, ink: Ink }
 
-pub data Thread {
+pub type Thread {
   // Each pass and skip, for a close view.
-  stitches: List<Band>,
+  pub readonly stitches: List<Band>,
   // Streaks of builds with a pass, and then of builds with only skips, for a distant view.
-  streaks: List<Band>,
+  pub readonly streaks: List<Band>,
   // The breaks that can't be pinned on one build.
-  suspects: List<Band>,
-  failures: List<Band> = [],
+  pub readonly suspects: List<Band>,
+  pub readonly failures: List<Band> = [],
+}
+  claim has_no_failure(@stitches) and has_no_failure(@streaks) and has_no_failure(@suspects)
+  claim every band in @failures { band.ink is :failure(_) }
+
+spec fn has_no_failure(bands: [Band]) -> Bool {
+  every band in bands { band.ink is not :failure(_) }
+}
+
+pub spec fn Band.lies_in(self, build: Int) -> Bool {
+  build * steps_per_item <= @from < (build + 1) * steps_per_item
+    and @from <= @to <= (build + 1) * steps_per_item
+}
+
+// The band is in the failed run's build, in the ink of its cause.
+pub spec fn Band.stands_for(
+  self,
+  failure: Failure,
+  history: History,
+  diagnosis: Diagnosis,
+) -> Bool {
+  run = history.tests.get(failure.test)?.runs.get(failure.run) else return false
+  cause = diagnosis.causes.get(failure.cause) else return false
+  @lies_in(run.build) and @ink == :failure(cause.kind)
 }
 
 pub fn threads_of(history: History, diagnosis: Diagnosis) -> List<Thread> {
+  claim result.size == history.tests.size
+  claim every it in diagnosis.failures {
+    result.get(it.test) is some(thread)
+      and any band in thread.failures { band.stands_for(it, history, diagnosis) }
+  }
+
+  claim every number, thread in result {
+    every band in thread.failures {
+      any it in diagnosis.failures {
+        it.test == number and band.stands_for(it, history, diagnosis)
+      }
+    }
+  }
+
   var threads = List<Thread>()
   for number, test in history.tests {
     periods = diagnosis.periods[number]
@@ -39,6 +76,9 @@ pub fn threads_of(history: History, diagnosis: Diagnosis) -> List<Thread> {
 
 // A build's width is shared among the test's runs in it.
 fn band_for(runs: [Run], at: Int, ink: Ink) -> Band {
+  claim result.ink == ink
+  claim if is_in_order(runs) { result.lies_in(runs[at].build) }
+
   build = runs[at].build
   first = runs.partition_point(run => run.build < build)
   count = runs.partition_point(run => run.build <= build) - first
@@ -53,6 +93,8 @@ fn band_over(span: Span, ink: Ink) -> Band {
 }
 
 fn stitches_of(runs: [Run], periods: [Period]) -> List<Band> {
+  claim has_no_failure(result)
+
   unreliable = periods.filter(period => period.verdict == :unreliable)
   var stitches = List<Band>()
   for at, run in runs {
@@ -80,6 +122,8 @@ fn streaks_of(stitches: [Band]) -> List<Band> {
 fn Band.build(self) -> Int { @from / steps_per_item }
 
 fn joined(stitches: [Band]) -> List<Band> {
+  claim if has_no_failure(stitches) { has_no_failure(result) }
+
   var streaks = List<Band>()
   for stitch in stitches {
     whole = band_over(Span { first: stitch.build(), last: stitch.build() }, stitch.ink)

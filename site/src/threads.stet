@@ -1,7 +1,7 @@
 // Lays out each test's history as one thread of the carpet, whatever the zoom.
 import ./axis { steps_per_item }
 import ./diagnosis { Diagnosis, Failure, Kind }
-import ./history { History, Run, Span, is_in_order }
+import ./history { History, Run, Span, happened, is_in_order }
 import ./periods { Period }
 
 pub type Ink = pass | unreliable_pass | skip | suspect | failure(Kind)
@@ -42,8 +42,42 @@ pub spec fn Band.stands_for(
   @lies_in(run.build) and @ink == :failure(cause.kind)
 }
 
+// A band in a pass's ink reaches only builds in which the test really passed.
+spec fn is_truthful(runs: [Run], band: Band) -> Bool {
+  if band.ink != :pass and band.ink != :unreliable_pass { return true }
+  every build: Int { not band.reaches(build) or happened(runs, :passed, build, build) }
+}
+
+spec fn Band.reaches(self, build: Int) -> Bool {
+  @from < (build + 1) * steps_per_item and build * steps_per_item < @to
+}
+
+// The band is in the run's build, and in the ink of its outcome.
+spec fn Band.is_stitch_for(self, run: Run) -> Bool {
+  @lies_in(run.build)
+    and match @ink {
+      :pass | :unreliable_pass => run.outcome == :passed
+      :skip => run.outcome == :skipped
+      else => false
+    }
+}
+
+spec fn are_stitches_for(runs: [Run], bands: [Band]) -> Bool {
+  unfailed = runs.filter(run => run.outcome != :failed)
+  bands.size == unfailed.size and every at, band in bands { band.is_stitch_for(unfailed[at]) }
+}
+
+spec fn Thread.is_true_to(self, runs: [Run]) -> Bool {
+  are_stitches_for(runs, @stitches) and every band in @streaks { is_truthful(runs, band) }
+}
+
 pub fn threads_of(history: History, diagnosis: Diagnosis) -> List<Thread> {
   claim result.size == history.tests.size
+
+  // A skip is never drawn as a pass, from close by or from afar.
+  claim every number, test in history.tests { result[number].is_true_to(test.runs) }
+
+  // Each failure has a band in its test's thread, and there's no other.
   claim every it in diagnosis.failures {
     result.get(it.test) is some(thread)
       and any band in thread.failures { band.stands_for(it, history, diagnosis) }
@@ -59,12 +93,16 @@ pub fn threads_of(history: History, diagnosis: Diagnosis) -> List<Thread> {
 
   var threads = List<Thread>()
   for number, test in history.tests {
-    periods = diagnosis.periods[number]
-    stitches = stitches_of(test.runs, periods)
-    threads.push(Thread { streaks: streaks_of(stitches), stitches, suspects: suspects_of(periods) })
+    invariant threads.size == number
+    invariant every n, thread in threads { thread.is_true_to(history.tests[n].runs) and thread.failures.is_empty() }
+
+    threads.push(thread_for(test.runs, diagnosis.periods[number]))
   }
 
   for failure in diagnosis.failures {
+    invariant threads.size == history.tests.size
+    invariant every n, thread in threads { thread.is_true_to(history.tests[n].runs) }
+
     ink = Ink.failure(diagnosis.causes[failure.cause].kind)
     threads[failure.test].failures.push(
       band_for(history.tests[failure.test].runs, failure.run, ink)
@@ -72,6 +110,20 @@ pub fn threads_of(history: History, diagnosis: Diagnosis) -> List<Thread> {
   }
 
   threads
+}
+
+// It has no failures yet.
+fn thread_for(runs: [Run], periods: [Period]) -> Thread {
+  proved require is_in_order(runs) and every run in runs { run.build >= 0 }
+  claim result.is_true_to(runs) and result.failures.is_empty()
+
+  stitches = stitches_of(runs, periods)
+  streaks = streaks_of(stitches)
+  prove every it in stitches {
+    it.ink == :skip or happened(runs, :passed, it.from / steps_per_item, it.from / steps_per_item)
+  }
+
+  Thread { streaks, stitches, suspects: suspects_of(periods) }
 }
 
 // A build's width is shared among the test's runs in it.
@@ -94,6 +146,7 @@ fn band_over(span: Span, ink: Ink) -> Band {
 
 fn stitches_of(runs: [Run], periods: [Period]) -> List<Band> {
   claim has_no_failure(result)
+  claim if is_in_order(runs) { are_stitches_for(runs, result) }
 
   unreliable = periods.filter(period => period.verdict == :unreliable)
   var stitches = List<Band>()
@@ -113,6 +166,9 @@ fn stitches_of(runs: [Run], periods: [Period]) -> List<Band> {
 
 // Skips come last, so that where one shares a pixel with a pass, it isn't drawn as a pass.
 fn streaks_of(stitches: [Band]) -> List<Band> {
+  claim if has_no_failure(stitches) { has_no_failure(result) }
+  claim every streak in result { is_made_of(stitches, streak) }
+
   passes = stitches.filter(stitch => stitch.ink != :skip)
   passed_in = Set.of(passes.map(stitch => stitch.build()))
   skips = stitches.filter(stitch => not passed_in.has(stitch.build()))
@@ -121,8 +177,18 @@ fn streaks_of(stitches: [Band]) -> List<Band> {
 
 fn Band.build(self) -> Int { @from / steps_per_item }
 
+// Each build that it reaches has a stitch in its ink.
+spec fn is_made_of(stitches: [Band], streak: Band) -> Bool {
+  every build: Int {
+    if streak.reaches(build) {
+      any it in stitches { it.ink == streak.ink and it.from / steps_per_item == build }
+    }
+  }
+}
+
 fn joined(stitches: [Band]) -> List<Band> {
   claim if has_no_failure(stitches) { has_no_failure(result) }
+  claim every streak in result { is_made_of(stitches, streak) }
 
   var streaks = List<Band>()
   for stitch in stitches {

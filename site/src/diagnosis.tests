@@ -117,6 +117,16 @@ test "a failure's cause is of its period's kind, and one repair mends all of a p
       for cause in blamed {
         expect causes[cause].kind == kind_during(period.verdict) and cause == blamed[0]
       }
+
+      // Findings never narrows a break's range, except to say when a group broke together.
+      if period.verdict == :broken {
+        cause = causes[blamed[0]]
+        expect (cause.widest_onset is none) == (period.onset is none)
+        if period.onset is some(range) and cause.widest_onset is some(widest) {
+          expect widest.joined(range) == widest
+          if cause.tests.size == 1 { expect cause.onset == range and widest == range }
+        }
+      }
     }
 
     // A test that's still broken is announced.

@@ -33,10 +33,21 @@ spec fn lies_within(inner: Span?, outer: Span?) -> Bool {
   }
 }
 
+spec fn is_in_a_group(groups: [Group], spell: Spell) -> Bool {
+  any group in groups { any it in group.spells { identical(it, spell) } }
+}
+
 // The best-dated spells go first, so that a vague one can't tie two different turns together.
 pub fn group_spells(spells: [Spell]) -> List<Group> {
+  claim result.sum(group => group.spells.size) == spells.size
+  claim every spell in spells { is_in_a_group(result, spell) }
+
+  by_range = spells.sorted_by(spell => spell.onset?.size() else 0)
   var groups = List<Group>()
-  for spell in spells.sorted_by(spell => spell.onset?.size() else 0) {
+  for done, spell in by_range {
+    invariant groups.sum(group => group.spells.size) == done
+    invariant every it in by_range[..done] { is_in_a_group(groups, it) }
+
     if best_group(groups, spell) is some(at) {
       groups[at].admit(spell)
     } else {
@@ -49,6 +60,8 @@ pub fn group_spells(spells: [Spell]) -> List<Group> {
 
 // If a spell's range has room for several turns, it joins the tests that it fails most like.
 fn best_group(groups: [Group], spell: Spell) -> Int? {
+  claim if result is some(at) { 0 <= at < groups.size and groups[at].fits(spell) }
+
   var fitting = List<Int>()
   for at, group in groups {
     if group.fits(spell) { fitting.push(at) }
@@ -69,6 +82,7 @@ fn Group.fits(self, spell: Spell) -> Bool {
 
 fn Group.admit(edit self, spell: Spell) {
   proved require @fits(spell)
+  claim identical(@spells[..], old @spells + [spell])
 
   if @onset is some(shared) and spell.onset is some(own) {
     @onset = Span { first: max(shared.first, own.first), last: min(shared.last, own.last) }
@@ -78,6 +92,8 @@ fn Group.admit(edit self, spell: Spell) {
 }
 
 pub fn Group.widest_onset(self) -> Span? {
+  claim every spell in @spells { lies_within(spell.onset, result) }
+
   var widest = try @onset
   for spell in @spells { widest = widest.joined(try spell.onset) }
   widest

@@ -23,6 +23,9 @@ pub type Group {
   claim every spell in @spells {
     spell.verdict == @verdict and lies_within(@onset, spell.onset)
   }
+  claim every later, spell in @spells {
+    every earlier in @spells[..later] { earlier.test != spell.test }
+  }
   claim if @spells.size > 1 and @onset is some(shared) { shared.first <= shared.last }
 
 spec fn lies_within(inner: Span?, outer: Span?) -> Bool {
@@ -34,7 +37,9 @@ spec fn lies_within(inner: Span?, outer: Span?) -> Bool {
 }
 
 spec fn is_in_a_group(groups: [Group], spell: Spell) -> Bool {
-  any group in groups { any it in group.spells { identical(it, spell) } }
+  any group in groups {
+    any it in group.spells { identical(it, spell) }
+  }
 }
 
 // The best-dated spells go first, so that a vague one can't tie two different turns together.

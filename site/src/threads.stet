@@ -45,7 +45,9 @@ pub spec fn Band.stands_for(
 // A band in a pass's ink reaches only builds in which the test really passed.
 spec fn is_truthful(runs: [Run], band: Band) -> Bool {
   if band.ink != :pass and band.ink != :unreliable_pass { return true }
-  every build: Int { not band.reaches(build) or happened(runs, :passed, build, build) }
+  every build: Int {
+    not band.reaches(build) or happened(runs, :passed, build, build)
+  }
 }
 
 spec fn Band.reaches(self, build: Int) -> Bool {
@@ -54,12 +56,11 @@ spec fn Band.reaches(self, build: Int) -> Bool {
 
 // The band is in the run's build, and in the ink of its outcome.
 spec fn Band.is_stitch_for(self, run: Run) -> Bool {
-  @lies_in(run.build)
-    and match @ink {
-      :pass | :unreliable_pass => run.outcome == :passed
-      :skip => run.outcome == :skipped
-      else => false
-    }
+  @lies_in(run.build) and match @ink {
+    :pass | :unreliable_pass => run.outcome == :passed
+    :skip => run.outcome == :skipped
+    else => false
+  }
 }
 
 spec fn are_stitches_for(runs: [Run], bands: [Band]) -> Bool {
@@ -71,11 +72,29 @@ spec fn Thread.is_true_to(self, runs: [Run]) -> Bool {
   are_stitches_for(runs, @stitches) and every band in @streaks { is_truthful(runs, band) }
 }
 
+// Each break whose range has several builds is outlined, over just those builds.
+spec fn Thread.outlines(self, periods: [Period]) -> Bool {
+  every period in periods {
+    if period.verdict == :broken and period.onset is some(range) and range.first < range.last {
+      any band in @suspects {
+        band.ink == :suspect
+          and band.from == range.first * steps_per_item
+          and band.to == (range.last + 1) * steps_per_item
+      }
+    }
+  }
+}
+
 pub fn threads_of(history: History, diagnosis: Diagnosis) -> List<Thread> {
   claim result.size == history.tests.size
 
   // A skip is never drawn as a pass, from close by or from afar.
   claim every number, test in history.tests { result[number].is_true_to(test.runs) }
+
+  // A break among skips is drawn as a range.
+  claim every number, thread in result {
+    diagnosis.periods.get(number) is some(periods) and thread.outlines(periods)
+  }
 
   // Each failure has a band in its test's thread, and there's no other.
   claim every it in diagnosis.failures {
@@ -94,7 +113,13 @@ pub fn threads_of(history: History, diagnosis: Diagnosis) -> List<Thread> {
   var threads = List<Thread>()
   for number, test in history.tests {
     invariant threads.size == number
-    invariant every n, thread in threads { thread.is_true_to(history.tests[n].runs) and thread.failures.is_empty() }
+    invariant every n, thread in threads {
+      thread.is_true_to(history.tests[n].runs) and thread.failures.is_empty()
+    }
+
+    invariant every n, thread in threads {
+      diagnosis.periods.get(n) is some(periods) and thread.outlines(periods)
+    }
 
     threads.push(thread_for(test.runs, diagnosis.periods[number]))
   }
@@ -102,6 +127,9 @@ pub fn threads_of(history: History, diagnosis: Diagnosis) -> List<Thread> {
   for failure in diagnosis.failures {
     invariant threads.size == history.tests.size
     invariant every n, thread in threads { thread.is_true_to(history.tests[n].runs) }
+    invariant every n, thread in threads {
+      diagnosis.periods.get(n) is some(periods) and thread.outlines(periods)
+    }
 
     ink = Ink.failure(diagnosis.causes[failure.cause].kind)
     threads[failure.test].failures.push(
@@ -115,7 +143,7 @@ pub fn threads_of(history: History, diagnosis: Diagnosis) -> List<Thread> {
 // It has no failures yet.
 fn thread_for(runs: [Run], periods: [Period]) -> Thread {
   proved require is_in_order(runs) and every run in runs { run.build >= 0 }
-  claim result.is_true_to(runs) and result.failures.is_empty()
+  claim result.is_true_to(runs) and result.outlines(periods) and result.failures.is_empty()
 
   stitches = stitches_of(runs, periods)
   streaks = streaks_of(stitches)

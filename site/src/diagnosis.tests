@@ -29,6 +29,15 @@ test "a break among skips joins the break that it's most like, and doesn't tie t
   expect diagnosis.periods[2][1].onset == Span { first: 28, last: 36 }
 }
 
+test "a vague break that comes first by name still joins the one that it's most like" {
+  history = sketch([
+    ("a", passes(28) + "ssssssss" + failures(14) + passes(30)),
+    ("b", passes(30) + failures(8) + passes(42)),
+    ("c", passes(34) + failures(16) + passes(30)),
+  ])
+  expect causes_in(history) == ["broken b", "broken ac"]
+}
+
 test "tests that turned unreliable together are grouped, though they first failed apart" {
   history = sketch([
     ("a", passes(100) + "x...".repeat(15)),
@@ -49,6 +58,14 @@ test "a break in the middle of an unreliable spell is a cause of its own" {
   expect causes_in(history) == ["broken a", "unreliable a"]
   blamed = diagnose(history).failures.map(failure => failure.cause)
   expect blamed == List.filled(10, 1) + List.filled(20, 0) + List.filled(10, 1)
+}
+
+test "breaking doesn't mend an unreliable test, and only turning healthy does" {
+  unreliable_then_broken = "..x..".repeat(10) + failures(20)
+  ending = each("", passes(100))
+  causes = diagnose(sketch([("a", unreliable_then_broken + ending)])).causes
+  expect causes.map(it => (it.kind, it.is_ongoing))
+    == [(:broken, ending.is_empty()), (:unreliable, ending.is_empty())]
 }
 
 test "a test that fails only on one machine stays healthy, and gains no passes by it" {

@@ -32,6 +32,22 @@ test "skips on the other machines are no evidence against this one" {
   expect troubles_in([("a", passes(150)), ("b", skipped_meanwhile)]).is_empty()
 }
 
+test "a test that was skipped on the others meanwhile isn't put down to the machine" {
+  skipped_meanwhile = passes(61) + "x" + "s".repeat(26) + "x" + passes(61)
+  expect troubles_in([("a", skipped_meanwhile), ("b", elm_fails)]).map(it => it.blamed.keys())
+    == [[1]]
+}
+
+test "a machine that goes bad twice has two troubles" {
+  expect troubles_in([("a", elm_fails + elm_fails)]).map(it => (it.span, it.is_ongoing))
+    == [(Span { first: 61, last: 88 }, false), (Span { first: 211, last: 238 }, false)]
+}
+
+test "a machine isn't mended by being retired, or by skipping its tests" {
+  letters = passes(60) + ".x.".repeat(10) + each("._.", ".s.").repeat(20)
+  expect troubles_in([("a", letters)]).map(it => it.is_ongoing) == [true]
+}
+
 test "one bad moment isn't a bad machine" {
   expect troubles_in(List.filled_by(30, n => ("test {n}", passes(40) + "x" + passes(40))))
     .is_empty()

@@ -28,6 +28,20 @@ test "rows in any order are arranged by test, time and attempt" {
   expect read_results(write_results(history)) == history
 }
 
+test "each word for an outcome has its meaning, and none for a skip is a pass" {
+  meanings: List<(Text, Outcome)> = [
+    ("passed pass success OK", :passed),
+    ("failed fail failure error Timeout", :failed),
+    ("skipped skip ignored", :skipped),
+  ]
+  for (words, outcome) in meanings {
+    for word in words.words() {
+      history = read_results(header + "a,1,1,oak,{word},2026-03-01,1")
+      expect history.tests[0].runs[0].outcome == outcome
+    }
+  }
+}
+
 test "builds of the same day are in the order of their numbers" {
   history = read_results(header + "a,100,1,oak,ok,2026-03-01,1\na,99,1,oak,ok,2026-03-01,1")
   expect history.builds.map(build => build.name) == ["99", "100"]

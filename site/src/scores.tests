@@ -1,0 +1,9 @@
+import ./diagnosis { diagnose }
+import ./sketches { passes, sketch }
+
+test "a test that was only skipped between the cursors wasn't run, even within a healthy period" {
+  history = sketch([("a", passes(10) + "sss" + passes(10))])
+  [score] = test_scores(history, diagnose(history).periods, Span { first: 10, last: 12 })
+    else panic("expected one")
+  expect (score.last_seen, score.passed, score.skipped) == ("not run", 0, 3)
+}

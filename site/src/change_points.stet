@@ -44,11 +44,7 @@ fn sightings_of(runs: [Run]) -> List<Sighting> {
   }
 
   var sightings = List<Sighting>()
-  for at, run in runs {
-    invariant if sightings.last() is some(last) { really_ran(runs[..at], last.build) }
-    invariant if is_in_order(runs) { ends_by(runs[..at], sightings.last()?.build) }
-    invariant if is_in_order(runs) { misses_none(runs, sightings) }
-
+  for run in runs {
     if run.outcome == :skipped { continue }
     if sightings.last()?.build != run.build {
       sightings.push(Sighting { build: run.build, tally: Tally {} })

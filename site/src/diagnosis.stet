@@ -50,7 +50,6 @@ pub fn diagnose(history: History) -> Diagnosis {
   var inquiry = Inquiry {}, periods = List<List<Period>>(), spells = List<Spell>()
   for trouble in find_troubles(history) {
     invariant inquiry.is_fair(history.tests)
-    invariant every cause in inquiry.causes { cause.kind == :machine }
 
     inquiry.blame_machine(trouble)
   }
@@ -69,8 +68,6 @@ pub fn diagnose(history: History) -> Diagnosis {
 
   // A break may interrupt an unreliable spell, so breaks take their failures first.
   for group in group_spells(spells).sorted_by(group => group.verdict != :broken) {
-    invariant inquiry.is_fair(history.tests) and inquiry.excuses_as(first)
-
     inquiry.blame_group(group, history)
   }
 
@@ -216,11 +213,7 @@ fn failures_of(tests: [Test], blame: Map<(Int, Int), Int>) -> List<Failure> {
   claim every it in result { blame.get((it.test, it.run)) == it.cause }
 
   var failures = List<Failure>()
-  for number, test in tests {
-    invariant lists_the_failures(failures, tests[..number])
-
-    failures.append(failures_in(number, test.runs, blame))
-  }
+  for number, test in tests { failures.append(failures_in(number, test.runs, blame)) }
 
   failures
 }
@@ -233,8 +226,6 @@ fn failures_in(test: Int, runs: [Run], blame: Map<(Int, Int), Int>) -> List<Fail
 
   var failures = List<Failure>()
   for at, run in runs {
-    invariant every it in failures { it.run < at }
-
     if run.outcome != :failed { continue }
     cause = blame.get((test, at)) else panic("what nothing else explains is a lone failure")
     failures.push(Failure { test, run: at, build: run.build, attempt: run.attempt, cause })

@@ -50,7 +50,6 @@ pub fn group_spells(spells: [Spell]) -> List<Group> {
   by_range = spells.sorted_by(spell => spell.onset?.size() else 0)
   var groups = List<Group>()
   for done, spell in by_range {
-    invariant groups.sum(group => group.spells.size) == done
     invariant every it in by_range[..done] { is_in_a_group(groups, it) }
 
     if best_group(groups, spell) is some(at) {

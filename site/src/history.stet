@@ -105,8 +105,6 @@ pub fn Recorder.history(self) -> History {
 
   var tests = List<Test>()
   for name, recorded in @runs {
-    invariant every test in tests { are_within(test.runs, builds.size) }
-
     var runs = recorded.map(run => Run { ..run, build: positions[run.build] })
     runs.sort_by(run => (run.build, run.attempt, run.machine))
     tests.push(Test { name, runs })

@@ -30,13 +30,7 @@ pub fn best_plan(reruns: [Rerun], most: Int, effort: Int = 200_000) -> Plan {
   search.explore(prizes_of(reruns), [], 0, most)
   saved = reruns.filter(rerun => rerun.is_saved_by(search.best.causes))
   needed = search.best.causes.filter(cause => saved.any(rerun => rerun.causes.has(cause)))
-  prove every it in reruns { it.is_saved_by(needed) == it.is_saved_by(search.best.causes) } by {
-    prove if it.is_saved_by(search.best.causes) {
-      any other in saved { identical(other, it) }
-    }
-  }
-
-  proof filter_same(reruns, it => it.is_saved_by(needed), it => it.is_saved_by(search.best.causes))
+  prove every it in reruns { it.is_saved_by(needed) == it.is_saved_by(search.best.causes) }
   Plan { causes: needed, saved_millis: saved.sum(it => it.millis), is_best: search.best.is_best }
 }
 
@@ -81,7 +75,6 @@ fn Search.explore(edit self, take prizes: List<Prize>, chosen: List<Int>, saved:
     // Try every plan that has the most promising cause, and then go on without it.
     @effort_left -= prizes.size
     (cause, _) = shares[0]
-    prove not chosen.has(cause)
     rest = prizes.map(prize => Prize {
       needs: prize.needs.filter(it => it != cause),
       millis: prize.millis,

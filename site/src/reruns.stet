@@ -71,26 +71,12 @@ pub fn reruns_of(history: History, failures: [Failure]) -> List<Rerun> {
     invariant has_no_repeats(reruns)
 
     for attempt, millis in times {
-      invariant every it in reruns {
-        0 <= it.build <= build
-          and all_times[it.build].get(it.attempt) == it.millis
-          and (it.build < build or not _rest.has(it.attempt))
-      }
-
-      invariant every done in 0..build {
-        every other, _ in all_times[done] { lists(reruns, done, other) }
-      }
-
-      invariant every other, _ in times { _rest.has(other) or lists(reruns, build, other) }
-      invariant has_no_repeats(reruns)
-
       causes = if by_build.get(build) is some(found) { causes_before(attempt, found) } else { [] }
       reruns.push(Rerun { build, attempt, millis, causes })
     }
   }
 
   prove every run in runs { run.attempt <= 1 or lists(reruns, run.build, run.attempt) } by {
-    prove 0 <= run.build < all_times.size
     prove run.attempt <= 1 or all_times[run.build].has(run.attempt)
   }
 

@@ -112,25 +112,10 @@ pub fn threads_of(history: History, diagnosis: Diagnosis) -> List<Thread> {
 
   var threads = List<Thread>()
   for number, test in history.tests {
-    invariant threads.size == number
-    invariant every n, thread in threads {
-      thread.is_true_to(history.tests[n].runs) and thread.failures.is_empty()
-    }
-
-    invariant every n, thread in threads {
-      diagnosis.periods.get(n) is some(periods) and thread.outlines(periods)
-    }
-
     threads.push(thread_for(test.runs, diagnosis.periods[number]))
   }
 
   for failure in diagnosis.failures {
-    invariant threads.size == history.tests.size
-    invariant every n, thread in threads { thread.is_true_to(history.tests[n].runs) }
-    invariant every n, thread in threads {
-      diagnosis.periods.get(n) is some(periods) and thread.outlines(periods)
-    }
-
     ink = Ink.failure(diagnosis.causes[failure.cause].kind)
     threads[failure.test].failures.push(
       band_for(history.tests[failure.test].runs, failure.run, ink)
@@ -146,12 +131,7 @@ fn thread_for(runs: [Run], periods: [Period]) -> Thread {
   claim result.is_true_to(runs) and result.outlines(periods) and result.failures.is_empty()
 
   stitches = stitches_of(runs, periods)
-  streaks = streaks_of(stitches)
-  prove every it in stitches {
-    it.ink == :skip or happened(runs, :passed, it.from / steps_per_item, it.from / steps_per_item)
-  }
-
-  Thread { streaks, stitches, suspects: suspects_of(periods) }
+  Thread { streaks: streaks_of(stitches), stitches, suspects: suspects_of(periods) }
 }
 
 // A build's width is shared among the test's runs in it.

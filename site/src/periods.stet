@@ -209,6 +209,7 @@ proof fn counts_from(runs: [Run], span: Span, real: [Run], at: Int) {
   count_join(real[..at + 1], real[at + 1..], run => run.build > build)
 }
 
+// Spans that each take up where the last left off are in order, and leave nothing out.
 proof fn division_covers_once(runs: [Run], periods: [Period]) {
   require divides(runs, spans_of(periods))
   claim cover_once(runs, periods)

@@ -1,31 +1,56 @@
-// Large histories. Work that grew with the square of their size would run out of time here.
+// Large histories. Work that grew with the square of their size would run out of steps here.
 import time
 import ./diagnosis { diagnose }
 import ./history { History, Recorder, Report }
+import ./reruns { reruns_of }
 import ./scores { machine_scores }
 
-// Every 500th run fails, and each job is on a machine of its own.
-fn on_fresh_machines(builds: Int) -> History {
+const many = 200_000
+
+data Shape { tests: Int = 1, builds: Int = 1, attempts: Int = 1, machines: Int = 1 }
+
+// The machines take turns by the run.
+fn history_of(shape: Shape, is_failure: fn(Int, Int) -> Bool) -> History {
   new_year = time.parse("2026-01-01T09:00:00Z") else panic("that's a time")
-  var recorder = Recorder()
-  for number in 0..builds {
-    (build, machine) = ("{number}", "runner-{number}")
-    recorder.add(Report {
-      test: "a",
-      build,
-      attempt: 1,
-      machine,
-      outcome: if number % 500 == 250 { :failed } else { :passed },
-      started: new_year + 1m * number,
-      millis: 1000,
-    })
+  var recorder = Recorder(), turn = 0
+  for number in 0..shape.builds {
+    for attempt in 1..=shape.attempts {
+      for place in 0..shape.tests {
+        (test, build, machine) = ("{place}", "{number}", "{turn % shape.machines}")
+        turn += 1
+        recorder.add(Report {
+          test,
+          build,
+          attempt,
+          machine,
+          outcome: if is_failure(number, attempt) { :failed } else { :passed },
+          started: new_year + 1m * number,
+          millis: 1000,
+        })
+      }
+    }
   }
 
   recorder.history()
 }
 
 test "a history with a fresh machine for each job is diagnosed in good time" {
-  history = on_fresh_machines(200_000)
+  history = history_of(Shape { builds: many, machines: many }, (build, _) => build % 500 == 250)
   expect diagnose(history).causes.map(cause => cause.kind) == [:lone]
-  expect machine_scores(history, 0).size == 200_000
+  expect machine_scores(history, 0).size == many
+}
+
+test "so is one whose every test has a machine to itself" {
+  history = history_of(Shape { tests: many, machines: many }, (_, _) => false)
+  expect diagnose(history).causes.is_empty()
+}
+
+test "so is one in which a great many tests break together" {
+  history = history_of(Shape { tests: many, builds: 3 }, (build, _) => build > 0)
+  expect diagnose(history).causes.map(cause => (cause.kind, cause.tests.size)) == [(:broken, many)]
+}
+
+test "so is one in which a great many lone failures are behind one rerun" {
+  history = history_of(Shape { tests: many, attempts: 2 }, (_, attempt) => attempt == 1)
+  expect reruns_of(history, diagnose(history).failures).map(it => it.causes.size) == [many]
 }

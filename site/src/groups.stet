@@ -18,8 +18,10 @@ pub type Group {
   pub readonly verdict: Verdict,
   pub readonly onset: Span?,
   pub readonly spells: List<Spell>,
+  tests: Set<Int>,
 }
   claim @spells.size > 0
+  claim every spell in @spells { @tests.has(spell.test) }
   claim every spell in @spells {
     spell.verdict == @verdict and lies_within(@onset, spell.onset)
   }
@@ -55,7 +57,7 @@ pub fn group_spells(spells: [Spell]) -> List<Group> {
     if best_group(groups, spell) is some(at) {
       groups[at].admit(spell)
     } else {
-      groups.push(Group { verdict: spell.verdict, onset: spell.onset, spells: [spell] })
+      groups.push(Group(spell))
     }
   }
 
@@ -74,9 +76,13 @@ fn best_group(groups: [Group], spell: Spell) -> Int? {
   fitting.max_by(at => spell.percent_like(groups[at].spells[0]))
 }
 
+fn Group.new(spell: Spell) -> Group {
+  Group { verdict: spell.verdict, onset: spell.onset, spells: [spell], tests: Set.of([spell.test]) }
+}
+
 // Tests that were bad from their first run have no turn to share, so they must fail together.
 fn Group.fits(self, spell: Spell) -> Bool {
-  if spell.verdict != @verdict or @spells.any(other => other.test == spell.test) { return false }
+  if spell.verdict != @verdict or @tests.has(spell.test) { return false }
   match (@onset, spell.onset) {
     (some(shared), some(own)) => shared.overlaps(own)
     (none, none) => spell.percent_like(@spells[0]) >= 50
@@ -93,6 +99,7 @@ fn Group.admit(edit self, spell: Spell) {
   }
 
   @spells.push(spell)
+  @tests.add(spell.test)
 }
 
 pub fn Group.widest_onset(self) -> Span? {

@@ -3,7 +3,7 @@
 // A failure is "peculiar" if its test kept passing on the other machines around that time. Every
 // machine has a few of those. One is in trouble while it has far more of them than the others do.
 import ./change_points { steady_stretches }
-import ./history { History, Run, Span, Test }
+import ./history { History, Run, Span, Test, runs_within }
 import ./tally { Tally, tally_of }
 
 pub data Trouble {
@@ -52,13 +52,12 @@ pub fn find_troubles(history: History) -> List<Trouble> {
 
   if history.machines.size < 2 { return [] }
   jobs = jobs_of(history)
+  last_builds = Map.of(jobs, job => (job.machine, job.build))
   var troubles = List<Trouble>()
-  for machine in 0..history.machines.size {
-    for span in troubled_spans(jobs, machine) {
-      blamed = blamed_tests(history, machine, span)
-      is_ongoing = not jobs.any(job => job.machine == machine and job.build > span.last)
-      if not blamed.is_empty() { troubles.push(Trouble { machine, span, blamed, is_ongoing }) }
-    }
+  for (machine, span) in troubled_spans(jobs) {
+    blamed = blamed_tests(history, machine, span)
+    is_ongoing = last_builds.get(machine) == span.last
+    if not blamed.is_empty() { troubles.push(Trouble { machine, span, blamed, is_ongoing }) }
   }
 
   troubles
@@ -67,38 +66,51 @@ pub fn find_troubles(history: History) -> List<Trouble> {
 // A job is all that one machine ran in one attempt. Here it fails if it had a peculiar failure, so
 // one bad moment that fails a hundred tests is only counted once.
 fn jobs_of(history: History) -> List<Run> {
-  var builds = List.filled(history.builds.size, List<Run>())
+  var builds = List.filled(history.builds.size, Map<(Int, Int), Run>())
   for test in history.tests {
     for at, run in test.runs {
       if run.outcome == :skipped { continue }
       edit jobs = builds[run.build]
-      place = jobs.find_where(job => job.attempt == run.attempt and job.machine == run.machine)
-        else jobs.size
-      if place == jobs.size { jobs.push(Run { ..run, outcome: :passed }) }
-      if fails_alone(test.runs, at, witness_count) { jobs[place].outcome = :failed }
+      edit job = jobs.get_or_insert((run.attempt, run.machine), Run { ..run, outcome: :passed })
+      if fails_alone(test.runs, at, witness_count) { job.outcome = :failed }
     }
   }
 
-  builds.flat_map(jobs => jobs)
+  builds.flat_map(jobs => jobs.values())
 }
 
-fn troubled_spans(jobs: [Run], machine: Int) -> List<Span> {
-  own = jobs.filter(job => job.machine == machine)
-  var spans = List<Span>(), was_troubled = false
-  for span in steady_stretches(own) {
-    here = tally_of(own.filter(job => span.has(job.build)))
-    elsewhere = tally_of(jobs.filter(job => job.machine != machine and span.has(job.build)))
-    is_troubled = is_far_worse(here, elsewhere)
-    if is_troubled and was_troubled {
-      spans[spans.size - 1].last = span.last
-    } else if is_troubled {
-      spans.push(span)
-    }
+// Each machine that did far worse than the others, and when. The runs are in order of build.
+fn troubled_spans(runs: [Run]) -> List<(Int, Span)> {
+  passed = runs.filter(run => run.outcome == :passed)
+  failed = runs.filter(run => run.outcome == :failed)
+  var spans = List<(Int, Span)>()
+  for machine, own in by_machine(runs) {
+    var was_troubled = false
+    for span in steady_stretches(own) {
+      here = tally_of(runs_within(own, span))
+      elsewhere = Tally {
+        passes: runs_within(passed, span).size - here.passes,
+        failures: runs_within(failed, span).size - here.failures,
+      }
 
-    was_troubled = is_troubled
+      is_troubled = is_far_worse(here, elsewhere)
+      if is_troubled and was_troubled {
+        spans[spans.size - 1].1.last = span.last
+      } else if is_troubled {
+        spans.push((machine, span))
+      }
+
+      was_troubled = is_troubled
+    }
   }
 
   spans
+}
+
+pub fn by_machine(runs: [Run]) -> Map<Int, List<Run>> {
+  var own = Map<Int, List<Run>>()
+  for run in runs { own.get_or_insert(run.machine, []).push(run) }
+  own
 }
 
 fn is_far_worse(here: Tally, elsewhere: Tally) -> Bool {

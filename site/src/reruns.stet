@@ -130,12 +130,16 @@ fn causes_before(attempt: Int, failures: [Failure]) -> List<Int> {
     any it in failures { it.attempt < attempt and it.cause == cause }
   }
 
-  var causes = List<Int>()
-  for failure in failures {
-    if failure.attempt < attempt and not causes.has(failure.cause) { causes.push(failure.cause) }
+  var causes = Set<Int>()
+  for at, failure in failures {
+    invariant every it in failures[..at] {
+      if it.attempt < attempt { causes.has(it.cause) }
+    }
+
+    if failure.attempt < attempt { causes.add(failure.cause) }
   }
 
-  causes
+  causes.keys()
 }
 
 // No repair would have saved a rerun that had no failure behind it.

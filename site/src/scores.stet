@@ -1,6 +1,7 @@
 // The rows of the page's two tables.
 import fields
 import ./history { History, Span }
+import ./machines { by_machine }
 import ./periods { Period }
 import ./tally { tally_of }
 
@@ -39,8 +40,8 @@ pub fn test_scores(history: History, periods: [List<Period>], span: Span) -> Lis
 
 pub fn machine_scores(history: History, test: Int) -> List<MachineScore> {
   var scores = List<MachineScore>()
-  for machine, name in history.machines {
-    tally = tally_of(history.tests[test].runs.filter(run => run.machine == machine))
+  for machine, runs in by_machine(history.tests[test].runs) {
+    (name, tally) = (history.machines[machine], tally_of(runs))
     if tally.total() > 0 {
       scores.push(MachineScore { name, passed: tally.passes, failed: tally.failures })
     }

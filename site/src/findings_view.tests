@@ -1,6 +1,6 @@
 import test_tabs { css, wait }
 import ./shop { open_with, shop, text_of }
-import ./sketches { passes, sketch }
+import ./sketches { failures, passes, sketch, sketch_matrix }
 
 with test_tabs
 
@@ -58,5 +58,20 @@ test "the alarm leaves out the tests of a group that have been mended" {
     ("a", passes(30) + "xxxxxxxx"),
     ("b", passes(30) + "xxxxxxxx" + passes(20)),
   ]))
+  expect text_of(tab, "#alarm b") == "1 test still broken."
+}
+
+test "a break that only one machine saw raises the alarm, and isn't put down to that machine" {
+  // Once a test has failed on oak, its runs on elm are called off.
+  called_off = each("_", "s").repeat(20)
+  tab = open_with(sketch_matrix([
+    ("a", "oak", passes(60) + failures(20) + passes(20)),
+    ("a", "elm", passes(60) + called_off + passes(20)),
+    ("b", "oak", passes(80) + failures(20)),
+    ("b", "elm", passes(80) + called_off),
+  ]))
+  tab.click("Findings")
+  expect text_of(tab, ".findings .kind, .findings b, .findings .story")
+    == "Broken · not mended | b | Broke in build 80. | Broken | a | Broke in build 60."
   expect text_of(tab, "#alarm b") == "1 test still broken."
 }

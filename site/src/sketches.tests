@@ -17,27 +17,28 @@ table outcomes_for(letter: u8) -> List<Outcome> {
 // Builds are named from 0, and come one a day from New Year 2026. Machines take turns by the build,
 // and each run takes a minute.
 pub fn sketch(tests: [(Text, Text)], machines: List<Text> = ["oak"]) -> History {
-  new_year = time.parse("2026-01-01T09:00:00Z") else panic("that's a time")
   var recorder = Recorder()
-  for (test, letters) in tests {
-    for number, letter in letters.bytes {
-      (build, started) = ("{number}", new_year + 24h * number)
-      machine = machines[number % machines.size]
-      for at, outcome in outcomes_for(letter) {
-        recorder.add(Report {
-          test,
-          build,
-          attempt: at + 1,
-          machine,
-          outcome,
-          started,
-          millis: 60_000,
-        })
-      }
+  for (test, letters) in tests { record(edit recorder, test, letters, machines) }
+  recorder.history()
+}
+
+// Here each row has a test, a machine and its letters, so a build can run on several machines.
+pub fn sketch_matrix(rows: [(Text, Text, Text)]) -> History {
+  var recorder = Recorder()
+  for (test, machine, letters) in rows { record(edit recorder, test, letters, [machine]) }
+  recorder.history()
+}
+
+fn record(edit recorder: Recorder, test: Str, letters: Str, machines: [Text]) {
+  new_year = time.parse("2026-01-01T09:00:00Z") else panic("that's a time")
+  for number, letter in letters.bytes {
+    (build, started) = ("{number}", new_year + 24h * number)
+    machine = machines[number % machines.size]
+    for at, outcome in outcomes_for(letter) {
+      attempt = at + 1
+      recorder.add(Report { test, build, attempt, machine, outcome, started, millis: 60_000 })
     }
   }
-
-  recorder.history()
 }
 
 pub fn passes(count: Size) -> Text { ".".repeat(count) }

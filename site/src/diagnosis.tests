@@ -1,4 +1,4 @@
-import ./sketches { failures, passes, sketch }
+import ./sketches { failures, passes, sketch, sketch_matrix }
 import ./tally { Verdict }
 
 fn causes_in(history: History) -> List<Text> {
@@ -152,4 +152,30 @@ test "a failure's cause is of its period's kind, and one repair mends all of a p
   }
 
   for cause in 0..causes.size { expect listed.any(it => it.cause == cause) }
+}
+
+type Builds = Int where 0 <= it <= 40
+
+// What became of a test's run on another machine.
+table Absence | letter: Str {
+  skipped     | "s"
+  missing     | "_"
+}
+
+test "a troubled machine never hides the one break in a test's history" (
+  healthy: Builds,
+  only_on_oak: Builds,
+  broken: Builds,
+  mended: Builds,
+  absence: Absence,
+) {
+  (first, length) = (20 + healthy + only_on_oak, broken + 2)
+  on_oak = passes(first) + failures(length) + passes(mended)
+  on_elm = passes(20 + healthy) + absence.letter.repeat(only_on_oak + length) + passes(mended)
+  diagnosis = diagnose(sketch_matrix([
+    ("a", "oak", on_oak), ("a", "elm", on_elm),
+    ("b", "oak", failures(on_oak.size)), ("b", "elm", passes(on_oak.size)),
+  ]))
+  expect diagnosis.causes.map(it => (it.kind.name, it.tests)) == [("machine", [1]), ("broken", [0])]
+  expect diagnosis.causes[1].span == Span { first, last: first + length - 1 }
 }

@@ -153,8 +153,29 @@ fn blamed_runs(test: Test, machine: Int, span: Span) -> List<Int> {
     if run.machine == machine { suspects.push(at) } else { strays_elsewhere += 1 }
   }
 
+  suspects = without_breaks(test.runs, suspects)
   peculiar = suspects.count(at => fails_alone(test.runs, at, witness_count))
   if peculiar * 2 > suspects.size + strays_elsewhere { suspects } else { [] }
+}
+
+// Failures with no pass between them are what a break looks like, even if one machine ran them all.
+// So a streak of n builds is only put down to a machine that failed the test in n separate streaks.
+fn without_breaks(runs: [Run], suspects: [Int]) -> List<Int> {
+  claim every at in result { suspects.has(at) }
+
+  if suspects.is_empty() { return [] }
+
+  // For each streak, these are the builds in which it has a failure.
+  var streaks: List<Set<Int>> = [Set()], streak_of = List<Int>()
+  for run in runs {
+    streak_of.push(streaks.size - 1)
+    edit latest = streaks[streaks.size - 1]
+    if run.outcome == :failed { latest.add(run.build) }
+    if run.outcome == :passed and not latest.is_empty() { streaks.push(Set()) }
+  }
+
+  occasions = Set.of(suspects.map(at => streak_of[at])).size
+  suspects.filter(at => streaks[streak_of[at]].size <= occasions)
 }
 
 // Whether this run failed while the nearest ones on other machines really passed.

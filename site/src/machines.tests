@@ -1,5 +1,5 @@
 import random
-import ./sketches { failures, passes, sketch }
+import ./sketches { failures, passes, sketch, sketch_matrix }
 
 // The machines take turns, so elm has builds 1, 4, 7 and so on.
 fn troubles_in(tests: [(Text, Text)]) -> List<Trouble> {
@@ -36,6 +36,13 @@ test "a test that was skipped on the others meanwhile isn't put down to the mach
   skipped_meanwhile = passes(61) + "x" + "s".repeat(26) + "x" + passes(61)
   expect troubles_in([("a", skipped_meanwhile), ("b", elm_fails)]).map(it => it.blamed.keys())
     == [[1]]
+}
+
+test "a machine that keeps failing a test is still blamed when it takes a few builds in a row" {
+  on_elm = "_x_".repeat(10) + "xxxx" + "_x_".repeat(10)
+  on_oak = on_elm.replace("_", ".").replace("x", "_")
+  history = sketch_matrix([("a", "oak", on_oak), ("a", "elm", on_elm)])
+  expect find_troubles(history).map(it => it.blamed.get(0)?.size) == [24]
 }
 
 test "a machine that goes bad twice has two troubles" {

@@ -75,3 +75,14 @@ test "a break that only one machine saw raises the alarm, and isn't put down to 
     == "Broken · not mended | b | Broke in build 80. | Broken | a | Broke in build 60."
   expect text_of(tab, "#alarm b") == "1 test still broken."
 }
+
+test "two machines that each fail a test of their own are both noticed" {
+  (fine, bad) = (passes(60), passes(30) + failures(30))
+  tab = open_with(sketch_matrix([
+    ("a", "oak", bad), ("a", "elm", fine), ("a", "ash", fine),
+    ("b", "oak", fine), ("b", "elm", bad), ("b", "ash", fine),
+  ]))
+  tab.click("Findings")
+  expect text_of(tab, ".findings .kind, .findings b")
+    == "One machine · not mended | oak | One machine · not mended | elm"
+}

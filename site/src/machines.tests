@@ -69,3 +69,33 @@ test "failures that fall at random blame no machine" {
 
   expect troubles_in(tests).is_empty()
 }
+
+// One test among the rest of a suite. It fails on one machine from some build on, every so often.
+data Neighbor { machine: u8, from: u8, period: u8 }
+
+test "a test that fails on just one machine is put down to it, whatever the other tests do" (
+  neighbors: List<Neighbor>,
+) {
+  machines: List<Text> = ["oak", "elm", "ash"]
+  var rows = List<(Text, Text, Text)>()
+  for at, machine in machines {
+    rows.push(
+      ("a", machine, if at == 1 { passes(30) + failures(30) + passes(30) } else { passes(90) })
+    )
+    for number, it in neighbors {
+      failing = passes(it.from % 90) + ("x" + passes(it.period % 60)).repeat(90)
+      letters = if it.machine % 3 == at { failing.first_bytes(90) } else { passes(90) }
+      rows.push(("b{number}", machine, letters))
+    }
+  }
+
+  blaming = find_troubles(sketch_matrix(rows)).filter(trouble => trouble.blamed.has(0))
+  expect blaming.map(it => (it.machine, it.blamed.get(0)?.size)) == [(1, 30)]
+}
+
+test "a bad machine is noticed among many lone failures, and isn't blamed for them" {
+  lone = List.filled_by(150, n => ("b{n}", passes(n) + "x" + passes(149 - n)))
+  troubles = troubles_in([("a", elm_fails)] + lone)
+  expect troubles.map(it => (it.machine, it.span, it.blamed.keys()))
+    == [(1, Span { first: 61, last: 88 }, [0])]
+}

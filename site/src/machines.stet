@@ -2,6 +2,7 @@
 //
 // A failure is "peculiar" if its test kept passing on the other machines around that time. Every
 // machine has a few of those. One is in trouble while it has far more of them than the others do.
+// In a large suite they all have many, so each test's own runs are compared too.
 import ./change_points { steady_stretches }
 import ./history { History, Run, Span, Test, runs_within }
 import ./tally { Tally, tally_of }
@@ -13,6 +14,9 @@ pub data Trouble {
   blamed: Map<Int, List<Int>>,
   is_ongoing: Bool,
 }
+
+// A time for which a machine seems to have failed these tests.
+data Suspicion { machine: Int, span: Span, tests: List<Int> }
 
 // This many runs on other machines, on each side of a failure, have to pass for it to be peculiar.
 const witness_count = 12
@@ -54,13 +58,61 @@ pub fn find_troubles(history: History) -> List<Trouble> {
   jobs = jobs_of(history)
   last_builds = Map.of(jobs, job => (job.machine, job.build))
   var troubles = List<Trouble>()
-  for (machine, span) in troubled_spans(jobs) {
-    blamed = blamed_tests(history, machine, span)
+  for suspicion in merged(suspicions_of_jobs(history, jobs) + suspicions_of_tests(history)) {
+    Suspicion { machine, span, tests } = suspicion
+    blamed = blamed_tests(history, tests, machine, span)
     is_ongoing = last_builds.get(machine) == span.last
     if not blamed.is_empty() { troubles.push(Trouble { machine, span, blamed, is_ongoing }) }
   }
 
   troubles
+}
+
+fn suspicions_of_jobs(history: History, jobs: [Run]) -> List<Suspicion> {
+  every_test = List.filled_by(history.tests.size, number => number)
+  troubled_spans(jobs, least_evidence).map(((machine, span)) => {
+    var blamed = blamed_tests(history, every_test, machine, span)
+
+    // If the trouble nearly always hits the same tests, one that failed just once is a bystander.
+    one_offs = blamed.count((_, positions) => positions.size == 1)
+    if one_offs * 10 < blamed.values().sum(positions => positions.size) {
+      blamed.retain((_, positions) => positions.size > 1)
+    }
+
+    Suspicion { machine, span, tests: blamed.keys() }
+  })
+}
+
+// Each test is another chance for a coincidence, so a larger suite needs more evidence.
+fn suspicions_of_tests(history: History) -> List<Suspicion> {
+  evidence = least_evidence + F64(history.tests.size).ln()
+  var suspicions = List<Suspicion>()
+  for number, test in history.tests {
+    for (machine, span) in troubled_spans(test.runs, evidence) {
+      tests = blamed_tests(history, [number], machine, span).keys()
+      suspicions.push(Suspicion { machine, span, tests })
+    }
+  }
+
+  suspicions
+}
+
+// Those that overlap on one machine become one, and those with no test are dropped.
+fn merged(suspicions: [Suspicion]) -> List<Suspicion> {
+  var kept = List<Suspicion>()
+  for next in suspicions.sorted_by(it => (it.machine, it.span.first)) {
+    if next.tests.is_empty() { continue }
+    if edit kept.last() is some(last)
+        and last.machine == next.machine
+        and last.span.overlaps(next.span) {
+      last.span = last.span.joined(next.span)
+      last.tests.extend(next.tests)
+    } else {
+      kept.push(next)
+    }
+  }
+
+  kept.map(it => Suspicion { ..it, tests: Set.of(it.tests).keys().sorted() })
 }
 
 // A job is all that one machine ran in one attempt. Here it fails if it had a peculiar failure, so
@@ -80,9 +132,10 @@ fn jobs_of(history: History) -> List<Run> {
 }
 
 // Each machine that did far worse than the others, and when. The runs are in order of build.
-fn troubled_spans(runs: [Run]) -> List<(Int, Span)> {
-  passed = runs.filter(run => run.outcome == :passed)
+fn troubled_spans(runs: [Run], evidence: F64) -> List<(Int, Span)> {
   failed = runs.filter(run => run.outcome == :failed)
+  if failed.is_empty() { return [] }
+  passed = runs.filter(run => run.outcome == :passed)
   var spans = List<(Int, Span)>()
   for machine, own in by_machine(runs) {
     var was_troubled = false
@@ -93,7 +146,7 @@ fn troubled_spans(runs: [Run]) -> List<(Int, Span)> {
         failures: runs_within(failed, span).size - here.failures,
       }
 
-      is_troubled = is_far_worse(here, elsewhere)
+      is_troubled = is_far_worse(here, elsewhere, evidence)
       if is_troubled and was_troubled {
         spans[spans.size - 1].1.last = span.last
       } else if is_troubled {
@@ -113,26 +166,20 @@ pub fn by_machine(runs: [Run]) -> Map<Int, List<Run>> {
   own
 }
 
-fn is_far_worse(here: Tally, elsewhere: Tally) -> Bool {
+fn is_far_worse(here: Tally, elsewhere: Tally, evidence: F64) -> Bool {
   both = here.plus(elsewhere)
   apart = here.surprise(here.rate()) + elsewhere.surprise(elsewhere.rate())
   here.rate() >= least_rate_ratio * elsewhere.rate()
-    and both.surprise(both.rate()) - apart >= least_evidence
+    and both.surprise(both.rate()) - apart >= evidence
 }
 
-fn blamed_tests(history: History, machine: Int, span: Span) -> Map<Int, List<Int>> {
+fn blamed_tests(history: History, tests: [Int], machine: Int, span: Span) -> Map<Int, List<Int>> {
   claim is_confined(history.tests, result, machine, span)
 
   var blamed = Map<Int, List<Int>>()
-  for number, test in history.tests {
-    positions = blamed_runs(test, machine, span)
+  for number in tests {
+    positions = blamed_runs(history.tests[number], machine, span)
     if not positions.is_empty() { blamed[number] = positions }
-  }
-
-  // If the trouble nearly always hits the same tests, one that failed just once is a bystander.
-  one_offs = blamed.count((_, positions) => positions.size == 1)
-  if one_offs * 10 < blamed.values().sum(positions => positions.size) {
-    blamed.retain((_, positions) => positions.size > 1)
   }
 
   blamed

@@ -86,3 +86,14 @@ test "two machines that each fail a test of their own are both noticed" {
   expect text_of(tab, ".findings .kind, .findings b")
     == "One machine · not mended | oak | One machine · not mended | elm"
 }
+
+test "skipping a test on the machine that fails it doesn't mend the machine" {
+  tab = open_with(sketch_matrix([
+    ("a", "oak", passes(90)),
+    ("a", "elm", passes(30) + failures(30) + "s".repeat(30)),
+    ("b", "oak", passes(90)),
+    ("b", "elm", passes(90)),
+  ]))
+  tab.click("Findings")
+  expect text_of(tab, ".findings .kind, .findings b") == "One machine · not mended | elm"
+}

@@ -1,4 +1,5 @@
 import random
+import ./history { Outcome }
 import ./sketches { failures, passes, sketch, sketch_matrix }
 
 // The machines take turns, so elm has builds 1, 4, 7 and so on.
@@ -98,4 +99,18 @@ test "a bad machine is noticed among many lone failures, and isn't blamed for th
   troubles = troubles_in([("a", elm_fails)] + lone)
   expect troubles.map(it => (it.machine, it.span, it.blamed.keys()))
     == [(1, Span { first: 61, last: 88 }, [0])]
+}
+
+test "a machine is mended just when each test that it failed has really passed on it again" (
+  later: [List<Outcome>; 2],
+) {
+  var rows: List<(Text, Text, Text)> = [("c", "elm", passes(200))]
+  for number, outcomes in later {
+    letters = outcomes.filter(it => it != :failed).map(it => if it == :passed { "." } else { "s" })
+    rows.push(("{number}", "elm", passes(30) + failures(30) + letters.join("")))
+    rows.push(("{number}", "oak", passes(200)))
+  }
+
+  is_mended = later.all(outcomes => outcomes.has(:passed))
+  expect find_troubles(sketch_matrix(rows)).map(it => it.is_ongoing) == [not is_mended]
 }

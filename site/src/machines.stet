@@ -62,10 +62,17 @@ pub fn find_troubles(history: History) -> List<Trouble> {
     Suspicion { machine, span, tests } = suspicion
     blamed = blamed_tests(history, tests, machine, span)
     is_ongoing = last_builds.get(machine) == span.last
+      or blamed.any((number, positions) => not passed_since(history.tests[number].runs, positions))
     if not blamed.is_empty() { troubles.push(Trouble { machine, span, blamed, is_ongoing }) }
   }
 
   troubles
+}
+
+// Whether the test really passed on the machine of the last of these failures, after that one.
+fn passed_since(runs: [Run], failures: [Int]) -> Bool {
+  last = failures.last() else panic("a blamed test has a failure")
+  runs[last..].any(run => run.machine == runs[last].machine and run.outcome == :passed)
 }
 
 fn suspicions_of_jobs(history: History, jobs: [Run]) -> List<Suspicion> {

@@ -1,5 +1,6 @@
 import test_tabs { BrowserTab, css }
 import ./shop { drop_file, open_with, shop, text_of }
+import ./sketches { passes, sketch }
 
 with test_tabs
 
@@ -63,4 +64,13 @@ test "a new file forgets what was picked, and a rerun of a pass is never saved" 
   )
   expect tab.texts(css("#saving p"))[..2] == ["0 repairs would have saved", "0 s"]
   expect tab.has_text(css("#small-print"), "No repair saves the 1 rerun that followed no failure.")
+}
+
+test "a test that was still broken after another was mended is a repair of its own" {
+  tab = open_with(sketch([
+    ("a", passes(30) + "XX" + passes(88)),
+    ("b", passes(20) + "s".repeat(80) + "X".repeat(20)),
+  ]))
+  tab.click("Best 1")
+  expect text_of(tab, ".figure, .stakes b") == "20 min | b | a"
 }

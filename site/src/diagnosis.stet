@@ -104,6 +104,7 @@ fn spells_of(test: Int, runs: [Run], periods: [Period]) -> List<Spell> {
   for at, period in periods {
     Period { verdict, span, onset, .. } = period
     if verdict == :healthy {
+      if unreliable is some(place) { spells[place].mended_by = span.first }
       unreliable = none
       continue
     }
@@ -111,18 +112,17 @@ fn spells_of(test: Int, runs: [Run], periods: [Period]) -> List<Spell> {
     place = if verdict == :unreliable { unreliable else spells.size } else { spells.size }
     if verdict == :unreliable { unreliable = place }
     if place == spells.size {
-      spells.push(Spell { test, verdict, span, onset, failed_in: Set(), is_ongoing: false })
+      spells.push(Spell { test, verdict, span, onset, failed_in: Set(), mended_by: none })
     }
 
     edit spell = spells[place]
     spell.span.last = span.last
-    spell.is_ongoing = at == periods.size - 1
+    if verdict == :broken { spell.mended_by = periods.get(at + 1)?.span.first }
     for run in runs_within(runs, span) {
       if run.outcome == :failed { spell.failed_in.add((run.build, run.attempt)) }
     }
   }
 
-  if unreliable is some(place) { spells[place].is_ongoing = true }
   spells
 }
 
@@ -173,7 +173,7 @@ fn Inquiry.blame_group(edit self, group: Group, history: History) {
     onset: group.onset,
     widest_onset: group.widest_onset(),
     percent_together: percent_together(group.spells),
-    is_ongoing: group.spells.any(spell => spell.is_ongoing),
+    is_ongoing: group.spells.any(spell => spell.mended_by is none),
   })
 }
 

@@ -179,3 +179,16 @@ test "a troubled machine never hides the one break in a test's history" (
   expect diagnosis.causes.map(it => (it.kind.name, it.tests)) == [("machine", [1]), ("broken", [0])]
   expect diagnosis.causes[1].span == Span { first, last: first + length - 1 }
 }
+
+test "a test among skips is one repair with another just if that wasn't mended before it failed" (
+  lasts: Builds,
+  skipped: Builds,
+) {
+  pattern = each("x", "r")
+  history = sketch([
+    ("a", passes(100) + pattern.repeat(lasts + 10) + passes(100)),
+    ("b", passes(100) + "s".repeat(skipped) + pattern.repeat(20)),
+  ])
+  expect diagnose(history).causes.map(it => it.tests.size)
+    == if skipped < lasts + 10 { [2] } else { [1, 1] }
+}

@@ -10,7 +10,8 @@ pub data Spell {
   onset: Span?,
   // The build and the attempt of each failure.
   failed_in: Set<(Int, Int)>,
-  is_ongoing: Bool,
+  // The first build of the period that ended it, if one has.
+  mended_by: Int?,
 }
 
 // `onset` has the builds in which all of its tests may have turned.
@@ -28,7 +29,16 @@ pub type Group {
   claim every later, spell in @spells {
     every earlier in @spells[..later] { earlier.test != spell.test }
   }
+  // None of its tests was mended before another had gone bad, or one repair wouldn't have done.
+  claim every later, spell in @spells {
+    every earlier in @spells[..later] { outlasts(earlier, spell) and outlasts(spell, earlier) }
+  }
   claim if @spells.size > 1 and @onset is some(shared) { shared.first <= shared.last }
+
+// The spell hadn't been mended when the other was first seen.
+spec fn outlasts(spell: Spell, other: Spell) -> Bool {
+  if spell.mended_by is some(build) { other.span.first < build }
+}
 
 spec fn lies_within(inner: Span?, outer: Span?) -> Bool {
   match (inner, outer) {

@@ -19,10 +19,17 @@ pub type Group {
   pub readonly verdict: Verdict,
   pub readonly onset: Span?,
   pub readonly spells: List<Spell>,
+  // These sum up the spells, so that a newcomer needn't be compared with each.
   tests: Set<Int>,
+  last_gone_bad: Int,
+  first_mended: Int?,
 }
   claim @spells.size > 0
-  claim every spell in @spells { @tests.has(spell.test) }
+  claim every spell in @spells {
+    @tests.has(spell.test)
+      and spell.span.first <= @last_gone_bad
+      and if spell.mended_by is some(own) { @first_mended is some(first) and first <= own }
+  }
   claim every spell in @spells {
     spell.verdict == @verdict and lies_within(@onset, spell.onset)
   }
@@ -87,12 +94,21 @@ fn best_group(groups: [Group], spell: Spell) -> Int? {
 }
 
 fn Group.new(spell: Spell) -> Group {
-  Group { verdict: spell.verdict, onset: spell.onset, spells: [spell], tests: Set.of([spell.test]) }
+  Group {
+    verdict: spell.verdict,
+    onset: spell.onset,
+    spells: [spell],
+    tests: Set.of([spell.test]),
+    last_gone_bad: spell.span.first,
+    first_mended: spell.mended_by,
+  }
 }
 
 // Tests that were bad from their first run have no turn to share, so they must fail together.
 fn Group.fits(self, spell: Spell) -> Bool {
   if spell.verdict != @verdict or @tests.has(spell.test) { return false }
+  if @first_mended is some(build) and build <= spell.span.first { return false }
+  if spell.mended_by is some(build) and build <= @last_gone_bad { return false }
   match (@onset, spell.onset) {
     (some(shared), some(own)) => shared.overlaps(own)
     (none, none) => spell.percent_like(@spells[0]) >= 50
@@ -110,6 +126,8 @@ fn Group.admit(edit self, spell: Spell) {
 
   @spells.push(spell)
   @tests.add(spell.test)
+  @last_gone_bad = max(@last_gone_bad, spell.span.first)
+  if spell.mended_by is some(build) { @first_mended = min(@first_mended else build, build) }
 }
 
 pub fn Group.widest_onset(self) -> Span? {

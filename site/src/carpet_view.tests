@@ -1,4 +1,4 @@
-import test_tabs { css, wait }
+import test_tabs { BrowserTab, css, wait }
 import ./results_file { write_results }
 import ./shop { color_at, drop_file, open_with, point_at, shop, text_of }
 import ./sketches { passes, sketch }
@@ -91,4 +91,21 @@ test "a new file of the same shape is painted afresh" {
   tab = open_with(sketch([("a", ".....")]))
   drop_file(tab, "next.csv", write_results(sketch([("a", "..x..")])))
   expect color_at(tab, 0.5, 0.5) == "#ffffff"
+}
+
+// Four tests share each pixel. Test 0500 is always skipped, and test 1000 fails once.
+fn open_crowded() -> BrowserTab {
+  var tests = List.filled_by(2080, n => (n.zero_pad(4), passes(5)))
+  tests[500].1 = "sssss"
+  tests[1000].1 = "..x.."
+  open_with(sketch(tests))
+}
+
+test "where tests share a pixel, pointing at a failure shows the test that failed" {
+  set_time_limit(120s)
+  tab = open_crowded()
+  down = 251.5 / 520.0
+  expect color_at(tab, 0.5, down) == "#ffffff"
+  point_at(tab, 0.5, down)
+  expect text_of(tab, ".hint b") == "1000 | failed"
 }

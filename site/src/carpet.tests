@@ -57,3 +57,34 @@ test "a lone failure is painted over the break that shares its pixels" {
   expect over_it.any(patch => patch.ink == :failure(:broken))
   expect over_it.last()?.ink == Ink.failure(:lone)
 }
+
+type Side = Int where 2 <= it <= 30
+
+// Each row is a test with 40 builds, which fails in some of them.
+fn threads_failing_in(rows: [List<u8>]) -> (History, List<Thread>) {
+  history = sketch(List.filled_by(rows.size, row => {
+    letters = List.filled_by(40, build => if rows[row].any(it => it == build) { "x" } else { "." })
+    (row.zero_pad(4), letters.join(""))
+  }))
+
+  (history, threads_of(history, diagnose(history)))
+}
+
+test "pointing at any pixel of a failure's mark finds a run that failed" (
+  rows: List<List<u8>>,
+  width: Side,
+  height: Side,
+) {
+  (history, threads) = threads_failing_in(rows)
+  order = List.filled_by(rows.size, row => row)
+  builds = each(Axis(40), Axis(40).showing_items(2, 5))
+  frame = Frame { builds, rows: Axis(rows.size), width, height }
+  for mark in frame.picture(threads, order).filter(patch => patch.ink is :failure(_)) {
+    for x in mark.across.from..mark.across.to {
+      for y in mark.down.from..mark.down.to {
+        spot = frame.spot_at(F64(x) + 0.5, F64(y) + 0.5, threads, order) else panic("it has rows")
+        expect history.tests[spot.test].runs[spot.build].outcome == :failed
+      }
+    }
+  }
+}

@@ -15,6 +15,8 @@ pub data Extent { from: Int, to: Int }
 
 pub fn Extent.size(self) -> Int { @to - @from }
 
+pub fn Extent.distance_to(self, pixel: Int) -> Int { max(max(@from - pixel, pixel - @to + 1), 0) }
+
 pub fn Axis.new(items: Int) -> Axis {
   Axis { items: max(items, 1), start: 0, end: max(items, 1) * steps_per_item }
 }

@@ -7,10 +7,10 @@ import ./threads { Band, Ink, Thread, threads_of }
 // A failure is at least this many pixels wide and high.
 const least_mark = 2
 
-// Single runs are drawn once a build is this many pixels wide.
-const close_build_width = 8
+// Builds or rows are roomy once each has this many pixels. Single runs are drawn in roomy builds.
+const roomy_pixels = 8
 
-// A pointer that's within this many pixels of a failure is taken to mean it.
+// Where they aren't roomy, a pointer within this many pixels of a failure is taken to mean it.
 const reach = 3
 
 pub type Pixels = Int where it >= least_mark
@@ -19,8 +19,8 @@ pub data Frame { builds: Axis, rows: Axis, width: Pixels, height: Pixels }
 
 pub data Patch { across: Extent, down: Extent, ink: Ink }
 
-pub fn Frame.is_close(self) -> Bool {
-  @width * steps_per_item >= close_build_width * @builds.length()
+fn is_roomy(axis: Axis, pixels: Int) -> Bool {
+  pixels * steps_per_item >= roomy_pixels * axis.length()
 }
 
 fn Frame.row_extent(self, row: Int, least: Int) -> Extent? {
@@ -76,7 +76,8 @@ fn Frame.ground(self, threads: [Thread], order: [Int]) -> List<Patch> {
   for row, test in order {
     down = @row_extent(row, 1) else continue
     thread = threads[test]
-    patches.append(@patches(if @is_close() { thread.stitches } else { thread.streaks }, down, 1))
+    runs = if is_roomy(@builds, @width) { thread.stitches } else { thread.streaks }
+    patches.append(@patches(runs, down, 1))
     patches.append(@patches(thread.suspects, down, 1))
   }
 
@@ -131,14 +132,31 @@ fn Frame.patches(self, bands: [Band], down: Extent, least: Int) -> List<Patch> {
 
 pub data Spot { test: Int, build: Int }
 
-// From afar, many builds share a pixel, and the one that failed is the one that can be seen.
+// From afar, many runs share a pixel, and the one that failed is the one that can be seen.
 pub fn Frame.spot_at(self, x: F64, y: F64, threads: [Thread], order: [Int]) -> Spot? {
   test = try order.get(@rows.item_at(y / F64(@height)))
-  var step = @builds.step_at(x / F64(@width))
-  if not @is_close()
-      and threads[test].failures.min_by(it => (it.from - step).abs()) is some(nearest) {
-    if (nearest.from - step).abs() * @width <= reach * @builds.length() { step = nearest.from }
+  pixel = (x.to_int_clamped(0, @width - 1), y.to_int_clamped(0, @height - 1))
+  @failure_near(pixel.0, pixel.1, threads, order)
+    else Spot { test, build: @builds.item_at(x / F64(@width)) }
+}
+
+// Of the marks that are equally near, a lone failure's is taken, since it's painted on top.
+fn Frame.failure_near(self, x: Int, y: Int, threads: [Thread], order: [Int]) -> Spot? {
+  reach_across = if is_roomy(@builds, @width) { 0 } else { reach }
+  reach_down = if is_roomy(@rows, @height) { 0 } else { reach }
+  top = @rows.item_at(F64(y - reach - least_mark) / F64(@height))
+  bottom = @rows.item_at(F64(y + reach + least_mark) / F64(@height))
+  var near = List<((Int, Bool), Spot)>()
+  for row in top..=bottom {
+    down = @row_extent(row, least_mark) else continue
+    if down.distance_to(y) > reach_down { continue }
+    for band in threads[order[row]].failures {
+      across = @builds.extent(band.from, band.to, @width, least_mark) else continue
+      if across.distance_to(x) > reach_across { continue }
+      rank = (across.distance_to(x) + down.distance_to(y), band.ink != :failure(:lone))
+      near.push((rank, Spot { test: order[row], build: band.build() }))
+    }
   }
 
-  Spot { test, build: step / steps_per_item }
+  near.min_by(((rank, _)) => rank)?.1
 }

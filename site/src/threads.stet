@@ -183,7 +183,7 @@ fn streaks_of(stitches: [Band]) -> List<Band> {
   joined(passes) + joined(skips)
 }
 
-fn Band.build(self) -> Int { @from / steps_per_item }
+pub fn Band.build(self) -> Int { @from / steps_per_item }
 
 // Each build that it reaches has a stitch in its ink.
 spec fn is_made_of(stitches: [Band], streak: Band) -> Bool {

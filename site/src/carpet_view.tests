@@ -109,3 +109,8 @@ test "where tests share a pixel, pointing at a failure shows the test that faile
   point_at(tab, 0.5, down)
   expect text_of(tab, ".hint b") == "1000 | failed"
 }
+
+test "where tests share a pixel, a skipped one isn't painted as a pass" {
+  set_time_limit(120s)
+  expect color_at(open_crowded(), 0.5, 125.5 / 520.0) == "#666c7a"
+}

@@ -39,6 +39,14 @@ pub fn Frame.picture(self, threads: [Thread], order: [Int]) -> List<Patch> {
     }
   }
 
+  // No pass is painted over anything but a pass, and no skip over a break's range.
+  claim every at, over in result {
+    every under in result[..at] {
+      (over.ink is not (:pass | :unreliable_pass) or under.ink is (:pass | :unreliable_pass))
+        and (over.ink != :skip or under.ink != :suspect)
+    }
+  }
+
   var patches = @ground(threads, order)
   patches.append(@marks(threads, order).sorted_by(mark => mark.ink == :failure(:lone)))
   patches

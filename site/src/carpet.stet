@@ -48,8 +48,17 @@ pub fn Frame.picture(self, threads: [Thread], order: [Int]) -> List<Patch> {
   }
 
   var patches = @ground(threads, order)
-  patches.append(@marks(threads, order).sorted_by(mark => mark.ink == :failure(:lone)))
-  patches
+  patches.append(@marks(threads, order))
+  patches.sorted_by(patch => layer_of(patch.ink))
+}
+
+// Where builds or rows share a pixel, the highest layer is the one that's seen.
+table layer_of(ink: Ink) -> Int {
+  :pass or :unreliable_pass => 0
+  :skip                     => 1
+  :suspect                  => 2
+  :failure(:lone)           => 4
+  :failure(_)               => 3
 }
 
 // The brief's rule from end to end: a failed run has a mark in its test's row and in its build,

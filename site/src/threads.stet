@@ -172,7 +172,6 @@ fn stitches_of(runs: [Run], periods: [Period]) -> List<Band> {
   stitches
 }
 
-// Skips come last, so that where one shares a pixel with a pass, it isn't drawn as a pass.
 fn streaks_of(stitches: [Band]) -> List<Band> {
   claim if has_no_failure(stitches) { has_no_failure(result) }
   claim every streak in result { is_made_of(stitches, streak) }

@@ -21,6 +21,8 @@ pub data MachineScore { name: Text, passed: Int, failed: Int }
 pub MachineScore is fields.Fields
 
 pub fn test_scores(history: History, periods: [List<Period>], span: Span) -> List<TestScore> {
+  claim every it in result { (it.last_seen == "not run") == (it.passed + it.failed == 0) }
+
   List.filled_by(history.tests.size, number => {
     test = history.tests[number]
     runs = test.runs_in(span)

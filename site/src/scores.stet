@@ -27,11 +27,17 @@ pub fn test_scores(history: History, periods: [List<Period>], span: Span) -> Lis
     test = history.tests[number]
     runs = test.runs_in(span)
     tally = tally_of(runs)
-    latest = periods[number].last_where(period => tally.total() > 0 and period.span.overlaps(span))
+
+    // The only real runs that are in no period are a machine's failures.
+    latest = periods[number].last_where(period => period.span.overlaps(span))
     TestScore {
       number,
       name: test.name,
-      last_seen: latest?.verdict.name else "not run",
+      last_seen: if tally.total() == 0 {
+        "not run"
+      } else {
+        latest?.verdict.name else "one machine"
+      },
       passed: tally.passes,
       failed: tally.failures,
       skipped: runs.size - tally.total(),

@@ -3,3 +3,4 @@
 [data-verdict="healthy"] { color: var(--healthy) }
 [data-verdict="unreliable"] { color: var(--unreliable) }
 [data-verdict="broken"] { color: var(--broken) }
+[data-verdict="one machine"] { color: var(--machine) }

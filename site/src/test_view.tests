@@ -62,3 +62,14 @@ test "a test's name, and the ring round its latest failure, line up with its row
   expect (ring.y - carpet.y).round() == fourth_row
   expect ((ring.x - carpet.x) / carpet.width * 100.0).round() == 99.0
 }
+
+test "the keyboard alone reaches a test's runs in every build" {
+  tab = open_with(sketch([("a", ".xs")]))
+  tab.press_in(css(".names button"), "enter")
+  tab.press_in("Later build", "enter")
+  expect text_of(tab, "#build p") == "Build 2, 3 Jan 2026 | Attempt 1 skipped on oak"
+  expect tab.is_disabled("Later build")
+  for _ in 0..2 { tab.press_in("Earlier build", "enter") }
+  expect text_of(tab, "#build p") == "Build 0, 1 Jan 2026 | Attempt 1 passed on oak in 1 min"
+  expect tab.is_disabled("Earlier build")
+}

@@ -58,6 +58,16 @@ view Steppers(spot: Spot) {
     <button class="small" disabled={@later is none} on.click={go_to(@later)}>
       "Later failure"
     </button>
+    <button class="small" disabled={spot.build == 0} on.click={go_to(spot.build - 1)}>
+      "Earlier build"
+    </button>
+    <button
+      class="small"
+      disabled={spot.build == results.history.span().last}
+      on.click={go_to(spot.build + 1)}
+    >
+      "Later build"
+    </button>
     <button class="small" on.click={go_to(spot.build)}>"Zoom here"</button>
   </div>
 }

@@ -66,7 +66,7 @@ pub fn Axis.share_at(self, item: Int) -> F64 {
   F64(item * steps_per_item - @start) / F64(@length())
 }
 
-pub fn Axis.step_at(self, share: F64) -> Int {
+fn Axis.step_at(self, share: F64) -> Int {
   (F64(@start) + share * F64(@length())).to_int_clamped(@start, @end - 1)
 }
 

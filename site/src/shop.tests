@@ -1,5 +1,6 @@
 // A small history that the page tests share, simple enough to work out by hand.
 import test_tabs { BrowserTab, css, open_tab, wait }
+import ./diagnosis { diagnose }
 import ./history { History }
 import ./results_file { write_results }
 import ./sketches { failures, passes, sketch }
@@ -35,6 +36,23 @@ pub fn drop_file(tab: BrowserTab, name: Str, contents: [u8]) {
 }
 
 pub fn text_of(tab: BrowserTab, selector: Str) -> Text { tab.texts(css(selector)).join(" | ") }
+
+// Each test's periods, by the names of their builds.
+pub fn outlines(history: History) -> List<Text> {
+  diagnose(history).periods.map(periods => {
+    periods
+      .map(period => {
+        (first, last) = (history.builds[period.span.first], history.builds[period.span.last])
+        "{period.verdict.name} {first.name}-{last.name}"
+      })
+      .join(", ")
+  })
+}
+
+pub fn findings(tab: BrowserTab) -> Text {
+  tab.click("Findings")
+  text_of(tab, ".findings .kind, .findings b, .findings .story")
+}
 
 // Where a point is on the carpet, given as a share of its width and of its height.
 pub fn carpet_point(tab: BrowserTab, across: F64, down: F64) -> (F64, F64) {

@@ -1,37 +1,14 @@
 // What the page says of a test that fails twice without passing, and of some that nearly do.
 import test_tabs { BrowserTab, css }
-import ./diagnosis { diagnose }
-import ./history { History }
-import ./shop { color_at, open_with, text_of }
-import ./sketches { passes, sketch }
+import ./shop { color_at, findings, open_with, outlines, text_of }
+import ./sketches { from_build, passes, sketch }
 
 with test_tabs
-
-// The builds are named 1 to 200, and the test passes in all that the letters don't cover.
-fn from_build(first: Size, letters: Str) -> Text {
-  ("_" + passes(first - 1) + letters).pad_end(201, fill: '.')
-}
 
 fn eight_tests(letters: Text) -> List<(Text, Text)> {
   var tests = List<(Text, Text)>()
   for name in "a b c d e f g h".words() { tests.push((name, letters)) }
   tests
-}
-
-fn outlines(history: History) -> List<Text> {
-  diagnose(history).periods.map(periods => {
-    periods
-      .map(period => {
-        (first, last) = (history.builds[period.span.first], history.builds[period.span.last])
-        "{period.verdict.name} {first.name}-{last.name}"
-      })
-      .join(", ")
-  })
-}
-
-fn findings(tab: BrowserTab) -> Text {
-  tab.click("Findings")
-  text_of(tab, ".findings .kind, .findings b, .findings .story")
 }
 
 fn period_stories(tab: BrowserTab, test: Str) -> List<Text> {

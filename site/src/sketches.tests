@@ -45,4 +45,9 @@ pub fn passes(count: Size) -> Text { ".".repeat(count) }
 
 pub fn failures(count: Size) -> Text { "x".repeat(count) }
 
+// The builds are named 1 to 200, and the test passes in all that the letters don't cover.
+pub fn from_build(first: Size, letters: Str) -> Text {
+  ("_" + passes(first - 1) + letters).pad_end(201, fill: '.')
+}
+
 pub fn runs_for(letters: Text) -> List<Run> { sketch([("test", letters)]).tests[0].runs }

@@ -17,8 +17,30 @@ pub spec fn is_right(runs: [Run], before: Period?, period: Period) -> Bool {
     and is_counted(runs, period)
     and is_honest(runs, period)
     and is_dated(runs, before, period)
+    and hides_no_long_break(runs, period.span)
     and (if before is some(earlier) { spans_the_gap(earlier, period) })
     and if period.verdict == :healthy { hides_no_break(runs, period.span) }
+}
+
+// The test failed in at least 8 of these builds, the first and last among them, and passed in none.
+pub spec fn is_long_break(runs: [Run], first: Int, last: Int) -> Bool {
+  happened(runs, :failed, first, first)
+    and happened(runs, :failed, last, last)
+    and not happened(runs, :passed, first, last)
+    and range_list(first, last + 1).count(build => happened(runs, :failed, build, build)) >= 8
+}
+
+// If the span has any part of a long break, it has all of it, and no pass. So it's a broken period.
+pub spec fn hides_no_long_break(runs: [Run], span: Span) -> Bool {
+  every first: Int {
+    every last: Int {
+      if is_long_break(runs, first, last) and first <= span.last and span.first <= last {
+        span.first <= first
+          and last <= span.last
+          and not happened(runs, :passed, span.first, span.last)
+      }
+    }
+  }
 }
 
 // No skipped build is ruled out: a turn's range has every build since the test last really ran.

@@ -210,3 +210,24 @@ test "among passes, any stretch with two failures and no pass is a break, with i
   ]
   expect periods[1].onset == Span { first: start, last: first }
 }
+
+// The longest stretches with no pass that have failures in eight builds or more.
+fn long_stretches(runs: [Run]) -> List<Span> {
+  stretches_without_pass(runs).filter(span => {
+    failed = runs.filter(run => run.outcome == :failed and span.has(run.build))
+    Set.of(failed.map(run => run.build)).size >= 8
+  })
+}
+
+test "eight failed builds with no pass are a break wherever they lie" (
+  before: (u8, u8),
+  stretch: List<NoPass>,
+  after: (u8, u8),
+) {
+  patterns = [".", "x.", "r", "R", "xxx.", "x....", "Xs.", "xxxxxxx."]
+  sides = [before, after].map(((pattern, count)) => patterns[pattern % 8].repeat(count % 40))
+  runs = runs_for("{sides[0]}xxxx{stretch.map(it => it.letter).join("")}xxxx{sides[1]}")
+  broken = periods_of(runs).filter(it => it.verdict == :broken).map(it => it.span)
+  expect not long_stretches(runs).is_empty()
+  for span in long_stretches(runs) { expect broken.has(span) }
+}

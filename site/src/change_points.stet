@@ -3,11 +3,11 @@
 // Each build is given one of a few rates. A rate costs more the worse it explains that build, and
 // each change of rate costs a toll. Viterbi's algorithm finds the cheapest choice for all builds.
 import ./division { comes_next, divides, ends_by, is_chain, really_ran }
-import ./history { Run, Span, is_in_order }
+import ./history { Run, Span, happened, is_in_order }
 import ./tally { Tally }
 
 // What happened in one build in which the test really ran.
-data Sighting { build: Int, tally: Tally }
+pub data Sighting { build: Int, tally: Tally }
 
 data Model { rates: List<F64>, toll: F64 }
 
@@ -32,16 +32,24 @@ pub fn steady_stretches(runs: [Run]) -> List<Span> {
   spans
 }
 
-spec fn misses_none(runs: [Run], sightings: [Sighting]) -> Bool {
+pub spec fn misses_none(runs: [Run], sightings: [Sighting]) -> Bool {
   every at, it in sightings {
     really_ran(runs, it.build) and comes_next(runs, sightings.get(at - 1)?.build, it.build)
   }
 }
 
-fn sightings_of(runs: [Run]) -> List<Sighting> {
+pub spec fn counts_passes(runs: [Run], sightings: [Sighting]) -> Bool {
+  every it in sightings {
+    it.tally.passes >= 0 and (it.tally.passes > 0) == happened(runs, :passed, it.build, it.build)
+  }
+}
+
+pub fn sightings_of(runs: [Run]) -> List<Sighting> {
   claim if is_in_order(runs) {
     misses_none(runs, result) and ends_by(runs, result.last()?.build)
   }
+
+  claim if is_in_order(runs) { counts_passes(runs, result) }
 
   var sightings = List<Sighting>()
   for run in runs {

@@ -89,6 +89,25 @@ test "failures that a machine is blamed for don't count toward a short break" {
   expect causes_in(sketch(tests, machines: machines)) == ["machine ab", "lone a"]
 }
 
+test "a failure that a machine is blamed for doesn't count toward a long break" {
+  // Elm always fails the test, and has build 230, just before the streak on oak.
+  streak = each(7, 8)
+  history = sketch_matrix([
+    ("a", "oak", passes(200) + "xx.".repeat(10) + "_s" + failures(streak) + ".xx".repeat(10) + "."),
+    ("a", "elm", failures(200) + "_".repeat(30) + "x"),
+  ])
+  breaks = diagnose(history).causes.filter(it => it.kind == :broken).map(it => it.span)
+  expect breaks == if streak == 8 { [Span { first: 232, last: 239 }] } else { [] }
+}
+
+test "a long break in an unreliable test is grouped with the others that broke then" {
+  history = sketch([
+    ("a", "x.".repeat(50) + failures(8) + ".x".repeat(50)),
+    ("b", passes(100) + failures(8) + passes(100)),
+  ])
+  expect causes_in(history) == ["broken ab", "unreliable a"]
+}
+
 test "a short break is grouped with a long one that began with it, and is open if it comes last" {
   history = sketch([
     ("a", passes(100) + "X" + passes(99)),

@@ -22,12 +22,16 @@ pub spec fn is_right(runs: [Run], before: Period?, period: Period) -> Bool {
     and if period.verdict == :healthy { hides_no_break(runs, period.span) }
 }
 
+pub spec fn failed_builds(runs: [Run], first: Int, last: Int) -> Int {
+  range_list(first, last + 1).count(build => happened(runs, :failed, build, build))
+}
+
 // The test failed in at least 8 of these builds, the first and last among them, and passed in none.
 pub spec fn is_long_break(runs: [Run], first: Int, last: Int) -> Bool {
   happened(runs, :failed, first, first)
     and happened(runs, :failed, last, last)
     and not happened(runs, :passed, first, last)
-    and range_list(first, last + 1).count(build => happened(runs, :failed, build, build)) >= 8
+    and failed_builds(runs, first, last) >= 8
 }
 
 // If the span has any part of a long break, it has all of it, and no pass. So it's a broken period.

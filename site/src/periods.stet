@@ -1,13 +1,14 @@
 // Divides a test's history into healthy, unreliable and broken periods.
 //
-// change_points and short_breaks only propose where to cut. What's said about each piece is worked
-// out here, from the runs themselves.
+// change_points, long_breaks and short_breaks only propose where to cut. What's said about each
+// piece is worked out here, from the runs themselves.
 import ./change_points { steady_stretches }
 import ./division { chain_covers, comes_next, divides, is_chain, is_tight, splits }
-import ./history { Run, Span, is_in_order, runs_within }
+import ./history { Run, Span, happened, is_in_order, runs_within }
+import ./long_breaks { cut_at_long_breaks }
 import ./period_rules {
-  are_periods_of, brackets_break, brackets_turn, cover_once, is_counted, is_dated, is_honest,
-  is_right, real_count,
+  are_periods_of, brackets_break, brackets_turn, cover_once, hides_no_long_break, is_counted,
+  is_dated, is_honest, is_right, real_count,
 }
 import ./short_breaks { but_for_break, cut_at_breaks, hides_no_break }
 import ./tally { Tally, Verdict, tally_of }
@@ -21,9 +22,7 @@ data Era { span: Span, is_calm: Bool }
 // A test that fails once in n runs may well pass n times before it first fails, but seldom 3n.
 const lucky_streaks = 3
 
-spec fn verdict_in(runs: [Run], span: Span) -> Verdict? {
-  tally_of(runs_within(runs, span)).verdict()
-}
+fn verdict_in(runs: [Run], span: Span) -> Verdict? { tally_of(runs_within(runs, span)).verdict() }
 
 pub fn periods_of(runs: [Run]) -> List<Period> {
   proved require is_in_order(runs)
@@ -52,6 +51,7 @@ spec fn spans_of(periods: [Period]) -> [Span] { periods.map(period => period.spa
 fn cuts_of(runs: [Run]) -> List<Span> {
   proved require is_in_order(runs)
   claim divides(runs, result)
+  claim every span in result { hides_no_long_break(runs, span) }
   claim every span in result {
     if verdict_in(runs, span) == :healthy { hides_no_break(runs, span) }
   }
@@ -60,6 +60,10 @@ fn cuts_of(runs: [Run]) -> List<Span> {
   var spans = List<Span>()
   for at, era in eras {
     invariant is_chain(runs, spans) and spans.last()?.last == eras.get(at - 1)?.span.last
+    invariant every span in spans { hides_no_long_break(runs, span) }
+    invariant every span in spans {
+      if verdict_in(runs, span) == :healthy { hides_no_break(runs, span) }
+    }
 
     if era.is_calm {
       spans.append(cut_at_breaks(runs, era.span).map(piece => piece.span))
@@ -73,25 +77,42 @@ fn cuts_of(runs: [Run]) -> List<Span> {
 
 // Calm neighbors become one era, since only a break had set them apart.
 fn eras_of(runs: [Run]) -> List<Era> {
+  proved require is_in_order(runs)
+  claim divides(runs, result.map(era => era.span))
   claim every era in result { era.is_calm or verdict_in(runs, era.span) != :healthy }
-  claim if is_in_order(runs) { divides(runs, result.map(era => era.span)) }
+  claim every era in result {
+    hides_no_long_break(runs, era.span)
+      and if era.is_calm { happened(runs, :passed, era.span.first, era.span.last) }
+  }
 
   steady = steady_periods(runs)
   excused = excused_spans(runs, steady)
+  spans = cut_at_long_breaks(runs, steady.map(period => period.span))
   var eras = List<Era>()
-  for at, period in steady {
-    invariant eras.last()?.span.last == steady.get(at - 1)?.span.last
-    invariant if is_in_order(runs) { is_chain(runs, eras.map(era => era.span)) }
+  for at, span in spans {
+    invariant eras.last()?.span.last == spans.get(at - 1)?.last
+    invariant is_chain(runs, eras.map(era => era.span))
 
-    is_calm = period.verdict == :healthy or excused.has(period.span)
+    whole = steady[steady.partition_point(period => period.span.last < span.first)].span
+    is_calm = match verdict_in(runs, span) {
+      some(:healthy) => true
+      some(:unreliable) => excused.has(whole) or (span != whole and is_calm_side(runs, span))
+      else => false
+    }
+
     if is_calm and eras.last()?.is_calm == true {
-      eras[eras.size - 1].span.last = period.span.last
+      eras[eras.size - 1].span.last = span.last
     } else {
-      eras.push(Era { span: period.span, is_calm })
+      eras.push(Era { span, is_calm })
     }
   }
 
   eras
+}
+
+// What a long break leaves of a period is judged by its own runs, whatever lies across the break.
+fn is_calm_side(runs: [Run], side: Span) -> Bool {
+  tally_of(but_for_break(runs, side)).verdict() == :healthy
 }
 
 // A break's own failures can make a period look unreliable. These are the ones that have a break,

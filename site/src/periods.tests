@@ -231,3 +231,28 @@ test "eight failed builds with no pass are a break wherever they lie" (
   expect not long_stretches(runs).is_empty()
   for span in long_stretches(runs) { expect broken.has(span) }
 }
+
+test "a long break counts builds and not attempts, and a build with a pass isn't one of them" {
+  flaky = "r".repeat(40)
+  expect not outline(flaky + each("XXXXXXX", "xxxxxxxR") + flaky)
+    .any(it => it.starts_with("broken"))
+  expect outline(flaky + "XX_XXsXXXX" + flaky)
+    == ["unreliable 0-39", "broken 40-48", "unreliable 49-88"]
+}
+
+test "each side of a long break is judged by its own runs" {
+  flaky = "xx.".repeat(20)
+  expect outline(passes(100) + "r" + failures(8) + "." + flaky)
+    == ["healthy 0-100", "broken 101-108", "unreliable 109-169"]
+  expect outline(flaky + failures(8) + "." + failures(8) + ".x.x")
+    == ["unreliable 0-59", "broken 60-67", "healthy 68-68", "broken 69-76", "unreliable 77-80"]
+  expect outline(flaky + failures(8) + ".xx" + passes(100))
+    == ["unreliable 0-59", "broken 60-67", "healthy 68-68", "broken 69-70", "healthy 71-170"]
+}
+
+test "a long break doesn't make the failures near it unreliable, or lose a short break elsewhere" {
+  expect outline(passes(300) + "R" + failures(38) + passes(100))
+    == ["healthy 0-300", "broken 301-338", "healthy 339-438"]
+  expect outline(".xx" + passes(30) + "xxxxxxxx.".repeat(12))[..4]
+    == ["healthy 0-0", "broken 1-2", "healthy 3-32", "broken 33-40"]
+}

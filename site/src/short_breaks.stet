@@ -27,7 +27,9 @@ spec fn is_cut_right(runs: [Run], piece: Piece) -> Bool {
 // Divides the span into its breaks and what lies between them.
 pub fn cut_at_breaks(runs: [Run], span: Span) -> List<Piece> {
   claim if is_in_order(runs) {
-    every piece in result { is_cut_right(runs, piece) }
+    every piece in result {
+      is_cut_right(runs, piece) and span.has(piece.span.first) and span.has(piece.span.last)
+    }
   }
 
   claim if is_in_order(runs) and is_tight(runs, span) {

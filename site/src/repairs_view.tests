@@ -1,6 +1,7 @@
 import test_tabs { BrowserTab, css }
+import ./results_file { write_results }
 import ./shop { drop_file, open_with, shop, text_of }
-import ./sketches { passes, sketch }
+import ./sketches { from_build, passes, sketch }
 
 with test_tabs
 
@@ -73,4 +74,47 @@ test "a test that was still broken after another was mended is a repair of its o
   ]))
   tab.click("Best 1")
   expect text_of(tab, ".figure, .stakes b") == "20 min | b | a"
+}
+
+// Each test passes builds 1 to 200, but for build 101, which has these tests, attempts and
+// outcomes.
+fn open_build_101(tests: [Text], rows: [(Text, Int, Text)]) -> BrowserTab {
+  history = sketch(tests.map(test => (test, from_build(101, "_"))))
+  added = rows.map(((test, attempt, outcome)) => {
+    "{test},101,{attempt},oak,{outcome},2026-04-12T09:00:00Z,60\n"
+  })
+
+  tab = open_with(history)
+  drop_file(tab, "reruns.csv", write_results(history) + added.join(""))
+  tab
+}
+
+test "a repair doesn't save a rerun that began after its test had passed" {
+  tab = open_build_101(["a"], [("a", 1, "failed"), ("a", 2, "passed"), ("a", 3, "passed")])
+  tab.click("Best 1")
+  expect text_of(tab, "#measured strong") == "2 min"
+  expect tab.texts(css("#saving p"))[1..]
+    == ["1 min", "50% of the 2 min between the cursors, or 1 of 2 reruns."]
+  expect text_of(tab, ".stakes small") == "Behind 1 rerun. Saves 1 min alone."
+  expect tab.has_text(css("#small-print"), "No repair saves the 1 rerun that")
+  (bar, saved) = (tab.bounding_box(css(".bar")), tab.bounding_box(css(".bar .saved")))
+  expect (saved.height * 2.0 - bar.height).abs() < 1.0
+}
+
+test "a test that's skipped on a rerun is still failing at the next" {
+  tab = open_build_101(["a"], [("a", 1, "failed"), ("a", 2, "skipped"), ("a", 3, "passed")])
+  tab.click("Best 1")
+  expect tab.texts(css("#saving p"))[1..]
+    == ["2 min", "100% of the 2 min between the cursors, or 2 of 2 reruns."]
+}
+
+test "a test that's left out of a rerun is still failing at the next" {
+  tab = open_build_101(
+    ["a", "b"],
+    [("a", 1, "failed"), ("b", 1, "failed"), ("a", 2, "passed"), ("b", 3, "passed")],
+  )
+  expect tab.texts(css(".stakes small")) == List.filled(2, "Behind 2 reruns. Saves nothing alone.")
+  tab.click("Best 2")
+  expect tab.texts(css("#saving p"))[1..]
+    == ["2 min", "100% of the 2 min between the cursors, or 2 of 2 reruns."]
 }

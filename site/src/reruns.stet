@@ -170,14 +170,28 @@ spec fn is_all_repaired(rerun: Rerun, tests: [Test], failures: [Failure], repair
   }
 }
 
+// The test has a failure in the latest earlier attempt of this build in which it really ran.
+spec fn is_still_failing(test: Test, rerun: Rerun) -> Bool {
+  any failed in test.runs {
+    failed.outcome == :failed
+      and failed.build == rerun.build
+      and failed.attempt < rerun.attempt
+      and every run in test.runs {
+        if run.outcome != :skipped and run.build == rerun.build and run.attempt < rerun.attempt {
+          run.attempt <= failed.attempt
+        }
+      }
+  }
+}
+
 // The same rule from end to end, in terms of the runs.
 pub proof fn no_failure_is_overlooked(history: History, repaired: [Int]) {
   claim if diagnose(history) returns diagnosis
       and reruns_of(history, diagnosis.failures) returns reruns {
     every rerun in reruns {
-      if rerun.is_saved_by(repaired) {
-        is_all_repaired(rerun, history.tests, diagnosis.failures, repaired)
-      }
+      rerun.is_saved_by(repaired)
+        == ((any test in history.tests { is_still_failing(test, rerun) })
+          and is_all_repaired(rerun, history.tests, diagnosis.failures, repaired))
     }
   }
 }

@@ -1,4 +1,5 @@
 import ./diagnosis { diagnose }
+import ./history { Outcome }
 import ./results_file { read_results }
 
 // In build 1, a and then b fail. Build 2 is rerun though nothing failed.
@@ -45,4 +46,34 @@ test "a rerun takes the time of all its tests on all machines, though an attempt
   reruns = reruns_of(history, diagnose(history).failures).sorted_by(it => it.attempt)
   expect reruns.map(it => (it.attempt, it.millis, it.causes.size))
     == [(2, 16_000, 1), (4, 14_000, 1)]
+}
+
+type Name = a | b
+type Machine = oak | elm
+type Attempt = Int where 1 <= it <= 5
+
+test "a rerun is saved just if a test is still failing, and all that's behind it is repaired" (
+  drawn: List<(Name, Machine, Attempt, Outcome)>,
+  picks: u8,
+) {
+  rows = Map.of(drawn, ((test, machine, attempt, outcome)) => {
+    ((test, machine, attempt), "{test.name},1,{attempt},{machine.name},{outcome.name},2026-03-01,1")
+  })
+
+  if rows.is_empty() { return }
+  history =
+    read_results("test,build,attempt,machine,outcome,started,seconds\n{rows.values().join("\n")}")
+  failures = diagnose(history).failures
+  repaired = failures.map(it => it.cause).filter(cause => (picks >> cause) & 1 == 0)
+  for rerun in reruns_of(history, failures) {
+    is_called_for = history.tests.any(test => {
+      earlier = test.runs.filter(run => run.outcome != :skipped and run.attempt < rerun.attempt)
+      latest = earlier.map(run => run.attempt).max()
+      earlier.any(run => run.attempt == latest and run.outcome == :failed)
+    })
+
+    behind = failures.filter(it => it.attempt < rerun.attempt)
+    expect rerun.is_saved_by(repaired)
+      == (is_called_for and behind.all(it => repaired.has(it.cause)))
+  }
 }

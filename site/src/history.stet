@@ -9,7 +9,7 @@ pub data Build { name: Text, started: Moment }
 
 // A test's runs are in order of build, and then of attempt.
 pub type Test { pub readonly name: Text, pub readonly runs: List<Run> }
-  claim is_in_order(@runs)
+  claim is_in_order(@runs) and @runs.sorted((a, b) => (a.build, a.attempt) < (b.build, b.attempt))
 
 // Tests are in order of name, and builds in order of time.
 pub type History {
@@ -38,6 +38,18 @@ pub fn Span.joined(self, other: Span) -> Span {
 pub fn History.span(self) -> Span { Span { first: 0, last: @builds.size - 1 } }
 
 pub fn Test.runs_in(self, span: Span) -> [Run] { runs_within(@runs, span) }
+
+// Whether it really ran in this build, after one attempt and before another.
+pub fn Test.ran_between(self, build: Int, after: Int, before: Int) -> Bool {
+  require after < before
+  claim result == any run in @runs {
+    run.outcome != :skipped and run.build == build and after < run.attempt < before
+  }
+
+  from = @runs.partition_point(run => (run.build, run.attempt) <= (build, after))
+  to = @runs.partition_point(run => (run.build, run.attempt) < (build, before))
+  @runs[from..to].any(run => run.outcome != :skipped)
+}
 
 pub spec fn happened(runs: [Run], outcome: Outcome, first: Int, last: Int) -> Bool {
   any run in runs { run.outcome == outcome and first <= run.build <= last }

@@ -42,9 +42,10 @@ pub view Repairs() {
     <Ladder/>
     <Stakes/>
     <p id="small-print" class="muted">
-      "A rerun counts as saved only if every failure before it in its build is repaired."
+      "A rerun counts as saved only if a test was still failing when it began, "
+      "and every failure before it in its build is repaired."
       if @unexplained > 0 {
-        " No repair saves the {counted(@unexplained, "rerun")} that followed no failure."
+        " No repair saves the {counted(@unexplained, "rerun")} that began with no test failing."
       }
     </p>
   }

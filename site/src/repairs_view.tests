@@ -64,7 +64,10 @@ test "a new file forgets what was picked, and a rerun of a pass is never saved" 
       """,
   )
   expect tab.texts(css("#saving p"))[..2] == ["0 repairs would have saved", "0 s"]
-  expect tab.has_text(css("#small-print"), "No repair saves the 1 rerun that followed no failure.")
+  expect tab.has_text(
+    css("#small-print"),
+    "No repair saves the 1 rerun that began with no test failing.",
+  )
 }
 
 test "a test that was still broken after another was mended is a repair of its own" {
@@ -96,7 +99,10 @@ test "a repair doesn't save a rerun that began after its test had passed" {
   expect tab.texts(css("#saving p"))[1..]
     == ["1 min", "50% of the 2 min between the cursors, or 1 of 2 reruns."]
   expect text_of(tab, ".stakes small") == "Behind 1 rerun. Saves 1 min alone."
-  expect tab.has_text(css("#small-print"), "No repair saves the 1 rerun that")
+  expect tab.has_text(
+    css("#small-print"),
+    "No repair saves the 1 rerun that began with no test failing.",
+  )
   (bar, saved) = (tab.bounding_box(css(".bar")), tab.bounding_box(css(".bar .saved")))
   expect (saved.height * 2.0 - bar.height).abs() < 1.0
 }

@@ -1,13 +1,23 @@
 // What reruns cost, and which of them a set of repairs would have saved.
 import ./diagnosis { Failure, diagnose }
+import ./diagnosis_rules { lists_the_failures }
 import ./history { History, Run, Span, Test }
 
 // An attempt after a build's first. `causes` are those of the failures behind it, which are all
-// the failures in that build's earlier attempts.
+// the failures in that build's earlier attempts. If no test was still failing, it has no causes.
 pub data Rerun { build: Int, attempt: Int, millis: Int, causes: List<Int> }
 
 spec fn is_behind(failure: Failure, rerun: Rerun) -> Bool {
   failure.build == rerun.build and failure.attempt < rerun.attempt
+}
+
+// Some failure is behind the rerun, and its test hasn't really run since.
+spec fn is_called_for(rerun: Rerun, failures: [Failure], tests: [Test]) -> Bool {
+  any it in failures {
+    is_behind(it, rerun)
+      and tests.get(it.test) is some(test)
+      and not test.ran_between(rerun.build, it.attempt, rerun.attempt)
+  }
 }
 
 spec fn knows_its_causes(rerun: Rerun, failures: [Failure]) -> Bool {
@@ -17,6 +27,11 @@ spec fn knows_its_causes(rerun: Rerun, failures: [Failure]) -> Bool {
     and every cause in rerun.causes {
       any it in failures { is_behind(it, rerun) and it.cause == cause }
     }
+}
+
+spec fn has_right_causes(rerun: Rerun, failures: [Failure], tests: [Test]) -> Bool {
+  if not is_called_for(rerun, failures, tests) { return rerun.causes.is_empty() }
+  knows_its_causes(rerun, failures) and are_distinct(rerun.causes)
 }
 
 pub spec fn are_distinct(causes: [Int]) -> Bool {
@@ -43,9 +58,7 @@ spec fn has_no_repeats(reruns: [Rerun]) -> Bool {
 
 pub fn reruns_of(history: History, failures: [Failure]) -> List<Rerun> {
   spec runs = all_runs(history.tests)
-  claim every rerun in result {
-    knows_its_causes(rerun, failures) and are_distinct(rerun.causes)
-  }
+  claim every rerun in result { has_right_causes(rerun, failures, history.tests) }
 
   // Each attempt after a build's first is listed once, with the time of all its runs.
   claim every run in runs { run.attempt <= 1 or lists(result, run.build, run.attempt) }
@@ -69,10 +82,22 @@ pub fn reruns_of(history: History, failures: [Failure]) -> List<Rerun> {
     }
 
     invariant has_no_repeats(reruns)
+    invariant every it in reruns { has_right_causes(it, failures, history.tests) }
 
     for attempt, millis in times {
-      causes = if by_build.get(build) is some(found) { causes_before(attempt, found) } else { [] }
-      reruns.push(Rerun { build, attempt, millis, causes })
+      invariant has_no_repeats(reruns)
+      invariant every it in reruns { it.build < build or not _rest.has(it.attempt) }
+
+      causes = if by_build.get(build) is some(found)
+          and is_failing_at(attempt, found, history.tests) {
+        causes_before(attempt, found)
+      } else {
+        []
+      }
+
+      rerun = Rerun { build, attempt, millis, causes }
+      prove has_right_causes(rerun, failures, history.tests)
+      reruns.push(rerun)
     }
   }
 
@@ -120,6 +145,19 @@ fn failures_by_build(failures: [Failure]) -> Map<Int, List<Failure>> {
   by_build
 }
 
+// Whether any test is still failing when this attempt begins, given its build's failures.
+fn is_failing_at(attempt: Int, failures: [Failure], tests: [Test]) -> Bool {
+  claim result == any it in failures {
+    it.attempt < attempt
+      and tests.get(it.test) is some(test)
+      and not test.ran_between(it.build, it.attempt, attempt)
+  }
+
+  failures.any(it => {
+    it.attempt < attempt and not tests[it.test].ran_between(it.build, it.attempt, attempt)
+  })
+}
+
 fn causes_before(attempt: Int, failures: [Failure]) -> List<Int> {
   claim are_distinct(result)
   claim every it in failures {
@@ -142,7 +180,7 @@ fn causes_before(attempt: Int, failures: [Failure]) -> List<Int> {
   causes.keys()
 }
 
-// No repair would have saved a rerun that had no failure behind it.
+// No repair would have saved a rerun that began with no test still failing.
 pub fn Rerun.is_saved_by(self, repaired: [Int]) -> Bool {
   not @causes.is_empty() and @causes.all(cause => repaired.has(cause))
 }
@@ -151,7 +189,7 @@ pub fn Rerun.is_saved_by(self, repaired: [Int]) -> Bool {
 pub proof fn saved_only_if_all_is_repaired(history: History, failures: [Failure], repaired: [Int]) {
   claim every rerun in reruns_of(history, failures) {
     rerun.is_saved_by(repaired)
-      == ((any it in failures { is_behind(it, rerun) }) and every it in failures {
+      == (is_called_for(rerun, failures, history.tests) and every it in failures {
         if is_behind(it, rerun) { repaired.has(it.cause) }
       })
   }
@@ -193,6 +231,30 @@ pub proof fn no_failure_is_overlooked(history: History, repaired: [Int]) {
         == ((any test in history.tests { is_still_failing(test, rerun) })
           and is_all_repaired(rerun, history.tests, diagnosis.failures, repaired))
     }
+  }
+
+  if diagnose(history) returns diagnosis and reruns_of(history, diagnosis.failures) returns reruns {
+    prove every rerun in reruns {
+      rerun.is_saved_by(repaired)
+        == ((any test in history.tests { is_still_failing(test, rerun) })
+          and is_all_repaired(rerun, history.tests, diagnosis.failures, repaired))
+    } by {
+      failures_speak_for_runs(rerun, history.tests, diagnosis.failures, repaired)
+    }
+  }
+}
+
+// If the failures are just the failed runs, then it's all the same which of them a rule speaks of.
+proof fn failures_speak_for_runs(
+  rerun: Rerun,
+  tests: [Test],
+  failures: [Failure],
+  repaired: [Int],
+) {
+  require lists_the_failures(failures, tests)
+  claim is_called_for(rerun, failures, tests) == any test in tests { is_still_failing(test, rerun) }
+  claim is_all_repaired(rerun, tests, failures, repaired) == every it in failures {
+    if is_behind(it, rerun) { repaired.has(it.cause) }
   }
 }
 

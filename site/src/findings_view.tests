@@ -1,6 +1,6 @@
 import test_tabs { css, wait }
-import ./shop { open_with, shop, text_of }
-import ./sketches { failures, passes, sketch, sketch_matrix }
+import ./shop { findings, open_with, outlines, shop, text_of }
+import ./sketches { failures, from_build, passes, sketch, sketch_matrix }
 
 with test_tabs
 
@@ -93,6 +93,62 @@ test "skipping a test on the machine that fails it doesn't mend the machine" {
     ("a", "elm", passes(30) + failures(30) + "s".repeat(30)),
     ("b", "oak", passes(90)),
     ("b", "elm", passes(90)),
+  ]))
+  tab.click("Findings")
+  expect text_of(tab, ".findings .kind, .findings b") == "One machine · not mended | elm"
+}
+
+// Test a fails from build 101 to this one of 200, and is then skipped or has no row.
+fn broken_until(last: Size, afterward: Str) -> Text {
+  from_build(101, failures(last - 100) + afterward.repeat(200 - last))
+}
+
+test "a broken test that's no longer reported raises no alarm, and isn't called mended" {
+  history = sketch([("a", broken_until(180, "_")), ("b", from_build(1, ""))])
+  expect outlines(history)[0] == "healthy 1-100, broken 101-180"
+  tab = open_with(history)
+  expect tab.count(css("#alarm")) == 0
+  expect findings(tab) == "Broken · no longer reported | a | Broke in build 101."
+  expect text_of(tab, "#tests .kind") == "broken | healthy"
+}
+
+test "a test is still reported if it has a row in the last 20 builds, or in the last 14 days" {
+  (letters, apart) =
+    each((broken_until(181, "_"), 24h), (broken_until(180, "s"), 24h), (broken_until(180, "_"), 1h))
+  tab = open_with(sketch([("a", letters), ("b", from_build(1, ""))], apart: apart))
+  expect text_of(tab, "#alarm b") == "1 test still broken."
+  expect findings(tab) == "Broken · not mended | a | Broke in build 101."
+}
+
+test "a group isn't over while one of its unmended tests is reported, and only that one counts" {
+  tab = open_with(sketch([("a", broken_until(110, "_")), ("b", broken_until(200, "_"))]))
+  expect text_of(tab, "#alarm b") == "1 test still broken."
+  tab.click("Findings")
+  expect text_of(tab, ".findings .kind, .findings b") == "Broken · not mended | a and b"
+}
+
+test "findings that are no longer reported are listed with the mended, and the alarm passes them by" {
+  tab = open_with(sketch([
+    ("a", passes(10) + failures(190)),
+    ("b", passes(50) + failures(10)),
+    ("c", passes(70) + failures(10) + passes(120)),
+    ("d", passes(100) + "r".repeat(30)),
+    ("e", passes(5) + "r".repeat(195)),
+  ]))
+  tab.click("1 test still broken. Reruns won't help.")
+  expect text_of(tab, ".names .is-lit") == "a"
+  expect tab.texts(css(".findings .kind, .findings b")) == [
+    "Broken · not mended", "a", "Unreliable · not mended", "e",
+    "Unreliable · no longer reported", "d", "Broken", "c", "Broken · no longer reported", "b",
+  ]
+}
+
+test "a machine isn't let off because its tests are no longer reported" {
+  tab = open_with(sketch_matrix([
+    ("a", "oak", passes(60)),
+    ("a", "elm", passes(30) + failures(30)),
+    ("b", "oak", passes(120)),
+    ("b", "elm", passes(120)),
   ]))
   tab.click("Findings")
   expect text_of(tab, ".findings .kind, .findings b") == "One machine · not mended | elm"

@@ -14,25 +14,25 @@ table outcomes_for(letter: u8) -> List<Outcome> {
   else => []
 }
 
-// Builds are named from 0, and come one a day from New Year 2026. Machines take turns by the build,
-// and each run takes a minute.
-pub fn sketch(tests: [(Text, Text)], machines: List<Text> = ["oak"]) -> History {
+// Builds are named from 0, and come from New Year 2026, one a day unless `apart` says otherwise.
+// Machines take turns by the build, and each run takes a minute.
+pub fn sketch(tests: [(Text, Text)], machines: List<Text> = ["oak"], apart: Duration = 24h) -> History {
   var recorder = Recorder()
-  for (test, letters) in tests { record(edit recorder, test, letters, machines) }
+  for (test, letters) in tests { record(edit recorder, test, letters, machines, apart) }
   recorder.history()
 }
 
 // Here each row has a test, a machine and its letters, so a build can run on several machines.
 pub fn sketch_matrix(rows: [(Text, Text, Text)]) -> History {
   var recorder = Recorder()
-  for (test, machine, letters) in rows { record(edit recorder, test, letters, [machine]) }
+  for (test, machine, letters) in rows { record(edit recorder, test, letters, [machine], 24h) }
   recorder.history()
 }
 
-fn record(edit recorder: Recorder, test: Str, letters: Str, machines: [Text]) {
+fn record(edit recorder: Recorder, test: Str, letters: Str, machines: [Text], apart: Duration) {
   new_year = time.parse("2026-01-01T09:00:00Z") else panic("that's a time")
   for number, letter in letters.bytes {
-    (build, started) = ("{number}", new_year + 24h * number)
+    (build, started) = ("{number}", new_year + apart * number)
     machine = machines[number % machines.size]
     for at, outcome in outcomes_for(letter) {
       attempt = at + 1

@@ -211,3 +211,30 @@ test "a test among skips is one repair with another just if that wasn't mended b
   expect diagnose(history).causes.map(it => it.tests.size)
     == if skipped < lasts + 10 { [2] } else { [1, 1] }
 }
+
+// What a test that has gone bad does last, before its rows stop.
+table Fate  | letter: Str {
+  stays_bad | ""
+  skipped   | "s"
+  mended    | "."
+}
+
+type Hours = Int where 8 <= it <= 24
+
+test "a finding goes on just while one of its tests is unmended and still reported" (
+  fates: [(Fate, Builds); 3],
+  hours: Hours,
+) {
+  // The file has 120 builds, and each test has no row in the last `silent` of them.
+  bad = each("x", "r")
+  tests = List.filled_by(3, n => {
+    (fate, silent) = fates[n]
+    ending = fate.letter.repeat(24)
+    ("{n}", passes(40) + bad.repeat(80 - silent - ending.size) + ending)
+  })
+
+  history = sketch(tests + [("steady", passes(120))], apart: 1h * hours)
+  unmended = fates.filter(((fate, _)) => fate != :mended)
+  reported = unmended.count(((_, silent)) => silent < 20 or silent * hours < 14 * 24)
+  expect diagnose(history).causes.map(it => it.is_ongoing) == [reported > 0]
+}

@@ -3,7 +3,7 @@ import ./diagnosis_rules {
   has_no_repeats, is_among, is_excused, is_fair, lists_all, lists_the_failures, own_runs,
 }
 import ./groups { Group, Spell, group_spells, percent_together }
-import ./history { History, Run, Span, Test, is_in_order, runs_within }
+import ./history { History, Run, Span, Test, has_recent_row, is_in_order, runs_within }
 import ./machines { Trouble, find_troubles, is_confined }
 import ./period_rules { are_periods_of }
 import ./periods { Period, periods_of }
@@ -15,6 +15,13 @@ pub table Kind | label: Str {
   lone         | "Lone failure"
 }
 
+// Only what's unmended is still going on. The note follows the kind's label in Findings.
+pub table Status     | note: Str {
+  unmended           | " · not mended"
+  no_longer_reported | " · no longer reported"
+  over               | ""
+}
+
 pub data Cause {
   kind: Kind,
   tests: List<Int>,
@@ -24,7 +31,7 @@ pub data Cause {
   widest_onset: Span? = none,
   machine: Int? = none,
   percent_together: Int = 0,
-  is_ongoing: Bool = false,
+  status: Status = :over,
 }
 
 // `run` is a position among the test's runs, and `cause` is one among the Diagnosis's causes.
@@ -82,6 +89,17 @@ pub fn diagnose(history: History) -> Diagnosis {
   diagnosis = Diagnosis { periods, causes: inquiry.causes, failures }
   proof excuses_agree(diagnosis, history.tests, first, last)
   diagnosis
+}
+
+// The tests that the alarm counts.
+pub fn still_broken(history: History, diagnosis: Diagnosis) -> List<Int> {
+  claim result == range_list(0, diagnosis.periods.size).filter(test => {
+    diagnosis.periods.get(test)?.last()?.verdict == :broken and has_recent_row(history, test)
+  })
+
+  List.filled_by(diagnosis.periods.size, test => test).filter(test => {
+    diagnosis.periods[test].last()?.verdict == :broken and history.is_still_reported(test)
+  })
 }
 
 // A machine's failures aren't held against the test. They're left out, and don't become passes.
@@ -146,7 +164,8 @@ fn Inquiry.blame_machine(edit self, trouble: Trouble) {
     for run in runs { @blame[(test, run)] = @causes.size }
   }
 
-  @causes.push(Cause { kind: :machine, tests: blamed.keys(), span, machine, is_ongoing })
+  status: Status = if is_ongoing { :unmended } else { :over }
+  @causes.push(Cause { kind: :machine, tests: blamed.keys(), span, machine, status })
 }
 
 fn Inquiry.blame_group(edit self, group: Group, history: History) {
@@ -173,8 +192,19 @@ fn Inquiry.blame_group(edit self, group: Group, history: History) {
     onset: group.onset,
     widest_onset: group.widest_onset(),
     percent_together: percent_together(group.spells),
-    is_ongoing: group.spells.any(spell => spell.mended_by is none),
+    status: status_of(group.spells, history),
   })
+}
+
+fn status_of(spells: [Spell], history: History) -> Status {
+  claim (result == :over) == every it in spells { it.mended_by is not none }
+  claim (result == :unmended)
+    == any it in spells { it.mended_by is none and has_recent_row(history, it.test) }
+
+  unmended = spells.filter(spell => spell.mended_by is none)
+  if unmended.is_empty() { return :over }
+  is_reported = unmended.any(spell => history.is_still_reported(spell.test))
+  if is_reported { :unmended } else { :no_longer_reported }
 }
 
 fn Inquiry.blame_the_rest(edit self, number: Int, history: History) {

@@ -13,7 +13,7 @@ test "tests that broke in the same build are one cause, and a build later is ano
     ("c", passes(30) + failures(10)), ("d", passes(30) + "x" + passes(9)), ("e", passes(40)),
   ])
   expect causes_in(history) == ["broken ac", "broken b", "lone d"]
-  expect diagnose(history).causes.map(cause => cause.is_ongoing) == [true, true, false]
+  expect diagnose(history).causes.map(cause => cause.status) == [:unmended, :unmended, :over]
 }
 
 test "a break among skips joins the break that it's most like, and doesn't tie two together" {
@@ -64,8 +64,8 @@ test "breaking doesn't mend an unreliable test, and only turning healthy does" {
   unreliable_then_broken = "..x..".repeat(10) + failures(20)
   ending = each("", passes(100))
   causes = diagnose(sketch([("a", unreliable_then_broken + ending)])).causes
-  expect causes.map(it => (it.kind, it.is_ongoing))
-    == [(:broken, ending.is_empty()), (:unreliable, ending.is_empty())]
+  status: Status = if ending.is_empty() { :unmended } else { :over }
+  expect causes.map(it => (it.kind, it.status)) == [(:broken, status), (:unreliable, status)]
 }
 
 test "a test that fails only on one machine stays healthy, and gains no passes by it" {
@@ -115,7 +115,7 @@ test "a short break is grouped with a long one that began with it, and is open i
     ("c", passes(199) + "X"),
   ])
   expect causes_in(history) == ["broken ab", "broken c"]
-  expect diagnose(history).causes.map(cause => cause.is_ongoing) == [false, true]
+  expect diagnose(history).causes.map(cause => cause.status) == [:over, :unmended]
 }
 
 // Three tests, made of streaks of these patterns. With three machines, ".x." fails on just one.
@@ -145,7 +145,8 @@ table kind_during(verdict: Verdict) -> Kind {
 test "a failure's cause is of its period's kind, and one repair mends all of a period" (
   rows: [List<(u8, u8)>; 3],
 ) {
-  Diagnosis { periods, causes, failures: listed } = diagnose(drawn_history(rows))
+  history = drawn_history(rows)
+  Diagnosis { periods, causes, failures: listed } = diagnose(history)
   own = listed.filter(it => causes[it.cause].kind != :machine)
   for test, found in periods {
     for period in found {
@@ -165,9 +166,12 @@ test "a failure's cause is of its period's kind, and one repair mends all of a p
       }
     }
 
-    // A test that's still broken is announced.
-    is_announced = causes.any(it => it.kind == :broken and it.is_ongoing and it.tests.has(test))
-    if found.last()?.verdict == :broken { expect is_announced }
+    // A test that's still broken is announced. If it's no longer reported, it still isn't mended.
+    if found.last()?.verdict == :broken {
+      breaks = causes.filter(it => it.kind == :broken and it.tests.has(test))
+      expect breaks.any(it => it.status != :over)
+      if history.is_still_reported(test) { expect breaks.any(it => it.status == :unmended) }
+    }
   }
 
   for cause in 0..causes.size { expect listed.any(it => it.cause == cause) }
@@ -236,5 +240,39 @@ test "a finding goes on just while one of its tests is unmended and still report
   history = sketch(tests + [("steady", passes(120))], apart: 1h * hours)
   unmended = fates.filter(((fate, _)) => fate != :mended)
   reported = unmended.count(((_, silent)) => silent < 20 or silent * hours < 14 * 24)
-  expect diagnose(history).causes.map(it => it.is_ongoing) == [reported > 0]
+  status: Status = if unmended.is_empty() {
+    :over
+  } else if reported == 0 {
+    :no_longer_reported
+  } else {
+    :unmended
+  }
+
+  diagnosis = diagnose(history)
+  expect diagnosis.causes.map(it => it.status) == [status]
+  expect still_broken(history, diagnosis).size == if bad == "x" { reported } else { 0 }
+}
+
+test "14 days of silence are enough, to the millisecond" {
+  apart = each(12h, 12h - 1ms)
+  history = sketch([("a", "..xx"), ("b", passes(32))], apart: apart)
+  expect history.is_still_reported(0) == (apart < 12h)
+}
+
+test "a finding is over only if its tests passed after failing, and the alarm has one to lead to" (
+  rows: [List<(u8, u8)>; 3],
+) {
+  history = drawn_history(rows)
+  diagnosis = diagnose(history)
+  for failure in diagnosis.failures {
+    cause = diagnosis.causes[failure.cause]
+    if (cause.kind == :broken or cause.kind == :unreliable) and cause.status == :over {
+      expect history.tests[failure.test].runs[failure.run..].any(run => run.outcome == :passed)
+    }
+  }
+
+  counted = still_broken(history, diagnosis)
+  open = diagnosis.causes.filter(it => it.kind == :broken and it.status == :unmended)
+  expect counted.all(test => open.any(it => it.tests.has(test)))
+  expect open.all(it => it.tests.any(test => counted.has(test)))
 }

@@ -1,5 +1,5 @@
 // The breaks, unreliable spells and troubled machines that were found.
-import ./diagnosis { Cause }
+import ./diagnosis { Cause, still_broken }
 import ./results
 import ./selection
 import ./words { cause_story, cause_title, counted, days_text }
@@ -8,21 +8,21 @@ import ./words { cause_story, cause_title, counted, days_text }
 fn by_urgency(causes: [Cause]) -> List<Int> {
   List.filled_by(causes.size, at => at).filter(at => causes[at].kind != :lone).sorted_by(at => {
     cause = causes[at]
-    (not cause.is_ongoing, not is_open_break(cause), -cause.span.first)
+    (cause.status != :unmended, not is_open_break(cause), -cause.span.first)
   })
 }
 
-fn is_open_break(cause: Cause) -> Bool { cause.is_ongoing and cause.kind == :broken }
+fn is_open_break(cause: Cause) -> Bool { cause.status == :unmended and cause.kind == :broken }
 
 live findings = by_urgency(results.diagnosis.causes)
 
 // Real breakage is what hides among the reruns, so it's announced above every panel.
 pub view Alarm() {
   latest = @findings.first_where(at => is_open_break(results.diagnosis.causes[at])) else return
-  still_broken = results.diagnosis.periods.count(periods => periods.last()?.verdict == :broken)
+  count = still_broken(results.history, results.diagnosis).size
 
   <button id="alarm" class="plain" on.click={selection.show_finding(latest)}>
-    <b>"{counted(still_broken, "test")} still broken."</b>
+    <b>"{counted(count, "test")} still broken."</b>
     " Reruns won't help."
   </button>
 }
@@ -46,9 +46,7 @@ view Finding(number: Int, cause: Cause) {
       on.click={selection.show_finding(number)}
     >
       <span class="row">
-        <span class="kind">
-          {cause.kind.label}{if cause.is_ongoing { " · not mended" } else { "" }}
-        </span>
+        <span class="kind">{cause.kind.label}{cause.status.note}</span>
         <small class="muted end">{days_text(results.history, cause.span)}</small>
       </span>
       <b>{cause_title(results.history, cause)}</b>

@@ -55,10 +55,19 @@ test "a clean history has no findings" {
 
 test "the alarm leaves out the tests of a group that have been mended" {
   tab = open_with(sketch([
-    ("a", passes(30) + "xxxxxxxx"),
+    ("a", passes(30) + "xxxxxxxx" + "s".repeat(20)),
     ("b", passes(30) + "xxxxxxxx" + passes(20)),
   ]))
   expect text_of(tab, "#alarm b") == "1 test still broken."
+}
+
+test "a group's mended tests don't keep the alarm on for one that's no longer reported" {
+  tab = open_with(sketch([
+    ("a", passes(30) + "xxxxxxxx"),
+    ("b", passes(30) + "xxxxxxxx" + passes(20)),
+  ]))
+  expect tab.count(css("#alarm")) == 0
+  expect findings(tab).starts_with("Broken · no longer reported | a and b")
 }
 
 test "a break that only one machine saw raises the alarm, and isn't put down to that machine" {

@@ -20,6 +20,10 @@ pub type History {
   claim every at in 1..@builds.size { @builds[at - 1].started <= @builds[at].started }
   claim every test in @tests { are_within(test.runs, @builds.size) }
 
+// A test is no longer reported once it has had no row for both this many builds and this long.
+const silent_builds = 20
+const silent_time = 24h * 14
+
 // The builds from `first` to `last`, including both.
 pub data Span { first: Int, last: Int }
 
@@ -36,6 +40,24 @@ pub fn Span.joined(self, other: Span) -> Span {
 }
 
 pub fn History.span(self) -> Span { Span { first: 0, last: @builds.size - 1 } }
+
+// It has a row, if only a skip, in the last 20 builds, or less than 14 days before the last build.
+pub spec fn has_recent_row(history: History, test: Int) -> Bool {
+  (some(found), some(end)) = (history.tests.get(test), history.builds.last()) else return false
+  any run in found.runs {
+    run.build >= history.builds.size - 20
+      or (history.builds.get(run.build) is some(build) and end.started - build.started < 336h)
+  }
+}
+
+pub fn History.is_still_reported(self, test: Int) -> Bool {
+  claim result == has_recent_row(self, test)
+
+  latest = @tests[test].runs.last() else panic("a test is only known by its runs")
+  end = @span().last
+  end - latest.build < silent_builds
+    or @builds[end].started - @builds[latest.build].started < silent_time
+}
 
 pub fn Test.runs_in(self, span: Span) -> [Run] { runs_within(@runs, span) }
 

@@ -29,3 +29,25 @@ test "with two tests, the table follows the carpet closely" {
   tab = open_with(sketch([("a", passes(200)), ("b", passes(200))]))
   expect 0.0 <= blank_above_table(tab) <= 48.0
 }
+
+test "however many rows the carpet has, the table follows it and the side panel has room" {
+  set_time_limit(120s)
+
+  // A search leaves the first so many tests. Each has a break of its own, so Findings is long.
+  tab = open_with(sketch(List.filled_by(24, n => {
+    ("a".repeat(24 - n), passes(20 + 3 * n) + "xx" + passes(100 - 3 * n))
+  })))
+
+  tab.click("Findings")
+  for rows in [0, 1, 2, 8, 15, 18, 19, 24] {
+    tab.type("Find a test", "a".repeat(25 - rows))
+    for (width, height) in [(1000, 600), (1400, 900), (2400, 1400)] {
+      tab.resize(width, height)
+      expect 0.0 <= blank_above_table(tab) <= 48.0
+      (side, table) = (tab.bounding_box(css("aside")), tab.bounding_box(css("#tests")))
+      expect 700.0 <= side.height <= 900.0
+      expect table.x + table.width <= side.x or side.y + side.height <= table.y
+      expect not tab.overflows_horizontally(css("html"))
+    }
+  }
+}

@@ -41,6 +41,11 @@ aside [role="tablist"] { flex: none }
 @media (width >= 62rem) {
   aside { contain: size; min-height: 44rem }
   .panel { overflow-y: auto; scrollbar-width: thin }
+
+  /* A carpet with few rows is shorter than the panel, so the table goes beside the panel too. */
+  .few-rows { grid-template-rows: auto 1fr }
+  .few-rows aside { grid-area: 1 / 2 / 3; max-height: 48rem }
+  .few-rows #tests { grid-column: 1 }
 }
 
 @media (width < 62rem) {

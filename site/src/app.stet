@@ -1,6 +1,7 @@
 import uploads
 import widgets/tabs
 import widgets/tooltips
+import ./camera
 import ./carpet_view { Carpet }
 import ./cursors_view { Measurement, RerunChart }
 import ./findings_view { Alarm, Findings }
@@ -17,7 +18,7 @@ view Page() {
   <uploads.DropZone class="dark page" on.files={opening.open_files(value)}>
     <Masthead/>
     <Problem/>
-    <main>
+    <main class.few-rows={not camera.is_crowded}>
       <section class="stack workbench" aria-label="Carpet">
         <Toolbar/>
         <Carpet><RerunChart repaired={repairs_view.repaired}/></Carpet>

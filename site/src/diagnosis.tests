@@ -276,3 +276,31 @@ test "a finding is over only if its tests passed after failing, and the alarm ha
   expect counted.all(test => open.any(it => it.tests.has(test)))
   expect open.all(it => it.tests.any(test => counted.has(test)))
 }
+
+test "a new test whose only run failed is broken, and raises the alarm" {
+  history = sketch([("a", passes(50)), ("b", "_".repeat(49) + "x")])
+  expect causes_in(history) == ["broken b"]
+  expect still_broken(history, diagnose(history)) == [1]
+}
+
+test "a test that fails on two machines of five names neither" {
+  (fine, bad) = (passes(60), failures(60))
+  history = sketch_matrix([
+    ("a", "oak", bad),
+    ("a", "elm", bad),
+    ("a", "ash", fine),
+    ("a", "fir", fine),
+    ("a", "yew", fine),
+  ])
+  expect causes_in(history) == ["unreliable a"]
+}
+
+test "a machine's overlapping troubles are one repair" {
+  history = sketch_matrix([
+    ("a", "oak", passes(90)),
+    ("a", "elm", failures(90)),
+    ("b", "oak", passes(90)),
+    ("b", "elm", passes(30) + failures(30) + passes(30)),
+  ])
+  expect causes_in(history) == ["machine ab"]
+}

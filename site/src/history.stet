@@ -61,16 +61,21 @@ pub fn History.is_still_reported(self, test: Int) -> Bool {
 
 pub fn Test.runs_in(self, span: Span) -> [Run] { runs_within(@runs, span) }
 
-// Whether it really ran in this build, after one attempt and before another.
-pub fn Test.ran_between(self, build: Int, after: Int, before: Int) -> Bool {
-  require after < before
-  claim result == any run in @runs {
+// It really ran in this build, after one attempt and before another.
+pub spec fn Test.ran_between(self, build: Int, after: Int, before: Int) -> Bool {
+  any run in @runs {
     run.outcome != :skipped and run.build == build and after < run.attempt < before
+  }
+}
+
+pub fn Test.next_real_attempt(self, build: Int, after: Int) -> Int? {
+  claim every before: Int {
+    @ran_between(build, after, before) == (result is some(next) and next < before)
   }
 
   from = @runs.partition_point(run => (run.build, run.attempt) <= (build, after))
-  to = @runs.partition_point(run => (run.build, run.attempt) < (build, before))
-  @runs[from..to].any(run => run.outcome != :skipped)
+  to = @runs.partition_point(run => run.build <= build)
+  @runs[from..to].first_where(run => run.outcome != :skipped)?.attempt
 }
 
 pub spec fn happened(runs: [Run], outcome: Outcome, first: Int, last: Int) -> Bool {

@@ -84,17 +84,14 @@ pub fn reruns_of(history: History, failures: [Failure]) -> List<Rerun> {
     invariant has_no_repeats(reruns)
     invariant every it in reruns { has_right_causes(it, failures, history.tests) }
 
+    found = by_build.get(build) else []
+    standings = standings_of(found, history.tests)
     for attempt, millis in times {
       invariant has_no_repeats(reruns)
       invariant every it in reruns { it.build < build or not _rest.has(it.attempt) }
 
-      causes = if by_build.get(build) is some(found)
-          and is_failing_at(attempt, found, history.tests) {
-        causes_before(attempt, found)
-      } else {
-        []
-      }
-
+      is_failing = standings.any(standing => standing.has(attempt))
+      causes = if is_failing { causes_before(attempt, found) } else { [] }
       rerun = Rerun { build, attempt, millis, causes }
       prove has_right_causes(rerun, failures, history.tests)
       reruns.push(rerun)
@@ -145,17 +142,27 @@ fn failures_by_build(failures: [Failure]) -> Map<Int, List<Failure>> {
   by_build
 }
 
-// Whether any test is still failing when this attempt begins, given its build's failures.
-fn is_failing_at(attempt: Int, failures: [Failure], tests: [Test]) -> Bool {
-  claim result == any it in failures {
-    it.attempt < attempt
-      and tests.get(it.test) is some(test)
-      and not test.ran_between(it.build, it.attempt, attempt)
+// A failure stands from its own attempt until its test next really runs in that build, if it does.
+data Standing { after: Int, until: Int? }
+
+fn Standing.has(self, attempt: Int) -> Bool { @after < attempt <= (@until else attempt) }
+
+fn standings_of(failures: [Failure], tests: [Test]) -> List<Standing> {
+  claim result.size == failures.size
+  claim every at, it in failures {
+    tests.get(it.test) is some(test) and every attempt: Int {
+      result[at].has(attempt)
+        == (it.attempt < attempt and not test.ran_between(it.build, it.attempt, attempt))
+    }
   }
 
-  failures.any(it => {
-    it.attempt < attempt and not tests[it.test].ran_between(it.build, it.attempt, attempt)
-  })
+  var standings = List<Standing>()
+  for failure in failures {
+    until = tests[failure.test].next_real_attempt(failure.build, failure.attempt)
+    standings.push(Standing { after: failure.attempt, until })
+  }
+
+  standings
 }
 
 fn causes_before(attempt: Int, failures: [Failure]) -> List<Int> {
@@ -239,6 +246,7 @@ pub proof fn no_failure_is_overlooked(history: History, repaired: [Int]) {
         == ((any test in history.tests { is_still_failing(test, rerun) })
           and is_all_repaired(rerun, history.tests, diagnosis.failures, repaired))
     } by {
+      saved_only_if_all_is_repaired(history, diagnosis.failures, repaired)
       failures_speak_for_runs(rerun, history.tests, diagnosis.failures, repaired)
     }
   }

@@ -4,6 +4,7 @@ import ./diagnosis { diagnose }
 import ./history { History, Recorder, Report }
 import ./reruns { reruns_of }
 import ./scores { machine_scores }
+import ./threads { threads_of }
 
 const many = 200_000
 
@@ -53,4 +54,11 @@ test "so is one in which a great many tests break together" {
 test "so is one in which a great many lone failures are behind one rerun" {
   history = history_of(Shape { tests: many, attempts: 2 }, (_, attempt) => attempt == 1)
   expect reruns_of(history, diagnose(history).failures).map(it => it.causes.size) == [many]
+}
+
+test "so is one in which a very flaky test has thousands of long breaks" {
+  history = history_of(Shape { builds: many }, (build, _) => build % 50 < 9 or build % 2 == 0)
+  diagnosis = diagnose(history)
+  expect diagnosis.causes.count(cause => cause.kind == :broken) == many / 50
+  expect threads_of(history, diagnosis)[0].stitches.all(stitch => stitch.ink == :unreliable_pass)
 }

@@ -16,7 +16,11 @@ table outcomes_for(letter: u8) -> List<Outcome> {
 
 // Builds are named from 0, and come from New Year 2026, one a day unless `apart` says otherwise.
 // Machines take turns by the build, and each run takes a minute.
-pub fn sketch(tests: [(Text, Text)], machines: List<Text> = ["oak"], apart: Duration = 24h) -> History {
+pub fn sketch(
+  tests: [(Text, Text)],
+  machines: List<Text> = ["oak"],
+  apart: Duration = 24h,
+) -> History {
   var recorder = Recorder()
   for (test, letters) in tests { record(edit recorder, test, letters, machines, apart) }
   recorder.history()

@@ -3,6 +3,7 @@ import ./axis { steps_per_item }
 import ./diagnosis { Diagnosis, Failure, Kind }
 import ./history { History, Run, Span, happened, is_in_order }
 import ./periods { Period }
+import ./tally { Verdict }
 
 pub type Ink = pass | unreliable_pass | skip | suspect | failure(Kind)
 
@@ -156,13 +157,12 @@ fn stitches_of(runs: [Run], periods: [Period]) -> List<Band> {
   claim has_no_failure(result)
   claim if is_in_order(runs) { are_stitches_for(runs, result) }
 
-  unreliable = periods.filter(period => period.verdict == :unreliable)
   var stitches = List<Band>()
   for at, run in runs {
     ink: Ink = match run.outcome {
       :failed => continue
       :skipped => :skip
-      :passed if unreliable.any(period => period.span.has(run.build)) => :unreliable_pass
+      :passed if verdict_at(periods, run.build) == :unreliable => :unreliable_pass
       :passed => :pass
     }
 
@@ -170,6 +170,12 @@ fn stitches_of(runs: [Run], periods: [Period]) -> List<Band> {
   }
 
   stitches
+}
+
+// A very flaky test has thousands of periods, so this doesn't look at each.
+fn verdict_at(periods: [Period], build: Int) -> Verdict? {
+  period = try periods.get(periods.partition_point(it => it.span.last < build))
+  if period.span.has(build) { period.verdict } else { none }
 }
 
 fn streaks_of(stitches: [Band]) -> List<Band> {

@@ -125,16 +125,14 @@ proof fn long_break_is_marked(
   all_are_sighted(runs, sightings)
   from = sightings.find_where(it => it.build == first) else return
   to = sightings.find_where(it => it.build == last) else return
-  prove from <= to
   failed_builds_are_sighted(runs, sightings, from, to)
+
+  // These are the break's sightings, and there are enough of them.
   prove to - from + 1 >= least_builds
-  prove every at in from..=to { sightings[at].tally.passes <= 0 }
   prove every at in from..=to { broken.has(sightings[at].build) } by {
     end = max(at + 1, from + least_builds)
     stretch = sightings[end - least_builds..end]
     prove marks_stretch(stretch, broken)
-    prove every it in stretch { it.tally.passes <= 0 }
-    prove broken.has(stretch[at - end + least_builds].build)
   }
 }
 
@@ -162,8 +160,5 @@ proof fn failed_builds_are_sighted(runs: [Run], sightings: [Sighting], from: Int
 
   if to == from { return }
   failed_builds_are_sighted(runs, sightings, from, to - 1)
-  (first, before, last) = (sightings[from].build, sightings[to - 1].build, sightings[to].build)
-  prove failed_builds(runs, before + 1, last - 1) == 0
-  range_list_join(first, before + 1, last)
-  prove failed_builds(runs, first, last - 1) == failed_builds(runs, first, before)
+  prove failed_builds(runs, sightings[to - 1].build + 1, sightings[to].build - 1) == 0
 }

@@ -93,6 +93,7 @@ fn eras_of(runs: [Run]) -> List<Era> {
     invariant eras.last()?.span.last == spans.get(at - 1)?.last
     invariant is_chain(runs, eras.map(era => era.span))
 
+    // This is the steady period that the span was cut from, and mostly the span is all of it.
     whole = steady[steady.partition_point(period => period.span.last < span.first)].span
     is_calm = match verdict_in(runs, span) {
       some(:healthy) => true

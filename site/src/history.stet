@@ -1,4 +1,4 @@
-// The results of a project's tests, arranged by test and then by build.
+// The results of a project's tests, arranged by test and platform, and then by build.
 
 pub type Outcome = passed | failed | skipped
 
@@ -7,11 +7,12 @@ pub data Run { build: Int, attempt: Int, machine: Int, outcome: Outcome, millis:
 
 pub data Build { name: Text, started: Moment }
 
-// A test's runs are in order of build, and then of attempt.
-pub type Test { pub readonly name: Text, pub readonly runs: List<Run> }
+// One test on one platform, which is blank if the file names none. So Tests may share a name.
+// Its runs are in order of build, and then of attempt.
+pub type Test { pub readonly name: Text, pub readonly platform: Text, pub readonly runs: List<Run> }
   claim is_in_order(@runs) and @runs.sorted((a, b) => (a.build, a.attempt) < (b.build, b.attempt))
 
-// Tests are in order of name, and builds in order of time.
+// Tests are in order of name and then of platform, and builds in order of time.
 pub type History {
   pub readonly tests: List<Test>,
   pub readonly builds: List<Build>,
@@ -40,6 +41,8 @@ pub fn Span.joined(self, other: Span) -> Span {
 }
 
 pub fn History.span(self) -> Span { Span { first: 0, last: @builds.size - 1 } }
+
+pub fn History.has_platforms(self) -> Bool { @tests.first() is some(test) and test.platform != "" }
 
 // It has a row, if only a skip, in the last 20 builds, or less than 14 days before the last build.
 pub spec fn has_recent_row(history: History, test: Int) -> Bool {
@@ -99,6 +102,7 @@ pub fn runs_within(runs: [Run], span: Span) -> [Run] {
 // A run as a file reports it, with names in place of positions.
 pub data Report {
   test: Str,
+  platform: Str = "",
   build: Str,
   attempt: Int,
   machine: Str,
@@ -109,7 +113,8 @@ pub data Report {
 
 // Collects reports, in any order, to make a History.
 pub type Recorder {
-  runs: Map<Text, List<Run>> = Map(),
+  // These are by platform, and then by test.
+  runs: Map<Text, Map<Text, List<Run>>> = Map(),
   builds: List<Build> = [],
   build_numbers: Map<Text, Int> = Map(),
   machine_numbers: Map<Text, Int> = Map(),
@@ -123,7 +128,8 @@ pub fn Recorder.add(edit self, report: Report) {
   machine = number_for(edit @machine_numbers, report.machine)
   if build == @builds.size { @builds.push(Build { name: report.build, started }) }
   if started < @builds[build].started { @builds[build].started = started }
-  @runs.get_or_insert(report.test, []).push(Run { build, attempt, machine, outcome, millis })
+  edit tests = @runs.get_or_insert(report.platform, Map())
+  tests.get_or_insert(report.test, []).push(Run { build, attempt, machine, outcome, millis })
 }
 
 fn number_for(edit numbers: Map<Text, Int>, name: Str) -> Int {
@@ -143,12 +149,14 @@ pub fn Recorder.history(self) -> History {
   }
 
   var tests = List<Test>()
-  for name, recorded in @runs {
-    var runs = recorded.map(run => Run { ..run, build: positions[run.build] })
-    runs.sort_by(run => (run.build, run.attempt, run.machine))
-    tests.push(Test { name, runs })
+  for platform, by_test in @runs {
+    for name, recorded in by_test {
+      var runs = recorded.map(run => Run { ..run, build: positions[run.build] })
+      runs.sort_by(run => (run.build, run.attempt, run.machine))
+      tests.push(Test { name, platform, runs })
+    }
   }
 
-  tests.sort_by(test => test.name[..])
+  tests.sort_by(test => (test.name[..], test.platform[..]))
   History { tests, builds, machines: @machine_numbers.keys() }
 }

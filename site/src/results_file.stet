@@ -30,10 +30,12 @@ fn read_rows(text: Str) -> History {
     fail Unreadable { why: "Its header lacks: {missing.join(", ")}." }
   }
 
-  var recorder = Recorder(), lines = Map<(Text, Text, Int, Text), Int>()
+  has_platforms = reader.names.has("platform")
+  var recorder = Recorder(), lines = Map<(Text, Text, Text, Int, Text), Int>()
   while reader.next() {
-    report = read_report(reader)
-    run: (Text, Text, Int, Text) = (report.test, report.build, report.attempt, report.machine)
+    report = read_report(reader, has_platforms)
+    run: (Text, Text, Text, Int, Text) =
+      (report.test, report.platform, report.build, report.attempt, report.machine)
     if lines.get(run) is some(line) { fail at_row(reader, "this run is already on line {line}") }
     lines[run] = reader.line
     recorder.add(report)
@@ -42,7 +44,7 @@ fn read_rows(text: Str) -> History {
   recorder.history()
 }
 
-fn read_report(row: csv.Reader) -> Report {
+fn read_report(row: csv.Reader, has_platforms: Bool) -> Report {
   outcome = outcome_named(cell(row, "outcome").lower_ascii())
     else fail wrong_cell(row, "outcome", "passed, failed or skipped")
   attempt = read_attempt(cell(row, "attempt"))
@@ -53,7 +55,8 @@ fn read_report(row: csv.Reader) -> Report {
   millis = read_millis(if is_untimed_skip { "0" } else { cell(row, "seconds") })
     else fail wrong_cell(row, "seconds", "a length of time such as 12.5")
   (test, build, machine) = (cell(row, "test"), cell(row, "build"), cell(row, "machine"))
-  Report { test, build, attempt, machine, outcome, started, millis }
+  platform = if has_platforms { cell(row, "platform") } else { "" }
+  Report { test, platform, build, attempt, machine, outcome, started, millis }
 }
 
 fn cell(row: csv.Reader, column: Str) -> Str {
@@ -94,14 +97,17 @@ fn read_millis(text: Str) -> Int? {
 
 pub fn write_results(history: History) -> Text {
   var writer = csv.Writer.for_programs(',', line_ending: :lf)
-  writer.write_row(columns)
+  has_platforms = history.has_platforms()
+  writer.write_row(if has_platforms { columns + ["platform"] } else { columns })
   starts = history.builds.map(build => "{build.started}")
   for test in history.tests {
     for run in test.runs {
-      writer.write_row([
+      var cells: List<Text> = [
         test.name, history.builds[run.build].name, "{run.attempt}", history.machines[run.machine],
         run.outcome.name, starts[run.build], (F64(run.millis) / 1000.0).to_fixed(3),
-      ])
+      ]
+      if has_platforms { cells.push(test.platform) }
+      writer.write_row(cells)
     }
   }
 

@@ -116,3 +116,34 @@ test "each row of a file becomes one run, and a build starts with its earliest r
     expect order == order.sorted()
   }
 }
+
+const platform_header = "test,build,attempt,machine,outcome,started,seconds, Platform\n"
+
+test "a row is repeated only if its platform is the same too, and a platform can't be blank" {
+  two_rows = platform_header + "a,1,1,oak,ok,2026-03-01,1,win\na,1,1,oak,ok,2026-03-01,1,"
+  expect read_results(two_rows + "py3.12").tests.map(it => (it.name, it.platform, it.runs.size))
+    == [("a", "py3.12", 1), ("a", "win", 1)]
+  expect refusal(two_rows + "win") == "Line 3: this run is already on line 2."
+  expect refusal(two_rows + each("", " ")) == "Line 3: platform is blank."
+}
+
+test "each row becomes one run on its own platform, in order of test and then of platform" (
+  drawn: List<(Row, Few)>,
+) {
+  rows = Map.of(drawn, ((row, platform)) => ((row.run_name(), platform), (row, platform))).values()
+  if rows.is_empty() { return }
+  lines = rows.map(((row, on)) => "{row.run_name()},{row.outcome.name},2026-03-01,1,p{on}")
+  history = read_results(platform_header + lines.join("\n"))
+  found = history.tests.flat_map(test => {
+    test.runs.map(run => {
+      (build, machine) = (history.builds[run.build].name, history.machines[run.machine])
+      "{test.name},{build},{run.attempt},{machine},{run.outcome.name},2026-03-01,1,{test.platform}"
+    })
+  })
+
+  expect found.sorted() == lines.sorted()
+  expect history.tests.map(test => "{test.name} {test.platform}")
+    == Set.of(rows.map(((row, on)) => "t{row.test} p{on}")).keys().sorted()
+  expect write_results(history).lines()[1..].map(line => line.replace("T00:00:00.000Z,1.000", ",1"))
+    == found
+}

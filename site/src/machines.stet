@@ -3,6 +3,8 @@
 // A failure is "peculiar" if its test kept passing on the other machines around that time. Every
 // machine has a few of those. One is in trouble while it has far more of them than the others do.
 // In a large suite they all have many, so each test's own runs are compared too.
+//
+// Each platform is looked at as if the file had no other.
 import ./change_points { steady_stretches }
 import ./history { History, Run, Span, Test, runs_within }
 import ./tally { Tally, tally_of }
@@ -54,11 +56,22 @@ pub spec fn is_confined(
 pub fn find_troubles(history: History) -> List<Trouble> {
   claim every it in result { is_confined(history.tests, it.blamed, it.machine, it.span) }
 
-  if history.machines.size < 2 { return [] }
-  jobs = jobs_of(history)
+  var suites = Map<Text, List<Int>>(), troubles = List<Trouble>()
+  for number, test in history.tests { suites.get_or_insert(test.platform, []).push(number) }
+  for _, suite in suites { troubles.append(troubles_on_platform(history, suite)) }
+  troubles
+}
+
+// A suite is all the tests of one platform.
+fn troubles_on_platform(history: History, suite: [Int]) -> List<Trouble> {
+  claim every it in result { is_confined(history.tests, it.blamed, it.machine, it.span) }
+
+  if has_one_machine(history, suite) { return [] }
+  jobs = jobs_of(history, suite)
   last_builds = Map.of(jobs, job => (job.machine, job.build))
+  suspicions = suspicions_of_jobs(history, suite, jobs) + suspicions_of_tests(history, suite)
   var troubles = List<Trouble>()
-  for suspicion in merged(suspicions_of_jobs(history, jobs) + suspicions_of_tests(history)) {
+  for suspicion in merged(suspicions) {
     Suspicion { machine, span, tests } = suspicion
     blamed = blamed_tests(history, tests, machine, span)
     is_ongoing = last_builds.get(machine) == span.last
@@ -69,16 +82,20 @@ pub fn find_troubles(history: History) -> List<Trouble> {
   troubles
 }
 
+fn has_one_machine(history: History, suite: [Int]) -> Bool {
+  first = history.tests[suite[0]].runs[0].machine
+  suite.all(number => history.tests[number].runs.all(run => run.machine == first))
+}
+
 // Whether the test really passed on the machine of the last of these failures, after that one.
 fn passed_since(runs: [Run], failures: [Int]) -> Bool {
   last = failures.last() else panic("a blamed test has a failure")
   runs[last..].any(run => run.machine == runs[last].machine and run.outcome == :passed)
 }
 
-fn suspicions_of_jobs(history: History, jobs: [Run]) -> List<Suspicion> {
-  every_test = List.filled_by(history.tests.size, number => number)
+fn suspicions_of_jobs(history: History, suite: [Int], jobs: [Run]) -> List<Suspicion> {
   troubled_spans(jobs, least_evidence).map(((machine, span)) => {
-    var blamed = blamed_tests(history, every_test, machine, span)
+    var blamed = blamed_tests(history, suite, machine, span)
 
     // If the trouble nearly always hits the same tests, one that failed just once is a bystander.
     one_offs = blamed.count((_, positions) => positions.size == 1)
@@ -91,11 +108,11 @@ fn suspicions_of_jobs(history: History, jobs: [Run]) -> List<Suspicion> {
 }
 
 // Each test is another chance for a coincidence, so a larger suite needs more evidence.
-fn suspicions_of_tests(history: History) -> List<Suspicion> {
-  evidence = least_evidence + F64(history.tests.size).ln()
+fn suspicions_of_tests(history: History, suite: [Int]) -> List<Suspicion> {
+  evidence = least_evidence + F64(suite.size).ln()
   var suspicions = List<Suspicion>()
-  for number, test in history.tests {
-    for (machine, span) in troubled_spans(test.runs, evidence) {
+  for number in suite {
+    for (machine, span) in troubled_spans(history.tests[number].runs, evidence) {
       tests = blamed_tests(history, [number], machine, span).keys()
       suspicions.push(Suspicion { machine, span, tests })
     }
@@ -124,18 +141,19 @@ fn merged(suspicions: [Suspicion]) -> List<Suspicion> {
 
 // A job is all that one machine ran in one attempt. Here it fails if it had a peculiar failure, so
 // one bad moment that fails a hundred tests is only counted once.
-fn jobs_of(history: History) -> List<Run> {
-  var builds = List.filled(history.builds.size, Map<(Int, Int), Run>())
-  for test in history.tests {
+fn jobs_of(history: History, suite: [Int]) -> List<Run> {
+  var jobs = Map<(Int, Int, Int), Run>()
+  for number in suite {
+    test = history.tests[number]
     for at, run in test.runs {
       if run.outcome == :skipped { continue }
-      edit jobs = builds[run.build]
-      edit job = jobs.get_or_insert((run.attempt, run.machine), Run { ..run, outcome: :passed })
+      edit job =
+        jobs.get_or_insert((run.build, run.attempt, run.machine), Run { ..run, outcome: :passed })
       if fails_alone(test.runs, at, witness_count) { job.outcome = :failed }
     }
   }
 
-  builds.flat_map(jobs => jobs.values())
+  jobs.values().sorted_by(job => job.build)
 }
 
 // Each machine that did far worse than the others, and when. The runs are in order of build.

@@ -1,6 +1,6 @@
 import random
 import ./history { Outcome }
-import ./sketches { failures, passes, sketch, sketch_matrix }
+import ./sketches { failures, passes, sketch, sketch_fleet, sketch_matrix, sketch_platforms }
 
 // The machines take turns, so elm has builds 1, 4, 7 and so on.
 fn troubles_in(tests: [(Text, Text)]) -> List<Trouble> {
@@ -113,4 +113,60 @@ test "a machine is mended just when each test that it failed has really passed o
 
   is_mended = later.all(outcomes => outcomes.has(:passed))
   expect find_troubles(sketch_matrix(rows)).map(it => it.is_ongoing) == [not is_mended]
+}
+
+test "a platform's only machine is never blamed" {
+  bad = passes(30) + failures(60)
+  expect find_troubles(sketch_platforms([("a", "linux", passes(90)), ("a", "win", bad)])).is_empty()
+
+  // Nor is it if it has company on another platform.
+  expect find_troubles(sketch_fleet([
+    ("a", "linux", "oak", passes(90)),
+    ("a", "linux", "elm", passes(90)),
+    ("a", "win", "elm", bad),
+  ])).is_empty()
+}
+
+test "failures on another platform don't hide a bad machine" {
+  bad = passes(30) + failures(30) + passes(30)
+  history = sketch_fleet([
+    ("a", "linux", "oak", passes(90)),
+    ("a", "linux", "elm", bad),
+    ("a", "win", "ash", bad),
+  ])
+  expect find_troubles(history).map(it => (history.machines[it.machine], it.blamed.keys()))
+    == [("elm", [0])]
+}
+
+// The runs that machines are blamed for on one platform, by their tests, builds and machines.
+fn blamed_on(history: History, platform: Str) -> List<Text> {
+  var found = List<Text>()
+  for trouble in find_troubles(history) {
+    for number, positions in trouble.blamed {
+      test = history.tests[number]
+      if test.platform != platform { continue }
+      for run in positions.map(at => test.runs[at]) {
+        found.push("{test.name} {history.builds[run.build].name} {history.machines[run.machine]}")
+      }
+    }
+  }
+
+  found.sorted()
+}
+
+test "a platform's machines are blamed just as if the file had no other platform" (
+  drawn: [(u8, u8, u8); 8],
+) {
+  // Two tests run on two platforms, which share two machines.
+  patterns = [".", "x", ".", "x.", ".", "x....", "s", "r"]
+  rows = List.filled_by(8, n => {
+    (pattern, from, count) = drawn[n]
+    letters = passes(from % 60) + patterns[pattern % 8].repeat(count % 30) + passes(20)
+    row: (Text, Text, Text, Text) = ("t{n % 2}", "p{n / 4}", "m{n / 2 % 2}", letters)
+    row
+  })
+
+  platform = each("p0", "p1")
+  expect blamed_on(sketch_fleet(rows), platform)
+    == blamed_on(sketch_fleet(rows.filter(row => row.1 == platform)), platform)
 }

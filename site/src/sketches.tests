@@ -22,25 +22,38 @@ pub fn sketch(
   apart: Duration = 24h,
 ) -> History {
   var recorder = Recorder()
-  for (test, letters) in tests { record(edit recorder, test, letters, machines, apart) }
+  for (test, letters) in tests { record(edit recorder, test, "", letters, machines, apart) }
   recorder.history()
 }
 
 // Here each row has a test, a machine and its letters, so a build can run on several machines.
 pub fn sketch_matrix(rows: [(Text, Text, Text)]) -> History {
+  sketch_fleet(rows.map(((test, machine, letters)) => (test, "", machine, letters)))
+}
+
+// Here each row has a test, a platform and its letters. Each platform has one machine of its own.
+pub fn sketch_platforms(rows: [(Text, Text, Text)]) -> History {
+  sketch_fleet(rows.map(((test, platform, letters)) => (test, platform, "{platform}-1", letters)))
+}
+
+// And here it has a test, a platform, a machine and its letters.
+pub fn sketch_fleet(rows: [(Text, Text, Text, Text)]) -> History {
   var recorder = Recorder()
-  for (test, machine, letters) in rows { record(edit recorder, test, letters, [machine], 24h) }
+  for (test, platform, machine, letters) in rows {
+    record(edit recorder, test, platform, letters, [machine], 24h)
+  }
+
   recorder.history()
 }
 
-fn record(edit recorder: Recorder, test: Str, letters: Str, machines: [Text], apart: Duration) {
+fn record(edit recorder: Recorder, test: Str, platform: Str, letters: Str, machines: [Text], apart: Duration) {
   new_year = time.parse("2026-01-01T09:00:00Z") else panic("that's a time")
   for number, letter in letters.bytes {
     (build, started) = ("{number}", new_year + apart * number)
     machine = machines[number % machines.size]
     for at, outcome in outcomes_for(letter) {
       attempt = at + 1
-      recorder.add(Report { test, build, attempt, machine, outcome, started, millis: 60_000 })
+      recorder.add(Report { test, platform, build, attempt, machine, outcome, started, millis: 60_000 })
     }
   }
 }

@@ -159,12 +159,12 @@ fn Inquiry.blame_machine(edit self, trouble: Trouble) {
         and runs.has(run))
   }
 
-  Trouble { machine, span, blamed, is_ongoing } = trouble
+  Trouble { machine, span, blamed, .. } = trouble
   for test, runs in blamed {
     for run in runs { @blame[(test, run)] = @causes.size }
   }
 
-  status: Status = if is_ongoing { :unmended } else { :over }
+  status: Status = if trouble.is_ongoing() { :unmended } else { :over }
   @causes.push(Cause { kind: :machine, tests: blamed.keys(), span, machine, status })
 }
 

@@ -4,7 +4,7 @@
 // machine has a few of those. One is in trouble while it has far more of them than the others do.
 // In a large suite they all have many, so each test's own runs are compared too.
 //
-// Each platform is looked at as if the file had no other.
+// Each platform is looked at as if the file had no other, and only then are troubles joined.
 import ./change_points { steady_stretches }
 import ./history { History, Run, Span, Test, runs_within }
 import ./tally { Tally, tally_of }
@@ -14,8 +14,11 @@ pub data Trouble {
   span: Span,
   // For each test that it hit, the positions of the runs that it's blamed for.
   blamed: Map<Int, List<Int>>,
-  is_ongoing: Bool,
+  // The platforms on which it isn't mended.
+  ongoing_on: Set<Text>,
 }
+
+pub fn Trouble.is_ongoing(self) -> Bool { not @ongoing_on.is_empty() }
 
 // A time for which a machine seems to have failed these tests.
 data Suspicion { machine: Int, span: Span, tests: List<Int> }
@@ -59,7 +62,25 @@ pub fn find_troubles(history: History) -> List<Trouble> {
   var suites = Map<Text, List<Int>>(), troubles = List<Trouble>()
   for number, test in history.tests { suites.get_or_insert(test.platform, []).push(number) }
   for _, suite in suites { troubles.append(troubles_on_platform(history, suite)) }
-  troubles
+
+  var joined = List<Trouble>()
+  for next in troubles.sorted_by(it => (it.machine, it.span.first)) {
+    if edit joined.last() is some(last)
+        and last.machine == next.machine
+        and last.span.overlaps(next.span) {
+      last.take_in(next)
+    } else {
+      joined.push(next)
+    }
+  }
+
+  joined
+}
+
+fn Trouble.take_in(edit self, other: Trouble) {
+  @span = @span.joined(other.span)
+  for test, positions in other.blamed { @blamed.get_or_insert(test, []).extend(positions) }
+  @ongoing_on.add_all(other.ongoing_on)
 }
 
 // A suite is all the tests of one platform.
@@ -76,7 +97,9 @@ fn troubles_on_platform(history: History, suite: [Int]) -> List<Trouble> {
     blamed = blamed_tests(history, tests, machine, span)
     is_ongoing = last_builds.get(machine) == span.last
       or blamed.any((number, positions) => not passed_since(history.tests[number].runs, positions))
-    if not blamed.is_empty() { troubles.push(Trouble { machine, span, blamed, is_ongoing }) }
+    var ongoing_on = Set<Text>()
+    if is_ongoing { ongoing_on.add(history.tests[suite[0]].platform) }
+    if not blamed.is_empty() { troubles.push(Trouble { machine, span, blamed, ongoing_on }) }
   }
 
   troubles

@@ -47,13 +47,13 @@ test "a machine that keeps failing a test is still blamed when it takes a few bu
 }
 
 test "a machine that goes bad twice has two troubles" {
-  expect troubles_in([("a", elm_fails + elm_fails)]).map(it => (it.span, it.is_ongoing))
+  expect troubles_in([("a", elm_fails + elm_fails)]).map(it => (it.span, it.is_ongoing()))
     == [(Span { first: 61, last: 88 }, false), (Span { first: 211, last: 238 }, false)]
 }
 
 test "a machine isn't mended by being retired, or by skipping its tests" {
   letters = passes(60) + ".x.".repeat(10) + each("._.", ".s.").repeat(20)
-  expect troubles_in([("a", letters)]).map(it => it.is_ongoing) == [true]
+  expect troubles_in([("a", letters)]).map(it => it.is_ongoing()) == [true]
 }
 
 test "one bad moment isn't a bad machine" {
@@ -112,7 +112,7 @@ test "a machine is mended just when each test that it failed has really passed o
   }
 
   is_mended = later.all(outcomes => outcomes.has(:passed))
-  expect find_troubles(sketch_matrix(rows)).map(it => it.is_ongoing) == [not is_mended]
+  expect find_troubles(sketch_matrix(rows)).map(it => it.is_ongoing()) == [not is_mended]
 }
 
 test "a platform's only machine is never blamed" {
@@ -169,4 +169,35 @@ test "a platform's machines are blamed just as if the file had no other platform
   platform = each("p0", "p1")
   expect blamed_on(sketch_fleet(rows), platform)
     == blamed_on(sketch_fleet(rows.filter(row => row.1 == platform)), platform)
+}
+
+// Oak always passes the test, and elm fails it in these builds of 200 on each platform.
+fn elm_fails_on(platforms: [(Text, Text)]) -> History {
+  sketch_fleet(platforms.flat_map(((platform, letters)) => {
+    [("a", platform, "oak", passes(200)), ("a", platform, "elm", letters.pad_end(200, fill: '.'))]
+  }))
+}
+
+test "a machine's troubles on different platforms are one just if they overlap" {
+  start = each(59, 60)
+  history =
+    elm_fails_on([("py2", passes(start) + failures(30)), ("py3", passes(30) + failures(30))])
+  expect find_troubles(history).map(it => (it.span.first, it.span.last, it.blamed.keys()))
+    == if start == 59 { [(30, 88, [1, 0])] } else { [(30, 59, [1]), (60, 89, [0])] }
+}
+
+test "two troubles on one platform are joined by one on another, which mends apart from them" {
+  twice = (passes(30) + failures(30)).repeat(2)
+  history = elm_fails_on([("py2", twice), ("py3", passes(50) + failures(150))])
+  [trouble] = find_troubles(history) else panic("expected one")
+  expect trouble.blamed.map((test, runs) => (test, runs.size)) == [(0, 60), (1, 150)]
+  expect trouble.span == Span { first: 30, last: 199 } and trouble.ongoing_on.keys() == ["py3"]
+}
+
+test "a machine isn't mended on one platform by passing on another" {
+  history = elm_fails_on([
+    ("py2", passes(30) + failures(30) + each("s", "_").repeat(140)),
+    ("py3", passes(30) + failures(30)),
+  ])
+  expect find_troubles(history).map(it => it.ongoing_on.keys()) == [["py2"]]
 }

@@ -6,7 +6,8 @@ import ./groups { Group, Spell, group_spells, percent_together }
 import ./history { History, Run, Span, Test, has_recent_row, is_in_order, runs_within }
 import ./machines { Trouble, find_troubles, is_confined }
 import ./period_rules { are_periods_of }
-import ./periods { Period, periods_of }
+import ./periods { Period }
+import ./shared_breaks { periods_of_tests }
 
 pub table Kind | label: Str {
   broken       | "Broken"
@@ -54,7 +55,7 @@ pub fn diagnose(history: History) -> Diagnosis {
     are_periods_of(own_runs(result, number, test.runs), result.periods[number])
   }
 
-  var inquiry = Inquiry {}, periods = List<List<Period>>(), spells = List<Spell>()
+  var inquiry = Inquiry {}, spells = List<Spell>()
   for trouble in find_troubles(history) {
     invariant inquiry.is_fair(history.tests)
 
@@ -62,16 +63,12 @@ pub fn diagnose(history: History) -> Diagnosis {
   }
 
   spec first = inquiry  // So far, only machines have been blamed.
-  for number, test in history.tests {
-    invariant periods.size == number
-    invariant every n, found in periods {
-      are_periods_of(first.unexplained(n, history.tests[n].runs), found)
-    }
-
-    runs = inquiry.unexplained_runs(number, test)
-    periods.push(periods_of(runs))
-    spells.append(spells_of(number, runs, periods[number]))
-  }
+  runs = List.filled_by(
+    history.tests.size,
+    number => inquiry.unexplained_runs(number, history.tests[number]),
+  )
+  periods = periods_of_tests(history.tests, runs)
+  for number, own in runs { spells.append(spells_of(number, own, periods[number])) }
 
   // A break may interrupt an unreliable spell, so breaks take their failures first.
   for group in group_spells(spells).sorted_by(group => group.verdict != :broken) {

@@ -10,7 +10,7 @@ import ./period_rules {
   are_periods_of, brackets_break, brackets_turn, cover_once, hides_no_long_break, is_counted,
   is_dated, is_honest, is_right, real_count,
 }
-import ./short_breaks { but_for_break, cut_at_breaks, hides_no_break }
+import ./short_breaks { but_for_break, cut_at_breaks, cut_at_builds, hides_no_break }
 import ./tally { Tally, Verdict, tally_of }
 
 // `onset` has the builds in which the turn may have come. It's none if no turn was seen.
@@ -28,7 +28,35 @@ pub fn periods_of(runs: [Run]) -> List<Period> {
   proved require is_in_order(runs)
   claim are_periods_of(runs, result)
 
-  spans = cuts_of(runs)
+  periods_over(runs, cuts_of(runs))
+}
+
+// Makes a short break of each of these builds that's in a healthy period, and judges each side.
+pub fn with_breaks_in(runs: [Run], periods: [Period], builds: Set<Int>) -> List<Period> {
+  proved require is_in_order(runs) and are_periods_of(runs, periods)
+  claim are_periods_of(runs, result)
+
+  var spans = List<Span>()
+  for period in periods {
+    if period.verdict == :healthy {
+      spans.append(cut_at_builds(runs, period.span, builds).map(piece => piece.span))
+    } else {
+      spans.push(period.span)
+    }
+  }
+
+  periods_over(runs, spans)
+}
+
+fn periods_over(runs: [Run], spans: [Span]) -> List<Period> {
+  proved require is_in_order(runs) and divides(runs, spans)
+  proved require every span in spans { hides_no_long_break(runs, span) }
+  proved require every span in spans {
+    if verdict_in(runs, span) == :healthy { hides_no_break(runs, span) }
+  }
+
+  claim are_periods_of(runs, result)
+
   var periods = List<Period>()
   for at, span in spans {
     invariant spans_of(periods) == spans[..at]

@@ -38,6 +38,29 @@ pub fn cut_at_breaks(runs: [Run], span: Span) -> List<Piece> {
 
   real = real_runs(runs, span)
   broken = broken_builds(real)
+  pieces = cut_at_builds(runs, span, broken)
+  prove if is_in_order(runs) {
+    every piece in pieces { is_cut_right(runs, piece) }
+  } by {
+    prove every piece in pieces { is_cut_right(runs, piece) } by {
+      uniform_is_right(runs, span, real, broken, piece)
+    }
+  }
+
+  pieces
+}
+
+// Divides the span into the breaks that these builds make, and what lies between them.
+pub fn cut_at_builds(runs: [Run], span: Span, broken: Set<Int>) -> List<Piece> {
+  claim if is_in_order(runs) {
+    every piece in result { is_uniform(piece, span, real_in(runs, span), broken) }
+  }
+
+  claim if is_in_order(runs) and is_tight(runs, span) {
+    splits(runs, span, result.map(piece => piece.span))
+  }
+
+  real = real_runs(runs, span)
   var pieces = List<Piece>()
   for at, run in real {
     invariant pieces.last()?.span.last == real[..at].last()?.build
@@ -54,14 +77,6 @@ pub fn cut_at_breaks(runs: [Run], span: Span) -> List<Piece> {
       pieces[pieces.size - 1].span.last = run.build
     } else {
       pieces.push(Piece { span: Span { first: run.build, last: run.build }, is_break })
-    }
-  }
-
-  prove if is_in_order(runs) {
-    every piece in pieces { is_cut_right(runs, piece) }
-  } by {
-    prove every piece in pieces { is_cut_right(runs, piece) } by {
-      uniform_is_right(runs, span, real, broken, piece)
     }
   }
 
@@ -109,6 +124,10 @@ fn real_runs(runs: [Run], span: Span) -> List<Run> {
   }
 
   runs_within(runs, span).filter(run => run.outcome != :skipped)
+}
+
+spec fn real_in(runs: [Run], span: Span) -> [Run] {
+  runs.filter(run => span.has(run.build)).filter(run => run.outcome != :skipped)
 }
 
 // No marked build has a pass, and two failures in a row with no pass in their builds are marked.

@@ -68,3 +68,16 @@ pub fn from_build(first: Size, letters: Str) -> Text {
 }
 
 pub fn runs_for(letters: Text) -> List<Run> { sketch([("test", letters)]).tests[0].runs }
+
+// Tests a and b pass builds 1 to 200 on linux, mac and win, unless these rows say otherwise.
+pub fn on_three_platforms(changes: [(Text, Text, Text)]) -> History {
+  var rows = List<(Text, Text, Text)>()
+  for test in ["a", "b"] {
+    for platform in ["linux", "mac", "win"] {
+      changed = changes.first_where(row => row.0 == test and row.1 == platform)
+      rows.push(changed else (test, platform, from_build(1, "")))
+    }
+  }
+
+  sketch_platforms(rows)
+}

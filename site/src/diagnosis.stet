@@ -2,7 +2,7 @@
 import ./diagnosis_rules {
   has_no_repeats, is_among, is_excused, is_fair, lists_all, lists_the_failures, own_runs,
 }
-import ./groups { Group, Spell, group_spells, percent_together }
+import ./groups { Group, Part, Spell, group_spells, join_platforms, percent_together }
 import ./history { History, Run, Span, Test, has_recent_row, is_in_order, runs_within }
 import ./machines { Trouble, find_troubles, is_confined }
 import ./period_rules { are_periods_of }
@@ -68,17 +68,20 @@ pub fn diagnose(history: History) -> Diagnosis {
     number => inquiry.unexplained_runs(number, history.tests[number]),
   )
   periods = periods_of_tests(history.tests, runs)
-  for number, own in runs { spells.append(spells_of(number, own, periods[number])) }
+  by_name = history.by_name()
+  for _, numbers in by_name {
+    spells.append(join_platforms(numbers.flat_map(it => spells_of(it, runs[it], periods[it]))))
+  }
 
   // A break may interrupt an unreliable spell, so breaks take their failures first.
   for group in group_spells(spells).sorted_by(group => group.verdict != :broken) {
     inquiry.blame_group(group, history)
   }
 
-  for number in 0..history.tests.size {
+  for _, numbers in by_name {
     invariant inquiry.is_fair(history.tests) and inquiry.excuses_as(first)
 
-    inquiry.blame_the_rest(number, history)
+    inquiry.blame_the_rest(numbers, history)
   }
 
   spec last = inquiry
@@ -138,6 +141,10 @@ fn spells_of(test: Int, runs: [Run], periods: [Period]) -> List<Spell> {
     }
   }
 
+  for edit spell in spells {
+    spell.parts = [Part { test, span: spell.span, is_mended: spell.mended_by is not none }]
+  }
+
   spells
 }
 
@@ -168,51 +175,75 @@ fn Inquiry.blame_machine(edit self, trouble: Trouble) {
 fn Inquiry.blame_group(edit self, group: Group, history: History) {
   claim if (old self).is_fair(history.tests) { @is_fair(history.tests) and @excuses_as(old self) }
 
-  var span = group.spells[0].span
-  for at, spell in group.spells {
-    invariant every (number, position), cause in @blame {
-      (old @blame).get((number, position)) == cause
-        or (cause == @causes.size
-          and (any it in group.spells[..at] { it.test == number })
-          and history.tests.get(number)?.runs.get(position) is some(run)
-          and span.has(run.build))
-    }
-
-    @blame_next_cause(spell.test, history.tests[spell.test], spell.span)
-    span = span.joined(spell.span)
-  }
-
-  @causes.push(Cause {
-    kind: if group.verdict == :broken { :broken } else { :unreliable },
-    tests: group.spells.map(spell => spell.test).sorted(),
-    span,
+  parts = group.spells.flat_map(spell => spell.parts)
+  cause = Cause {
+    ..cause_of(if group.verdict == :broken { :broken } else { :unreliable }, parts),
     onset: group.onset,
     widest_onset: group.widest_onset(),
     percent_together: percent_together(group.spells),
-    status: status_of(group.spells, history),
-  })
+    status: status_of(parts, history),
+  }
+
+  @blame_parts(cause, parts, history)
 }
 
-fn status_of(spells: [Spell], history: History) -> Status {
-  claim (result == :over) == every it in spells { it.mended_by is not none }
+fn status_of(parts: [Part], history: History) -> Status {
+  claim (result == :over) == every it in parts { it.is_mended }
   claim (result == :unmended)
-    == any it in spells { it.mended_by is none and has_recent_row(history, it.test) }
+    == any it in parts { not it.is_mended and has_recent_row(history, it.test) }
 
-  unmended = spells.filter(spell => spell.mended_by is none)
+  unmended = parts.filter(part => not part.is_mended)
   if unmended.is_empty() { return :over }
-  is_reported = unmended.any(spell => history.is_still_reported(spell.test))
+  is_reported = unmended.any(part => history.is_still_reported(part.test))
   if is_reported { :unmended } else { :no_longer_reported }
 }
 
-fn Inquiry.blame_the_rest(edit self, number: Int, history: History) {
+// These are one test, on each of its platforms.
+fn Inquiry.blame_the_rest(edit self, numbers: [Int], history: History) {
   claim if (old self).is_fair(history.tests) { @is_fair(history.tests) and @excuses_as(old self) }
 
-  test = history.tests[number]
-  rest = @unexplained_runs(number, test).filter(run => run.outcome == :failed)
-  (some(first), some(last)) = (rest.first(), rest.last()) else return
-  span = Span { first: first.build, last: last.build }
-  @blame_next_cause(number, test, span)
-  @causes.push(Cause { kind: :lone, tests: [number], span })
+  var parts = List<Part>()
+  for test in numbers {
+    rest = @unexplained_runs(test, history.tests[test]).filter(run => run.outcome == :failed)
+    (some(first), some(last)) = (rest.first(), rest.last()) else continue
+    parts.push(Part { test, span: Span { first: first.build, last: last.build }, is_mended: true })
+  }
+
+  if not parts.is_empty() { @blame_parts(cause_of(:lone, parts), parts, history) }
+}
+
+spec fn Cause.covers(self, parts: [Part]) -> Bool {
+  every it in parts {
+    @tests.has(it.test) and @span.first <= it.span.first and it.span.last <= @span.last
+  }
+}
+
+fn cause_of(kind: Kind, parts: [Part]) -> Cause {
+  claim result.kind == kind and result.covers(parts)
+
+  var span = parts[0].span
+  for part in parts { span = span.joined(part.span) }
+  Cause { kind, tests: Set.of(parts.map(part => part.test)).keys().sorted(), span }
+}
+
+// Each part has only its own builds, so a spell on one platform takes no lone failure on another.
+fn Inquiry.blame_parts(edit self, take added: Cause, parts: [Part], history: History) {
+  proved require added.kind != :machine and added.covers(parts)
+  claim if (old self).is_fair(history.tests) { @is_fair(history.tests) and @excuses_as(old self) }
+
+  for part in parts {
+    invariant every (number, position), cause in @blame {
+      (old @blame).get((number, position)) == cause
+        or (cause == @causes.size
+          and added.tests.has(number)
+          and history.tests.get(number)?.runs.get(position) is some(run)
+          and added.span.has(run.build))
+    }
+
+    @blame_next_cause(part.test, history.tests[part.test], part.span)
+  }
+
+  @causes.push(added)
 }
 
 // Gives this test's unexplained failures in the span to the cause that's about to be added.

@@ -2,8 +2,12 @@
 import ./history { Span }
 import ./tally { Verdict }
 
-// A time for which one test was broken or unreliable.
+// A time for which one test failed on one platform.
+pub data Part { test: Int, span: Span, is_mended: Bool }
+
+// A time for which one test was broken on one platform, or unreliable on any of them.
 pub data Spell {
+  // A group has this only once. It's the same for a test's unreliable spells on all platforms.
   test: Int,
   verdict: Verdict,
   span: Span,
@@ -12,6 +16,7 @@ pub data Spell {
   failed_in: Set<(Int, Int)>,
   // The first build of the period that ended it, if one has.
   mended_by: Int?,
+  parts: List<Part> = [],
 }
 
 // `onset` has the builds in which all of its tests may have turned.
@@ -58,6 +63,31 @@ spec fn lies_within(inner: Span?, outer: Span?) -> Bool {
 spec fn is_in_a_group(groups: [Group], spell: Spell) -> Bool {
   any group in groups {
     any it in group.spells { identical(it, spell) }
+  }
+}
+
+// These are all of one test's spells, in order of platform. Unreliable ones that overlap become
+// one, which is dated by the first to begin.
+pub fn join_platforms(spells: [Spell]) -> List<Spell> {
+  var joined = List<Spell>()
+  for next in spells.filter(it => it.verdict == :unreliable).sorted_by(it => it.span.first) {
+    if edit joined.last() is some(last) and last.span.overlaps(next.span) {
+      last.take_in(next)
+    } else {
+      joined.push(Spell { ..next, test: spells[0].test })
+    }
+  }
+
+  spells.filter(it => it.verdict != :unreliable) + joined
+}
+
+fn Spell.take_in(edit self, other: Spell) {
+  @span = @span.joined(other.span)
+  @failed_in.add_all(other.failed_in)
+  @parts.extend(other.parts)
+  @mended_by = match (@mended_by, other.mended_by) {
+    (some(own), some(others)) => max(own, others)
+    else => none
   }
 }
 

@@ -44,6 +44,13 @@ pub fn History.span(self) -> Span { Span { first: 0, last: @builds.size - 1 } }
 
 pub fn History.has_platforms(self) -> Bool { @tests.first() is some(test) and test.platform != "" }
 
+// For each name, the positions of the Tests that have it.
+pub fn History.by_name(self) -> Map<Text, List<Int>> {
+  var numbers = Map<Text, List<Int>>()
+  for number, test in @tests { numbers.get_or_insert(test.name, []).push(number) }
+  numbers
+}
+
 // It has a row, if only a skip, in the last 20 builds, or less than 14 days before the last build.
 pub spec fn has_recent_row(history: History, test: Int) -> Bool {
   (some(found), some(end)) = (history.tests.get(test), history.builds.last()) else return false

@@ -45,7 +45,11 @@ view Masthead() {
       history = results.history
       "{results.file_name else "A made-up sample"}: "
       "{counted(history.tests.sum(test => test.runs.size), "result")} of "
-      "{counted(history.tests.size, "test")}, on {counted(history.machines.size, "machine")}"
+      "{counted(history.names_of(history.all_tests()).size, "test")}, on "
+      if history.has_platforms() {
+        "{counted(history.platforms_of(history.all_tests()).size, "platform")} and "
+      }
+      {counted(history.machines.size, "machine")}
     </p>
     <OpenButtons/>
   </header>

@@ -4,6 +4,7 @@
   column-gap: 0.6rem;
   user-select: none;
 }
+.loom.has-platforms { grid-template-columns: clamp(7.5rem, 15vw, 16rem) minmax(0, 1fr) }
 
 .ruler, .names { position: relative; overflow: clip }
 
@@ -24,7 +25,7 @@
 .names { grid-area: 2 / 1; color: var(--muted-foreground) }
 .names p { font-size: 0.8rem; text-align: end }
 
-/* Right to left, a long name loses its beginning, which it shares with its neighbors. */
+/* Right to left, a long label loses its beginning, which its neighbors share, and not its platform. */
 .names button {
   position: absolute;
   display: block;

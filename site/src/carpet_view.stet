@@ -17,7 +17,7 @@ const least_named_row = 10
 
 // Its children go in the same grid, so that they line up with the builds.
 pub view Carpet(children: view()) {
-  <div class="loom">
+  <div class="loom" class.has-platforms={results.history.has_platforms()}>
     <Ruler/>
     <Names/>
     <div class="cloth" style.height="{camera.height}px">
@@ -79,7 +79,7 @@ view Hint(x: F64, y: F64) {
     style.left="{x}px"
     style.top="{y}px"
   >
-    <b>{results.history.tests[spot.test].name}</b>
+    <b>{results.history.tests[spot.test].label()}</b>
     <Runs spot={spot}/>
   </div>
 }
@@ -134,16 +134,19 @@ view Names() {
     } else {
       for row in camera.rows.first_item()..=camera.rows.last_item() {
         test = camera.order.get(row) else continue
-        name = results.history.tests[test].name
+        named = results.history.tests[test]
         <button
           class="plain"
           class.is-lit={selection.lit.has(test)}
           on.click={selection.inspect_test(test)}
-          title={name}
+          title={named.label()}
           style.top="{camera.rows.share_at(row) * 100.0}%"
           style.height="{@row_height}px"
         >
-          <bdi>{name}</bdi>
+          <span dir="ltr">
+            <bdi>{named.name}</bdi>
+            if named.platform != "" { " · "<bdi>{named.platform}</bdi> }
+          </span>
         </button>
       }
     }

@@ -1,7 +1,7 @@
 import test_tabs { BrowserTab, css, wait }
 import ./results_file { write_results }
 import ./shop { color_at, drop_file, open_with, point_at, shop, text_of }
-import ./sketches { passes, sketch }
+import ./sketches { passes, sketch, sketch_platforms }
 
 with test_tabs
 
@@ -113,4 +113,41 @@ test "where tests share a pixel, pointing at a failure shows the test that faile
 test "where tests share a pixel, a skipped one isn't painted as a pass" {
   set_time_limit(120s)
   expect color_at(open_crowded(), 0.5, 125.5 / 520.0) == "#666c7a"
+}
+
+test "each platform has a row, in order of test and then of platform, and is found by its label" {
+  // By its label, "a !" would come first.
+  tab = open_with(sketch_platforms([
+    ("a !", "mac", "....."), ("a", "win", "..x.."), ("a", "mac", "....."), ("b", "linux", "....."),
+  ]))
+  expect text_of(tab, "#source") == "shop.csv: 20 results of 3 tests, on 3 platforms and 3 machines"
+  tab.click("By name")
+  expect text_of(tab, ".names button") == "a · mac | a · win | a ! · mac | b · linux"
+  point_at(tab, 0.5, 1.5 / 4.0)
+  expect text_of(tab, ".hint b") == "a · win | failed"
+  tab.type("Find a test", "MAC")
+  expect text_of(tab, ".names button") == "a · mac | a ! · mac"
+  tab.type("Find a test", "a · w")
+  expect text_of(tab, ".names button") == "a · win"
+}
+
+test "a long label still shows its platform, whichever way its name is written" {
+  name = each("suite/module/", "בדיקה/ארוכה/").repeat(10)
+  tab = open_with(sketch_platforms([(name, "windows-py3.12", "...")]))
+  for width in [1400, 390] {
+    tab.resize(width, 900)
+    (names, platform) = (tab.bounding_box(css(".names")), tab.bounding_box(css(".names bdi + bdi")))
+    expect names.x + 8.0 <= platform.x
+      and platform.x + platform.width <= names.x + names.width + 0.5
+  }
+}
+
+test "a lone failure on one platform is painted in its own row at every zoom" {
+  set_time_limit(120s)
+  (clean, once) = (passes(2000), passes(1000) + "x" + passes(999))
+  tab = open_with(sketch_platforms([("a", "mac", clean), ("a", "win", once)]))
+  while tab.is_enabled("Zoom in") {
+    expect color_at(tab, 0.5005, 0.75) == "#ffffff" and color_at(tab, 0.5005, 0.25) != "#ffffff"
+    tab.click("Zoom in")
+  }
 }

@@ -60,7 +60,7 @@ view Members(tests: [Int]) {
   <div class="row members">
     for test in tests {
       <button class="link" on.click={selection.inspect_test(test)}>
-        {results.history.tests[test].name}
+        {results.history.tests[test].label()}
       </button>
     }
   </div>

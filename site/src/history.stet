@@ -12,6 +12,8 @@ pub data Build { name: Text, started: Moment }
 pub type Test { pub readonly name: Text, pub readonly platform: Text, pub readonly runs: List<Run> }
   claim is_in_order(@runs) and @runs.sorted((a, b) => (a.build, a.attempt) < (b.build, b.attempt))
 
+pub fn Test.label(self) -> Text { if @platform == "" { @name } else { "{@name} · {@platform}" } }
+
 // Tests are in order of name and then of platform, and builds in order of time.
 pub type History {
   pub readonly tests: List<Test>,
@@ -49,6 +51,17 @@ pub fn History.by_name(self) -> Map<Text, List<Int>> {
   var numbers = Map<Text, List<Int>>()
   for number, test in @tests { numbers.get_or_insert(test.name, []).push(number) }
   numbers
+}
+
+pub fn History.all_tests(self) -> List<Int> { List.filled_by(@tests.size, number => number) }
+
+// This counts a test once, however many platforms it's on.
+pub fn History.names_of(self, tests: [Int]) -> List<Text> {
+  Set.of(tests.map(test => @tests[test].name)).keys()
+}
+
+pub fn History.platforms_of(self, tests: [Int]) -> List<Text> {
+  Set.of(tests.map(test => @tests[test].platform)).keys().sorted()
 }
 
 // It has a row, if only a skip, in the last 20 builds, or less than 14 days before the last build.

@@ -17,7 +17,7 @@ pub fn row_order(
 ) -> List<Int> {
   claim every number, test in tests {
     result.has(number)
-      == (search.trim().is_empty() or text_search.contains(test.name, search.trim()))
+      == (search.trim().is_empty() or text_search.contains(test.label(), search.trim()))
   }
 
   claim every row, number in result { not result[..row].has(number) }
@@ -31,5 +31,5 @@ pub fn row_order(
 
   for test in 0..tests.size { order.add(test) }
   wanted = search.trim()
-  order.keys().filter(test => wanted.is_empty() or text_search.contains(tests[test].name, wanted))
+  order.keys().filter(test => wanted.is_empty() or text_search.contains(tests[test].label(), wanted))
 }

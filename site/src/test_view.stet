@@ -10,7 +10,7 @@ import ./words { counted, day_text, days_text, duration_text, period_story }
 
 pub view TestPanel() {
   if selection.spot is some(spot) {
-    <h2>{results.history.tests[spot.test].name}</h2>
+    <h2>{results.history.tests[spot.test].label()}</h2>
     <div class="card stack" id="build">
       <Runs spot={spot}/>
       <Steppers spot={spot}/>

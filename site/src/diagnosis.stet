@@ -33,6 +33,9 @@ pub data Cause {
   machine: Int? = none,
   percent_together: Int = 0,
   status: Status = :over,
+  // The platforms where it's "not mended", and those where it's "no longer reported".
+  unmended_on: List<Text> = [],
+  unreported_on: List<Text> = [],
 }
 
 // `run` is a position among the test's runs, and `cause` is one among the Diagnosis's causes.
@@ -91,7 +94,7 @@ pub fn diagnose(history: History) -> Diagnosis {
   diagnosis
 }
 
-// The tests that the alarm counts.
+// The tests that raise the alarm, which counts each name once.
 pub fn still_broken(history: History, diagnosis: Diagnosis) -> List<Int> {
   claim result == range_list(0, diagnosis.periods.size).filter(test => {
     diagnosis.periods.get(test)?.last()?.verdict == :broken and has_recent_row(history, test)
@@ -163,25 +166,29 @@ fn Inquiry.blame_machine(edit self, trouble: Trouble) {
         and runs.has(run))
   }
 
-  Trouble { machine, span, blamed, .. } = trouble
+  Trouble { machine, span, blamed, ongoing_on } = trouble
   for test, runs in blamed {
     for run in runs { @blame[(test, run)] = @causes.size }
   }
 
   status: Status = if trouble.is_ongoing() { :unmended } else { :over }
-  @causes.push(Cause { kind: :machine, tests: blamed.keys(), span, machine, status })
+  unmended_on = ongoing_on.keys().sorted()
+  @causes.push(Cause { kind: :machine, tests: blamed.keys(), span, machine, status, unmended_on })
 }
 
 fn Inquiry.blame_group(edit self, group: Group, history: History) {
   claim if (old self).is_fair(history.tests) { @is_fair(history.tests) and @excuses_as(old self) }
 
   parts = group.spells.flat_map(spell => spell.parts)
+  (unmended_on, unreported_on) = open_platforms(parts, history)
   cause = Cause {
     ..cause_of(if group.verdict == :broken { :broken } else { :unreliable }, parts),
     onset: group.onset,
     widest_onset: group.widest_onset(),
-    percent_together: percent_together(group.spells),
+    percent_together: percent_together(group.spells, history.tests),
     status: status_of(parts, history),
+    unmended_on,
+    unreported_on,
   }
 
   @blame_parts(cause, parts, history)
@@ -196,6 +203,14 @@ fn status_of(parts: [Part], history: History) -> Status {
   if unmended.is_empty() { return :over }
   is_reported = unmended.any(part => history.is_still_reported(part.test))
   if is_reported { :unmended } else { :no_longer_reported }
+}
+
+// The platforms that are unmended, and those that are no longer reported, each by its own parts.
+fn open_platforms(parts: [Part], history: History) -> (List<Text>, List<Text>) {
+  open = parts.filter(part => not part.is_mended).map(part => part.test)
+  unmended = history.platforms_of(open.filter(test => history.is_still_reported(test)))
+  reported = Set.of(unmended)
+  (unmended, history.platforms_of(open).filter(platform => not reported.has(platform)))
 }
 
 // These are one test, on each of its platforms.

@@ -21,5 +21,6 @@
 }
 .findings b { color: var(--foreground); overflow-wrap: anywhere }
 .story { font-size: 0.85rem }
+.findings .platforms { color: var(--foreground); font-size: 0.85rem; overflow-wrap: anywhere }
 .members { gap: 0 0.8rem; padding: 0 0.7rem 0.5rem; font-size: 0.85rem }
 .members button { overflow-wrap: anywhere; white-space: normal }

@@ -2,7 +2,7 @@
 import ./diagnosis { Cause, still_broken }
 import ./results
 import ./selection
-import ./words { cause_story, cause_title, counted, days_text }
+import ./words { cause_story, cause_title, counted, days_text, platforms_text, standing_text }
 
 // What's still going on comes first, with breaks ahead of the rest. Then the latest is first.
 fn by_urgency(causes: [Cause]) -> List<Int> {
@@ -19,7 +19,7 @@ live findings = by_urgency(results.diagnosis.causes)
 // Real breakage is what hides among the reruns, so it's announced above every panel.
 pub view Alarm() {
   latest = @findings.first_where(at => is_open_break(results.diagnosis.causes[at])) else return
-  count = still_broken(results.history, results.diagnosis).size
+  count = results.history.names_of(still_broken(results.history, results.diagnosis)).size
 
   <button id="alarm" class="plain" on.click={selection.show_finding(latest)}>
     <b>"{counted(count, "test")} still broken."</b>
@@ -50,6 +50,11 @@ view Finding(number: Int, cause: Cause) {
         <small class="muted end">{days_text(results.history, cause.span)}</small>
       </span>
       <b>{cause_title(results.history, cause)}</b>
+      if results.history.has_platforms() {
+        <span class="platforms">
+          {platforms_text(results.history, cause)}{standing_text(results.history, cause)}
+        </span>
+      }
       <span class="muted story">{cause_story(results.history, cause)}</span>
     </button>
     if selection.finding == number { <Members tests={cause.tests}/> }

@@ -1,5 +1,5 @@
 // Groups the tests that went bad together.
-import ./history { Span }
+import ./history { Span, Test }
 import ./tally { Verdict }
 
 // A time for which one test failed on one platform.
@@ -174,12 +174,16 @@ fn Spell.percent_like(self, other: Spell) -> Int {
   both * 100 / max(@failed_in.size + other.failed_in.size - both, 1)
 }
 
-// Of the attempts in which any of these tests failed, the percentage in which several did.
-pub fn percent_together(spells: [Spell]) -> Int {
-  var failures = Map<(Int, Int), Int>()
+// Of the attempts in which any of these tests failed, the percentage in which several did. One test
+// on several platforms isn't several.
+pub fn percent_together(spells: [Spell], tests: [Test]) -> Int {
+  var first_failed = Map<(Int, Int), Int>(), together = Set<(Int, Int)>()
   for spell in spells {
-    for attempt in spell.failed_in { failures.get_or_insert(attempt, 0) += 1 }
+    for attempt in spell.failed_in {
+      first = first_failed.get_or_insert(attempt, spell.test)
+      if tests[first].name != tests[spell.test].name { together.add(attempt) }
+    }
   }
 
-  failures.count((_, count) => count > 1) * 100 / max(failures.size, 1)
+  together.size * 100 / max(first_failed.size, 1)
 }

@@ -1,5 +1,5 @@
 // How spells are joined and grouped across platforms.
-import ./diagnosis { Diagnosis, Status, diagnose }
+import ./diagnosis { Cause, Diagnosis, Status, diagnose }
 import ./history { History }
 import ./sketches { failures, from_build, on_three_platforms, passes, sketch, sketch_platforms }
 
@@ -105,7 +105,13 @@ test "with just one platform, the diagnosis is as it is with none" (rows: [List<
   letters = rows.map(drawn_letters)
   with_one = diagnose(sketch_platforms(List.filled_by(3, n => ("{n}", "win", letters[n]))))
   with_none = diagnose(sketch(List.filled_by(3, n => ("{n}", letters[n]))))
-  expect with_one == with_none
+  unnamed = with_one.causes.map(cause => Cause {
+    ..cause,
+    unmended_on: cause.unmended_on.map(name => name.replace("win", "")),
+    unreported_on: cause.unreported_on.map(name => name.replace("win", "")),
+  })
+
+  expect Diagnosis { ..with_one, causes: unnamed } == with_none
 }
 
 test "on any platform, a failure's cause is of its period's kind, and only its own pass mends it" (

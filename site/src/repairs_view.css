@@ -31,6 +31,7 @@
 }
 .stakes .kind { grid-area: 1 / 3 }
 .stakes b { grid-area: 1 / 2; font-weight: 600; overflow-wrap: anywhere }
-.stakes small { grid-column: 2 / 4 }
+.stakes small, .stakes .platforms { grid-column: 2 / 4 }
+.stakes .platforms { font-size: 0.85rem; font-weight: 400; overflow-wrap: anywhere }
 
 #small-print { font-size: 0.8rem }

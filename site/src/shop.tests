@@ -51,7 +51,7 @@ pub fn outlines(history: History) -> List<Text> {
 
 pub fn findings(tab: BrowserTab) -> Text {
   tab.click("Findings")
-  text_of(tab, ".findings .kind, .findings b, .findings .story")
+  text_of(tab, ".findings .kind, .findings b, .findings .platforms, .findings .story")
 }
 
 // Where a point is on the carpet, given as a share of its width and of its height.

@@ -55,17 +55,35 @@ expect [0, 1, 666, 999, 1000].map(n => percent_text(n, 1000))
 
 pub fn cause_title(history: History, cause: Cause) -> Text {
   if cause.machine is some(machine) { return history.machines[machine] }
-  first = history.tests[cause.tests[0]].name
-  match cause.tests {
-    [_] => first
-    [_, second] => "{first} and {history.tests[second].name}"
-    else => "{first} and {cause.tests.size - 1} more"
+  names = history.names_of(cause.tests)
+  if names.size <= 2 { listed(names) } else { "{names[0]} and {names.size - 1} more" }
+}
+
+fn listed(names: [Text]) -> Text {
+  last = names.size - 1
+  if last == 0 { names[0] } else { "{names[..last].join(", ")} and {names[last]}" }
+}
+
+pub fn platforms_text(history: History, cause: Cause) -> Text {
+  "On {listed(history.platforms_of(cause.tests))}."
+}
+
+// This adds to a finding's status, where that's true of only some of its platforms.
+pub fn standing_text(history: History, cause: Cause) -> Text {
+  count = history.platforms_of(cause.tests).size
+  var text = ""
+  if 0 < cause.unmended_on.size < count { text.add(" Not mended on {listed(cause.unmended_on)}.") }
+  if 0 < cause.unreported_on.size < count {
+    text.add(" No longer reported on {listed(cause.unreported_on)}.")
   }
+
+  text
 }
 
 pub fn cause_story(history: History, cause: Cause) -> Text {
+  test_count = history.names_of(cause.tests).size
   if cause.kind == :machine {
-    return "{counted(cause.tests.size, "test")} failed here while passing on the other machines."
+    return "{counted(test_count, "test")} failed here while passing on the other machines."
   }
 
   turn = match (cause.onset, cause.widest_onset) {
@@ -74,7 +92,7 @@ pub fn cause_story(history: History, cause: Cause) -> Text {
     else => turn_text(history, cause.onset, is_break: cause.kind == :broken)
   }
 
-  if cause.tests.size == 1 { return turn }
+  if test_count == 1 { return turn }
   "{turn} When one fails, another does {cause.percent_together}% of the time."
 }
 

@@ -30,7 +30,8 @@ view Page() {
         </p>
       </section>
       <Sidebar/>
-      <TestTable key={results.file_name else ""}/>
+      // A filter mustn't outlive the platforms that it picks from.
+      <TestTable key="{results.file_name else ""} {results.platforms.join(",")}"/>
     </main>
     <tooltips.Tooltips/>
   </uploads.DropZone>
@@ -46,9 +47,7 @@ view Masthead() {
       "{results.file_name else "A made-up sample"}: "
       "{counted(history.tests.sum(test => test.runs.size), "result")} of "
       "{counted(history.names_of(history.all_tests()).size, "test")}, on "
-      if history.has_platforms() {
-        "{counted(history.platforms_of(history.all_tests()).size, "platform")} and "
-      }
+      if history.has_platforms() { "{counted(results.platforms.size, "platform")} and " }
       {counted(history.machines.size, "machine")}
     </p>
     <OpenButtons/>

@@ -13,6 +13,7 @@ pub var file_name: Text? = none
 // This counts the files opened. A task can watch it without keeping a copy of every run.
 pub var edition = 0
 
+pub live platforms = @history.platforms_of(@history.all_tests())
 pub live diagnosis = diagnose(@history)
 pub live threads = threads_of(@history, @diagnosis)
 pub live reruns = reruns_of(@history, @diagnosis.failures)

@@ -11,13 +11,15 @@ pub view TestTable() {
   live scores = test_scores(results.history, results.diagnosis.periods, cursors.span)
   live columns = [
     column("name", "Test"),
+    column("platform", "Platform", filter: true),
     column("last_seen", "Last seen", filter: true),
     column("passed", "Passed", numeric: true),
     column("failed", "Failed", numeric: true),
     column("skipped", "Skipped", numeric: true),
     column("rate", "Failure rate", numeric: true, searchable: false),
-  ]
-  live table = data_table.table(@scores, score => score.name, @columns, default_sort: "-failed")
+  ].filter(it => it.field != "platform" or results.history.has_platforms())
+  live table =
+    data_table.table(@scores, score => "{score.number}", @columns, default_sort: "-failed")
 
   <section id="tests" class="stack">
     <h2>"Every test, between the cursors"</h2>
@@ -35,7 +37,7 @@ pub view TestTable() {
   </section>
 }
 
-fn show_test(test: Int) {
+pub fn show_test(test: Int) {
   selection.inspect_test(test)
   camera.show_tests([test])
 }

@@ -1,12 +1,16 @@
 import test_tabs { BrowserTab, css }
-import ./shop { open_with, shop, text_of }
-import ./sketches { passes, sketch }
+import ./results_file { write_results }
+import ./shop { drop_file, open_with, shop, text_of }
+import ./sketches { passes, sketch, sketch_platforms }
 
 with test_tabs
 
-fn rows_of(tab: BrowserTab) -> List<Text> {
+fn rows_of(tab: BrowserTab, columns: Int = 6) -> List<Text> {
   cells = tab.texts(css("#tests tbody :is(td, th)"))
-  List.filled_by(cells.size / 6, row => cells[row * 6..row * 6 + 6].join(" ").lower_ascii())
+  List.filled_by(
+    cells.size / columns,
+    row => cells[row * columns..(row + 1) * columns].join(" ").lower_ascii(),
+  )
 }
 
 test "the table counts skips apart from passes, between the cursors" {
@@ -25,4 +29,19 @@ test "a test in the table opens with its count on each machine" {
   tab.click(css("#tests button", text: "a"))
   expect text_of(tab, "aside tbody :is(td, th)") == "elm | 20 | 10 | oak | 30 | 0 | ash | 30 | 0"
   expect tab.is_visible("These leave out 10 failures that a machine is blamed for.")
+}
+
+test "the table has a row for each test on each platform, and can be filtered by platform" {
+  tab = open_with(sketch_platforms([
+    ("a", "mac", "...s"), ("a", "win, 64:bit", ".xxx"), ("b", "win, 64:bit", "...."),
+  ]))
+  on_win: List<Text> = ["a win, 64:bit broken 1 3 0 75%", "b win, 64:bit healthy 4 0 0 0%"]
+  expect rows_of(tab, columns: 7) == [on_win[0], "a mac healthy 3 0 1 0%", on_win[1]]
+  tab.click(css("#tests button:not(th *)", text: "Platform"))
+  tab.click(css("#tests label:has([type=checkbox])", showing: "win, 64:bit"))
+  expect rows_of(tab, columns: 7) == on_win
+
+  // A file of the same name isn't left with a filter on a platform that it doesn't have.
+  drop_file(tab, "shop.csv", write_results(sketch([("a", "....")])))
+  expect rows_of(tab) == ["a healthy 4 0 0 0%"]
 }

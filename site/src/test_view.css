@@ -1,6 +1,10 @@
 h2 { font: 600 1.15rem var(--font-mono); overflow-wrap: anywhere }
 h3 { margin: 0; font-size: 1rem }
 
+#other-platforms { --gap: 0.4rem }
+#other-platforms button { max-width: 100%; height: auto; white-space: normal }
+#other-platforms bdi { overflow-wrap: anywhere }
+
 .card { --gap: 0.6rem; padding: 0.75rem }
 .runs p { margin: 0 }
 .run-passed { color: var(--healthy) }

@@ -4,13 +4,15 @@ import ./carpet { Spot }
 import ./history { Span }
 import ./periods { Period }
 import ./results
-import ./scores_view { MachineTable }
+import ./scores { other_platforms }
+import ./scores_view { MachineTable, show_test }
 import ./selection
 import ./words { counted, day_text, days_text, duration_text, period_story }
 
 pub view TestPanel() {
   if selection.spot is some(spot) {
     <h2>{results.history.tests[spot.test].label()}</h2>
+    <OtherPlatforms test={spot.test}/>
     <div class="card stack" id="build">
       <Runs spot={spot}/>
       <Steppers spot={spot}/>
@@ -19,6 +21,22 @@ pub view TestPanel() {
     <MachineTable test={spot.test}/>
   } else {
     <p class="empty">"Click the carpet, or a test's name, to see its periods and its runs."</p>
+  }
+}
+
+view OtherPlatforms(test: Int) {
+  live others = other_platforms(results.history, results.diagnosis.periods, test)
+
+  if not @others.is_empty() {
+    <div id="other-platforms" class="row" role="group" aria-label="Its other platforms">
+      <span class="muted">"Also on"</span>
+      for other in @others key other.number {
+        <button class="small" on.click={show_test(other.number)}>
+          <bdi>{other.platform}</bdi>" "
+          <span class="kind" data-verdict={other.last_seen}>{other.last_seen}</span>
+        </button>
+      }
+    </div>
   }
 }
 

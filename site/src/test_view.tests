@@ -1,7 +1,7 @@
 import test_tabs { css, wait }
 import ./shop { drop_file, open_with, point_at, shop, text_of }
 import ./results_file { write_results }
-import ./sketches { passes, sketch }
+import ./sketches { failures, passes, sketch, sketch_platforms }
 
 with test_tabs
 
@@ -72,4 +72,27 @@ test "the keyboard alone reaches a test's runs in every build" {
   for _ in 0..2 { tab.press_in("Earlier build", "enter") }
   expect text_of(tab, "#build p") == "Build 0, 1 Jan 2026 | Attempt 1 passed on oak in 1 min"
   expect tab.is_disabled("Earlier build")
+}
+
+test "the panel is about one platform, and leads to the others, with the last verdict of each" {
+  tab = open_with(sketch_platforms([
+    ("a", "bsd", "sss"),
+    ("a", "linux", failures(10) + passes(30)),
+    ("a", "mac", "r".repeat(40)),
+    ("a", "win", passes(20) + failures(10)),
+    ("b", "win", passes(40)),
+  ]))
+  tab.click(css(".names button", text: "a · linux"))
+  expect text_of(tab, "#other-platforms :is(bdi, .kind)")
+    == "bsd | not run | mac | unreliable | win | broken"
+  tab.type("Find a test", "linux")
+  tab.click(css("#other-platforms bdi", text: "win"))
+  expect text_of(tab, "aside h2, .names .is-lit") == "a · win | a · win"
+  expect text_of(tab, "#other-platforms :is(bdi, .kind)")
+    == "bsd | not run | linux | healthy | mac | unreliable"
+  expect text_of(tab, "#build p") == "Build 29, 30 Jan 2026 | Attempt 1 failed on win-1 in 1 min"
+  expect text_of(tab, ".periods .kind") == "healthy | broken"
+  expect text_of(tab, "aside tbody :is(td, th)") == "win-1 | 20 | 10"
+  tab.click(css(".names button", text: "b · win"))
+  expect tab.count(css("#other-platforms")) == 0
 }

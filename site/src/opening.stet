@@ -9,7 +9,7 @@ import ./history { History }
 import ./repairs_view
 import ./results
 import ./results_file { read_results, write_results }
-import ./sample { sample_history }
+import ./sample { platforms_sample, sample_history }
 import ./selection
 
 const example = """
@@ -41,10 +41,12 @@ pub action open_files(files: List<File>) {
 
 fn refuse(name: Str, why: Str) { @problem = "{name} wasn't opened. {why}" }
 
-fn show_sample() {
+fn show_sample(take history: History) {
   open_files.stop()
-  show(sample_history(), none)
+  show(history, none)
 }
+
+fn download(history: History, name: Str) { Files.download(File([write_results(history)], name)) }
 
 fn show(take history: History, file_name: Text?) {
   @problem = none
@@ -59,8 +61,14 @@ pub view OpenButtons() {
   var shows_format = false
 
   <div class="row end">
-    if results.file_name is not none {
-      <button class="ghost" on.click={show_sample()}>"Back to the sample"</button>
+    (is_file, has_platforms) = (results.file_name is not none, results.history.has_platforms())
+    if is_file or has_platforms {
+      <button class="ghost" on.click={show_sample(sample_history())}>"Back to the sample"</button>
+    }
+    if is_file or not has_platforms {
+      <button class="ghost" on.click={show_sample(platforms_sample())}>
+        "Sample with platforms"
+      </button>
     }
     <button class="ghost" on.click={@shows_format = true}>"File format"</button>
     <uploads.FileButton
@@ -97,10 +105,18 @@ view FormatDialog(on.close) {
         <li>"A build's attempts count from 1, and each later one is a rerun."</li>
         <li>"An outcome is passed, failed or skipped. An error or a timeout is a failure."</li>
         <li>"Builds are put in order by when they started, and dates are shown in UTC."</li>
+        <li>
+          "If builds run on several platforms, add a "
+          <code>"platform"</code>
+          " column, with any name in it, "
+          "such as win or py3.12. No cell of it may be blank. Each test is then judged on each "
+          "platform, and a machine is compared only with the others of its platform."
+        </li>
       </ul>
       <footer class="row">
-        <button on.click={Files.download(File([write_results(sample_history())], "sample.csv"))}>
-          "Download the sample"
+        <button on.click={download(sample_history(), "sample.csv")}>"Download the sample"</button>
+        <button on.click={download(platforms_sample(), "platforms.csv")}>
+          "Download the sample with platforms"
         </button>
         <button class="primary" on.click={on.close()}>"Close"</button>
       </footer>

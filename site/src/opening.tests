@@ -1,5 +1,5 @@
 import test_tabs { css, open_tab }
-import ./shop { drop_file, open_with, shop, text_of }
+import ./shop { drop_file, findings, open_with, shop, text_of }
 
 with test_tabs
 
@@ -40,3 +40,21 @@ test "the downloaded sample opens as the same results" {
 }
 
 test "the example of the format can be read" { expect read_results(example).tests.size == 2 }
+
+test "the sample with platforms can be opened or downloaded, and is the same either way" {
+  set_time_limit(120s)
+  tab = open_tab("/")
+  tab.click("Sample with platforms")
+  (_, counts) = text_of(tab, "#source").cut(':')
+  expect (counts else "").ends_with("results of 14 tests, on 3 platforms and 6 machines")
+  expect text_of(tab, "#alarm b") == "2 tests still broken."
+  found = findings(tab)
+  tab.click("Back to the sample")
+  expect tab.count(css(".names button")) == 40
+  tab.click("File format")
+  expect text_of(tab, ".format code") == "platform"
+  tab.click("Download the sample with platforms")
+  tab.click("Close")
+  drop_file(tab, "platforms.csv", tab.downloads()[0].body)
+  expect text_of(tab, "#source") == "platforms.csv:{counts else ""}" and findings(tab) == found
+}

@@ -16,7 +16,10 @@ const suites: List<(Text, Text)> = [
   ("ui", "calendar drag_drop editor themes upload"),
 ]
 
-const machines = ["linux-1", "linux-2", "arm-1", "mac-1", "windows-1"]
+data Platform { name: Str, machines: List<Text> }
+
+// Every attempt runs the suites on one machine of each platform.
+data Setup { suites: List<(Text, Text)>, platforms: List<Platform>, faults: List<Fault> }
 
 // It covers each test whose name starts with one of the words in `tests`, from one day of the year
 // until another. If it `is_shared`, then they all fail at once or not at all.
@@ -26,11 +29,12 @@ data Fault {
   until: Int = 365,
   rate: F64 = 1.0,
   outcome: Outcome = :failed,
+  platform: Str? = none,
   machine: Str? = none,
   is_shared: Bool = false,
 }
 
-const faults = [
+const faults: List<Fault> = [
   Fault { tests: "search/ranking search/reindex", from: 196, until: 214, outcome: :skipped },
   Fault { tests: "ui/calendar", from: 93, until: 130, outcome: :skipped },
   Fault { tests: "db/backup", from: 0, rate: 0.6, outcome: :skipped },
@@ -46,15 +50,43 @@ const faults = [
   Fault { tests: "files/", from: 138, until: 188, rate: 0.7, machine: "windows-1" },
 ]
 
+const plain = Setup {
+  suites,
+  platforms: [
+    Platform { name: "", machines: ["linux-1", "linux-2", "arm-1", "mac-1", "windows-1"] },
+  ],
+  faults,
+}
+
+const with_platforms = Setup {
+  suites: suites.filter(((name, _)) => name is "db" | "files" | "net"),
+  platforms: [
+    Platform { name: "linux", machines: ["linux-1", "linux-2", "linux-3"] },
+    Platform { name: "mac", machines: ["mac-1", "mac-2"] },
+    Platform { name: "win", machines: ["win-1"] },
+  ],
+  faults: [
+    Fault { tests: "files/locking files/symlinks", from: 335, platform: "win" },
+    Fault { tests: "db/migrate db/pool", from: 60, until: 72 },
+    Fault { tests: "net/reconnect", from: 120, rate: 0.15 },
+    Fault { tests: "net/dns net/proxy", from: 200, until: 250, rate: 0.7, machine: "linux-2" },
+  ],
+}
+
 const stray_failure_rate = 0.0004
 
-data SampleTest { name: Text, millis: Int, faults: List<Int> }
+data SampleTest { name: Text, millis: Int, faults: List<Fault> }
 
-type Project { tests: List<SampleTest>, rng: Rng, recorder: Recorder }
+type Project { tests: List<SampleTest>, platforms: List<Platform>, rng: Rng, recorder: Recorder }
 
-pub fn sample_history(seed: Int = 7) -> History {
+pub fn sample_history(seed: Int = 7) -> History { history_of(plain, seed) }
+
+pub fn platforms_sample(seed: Int = 7) -> History { history_of(with_platforms, seed) }
+
+fn history_of(setup: Setup, seed: Int) -> History {
   var rng = random.new(seed), number = 4000
-  var project = Project { tests: sample_tests(edit rng), rng, recorder: Recorder() }
+  tests = sample_tests(setup, edit rng)
+  var project = Project { tests, platforms: setup.platforms, rng, recorder: Recorder() }
   first_morning = time.parse("2026-01-01T08:00:00Z") else panic("that's a time")
   for day in 0..365 {
     morning = first_morning + 24h * day
@@ -69,9 +101,9 @@ pub fn sample_history(seed: Int = 7) -> History {
   project.recorder.history()
 }
 
-fn sample_tests(edit rng: Rng) -> List<SampleTest> {
+fn sample_tests(setup: Setup, edit rng: Rng) -> List<SampleTest> {
   var tests = List<SampleTest>()
-  for (suite, words) in suites {
+  for (suite, words) in setup.suites {
     for word in words.words() {
       var test = SampleTest {
         name: "{suite}/{word}",
@@ -79,8 +111,10 @@ fn sample_tests(edit rng: Rng) -> List<SampleTest> {
         faults: [],
       }
 
-      for at, fault in faults {
-        if fault.tests.words().any(start => test.name.starts_with(start)) { test.faults.push(at) }
+      for fault in setup.faults {
+        if fault.tests.words().any(start => test.name.starts_with(start)) {
+          test.faults.push(fault)
+        }
       }
 
       tests.push(test)
@@ -93,30 +127,58 @@ fn sample_tests(edit rng: Rng) -> List<SampleTest> {
 // The volunteers rerun a failed build up to three times, with less hope each time.
 fn Project.build(edit self, build: Str, day: Int, started: Moment) {
   for attempt in 1..=4 {
-    has_failed = @attempt(build, attempt, day, started)
+    var has_failed = false
+    for platform in copy @platforms {
+      if @job(platform, build, attempt, day, started) { has_failed = true }
+    }
+
     if not has_failed or @rng.chance(0.2 * F64(attempt - 1)) { return }
   }
 }
 
 // Returns whether any test failed.
-fn Project.attempt(edit self, build: Str, attempt: Int, day: Int, started: Moment) -> Bool {
-  machine = machines[@rng.below(machines.size)]
+fn Project.job(
+  edit self,
+  platform: Platform,
+  build: Str,
+  attempt: Int,
+  day: Int,
+  started: Moment,
+) -> Bool {
+  machine = platform.machines[@rng.below(platform.machines.size)]
   shared_luck = @rng.float()
   percent_of_usual_time = @rng.between(85, 125)
   var has_failed = false
   for test in @tests {
-    outcome = test.outcome(day, machine, shared_luck, edit @rng)
+    outcome = test.outcome(day, platform.name, machine, shared_luck, edit @rng)
     millis = if outcome == :skipped { 0 } else { test.millis * percent_of_usual_time / 100 }
-    @recorder.add(Report { test: test.name, build, attempt, machine, outcome, started, millis })
+    @recorder.add(Report {
+      test: test.name,
+      platform: platform.name,
+      build,
+      attempt,
+      machine,
+      outcome,
+      started,
+      millis,
+    })
+
     if outcome == :failed { has_failed = true }
   }
 
   has_failed
 }
 
-fn SampleTest.outcome(self, day: Int, machine: Str, shared_luck: F64, edit rng: Rng) -> Outcome {
-  for at in @faults {
-    fault = faults[at]
+fn SampleTest.outcome(
+  self,
+  day: Int,
+  platform: Str,
+  machine: Str,
+  shared_luck: F64,
+  edit rng: Rng,
+) -> Outcome {
+  for fault in @faults {
+    if (fault.platform else platform) != platform { continue }
     if not (fault.from <= day < fault.until) or (fault.machine else machine) != machine { continue }
     luck = if fault.is_shared { shared_luck } else { rng.float() }
     if luck < fault.rate { return fault.outcome }

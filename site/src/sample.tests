@@ -20,3 +20,19 @@ test "every fault that was planted in the sample is found, and nothing else" {
     "windows-1: files/locking files/permissions files/symlinks files/watcher",
   ]
 }
+
+test "so is every fault in the sample with platforms, each as one finding" {
+  history = platforms_sample(seed: each(1..=12))
+  found = diagnose(history).causes.filter(cause => cause.kind != :lone).map(cause => {
+    label = cause.machine.map(machine => history.machines[machine]) else cause.kind.name
+    (names, platforms) = (history.names_of(cause.tests), history.platforms_of(cause.tests))
+    "{label}: {names.join(" ")} on {platforms.join(" ")}"
+  })
+
+  expect found.sorted() == [
+    "broken: db/migrate db/pool on linux mac win",
+    "broken: files/locking files/symlinks on win",
+    "linux-2: net/dns net/proxy on linux",
+    "unreliable: net/reconnect on linux mac win",
+  ]
+}

@@ -7,7 +7,7 @@ import ./history { History, Run, Span, Test, has_recent_row, is_in_order, runs_w
 import ./machines { Trouble, find_troubles, is_confined }
 import ./period_rules { are_periods_of }
 import ./periods { Period }
-import ./shared_breaks { periods_of_tests }
+import ./shared_breaks { periods_of_tests, share_no_break }
 
 pub table Kind | label: Str {
   broken       | "Broken"
@@ -56,6 +56,18 @@ pub fn diagnose(history: History) -> Diagnosis {
   claim result.periods.size == history.tests.size
   claim every number, test in history.tests {
     are_periods_of(own_runs(result, number, test.runs), result.periods[number])
+  }
+
+  claim every one, test in history.tests {
+    every other, before in history.tests[..one] {
+      test.name != before.name
+        or share_no_break(
+          own_runs(result, one, test.runs),
+          result.periods[one],
+          own_runs(result, other, before.runs),
+          result.periods[other],
+        )
+    }
   }
 
   var inquiry = Inquiry {}, spells = List<Spell>()
@@ -168,7 +180,13 @@ fn Inquiry.blame_machine(edit self, trouble: Trouble) {
 
   Trouble { machine, span, blamed, ongoing_on } = trouble
   for test, runs in blamed {
-    for run in runs { @blame[(test, run)] = @causes.size }
+    invariant @blames_only(blamed, old self)
+
+    for run in runs {
+      invariant @blames_only(blamed, old self)
+
+      @blame[(test, run)] = @causes.size
+    }
   }
 
   status: Status = if trouble.is_ongoing() { :unmended } else { :over }
@@ -207,10 +225,25 @@ fn status_of(parts: [Part], history: History) -> Status {
 
 // The platforms that are unmended, and those that are no longer reported, each by its own parts.
 fn open_platforms(parts: [Part], history: History) -> (List<Text>, List<Text>) {
+  claim every platform: Text {
+    result.0.has(platform) == any it in parts {
+      is_open_on(platform, it, history) and has_recent_row(history, it.test)
+    }
+  }
+
+  claim every platform: Text {
+    result.1.has(platform)
+      == (not result.0.has(platform) and any it in parts { is_open_on(platform, it, history) })
+  }
+
   open = parts.filter(part => not part.is_mended).map(part => part.test)
   unmended = history.platforms_of(open.filter(test => history.is_still_reported(test)))
   reported = Set.of(unmended)
   (unmended, history.platforms_of(open).filter(platform => not reported.has(platform)))
+}
+
+spec fn is_open_on(platform: Text, part: Part, history: History) -> Bool {
+  not part.is_mended and history.tests.get(part.test)?.platform == platform
 }
 
 // These are one test, on each of its platforms.
@@ -311,6 +344,14 @@ fn failures_in(test: Int, runs: [Run], blame: Map<(Int, Int), Int>) -> List<Fail
 
 spec fn Inquiry.is_fair(self, tests: [Test]) -> Bool {
   every (test, run), cause in @blame { is_fair(@causes, cause, tests, test, run) }
+}
+
+// What's newly blamed is among these runs, and goes to the cause that's about to be added.
+spec fn Inquiry.blames_only(self, blamed: Map<Int, List<Int>>, before: Inquiry) -> Bool {
+  every (test, run), cause in @blame {
+    before.blame.get((test, run)) == cause
+      or (cause == before.causes.size and blamed.get(test) is some(runs) and runs.has(run))
+  }
 }
 
 spec fn Inquiry.unexplained(self, test: Int, runs: [Run]) -> [Run] {

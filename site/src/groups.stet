@@ -69,8 +69,21 @@ spec fn is_in_a_group(groups: [Group], spell: Spell) -> Bool {
 // These are all of one test's spells, in order of platform. Unreliable ones that overlap become
 // one, which is dated by the first to begin.
 pub fn join_platforms(spells: [Spell]) -> List<Spell> {
+  // No platform is lost, and a spell is mended only once it's mended on all of them.
+  claim every spell in spells { is_kept(spell, result) }
+  claim if every it in spells { is_mended_with_its_parts(it) } {
+    every it in result { is_mended_with_its_parts(it) }
+  }
+
+  unreliable = spells.filter(it => it.verdict == :unreliable).sorted_by(it => it.span.first)
   var joined = List<Spell>()
-  for next in spells.filter(it => it.verdict == :unreliable).sorted_by(it => it.span.first) {
+  for done, next in unreliable {
+    invariant every it in joined { it.verdict == :unreliable }
+    invariant every it in unreliable[..done] { is_kept(it, joined) }
+    invariant if every it in unreliable { is_mended_with_its_parts(it) } {
+      every it in joined { is_mended_with_its_parts(it) }
+    }
+
     if edit joined.last() is some(last) and last.span.overlaps(next.span) {
       last.take_in(next)
     } else {
@@ -81,7 +94,22 @@ pub fn join_platforms(spells: [Spell]) -> List<Spell> {
   spells.filter(it => it.verdict != :unreliable) + joined
 }
 
+spec fn is_kept(spell: Spell, joined: [Spell]) -> Bool {
+  any it in joined { it.has_parts_of(spell) }
+}
+
+spec fn Spell.has_parts_of(self, other: Spell) -> Bool {
+  @verdict == other.verdict and every part in other.parts { @parts.has(part) }
+}
+
+spec fn is_mended_with_its_parts(spell: Spell) -> Bool {
+  (spell.mended_by is not none) == every part in spell.parts { part.is_mended }
+}
+
 fn Spell.take_in(edit self, other: Spell) {
+  claim @verdict == old @verdict and @parts == old @parts + other.parts
+  claim (@mended_by is none) == (old @mended_by is none or other.mended_by is none)
+
   @span = @span.joined(other.span)
   @failed_in.add_all(other.failed_in)
   @parts.extend(other.parts)

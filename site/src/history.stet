@@ -12,7 +12,9 @@ pub data Build { name: Text, started: Moment }
 pub type Test { pub readonly name: Text, pub readonly platform: Text, pub readonly runs: List<Run> }
   claim is_in_order(@runs) and @runs.sorted((a, b) => (a.build, a.attempt) < (b.build, b.attempt))
 
-pub fn Test.label(self) -> Text { if @platform == "" { @name } else { "{@name} · {@platform}" } }
+pub fn Test.label(self) -> Text {
+  if @platform == "" { @name } else { "{@name} · {@platform}" }
+}
 
 // Tests are in order of name and then of platform, and builds in order of time.
 pub type History {
@@ -57,10 +59,22 @@ pub fn History.all_tests(self) -> List<Int> { List.filled_by(@tests.size, number
 
 // This counts a test once, however many platforms it's on.
 pub fn History.names_of(self, tests: [Int]) -> List<Text> {
+  claim every name: Text {
+    result.has(name) == any it in tests { @tests.get(it)?.name == name }
+  }
+
+  claim every at, name in result { not result[..at].has(name) }
+
   Set.of(tests.map(test => @tests[test].name)).keys()
 }
 
 pub fn History.platforms_of(self, tests: [Int]) -> List<Text> {
+  claim every name: Text {
+    result.has(name) == any it in tests { @tests.get(it)?.platform == name }
+  }
+
+  claim every at in 1..result.size { result[at - 1] <= result[at] }
+
   Set.of(tests.map(test => @tests[test].platform)).keys().sorted()
 }
 

@@ -61,10 +61,16 @@ pub fn find_troubles(history: History) -> List<Trouble> {
 
   var suites = Map<Text, List<Int>>(), troubles = List<Trouble>()
   for number, test in history.tests { suites.get_or_insert(test.platform, []).push(number) }
-  for _, suite in suites { troubles.append(troubles_on_platform(history, suite)) }
+  for _, suite in suites {
+    invariant every it in troubles { is_confined(history.tests, it.blamed, it.machine, it.span) }
+
+    troubles.append(troubles_on_platform(history, suite))
+  }
 
   var joined = List<Trouble>()
   for next in troubles.sorted_by(it => (it.machine, it.span.first)) {
+    invariant every it in joined { is_confined(history.tests, it.blamed, it.machine, it.span) }
+
     if edit joined.last() is some(last)
         and last.machine == next.machine
         and last.span.overlaps(next.span) {
@@ -78,9 +84,29 @@ pub fn find_troubles(history: History) -> List<Trouble> {
 }
 
 fn Trouble.take_in(edit self, other: Trouble) {
+  claim @machine == old @machine and @span == (old @span).joined(other.span)
+  claim is_made_of(@blamed, old @blamed, other.blamed)
+
   @span = @span.joined(other.span)
-  for test, positions in other.blamed { @blamed.get_or_insert(test, []).extend(positions) }
+  for test, positions in other.blamed {
+    invariant is_made_of(@blamed, old @blamed, other.blamed)
+
+    @blamed.get_or_insert(test, []).extend(positions)
+  }
+
   @ongoing_on.add_all(other.ongoing_on)
+}
+
+spec fn is_made_of(
+  both: Map<Int, List<Int>>,
+  one: Map<Int, List<Int>>,
+  other: Map<Int, List<Int>>,
+) -> Bool {
+  every test, positions in both {
+    (one.has(test) or other.has(test)) and every at in positions {
+      (one.get(test) is some(own) and own.has(at)) or (other.get(test) is some(own) and own.has(at))
+    }
+  }
 }
 
 // A suite is all the tests of one platform.
@@ -238,6 +264,10 @@ fn blamed_tests(history: History, tests: [Int], machine: Int, span: Span) -> Map
 // that's next to a failure elsewhere.
 fn blamed_runs(test: Test, machine: Int, span: Span) -> List<Int> {
   claim failed_there(test.runs, result, machine, span)
+
+  // A Test has the runs of one platform, so a platform's only machine is never blamed.
+  claim result.is_empty()
+    or any run in test.runs { run.machine != machine and run.outcome == :passed }
 
   passed_elsewhere =
     test.runs_in(span).any(run => run.machine != machine and run.outcome == :passed)

@@ -10,7 +10,9 @@ import ./period_rules {
   are_periods_of, brackets_break, brackets_turn, cover_once, hides_no_long_break, is_counted,
   is_dated, is_honest, is_right, real_count,
 }
-import ./short_breaks { but_for_break, cut_at_breaks, cut_at_builds, hides_no_break }
+import ./short_breaks {
+  but_for_break, cut_at_breaks, cut_at_builds, hides_no_break, is_marked_whole,
+}
 import ./tally { Tally, Verdict, tally_of }
 
 // `onset` has the builds in which the turn may have come. It's none if no turn was seen.
@@ -34,18 +36,67 @@ pub fn periods_of(runs: [Run]) -> List<Period> {
 // Makes a short break of each of these builds that's in a healthy period, and judges each side.
 pub fn with_breaks_in(runs: [Run], periods: [Period], builds: Set<Int>) -> List<Period> {
   proved require is_in_order(runs) and are_periods_of(runs, periods)
+  proved require every build in builds { not happened(runs, :passed, build, build) }
   claim are_periods_of(runs, result)
+  claim every it in result {
+    if it.verdict == :healthy { stays_healthy(runs, it.span, periods, builds) }
+  }
 
   var spans = List<Span>()
-  for period in periods {
+  for at, period in periods {
+    invariant is_chain(runs, spans) and spans.last()?.last == periods.get(at - 1)?.span.last
+    invariant every span in spans { hides_no_long_break(runs, span) }
+    invariant every span in spans {
+      if verdict_in(runs, span) == :healthy {
+        hides_no_break(runs, span) and stays_healthy(runs, span, periods, builds)
+      }
+    }
+
+    prove is_right(runs, periods.get(at - 1), period)
     if period.verdict == :healthy {
-      spans.append(cut_at_builds(runs, period.span, builds).map(piece => piece.span))
+      spans.append(cut_healthy(runs, period.span, builds))
     } else {
+      prove verdict_in(runs, period.span) != :healthy
       spans.push(period.span)
     }
   }
 
   periods_over(runs, spans)
+}
+
+// The span was in a healthy period, and the test failed in none of these builds within it.
+pub spec fn stays_healthy(runs: [Run], span: Span, periods: [Period], builds: Set<Int>) -> Bool {
+  fails_in_none(runs, span, builds) and any it in periods {
+    it.verdict == :healthy and it.span.has(span.first) and it.span.has(span.last)
+  }
+}
+
+spec fn fails_in_none(runs: [Run], span: Span, builds: Set<Int>) -> Bool {
+  every run in runs {
+    run.outcome != :failed or not span.has(run.build) or not builds.has(run.build)
+  }
+}
+
+fn cut_healthy(runs: [Run], span: Span, builds: Set<Int>) -> List<Span> {
+  proved require is_in_order(runs) and is_tight(runs, span) and hides_no_break(runs, span)
+  proved require hides_no_long_break(runs, span) and happened(runs, :passed, span.first, span.last)
+  proved require every build in builds { not happened(runs, :passed, build, build) }
+  claim splits(runs, span, result)
+  claim every it in result { span.has(it.first) and span.has(it.last) }
+  claim every it in result { hides_no_break(runs, it) and hides_no_long_break(runs, it) }
+  claim every it in result {
+    if verdict_in(runs, it) == :healthy { fails_in_none(runs, it, builds) }
+  }
+
+  pieces = cut_at_builds(runs, span, builds)
+  prove every it in pieces { is_marked_whole(runs, it, builds) }
+  prove every it in pieces {
+    not it.is_break or not happened(runs, :passed, it.span.first, it.span.last)
+  }
+
+  prove every it in pieces { not it.is_break or verdict_in(runs, it.span) != :healthy }
+  prove every it in pieces { it.is_break or fails_in_none(runs, it.span, builds) }
+  pieces.map(piece => piece.span)
 }
 
 fn periods_over(runs: [Run], spans: [Span]) -> List<Period> {
@@ -56,6 +107,7 @@ fn periods_over(runs: [Run], spans: [Span]) -> List<Period> {
   }
 
   claim are_periods_of(runs, result)
+  claim spans_of(result) == spans and every it in result { it.verdict == verdict_in(runs, it.span) }
 
   var periods = List<Period>()
   for at, span in spans {

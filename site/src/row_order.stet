@@ -31,5 +31,6 @@ pub fn row_order(
 
   for test in 0..tests.size { order.add(test) }
   wanted = search.trim()
-  order.keys().filter(test => wanted.is_empty() or text_search.contains(tests[test].label(), wanted))
+  order.keys()
+    .filter(test => wanted.is_empty() or text_search.contains(tests[test].label(), wanted))
 }

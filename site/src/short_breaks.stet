@@ -56,6 +56,10 @@ pub fn cut_at_builds(runs: [Run], span: Span, broken: Set<Int>) -> List<Piece> {
     every piece in result { is_uniform(piece, span, real_in(runs, span), broken) }
   }
 
+  claim if is_in_order(runs) {
+    every piece in result { is_marked_whole(runs, piece, broken) }
+  }
+
   claim if is_in_order(runs) and is_tight(runs, span) {
     splits(runs, span, result.map(piece => piece.span))
   }
@@ -124,6 +128,15 @@ fn real_runs(runs: [Run], span: Span) -> List<Run> {
   }
 
   runs_within(runs, span).filter(run => run.outcome != :skipped)
+}
+
+// It's a break if the builds of its real runs are among these, and otherwise none of them is.
+pub spec fn is_marked_whole(runs: [Run], piece: Piece, broken: Set<Int>) -> Bool {
+  every run in runs {
+    run.outcome == :skipped
+      or not piece.span.has(run.build)
+      or broken.has(run.build) == piece.is_break
+  }
 }
 
 spec fn real_in(runs: [Run], span: Span) -> [Run] {

@@ -46,14 +46,30 @@ pub fn sketch_fleet(rows: [(Text, Text, Text, Text)]) -> History {
   recorder.history()
 }
 
-fn record(edit recorder: Recorder, test: Str, platform: Str, letters: Str, machines: [Text], apart: Duration) {
+fn record(
+  edit recorder: Recorder,
+  test: Str,
+  platform: Str,
+  letters: Str,
+  machines: [Text],
+  apart: Duration,
+) {
   new_year = time.parse("2026-01-01T09:00:00Z") else panic("that's a time")
   for number, letter in letters.bytes {
     (build, started) = ("{number}", new_year + apart * number)
     machine = machines[number % machines.size]
     for at, outcome in outcomes_for(letter) {
       attempt = at + 1
-      recorder.add(Report { test, platform, build, attempt, machine, outcome, started, millis: 60_000 })
+      recorder.add(Report {
+        test,
+        platform,
+        build,
+        attempt,
+        machine,
+        outcome,
+        started,
+        millis: 60_000,
+      })
     }
   }
 }

@@ -182,11 +182,7 @@ fn Inquiry.blame_machine(edit self, trouble: Trouble) {
   for test, runs in blamed {
     invariant @blames_only(blamed, old self)
 
-    for run in runs {
-      invariant @blames_only(blamed, old self)
-
-      @blame[(test, run)] = @causes.size
-    }
+    for run in runs { @blame[(test, run)] = @causes.size }
   }
 
   status: Status = if trouble.is_ongoing() { :unmended } else { :over }
@@ -280,14 +276,6 @@ fn Inquiry.blame_parts(edit self, take added: Cause, parts: [Part], history: His
   claim if (old self).is_fair(history.tests) { @is_fair(history.tests) and @excuses_as(old self) }
 
   for part in parts {
-    invariant every (number, position), cause in @blame {
-      (old @blame).get((number, position)) == cause
-        or (cause == @causes.size
-          and added.tests.has(number)
-          and history.tests.get(number)?.runs.get(position) is some(run)
-          and added.span.has(run.build))
-    }
-
     @blame_next_cause(part.test, history.tests[part.test], part.span)
   }
 

@@ -69,8 +69,6 @@ pub fn find_troubles(history: History) -> List<Trouble> {
 
   var joined = List<Trouble>()
   for next in troubles.sorted_by(it => (it.machine, it.span.first)) {
-    invariant every it in joined { is_confined(history.tests, it.blamed, it.machine, it.span) }
-
     if edit joined.last() is some(last)
         and last.machine == next.machine
         and last.span.overlaps(next.span) {

@@ -25,27 +25,6 @@ pub fn periods_of_tests(tests: [Test], runs: [List<Run>]) -> List<List<Period>> 
   periods
 }
 
-// The test failed in this build and didn't pass in it, and yet it's called healthy.
-spec fn fails_while_healthy(runs: [Run], periods: [Period], build: Int) -> Bool {
-  happened(runs, :failed, build, build)
-    and not happened(runs, :passed, build, build)
-    and any it in periods { it.verdict == :healthy and it.span.has(build) }
-}
-
-// That's never so on both of these platforms in one build.
-pub spec fn share_no_break(
-  runs: [Run],
-  periods: [Period],
-  other_runs: [Run],
-  other_periods: [Period],
-) -> Bool {
-  opaque
-  every build: Int {
-    not fails_while_healthy(runs, periods, build)
-      or not fails_while_healthy(other_runs, other_periods, build)
-  }
-}
-
 // The builds in which a test had a lone failure, and didn't pass.
 fn lone_builds(runs: [Run], periods: [Period]) -> List<Int> {
   proved require is_in_order(runs)
@@ -54,11 +33,7 @@ fn lone_builds(runs: [Run], periods: [Period]) -> List<Int> {
   }
 
   var builds = List<Int>()
-  for done, period in periods {
-    invariant every build: Int {
-      builds.has(build) == fails_while_healthy(runs, periods[..done], build)
-    }
-
+  for period in periods {
     if period.verdict == :healthy { builds.extend(builds_without_pass(runs, period.span)) }
   }
 
@@ -108,6 +83,7 @@ fn shared_builds(tests: [Test], builds: [List<Int>]) -> List<Set<Int>> {
     }
   }
 
+  // For each name and build, these are the platforms that have it.
   var holders = Map<(Text, Int), Set<Int>>()
   for number, test in tests {
     invariant every key: (Text, Int) {
@@ -153,6 +129,29 @@ fn shared_with_others(
   }
 
   shared
+}
+
+// The rest is for proofs alone.
+
+// The test failed in this build and didn't pass in it, and yet it's called healthy.
+spec fn fails_while_healthy(runs: [Run], periods: [Period], build: Int) -> Bool {
+  happened(runs, :failed, build, build)
+    and not happened(runs, :passed, build, build)
+    and any it in periods { it.verdict == :healthy and it.span.has(build) }
+}
+
+// That's never so on both of these platforms in one build.
+pub spec fn share_no_break(
+  runs: [Run],
+  periods: [Period],
+  other_runs: [Run],
+  other_periods: [Period],
+) -> Bool {
+  opaque
+  every build: Int {
+    not fails_while_healthy(runs, periods, build)
+      or not fails_while_healthy(other_runs, other_periods, build)
+  }
 }
 
 spec fn holds(holders: Map<(Text, Int), Set<Int>>, key: (Text, Int), test: Int) -> Bool {

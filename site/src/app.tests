@@ -1,6 +1,6 @@
 import test_tabs { BrowserTab, css, open_tab }
 import ./shop { open_with, shop }
-import ./sketches { passes, sketch }
+import ./sketches { from_build, on_three_platforms, passes, sketch }
 
 with test_tabs
 
@@ -17,6 +17,15 @@ test "the page opens on the sample's whole year, and zooms down to a few builds"
 test "nothing that someone does at random breaks the page" {
   set_time_limit(120s)
   open_with(shop()).run_random_steps(60)
+}
+
+test "nor does it with platforms" {
+  set_time_limit(120s)
+  open_with(on_three_platforms([
+    ("a", "mac", from_build(101, "x")),
+    ("a", "win", from_build(101, "x")),
+    ("b", "win", from_build(151, "r".repeat(50))),
+  ])).run_random_steps(40)
 }
 
 // The blank between the carpet's help line and the table, in pixels.

@@ -8,9 +8,15 @@ import ./threads { threads_of }
 
 const many = 200_000
 
-data Shape { tests: Int = 1, builds: Int = 1, attempts: Int = 1, machines: Int = 1 }
+data Shape {
+  tests: Int = 1,
+  builds: Int = 1,
+  attempts: Int = 1,
+  machines: Int = 1,
+  platforms: Int = 0,
+}
 
-// The machines take turns by the run.
+// The machines take turns by the run. Any platforms take the place of the tests, under one name.
 fn history_of(shape: Shape, is_failure: fn(Int, Int) -> Bool) -> History {
   new_year = time.parse("2026-01-01T09:00:00Z") else panic("that's a time")
   var recorder = Recorder(), turn = 0
@@ -18,9 +24,16 @@ fn history_of(shape: Shape, is_failure: fn(Int, Int) -> Bool) -> History {
     for attempt in 1..=shape.attempts {
       for place in 0..shape.tests {
         (test, build, machine) = ("{place}", "{number}", "{turn % shape.machines}")
+        platform = if shape.platforms == 0 {
+          ""
+        } else {
+          "{(number * shape.tests + place) % shape.platforms}"
+        }
+
         turn += 1
         recorder.add(Report {
-          test,
+          test: if shape.platforms == 0 { test } else { "only" },
+          platform,
           build,
           attempt,
           machine,
@@ -61,4 +74,15 @@ test "so is one in which a very flaky test has thousands of long breaks" {
   diagnosis = diagnose(history)
   expect diagnosis.causes.count(cause => cause.kind == :broken) == many / 50
   expect threads_of(history, diagnosis)[0].stitches.all(stitch => stitch.ink == :unreliable_pass)
+}
+
+test "so is one in which a test fails once on a great many platforms" {
+  shape = Shape { tests: many / 4, builds: 4, platforms: many / 4 }
+  causes = diagnose(history_of(shape, (build, _) => build == 3)).causes
+  expect causes.map(cause => (cause.kind, cause.unmended_on.size)) == [(:broken, many / 4)]
+}
+
+test "so is one in which each build has a platform of its own, with two machines" {
+  shape = Shape { builds: many / 2, attempts: 2, machines: 2, platforms: many / 2 }
+  expect diagnose(history_of(shape, (_, _) => false)).causes.is_empty()
 }

@@ -2,7 +2,9 @@
 import ./diagnosis_rules {
   has_no_repeats, is_among, is_excused, is_fair, lists_all, lists_the_failures, own_runs,
 }
-import ./groups { Group, Part, Spell, group_spells, join_platforms, percent_together }
+import ./groups {
+  Group, Part, Spell, group_spells, is_mended_with_its_parts, join_platforms, percent_together,
+}
 import ./history { History, Run, Span, Test, has_recent_row, is_in_order, runs_within }
 import ./machines { Trouble, find_troubles, is_confined }
 import ./period_rules { are_periods_of }
@@ -133,6 +135,8 @@ fn Inquiry.unexplained_runs(self, number: Int, test: Test) -> List<Run> {
 
 // An unreliable spell lasts until the test is healthy, through any breaks and changes of rate.
 fn spells_of(test: Int, runs: [Run], periods: [Period]) -> List<Spell> {
+  claim every it in result { is_mended_with_its_parts(it) }
+
   var spells = List<Spell>(), unreliable: Int? = none
   for at, period in periods {
     Period { verdict, span, onset, .. } = period

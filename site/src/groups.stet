@@ -102,7 +102,7 @@ spec fn Spell.has_parts_of(self, other: Spell) -> Bool {
   @verdict == other.verdict and every part in other.parts { @parts.has(part) }
 }
 
-spec fn is_mended_with_its_parts(spell: Spell) -> Bool {
+pub spec fn is_mended_with_its_parts(spell: Spell) -> Bool {
   (spell.mended_by is not none) == every part in spell.parts { part.is_mended }
 }
 

@@ -24,12 +24,12 @@
 .stakes li { margin: 0; border-bottom: 1px solid var(--border) }
 .stakes label {
   display: grid;
-  grid-template-columns: auto minmax(0, 1fr) auto;
+  grid-template-columns: auto minmax(0, 1fr) fit-content(50%);
   gap: 0 0.6rem;
   width: auto;
   padding: 0.45rem 0;
 }
-.stakes .kind { grid-area: 1 / 3 }
+.stakes .kind { grid-area: 1 / 3; text-align: end }
 .stakes b { grid-area: 1 / 2; font-weight: 600; overflow-wrap: anywhere }
 .stakes small, .stakes .platforms { grid-column: 2 / 4 }
 .stakes .platforms { font-size: 0.85rem; font-weight: 400; overflow-wrap: anywhere }

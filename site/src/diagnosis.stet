@@ -40,6 +40,8 @@ pub data Cause {
   unreported_on: List<Text> = [],
 }
 
+pub fn Cause.is_ongoing(self) -> Bool { @status == :unmended }
+
 // `run` is a position among the test's runs, and `cause` is one among the Diagnosis's causes.
 pub data Failure { test: Int, run: Int, build: Int, attempt: Int, cause: Int }
 

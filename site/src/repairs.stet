@@ -2,6 +2,7 @@
 //
 // Taking the best single repair, and then the next, isn't enough: two causes that fail side by side
 // save nothing until both are repaired. So this searches the combinations, by branch and bound.
+import ./diagnosis { Cause }
 import ./reruns { Rerun, are_distinct, bill_for }
 
 // `is_best` is false if the search gave up before it had ruled out every other choice.
@@ -32,6 +33,28 @@ pub fn best_plan(reruns: [Rerun], most: Int, effort: Int = 200_000) -> Plan {
   needed = search.best.causes.filter(cause => saved.any(rerun => rerun.causes.has(cause)))
   prove every it in reruns { it.is_saved_by(needed) == it.is_saved_by(search.best.causes) }
   Plan { causes: needed, saved_millis: saved.sum(it => it.millis), is_best: search.best.is_best }
+}
+
+// The same, from among the causes that are "not mended".
+pub fn best_ongoing_plan(reruns: [Rerun], causes: [Cause], most: Int) -> Plan {
+  claim if bill_for(reruns, result.causes) returns bill { result.saved_millis == bill.saved_millis }
+  claim result.causes.size <= max(most, 0) and are_distinct(result.causes)
+
+  // Nobody is sent to a fault that's over.
+  claim every cause in result.causes { causes.get(cause)?.status == :unmended }
+
+  best_plan(within_reach(reruns, causes), most)
+}
+
+// A rerun with anything else behind it is out of reach, since that would stay unrepaired.
+fn within_reach(reruns: [Rerun], causes: [Cause]) -> List<Rerun> {
+  reruns.filter(rerun => rerun.causes.all(cause => causes[cause].is_ongoing()))
+}
+
+pub fn ongoing_among(picked: [Int], causes: [Cause]) -> List<Int> {
+  claim result == picked.filter(cause => causes.get(cause)?.status == :unmended)
+
+  picked.filter(cause => causes[cause].is_ongoing())
 }
 
 fn prizes_of(reruns: [Rerun]) -> List<Prize> {

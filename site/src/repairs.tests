@@ -1,3 +1,5 @@
+import ./diagnosis { Status }
+import ./history { Span }
 import ./reruns { bill_for }
 
 type Budget = Int where 0 <= it <= 5
@@ -59,4 +61,39 @@ test "a search with little effort is either right, or says that it gave up" (
   if hurried.is_best {
     expect hurried.saved_millis == best_plan(reruns, most).saved_millis
   }
+}
+
+// Cause n has the nth status, and any further ones up to 7 are unmended.
+fn causes_with(statuses: [Status]) -> List<Cause> {
+  List.filled_by(8, at => Cause {
+    kind: :broken,
+    tests: [at],
+    span: Span { first: 0, last: 0 },
+    status: statuses.get(at) else :unmended,
+  })
+}
+
+test "a rerun with a mended cause behind it is no reason to pick another" {
+  causes = causes_with([:unmended, each(Status.over, Status.no_longer_reported)])
+  expect best_ongoing_plan(tangled, causes, 3)
+    == Plan { causes: [0, 2], saved_millis: 55, is_best: true }
+  expect best_ongoing_plan([rerun(40, [1, 2])], causes, 3).causes.is_empty()
+  expect ongoing_among([2, 1, 0], causes) == [2, 0]
+}
+
+test "a plan of what's going on saves as much as the best choice of such causes" (
+  drawn: List<(u8, u8, u8)>,
+  statuses: List<Status>,
+  most: Budget,
+) {
+  reruns = drawn.map(((millis, a, b)) => rerun(millis, causes_in(a & b)))
+  causes = causes_with(statuses)
+  choices = List.filled_by(256, bits => causes_in(bits)).filter(choice => {
+    choice.size <= most and choice.all(cause => causes[cause].status == :unmended)
+  })
+
+  plan = best_ongoing_plan(reruns, causes, most)
+  expect plan.is_best and choices.has(plan.causes.sorted())
+  expect plan.saved_millis == bill_for(reruns, plan.causes).saved_millis
+  expect choices.map(choice => bill_for(reruns, choice).saved_millis).max() == plan.saved_millis
 }

@@ -1,6 +1,6 @@
 // The repairs that would have saved the most between the cursors, or any that someone picks.
 import ./cursors
-import ./repairs { Stake, best_plan, stakes_in }
+import ./repairs { Stake, best_ongoing_plan, best_plan, ongoing_among, stakes_in }
 import ./reruns { bill_for }
 import ./results
 import ./words { cause_title, counted, duration_text, percent_text, platforms_text, standing_text }
@@ -15,9 +15,15 @@ type Choice = best(count: Int) | own(causes: List<Int>)
 const first_choice = Choice.best(3)
 
 var choice = first_choice
+var is_only_ongoing = false
 
 // The plan at position n has up to n + 1 repairs.
-live plans = List.filled_by(most_repairs, at => best_plan(cursors.between, at + 1))
+live plans = List.filled_by(most_repairs, at => if @is_only_ongoing {
+  best_ongoing_plan(cursors.between, results.diagnosis.causes, at + 1)
+} else {
+  best_plan(cursors.between, at + 1)
+})
+
 live bill = bill_for(cursors.between, @repaired)
 
 pub live repaired = match @choice {
@@ -25,7 +31,21 @@ pub live repaired = match @choice {
   :own(causes) => causes
 }
 
-pub fn reset() { @choice = first_choice }
+pub fn reset() {
+  @choice = first_choice
+  @is_only_ongoing = false
+}
+
+fn set_only_ongoing(is_on: Bool) {
+  @is_only_ongoing = is_on
+  if is_on and @choice is :own(picked) {
+    @choice = :own(ongoing_among(picked, results.diagnosis.causes))
+  }
+}
+
+fn is_offered(cause: Int) -> Bool {
+  not @is_only_ongoing or results.diagnosis.causes[cause].is_ongoing()
+}
 
 fn toggle(cause: Int) {
   others = @repaired.filter(other => other != cause)
@@ -35,6 +55,10 @@ fn toggle(cause: Int) {
 pub view Repairs() {
   live unexplained = cursors.between.count(rerun => rerun.causes.is_empty())
 
+  <label>
+    <input type="checkbox" checked={@is_only_ongoing} on.change={set_only_ongoing(checked)}/>
+    "Only what's still going on"
+  </label>
   if cursors.between.is_empty() {
     <p class="empty">"Nothing was rerun between the cursors."</p>
   } else {
@@ -86,10 +110,13 @@ view Stakes() {
   var shows_all = false
 
   // A cause that's picked stays in the list when the cursors leave it, so that it can be unpicked.
-  live found = stakes_in(cursors.between)
+  live found = stakes_in(cursors.between).filter(stake => is_offered(stake.cause))
   live idle = @repaired.filter(cause => not @found.any(stake => stake.cause == cause))
   live stakes = @found + @idle.map(cause => Stake { cause })
 
+  if @is_only_ongoing and @stakes.is_empty() {
+    <p class="empty">"Nothing that's still going on was behind these reruns."</p>
+  }
   <ul class="stakes">
     for at, stake in @stakes {
       if @shows_all or at < short_list or @repaired.has(stake.cause) { <StakeRow stake={stake}/> }

@@ -16,6 +16,8 @@ type Search { best: Plan, effort_left: Int }
 // `effort` limits how many prizes are looked at, so that a tangled history can't freeze the page.
 pub fn best_plan(reruns: [Rerun], most: Int, effort: Int = 200_000) -> Plan {
   claim if bill_for(reruns, result.causes) returns bill { result.saved_millis == bill.saved_millis }
+  claim result.saved_millis
+    == reruns.filter(it => it.is_saved_by(result.causes)).sum(it => it.millis)
   claim result.causes.size <= max(most, 0) and are_distinct(result.causes)
 
   // Nobody is asked for a repair that has no part in the saving.
@@ -43,12 +45,28 @@ pub fn best_ongoing_plan(reruns: [Rerun], causes: [Cause], most: Int) -> Plan {
   // Nobody is sent to a fault that's over.
   claim every cause in result.causes { causes.get(cause)?.status == :unmended }
 
-  best_plan(within_reach(reruns, causes), most)
+  plan = best_plan(reruns.filter(rerun => is_within_reach(rerun, causes)), most)
+  proof nothing_within_reach_is_lost(reruns, causes, plan.causes)
+  plan
 }
 
 // A rerun with anything else behind it is out of reach, since that would stay unrepaired.
-fn within_reach(reruns: [Rerun], causes: [Cause]) -> List<Rerun> {
-  reruns.filter(rerun => rerun.causes.all(cause => causes[cause].is_ongoing()))
+fn is_within_reach(rerun: Rerun, causes: [Cause]) -> Bool {
+  rerun.causes.all(cause => causes[cause].is_ongoing())
+}
+
+// Leaving those out changes nothing of what any choice of "not mended" causes would save.
+pub proof fn nothing_within_reach_is_lost(reruns: [Rerun], causes: [Cause], repaired: [Int]) {
+  require every it in reruns { is_within_reach(it, causes) returns _ }
+  require every cause in repaired { causes.get(cause)?.status == :unmended }
+  claim identical(
+    reruns.filter(it => is_within_reach(it, causes)).filter(it => it.is_saved_by(repaired)),
+    reruns.filter(it => it.is_saved_by(repaired)),
+  )
+
+  if reruns.size > 0 {
+    nothing_within_reach_is_lost(reruns[..reruns.size - 1], causes, repaired)
+  }
 }
 
 pub fn ongoing_among(picked: [Int], causes: [Cause]) -> List<Int> {

@@ -1,4 +1,5 @@
 // The standing of each cause in Repairs, and the box that keeps only what's still going on.
+import random
 import test_tabs { BrowserTab, css, open_tab }
 import ./history { History }
 import ./results_file { write_results }
@@ -236,4 +237,27 @@ test "the sample with platforms no longer sends anyone to the fault that was men
   expect picked(tab) == "net/reconnect | files/locking and files/symlinks | db/migrate and db/pool"
   tab.click(box)
   expect picked(tab) == "net/reconnect | files/locking and files/symlinks"
+}
+
+test "whatever is clicked, with the box on all that's ticked is not mended" {
+  set_time_limit(120s)
+  tab = open_with(four_faults())
+  var rng = random.new(20), is_on = false
+  for _ in 0..80 {
+    titles = tab.texts(css(".stakes b"))
+    match rng.below(5) {
+      0 => {
+        tab.click(box)
+        is_on = not is_on
+      }
+      1 => tab.click("Best {rng.below(5) + 1}")
+      2 => tab.press_in("Start cursor", ["shift+right", "shift+right", "home"][rng.below(3)])
+      else => if not titles.is_empty() { pick(tab, titles[rng.below(titles.size)]) }
+    }
+
+    // The count would show a tick that's hidden.
+    ticked = tab.texts(css(".stakes :checked + b"))
+    expect tab.is_checked(box) == is_on and saving(tab).starts_with("{ticked.size} repair")
+    if is_on { expect ticked.all(title => title == "b" or title == "c") }
+  }
 }

@@ -97,3 +97,14 @@ test "a plan of what's going on saves as much as the best choice of such causes"
   expect plan.saved_millis == bill_for(reruns, plan.causes).saved_millis
   expect choices.map(choice => bill_for(reruns, choice).saved_millis).max() == plan.saved_millis
 }
+
+test "a tangle makes the search give up, and say so, only while it's not mended" {
+  status = each(Status.unmended, Status.over)
+  causes = List.filled_by(40, at => causes_with([if at == 0 { :unmended } else { status }])[0])
+  var reruns: List<Rerun> = [rerun(1, [0])]
+  for one in 1..40 {
+    for other in 1..one { reruns.push(rerun(10, [one, other])) }
+  }
+
+  expect best_ongoing_plan(reruns, causes, 5).is_best == (status == :over)
+}

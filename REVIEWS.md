@@ -1,0 +1,82 @@
+# Reviews
+
+## 9 January 2027, at dc89a50
+
+I drove the built page in Chromium with files of my own. I tried some 20 odd CSV files, drawn fleets with
+one bad machine, the same rows in another order, nightly platforms, and lone failures in the carpet's
+corners, on a phone too. On 40 drawn files, Best 1 to 5 matched trying every choice, with the box on and
+off. A million rows opened in 4 s, and 550,000 rows of 10,000 flaky tests in 7 s. Nothing panicked.
+
+Below, builds are named 1 to 200, a day apart from 1 January 2026, and every row takes 60 seconds. Where
+nothing else is said, a test passes attempt 1 of each build on each machine. "The box" is "Only what's
+still going on".
+
+### Bugs, worst first
+
+**1. A machine that's still failing is called mended if the last build skips its test.**
+
+- Input: machines elm and oak, and tests a and b1 to b100. On elm, a fails attempt 1 and passes attempt 2
+  in every odd build. On oak, each bN does that once, in build 2N. Then add build 201, in which a is
+  skipped on both machines and the other tests pass.
+- Right: elm is "One machine · not mended", and with the box on saves 1 h 40 min. The page says just that
+  without build 201, and also if a passes in build 201. SPEC.md never treats a skip as a pass, and here a
+  skip counts for more than a pass does.
+- Seen: elm is just "One machine", so it's over. With the box on, Repairs says "Nothing that's still going
+  on was behind these reruns", though elm is behind 100 of the 200, the last in build 199.
+- It needs no skip if tests are shared out among machines. I drew 20 files of 400 builds, with each of 200
+  tests on one of 4 machines at random. One test failed half of its runs on one machine, right to the end,
+  and the others 3 runs in 1,000 anywhere. In 9 of the 20, that machine's trouble was given as over.
+
+**2. One unbroken trouble on a machine becomes many repairs, and most of it is put down to the test.**
+
+- Input: test a, on elm and oak. On elm it fails attempts 1 and 2 in all 200 builds. On oak it fails
+  attempt 1 and passes attempt 2 in builds 30, 60, and so on to 180.
+- Right: one finding and one repair for elm, not mended, behind about 200 reruns. Elm failed 400 of 400
+  runs and oak 6 of 206, and README.md blames a machine whose runs of one test "fail far more often than
+  the other machines' do". Without oak's six failures the page gives that one repair, of 3 h 20 min.
+- Seen: seven findings for elm, each "not mended", of 8 to 17 days, with three weeks between them in which
+  elm never passed. The other 133 reruns go to "a · Unreliable", which is given as over. With the box on,
+  Best 3 is elm, elm and elm, and saves 35 min of 3 h 26 min, or 17%.
+- If oak fails in every 20th build instead, elm's trouble is dated "1 Jan – 8 Jan", and is behind 8 reruns.
+
+**3. The order of the rows changes the findings, and so do another platform's rows.**
+
+- Input: test a, on elm, oak and ash. On elm it fails attempt 1 of every build. On oak it fails attempt 1
+  and passes attempt 2 in builds 195 and 198. Write all of elm's rows, then oak's, then ash's. Then write
+  the same rows with ash's before oak's.
+- Right: the same answer from both files, since they hold the same results.
+- Seen: the first has a finding "a · Unreliable · not mended", and Best 1 saves 100%. The second has no
+  such finding, a is a "Lone failure", and Best 1 saves 0%.
+- Put the first file's rows on platform py3, and the answer is the first. Now put rows above them in which
+  a always passes on py2, on elm and ash, and py3 gets the second answer. README.md says that a platform's
+  machines are compared "just as if the file had no other".
+- Reversing the rows changed the findings or the saving in 11 of 30 drawn files with a bad machine.
+
+**4. One test's break on two platforms is split in two, and half of it is joined to another test's.**
+
+- Input: on linux, a fails attempts 1 and 2 in builds 191 to 200, and b does so in 195 and 196 only. On
+  win, a has rows only in every fifth build, and fails attempts 1 and 2 in 195 and 200. There's no b on win.
+- Right: a is one finding and one repair, on linux and win, and b is another, which is mended. On win, a
+  failed in just those of its builds in which it failed on linux, and README.md says "One fault is one
+  finding and one repair, however many platforms it hits". If b always passes, the page does join them.
+  This isn't the ticket's exception, since both turns were seen.
+- Seen: "a", on linux, and "a and b", on linux and win, both "Broken · not mended". So with the box on,
+  volunteers are sent to b, which has passed since build 197, and repairing a takes two ticks.
+
+### For the owner to decide
+
+I saw each of these, and README.md allows them, but they could hurt.
+
+- **A machine can stay "not mended" for good.** Elm fails a in builds 31 to 60, and then elm is retired,
+  or a is deleted while elm passes b for 140 builds. With the box on, elm is still the best repair.
+- **One pass after a long break ends a flaky spell.** A test fails and then passes in every third build
+  from 51, is broken in 190 to 199, and passes in 200. With the box on, nothing is "still going on".
+- **A fault that's over hides the worth of one that isn't.** Test a is broken from 101 to the end, and b
+  in 90 to 189. With the box on, a is "Behind 100 reruns" but saves 11 min, or 6%.
+- **Builds that start at the same time go in order of name.** With bare dates and hashes for names, the
+  day's builds c771 (failed), e02b (failed) and 1b44 (passed) raise the alarm for a test that was mended.
+  In the same way e771 (passed), c02b (failed) and 1b44 (failed) raise none. There's no warning, and
+  README.md doesn't say how ties go.
+- **A test that always fails on two machines of five** is "Unreliable", and neither machine is named.
+- **"A better one may exist" shows only for the chosen Best.** With 40 tests that each fail 1 build in 10,
+  over 3,000 builds, the search gives up on Best 4 and 5. Their percentages show without it under Best 3.

@@ -80,3 +80,67 @@ I saw each of these, and README.md allows them, but they could hurt.
 - **A test that always fails on two machines of five** is "Unreliable", and neither machine is named.
 - **"A better one may exist" shows only for the chosen Best.** With 40 tests that each fail 1 build in 10,
   over 3,000 builds, the search gives up on Best 4 and 5. Their percentages show without it under Best 3.
+
+## 9 January 2027, again, at b0e1bea
+
+I looked where the review above didn't, with the built page in Chromium: changes of rate, the Test panel,
+the table, the cursors and the zoom. In some 5,000 random clicks, drags, keys, searches and changes of
+file, nothing panicked, and the table's counts and the time between the cursors matched my own. In 9,840
+drawn histories, no break was cut in two, began late or was mended without a pass. With up to a million
+rows, 20,000 tests or 15,000 machines, no click that I timed took a second. I also tried long names, and
+dates from the year 1 to 9999.
+
+Below, builds are numbered from 1 and begin on 1 January 2026, on one machine, and every row takes 60
+seconds. A test "flakes" if it fails attempt 1 and passes attempt 2, and otherwise it passes attempt 1.
+
+### Bugs, worst first
+
+**1. A sixfold change in a test's failure rate is missed, so a flaky test is called healthy, or a
+repaired one "not mended".**
+
+- Input: 5,000 builds, an hour apart. Test a flakes in every 64th build up to 4,800, and then in every 10th.
+- Right: healthy, and then "Unreliable · not mended" from about build 4,800. SPEC.md says that the page
+  "finds where each test's failure rate changed". It went from 75 of 4,875 runs, which README.md calls
+  healthy, to 20 of 220. The page does find it if the early flakes are in every 80th build.
+- Seen: one healthy period, no finding, and 95 lone failures. With the box on, Repairs says "Nothing that's
+  still going on was behind these reruns". With the cursors round the last 200 builds, the table has a as
+  "healthy", with a failure rate of 9%.
+- The other way round: a flakes in every 10th build up to 1,000, and then in every 60th. That's healthy for
+  the last 4,000 builds, but the page has one period, "Unreliable · not mended", and offers it with the box on.
+- README.md says that statistics can be wrong, but this isn't bad luck. Every 7th build for 1,000 builds,
+  and then every 2nd for 1,000, is one period too. I drew 40 tests of 2,000 builds for each of three changes
+  halfway, in the chance of a flake. From 3% to 10% was one period in 35 of them, from 15% to 40% in 35,
+  and from 1.5% to 10% in 14.
+
+**2. A test with a steady failure rate is usually told that its rate changed, if that rate is about 12%.**
+
+- Input: 40 tests over 2,000 builds, each of which flakes at random in 12% of them, from first to last.
+- Right: one unreliable period each, but for a rare mistake. At 5% and at 25%, all 40 get just that.
+- Seen: the Test panel says "Its rate changed around build …" for 35 of the 40, and for 27 over 900 builds.
+  So it sends volunteers to builds in which nothing happened.
+
+**3. The Test panel's table of machines vanishes once a test has broken three times.**
+
+- Input: 200 builds, a day apart, each on both elm and oak. On both, a fails attempts 1 and 2 in builds 40
+  to 49, 80 to 89 and 120 to 129. In a window 1,400 pixels wide, click a's name.
+- Right: below its seven periods, the table of its passes and failures on each machine, as there is with
+  one break, or in a window 900 wide. Nothing else on the page gives those counts.
+- Seen: the table is 0 pixels high, and scrolling the panel to its end shows none of it. It's the same at
+  1,920 and 2,560 wide. Even in the sample it's cut short for sync/conflicts and three other tests.
+
+### For the owner to decide
+
+I saw each of these, and README.md allows them, but they could hurt. Builds are a day apart, and there are
+200 unless it says otherwise.
+
+- **An open break can be named after a test that's mended.** Tests t0 to t29 fail both attempts of build
+  50, and only t29 goes on failing. The alarm says "1 test still broken", and leads to "t0 and 29 more ·
+  Broken · not mended". Neither that finding nor Repairs says which one it is.
+- **Tests that always fail together aren't grouped if it's rare.** Six tests all flake in every 60th of
+  1,200 builds. Findings is empty, and Repairs says "0 repairs would have saved 0 s" of the 2 h.
+- **A break that's first seen after skips is a second repair.** Test a fails both attempts of every build
+  from 50, on linux and win. Before that it passed on linux, and was skipped on win. That's two findings,
+  and each "Saves nothing alone", though they failed in the very same attempts.
+- **A sideways scroll on the carpet can close the file.** At the carpet's left end, I sent a wheel event of
+  300 pixels left and 100 down, and then clicked. Chromium went back a page, and Forward gave the sample.
+  It doesn't happen if the scroll is exactly level. I had no real trackpad to try.

@@ -1,8 +1,9 @@
 // Changes of a test's failure rate, which should be found when they're real and seldom otherwise.
 import random
 import test_tabs { css }
+import ./change_points { steady_stretches }
 import ./diagnosis { diagnose }
-import ./history { History }
+import ./history { History, Outcome, Run }
 import ./shop { open_with, text_of }
 import ./sketches { passes, sketch }
 
@@ -57,4 +58,84 @@ test "few tests that flake at a steady rate have more than one period" {
 test "most tests whose rate changes halfway have more than one" {
   (before, after) = each((0.03, 0.1), (0.15, 0.4))
   expect cut_of_forty(before, after, 1) >= 34
+}
+
+// What a test does in a build that goes wrong, on each of so many machines at once.
+table Flake | attempts: List<Outcome> | machines: Int {
+  once      | [:failed]               | 1
+  twice     | [:failed, :failed]      | 1
+  rerun     | [:failed, :passed]      | 1
+  on_three  | [:failed, :passed]      | 3
+}
+
+fn runs_with(flake: Flake, goes_wrong: [Bool]) -> List<Run> {
+  var runs = List<Run>()
+  for build, is_wrong in goes_wrong {
+    outcomes: List<Outcome> = if is_wrong { flake.attempts } else { [:passed] }
+    for at, outcome in outcomes {
+      for machine in 0..flake.machines {
+        runs.push(Run { build, attempt: at + 1, machine, outcome, millis: 0 })
+      }
+    }
+  }
+
+  runs
+}
+
+// How many of the drawn tests the statistics cut. Each half has its own percentage of flakes.
+fn cut_among(tests: Int, flake: Flake, builds: Size, before: F64, after: F64) -> Int {
+  var rng = random.new(builds + (1000.0 * before + after).to_int_clamped(0, 1_000_000)), cut = 0
+  for _ in 0..tests {
+    goes_wrong = List.filled_by(
+      builds,
+      at => rng.chance((if at < builds / 2 { before } else { after }) / 100.0),
+    )
+    if steady_stretches(runs_with(flake, goes_wrong)).size > 1 { cut += 1 }
+  }
+
+  cut
+}
+
+test "a steady chance is seldom cut, whatever it is and however the test fails" {
+  set_time_limit(120s)
+  flake = each(Flake.once, :twice, :rerun, :on_three)
+  percent = each(1.0, 2.0, 3.5, 7.0, 10.0, 15.0, 25.0, 35.0, 50.0, 70.0, 90.0)
+  expect cut_among(40, flake, 1000, percent, percent) <= 4
+}
+
+test "a chance that triples or falls to a third is nearly always found, whatever it was" {
+  set_time_limit(120s)
+  flake = each(Flake.once, :twice, :rerun, :on_three)
+  low = each(4.0, 7.0, 10.0, 15.0, 22.0, 30.0)
+  (before, after) = each((low, 3.0 * low), (3.0 * low, low))
+  expect cut_among(20, flake, 2000, before, after) >= 17
+}
+
+type Gap = Int where 2 <= it <= 100
+
+fn every_nth(gap: Size, times: Size) -> List<Bool> {
+  List.filled_by(gap * times, at => at % gap == gap - 1)
+}
+
+test "flakes at even gaps are one stretch, until the gap changes threefold or more" (
+  flake: Flake,
+  before: Gap,
+  after: Gap,
+) {
+  runs = runs_with(flake, every_nth(before, 80) + every_nth(after, 80))
+  turns = steady_stretches(runs)[1..].map(span => span.first)
+  if before == after { expect turns.is_empty() }
+  if max(before, after) >= 3 * min(before, after) {
+    expect turns.size == 1 and (turns[0] - 80 * before).abs() <= max(before, after)
+  }
+}
+
+test "a very long history has just its own changes, however near its rates are" {
+  set_time_limit(120s)
+  (before, after) = each((10.0, 13.0), (31.0, 27.0), (1.5, 2.5))
+  var rng = random.new(3)
+  goes_wrong =
+    List.filled_by(100_000, at => rng.chance((if at < 50_000 { before } else { after }) / 100.0))
+  turns = steady_stretches(runs_with(:once, goes_wrong))[1..].map(span => span.first)
+  expect turns.size == 1 and (turns[0] - 50_000).abs() <= 2000
 }

@@ -1,28 +1,42 @@
 // Finds where a failure rate changed.
 //
-// Each build is given one of a few rates. A rate costs more the worse it explains that build, and
-// each change of rate costs a toll. Viterbi's algorithm finds the cheapest choice for all builds.
+// Each build is given one of a ladder of rates. A rate costs more the worse it explains that build,
+// and each change of rate costs a toll. Viterbi's algorithm finds the cheapest choice for all
+// builds. A change is kept if it's still worth its toll with each side at its own exact rate.
 import ./division { comes_next, divides, ends_by, is_chain, really_ran }
 import ./history { Run, Span, happened, is_in_order }
-import ./tally { Tally }
+import ./tally { Tally, evidence_of_difference, sum_of }
 
 // What happened in one build in which the test really ran.
 pub data Sighting { build: Int, tally: Tally }
 
-data Model { rates: List<F64>, toll: F64 }
+// What a pass and a failure cost at one rate.
+data Level { pass: F64, failure: F64 }
+
+data Model { levels: List<Level>, toll: F64 }
+
+// The tallies from this position on that have one rate, and their sum.
+data Stretch { start: Int, tally: Tally }
+
+// The time that the search takes grows with this.
+const most_steps = 64
+
+// The ladder has just one rate below this. All such rates are healthy, and a choice among them
+// would let a healthy stretch take in the first failure of a bad one.
+const lowest_step = 0.01
 
 // Each stretch begins and ends with a build in which the test really ran.
 pub fn steady_stretches(runs: [Run]) -> List<Span> {
   claim if is_in_order(runs) { divides(runs, result) }
 
   sightings = sightings_of(runs)
-  levels = cheapest_levels(sightings, model_for(sightings))
+  turns = turns_in(sightings.map(sighting => sighting.tally))
   var spans = List<Span>()
   for at, sighting in sightings {
     invariant spans.last()?.last == sightings.get(at - 1)?.build
     invariant if is_in_order(runs) { is_chain(runs, spans) }
 
-    if at > 0 and levels[at] == levels[at - 1] {
+    if at > 0 and not turns.has(at) {
       spans[spans.size - 1].last = sighting.build
     } else {
       spans.push(Span { first: sighting.build, last: sighting.build })
@@ -64,40 +78,107 @@ pub fn sightings_of(runs: [Run]) -> List<Sighting> {
   sightings
 }
 
-// A longer history has more chances for a coincidence, so its toll is higher. The toll is always a
-// little more than one failure costs at the lowest rate, so one failure never makes a change.
-fn model_for(sightings: [Sighting]) -> Model {
-  length = F64(sightings.sum(sighting => sighting.tally.total()).clamp(10, 500))
-  Model { rates: [1.0 / length, 0.05, 0.2, 0.5, 0.85, 1.0], toll: length.ln() + 0.5 }
+// The positions of the builds that begin a new rate.
+fn turns_in(builds: [Tally]) -> Set<Int> {
+  whole = sum_of(builds)
+  if whole.failures == 0 or whole.passes == 0 { return Set() }
+  model = model_for(whole.total())
+  starts = starts_in(builds, Model { ..model, toll: model.toll * failures_per_flake(builds) })
+
+  // Each flake brings a pass along with it, which hides much of a change among the runs. So each
+  // stretch is searched again, for a change in how many of its builds have a failure at all.
+  marks =
+    builds.map(it => if it.failures > 0 { Tally { failures: 1 } } else { Tally { passes: 1 } })
+  var turns = Set<Int>()
+  for at, start in starts {
+    end = starts.get(at + 1) else builds.size
+    for offset in starts_in(marks[start..end], model) { turns.add(start + offset) }
+  }
+
+  turns
 }
 
-// Returns, for each sighting, the position of its rate in the model.
-fn cheapest_levels(sightings: [Sighting], model: Model) -> List<Int> {
-  level_count = model.rates.size
-  var costs = List.filled(level_count, 0.0), came_from = List<Int>()
-  for sighting in sightings {
-    best = position_of_least(costs)
-    cost_to_change = costs[best] + model.toll
-    for level, rate in model.rates {
-      came_from.push(if cost_to_change < costs[level] { best } else { level })
-      costs[level] = min(costs[level], cost_to_change) + sighting.tally.surprise(rate)
+// One piece of bad luck may fail every attempt of a build, or every machine, and mustn't count as
+// several. This is how many failures a build has, on average, if those on each side have none.
+fn failures_per_flake(builds: [Tally]) -> F64 {
+  var flakes = 0, failures = 0
+  for at in 1..builds.size - 1 {
+    if builds[at].failures > 0 and builds[at - 1].failures + builds[at + 1].failures == 0 {
+      flakes += 1
+      failures += builds[at].failures
     }
   }
 
-  var levels = List.filled(sightings.size, 0), level = position_of_least(costs)
-  for at in reverse 0..sightings.size {
-    levels[at] = level
-    level = came_from[at * level_count + level]
-  }
-
-  levels
+  if flakes == 0 { 1.0 } else { F64(failures) / F64(flakes) }
 }
 
-fn position_of_least(costs: [F64]) -> Int {
-  var least = 0
-  for at, cost in costs {
-    if cost < costs[least] { least = at }
+// A longer history has more chances for a coincidence, so its toll is higher. Past 500 runs it
+// grows half as fast, since a coincidence in the middle pays it twice. The toll is always a little
+// more than one failure costs at the lowest rate, so one failure never makes a change.
+fn model_for(run_count: Int) -> Model {
+  runs = F64(max(run_count, 10))
+  length = min(runs, 500.0)
+  rarest = 1.0 / length
+
+  // More runs can tell nearer rates apart. Even steps in this angle are all as hard to tell apart.
+  steps = runs.sqrt().ceil().to_int_clamped(1, most_steps)
+  (low, high) = (max(rarest, lowest_step).sqrt().asin(), rarest.sqrt().acos())
+  angles = List.filled_by(steps + 1, step => low + (high - low) * F64(step) / F64(steps))
+  rates = [rarest] + angles.map(angle => angle.sin().powi(2))
+  Model {
+    levels: rates.map(rate => Level { pass: -(1.0 - rate).ln(), failure: -rate.ln() }),
+    toll: (length * runs).sqrt().ln() + 0.5,
+  }
+}
+
+// Where each stretch starts, the first among them.
+fn starts_in(builds: [Tally], model: Model) -> List<Int> {
+  var kept = List<Stretch>()
+  for proposed in cheapest_stretches(builds, model) {
+    // A rate that lies between two levels would otherwise seem to go back and forth between them.
+    var next = proposed
+    while kept.last() is some(last)
+        and evidence_of_difference(last.tally, next.tally) < model.toll {
+      next = Stretch { start: last.start, tally: last.tally.plus(next.tally) }
+      _ = kept.pop()
+    }
+
+    kept.push(next)
   }
 
-  least
+  kept.map(stretch => stretch.start)
+}
+
+fn Level.cost(self, tally: Tally) -> F64 {
+  @pass * F64(tally.passes) + @failure * F64(tally.failures)
+}
+
+fn cheapest_stretches(builds: [Tally], model: Model) -> List<Stretch> {
+  // For each level, the cheapest choice so far that ends at it, and where its last stretch starts.
+  var costs = List.filled(model.levels.size, 0.0), starts = List.filled(model.levels.size, 0)
+  var best = 0, best_starts = List<Int>()
+  for at, tally in builds {
+    cost_to_change = costs[best] + model.toll
+    best = 0
+    for number, level in model.levels {
+      if cost_to_change < costs[number] {
+        costs[number] = cost_to_change
+        starts[number] = at
+      }
+
+      costs[number] += level.cost(tally)
+      if costs[number] < costs[best] { best = number }
+    }
+
+    best_starts.push(starts[best])
+  }
+
+  var stretches = List<Stretch>(), end = builds.size
+  while end > 0 {
+    start = best_starts[end - 1]
+    stretches.push(Stretch { start, tally: sum_of(builds[start..end]) })
+    end = start
+  }
+
+  stretches.reversed()
 }

@@ -7,7 +7,7 @@
 // Each platform is looked at as if the file had no other, and only then are troubles joined.
 import ./change_points { steady_stretches }
 import ./history { History, Run, Span, Test, runs_within }
-import ./tally { Tally, tally_of }
+import ./tally { Tally, evidence_of_difference, tally_of }
 
 pub data Trouble {
   machine: Int,
@@ -239,10 +239,8 @@ pub fn by_machine(runs: [Run]) -> Map<Int, List<Run>> {
 }
 
 fn is_far_worse(here: Tally, elsewhere: Tally, evidence: F64) -> Bool {
-  both = here.plus(elsewhere)
-  apart = here.surprise(here.rate()) + elsewhere.surprise(elsewhere.rate())
   here.rate() >= least_rate_ratio * elsewhere.rate()
-    and both.surprise(both.rate()) - apart >= evidence
+    and evidence_of_difference(here, elsewhere) >= evidence
 }
 
 fn blamed_tests(history: History, tests: [Int], machine: Int, span: Span) -> Map<Int, List<Int>> {

@@ -3,7 +3,8 @@ import random
 import test_tabs { css }
 import ./change_points { steady_stretches }
 import ./diagnosis { diagnose }
-import ./history { History, Outcome, Run }
+import ./history { History, Outcome, Run, Span }
+import ./periods { periods_of }
 import ./shop { open_with, text_of }
 import ./sketches { passes, sketch }
 
@@ -82,25 +83,20 @@ fn runs_with(flake: Flake, goes_wrong: [Bool]) -> List<Run> {
   runs
 }
 
-// How many of the drawn tests the statistics cut. Each half has its own percentage of flakes.
-fn cut_among(tests: Int, flake: Flake, builds: Size, before: F64, after: F64) -> Int {
-  var rng = random.new(builds + (1000.0 * before + after).to_int_clamped(0, 1_000_000)), cut = 0
-  for _ in 0..tests {
-    goes_wrong = List.filled_by(
-      builds,
-      at => rng.chance((if at < builds / 2 { before } else { after }) / 100.0),
-    )
-    if steady_stretches(runs_with(flake, goes_wrong)).size > 1 { cut += 1 }
-  }
-
-  cut
+// The runs of so many tests, each half of whose builds has its own percentage of flakes.
+fn drawn(tests: Size, flake: Flake, builds: Size, before: F64, after: F64) -> List<List<Run>> {
+  var rng = random.new(builds + (1000.0 * before + after).to_int_clamped(0, 1_000_000))
+  chances = List.filled_by(builds, at => (if at < builds / 2 { before } else { after }) / 100.0)
+  List.filled_by(tests, _ => runs_with(flake, chances.map(chance => rng.chance(chance))))
 }
+
+fn is_cut(runs: [Run]) -> Bool { steady_stretches(runs).size > 1 }
 
 test "a steady chance is seldom cut, whatever it is and however the test fails" {
   set_time_limit(120s)
   flake = each(Flake.once, :twice, :rerun, :on_three)
   percent = each(1.0, 2.0, 3.5, 7.0, 10.0, 15.0, 25.0, 35.0, 50.0, 70.0, 90.0)
-  expect cut_among(40, flake, 1000, percent, percent) <= 4
+  expect drawn(40, flake, 1000, percent, percent).count(runs => is_cut(runs)) <= 4
 }
 
 test "a chance that triples or falls to a third is nearly always found, whatever it was" {
@@ -108,7 +104,7 @@ test "a chance that triples or falls to a third is nearly always found, whatever
   flake = each(Flake.once, :twice, :rerun, :on_three)
   low = each(4.0, 7.0, 10.0, 15.0, 22.0, 30.0)
   (before, after) = each((low, 3.0 * low), (3.0 * low, low))
-  expect cut_among(20, flake, 2000, before, after) >= 17
+  expect drawn(20, flake, 2000, before, after).count(runs => is_cut(runs)) >= 17
 }
 
 type Gap = Int where 2 <= it <= 100
@@ -138,4 +134,23 @@ test "a very long history has just its own changes, however near its rates are" 
     List.filled_by(100_000, at => rng.chance((if at < 50_000 { before } else { after }) / 100.0))
   turns = steady_stretches(runs_with(:once, goes_wrong))[1..].map(span => span.first)
   expect turns.size == 1 and (turns[0] - 50_000).abs() <= 2000
+}
+
+test "a test that goes from flaking in every other build to every one is cut there" {
+  expect steady_stretches(runs_with(:rerun, every_nth(2, 50) + every_nth(1, 100)))
+    == [Span { first: 0, last: 98 }, Span { first: 99, last: 199 }]
+}
+
+test "the false and missed changes are as README.md gives them" {
+  set_time_limit(120s)
+  chances = [
+    (1.5, 1.5), (5.0, 5.0), (12.0, 12.0), (25.0, 25.0), (50.0, 50.0),
+    (1.0, 5.0), (3.0, 10.0), (5.0, 10.0), (15.0, 40.0), (50.0, 70.0),
+  ]
+  (builds, wrong) =
+    each((200, [0, 6, 2, 1, 5, 183, 169, 190, 30, 111]), (2000, [2, 2, 3, 4, 4, 4, 0, 37, 0, 0]))
+  expect wrong[..] == chances.map(((before, after)) => {
+    drawn(200, :rerun, builds, before, after)
+      .count(runs => (periods_of(runs).size > 1) == (before == after))
+  })
 }

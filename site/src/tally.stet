@@ -30,6 +30,10 @@ pub fn Tally.plus(self, other: Tally) -> Tally {
   Tally { passes: @passes + other.passes, failures: @failures + other.failures }
 }
 
+pub fn sum_of(tallies: [Tally]) -> Tally {
+  Tally { passes: tallies.sum(it => it.passes), failures: tallies.sum(it => it.failures) }
+}
+
 pub fn Tally.total(self) -> Int { @passes + @failures }
 
 pub fn Tally.rate(self) -> F64 { F64(@failures) / F64(max(@total(), 1)) }
@@ -46,9 +50,14 @@ pub fn Tally.verdict(self) -> Verdict? {
   if is_rare { :healthy } else { :unreliable }
 }
 
-// How unlikely these outcomes are if runs fail at this rate, as a negative log-likelihood.
-pub fn Tally.surprise(self, rate: F64) -> F64 {
-  surprise_of(@failures, rate) + surprise_of(@passes, 1.0 - rate)
+// How much better a rate for each explains these than one rate for both, as a log-likelihood.
+pub fn evidence_of_difference(one: Tally, other: Tally) -> F64 {
+  one.plus(other).surprise() - one.surprise() - other.surprise()
+}
+
+// How unlikely these outcomes are at their own rate, as a negative log-likelihood.
+fn Tally.surprise(self) -> F64 {
+  surprise_of(@failures, @rate()) + surprise_of(@passes, 1.0 - @rate())
 }
 
 fn surprise_of(count: Int, chance: F64) -> F64 {

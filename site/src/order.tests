@@ -1,0 +1,82 @@
+// The same results get the same answer, however the file lists them and whatever it calls machines.
+import random
+import ./diagnosis { diagnose }
+import ./history { History }
+import ./repairs { best_plan }
+import ./reruns { reruns_of }
+import ./results_file { read_results, write_results }
+import ./sketches { failures, from_build, passes, sketch_fleet, sketch_matrix }
+import ./words { cause_title }
+
+// All that's said of one platform's tests, in the order that the page has it.
+fn answer(history: History, platform: Str = "") -> List<Text> {
+  diagnosis = diagnose(history)
+  var lines = List<Text>()
+  for number, test in history.tests {
+    if test.platform != platform { continue }
+    for it in diagnosis.periods[number] {
+      lines.push("{test.name} {it.verdict.name} {it.span.first}-{it.span.last} {it.tally.failures}")
+    }
+  }
+
+  for it in diagnosis.causes {
+    (title, names) = (cause_title(history, it), history.names_of(it.tests).join(" "))
+    lines.push("{title} {it.kind.name} {it.status.name} {it.span.first}-{it.span.last} {names}")
+  }
+
+  reruns = reruns_of(history, diagnosis.failures)
+  for most in 1..=3 {
+    plan = best_plan(reruns, most)
+    lines.push("{plan.causes.map(it => "{it}").join(" ")} save {plan.saved_millis}")
+  }
+
+  lines
+}
+
+fn shuffled(history: History, seed: Int) -> History {
+  var lines = write_results(history).lines(), rng = random.new(seed)
+  rng.shuffle(edit lines[1..])
+  read_results(lines.join("\n"))
+}
+
+const always_fails = from_build(1, failures(200))
+const flakes_twice = from_build(195, "r..r")
+const never_fails = from_build(1, "")
+
+const three_machines: List<(Text, Text, Text)> = [
+  ("a", "elm", always_fails),
+  ("a", "oak", flakes_twice),
+  ("a", "ash", never_fails),
+]
+
+test "three machines' rows get one answer in any order" {
+  [elm, oak, ash] = three_machines else panic("there are three")
+  history = sketch_matrix([elm, oak, ash])
+  expect answer(sketch_matrix([elm, ash, oak])) == answer(history)
+  expect answer(shuffled(history, each(0..5))) == answer(history)
+}
+
+test "swapping two machines' names changes nothing else" {
+  swapped = sketch_matrix([
+    ("a", "elm", always_fails),
+    ("a", "oak", never_fails),
+    ("a", "ash", flakes_twice),
+  ])
+  expect answer(swapped) == answer(sketch_matrix(three_machines))
+}
+
+test "nor do another platform's passing rows" {
+  py3 = three_machines.map(((test, machine, letters)) => {
+    row: (Text, Text, Text, Text) = (test, "py3", machine, letters)
+    row
+  })
+
+  both = sketch_fleet([("a", "py2", "elm", never_fails), ("a", "py2", "ash", never_fails)] + py3)
+  expect answer(both, platform: "py3") == answer(sketch_fleet(py3), platform: "py3")
+}
+
+test "whose rows come first doesn't decide whether a machine is blamed" {
+  (elm, oak) = ("_" + passes(10) + failures(20), "_" + passes(28) + failures(2))
+  expect answer(sketch_matrix([("a", "elm", elm), ("a", "oak", oak)]))
+    == answer(sketch_matrix([("a", "oak", oak), ("a", "elm", elm)]))
+}

@@ -1,6 +1,7 @@
 // The same results get the same answer, however the file lists them and whatever it calls machines.
 import random
 import ./diagnosis { diagnose }
+import ./fleets { drawn_fleet, fleet_builds, fleet_machines }
 import ./history { History }
 import ./repairs { best_plan }
 import ./reruns { reruns_of }
@@ -79,4 +80,35 @@ test "whose rows come first doesn't decide whether a machine is blamed" {
   (elm, oak) = ("_" + passes(10) + failures(20), "_" + passes(28) + failures(2))
   expect answer(sketch_matrix([("a", "elm", elm), ("a", "oak", oak)]))
     == answer(sketch_matrix([("a", "oak", oak), ("a", "elm", elm)]))
+}
+
+test "any fleet's rows get one answer, in any order" (seed: u32, order: u8) {
+  history = sketch_matrix(drawn_fleet(seed))
+  expect answer(shuffled(history, order)) == answer(history)
+}
+
+test "renaming any of its machines changes only their names" (seed: u32, renames: [Bool; 4]) {
+  rows = drawn_fleet(seed)
+  renamed = rows.map(((test, machine, letters)) => {
+    is_renamed = renames[fleet_machines.find(machine) else panic("it's in the fleet")]
+    row: (Text, Text, Text) = (test, if is_renamed { "z-{machine}" } else { machine }, letters)
+    row
+  })
+
+  expect answer(sketch_matrix(renamed.sorted())).map(line => line.replace("z-", ""))
+    == answer(sketch_matrix(rows))
+}
+
+test "passing rows on another platform, and any of its machines, change nothing" (
+  seed: u32,
+  others: List<u8>,
+) {
+  var py3 = List<(Text, Text, Text, Text)>(), py2 = List<(Text, Text, Text, Text)>()
+  for (test, machine, letters) in drawn_fleet(seed) { py3.push((test, "py3", machine, letters)) }
+  for machine in Set.of(others.map(it => fleet_machines[it % 4])) {
+    py2.push(("t0", "py2", machine, passes(fleet_builds)))
+  }
+
+  expect answer(sketch_fleet(py2 + py3), platform: "py3")
+    == answer(sketch_fleet(py3), platform: "py3")
 }

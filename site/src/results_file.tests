@@ -147,3 +147,11 @@ test "each row becomes one run on its own platform, in order of test and then of
   expect write_results(history).lines()[1..].map(line => line.replace("T00:00:00.000Z,1.000", ",1"))
     == found
 }
+
+test "the same rows, in any order, make the very same history" (drawn: List<(Row, Few)>) {
+  rows = Map.of(drawn, ((row, platform)) => ((row.run_name(), platform), (row, platform))).values()
+  if rows.is_empty() { return }
+  lines = rows.map(((row, on)) => "{row.run_name()},{row.outcome.name},2026-03-0{row.day},1,p{on}")
+  expect read_results(platform_header + lines.join("\n"))
+    == read_results(platform_header + lines.sorted().join("\n"))
+}

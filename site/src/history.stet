@@ -16,7 +16,8 @@ pub fn Test.label(self) -> Text {
   if @platform == "" { @name } else { "{@name} · {@platform}" }
 }
 
-// Tests are in order of name and then of platform, and builds in order of time.
+// Tests are in order of name and then of platform, builds in order of time, and machines in order of
+// name. So nothing is left of the order of a file's rows.
 pub type History {
   pub readonly tests: List<Test>,
   pub readonly builds: List<Build>,
@@ -182,15 +183,17 @@ pub fn Recorder.history(self) -> History {
     positions[number] = position
   }
 
+  machines = @machine_numbers.keys().sorted()
+  places = @machine_numbers.map((name, _) => machines.partition_point(other => other < name))
   var tests = List<Test>()
   for platform, by_test in @runs {
     for name, recorded in by_test {
-      var runs = recorded.map(run => Run { ..run, build: positions[run.build] })
+      var runs = recorded.map(run => Run { ..run, build: positions[run.build], machine: places[run.machine] })
       runs.sort_by(run => (run.build, run.attempt, run.machine))
       tests.push(Test { name, platform, runs })
     }
   }
 
   tests.sort_by(test => (test.name[..], test.platform[..]))
-  History { tests, builds, machines: @machine_numbers.keys() }
+  History { tests, builds, machines }
 }

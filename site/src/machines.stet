@@ -8,6 +8,7 @@
 import ./change_points { steady_stretches }
 import ./history { History, Run, Span, Test, runs_within }
 import ./tally { Tally, evidence_of_difference, tally_of }
+import ./witnesses { Witnesses }
 
 pub data Trouble {
   machine: Int,
@@ -20,14 +21,14 @@ pub data Trouble {
 
 pub fn Trouble.is_ongoing(self) -> Bool { not @ongoing_on.is_empty() }
 
+// All the tests of one platform, and the witnesses for each of them that ever failed.
+data Suite { tests: List<Int>, witnesses: Map<Int, Witnesses> }
+
 // A time for which a machine seems to have failed these tests.
 data Suspicion { machine: Int, span: Span, tests: List<Int> }
 
 // This many runs on other machines, on each side of a failure, have to pass for it to be peculiar.
 const witness_count = 12
-
-// Witnesses are looked for this many runs away, and no further.
-const farthest_witness = 200
 
 // A machine has to be this many times worse than the others,
 const least_rate_ratio = 3.0
@@ -78,7 +79,8 @@ pub fn find_troubles(history: History) -> List<Trouble> {
     }
   }
 
-  joined
+  // Ties between repairs go by this order, so it mustn't rest on what the machines are called.
+  joined.sorted_by(it => (it.span.first, it.span.last, it.blamed.keys()))
 }
 
 fn Trouble.take_in(edit self, other: Trouble) {
@@ -107,22 +109,24 @@ spec fn is_made_of(
   }
 }
 
-// A suite is all the tests of one platform.
-fn troubles_on_platform(history: History, suite: [Int]) -> List<Trouble> {
+fn troubles_on_platform(history: History, numbers: [Int]) -> List<Trouble> {
   claim every it in result { is_confined(history.tests, it.blamed, it.machine, it.span) }
 
-  if has_one_machine(history, suite) { return [] }
+  if has_one_machine(history, numbers) { return [] }
+  failing = numbers.filter(it => history.tests[it].runs.any(run => run.outcome == :failed))
+  witnesses = Map.of(failing, number => (number, Witnesses(history.tests[number].runs)))
+  suite = Suite { tests: numbers, witnesses }
   jobs = jobs_of(history, suite)
   last_builds = Map.of(jobs, job => (job.machine, job.build))
   suspicions = suspicions_of_jobs(history, suite, jobs) + suspicions_of_tests(history, suite)
   var troubles = List<Trouble>()
   for suspicion in merged(suspicions) {
     Suspicion { machine, span, tests } = suspicion
-    blamed = blamed_tests(history, tests, machine, span)
+    blamed = blamed_tests(history, suite, tests, machine, span)
     is_ongoing = last_builds.get(machine) == span.last
       or blamed.any((number, positions) => not passed_since(history.tests[number].runs, positions))
     var ongoing_on = Set<Text>()
-    if is_ongoing { ongoing_on.add(history.tests[suite[0]].platform) }
+    if is_ongoing { ongoing_on.add(history.tests[numbers[0]].platform) }
     if not blamed.is_empty() { troubles.push(Trouble { machine, span, blamed, ongoing_on }) }
   }
 
@@ -140,9 +144,9 @@ fn passed_since(runs: [Run], failures: [Int]) -> Bool {
   runs[last..].any(run => run.machine == runs[last].machine and run.outcome == :passed)
 }
 
-fn suspicions_of_jobs(history: History, suite: [Int], jobs: [Run]) -> List<Suspicion> {
+fn suspicions_of_jobs(history: History, suite: Suite, jobs: [Run]) -> List<Suspicion> {
   troubled_spans(jobs, least_evidence).map(((machine, span)) => {
-    var blamed = blamed_tests(history, suite, machine, span)
+    var blamed = blamed_tests(history, suite, suite.tests, machine, span)
 
     // If the trouble nearly always hits the same tests, one that failed just once is a bystander.
     one_offs = blamed.count((_, positions) => positions.size == 1)
@@ -155,12 +159,12 @@ fn suspicions_of_jobs(history: History, suite: [Int], jobs: [Run]) -> List<Suspi
 }
 
 // Each test is another chance for a coincidence, so a larger suite needs more evidence.
-fn suspicions_of_tests(history: History, suite: [Int]) -> List<Suspicion> {
-  evidence = least_evidence + F64(suite.size).ln()
+fn suspicions_of_tests(history: History, suite: Suite) -> List<Suspicion> {
+  evidence = least_evidence + F64(suite.tests.size).ln()
   var suspicions = List<Suspicion>()
-  for number in suite {
+  for number in suite.tests {
     for (machine, span) in troubled_spans(history.tests[number].runs, evidence) {
-      tests = blamed_tests(history, [number], machine, span).keys()
+      tests = blamed_tests(history, suite, [number], machine, span).keys()
       suspicions.push(Suspicion { machine, span, tests })
     }
   }
@@ -188,15 +192,17 @@ fn merged(suspicions: [Suspicion]) -> List<Suspicion> {
 
 // A job is all that one machine ran in one attempt. Here it fails if it had a peculiar failure, so
 // one bad moment that fails a hundred tests is only counted once.
-fn jobs_of(history: History, suite: [Int]) -> List<Run> {
+fn jobs_of(history: History, suite: Suite) -> List<Run> {
   var jobs = Map<(Int, Int, Int), Run>()
-  for number in suite {
-    test = history.tests[number]
-    for at, run in test.runs {
+  for number in suite.tests {
+    for run in history.tests[number].runs {
       if run.outcome == :skipped { continue }
       edit job =
         jobs.get_or_insert((run.build, run.attempt, run.machine), Run { ..run, outcome: :passed })
-      if fails_alone(test.runs, at, witness_count) { job.outcome = :failed }
+      if suite.witnesses.get(number) is some(witnesses)
+          and fails_alone(run, witnesses, witness_count) {
+        job.outcome = :failed
+      }
     }
   }
 
@@ -243,12 +249,19 @@ fn is_far_worse(here: Tally, elsewhere: Tally, evidence: F64) -> Bool {
     and evidence_of_difference(here, elsewhere) >= evidence
 }
 
-fn blamed_tests(history: History, tests: [Int], machine: Int, span: Span) -> Map<Int, List<Int>> {
+fn blamed_tests(
+  history: History,
+  suite: Suite,
+  tests: [Int],
+  machine: Int,
+  span: Span,
+) -> Map<Int, List<Int>> {
   claim is_confined(history.tests, result, machine, span)
 
   var blamed = Map<Int, List<Int>>()
   for number in tests {
-    positions = blamed_runs(history.tests[number], machine, span)
+    witnesses = suite.witnesses.get(number) else continue
+    positions = blamed_runs(history.tests[number], witnesses, machine, span)
     if not positions.is_empty() { blamed[number] = positions }
   }
 
@@ -258,7 +271,7 @@ fn blamed_tests(history: History, tests: [Int], machine: Int, span: Span) -> Map
 // A test that's unreliable everywhere has a peculiar failure now and then, by chance. So a machine
 // is only blamed if most of the test's scattered failures are peculiar to it, and never for one
 // that's next to a failure elsewhere.
-fn blamed_runs(test: Test, machine: Int, span: Span) -> List<Int> {
+fn blamed_runs(test: Test, witnesses: Witnesses, machine: Int, span: Span) -> List<Int> {
   claim failed_there(test.runs, result, machine, span)
 
   // A Test has the runs of one platform, so a platform's only machine is never blamed.
@@ -270,52 +283,27 @@ fn blamed_runs(test: Test, machine: Int, span: Span) -> List<Int> {
   if not passed_elsewhere { return [] }
   var suspects = List<Int>(), strays_elsewhere = 0
   for at, run in test.runs {
-    if not span.has(run.build) or not fails_alone(test.runs, at, 1) { continue }
+    if not span.has(run.build) or not fails_alone(run, witnesses, 1) { continue }
     if run.machine == machine { suspects.push(at) } else { strays_elsewhere += 1 }
   }
 
-  suspects = without_breaks(test.runs, suspects)
-  peculiar = suspects.count(at => fails_alone(test.runs, at, witness_count))
+  suspects = without_breaks(test.runs, witnesses, suspects)
+  peculiar = suspects.count(at => fails_alone(test.runs[at], witnesses, witness_count))
   if peculiar * 2 > suspects.size + strays_elsewhere { suspects } else { [] }
 }
 
 // Failures with no pass between them are what a break looks like, even if one machine ran them all.
 // So a streak of n builds is only put down to a machine that failed the test in n separate streaks.
-fn without_breaks(runs: [Run], suspects: [Int]) -> List<Int> {
+fn without_breaks(runs: [Run], witnesses: Witnesses, suspects: [Int]) -> List<Int> {
   claim every at in result { suspects.has(at) }
 
-  if suspects.is_empty() { return [] }
-
-  // For each streak, these are the builds in which it has a failure.
-  var streaks: List<Set<Int>> = [Set()], streak_of = List<Int>()
-  for run in runs {
-    streak_of.push(streaks.size - 1)
-    edit latest = streaks[streaks.size - 1]
-    if run.outcome == :failed { latest.add(run.build) }
-    if run.outcome == :passed and not latest.is_empty() { streaks.push(Set()) }
-  }
-
-  occasions = Set.of(suspects.map(at => streak_of[at])).size
-  suspects.filter(at => streaks[streak_of[at]].size <= occasions)
+  occasions = Set.of(suspects.map(at => witnesses.streak_of(runs[at]).number)).size
+  suspects.filter(at => witnesses.streak_of(runs[at]).failed_builds <= occasions)
 }
 
 // Whether this run failed while the nearest ones on other machines really passed.
-fn fails_alone(runs: [Run], at: Int, each_side: Int) -> Bool {
-  if runs[at].outcome != :failed { return false }
-  others = witnesses(runs, at, -1, each_side).plus(witnesses(runs, at, 1, each_side))
+fn fails_alone(run: Run, witnesses: Witnesses, each_side: Int) -> Bool {
+  if run.outcome != :failed { return false }
+  others = witnesses.around(run, each_side)
   others.passes > 0 and others.failures == 0
-}
-
-// A skip takes up a witness's place without passing, or else passes from long before would count.
-fn witnesses(runs: [Run], at: Int, direction: Int, wanted: Int) -> Tally {
-  var tally = Tally {}, asked = 0
-  for distance in 1..=farthest_witness {
-    run = runs.get(at + direction * distance) else break
-    if run.machine == runs[at].machine { continue }
-    tally.add(run)
-    asked += 1
-    if asked == wanted or tally.failures > 0 { break }
-  }
-
-  tally
 }

@@ -18,12 +18,12 @@ test "rows in any order are arranged by test, time and attempt" {
   )
   expect history.builds.map(build => "{build.name} {time.date(build.started)}")
     == ["early 2026-03-01", "late 2026-03-02"]
-  expect history.machines == ["oak", "elm"]
+  expect history.machines == ["elm", "oak"]
   expect history.tests[0].runs.map(run => run.outcome) == [:skipped]
   expect history.tests[1].runs == [
-    Run { build: 0, attempt: 1, machine: 0, outcome: :passed, millis: 250 },
-    Run { build: 1, attempt: 1, machine: 1, outcome: :failed, millis: 2000 },
-    Run { build: 1, attempt: 2, machine: 0, outcome: :passed, millis: 1500 },
+    Run { build: 0, attempt: 1, machine: 1, outcome: :passed, millis: 250 },
+    Run { build: 1, attempt: 1, machine: 0, outcome: :failed, millis: 2000 },
+    Run { build: 1, attempt: 2, machine: 1, outcome: :passed, millis: 1500 },
   ]
   expect read_results(write_results(history)) == history
 }

@@ -30,6 +30,10 @@ pub fn Tally.plus(self, other: Tally) -> Tally {
   Tally { passes: @passes + other.passes, failures: @failures + other.failures }
 }
 
+pub fn Tally.minus(self, part: Tally) -> Tally {
+  Tally { passes: @passes - part.passes, failures: @failures - part.failures }
+}
+
 pub fn sum_of(tallies: [Tally]) -> Tally {
   Tally { passes: tallies.sum(it => it.passes), failures: tallies.sum(it => it.failures) }
 }

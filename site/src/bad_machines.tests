@@ -1,7 +1,9 @@
 // What the page says of a bad machine, when its test also fails elsewhere now and then.
+import random
 import test_tabs { BrowserTab, css }
 import ./diagnosis { diagnose }
-import ./history { History }
+import ./fleets { drawn_fleet, fleet_machines }
+import ./history { History, Run, Span, runs_within }
 import ./shop { open_with, outlines, text_of }
 import ./sketches { from_build, passes, sketch_matrix }
 
@@ -46,4 +48,122 @@ test "a break on both machines is still a break, and the machine is still one re
   history = with_elm_always_failing("{flaky.first_bytes(101)}{"X".repeat(10)}{flaky[111..]}")
   expect outlines(history) == ["unreliable 1-100, broken 101-110, unreliable 111-200"]
   expect machine_findings(history) == ["elm 1-200 · not mended"]
+}
+
+table Failing | letter: Str {
+  once        | "x"
+  twice       | "X"
+  flakes      | "r"
+}
+
+type Percent = Int where 0 <= it <= 10
+type Machines = Int where 2 <= it <= 4
+type Build = Int where 0 <= it <= 120
+
+// Of 240 builds, elm fails the test in all that it has, and the other machines in a few. It's
+// broken on all of them for `broken` builds, from `broken_from`.
+data BadElm {
+  seed: u16,
+  machines: Machines,
+  takes_turns: Bool,
+  on_elm: Failing,
+  flakes_elsewhere: Bool,
+  percent_elsewhere: Percent,
+  broken_from: Build,
+  broken: Build,
+}
+
+fn BadElm.history(self) -> History {
+  var rng = random.new(@seed)
+  turns = List.filled_by(240, _ => rng.below(@machines))
+  sketch_matrix(List.filled_by(@machines, machine => {
+    letters = List.filled_by(240, build => {
+      if @takes_turns and turns[build] != machine { return "_" }
+      if @broken_from <= build < @broken_from + @broken { return "X" }
+      if machine == 0 { return @on_elm.letter }
+      if rng.below(100) >= @percent_elsewhere { "." } else if @flakes_elsewhere { "r" } else { "x" }
+    })
+
+    ("a", fleet_machines[machine], letters.join(""))
+  }))
+}
+
+// Another machine failed too, and the test didn't pass in either's build or between them.
+fn has_company(runs: [Run], failure: Run) -> Bool {
+  runs.any(
+    other => other.outcome == :failed and other.machine != failure.machine and {
+      between = Span {
+        first: min(failure.build, other.build),
+        last: max(failure.build, other.build),
+      }
+
+      not runs_within(runs, between).any(run => run.outcome == :passed)
+    }
+  )
+}
+
+test "a machine that never stops failing is one finding, with every failure that no other shared" (
+  drawn: BadElm,
+) {
+  history = drawn.history()
+  (diagnosis, runs) = (diagnose(history), history.tests[0].runs)
+  expect diagnosis.causes.filter_map(it => it.machine).map(it => history.machines[it]) == ["elm"]
+  for failure in diagnosis.failures {
+    (run, kind) = (runs[failure.run], diagnosis.causes[failure.cause].kind)
+    if history.machines[run.machine] == "elm" { expect kind == :machine or has_company(runs, run) }
+  }
+}
+
+test "no bad machine hides a long break on all machines" (
+  seed: u16,
+  first: Build,
+  middle: [Bool; 10],
+  failing: Bool,
+) {
+  // Four builds at its ends fail, and at least four of those between, which are otherwise skipped.
+  letter = if failing { "x" } else { "X" }
+  skips = middle.map(is_skipped => if is_skipped { "s" } else { "" })
+  planted = letter.repeat(2) + (skips[..5].join(letter)) + skips[5..].join("") + letter.repeat(2)
+  span = Span { first: first % 100, last: first % 100 + planted.size - 1 }
+  history = sketch_matrix(drawn_fleet(seed).map(((test, machine, letters)) => {
+    changed = List.filled_by(letters.size, at => {
+      if span.has(at) and letters[at] != '_' { planted[at - span.first] } else { letters[at] }
+    })
+
+    (test, machine, changed.utf8_lossy())
+  }))
+
+  for number, periods in diagnose(history).periods {
+    failed = history.tests[number].runs_in(span).filter(run => run.outcome == :failed)
+    if failed.any(run => run.machine != failed[0].machine) {
+      expect periods.any(it => it.verdict == :broken and it.span.joined(span) == it.span)
+    }
+  }
+}
+
+test "a test that's as flaky on every machine seldom has one blamed" {
+  set_time_limit(120s)
+  (failing, takes_turns) = (each(Failing.once, :twice, :flakes), each(false, true))
+  var rng = random.new(5), blamed = 0
+  for number in 0..100 {
+    (machines, chance) = (2 + number % 3, [0.02, 0.05, 0.1, 0.2, 0.4][number % 5])
+    turns = List.filled_by(300, _ => rng.below(machines))
+    rows: List<(Text, Text, Text)> = List.filled_by(machines, machine => {
+      letters = turns.map(turn => {
+        if takes_turns and turn != machine {
+          "_"
+        } else if rng.chance(chance) {
+          failing.letter
+        } else {
+          "."
+        }
+      })
+
+      ("a", fleet_machines[machine], letters.join(""))
+    })
+
+    blamed += machine_findings(sketch_matrix(rows)).size
+  }
+
+  expect blamed <= 2
 }

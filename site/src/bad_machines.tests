@@ -110,7 +110,14 @@ test "a machine that never stops failing is one finding, with every failure that
   expect diagnosis.causes.filter_map(it => it.machine).map(it => history.machines[it]) == ["elm"]
   for failure in diagnosis.failures {
     (run, kind) = (runs[failure.run], diagnosis.causes[failure.cause].kind)
-    if history.machines[run.machine] == "elm" { expect kind == :machine or has_company(runs, run) }
+    if history.machines[run.machine] != "elm" or kind == :machine { continue }
+
+    // If only elm ran on this side of the break, there was nothing to compare it with.
+    expect has_company(runs, run) or not runs.any(other => {
+      other.machine != run.machine
+        and other.outcome == :passed
+        and (other.build < drawn.broken_from) == (run.build < drawn.broken_from)
+    })
   }
 }
 
@@ -166,4 +173,40 @@ test "a test that's as flaky on every machine seldom has one blamed" {
   }
 
   expect blamed <= 2
+}
+
+test "two failures elsewhere are a short break, and one isn't" {
+  (on_oak, outline) = each(
+    ("x", "healthy 1-200"),
+    ("X", "healthy 1-100, broken 101-101, healthy 102-200"),
+    ("xx", "healthy 1-100, broken 101-102, healthy 103-200"),
+  )
+  history = with_elm_always_failing(from_build(101, on_oak))
+  expect outlines(history) == [outline]
+  expect machine_findings(history) == ["elm 1-200 · not mended"]
+}
+
+test "a trouble goes on through a time when the other machine is nearly as bad" {
+  history = with_elm_always_failing(from_build(31, "X.".repeat(70)))
+  expect machine_findings(history) == ["elm 1-200 · not mended"]
+}
+
+test "a second machine keeps the first from being named only if it's about as bad" {
+  (on_oak, found) = each((flaking_every(10), 1), (from_build(1, "x.".repeat(100)), 0))
+  clean = ["ash", "fir", "yew"].map(machine => {
+    row: (Text, Text, Text) = ("a", machine, from_build(1, ""))
+    row
+  })
+
+  history =
+    sketch_matrix(clean + [("a", "elm", from_build(1, "x".repeat(200))), ("a", "oak", on_oak)])
+  expect machine_findings(history).size == found
+}
+
+test "a machine isn't blamed for doing most of its work after the test turned flaky everywhere" {
+  history = sketch_matrix([
+    ("a", "elm", "." + "_".repeat(999) + "x..".repeat(30)),
+    ("a", "oak", passes(1000) + ".x.".repeat(30)),
+  ])
+  expect machine_findings(history).is_empty()
 }

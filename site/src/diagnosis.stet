@@ -193,7 +193,14 @@ fn Inquiry.blame_machine(edit self, trouble: Trouble) {
 
   status: Status = if trouble.is_ongoing() { :unmended } else { :over }
   unmended_on = ongoing_on.keys().sorted()
-  @causes.push(Cause { kind: :machine, tests: blamed.keys(), span, machine, status, unmended_on })
+  @causes.push(Cause {
+    kind: :machine,
+    tests: blamed.keys().sorted(),
+    span,
+    machine,
+    status,
+    unmended_on,
+  })
 }
 
 fn Inquiry.blame_group(edit self, group: Group, history: History) {
@@ -341,7 +348,7 @@ spec fn Inquiry.is_fair(self, tests: [Test]) -> Bool {
 }
 
 // What's newly blamed is among these runs, and goes to the cause that's about to be added.
-spec fn Inquiry.blames_only(self, blamed: Map<Int, List<Int>>, before: Inquiry) -> Bool {
+spec fn Inquiry.blames_only(self, blamed: Map<Int, Set<Int>>, before: Inquiry) -> Bool {
   every (test, run), cause in @blame {
     before.blame.get((test, run)) == cause
       or (cause == before.causes.size and blamed.get(test) is some(runs) and runs.has(run))

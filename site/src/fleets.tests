@@ -35,7 +35,9 @@ pub fn drawn_fleet(seed: Int) -> List<(Text, Text, Text)> {
       letters = List.filled_by(fleet_builds, build => {
         if takes_turns and turns[build] != machine { return "_" }
         fault = faults.first_where(it => {
-          (it.machine else machine) == machine and it.first <= build <= it.last and rng.chance(it.chance)
+          (it.machine else machine) == machine
+            and it.first <= build <= it.last
+            and rng.chance(it.chance)
         })
 
         fault?.letter else "."

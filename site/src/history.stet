@@ -16,8 +16,8 @@ pub fn Test.label(self) -> Text {
   if @platform == "" { @name } else { "{@name} · {@platform}" }
 }
 
-// Tests are in order of name and then of platform, builds in order of time, and machines in order of
-// name. So nothing is left of the order of a file's rows.
+// Tests are in order of name and then of platform, builds in order of time, and machines in order
+// of name. So nothing is left of the order of a file's rows.
 pub type History {
   pub readonly tests: List<Test>,
   pub readonly builds: List<Build>,
@@ -188,7 +188,12 @@ pub fn Recorder.history(self) -> History {
   var tests = List<Test>()
   for platform, by_test in @runs {
     for name, recorded in by_test {
-      var runs = recorded.map(run => Run { ..run, build: positions[run.build], machine: places[run.machine] })
+      var runs = recorded.map(run => Run {
+        ..run,
+        build: positions[run.build],
+        machine: places[run.machine],
+      })
+
       runs.sort_by(run => (run.build, run.attempt, run.machine))
       tests.push(Test { name, platform, runs })
     }

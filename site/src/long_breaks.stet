@@ -5,7 +5,7 @@ import ./history { Run, Span, happened, is_in_order }
 import ./period_rules { failed_builds, hides_no_long_break, is_long_break }
 
 // A test that fails in this many builds without passing is broken.
-const least_builds = 8
+pub const least_builds = 8
 
 // Each long break becomes one span. What's left is cut wherever one of the given spans begins.
 pub fn cut_at_long_breaks(runs: [Run], given: [Span]) -> List<Span> {

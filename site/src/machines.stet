@@ -5,27 +5,24 @@
 // In a large suite they all have many, so each test's own runs are compared too.
 //
 // Each platform is looked at as if the file had no other, and only then are troubles joined.
-import ./change_points { steady_stretches }
+import ./change_points { sightings_of, steady_stretches }
 import ./history { History, Run, Span, Test, runs_within }
-import ./tally { Tally, evidence_of_difference, tally_of }
+import ./tally { Tally, evidence_of_difference, sum_of, tally_of }
 import ./witnesses { Witnesses }
 
 pub data Trouble {
   machine: Int,
   span: Span,
   // For each test that it hit, the positions of the runs that it's blamed for.
-  blamed: Map<Int, List<Int>>,
+  blamed: Map<Int, Set<Int>>,
   // The platforms on which it isn't mended.
-  ongoing_on: Set<Text>,
+  ongoing_on: Set<Text> = Set(),
 }
 
 pub fn Trouble.is_ongoing(self) -> Bool { not @ongoing_on.is_empty() }
 
 // All the tests of one platform, and the witnesses for each of them that ever failed.
 data Suite { tests: List<Int>, witnesses: Map<Int, Witnesses> }
-
-// A time for which a machine seems to have failed these tests.
-data Suspicion { machine: Int, span: Span, tests: List<Int> }
 
 // This many runs on other machines, on each side of a failure, have to pass for it to be peculiar.
 const witness_count = 12
@@ -37,7 +34,7 @@ const least_rate_ratio = 3.0
 const least_evidence = 9.0
 
 // Each of these positions has a failure on that machine, in those builds.
-spec fn failed_there(runs: [Run], positions: [Int], machine: Int, span: Span) -> Bool {
+spec fn failed_there(runs: [Run], positions: Set<Int>, machine: Int, span: Span) -> Bool {
   every at in positions {
     runs.get(at) is some(run)
       and run.outcome == :failed
@@ -48,7 +45,7 @@ spec fn failed_there(runs: [Run], positions: [Int], machine: Int, span: Span) ->
 
 pub spec fn is_confined(
   tests: [Test],
-  blamed: Map<Int, List<Int>>,
+  blamed: Map<Int, Set<Int>>,
   machine: Int,
   span: Span,
 ) -> Bool {
@@ -91,16 +88,16 @@ fn Trouble.take_in(edit self, other: Trouble) {
   for test, positions in other.blamed {
     invariant is_made_of(@blamed, old @blamed, other.blamed)
 
-    @blamed.get_or_insert(test, []).extend(positions)
+    @blamed.get_or_insert(test, Set()).add_all(positions)
   }
 
   @ongoing_on.add_all(other.ongoing_on)
 }
 
 spec fn is_made_of(
-  both: Map<Int, List<Int>>,
-  one: Map<Int, List<Int>>,
-  other: Map<Int, List<Int>>,
+  both: Map<Int, Set<Int>>,
+  one: Map<Int, Set<Int>>,
+  other: Map<Int, Set<Int>>,
 ) -> Bool {
   every test, positions in both {
     (one.has(test) or other.has(test)) and every at in positions {
@@ -118,16 +115,18 @@ fn troubles_on_platform(history: History, numbers: [Int]) -> List<Trouble> {
   suite = Suite { tests: numbers, witnesses }
   jobs = jobs_of(history, suite)
   last_builds = Map.of(jobs, job => (job.machine, job.build))
-  suspicions = suspicions_of_jobs(history, suite, jobs) + suspicions_of_tests(history, suite)
-  var troubles = List<Trouble>()
-  for suspicion in merged(suspicions) {
-    Suspicion { machine, span, tests } = suspicion
-    blamed = blamed_tests(history, suite, tests, machine, span)
-    is_ongoing = last_builds.get(machine) == span.last
-      or blamed.any((number, positions) => not passed_since(history.tests[number].runs, positions))
-    var ongoing_on = Set<Text>()
-    if is_ongoing { ongoing_on.add(history.tests[numbers[0]].platform) }
-    if not blamed.is_empty() { troubles.push(Trouble { machine, span, blamed, ongoing_on }) }
+  found = troubles_of_jobs(history, suite, jobs) + troubles_of_tests(history, suite)
+  var troubles = merged(found, history.tests)
+  for edit trouble in troubles {
+    // Each test that it hit in a part of its time may have been hit in the rest.
+    trouble.take_in(
+      trouble_for(history, suite, trouble.blamed.keys(), trouble.machine, trouble.span)
+    )
+    is_ongoing = last_builds.get(trouble.machine) == trouble.span.last
+      or trouble.blamed.any(
+        (number, positions) => not passed_since(history.tests[number].runs, positions)
+      )
+    if is_ongoing { trouble.ongoing_on.add(history.tests[numbers[0]].platform) }
   }
 
   troubles
@@ -139,55 +138,73 @@ fn has_one_machine(history: History, suite: [Int]) -> Bool {
 }
 
 // Whether the test really passed on the machine of the last of these failures, after that one.
-fn passed_since(runs: [Run], failures: [Int]) -> Bool {
-  last = failures.last() else panic("a blamed test has a failure")
+fn passed_since(runs: [Run], failures: Set<Int>) -> Bool {
+  last = failures.keys().max() else panic("a blamed test has a failure")
   runs[last..].any(run => run.machine == runs[last].machine and run.outcome == :passed)
 }
 
-fn suspicions_of_jobs(history: History, suite: Suite, jobs: [Run]) -> List<Suspicion> {
+fn troubles_of_jobs(history: History, suite: Suite, jobs: [Run]) -> List<Trouble> {
   troubled_spans(jobs, least_evidence).map(((machine, span)) => {
-    var blamed = blamed_tests(history, suite, suite.tests, machine, span)
+    var trouble = trouble_for(history, suite, suite.tests, machine, span)
 
     // If the trouble nearly always hits the same tests, one that failed just once is a bystander.
-    one_offs = blamed.count((_, positions) => positions.size == 1)
-    if one_offs * 10 < blamed.values().sum(positions => positions.size) {
-      blamed.retain((_, positions) => positions.size > 1)
+    one_offs = trouble.blamed.count((_, positions) => positions.size == 1)
+    if one_offs * 10 < trouble.blamed.values().sum(positions => positions.size) {
+      trouble.blamed.retain((_, positions) => positions.size > 1)
     }
 
-    Suspicion { machine, span, tests: blamed.keys() }
+    trouble
   })
 }
 
 // Each test is another chance for a coincidence, so a larger suite needs more evidence.
-fn suspicions_of_tests(history: History, suite: Suite) -> List<Suspicion> {
+fn troubles_of_tests(history: History, suite: Suite) -> List<Trouble> {
   evidence = least_evidence + F64(suite.tests.size).ln()
-  var suspicions = List<Suspicion>()
-  for number in suite.tests {
-    for (machine, span) in troubled_spans(history.tests[number].runs, evidence) {
-      tests = blamed_tests(history, suite, [number], machine, span).keys()
-      suspicions.push(Suspicion { machine, span, tests })
+  var troubles = List<Trouble>()
+  for number, witnesses in suite.witnesses {
+    runs = telling_runs(history.tests[number].runs, witnesses)
+    for (machine, span) in troubled_spans(runs, evidence) {
+      troubles.push(trouble_for(history, suite, [number], machine, span))
     }
   }
 
-  suspicions
+  troubles
 }
 
-// Those that overlap on one machine become one, and those with no test are dropped.
-fn merged(suspicions: [Suspicion]) -> List<Suspicion> {
-  var kept = List<Suspicion>()
-  for next in suspicions.sorted_by(it => (it.machine, it.span.first)) {
-    if next.tests.is_empty() { continue }
-    if edit kept.last() is some(last)
-        and last.machine == next.machine
-        and last.span.overlaps(next.span) {
-      last.span = last.span.joined(next.span)
-      last.tests.extend(next.tests)
+// The runs by which one test's machines are compared. A shared break would make them all look
+// alike, and the pass that ends a flake would make one that flakes in every build look half well.
+fn telling_runs(runs: [Run], witnesses: Witnesses) -> List<Run> {
+  runs.filter(run => match run.outcome {
+    :passed => not witnesses.failed_with(run)
+    :failed => not (witnesses.streak_of(run).is_shared_break() and witnesses.is_in_break(run))
+    :skipped => false
+  })
+}
+
+// Those that go on from one another become one, and those with no test are dropped.
+fn merged(troubles: [Trouble], tests: [Test]) -> List<Trouble> {
+  var kept = List<Trouble>()
+  for next in troubles.sorted_by(it => (it.machine, it.span.first)) {
+    if next.blamed.is_empty() { continue }
+    if edit kept.last() is some(last) and last.goes_on_in(next, tests) {
+      last.take_in(next)
     } else {
       kept.push(next)
     }
   }
 
-  kept.map(it => Suspicion { ..it, tests: Set.of(it.tests).keys().sorted() })
+  kept
+}
+
+// They're on one machine, and they overlap, or both hit a test that didn't pass there in between.
+fn Trouble.goes_on_in(self, next: Trouble, tests: [Test]) -> Bool {
+  if @machine != next.machine { return false }
+  between = Span { first: @span.last + 1, last: next.span.first - 1 }
+  @span.overlaps(next.span) or next.blamed.any((test, _) => {
+    @blamed.has(test)
+      and not tests[test].runs_in(between)
+        .any(run => run.machine == @machine and run.outcome == :passed)
+  })
 }
 
 // A job is all that one machine ran in one attempt. Here it fails if it had a peculiar failure, so
@@ -199,8 +216,7 @@ fn jobs_of(history: History, suite: Suite) -> List<Run> {
       if run.outcome == :skipped { continue }
       edit job =
         jobs.get_or_insert((run.build, run.attempt, run.machine), Run { ..run, outcome: :passed })
-      if suite.witnesses.get(number) is some(witnesses)
-          and fails_alone(run, witnesses, witness_count) {
+      if suite.witnesses.get(number) is some(witnesses) and is_peculiar(run, witnesses) {
         job.outcome = :failed
       }
     }
@@ -244,52 +260,76 @@ pub fn by_machine(runs: [Run]) -> Map<Int, List<Run>> {
   own
 }
 
-fn is_far_worse(here: Tally, elsewhere: Tally, evidence: F64) -> Bool {
+fn outweighs(here: Tally, elsewhere: Tally) -> Bool {
   here.rate() >= least_rate_ratio * elsewhere.rate()
-    and evidence_of_difference(here, elsewhere) >= evidence
 }
 
-fn blamed_tests(
-  history: History,
-  suite: Suite,
-  tests: [Int],
-  machine: Int,
-  span: Span,
-) -> Map<Int, List<Int>> {
-  claim is_confined(history.tests, result, machine, span)
+fn is_far_worse(here: Tally, elsewhere: Tally, evidence: F64) -> Bool {
+  outweighs(here, elsewhere) and evidence_of_difference(here, elsewhere) >= evidence
+}
 
-  var blamed = Map<Int, List<Int>>()
+fn trouble_for(history: History, suite: Suite, tests: [Int], machine: Int, span: Span) -> Trouble {
+  claim result.machine == machine and result.span == span
+  claim is_confined(history.tests, result.blamed, machine, span)
+
+  var blamed = Map<Int, Set<Int>>()
   for number in tests {
     witnesses = suite.witnesses.get(number) else continue
     positions = blamed_runs(history.tests[number], witnesses, machine, span)
     if not positions.is_empty() { blamed[number] = positions }
   }
 
-  blamed
+  Trouble { machine, span, blamed }
 }
 
 // A test that's unreliable everywhere has a peculiar failure now and then, by chance. So a machine
-// is only blamed if most of the test's scattered failures are peculiar to it, and never for one
-// that's next to a failure elsewhere.
-fn blamed_runs(test: Test, witnesses: Witnesses, machine: Int, span: Span) -> List<Int> {
+// is only blamed if most of the test's scattered failures are peculiar to it, or if it fails the
+// test far more often than the others do.
+fn blamed_runs(test: Test, witnesses: Witnesses, machine: Int, span: Span) -> Set<Int> {
   claim failed_there(test.runs, result, machine, span)
 
   // A Test has the runs of one platform, so a platform's only machine is never blamed.
   claim result.is_empty()
     or any run in test.runs { run.machine != machine and run.outcome == :passed }
 
-  passed_elsewhere =
-    test.runs_in(span).any(run => run.machine != machine and run.outcome == :passed)
-  if not passed_elsewhere { return [] }
+  (start, runs) = (test.runs.partition_point(run => run.build < span.first), test.runs_in(span))
+  if not runs.any(run => run.machine != machine and run.outcome == :passed) { return Set() }
   var suspects = List<Int>(), strays_elsewhere = 0
-  for at, run in test.runs {
-    if not span.has(run.build) or not fails_alone(run, witnesses, 1) { continue }
-    if run.machine == machine { suspects.push(at) } else { strays_elsewhere += 1 }
+  for offset, run in runs {
+    if not is_scattered(run, witnesses) { continue }
+    if run.machine == machine { suspects.push(start + offset) } else { strays_elsewhere += 1 }
   }
 
   suspects = without_breaks(test.runs, witnesses, suspects)
-  peculiar = suspects.count(at => fails_alone(test.runs[at], witnesses, witness_count))
-  if peculiar * 2 > suspects.size + strays_elsewhere { suspects } else { [] }
+  if suspects.is_empty() { return Set() }
+  peculiar = suspects.count(at => is_peculiar(test.runs[at], witnesses))
+  if peculiar * 2 > suspects.size + strays_elsewhere { return Set.of(suspects) }
+
+  // The span was picked for looking bad, and a longer history has more spans to pick from.
+  evidence = least_evidence + F64(test.runs.size).ln()
+  nearby = sum_of(suspects.map(at => witnesses.around(test.runs[at], witness_count)))
+  if stands_out(telling_runs(runs, witnesses), machine, nearby, evidence) {
+    Set.of(suspects)
+  } else {
+    Set()
+  }
+}
+
+// The machine is far worse than the others, both over these runs and `nearby` its own failures, and
+// none of them is in much the same trouble. Builds are counted, since reruns tend to fail alike.
+fn stands_out(runs: [Run], machine: Int, nearby: Tally, evidence: F64) -> Bool {
+  var tallies = Map<Int, Tally>()
+  for number, own in by_machine(runs) {
+    tallies[number] = sum_of(sightings_of(own).map(it => it.tally.as_one_run()))
+  }
+
+  here = tallies.swap_remove(machine) else return false
+  elsewhere = sum_of(tallies.values())
+  has_rival = tallies.any((_, other) => {
+    not outweighs(here, other) and is_far_worse(other, elsewhere.minus(other), least_evidence)
+  })
+
+  is_far_worse(here, elsewhere, evidence) and outweighs(here, nearby) and not has_rival
 }
 
 // Failures with no pass between them are what a break looks like, even if one machine ran them all.
@@ -301,9 +341,13 @@ fn without_breaks(runs: [Run], witnesses: Witnesses, suspects: [Int]) -> List<In
   suspects.filter(at => witnesses.streak_of(runs[at]).failed_builds <= occasions)
 }
 
-// Whether this run failed while the nearest ones on other machines really passed.
-fn fails_alone(run: Run, witnesses: Witnesses, each_side: Int) -> Bool {
-  if run.outcome != :failed { return false }
-  others = witnesses.around(run, each_side)
+// This run failed, in no break of the other machines', and the nearest of them really ran.
+fn is_scattered(run: Run, witnesses: Witnesses) -> Bool {
+  run.outcome == :failed and not witnesses.is_in_break(run) and witnesses.around(run, 1).total() > 0
+}
+
+fn is_peculiar(run: Run, witnesses: Witnesses) -> Bool {
+  if run.outcome != :failed or witnesses.is_in_break(run) { return false }
+  others = witnesses.around(run, witness_count)
   others.passes > 0 and others.failures == 0
 }

@@ -13,7 +13,7 @@ test "a machine is blamed for the tests that fail only on it, while they do" {
   [trouble] = troubles_in([("a", passes(150)), ("b", elm_fails)]) else panic("expected one")
   expect trouble.machine == 1 and trouble.span == Span { first: 61, last: 88 }
   expect trouble.blamed.keys() == [1]
-  expect trouble.blamed.get(1) == List.filled_by(10, n => 61 + 3 * n)
+  expect trouble.blamed.get(1) == Set.of(List.filled_by(10, n => 61 + 3 * n))
 }
 
 test "it isn't blamed for a test that's broken or unreliable everywhere at the time" {
@@ -145,7 +145,7 @@ fn blamed_on(history: History, platform: Str) -> List<Text> {
     for number, positions in trouble.blamed {
       test = history.tests[number]
       if test.platform != platform { continue }
-      for run in positions.map(at => test.runs[at]) {
+      for run in positions.keys().map(at => test.runs[at]) {
         found.push("{test.name} {history.builds[run.build].name} {history.machines[run.machine]}")
       }
     }

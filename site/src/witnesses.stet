@@ -2,6 +2,7 @@
 //
 // The runs of a build have no order among machines, so this only ever takes whole builds.
 import ./history { Run }
+import ./long_breaks { least_builds }
 import ./tally { Tally }
 
 // Some of a test's rows, skips among them, and the tally of those that really ran.
@@ -10,15 +11,27 @@ data Turnout { rows: Int = 0, tally: Tally = Tally {} }
 // A build in which the test has a row. `streak` is a position among the streaks.
 data Sitting { build: Int, turnout: Turnout, streak: Int = 0 }
 
-// Builds in a row in which the test never passed, or one in which it did. It has a failure in so
-// many of them.
-pub data Streak { number: Int, failed_builds: Int = 0 }
+// Builds in a row in which the test never passed, or else one build in which it did.
+pub data Streak {
+  number: Int,
+  has_pass: Bool,
+  failures: Int = 0,
+  failed_builds: Int = 0,
+  failed_machines: Int = 0,
+}
+
+// A long break on several machines, which says nothing about which of them is the worse.
+pub fn Streak.is_shared_break(self) -> Bool {
+  @failed_builds >= least_builds and @failed_machines > 1
+}
 
 pub type Witnesses {
   sittings: List<Sitting>,
   streaks: List<Streak>,
-  // This is by build and machine.
+  // Each machine's part of a build, by build and machine.
   shares: Map<(Int, Int), Turnout>,
+  // And its failures in a streak, by streak and machine.
+  failures: Map<(Int, Int), Int> = Map(),
 }
 
 // Witnesses are looked for this many of the test's builds away, and no further.
@@ -36,16 +49,23 @@ pub fn Witnesses.new(runs: [Run]) -> Witnesses {
     shares.get_or_insert((run.build, run.machine), Turnout {}).add(run)
   }
 
-  var streaks = List<Streak>(), had_pass = true
+  var streaks = List<Streak>()
   for edit sitting in sittings {
     has_pass = sitting.turnout.tally.passes > 0
-    if has_pass or had_pass { streaks.push(Streak { number: streaks.size }) }
-    had_pass = has_pass
+    if has_pass or streaks.last()?.has_pass != false {
+      streaks.push(Streak { number: streaks.size, has_pass })
+    }
+
     sitting.streak = streaks.size - 1
     if sitting.turnout.tally.failures > 0 { streaks[sitting.streak].failed_builds += 1 }
   }
 
-  Witnesses { sittings, streaks, shares }
+  var witnesses = Witnesses { sittings, streaks, shares }
+  for run in runs {
+    if run.outcome == :failed { witnesses.add_to_streak(run) }
+  }
+
+  witnesses
 }
 
 fn Turnout.add(edit self, run: Run) {
@@ -53,11 +73,38 @@ fn Turnout.add(edit self, run: Run) {
   @tally.add(run)
 }
 
+fn Witnesses.add_to_streak(edit self, failure: Run) {
+  number = @sittings[@place_of(failure)].streak
+  edit own = @failures.get_or_insert((number, failure.machine), 0)
+  if own == 0 { @streaks[number].failed_machines += 1 }
+  own += 1
+  @streaks[number].failures += 1
+}
+
 pub fn Witnesses.streak_of(self, run: Run) -> Streak { @streaks[@sittings[@place_of(run)].streak] }
+
+// Whether the test failed in this run's build, on this run's machine.
+pub fn Witnesses.failed_with(self, run: Run) -> Bool {
+  @shares.get((run.build, run.machine)) is some(own) and own.tally.failures > 0
+}
+
+// Whether the other machines' failures make a break of this one's streak: any do if it's long, and
+// two do if it's short. A machine's only failure there is no part of it if none is next to that.
+pub fn Witnesses.is_in_break(self, failure: Run) -> Bool {
+  (place, streak) = (@place_of(failure), @streak_of(failure))
+  own = @failures.get((streak.number, failure.machine)) else panic("each failure is in a streak")
+  adjoining = @sittings[max(place - 1, 0)..min(place + 2, @sittings.size)]
+  if streak.has_pass or (own == 1 and adjoining.sum(it => it.turnout.tally.failures) == 1) {
+    return false
+  }
+
+  streak.is_shared_break() or streak.failures - own >= 2
+}
 
 // The other machines' runs in this run's build, and in as many builds on each side as it takes to
 // have `wanted` there. Those of its own build count half for each side. In the others, a skip takes
-// up a witness's place without passing, or else passes from long before would count.
+// up a witness's place without passing, or else passes from long before would count. So does a run
+// in a shared break, without failing.
 pub fn Witnesses.around(self, run: Run, wanted: Int) -> Tally {
   place = @place_of(run)
   alongside = @others_in(@sittings[place], run.machine).tally
@@ -68,7 +115,7 @@ pub fn Witnesses.around(self, run: Run, wanted: Int) -> Tally {
       if asked >= wanted { break }
       sitting = @sittings.get(place + direction * distance) else break
       others = @others_in(sitting, run.machine)
-      tally = tally.plus(others.tally)
+      if not @streaks[sitting.streak].is_shared_break() { tally = tally.plus(others.tally) }
       asked += others.rows
     }
   }
@@ -76,7 +123,9 @@ pub fn Witnesses.around(self, run: Run, wanted: Int) -> Tally {
   tally
 }
 
-fn Witnesses.place_of(self, run: Run) -> Int { @sittings.partition_point(it => it.build < run.build) }
+fn Witnesses.place_of(self, run: Run) -> Int {
+  @sittings.partition_point(it => it.build < run.build)
+}
 
 fn Witnesses.others_in(self, sitting: Sitting, machine: Int) -> Turnout {
   own = @shares.get((sitting.build, machine)) else return sitting.turnout

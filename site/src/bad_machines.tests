@@ -1,26 +1,13 @@
 // What the page says of a bad machine, when its test also fails elsewhere now and then.
 import random
-import test_tabs { BrowserTab, css }
+import test_tabs
 import ./diagnosis { diagnose }
 import ./fleets { drawn_fleet, fleet_machines }
 import ./history { History, Run, Span, runs_within }
-import ./shop { open_with, outlines, text_of }
+import ./shop { best_one, machine_findings, open_with, outlines, text_of }
 import ./sketches { from_build, passes, sketch_matrix }
 
 const box = "Only what's still going on"
-
-// Each machine's finding, by the names of its builds.
-fn machine_findings(history: History) -> List<Text> {
-  diagnose(history).causes.filter_map(cause => {
-    (first, last) = (history.builds[cause.span.first].name, history.builds[cause.span.last].name)
-    "{history.machines[try cause.machine]} {first}-{last}{cause.status.note}"
-  })
-}
-
-fn best_one(tab: BrowserTab) -> Text {
-  tab.click("Best 1")
-  text_of(tab, ".stakes :checked + b, .figure")
-}
 
 // It flakes in every so many builds, from 1 to 200.
 fn flaking_every(gap: Size) -> Text { from_build(1, (passes(gap - 1) + "r").repeat(200 / gap)) }

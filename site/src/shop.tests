@@ -49,6 +49,19 @@ pub fn outlines(history: History) -> List<Text> {
   })
 }
 
+// Each machine's finding, by the names of its builds.
+pub fn machine_findings(history: History) -> List<Text> {
+  diagnose(history).causes.filter_map(cause => {
+    (first, last) = (history.builds[cause.span.first].name, history.builds[cause.span.last].name)
+    "{history.machines[try cause.machine]} {first}-{last}{cause.status.note}"
+  })
+}
+
+pub fn best_one(tab: BrowserTab) -> Text {
+  tab.click("Best 1")
+  text_of(tab, ".stakes :checked + b, .figure")
+}
+
 pub fn findings(tab: BrowserTab) -> Text {
   tab.click("Findings")
   text_of(tab, ".findings .kind, .findings b, .findings .platforms, .findings .story")

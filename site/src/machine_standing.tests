@@ -1,5 +1,7 @@
 // Whether a machine's trouble is mended, not mended, or no longer reported.
 import test_tabs { css }
+import ./diagnosis { Cause, Status, diagnose }
+import ./fleets { drawn_fleet, fleet_builds }
 import ./history { History }
 import ./shop { best_one, machine_findings, open_with, text_of }
 import ./sketches { from_build, passes, sketch_matrix }
@@ -63,4 +65,81 @@ test "it takes 20 builds with no row on the machine" {
   (last, note) = each((180, "no longer reported"), (181, "not mended"))
   expect machine_findings(sketch_matrix([clean_oak, failing_on_elm(151, last, "_")]))
     == ["elm 151-{last} · {note}"]
+}
+
+// The standing that the rule gives a machine's finding, worked out from the rows alone.
+fn standing_by_rule(history: History, cause: Cause) -> Status {
+  var status = Status.over
+  for test in cause.tests {
+    rows = history.tests[test].runs.filter(run => run.machine == cause.machine)
+    if rows.any(run => run.outcome == :passed and run.build > cause.span.last) { continue }
+    end = history.builds.size - 1
+    is_reported = rows.any(run => {
+      run.build > end - 20 or history.builds[end].started - history.builds[run.build].started < 336h
+    })
+
+    if is_reported { return :unmended }
+    status = :no_longer_reported
+  }
+
+  status
+}
+
+type Builds = Int where 0 <= it <= 60
+
+test "each machine's finding has the standing that its tests' rows on that machine give it" (
+  seed: u16,
+  endings: [(Builds, Builds); 12],
+) {
+  // Each test ends on each machine with some skips, and then some builds with no row.
+  var rows: List<(Text, Text, Text)> = [("steady", "oak", passes(fleet_builds))]
+  for at, (test, machine, letters) in drawn_fleet(seed) {
+    (skipped, missing) = (endings[at].0 / 2, endings[at].1)
+    rows.push(
+      (test, machine, letters.first_bytes(fleet_builds - skipped - missing) + "s".repeat(skipped))
+    )
+  }
+
+  history = sketch_matrix(rows)
+  for cause in diagnose(history).causes {
+    if cause.kind == :machine { expect cause.status == standing_by_rule(history, cause) }
+  }
+}
+
+type Gap = Int where 1 <= it <= 12
+
+test "builds in which its test doesn't really run on a machine never mend it" (
+  gap: Gap,
+  offset: Gap,
+  flakes: Bool,
+  neighbors: Builds,
+  added: Builds,
+  is_skipped: Bool,
+  runs_on_oak: Bool,
+) {
+  // With many neighbors, a rare failure only shows in the machine's jobs.
+  failing = (passes(gap - 1) + if flakes { "r" } else { "x" }).repeat(200)[offset..offset + 160]
+  var rows: List<(Text, Text, Text)> = [("a", "elm", failing), ("a", "oak", passes(160))]
+  for n in 0..=neighbors {
+    for machine in ["elm", "oak"] { rows.push(("b{n}", machine, passes(160))) }
+  }
+
+  longer = rows.map(((test, machine, letters)) => {
+    is_absent = test == "a" and (machine == "elm" or not runs_on_oak)
+    letter = if not is_absent { "." } else if is_skipped { "s" } else { "_" }
+    (test, machine, letters + letter.repeat(4 * added))
+  })
+
+  for history in [sketch_matrix(rows), sketch_matrix(longer)] {
+    expect diagnose(history).causes.all(it => it.kind != :machine or it.status != :over)
+  }
+}
+
+test "one pass mends a machine that had failed in every build" (failed: Builds, flakes: Bool) {
+  (last, letter) = (failed + 40, if flakes { "r" } else { "X" })
+  history = sketch_matrix([
+    ("a", "elm", passes(30) + letter.repeat(last - 29) + "."),
+    ("a", "oak", passes(last + 2)),
+  ])
+  expect machine_findings(history) == ["elm 30-{last}"]
 }

@@ -78,7 +78,7 @@ pub fn diagnose(history: History) -> Diagnosis {
   for trouble in find_troubles(history) {
     invariant inquiry.is_fair(history.tests)
 
-    inquiry.blame_machine(trouble)
+    inquiry.blame_machine(trouble, history)
   }
 
   spec first = inquiry  // So far, only machines have been blamed.
@@ -113,7 +113,7 @@ pub fn diagnose(history: History) -> Diagnosis {
 // The tests that raise the alarm, which counts each name once.
 pub fn still_broken(history: History, diagnosis: Diagnosis) -> List<Int> {
   claim result == range_list(0, diagnosis.periods.size).filter(test => {
-    diagnosis.periods.get(test)?.last()?.verdict == :broken and has_recent_row(history, test)
+    diagnosis.periods.get(test)?.last()?.verdict == :broken and has_recent_row(history, test, none)
   })
 
   List.filled_by(diagnosis.periods.size, test => test).filter(test => {
@@ -169,7 +169,7 @@ fn spells_of(test: Int, runs: [Run], periods: [Period]) -> List<Spell> {
   spells
 }
 
-fn Inquiry.blame_machine(edit self, trouble: Trouble) {
+fn Inquiry.blame_machine(edit self, trouble: Trouble, history: History) {
   claim @causes.size == old @causes.size + 1
     and identical(@causes[..old @causes.size], (old @causes)[..])
   claim @causes.last() is some(added)
@@ -184,22 +184,22 @@ fn Inquiry.blame_machine(edit self, trouble: Trouble) {
         and runs.has(run))
   }
 
-  Trouble { machine, span, blamed, ongoing_on } = trouble
+  Trouble { machine, span, blamed, parts } = trouble
   for test, runs in blamed {
     invariant @blames_only(blamed, old self)
 
     for run in runs { @blame[(test, run)] = @causes.size }
   }
 
-  status: Status = if trouble.is_ongoing() { :unmended } else { :over }
-  unmended_on = ongoing_on.keys().sorted()
+  (unmended_on, unreported_on) = open_platforms(parts, history, machine)
   @causes.push(Cause {
     kind: :machine,
     tests: blamed.keys().sorted(),
     span,
     machine,
-    status,
+    status: status_of(parts, history, machine),
     unmended_on,
+    unreported_on,
   })
 }
 
@@ -207,13 +207,13 @@ fn Inquiry.blame_group(edit self, group: Group, history: History) {
   claim if (old self).is_fair(history.tests) { @is_fair(history.tests) and @excuses_as(old self) }
 
   parts = group.spells.flat_map(spell => spell.parts)
-  (unmended_on, unreported_on) = open_platforms(parts, history)
+  (unmended_on, unreported_on) = open_platforms(parts, history, none)
   cause = Cause {
     ..cause_of(if group.verdict == :broken { :broken } else { :unreliable }, parts),
     onset: group.onset,
     widest_onset: group.widest_onset(),
     percent_together: percent_together(group.spells, history.tests),
-    status: status_of(parts, history),
+    status: status_of(parts, history, none),
     unmended_on,
     unreported_on,
   }
@@ -221,22 +221,24 @@ fn Inquiry.blame_group(edit self, group: Group, history: History) {
   @blame_parts(cause, parts, history)
 }
 
-fn status_of(parts: [Part], history: History) -> Status {
+// For a machine's trouble, only the rows on that machine count as reports.
+fn status_of(parts: [Part], history: History, machine: Int?) -> Status {
   claim (result == :over) == every it in parts { it.is_mended }
-  claim (result == :unmended)
-    == any it in parts { not it.is_mended and has_recent_row(history, it.test) }
+  claim (result == :unmended) == any it in parts {
+    not it.is_mended and has_recent_row(history, it.test, machine)
+  }
 
   unmended = parts.filter(part => not part.is_mended)
   if unmended.is_empty() { return :over }
-  is_reported = unmended.any(part => history.is_still_reported(part.test))
+  is_reported = unmended.any(part => history.is_still_reported(part.test, machine: machine))
   if is_reported { :unmended } else { :no_longer_reported }
 }
 
 // The platforms that are unmended, and those that are no longer reported, each by its own parts.
-fn open_platforms(parts: [Part], history: History) -> (List<Text>, List<Text>) {
+fn open_platforms(parts: [Part], history: History, machine: Int?) -> (List<Text>, List<Text>) {
   claim every platform: Text {
     result.0.has(platform) == any it in parts {
-      is_open_on(platform, it, history) and has_recent_row(history, it.test)
+      is_open_on(platform, it, history) and has_recent_row(history, it.test, machine)
     }
   }
 
@@ -246,7 +248,8 @@ fn open_platforms(parts: [Part], history: History) -> (List<Text>, List<Text>) {
   }
 
   open = parts.filter(part => not part.is_mended).map(part => part.test)
-  unmended = history.platforms_of(open.filter(test => history.is_still_reported(test)))
+  unmended =
+    history.platforms_of(open.filter(test => history.is_still_reported(test, machine: machine)))
   reported = Set.of(unmended)
   (unmended, history.platforms_of(open).filter(platform => not reported.has(platform)))
 }

@@ -152,7 +152,7 @@ test "findings that are no longer reported are listed with the mended, and the a
   ]
 }
 
-test "a machine isn't let off because its tests are no longer reported" {
+test "a machine whose tests are no longer reported says so, and isn't called mended" {
   tab = open_with(sketch_matrix([
     ("a", "oak", passes(60)),
     ("a", "elm", passes(30) + failures(30)),
@@ -160,5 +160,5 @@ test "a machine isn't let off because its tests are no longer reported" {
     ("b", "elm", passes(120)),
   ]))
   tab.click("Findings")
-  expect text_of(tab, ".findings .kind, .findings b") == "One machine · not mended | elm"
+  expect text_of(tab, ".findings .kind, .findings b") == "One machine · no longer reported | elm"
 }

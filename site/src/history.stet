@@ -80,24 +80,38 @@ pub fn History.platforms_of(self, tests: [Int]) -> List<Text> {
 }
 
 // It has a row, if only a skip, in the last 20 builds, or less than 14 days before the last build.
-pub spec fn has_recent_row(history: History, test: Int) -> Bool {
+// If a machine is given, only the rows on that machine count.
+pub spec fn has_recent_row(history: History, test: Int, machine: Int?) -> Bool {
   (some(found), some(end)) = (history.tests.get(test), history.builds.last()) else return false
   any run in found.runs {
-    run.build >= history.builds.size - 20
-      or (history.builds.get(run.build) is some(build) and end.started - build.started < 336h)
+    (machine is none or machine == run.machine)
+      and (run.build >= history.builds.size - 20
+        or (history.builds.get(run.build) is some(build) and end.started - build.started < 336h))
   }
 }
 
-pub fn History.is_still_reported(self, test: Int) -> Bool {
-  claim result == has_recent_row(self, test)
+pub fn History.is_still_reported(self, test: Int, machine: Int? = none) -> Bool {
+  claim result == has_recent_row(self, test, machine)
 
-  latest = @tests[test].runs.last() else panic("a test is only known by its runs")
+  latest = @tests[test].runs.last_where(run => machine is none or machine == run.machine) else return false
   end = @span().last
   end - latest.build < silent_builds
     or @builds[end].started - @builds[latest.build].started < silent_time
 }
 
 pub fn Test.runs_in(self, span: Span) -> [Run] { runs_within(@runs, span) }
+
+// It really passed on this machine, in a later build than this one.
+pub spec fn Test.passed_after(self, machine: Int, build: Int) -> Bool {
+  any run in @runs { run.outcome == :passed and run.machine == machine and run.build > build }
+}
+
+pub fn Test.next_pass_on(self, machine: Int, after: Int) -> Int? {
+  claim (result is not none) == @passed_after(machine, after)
+
+  later = @runs[@runs.partition_point(run => run.build <= after)..]
+  later.first_where(run => run.outcome == :passed and run.machine == machine)?.build
+}
 
 // It really ran in this build, after one attempt and before another.
 pub spec fn Test.ran_between(self, build: Int, after: Int, before: Int) -> Bool {

@@ -3,8 +3,8 @@ import test_tabs { css }
 import ./diagnosis { Cause, Status, diagnose }
 import ./fleets { drawn_fleet, fleet_builds }
 import ./history { History }
-import ./shop { best_one, machine_findings, open_with, text_of }
-import ./sketches { from_build, passes, sketch_matrix }
+import ./shop { best_one, findings, machine_findings, open_with, text_of }
+import ./sketches { from_build, passes, sketch, sketch_fleet, sketch_matrix }
 
 const box = "Only what's still going on"
 
@@ -142,4 +142,27 @@ test "one pass mends a machine that had failed in every build" (failed: Builds, 
     ("a", "oak", passes(last + 2)),
   ])
   expect machine_findings(history) == ["elm 30-{last}"]
+}
+
+test "each of a machine's platforms has its own standing" with test_tabs {
+  rows: List<(Text, Text, Text, Text)> = [("py1", "."), ("py2", "_"), ("py3", "s")].flat_map(
+    ((platform, afterward)) => {
+      [
+        ("a", platform, "oak", clean_oak.2),
+        ("a", platform, "elm", failing_on_elm(31, 60, afterward).2),
+      ]
+    }
+  )
+
+  expect findings(open_with(sketch_fleet(rows))).starts_with(
+    "One machine · not mended | elm | On py1, py2 and py3. Not mended on py3. No longer reported on py2. |"
+  )
+}
+
+test "14 days with no row on the machine are needed too" {
+  (apart, note) = each((12h, "no longer reported"), (12h - 1ms, "not mended"))
+  letters = passes(60) + ".x.".repeat(10) + "._.".repeat(9)
+  expect machine_findings(
+    sketch([("a", letters), ("b", passes(117))], machines: ["oak", "elm", "ash"], apart: apart)
+  ) == ["elm 61-88 · {note}"]
 }

@@ -6,6 +6,7 @@
 //
 // Each platform is looked at as if the file had no other, and only then are troubles joined.
 import ./change_points { sightings_of, steady_stretches }
+import ./groups { Part }
 import ./history { History, Run, Span, Test, runs_within }
 import ./tally { Tally, evidence_of_difference, sum_of, tally_of }
 import ./witnesses { Witnesses }
@@ -15,11 +16,9 @@ pub data Trouble {
   span: Span,
   // For each test that it hit, the positions of the runs that it's blamed for.
   blamed: Map<Int, Set<Int>>,
-  // The platforms on which it isn't mended.
-  ongoing_on: Set<Text> = Set(),
+  // One for each test that it hit, with the builds that the trouble lasted on that test's platform.
+  parts: List<Part> = [],
 }
-
-pub fn Trouble.is_ongoing(self) -> Bool { not @ongoing_on.is_empty() }
 
 // All the tests of one platform, and the witnesses for each of them that ever failed.
 data Suite { tests: List<Int>, witnesses: Map<Int, Witnesses> }
@@ -91,7 +90,7 @@ fn Trouble.take_in(edit self, other: Trouble) {
     @blamed.get_or_insert(test, Set()).add_all(positions)
   }
 
-  @ongoing_on.add_all(other.ongoing_on)
+  @parts.extend(other.parts)
 }
 
 spec fn is_made_of(
@@ -114,22 +113,23 @@ fn troubles_on_platform(history: History, numbers: [Int]) -> List<Trouble> {
   witnesses = Map.of(failing, number => (number, Witnesses(history.tests[number].runs)))
   suite = Suite { tests: numbers, witnesses }
   jobs = jobs_of(history, suite)
-  last_builds = Map.of(jobs, job => (job.machine, job.build))
   found = troubles_of_jobs(history, suite, jobs) + troubles_of_tests(history, suite)
-  var troubles = merged(found, history.tests)
-  for edit trouble in troubles {
-    // Each test that it hit in a part of its time may have been hit in the rest.
-    trouble.take_in(
-      trouble_for(history, suite, trouble.blamed.keys(), trouble.machine, trouble.span)
-    )
-    is_ongoing = last_builds.get(trouble.machine) == trouble.span.last
-      or trouble.blamed.any(
-        (number, positions) => not passed_since(history.tests[number].runs, positions)
-      )
-    if is_ongoing { trouble.ongoing_on.add(history.tests[numbers[0]].platform) }
-  }
+  merged(found, history.tests).map(trouble => {
+    Trouble { machine, span, blamed, .. } = trouble
 
-  troubles
+    // Each test that it hit in a part of its time may have been hit in the rest.
+    var whole = trouble_for(history, suite, blamed.keys(), machine, span)
+    whole.take_in(trouble)
+    whole.parts = whole.blamed.keys().map(test => {
+      Part {
+        test,
+        span,
+        is_mended: history.tests[test].next_pass_on(machine, span.last) is not none,
+      }
+    })
+
+    whole
+  })
 }
 
 fn has_one_machine(history: History, suite: [Int]) -> Bool {
@@ -137,14 +137,10 @@ fn has_one_machine(history: History, suite: [Int]) -> Bool {
   suite.all(number => history.tests[number].runs.all(run => run.machine == first))
 }
 
-// Whether the test really passed on the machine of the last of these failures, after that one.
-fn passed_since(runs: [Run], failures: Set<Int>) -> Bool {
-  last = failures.keys().max() else panic("a blamed test has a failure")
-  runs[last..].any(run => run.machine == runs[last].machine and run.outcome == :passed)
-}
-
 fn troubles_of_jobs(history: History, suite: Suite, jobs: [Run]) -> List<Trouble> {
-  troubled_spans(jobs, least_evidence).map(((machine, span)) => {
+  (spans, own_jobs) = (troubled_spans(jobs, least_evidence), by_machine(jobs))
+  var troubles = List<Trouble>()
+  for at, (machine, span) in spans {
     var trouble = trouble_for(history, suite, suite.tests, machine, span)
 
     // If the trouble nearly always hits the same tests, one that failed just once is a bystander.
@@ -153,8 +149,48 @@ fn troubles_of_jobs(history: History, suite: Suite, jobs: [Run]) -> List<Trouble
       trouble.blamed.retain((_, positions) => positions.size > 1)
     }
 
-    trouble
-  })
+    own = own_jobs.get(machine) else panic("a troubled machine has jobs")
+    until = match spans.get(at + 1) {
+      some((other, next)) if other == machine => next.first - 1
+      else => own[own.size - 1].build
+    }
+
+    last = end_by_own_tests(trouble, runs_within(own, Span { ..span, last: until }), history.tests)
+    trouble.span.last = max(span.last, last)
+    troubles.push(trouble)
+  }
+
+  troubles
+}
+
+// Jobs that leave out a trouble's tests make it seem to end at its last failure, so that a lucky
+// pass after that would mend it. This is where it ends by the rest of these jobs, which are its
+// machine's from its start.
+fn end_by_own_tests(trouble: Trouble, jobs: [Run], tests: [Test]) -> Int {
+  var tried = Set<Int>()
+  for number, _ in trouble.blamed {
+    for run in tests[number].runs_in(Span { ..trouble.span, last: jobs[jobs.size - 1].build }) {
+      if run.machine == trouble.machine and run.outcome != :skipped { tried.add(run.build) }
+    }
+  }
+
+  telling = jobs.filter(job => tried.has(job.build))
+  if telling.size == jobs.size { return trouble.span.last }
+  stretch = steady_stretches(telling).first_where(it => it.has(trouble.span.last))
+    else return trouble.span.last
+  within = runs_within(telling, stretch)
+  has_eased = outweighs(tally_of(runs_within(telling, trouble.span)), tally_of(within))
+  if has_eased { trouble.span.last } else { end_of(within) }
+}
+
+// The last build of a trouble that has these runs. Passes after its last failure may be luck, and
+// belong to it, unless it had failed in every build since its first.
+fn end_of(runs: [Run]) -> Int {
+  sightings = sightings_of(runs)
+  first = sightings.find_where(it => it.tally.failures > 0) else panic("a trouble has a failure")
+  streak = sightings[first..first + sightings.count(it => it.tally.failures > 0)]
+  ending = if streak.all(it => it.tally.failures > 0) { streak } else { sightings[..] }
+  ending[ending.size - 1].build
 }
 
 // Each test is another chance for a coincidence, so a larger suite needs more evidence.
@@ -199,11 +235,10 @@ fn merged(troubles: [Trouble], tests: [Test]) -> List<Trouble> {
 // They're on one machine, and they overlap, or both hit a test that didn't pass there in between.
 fn Trouble.goes_on_in(self, next: Trouble, tests: [Test]) -> Bool {
   if @machine != next.machine { return false }
-  between = Span { first: @span.last + 1, last: next.span.first - 1 }
   @span.overlaps(next.span) or next.blamed.any((test, _) => {
     @blamed.has(test)
-      and not tests[test].runs_in(between)
-        .any(run => run.machine == @machine and run.outcome == :passed)
+      and not (tests[test].next_pass_on(@machine, @span.last) is some(pass)
+        and pass < next.span.first)
   })
 }
 
@@ -234,7 +269,8 @@ fn troubled_spans(runs: [Run], evidence: F64) -> List<(Int, Span)> {
   for machine, own in by_machine(runs) {
     var was_troubled = false
     for span in steady_stretches(own) {
-      here = tally_of(runs_within(own, span))
+      within = runs_within(own, span)
+      here = tally_of(within)
       elsewhere = Tally {
         passes: runs_within(passed, span).size - here.passes,
         failures: runs_within(failed, span).size - here.failures,
@@ -242,9 +278,9 @@ fn troubled_spans(runs: [Run], evidence: F64) -> List<(Int, Span)> {
 
       is_troubled = is_far_worse(here, elsewhere, evidence)
       if is_troubled and was_troubled {
-        spans[spans.size - 1].1.last = span.last
+        spans[spans.size - 1].1.last = end_of(within)
       } else if is_troubled {
-        spans.push((machine, span))
+        spans.push((machine, Span { ..span, last: end_of(within) }))
       }
 
       was_troubled = is_troubled

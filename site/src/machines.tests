@@ -7,6 +7,13 @@ fn troubles_in(tests: [(Text, Text)]) -> List<Trouble> {
   find_troubles(sketch(tests, machines: ["oak", "elm", "ash"]))
 }
 
+fn is_ongoing(trouble: Trouble) -> Bool { trouble.parts.any(part => not part.is_mended) }
+
+// The platforms on which it isn't mended.
+fn ongoing_on(trouble: Trouble, history: History) -> List<Text> {
+  history.platforms_of(trouble.parts.filter(part => not part.is_mended).map(part => part.test))
+}
+
 const elm_fails = passes(60) + ".x.".repeat(10) + passes(60)
 
 test "a machine is blamed for the tests that fail only on it, while they do" {
@@ -47,13 +54,13 @@ test "a machine that keeps failing a test is still blamed when it takes a few bu
 }
 
 test "a machine that goes bad twice has two troubles" {
-  expect troubles_in([("a", elm_fails + elm_fails)]).map(it => (it.span, it.is_ongoing()))
+  expect troubles_in([("a", elm_fails + elm_fails)]).map(it => (it.span, is_ongoing(it)))
     == [(Span { first: 61, last: 88 }, false), (Span { first: 211, last: 238 }, false)]
 }
 
 test "a machine isn't mended by being retired, or by skipping its tests" {
   letters = passes(60) + ".x.".repeat(10) + each("._.", ".s.").repeat(20)
-  expect troubles_in([("a", letters)]).map(it => it.is_ongoing()) == [true]
+  expect troubles_in([("a", letters)]).map(it => is_ongoing(it)) == [true]
 }
 
 test "one bad moment isn't a bad machine" {
@@ -112,7 +119,7 @@ test "a machine is mended just when each test that it failed has really passed o
   }
 
   is_mended = later.all(outcomes => outcomes.has(:passed))
-  expect find_troubles(sketch_matrix(rows)).map(it => it.is_ongoing()) == [not is_mended]
+  expect find_troubles(sketch_matrix(rows)).map(it => is_ongoing(it)) == [not is_mended]
 }
 
 test "a platform's only machine is never blamed" {
@@ -191,7 +198,7 @@ test "two troubles on one platform are joined by one on another, which mends apa
   history = elm_fails_on([("py2", twice), ("py3", passes(50) + failures(150))])
   [trouble] = find_troubles(history) else panic("expected one")
   expect trouble.blamed.map((test, runs) => (test, runs.size)) == [(0, 60), (1, 150)]
-  expect trouble.span == Span { first: 30, last: 199 } and trouble.ongoing_on.keys() == ["py3"]
+  expect trouble.span == Span { first: 30, last: 199 } and ongoing_on(trouble, history) == ["py3"]
 }
 
 test "a machine isn't mended on one platform by passing on another" {
@@ -199,5 +206,5 @@ test "a machine isn't mended on one platform by passing on another" {
     ("py2", passes(30) + failures(30) + each("s", "_").repeat(140)),
     ("py3", passes(30) + failures(30)),
   ])
-  expect find_troubles(history).map(it => it.ongoing_on.keys()) == [["py2"]]
+  expect find_troubles(history).map(it => ongoing_on(it, history)) == [["py2"]]
 }

@@ -1,7 +1,7 @@
-import test_tabs { css, wait }
+import test_tabs { BrowserTab, css, wait }
 import ./shop { drop_file, open_with, point_at, shop, text_of }
 import ./results_file { write_results }
-import ./sketches { failures, passes, sketch, sketch_platforms }
+import ./sketches { failures, from_build, passes, sketch, sketch_matrix, sketch_platforms }
 
 with test_tabs
 
@@ -95,4 +95,34 @@ test "the panel is about one platform, and leads to the others, with the last ve
   expect text_of(tab, "aside tbody :is(td, th)") == "win-1 | 20 | 10"
   tab.click(css(".names button", text: "b · win"))
   expect tab.count(css("#other-platforms")) == 0
+}
+
+// Turns the wheel over the panel, and then over the table of machines if that has come into view.
+fn scroll_to_end(tab: BrowserTab) {
+  for target in [css("aside h2"), css("aside table")] { tab.scroll_by(target, 0.0, 100_000.0) }
+}
+
+// Whether the row is wholly inside the window, the panel and the table's own frame.
+fn can_be_seen(tab: BrowserTab, row: Str, window_height: Int) -> Bool {
+  box = tab.bounding_box(row)
+  frames = tab.bounding_boxes(css(".panel, .panel > :has(table)"))
+  frames.size == 2
+    and 0.0 <= box.y
+    and box.y + box.height <= F64(window_height)
+    and frames.all(frame => {
+      frame.y <= box.y and box.y + box.height <= frame.y + frame.height + 1.0
+    })
+}
+
+test "the table of machines can be seen below seven periods, in a narrow window or a wide one" {
+  letters = from_build(40, ("X".repeat(10) + passes(30)).repeat(3))
+  tab = open_with(sketch_matrix([("a", "elm", letters), ("a", "oak", letters)]))
+  tab.resize(each(900, 1400, 1920), 900)
+  tab.click(css(".names button", text: "a"))
+  expect tab.count(css(".periods li")) == 7
+  scroll_to_end(tab)
+  expect text_of(tab, "aside tbody :is(td, th)") == "elm | 170 | 60 | oak | 170 | 60"
+  for machine in ["elm", "oak"] {
+    expect can_be_seen(tab, css("aside tbody tr", showing: machine), 900)
+  }
 }

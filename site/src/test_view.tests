@@ -126,3 +126,22 @@ test "the table of machines can be seen below seven periods, in a narrow window 
     expect can_be_seen(tab, css("aside tbody tr", showing: machine), 900)
   }
 }
+
+test "scrolling reaches the last machine, however many periods and machines there are" {
+  set_time_limit(120s)
+  (breaks, machines) = each((0, 2), (2, 5), (25, 2), (0, 400), (25, 400))
+  letters = (passes(30) + failures(10)).repeat(breaks).pad_end(1000, fill: '.')
+
+  // Yew has just the last build, which passes, so it's the table's last row.
+  names = List.filled_by(1001, n => if n == 1000 { "yew" } else { "m{n % machines}" })
+  tab = open_with(sketch([("a", letters + ".")], machines: names))
+  tab.click(css(".names button", text: "a"))
+  for (width, height) in [(390, 800), (900, 900), (1000, 600), (1400, 900), (2560, 1400)] {
+    tab.resize(width, height)
+    scroll_to_end(tab)
+    expect can_be_seen(tab, css("aside tbody tr", showing: "yew"), height)
+
+    // A long table only draws the rows that are near.
+    expect tab.count(css("aside tbody tr")) <= 100
+  }
+}

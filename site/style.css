@@ -42,6 +42,10 @@ aside [role="tablist"] { flex: none }
   aside { contain: size; min-height: 44rem }
   .panel { overflow-y: auto; scrollbar-width: thin }
 
+  /* Otherwise a part that can scroll, such as a table, would shrink to make room for the rest. */
+  .panel { grid-auto-rows: max-content }
+  .panel .machines { max-height: 32rem }
+
   /* A carpet with few rows is shorter than the panel, so the table goes beside the panel too. */
   .few-rows { grid-template-rows: auto 1fr }
   .few-rows aside { grid-area: 1 / 2 / 3; max-height: 48rem }

@@ -57,5 +57,5 @@ pub view MachineTable(test: Int) {
     is_paged: false,
   )
 
-  <data_table.Table table={@table} label="Machines" cards={false}/>
+  <data_table.Table table={@table} label="Machines" class="machines" cards={false}/>
 }

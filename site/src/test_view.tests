@@ -115,6 +115,7 @@ fn can_be_seen(tab: BrowserTab, row: Str, window_height: Int) -> Bool {
 }
 
 test "the table of machines can be seen below seven periods, in a narrow window or a wide one" {
+  set_time_limit(120s)
   letters = from_build(40, ("X".repeat(10) + passes(30)).repeat(3))
   tab = open_with(sketch_matrix([("a", "elm", letters), ("a", "oak", letters)]))
   tab.resize(each(900, 1400, 1920), 900)

@@ -87,7 +87,8 @@ fn turns_in(builds: [Tally]) -> Set<Int> {
 
   // Each flake brings a pass along with it, which hides much of a change among the runs. So each
   // stretch is searched again, for a change in how many of its builds have a failure at all.
-  marks = builds.map(build => build.as_one_run())
+  marks =
+    builds.map(it => if it.failures > 0 { Tally { failures: 1 } } else { Tally { passes: 1 } })
   var turns = Set<Int>()
   for at, start in starts {
     end = starts.get(at + 1) else builds.size

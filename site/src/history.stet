@@ -93,7 +93,8 @@ pub spec fn has_recent_row(history: History, test: Int, machine: Int?) -> Bool {
 pub fn History.is_still_reported(self, test: Int, machine: Int? = none) -> Bool {
   claim result == has_recent_row(self, test, machine)
 
-  latest = @tests[test].runs.last_where(run => machine is none or machine == run.machine) else return false
+  latest =
+    @tests[test].runs.last_where(run => machine is none or machine == run.machine) else return false
   end = @span().last
   end - latest.build < silent_builds
     or @builds[end].started - @builds[latest.build].started < silent_time
@@ -103,7 +104,9 @@ pub fn Test.runs_in(self, span: Span) -> [Run] { runs_within(@runs, span) }
 
 // It really passed on this machine, in a later build than this one.
 pub spec fn Test.passed_after(self, machine: Int, build: Int) -> Bool {
-  any run in @runs { run.outcome == :passed and run.machine == machine and run.build > build }
+  any run in @runs {
+    run.outcome == :passed and run.machine == machine and run.build > build
+  }
 }
 
 pub fn Test.next_pass_on(self, machine: Int, after: Int) -> Int? {

@@ -212,7 +212,7 @@ fn troubles_of_tests(history: History, suite: Suite) -> List<Trouble> {
 fn telling_runs(runs: [Run], witnesses: Witnesses) -> List<Run> {
   runs.filter(run => match run.outcome {
     :passed => not witnesses.failed_with(run)
-    :failed => not (witnesses.streak_of(run).is_shared_break() and witnesses.is_in_break(run))
+    :failed => not (witnesses.streak_at(run.build).is_shared_break() and witnesses.is_in_break(run))
     :skipped => false
   })
 }
@@ -344,21 +344,16 @@ fn blamed_runs(test: Test, witnesses: Witnesses, machine: Int, span: Span) -> Se
   // The span was picked for looking bad, and a longer history has more spans to pick from.
   evidence = least_evidence + F64(test.runs.size).ln()
   nearby = sum_of(suspects.map(at => witnesses.around(test.runs[at], witness_count)))
-  if stands_out(telling_runs(runs, witnesses), machine, nearby, evidence) {
+  if stands_out(witnesses.tallies_in(span), machine, nearby, evidence) {
     Set.of(suspects)
   } else {
     Set()
   }
 }
 
-// The machine is far worse than the others, both over these runs and `nearby` its own failures, and
-// none of them is in much the same trouble. Builds are counted, since reruns tend to fail alike.
-fn stands_out(runs: [Run], machine: Int, nearby: Tally, evidence: F64) -> Bool {
-  var tallies = Map<Int, Tally>()
-  for number, own in by_machine(runs) {
-    tallies[number] = sum_of(sightings_of(own).map(it => it.tally.as_one_run()))
-  }
-
+// The machine is far worse than the others, both by these tallies and `nearby` its own failures,
+// and none of them is in much the same trouble.
+fn stands_out(take tallies: Map<Int, Tally>, machine: Int, nearby: Tally, evidence: F64) -> Bool {
   here = tallies.swap_remove(machine) else return false
   elsewhere = sum_of(tallies.values())
   has_rival = tallies.any((_, other) => {
@@ -373,8 +368,8 @@ fn stands_out(runs: [Run], machine: Int, nearby: Tally, evidence: F64) -> Bool {
 fn without_breaks(runs: [Run], witnesses: Witnesses, suspects: [Int]) -> List<Int> {
   claim every at in result { suspects.has(at) }
 
-  occasions = Set.of(suspects.map(at => witnesses.streak_of(runs[at]).number)).size
-  suspects.filter(at => witnesses.streak_of(runs[at]).failed_builds <= occasions)
+  occasions = Set.of(suspects.map(at => witnesses.streak_at(runs[at].build).number)).size
+  suspects.filter(at => witnesses.streak_at(runs[at].build).failed_builds <= occasions)
 }
 
 // This run failed, in no break of the other machines', and the nearest of them really ran.

@@ -38,11 +38,6 @@ pub fn sum_of(tallies: [Tally]) -> Tally {
   Tally { passes: tallies.sum(it => it.passes), failures: tallies.sum(it => it.failures) }
 }
 
-// One build's runs, as one that failed if any of them did.
-pub fn Tally.as_one_run(self) -> Tally {
-  if @failures > 0 { Tally { failures: 1 } } else { Tally { passes: 1 } }
-}
-
 pub fn Tally.total(self) -> Int { @passes + @failures }
 
 pub fn Tally.rate(self) -> F64 { F64(@failures) / F64(max(@total(), 1)) }

@@ -1,7 +1,7 @@
 // What one test did on the other machines, around the time of a failure.
 //
 // The runs of a build have no order among machines, so this only ever takes whole builds.
-import ./history { Run }
+import ./history { Run, Span }
 import ./long_breaks { least_builds }
 import ./tally { Tally }
 
@@ -25,6 +25,9 @@ pub fn Streak.is_shared_break(self) -> Bool {
   @failed_builds >= least_builds and @failed_machines > 1
 }
 
+// The builds in which the test only passed on a machine, and those in which it failed there.
+data Record { passed_in: List<Int> = [], failed_in: List<Int> = [] }
+
 pub type Witnesses {
   sittings: List<Sitting>,
   streaks: List<Streak>,
@@ -32,6 +35,8 @@ pub type Witnesses {
   shares: Map<(Int, Int), Turnout>,
   // And its failures in a streak, by streak and machine.
   failures: Map<(Int, Int), Int> = Map(),
+  // And its record, which leaves out shared breaks.
+  records: Map<Int, Record> = Map(),
 }
 
 // Witnesses are looked for this many of the test's builds away, and no further.
@@ -65,6 +70,16 @@ pub fn Witnesses.new(runs: [Run]) -> Witnesses {
     if run.outcome == :failed { witnesses.add_to_streak(run) }
   }
 
+  for (build, machine), share in witnesses.shares {
+    if witnesses.streak_at(build).is_shared_break() { continue }
+    edit record = witnesses.records.get_or_insert(machine, Record {})
+    if share.tally.failures > 0 {
+      record.failed_in.push(build)
+    } else if share.tally.passes > 0 {
+      record.passed_in.push(build)
+    }
+  }
+
   witnesses
 }
 
@@ -74,14 +89,34 @@ fn Turnout.add(edit self, run: Run) {
 }
 
 fn Witnesses.add_to_streak(edit self, failure: Run) {
-  number = @sittings[@place_of(failure)].streak
+  number = @sittings[@place_of(failure.build)].streak
   edit own = @failures.get_or_insert((number, failure.machine), 0)
   if own == 0 { @streaks[number].failed_machines += 1 }
   own += 1
   @streaks[number].failures += 1
 }
 
-pub fn Witnesses.streak_of(self, run: Run) -> Streak { @streaks[@sittings[@place_of(run)].streak] }
+// Each machine's passes and failures in the span. Builds are counted, since reruns tend to fail
+// alike.
+pub fn Witnesses.tallies_in(self, span: Span) -> Map<Int, Tally> {
+  var tallies = Map<Int, Tally>()
+  for machine, record in @records {
+    tallies[machine] = Tally {
+      passes: count_in(span, record.passed_in),
+      failures: count_in(span, record.failed_in),
+    }
+  }
+
+  tallies
+}
+
+fn count_in(span: Span, builds: [Int]) -> Int {
+  builds.partition_point(it => it <= span.last) - builds.partition_point(it => it < span.first)
+}
+
+pub fn Witnesses.streak_at(self, build: Int) -> Streak {
+  @streaks[@sittings[@place_of(build)].streak]
+}
 
 // Whether the test failed in this run's build, on this run's machine.
 pub fn Witnesses.failed_with(self, run: Run) -> Bool {
@@ -91,7 +126,7 @@ pub fn Witnesses.failed_with(self, run: Run) -> Bool {
 // Whether the other machines' failures make a break of this one's streak: any do if it's long, and
 // two do if it's short. A machine's only failure there is no part of it if none is next to that.
 pub fn Witnesses.is_in_break(self, failure: Run) -> Bool {
-  (place, streak) = (@place_of(failure), @streak_of(failure))
+  (place, streak) = (@place_of(failure.build), @streak_at(failure.build))
   own = @failures.get((streak.number, failure.machine)) else panic("each failure is in a streak")
   adjoining = @sittings[max(place - 1, 0)..min(place + 2, @sittings.size)]
   if streak.has_pass or (own == 1 and adjoining.sum(it => it.turnout.tally.failures) == 1) {
@@ -106,7 +141,7 @@ pub fn Witnesses.is_in_break(self, failure: Run) -> Bool {
 // up a witness's place without passing, or else passes from long before would count. So does a run
 // in a shared break, without failing.
 pub fn Witnesses.around(self, run: Run, wanted: Int) -> Tally {
-  place = @place_of(run)
+  place = @place_of(run.build)
   alongside = @others_in(@sittings[place], run.machine).tally
   var tally = alongside
   for direction in [-1, 1] {
@@ -123,9 +158,7 @@ pub fn Witnesses.around(self, run: Run, wanted: Int) -> Tally {
   tally
 }
 
-fn Witnesses.place_of(self, run: Run) -> Int {
-  @sittings.partition_point(it => it.build < run.build)
-}
+fn Witnesses.place_of(self, build: Int) -> Int { @sittings.partition_point(it => it.build < build) }
 
 fn Witnesses.others_in(self, sitting: Sitting, machine: Int) -> Turnout {
   own = @shares.get((sitting.build, machine)) else return sitting.turnout

@@ -176,6 +176,11 @@ fn Inquiry.blame_machine(edit self, trouble: Trouble, history: History) {
     and added.kind == :machine
     and added.machine == trouble.machine
     and added.span == trouble.span
+    and (added.status == :over) == (every it in trouble.parts { it.is_mended })
+    and (added.status == :unmended) == any it in trouble.parts {
+      not it.is_mended and has_recent_row(history, it.test, trouble.machine)
+    }
+
   claim every (test, run), cause in @blame {
     (old @blame).get((test, run)) == cause
       or (cause == old @causes.size

@@ -37,12 +37,18 @@ spec fn could_explain(cause: Cause, test: Int, run: Run) -> Bool {
     and (cause.kind != :machine or cause.machine == run.machine)
 }
 
-// All three positions exist, and that cause could explain that run.
+// A machine isn't called mended unless the test really passed on it, in a build after this failure.
+spec fn is_not_let_off(cause: Cause, test: Test, run: Run) -> Bool {
+  cause.kind != :machine or cause.status != :over or test.passed_after(run.machine, run.build)
+}
+
+// All three positions exist, and that cause could explain that run, and isn't let off for it.
 pub spec fn is_fair(causes: [Cause], cause: Int, tests: [Test], test: Int, run: Int) -> Bool {
   0 <= cause < causes.size
     and 0 <= test < tests.size
     and 0 <= run < tests[test].runs.size
     and could_explain(causes[cause], test, tests[test].runs[run])
+    and is_not_let_off(causes[cause], tests[test], tests[test].runs[run])
 }
 
 pub spec fn is_excused(diagnosis: Diagnosis, test: Int, run: Int) -> Bool {

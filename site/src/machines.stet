@@ -32,14 +32,16 @@ const least_rate_ratio = 3.0
 // and a fault has to explain that some 8,000 (e to the 9th) times better than chance does.
 const least_evidence = 9.0
 
-// Each of these positions has a failure on that machine, in those builds.
+// This position has a failure on that machine, in those builds.
+spec fn failed_at(runs: [Run], at: Int, machine: Int, span: Span) -> Bool {
+  runs.get(at) is some(run)
+    and run.outcome == :failed
+    and run.machine == machine
+    and span.has(run.build)
+}
+
 spec fn failed_there(runs: [Run], positions: Set<Int>, machine: Int, span: Span) -> Bool {
-  every at in positions {
-    runs.get(at) is some(run)
-      and run.outcome == :failed
-      and run.machine == machine
-      and span.has(run.build)
-  }
+  every at in positions { failed_at(runs, at, machine, span) }
 }
 
 pub spec fn is_confined(
@@ -53,23 +55,51 @@ pub spec fn is_confined(
   }
 }
 
+spec fn are_confined(tests: [Test], troubles: [Trouble]) -> Bool {
+  every it in troubles { is_confined(tests, it.blamed, it.machine, it.span) }
+}
+
+// A part is mended just when its test really passed on the machine after the part's last build, and
+// each failure that's blamed on the machine is in a part.
+pub spec fn is_judged(tests: [Test], trouble: Trouble) -> Bool {
+  (every part in trouble.parts {
+    tests.get(part.test) is some(test)
+      and part.is_mended == test.passed_after(trouble.machine, part.span.last)
+  })
+    and every number, positions in trouble.blamed {
+      every at in positions { is_in_a_part(tests, number, at, trouble.parts) }
+    }
+}
+
+spec fn is_in_a_part(tests: [Test], test: Int, at: Int, parts: [Part]) -> Bool {
+  tests.get(test)?.runs.get(at) is some(run)
+    and any part in parts { part.test == test and part.span.has(run.build) }
+}
+
 pub fn find_troubles(history: History) -> List<Trouble> {
   claim every it in result { is_confined(history.tests, it.blamed, it.machine, it.span) }
+  claim every it in result { is_judged(history.tests, it) }
 
   var suites = Map<Text, List<Int>>(), troubles = List<Trouble>()
   for number, test in history.tests { suites.get_or_insert(test.platform, []).push(number) }
   for _, suite in suites {
-    invariant every it in troubles { is_confined(history.tests, it.blamed, it.machine, it.span) }
+    invariant are_confined(history.tests, troubles)
+    invariant every it in troubles { is_judged(history.tests, it) }
 
     troubles.append(troubles_on_platform(history, suite))
   }
 
   var joined = List<Trouble>()
   for next in troubles.sorted_by(it => (it.machine, it.span.first)) {
+    invariant are_confined(history.tests, joined)
+    invariant every it in joined { is_judged(history.tests, it) }
+
     if edit joined.last() is some(last)
         and last.machine == next.machine
         and last.span.overlaps(next.span) {
+      spec before = last
       last.take_in(next)
+      proof joining_keeps_parts(history.tests, last, before, next)
     } else {
       joined.push(next)
     }
@@ -81,7 +111,7 @@ pub fn find_troubles(history: History) -> List<Trouble> {
 
 fn Trouble.take_in(edit self, other: Trouble) {
   claim @machine == old @machine and @span == (old @span).joined(other.span)
-  claim is_made_of(@blamed, old @blamed, other.blamed)
+  claim is_made_of(@blamed, old @blamed, other.blamed) and @parts == old @parts + other.parts
 
   @span = @span.joined(other.span)
   for test, positions in other.blamed {
@@ -105,8 +135,19 @@ spec fn is_made_of(
   }
 }
 
+proof fn joining_keeps_parts(tests: [Test], both: Trouble, one: Trouble, other: Trouble) {
+  require is_judged(tests, one), is_judged(tests, other)
+  require both.machine == one.machine, both.machine == other.machine
+  require is_made_of(both.blamed, one.blamed, other.blamed), both.parts == one.parts + other.parts
+  claim is_judged(tests, both)
+
+  prove every part in one.parts { both.parts.has(part) }
+  prove every part in other.parts { both.parts.has(part) }
+}
+
 fn troubles_on_platform(history: History, numbers: [Int]) -> List<Trouble> {
-  claim every it in result { is_confined(history.tests, it.blamed, it.machine, it.span) }
+  claim are_confined(history.tests, result)
+  claim every it in result { is_judged(history.tests, it) }
 
   if has_one_machine(history, numbers) { return [] }
   failing = numbers.filter(it => history.tests[it].runs.any(run => run.outcome == :failed))
@@ -114,22 +155,23 @@ fn troubles_on_platform(history: History, numbers: [Int]) -> List<Trouble> {
   suite = Suite { tests: numbers, witnesses }
   jobs = jobs_of(history, suite)
   found = troubles_of_jobs(history, suite, jobs) + troubles_of_tests(history, suite)
-  merged(found, history.tests).map(trouble => {
-    Trouble { machine, span, blamed, .. } = trouble
+  merged(found, history.tests).map(trouble => completed(trouble, history, suite))
+}
 
-    // Each test that it hit in a part of its time may have been hit in the rest.
-    var whole = trouble_for(history, suite, blamed.keys(), machine, span)
-    whole.take_in(trouble)
-    whole.parts = whole.blamed.keys().map(test => {
-      Part {
-        test,
-        span,
-        is_mended: history.tests[test].next_pass_on(machine, span.last) is not none,
-      }
-    })
+fn completed(trouble: Trouble, history: History, suite: Suite) -> Trouble {
+  proved require is_confined(history.tests, trouble.blamed, trouble.machine, trouble.span)
+  claim is_confined(history.tests, result.blamed, result.machine, result.span)
+  claim is_judged(history.tests, result)
 
-    whole
+  // Each test that it hit in some of its time may have been hit in the rest.
+  Trouble { machine, span, blamed, .. } = trouble
+  var whole = trouble_for(history, suite, blamed.keys(), machine, span)
+  whole.take_in(trouble)
+  whole.parts = whole.blamed.keys().map(test => {
+    Part { test, span, is_mended: history.tests[test].next_pass_on(machine, span.last) is not none }
   })
+
+  whole
 }
 
 fn has_one_machine(history: History, suite: [Int]) -> Bool {
@@ -138,6 +180,8 @@ fn has_one_machine(history: History, suite: [Int]) -> Bool {
 }
 
 fn troubles_of_jobs(history: History, suite: Suite, jobs: [Run]) -> List<Trouble> {
+  claim are_confined(history.tests, result)
+
   (spans, own_jobs) = (troubled_spans(jobs, least_evidence), by_machine(jobs))
   var troubles = List<Trouble>()
   for at, (machine, span) in spans {
@@ -195,6 +239,8 @@ fn end_of(runs: [Run]) -> Int {
 
 // Each test is another chance for a coincidence, so a larger suite needs more evidence.
 fn troubles_of_tests(history: History, suite: Suite) -> List<Trouble> {
+  claim are_confined(history.tests, result)
+
   evidence = least_evidence + F64(suite.tests.size).ln()
   var troubles = List<Trouble>()
   for number, witnesses in suite.witnesses {
@@ -219,6 +265,8 @@ fn telling_runs(runs: [Run], witnesses: Witnesses) -> List<Run> {
 
 // Those that go on from one another become one, and those with no test are dropped.
 fn merged(troubles: [Trouble], tests: [Test]) -> List<Trouble> {
+  claim if are_confined(tests, troubles) { are_confined(tests, result) }
+
   var kept = List<Trouble>()
   for next in troubles.sorted_by(it => (it.machine, it.span.first)) {
     if next.blamed.is_empty() { continue }
@@ -328,12 +376,18 @@ fn blamed_runs(test: Test, witnesses: Witnesses, machine: Int, span: Span) -> Se
   claim result.is_empty()
     or any run in test.runs { run.machine != machine and run.outcome == :passed }
 
-  (start, runs) = (test.runs.partition_point(run => run.build < span.first), test.runs_in(span))
-  if not runs.any(run => run.machine != machine and run.outcome == :passed) { return Set() }
+  if not test.runs_in(span).any(run => run.machine != machine and run.outcome == :passed) {
+    return Set()
+  }
+
   var suspects = List<Int>(), strays_elsewhere = 0
-  for offset, run in runs {
+  start = test.runs.partition_point(run => run.build < span.first)
+  for at in start..test.runs.partition_point(run => run.build <= span.last) {
+    invariant every it in suspects { failed_at(test.runs, it, machine, span) }
+
+    run = test.runs[at]
     if not is_scattered(run, witnesses) { continue }
-    if run.machine == machine { suspects.push(start + offset) } else { strays_elsewhere += 1 }
+    if run.machine == machine { suspects.push(at) } else { strays_elsewhere += 1 }
   }
 
   suspects = without_breaks(test.runs, witnesses, suspects)

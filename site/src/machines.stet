@@ -140,9 +140,6 @@ proof fn joining_keeps_parts(tests: [Test], both: Trouble, one: Trouble, other: 
   require both.machine == one.machine, both.machine == other.machine
   require is_made_of(both.blamed, one.blamed, other.blamed), both.parts == one.parts + other.parts
   claim is_judged(tests, both)
-
-  prove every part in one.parts { both.parts.has(part) }
-  prove every part in other.parts { both.parts.has(part) }
 }
 
 fn troubles_on_platform(history: History, numbers: [Int]) -> List<Trouble> {

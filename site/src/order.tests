@@ -53,6 +53,10 @@ const three_machines: List<(Text, Text, Text)> = [
 test "three machines' rows get one answer in any order" {
   [elm, oak, ash] = three_machines else panic("there are three")
   history = sketch_matrix([elm, oak, ash])
+  expect answer(history)[..4] == [
+    "a healthy 0-193 0", "a unreliable 194-199 2",
+    "elm machine unmended 0-199 a", "a unreliable unmended 194-199 a",
+  ]
   expect answer(sketch_matrix([elm, ash, oak])) == answer(history)
   expect answer(shuffled(history, each(0..5))) == answer(history)
 }
@@ -78,8 +82,9 @@ test "nor do another platform's passing rows" {
 
 test "whose rows come first doesn't decide whether a machine is blamed" {
   (elm, oak) = ("_" + passes(10) + failures(20), "_" + passes(28) + failures(2))
-  expect answer(sketch_matrix([("a", "elm", elm), ("a", "oak", oak)]))
-    == answer(sketch_matrix([("a", "oak", oak), ("a", "elm", elm)]))
+  found = answer(sketch_matrix([("a", "elm", elm), ("a", "oak", oak)]))
+  expect found == answer(sketch_matrix([("a", "oak", oak), ("a", "elm", elm)]))
+  expect found[2..4] == ["elm machine unmended 10-29 a", "a broken unmended 28-29 a"]
 }
 
 test "any fleet's rows get one answer, in any order" (seed: u32, order: u8) {

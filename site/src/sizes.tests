@@ -1,6 +1,6 @@
 // Large histories. Work that grew with the square of their size would run out of steps here.
 import time
-import ./diagnosis { diagnose }
+import ./diagnosis { Kind, diagnose }
 import ./history { History, Recorder, Report }
 import ./reruns { reruns_of }
 import ./scores { machine_scores }
@@ -85,4 +85,12 @@ test "so is one in which a test fails once on a great many platforms" {
 test "so is one in which each build has a platform of its own, with two machines" {
   shape = Shape { builds: many / 2, attempts: 2, machines: 2, platforms: many / 2 }
   expect diagnose(history_of(shape, (_, _) => false)).causes.is_empty()
+}
+
+test "so is one in which a machine goes bad a thousand times" {
+  history = history_of(
+    Shape { builds: many, machines: 2 },
+    (build, _) => build % 200 < 60 and build % 2 == 0,
+  )
+  expect diagnose(history).causes.map(cause => cause.kind) == List.filled(1000, Kind.machine)
 }

@@ -1,5 +1,8 @@
 # Reviews
 
+Of the bugs below, only the first review's fourth is still open, in which one test's break on two platforms
+is split in two. The other six have been fixed, and a retired machine is now "no longer reported".
+
 ## 9 January 2027, at dc89a50
 
 I drove the built page in Chromium with files of my own. I tried some 20 odd CSV files, drawn fleets with

@@ -1,6 +1,8 @@
 // How spells are joined and grouped across platforms.
+import test_tabs { css }
 import ./diagnosis { Cause, Diagnosis, Status, diagnose }
 import ./history { History }
+import ./shop { best_one, findings, open_with, text_of }
 import ./sketches { failures, from_build, on_three_platforms, passes, sketch, sketch_platforms }
 
 fn causes_in(history: History) -> List<Text> {
@@ -132,4 +134,39 @@ test "on any platform, a failure's cause is of its period's kind, and only its o
   lone = causes.filter(it => it.kind == :lone).map(it => history.tests[it.tests[0]].name)
   expect Set.of(lone).size == lone.size
   for cause in 0..causes.size { expect listed.any(it => it.cause == cause) }
+}
+
+// The next two are limits that README.md gives.
+test "a test's break is two findings if a platform runs it seldom, and one takes in another test"
+    with test_tabs {
+  tab = open_with(sketch_platforms([
+    ("a", "linux", from_build(191, "X".repeat(10))),
+    ("b", "linux", from_build(195, "XX")),
+    ("a", "win", "_" + "____.".repeat(38) + "____X".repeat(2)),
+  ]))
+  tab.click("Best 1")
+  expect tab.texts(css("#saving p"))[1..]
+    == ["7 min", "50% of the 14 min between the cursors, or 7 of 10 reruns."]
+  tab.click("Best 2")
+  expect tab.texts(css("#saving p"))[1..]
+    == ["14 min", "100% of the 14 min between the cursors, or 10 of 10 reruns."]
+  tab.click("Findings")
+  expect tab.texts(css(".findings :is(.kind, b, .platforms)")) == [
+    "Broken · not mended", "a and b", "On linux and win. Not mended on win.",
+    "Broken · not mended", "a", "On linux.",
+  ]
+}
+
+test "a test's break is two findings if one platform had only skipped it before" with test_tabs {
+  tab = open_with(sketch_platforms([
+    ("a", "linux", from_build(50, "X".repeat(151))),
+    ("a", "win", "_" + "s".repeat(49) + "X".repeat(151)),
+  ]))
+  expect best_one(tab) == "0 s"
+  tab.click("Best 2")
+  expect text_of(tab, ".figure") == "5 h 2 min"
+  expect findings(tab)
+    == "Broken · not mended | a | On win. | Broken from the first run. | "
+      + "Broken · not mended | a | On linux. | Broke in build 50."
+  expect text_of(tab, "#alarm b") == "1 test still broken."
 }

@@ -1,7 +1,7 @@
 // What the page says of a test that fails eight builds without passing, and of some that nearly do.
 import test_tabs { css }
 import ./shop { findings, open_with, outlines, text_of }
-import ./sketches { failures, from_build, passes, sketch }
+import ./sketches { failures, from_build, passes, sketch, sketch_matrix }
 
 with test_tabs
 
@@ -35,4 +35,17 @@ test "skips neither count toward a long break nor end it, and make its turn a ra
   expect findings(open_with(history))
     .ends_with("Broken | a | Broke in one of the 3 builds from 99 to 101.")
   expect outlines(sketch([("a", flaky_but_for(99, "ssxxxxssxxx"))])) == ["unreliable 1-200"]
+}
+
+// This is a limit that README.md gives.
+test "after a lucky pass in a break on two machines, the alarm waits for eight more builds" {
+  (end, outline, alarm) = each(
+    (138, "unreliable 131-138", ""),
+    (139, "unreliable 131-131, broken 132-139", "1 test still broken."),
+  )
+  broken = "_" + passes(100) + "X".repeat(end - 100)
+  lucky = "{broken.first_bytes(131)}.{broken[132..]}"
+  history = sketch_matrix([("a", "elm", lucky), ("a", "oak", broken)])
+  expect outlines(history) == ["healthy 1-100, broken 101-130, {outline}"]
+  expect text_of(open_with(history), "#alarm b") == alarm
 }

@@ -166,3 +166,19 @@ test "14 days with no row on the machine are needed too" {
     sketch([("a", letters), ("b", passes(117))], machines: ["oak", "elm", "ash"], apart: apart)
   ) == ["elm 61-88 · {note}"]
 }
+
+test "passes after a machine's last flake are part of its trouble, until they're too many for luck"
+    with test_tabs {
+  (end, lasted, standing) = each(
+    (105, "elm 1-105 · not mended", "One machine · not mended"),
+    (110, "elm 1-99", "One machine"),
+  )
+  history = sketch_matrix([
+    ("a", "elm", "_" + "r.".repeat(50) + passes(end - 100)),
+    ("a", "oak", "_" + passes(end)),
+  ])
+  expect machine_findings(history) == [lasted]
+  tab = open_with(history)
+  expect best_one(tab) == "50 min | elm"
+  expect findings(tab).starts_with("{standing} | elm | ")
+}

@@ -1,11 +1,13 @@
 // The same results get the same answer, however the file lists them and whatever it calls machines.
 import random
+import test_tabs { open_tab }
 import ./diagnosis { diagnose }
 import ./fleets { drawn_fleet, fleet_builds, fleet_machines }
 import ./history { History }
 import ./repairs { best_plan }
 import ./reruns { reruns_of }
 import ./results_file { read_results, write_results }
+import ./shop { drop_file, findings, text_of }
 import ./sketches { failures, from_build, passes, sketch_fleet, sketch_matrix }
 import ./words { cause_title }
 
@@ -116,4 +118,29 @@ test "passing rows on another platform, and any of its machines, change nothing"
 
   expect answer(sketch_fleet(py2 + py3), platform: "py3")
     == answer(sketch_fleet(py3), platform: "py3")
+}
+
+// This is a limit that README.md gives.
+test "builds that start together go by name, which can raise or hide the alarm" with test_tabs {
+  (last_day, found, alarm) = each(
+    (
+      [("c771", "failed"), ("e02b", "failed"), ("1b44", "passed")],
+      "Broken · not mended | a | Broke in build c771.",
+      "1 test still broken.",
+    ),
+    (
+      [("e771", "passed"), ("c02b", "failed"), ("1b44", "failed")],
+      "Broken | a | Broke in build 1b44.",
+      "",
+    ),
+  )
+  var file = "test,build,attempt,machine,outcome,started,seconds\n"
+  for day in 1..=27 {
+    file.add("a,b{day},1,oak,passed,2026-01-{day.zero_pad(2)},60\n")
+  }
+
+  for (build, outcome) in last_day { file.add("a,{build},1,oak,{outcome},2026-01-28,60\n") }
+  tab = open_tab("/")
+  drop_file(tab, "hashes.csv", file)
+  expect findings(tab) == found and text_of(tab, "#alarm b") == alarm
 }

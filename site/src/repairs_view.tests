@@ -124,3 +124,13 @@ test "a test that's left out of a rerun is still failing at the next" {
   expect tab.texts(css("#saving p"))[1..]
     == ["2 min", "100% of the 2 min between the cursors, or 2 of 2 reruns."]
 }
+
+test "the list begins with six causes, and can show them all and then fewer again" {
+  tab = open_with(sketch(List.filled_by(8, n => ("t{n + 1}", from_build(20 * (n + 1), "r")))))
+  first_six = "t1 | t2 | t3 | t4 | t5 | t6"
+  expect text_of(tab, ".stakes b") == first_six
+  tab.click("Show all 8 causes")
+  expect text_of(tab, ".stakes b") == "{first_six} | t7 | t8"
+  tab.click("Show fewer")
+  expect text_of(tab, ".stakes b") == first_six
+}

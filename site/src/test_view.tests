@@ -1,5 +1,5 @@
 import test_tabs { BrowserTab, css, wait }
-import ./shop { drop_file, open_with, point_at, shop, text_of }
+import ./shop { drop_file, findings, open_with, point_at, shop, text_of }
 import ./results_file { write_results }
 import ./sketches { failures, from_build, passes, sketch, sketch_matrix, sketch_platforms }
 
@@ -145,4 +145,27 @@ test "scrolling reaches the last machine, however many periods and machines ther
     // A long table only draws the rows that are near.
     expect tab.count(css("aside tbody tr")) <= 100
   }
+}
+
+test "an unreliable test whose rate changed has a period for each rate, and one finding" {
+  letters = "_" + (passes(19) + "r").repeat(10) + ".r".repeat(100)
+  tab = open_with(sketch([("a", letters)]))
+  tab.click(css(".names button", text: "a"))
+  expect tab.texts(css(".periods :is(.kind, small, .story)")) == [
+    "unreliable",
+    "2 Jan – 19 Jul 2026",
+    "Failed 9 of 208 runs.",
+    "unreliable",
+    "20 Jul 2026 – 5 Feb 2027",
+    "Failed 101 of 302 runs. Its rate changed around build 200.",
+  ]
+  expect findings(tab) == "Unreliable · not mended | a | Unreliable from the start."
+}
+
+test "a build in which the test has no row says that no result was reported" {
+  tab = open_with(sketch([("a", "_xx_xx"), ("b", "_.....")]))
+  expect findings(tab) == "Broken · not mended | a | Broken from the first run."
+  tab.click(css(".names button", text: "a"))
+  for _ in 0..2 { tab.click("Earlier build") }
+  expect text_of(tab, "#build p") == "Build 3, 4 Jan 2026 | No result was reported."
 }

@@ -1,14 +1,16 @@
 // Notices trouble that's confined to one machine.
 //
-// A failure is "peculiar" if its test kept passing on the other machines around that time. Every
-// machine has a few of those. One is in trouble while it has far more of them than the others do.
-// In a large suite they all have many, so each test's own runs are compared too.
+// Every machine has a few peculiar failures, as machine_blame.stet defines them. One is in trouble
+// while it has far more of them than the others do. In a large suite they all have many, so each
+// test's own runs are compared too.
 //
 // Each platform is looked at as if the file had no other, and only then are troubles joined.
 import ./change_points { sightings_of, steady_stretches }
 import ./groups { Part }
 import ./history { History, Run, Span, Test, runs_within }
-import ./tally { Tally, evidence_of_difference, sum_of, tally_of }
+import ./machine_blame { Suite, is_peculiar, trouble_for }
+import ./machine_rules { are_confined, is_confined, is_judged }
+import ./tally { Tally, evidence_of_difference, tally_of }
 import ./witnesses { Witnesses }
 
 pub data Trouble {
@@ -20,61 +22,11 @@ pub data Trouble {
   parts: List<Part> = [],
 }
 
-// All the tests of one platform, and the witnesses for each of them that ever failed.
-data Suite { tests: List<Int>, witnesses: Map<Int, Witnesses> }
-
-// This many runs on other machines, on each side of a failure, have to pass for it to be peculiar.
-const witness_count = 12
-
 // A machine has to be this many times worse than the others,
 const least_rate_ratio = 3.0
 
 // and a fault has to explain that some 8,000 (e to the 9th) times better than chance does.
-const least_evidence = 9.0
-
-// This position has a failure on that machine, in those builds.
-spec fn failed_at(runs: [Run], at: Int, machine: Int, span: Span) -> Bool {
-  runs.get(at) is some(run)
-    and run.outcome == :failed
-    and run.machine == machine
-    and span.has(run.build)
-}
-
-spec fn failed_there(runs: [Run], positions: Set<Int>, machine: Int, span: Span) -> Bool {
-  every at in positions { failed_at(runs, at, machine, span) }
-}
-
-pub spec fn is_confined(
-  tests: [Test],
-  blamed: Map<Int, Set<Int>>,
-  machine: Int,
-  span: Span,
-) -> Bool {
-  every number, positions in blamed {
-    tests.get(number) is some(test) and failed_there(test.runs, positions, machine, span)
-  }
-}
-
-spec fn are_confined(tests: [Test], troubles: [Trouble]) -> Bool {
-  every it in troubles { is_confined(tests, it.blamed, it.machine, it.span) }
-}
-
-// A part is mended just when its test really passed on the machine after the part's last build, and
-// each failure that's blamed on the machine is in a part.
-pub spec fn is_judged(tests: [Test], trouble: Trouble) -> Bool {
-  (every part in trouble.parts {
-    tests.get(part.test) is some(test)
-      and part.is_mended == test.passed_after(trouble.machine, part.span.last)
-  })
-    and every number, positions in trouble.blamed {
-      every at in positions { is_in_a_part(tests, number, at, trouble.parts) }
-    }
-}
-
-spec fn is_in_a_part(tests: [Test], test: Int, at: Int, parts: [Part]) -> Bool {
-  tests.get(test)?.runs.get(at) is some(run)
-    and any part in parts { part.test == test and part.span.has(run.build) }
-}
+pub const least_evidence = 9.0
 
 pub fn find_troubles(history: History) -> List<Trouble> {
   claim every it in result { is_confined(history.tests, it.blamed, it.machine, it.span) }
@@ -341,95 +293,10 @@ pub fn by_machine(runs: [Run]) -> Map<Int, List<Run>> {
   own
 }
 
-fn outweighs(here: Tally, elsewhere: Tally) -> Bool {
+pub fn outweighs(here: Tally, elsewhere: Tally) -> Bool {
   here.rate() >= least_rate_ratio * elsewhere.rate()
 }
 
-fn is_far_worse(here: Tally, elsewhere: Tally, evidence: F64) -> Bool {
+pub fn is_far_worse(here: Tally, elsewhere: Tally, evidence: F64) -> Bool {
   outweighs(here, elsewhere) and evidence_of_difference(here, elsewhere) >= evidence
-}
-
-fn trouble_for(history: History, suite: Suite, tests: [Int], machine: Int, span: Span) -> Trouble {
-  claim result.machine == machine and result.span == span
-  claim is_confined(history.tests, result.blamed, machine, span)
-
-  var blamed = Map<Int, Set<Int>>()
-  for number in tests {
-    witnesses = suite.witnesses.get(number) else continue
-    positions = blamed_runs(history.tests[number], witnesses, machine, span)
-    if not positions.is_empty() { blamed[number] = positions }
-  }
-
-  Trouble { machine, span, blamed }
-}
-
-// A test that's unreliable everywhere has a peculiar failure now and then, by chance. So a machine
-// is only blamed if most of the test's scattered failures are peculiar to it, or if it fails the
-// test far more often than the others do.
-fn blamed_runs(test: Test, witnesses: Witnesses, machine: Int, span: Span) -> Set<Int> {
-  claim failed_there(test.runs, result, machine, span)
-
-  // A Test has the runs of one platform, so a platform's only machine is never blamed.
-  claim result.is_empty()
-    or any run in test.runs { run.machine != machine and run.outcome == :passed }
-
-  if not test.runs_in(span).any(run => run.machine != machine and run.outcome == :passed) {
-    return Set()
-  }
-
-  var suspects = List<Int>(), strays_elsewhere = 0
-  start = test.runs.partition_point(run => run.build < span.first)
-  for at in start..test.runs.partition_point(run => run.build <= span.last) {
-    invariant every it in suspects { failed_at(test.runs, it, machine, span) }
-
-    run = test.runs[at]
-    if not is_scattered(run, witnesses) { continue }
-    if run.machine == machine { suspects.push(at) } else { strays_elsewhere += 1 }
-  }
-
-  suspects = without_breaks(test.runs, witnesses, suspects)
-  if suspects.is_empty() { return Set() }
-  peculiar = suspects.count(at => is_peculiar(test.runs[at], witnesses))
-  if peculiar * 2 > suspects.size + strays_elsewhere { return Set.of(suspects) }
-
-  // The span was picked for looking bad, and a longer history has more spans to pick from.
-  evidence = least_evidence + F64(test.runs.size).ln()
-  nearby = sum_of(suspects.map(at => witnesses.around(test.runs[at], witness_count)))
-  if stands_out(witnesses.tallies_in(span), machine, nearby, evidence) {
-    Set.of(suspects)
-  } else {
-    Set()
-  }
-}
-
-// The machine is far worse than the others, both by these tallies and `nearby` its own failures,
-// and none of them is in much the same trouble.
-fn stands_out(take tallies: Map<Int, Tally>, machine: Int, nearby: Tally, evidence: F64) -> Bool {
-  here = tallies.swap_remove(machine) else return false
-  elsewhere = sum_of(tallies.values())
-  has_rival = tallies.any((_, other) => {
-    not outweighs(here, other) and is_far_worse(other, elsewhere.minus(other), least_evidence)
-  })
-
-  is_far_worse(here, elsewhere, evidence) and outweighs(here, nearby) and not has_rival
-}
-
-// Failures with no pass between them are what a break looks like, even if one machine ran them all.
-// So a streak of n builds is only put down to a machine that failed the test in n separate streaks.
-fn without_breaks(runs: [Run], witnesses: Witnesses, suspects: [Int]) -> List<Int> {
-  claim every at in result { suspects.has(at) }
-
-  occasions = Set.of(suspects.map(at => witnesses.streak_at(runs[at].build).number)).size
-  suspects.filter(at => witnesses.streak_at(runs[at].build).failed_builds <= occasions)
-}
-
-// This run failed, in no break of the other machines', and the nearest of them really ran.
-fn is_scattered(run: Run, witnesses: Witnesses) -> Bool {
-  run.outcome == :failed and not witnesses.is_in_break(run) and witnesses.around(run, 1).total() > 0
-}
-
-fn is_peculiar(run: Run, witnesses: Witnesses) -> Bool {
-  if run.outcome != :failed or witnesses.is_in_break(run) { return false }
-  others = witnesses.around(run, witness_count)
-  others.passes > 0 and others.failures == 0
 }

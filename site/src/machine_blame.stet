@@ -7,9 +7,17 @@
 //   never failed there. That's the sign of a bad machine, though every machine has a few by chance.
 import ./history { History, Run, Span, Test }
 import ./machine_rules { failed_at, failed_there, is_confined }
-import ./machines { Trouble, is_far_worse, least_evidence, outweighs }
+import ./machines { is_far_worse, least_evidence, outweighs }
 import ./tally { Tally, sum_of }
 import ./witnesses { Witnesses }
+
+// What one machine is blamed for in some builds.
+pub data Blame {
+  machine: Int,
+  span: Span,
+  // For each test that it hit, the positions of the runs that it's blamed for.
+  runs: Map<Int, Set<Int>>,
+}
 
 // All the tests of one platform, and the witnesses for each of them that ever failed.
 pub data Suite { tests: List<Int>, witnesses: Map<Int, Witnesses> }
@@ -17,24 +25,30 @@ pub data Suite { tests: List<Int>, witnesses: Map<Int, Witnesses> }
 // This many runs on other machines, on each side of a failure, have to pass for it to be peculiar.
 const witness_count = 12
 
-pub fn trouble_for(
-  history: History,
-  suite: Suite,
-  tests: [Int],
-  machine: Int,
-  span: Span,
-) -> Trouble {
+pub fn blame_for(history: History, suite: Suite, tests: [Int], machine: Int, span: Span) -> Blame {
   claim result.machine == machine and result.span == span
-  claim is_confined(history.tests, result.blamed, machine, span)
+  claim is_confined(history.tests, result.runs, machine, span)
 
-  var blamed = Map<Int, Set<Int>>()
+  var runs = Map<Int, Set<Int>>()
   for number in tests {
     witnesses = suite.witnesses.get(number) else continue
     positions = blamed_runs(history.tests[number], witnesses, machine, span)
-    if not positions.is_empty() { blamed[number] = positions }
+    if not positions.is_empty() { runs[number] = positions }
   }
 
-  Trouble { machine, span, blamed }
+  Blame { machine, span, runs }
+}
+
+pub fn Blame.take_in(edit self, other: Blame) {
+  claim @machine == old @machine and @span == (old @span).joined(other.span)
+  claim is_made_of(@runs, old @runs, other.runs)
+
+  @span = @span.joined(other.span)
+  for test, positions in other.runs {
+    invariant is_made_of(@runs, old @runs, other.runs)
+
+    @runs.get_or_insert(test, Set()).add_all(positions)
+  }
 }
 
 // A test that's unreliable everywhere has a peculiar failure now and then, by chance. So a machine
@@ -106,4 +120,18 @@ pub fn is_peculiar(run: Run, witnesses: Witnesses) -> Bool {
   if run.outcome != :failed or witnesses.is_in_break(run) { return false }
   others = witnesses.around(run, witness_count)
   others.passes > 0 and others.failures == 0
+}
+
+// The rest is for proofs alone.
+
+spec fn is_made_of(
+  both: Map<Int, Set<Int>>,
+  one: Map<Int, Set<Int>>,
+  other: Map<Int, Set<Int>>,
+) -> Bool {
+  every test, positions in both {
+    (one.has(test) or other.has(test)) and every at in positions {
+      (one.get(test) is some(own) and own.has(at)) or (other.get(test) is some(own) and own.has(at))
+    }
+  }
 }

@@ -1,7 +1,8 @@
 // What's promised of a machine's trouble, in terms of the runs. Nothing here is run.
 import ./groups { Part }
 import ./history { Run, Span, Test }
-import ./machines { Trouble }
+import ./machine_blame { Blame }
+import ./troubles { Trouble }
 
 // This position has a failure on that machine, in those builds.
 pub spec fn failed_at(runs: [Run], at: Int, machine: Int, span: Span) -> Bool {
@@ -26,8 +27,8 @@ pub spec fn is_confined(
   }
 }
 
-pub spec fn are_confined(tests: [Test], troubles: [Trouble]) -> Bool {
-  every it in troubles { is_confined(tests, it.blamed, it.machine, it.span) }
+pub spec fn are_confined(tests: [Test], blames: [Blame]) -> Bool {
+  every it in blames { is_confined(tests, it.runs, it.machine, it.span) }
 }
 
 // A part is mended just when its test really passed on the machine after the part's last build, and

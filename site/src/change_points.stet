@@ -3,12 +3,10 @@
 // Each build is given one of a ladder of rates. A rate costs more the worse it explains that build,
 // and each change of rate costs a toll. Viterbi's algorithm finds the cheapest choice for all
 // builds. A change is kept if it's still worth its toll with each side at its own exact rate.
-import ./division { comes_next, divides, ends_by, is_chain, really_ran }
-import ./history { Run, Span, happened, is_in_order }
+import ./division { divides, is_chain }
+import ./history { Run, Span, is_in_order }
+import ./sightings { real_sightings_of }
 import ./tally { Tally, evidence_of_difference, sum_of }
-
-// What happened in one build in which the test really ran.
-pub data Sighting { build: Int, tally: Tally }
 
 // What a pass and a failure cost at one rate.
 data Level { pass: F64, failure: F64 }
@@ -29,7 +27,7 @@ const lowest_step = 0.01
 pub fn steady_stretches(runs: [Run]) -> List<Span> {
   claim if is_in_order(runs) { divides(runs, result) }
 
-  sightings = sightings_of(runs)
+  sightings = real_sightings_of(runs)
   turns = turns_in(sightings.map(sighting => sighting.tally))
   var spans = List<Span>()
   for at, sighting in sightings {
@@ -44,38 +42,6 @@ pub fn steady_stretches(runs: [Run]) -> List<Span> {
   }
 
   spans
-}
-
-pub spec fn misses_none(runs: [Run], sightings: [Sighting]) -> Bool {
-  every at, it in sightings {
-    really_ran(runs, it.build) and comes_next(runs, sightings.get(at - 1)?.build, it.build)
-  }
-}
-
-pub spec fn counts_passes(runs: [Run], sightings: [Sighting]) -> Bool {
-  every it in sightings {
-    it.tally.passes >= 0 and (it.tally.passes > 0) == happened(runs, :passed, it.build, it.build)
-  }
-}
-
-pub fn sightings_of(runs: [Run]) -> List<Sighting> {
-  claim if is_in_order(runs) {
-    misses_none(runs, result) and ends_by(runs, result.last()?.build)
-  }
-
-  claim if is_in_order(runs) { counts_passes(runs, result) }
-
-  var sightings = List<Sighting>()
-  for run in runs {
-    if run.outcome == :skipped { continue }
-    if sightings.last()?.build != run.build {
-      sightings.push(Sighting { build: run.build, tally: Tally {} })
-    }
-
-    sightings[sightings.size - 1].tally.add(run)
-  }
-
-  sightings
 }
 
 // The positions of the builds that begin a new rate.

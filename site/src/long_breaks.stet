@@ -1,8 +1,8 @@
 // Finds the breaks that are too long to put down to luck, however unreliable the test is.
-import ./change_points { Sighting, counts_passes, misses_none, sightings_of }
 import ./division { divides, ends_by, is_chain }
-import ./history { Run, Span, happened, is_in_order }
+import ./history { Run, Span, is_in_order }
 import ./period_rules { failed_builds, hides_no_long_break, is_long_break }
+import ./sightings { Sighting, counts_passes, misses_none, real_sightings_of }
 
 // A test that fails in this many builds without passing is broken.
 pub const least_builds = 8
@@ -13,7 +13,7 @@ pub fn cut_at_long_breaks(runs: [Run], given: [Span]) -> List<Span> {
   claim divides(runs, result)
   claim every span in result { hides_no_long_break(runs, span) }
 
-  sightings = sightings_of(runs)
+  sightings = real_sightings_of(runs)
   broken = broken_builds(sightings)
   starts = Set.of(given.map(span => span.first))
   var spans = List<Span>()

@@ -5,10 +5,11 @@
 // test's own runs are compared too.
 //
 // Each platform is looked at as if the file had no other, and only then are troubles joined.
-import ./change_points { sightings_of, steady_stretches }
+import ./change_points { steady_stretches }
 import ./history { History, Run, Span, Test, runs_within }
 import ./machine_blame { Blame, Suite, blame_for, is_peculiar }
 import ./machine_rules { are_confined, is_confined, is_judged }
+import ./sightings { real_sightings_of }
 import ./tally { Tally, evidence_of_difference, tally_of }
 import ./troubles { Trouble, join_across_platforms, join_on_one_platform }
 import ./witnesses { Witnesses }
@@ -115,7 +116,7 @@ fn end_by_own_tests(blame: Blame, jobs: [Run], tests: [Test]) -> Int {
 // The last build of a trouble that has these runs. Passes after its last failure may be luck, and
 // belong to it, unless it had failed in every build since its first.
 fn end_of(runs: [Run]) -> Int {
-  sightings = sightings_of(runs)
+  sightings = real_sightings_of(runs)
   first = sightings.find_where(it => it.tally.failures > 0) else panic("a trouble has a failure")
   streak = sightings[first..first + sightings.count(it => it.tally.failures > 0)]
   ending = if streak.all(it => it.tally.failures > 0) { streak } else { sightings[..] }

@@ -1,6 +1,9 @@
 // Finds the breaks that are too short for statistics, by a rule: two failures with no pass.
-import ./division { are_linked, comes_next, is_tight, splits }
+import ./division { are_linked, is_tight, splits }
 import ./history { Run, Span, happened, is_in_order, runs_within }
+
+// A test that fails this many times without passing is broken, if it's otherwise healthy.
+pub const least_failures = 2
 
 // A piece begins and ends with a build in which the test really ran.
 pub data Piece { span: Span, is_break: Bool }
@@ -87,17 +90,17 @@ pub fn cut_at_builds(runs: [Run], span: Span, broken: Set<Int>) -> List<Piece> {
   pieces
 }
 
-// Two failures in a row mean a break, unless the test also passed in the build of either.
+// Enough failures in a row mean a break, unless the test also passed in one of their builds.
 fn broken_builds(real: [Run]) -> Set<Int> {
   claim if is_in_order(real) { marks_breaks(real, result) }
 
   var broken = Set<Int>()
-  for at in 1..real.size {
-    if real[at - 1].outcome != :failed or real[at].outcome != :failed { continue }
-    pair = Span { first: real[at - 1].build, last: real[at].build }
-    if runs_within(real, pair).any(run => run.outcome == :passed) { continue }
-    broken.add(pair.first)
-    broken.add(pair.last)
+  for last in least_failures - 1..real.size {
+    first = last + 1 - least_failures
+    if real[first].outcome != :failed or real[last].outcome != :failed { continue }
+    span = Span { first: real[first].build, last: real[last].build }
+    if runs_within(real, span).any(run => run.outcome == :passed) { continue }
+    for at in first..=last { broken.add(real[at].build) }
   }
 
   broken

@@ -3,13 +3,9 @@
 // The runs of a build have no order among machines, so this only ever takes whole builds.
 import ./history { Run, Span }
 import ./long_breaks { least_builds }
+import ./short_breaks { least_failures }
+import ./sightings { Sighting, sightings_of }
 import ./tally { Tally }
-
-// Some of a test's rows, skips among them, and the tally of those that really ran.
-data Turnout { rows: Int = 0, tally: Tally = Tally {} }
-
-// A build in which the test has a row. `streak` is a position among the streaks.
-data Sitting { build: Int, turnout: Turnout, streak: Int = 0 }
 
 // Builds in a row in which the test never passed, or else one build in which it did.
 pub data Streak {
@@ -29,10 +25,13 @@ pub fn Streak.is_shared_break(self) -> Bool {
 data Record { passed_in: List<Int> = [], failed_in: List<Int> = [] }
 
 pub type Witnesses {
-  sittings: List<Sitting>,
+  // There's one for each build in which the test has a row, and its position is that build's place.
+  sightings: List<Sighting>,
   streaks: List<Streak>,
+  // For each place, the position of its streak.
+  streak_numbers: List<Int>,
   // Each machine's part of a build, by build and machine.
-  shares: Map<(Int, Int), Turnout>,
+  shares: Map<(Int, Int), Sighting>,
   // And its failures in a streak, by streak and machine.
   failures: Map<(Int, Int), Int> = Map(),
   // And its record, which leaves out shared breaks.
@@ -44,28 +43,24 @@ const farthest = 200
 
 // The runs are one test's, in order of build.
 pub fn Witnesses.new(runs: [Run]) -> Witnesses {
-  var sittings = List<Sitting>(), shares = Map<(Int, Int), Turnout>()
+  var shares = Map<(Int, Int), Sighting>()
   for run in runs {
-    if sittings.last()?.build != run.build {
-      sittings.push(Sitting { build: run.build, turnout: Turnout {} })
-    }
-
-    sittings[sittings.size - 1].turnout.add(run)
-    shares.get_or_insert((run.build, run.machine), Turnout {}).add(run)
+    shares.get_or_insert((run.build, run.machine), Sighting { build: run.build }).add(run)
   }
 
-  var streaks = List<Streak>()
-  for edit sitting in sittings {
-    has_pass = sitting.turnout.tally.passes > 0
+  sightings = sightings_of(runs)
+  var streaks = List<Streak>(), streak_numbers = List<Int>()
+  for sighting in sightings {
+    has_pass = sighting.tally.passes > 0
     if has_pass or streaks.last()?.has_pass != false {
       streaks.push(Streak { number: streaks.size, has_pass })
     }
 
-    sitting.streak = streaks.size - 1
-    if sitting.turnout.tally.failures > 0 { streaks[sitting.streak].failed_builds += 1 }
+    streak_numbers.push(streaks.size - 1)
+    if sighting.tally.failures > 0 { streaks[streaks.size - 1].failed_builds += 1 }
   }
 
-  var witnesses = Witnesses { sittings, streaks, shares }
+  var witnesses = Witnesses { sightings, streaks, streak_numbers, shares }
   for run in runs {
     if run.outcome == :failed { witnesses.add_to_streak(run) }
   }
@@ -83,13 +78,8 @@ pub fn Witnesses.new(runs: [Run]) -> Witnesses {
   witnesses
 }
 
-fn Turnout.add(edit self, run: Run) {
-  @rows += 1
-  @tally.add(run)
-}
-
 fn Witnesses.add_to_streak(edit self, failure: Run) {
-  number = @sittings[@place_of(failure.build)].streak
+  number = @streak_numbers[@place_of(failure.build)]
   edit own = @failures.get_or_insert((number, failure.machine), 0)
   if own == 0 { @streaks[number].failed_machines += 1 }
   own += 1
@@ -115,7 +105,7 @@ fn count_in(span: Span, builds: [Int]) -> Int {
 }
 
 pub fn Witnesses.streak_at(self, build: Int) -> Streak {
-  @streaks[@sittings[@place_of(build)].streak]
+  @streaks[@streak_numbers[@place_of(build)]]
 }
 
 // Whether the test failed in this run's build, on this run's machine.
@@ -123,17 +113,24 @@ pub fn Witnesses.failed_with(self, run: Run) -> Bool {
   @shares.get((run.build, run.machine)) is some(own) and own.tally.failures > 0
 }
 
-// Whether the other machines' failures make a break of this one's streak: any do if it's long, and
-// two do if it's short. A machine's only failure there is no part of it if none is next to that.
+// Whether the other machines' failures make a break of this one's streak. Any do if it's long. In a
+// short one they have to be a short break by themselves, since a bad machine's failures beside them
+// show nothing.
 pub fn Witnesses.is_in_break(self, failure: Run) -> Bool {
-  (place, streak) = (@place_of(failure.build), @streak_at(failure.build))
+  place = @place_of(failure.build)
+  streak = @streaks[@streak_numbers[place]]
   own = @failures.get((streak.number, failure.machine)) else panic("each failure is in a streak")
-  adjoining = @sittings[max(place - 1, 0)..min(place + 2, @sittings.size)]
-  if streak.has_pass or (own == 1 and adjoining.sum(it => it.turnout.tally.failures) == 1) {
-    return false
-  }
+  if streak.has_pass or (own == 1 and @stands_apart(place)) { return false }
+  streak.is_shared_break() or streak.failures - own >= least_failures
+}
 
-  streak.is_shared_break() or streak.failures - own >= 2
+// The failure at this place is the only one there or in the test's build on either side.
+//
+// A bad machine fails so often that one failure of its own can fall at the edge of a streak, with
+// only skips between it and the rest. Taking that for part of the break would date the break too
+// early or mend it too late, and could make a long break of seven builds.
+fn Witnesses.stands_apart(self, place: Int) -> Bool {
+  @sightings[max(place - 1, 0)..min(place + 2, @sightings.size)].sum(it => it.tally.failures) == 1
 }
 
 // The other machines' runs in this run's build, and in as many builds on each side as it takes to
@@ -142,25 +139,26 @@ pub fn Witnesses.is_in_break(self, failure: Run) -> Bool {
 // in a shared break, without failing.
 pub fn Witnesses.around(self, run: Run, wanted: Int) -> Tally {
   place = @place_of(run.build)
-  alongside = @others_in(@sittings[place], run.machine).tally
+  alongside = @others_in(@sightings[place], run.machine).tally
   var tally = alongside
   for direction in [-1, 1] {
     var asked = alongside.total().ceil_div(2)
     for distance in 1..=farthest {
       if asked >= wanted { break }
-      sitting = @sittings.get(place + direction * distance) else break
-      others = @others_in(sitting, run.machine)
-      if not @streaks[sitting.streak].is_shared_break() { tally = tally.plus(others.tally) }
-      asked += others.rows
+      nearby = place + direction * distance
+      streak = @streak_numbers.get(nearby) else break
+      others = @others_in(@sightings[nearby], run.machine)
+      if not @streaks[streak].is_shared_break() { tally = tally.plus(others.tally) }
+      asked += others.rows()
     }
   }
 
   tally
 }
 
-fn Witnesses.place_of(self, build: Int) -> Int { @sittings.partition_point(it => it.build < build) }
+fn Witnesses.place_of(self, build: Int) -> Int { @sightings.partition_point(it => it.build < build) }
 
-fn Witnesses.others_in(self, sitting: Sitting, machine: Int) -> Turnout {
-  own = @shares.get((sitting.build, machine)) else return sitting.turnout
-  Turnout { rows: sitting.turnout.rows - own.rows, tally: sitting.turnout.tally.minus(own.tally) }
+fn Witnesses.others_in(self, sighting: Sighting, machine: Int) -> Sighting {
+  own = @shares.get((sighting.build, machine)) else return sighting
+  sighting.minus(own)
 }

@@ -5,7 +5,7 @@
 // builds. A change is kept if it's still worth its toll with each side at its own exact rate.
 import ./division { divides, is_chain }
 import ./history { Run, Span, is_in_order }
-import ./sightings { real_sightings_of }
+import ./sightings { Sighting, misses_none, real_sightings_of }
 import ./tally { Tally, evidence_of_difference, sum_of }
 
 // What a pass and a failure cost at one rate.
@@ -27,12 +27,23 @@ const lowest_step = 0.01
 pub fn steady_stretches(runs: [Run]) -> List<Span> {
   claim if is_in_order(runs) { divides(runs, result) }
 
-  sightings = real_sightings_of(runs)
+  stretches_of(real_sightings_of(runs))
+}
+
+// The same, from sightings that each have a pass or a failure.
+pub fn stretches_of(sightings: [Sighting]) -> List<Span> {
+  claim result.last()?.last == sightings.last()?.build
+  claim every runs: List<Run> {
+    if misses_none(runs, sightings) { is_chain(runs, result) }
+  }
+
   turns = turns_in(sightings.map(sighting => sighting.tally))
   var spans = List<Span>()
   for at, sighting in sightings {
     invariant spans.last()?.last == sightings.get(at - 1)?.build
-    invariant if is_in_order(runs) { is_chain(runs, spans) }
+    invariant every runs: List<Run> {
+      if misses_none(runs, sightings) { is_chain(runs, spans) }
+    }
 
     if at > 0 and not turns.has(at) {
       spans[spans.size - 1].last = sighting.build

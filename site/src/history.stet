@@ -45,6 +45,11 @@ pub fn Span.joined(self, other: Span) -> Span {
   Span { first: min(@first, other.first), last: max(@last, other.last) }
 }
 
+// How many of these builds it has. They're in order, and may repeat.
+pub fn Span.count_of(self, builds: [Int]) -> Int {
+  builds.partition_point(it => it <= @last) - builds.partition_point(it => it < @first)
+}
+
 pub fn History.span(self) -> Span { Span { first: 0, last: @builds.size - 1 } }
 
 pub fn History.has_platforms(self) -> Bool { @tests.first() is some(test) and test.platform != "" }

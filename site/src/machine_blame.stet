@@ -7,7 +7,7 @@
 //   never failed there. That's the sign of a bad machine, though every machine has a few by chance.
 import ./history { History, Run, Span, Test }
 import ./machine_rules { failed_at, failed_there, is_confined }
-import ./machines { is_far_worse, least_evidence, outweighs }
+import ./slumps { is_far_worse, least_evidence, outweighs }
 import ./tally { Tally, sum_of }
 import ./witnesses { Witnesses }
 

@@ -1,5 +1,5 @@
 import random
-import ./history { Outcome }
+import ./history { Outcome, Span }
 import ./sketches { failures, passes, sketch, sketch_fleet, sketch_matrix, sketch_platforms }
 
 // The machines take turns, so elm has builds 1, 4, 7 and so on.

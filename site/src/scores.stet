@@ -1,9 +1,8 @@
 // The rows of the page's two tables.
 import fields
 import ./history { History, Span }
-import ./machines { by_machine }
 import ./periods { Period }
-import ./tally { tally_of }
+import ./tally { Tally, tally_of }
 
 pub data TestScore {
   number: Int,
@@ -54,9 +53,10 @@ fn score_of(history: History, periods: [List<Period>], number: Int, span: Span) 
 }
 
 pub fn machine_scores(history: History, test: Int) -> List<MachineScore> {
-  var scores = List<MachineScore>()
-  for machine, runs in by_machine(history.tests[test].runs) {
-    (name, tally) = (history.machines[machine], tally_of(runs))
+  var tallies = Map<Int, Tally>(), scores = List<MachineScore>()
+  for run in history.tests[test].runs { tallies.get_or_insert(run.machine, Tally {}).add(run) }
+  for machine, tally in tallies {
+    name = history.machines[machine]
     if tally.total() > 0 {
       scores.push(MachineScore { name, passed: tally.passes, failed: tally.failures })
     }

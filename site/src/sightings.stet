@@ -1,6 +1,6 @@
 // Sums up a test's runs build by build.
 import ./division { comes_next, ends_by, really_ran }
-import ./history { Run, happened, is_in_order }
+import ./history { Run, Span, happened, is_in_order }
 import ./tally { Tally }
 
 // What a test did in one build: the tally of its real runs, and how often it was skipped.
@@ -44,6 +44,17 @@ pub fn real_sightings_of(runs: [Run]) -> List<Sighting> {
 pub fn sighting_for(edit sightings: List<Sighting>, build: Int) -> edit Sighting {
   if sightings.last()?.build != build { sightings.push(Sighting { build }) }
   sightings[sightings.size - 1]
+}
+
+pub fn sightings_within(sightings: [Sighting], span: Span) -> [Sighting] {
+  from = sightings.partition_point(it => it.build < span.first)
+  sightings[from..sightings.partition_point(it => it.build <= span.last)]
+}
+
+pub fn total_of(sightings: [Sighting]) -> Tally {
+  var total = Tally {}
+  for it in sightings { total = total.plus(it.tally) }
+  total
 }
 
 // The rest is for proofs alone.

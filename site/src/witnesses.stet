@@ -92,16 +92,12 @@ pub fn Witnesses.tallies_in(self, span: Span) -> Map<Int, Tally> {
   var tallies = Map<Int, Tally>()
   for machine, record in @records {
     tallies[machine] = Tally {
-      passes: count_in(span, record.passed_in),
-      failures: count_in(span, record.failed_in),
+      passes: span.count_of(record.passed_in),
+      failures: span.count_of(record.failed_in),
     }
   }
 
   tallies
-}
-
-fn count_in(span: Span, builds: [Int]) -> Int {
-  builds.partition_point(it => it <= span.last) - builds.partition_point(it => it < span.first)
 }
 
 pub fn Witnesses.streak_at(self, build: Int) -> Streak {

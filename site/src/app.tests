@@ -1,5 +1,6 @@
 import test_tabs { BrowserTab, css, open_tab }
-import ./shop { open_with, shop }
+import ./page_helpers { open_with }
+import ./shop { shop }
 import ./sketches { from_build, on_three_platforms, passes, sketch }
 
 with test_tabs

@@ -2,12 +2,11 @@
 import random
 import test_tabs
 import ./diagnosis { diagnose }
-import ./fleets { drawn_fleet, fleet_machines }
+import ./drawn { drawn_fleet, fleet_machines }
 import ./history { History, Run, Span, runs_within }
-import ./shop { best_one, machine_findings, open_with, outlines, text_of }
+import ./page_helpers { best_one, ongoing_box, open_with, text_of }
 import ./sketches { from_build, passes, sketch_matrix }
-
-const box = "Only what's still going on"
+import ./summaries { machine_findings, outlines }
 
 // It flakes in every so many builds, from 1 to 200.
 fn flaking_every(gap: Size) -> Text { from_build(1, (passes(gap - 1) + "r").repeat(200 / gap)) }
@@ -26,7 +25,7 @@ test "a machine that always fails is one repair, though the test flakes on anoth
   tab = open_with(history)
   for _ in 0..2 {
     expect best_one(tab) == "{saved} | elm" and text_of(tab, "#saving .muted") == share
-    tab.click(box)
+    tab.click(ongoing_box)
   }
 }
 

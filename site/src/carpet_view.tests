@@ -1,6 +1,7 @@
 import test_tabs { BrowserTab, css, wait }
+import ./page_helpers { color_at, drop_file, open_with, point_at, text_of }
 import ./results_file { write_results }
-import ./shop { color_at, drop_file, open_with, point_at, shop, text_of }
+import ./shop { shop }
 import ./sketches { passes, sketch, sketch_platforms }
 
 with test_tabs

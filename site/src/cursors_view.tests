@@ -1,21 +1,15 @@
-import test_tabs { BrowserTab, css }
-import ./shop { carpet_point, open_with, shop, text_of }
+import test_tabs { css }
+import ./page_helpers { drag_across_chart, open_with, point_at_chart, text_of }
+import ./shop { shop }
 
 with test_tabs
-
-fn point_at_chart(tab: BrowserTab, across: F64) {
-  tab.point_at(css("#reruns"), carpet_point(tab, across, 0.0).0, 20.0)
-}
 
 const everything = "13 min on 12 reruns between the cursors, 1 Jan – 10 Apr 2026"
 
 test "dragging across the chart measures those builds, in either direction" {
   tab = open_with(shop())
   expect text_of(tab, "#measured") == everything
-  point_at_chart(tab, 0.525)
-  tab.pointer_down()
-  point_at_chart(tab, 0.355)
-  tab.pointer_up()
+  drag_across_chart(tab, 0.525, 0.355)
   point_at_chart(tab, 0.9)
   expect text_of(tab, "#measured") == "4 min on 3 reruns between the cursors, 5 Feb – 22 Feb 2026"
   tab.press_in("End cursor", "left")

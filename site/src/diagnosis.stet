@@ -1,6 +1,10 @@
 // Puts each failure down to one cause, which is one thing that somebody could repair.
-import ./diagnosis_rules { has_no_repeats, is_among, is_excused, is_fair, lists_all, lists_the_failures, own_runs }
-import ./groups { Group, Part, Spell, group_spells, is_mended_with_its_parts, join_platforms, percent_together }
+import ./diagnosis_rules {
+  has_no_repeats, is_among, is_excused, is_fair, lists_all, lists_the_failures, own_runs,
+}
+import ./groups {
+  Group, Part, Spell, group_spells, is_mended_with_its_parts, join_platforms, percent_together,
+}
 import ./history { History, Run, Span, Test, has_recent_row, is_in_order, runs_within }
 import ./machines { find_troubles }
 import ./period_rules { are_periods_of }

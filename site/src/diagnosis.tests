@@ -1,18 +1,14 @@
+import ./drawn { drawn_history }
 import ./sketches { failures, passes, sketch, sketch_matrix }
+import ./summaries { causes_in }
 import ./tally { Verdict }
-
-fn causes_in(history: History) -> List<Text> {
-  diagnose(history).causes.map(cause => {
-    "{cause.kind.name} {cause.tests.map(test => history.tests[test].name).join("")}"
-  })
-}
 
 test "tests that broke in the same build are one cause, and a build later is another" {
   history = sketch([
     ("a", passes(30) + failures(10)), ("b", passes(31) + failures(9)),
     ("c", passes(30) + failures(10)), ("d", passes(30) + "x" + passes(9)), ("e", passes(40)),
   ])
-  expect causes_in(history) == ["broken ac", "broken b", "lone d"]
+  expect causes_in(history) == ["broken a c", "broken b", "lone d"]
   expect diagnose(history).causes.map(cause => cause.status) == [:unmended, :unmended, :over]
 }
 
@@ -22,7 +18,7 @@ test "a break among skips joins the break that it's most like, and doesn't tie t
     ("b", passes(34) + failures(16) + passes(30)),
     ("c", passes(28) + "ssssssss" + failures(14) + passes(30)),
   ])
-  expect causes_in(history) == ["broken a", "broken bc"]
+  expect causes_in(history) == ["broken a", "broken b c"]
   diagnosis = diagnose(history)
   expect diagnosis.causes[1].onset == Span { first: 34, last: 34 }
   expect diagnosis.causes[1].percent_together == 14 * 100 / 16
@@ -35,7 +31,7 @@ test "a vague break that comes first by name still joins the one that it's most 
     ("b", passes(30) + failures(8) + passes(42)),
     ("c", passes(34) + failures(16) + passes(30)),
   ])
-  expect causes_in(history) == ["broken b", "broken ac"]
+  expect causes_in(history) == ["broken b", "broken a c"]
 }
 
 test "tests that turned unreliable together are grouped, though they first failed apart" {
@@ -44,13 +40,13 @@ test "tests that turned unreliable together are grouped, though they first faile
     ("b", passes(102) + "x...".repeat(15)),
     ("c", passes(130) + "x...".repeat(8)),
   ])
-  expect causes_in(history).sorted() == ["unreliable ab", "unreliable c"]
+  expect causes_in(history).sorted() == ["unreliable a b", "unreliable c"]
 }
 
 test "tests that were always unreliable are grouped only if they fail together" {
   history =
     sketch([("a", "x....".repeat(20)), ("b", "..x..".repeat(20)), ("c", "x....".repeat(20))])
-  expect causes_in(history) == ["unreliable ac", "unreliable b"]
+  expect causes_in(history) == ["unreliable a c", "unreliable b"]
 }
 
 test "a break in the middle of an unreliable spell is a cause of its own" {
@@ -86,7 +82,7 @@ test "failures that a machine is blamed for don't count toward a short break" {
     ("a", passes(60) + ".x.".repeat(25) + "xsssx." + passes(60)),
     ("b", passes(60) + ".x.".repeat(27) + passes(60)),
   ]
-  expect causes_in(sketch(tests, machines: machines)) == ["machine ab", "lone a"]
+  expect causes_in(sketch(tests, machines: machines)) == ["machine a b", "lone a"]
 }
 
 test "a failure that a machine is blamed for doesn't count toward a long break" {
@@ -105,7 +101,7 @@ test "a long break in an unreliable test is grouped with the others that broke t
     ("a", "x.".repeat(50) + failures(8) + ".x".repeat(50)),
     ("b", passes(100) + failures(8) + passes(100)),
   ])
-  expect causes_in(history) == ["broken ab", "unreliable a"]
+  expect causes_in(history) == ["broken a b", "unreliable a"]
 }
 
 test "a short break is grouped with a long one that began with it, and is open if it comes last" {
@@ -114,18 +110,8 @@ test "a short break is grouped with a long one that began with it, and is open i
     ("b", passes(100) + failures(20) + passes(80)),
     ("c", passes(199) + "X"),
   ])
-  expect causes_in(history) == ["broken ab", "broken c"]
+  expect causes_in(history) == ["broken a b", "broken c"]
   expect diagnose(history).causes.map(cause => cause.status) == [:over, :unmended]
-}
-
-// Three tests, made of streaks of these patterns. With three machines, ".x." fails on just one.
-fn drawn_history(rows: [List<(u8, u8)>; 3]) -> History {
-  patterns = [".", ".", "x", "s", "r", ".x.", "x...", "_"]
-  tests = List.filled_by(3, n => {
-    ("{n}", rows[n].map(((pattern, count)) => patterns[pattern % 8].repeat(count % 16)).join(""))
-  })
-
-  sketch(tests, machines: ["oak", "elm", "ash"])
 }
 
 test "each failure's cause covers its test and its build" (rows: [List<(u8, u8)>; 3]) {
@@ -302,5 +288,5 @@ test "a machine's overlapping troubles are one repair" {
     ("b", "oak", passes(90)),
     ("b", "elm", passes(30) + failures(30) + passes(30)),
   ])
-  expect causes_in(history) == ["machine ab"]
+  expect causes_in(history) == ["machine a b"]
 }

@@ -1,6 +1,8 @@
 import test_tabs { css, wait }
-import ./shop { findings, open_with, outlines, shop, text_of }
+import ./page_helpers { alarm, findings, open_with, text_of }
+import ./shop { shop }
 import ./sketches { failures, from_build, passes, sketch, sketch_matrix }
+import ./summaries { outlines }
 
 with test_tabs
 
@@ -58,7 +60,7 @@ test "the alarm leaves out the tests of a group that have been mended" {
     ("a", passes(30) + "xxxxxxxx" + "s".repeat(20)),
     ("b", passes(30) + "xxxxxxxx" + passes(20)),
   ]))
-  expect text_of(tab, "#alarm b") == "1 test still broken."
+  expect alarm(tab) == "1 test still broken."
 }
 
 test "a group's mended tests don't keep the alarm on for one that's no longer reported" {
@@ -82,7 +84,7 @@ test "a break that only one machine saw raises the alarm, and isn't put down to 
   tab.click("Findings")
   expect text_of(tab, ".findings .kind, .findings b, .findings .story")
     == "Broken · not mended | b | Broke in build 80. | Broken | a | Broke in build 60."
-  expect text_of(tab, "#alarm b") == "1 test still broken."
+  expect alarm(tab) == "1 test still broken."
 }
 
 test "two machines that each fail a test of their own are both noticed" {
@@ -125,13 +127,13 @@ test "a test is still reported if it has a row in the last 20 builds, or in the 
   (letters, apart) =
     each((broken_until(181, "_"), 24h), (broken_until(180, "s"), 24h), (broken_until(180, "_"), 1h))
   tab = open_with(sketch([("a", letters), ("b", from_build(1, ""))], apart: apart))
-  expect text_of(tab, "#alarm b") == "1 test still broken."
+  expect alarm(tab) == "1 test still broken."
   expect findings(tab) == "Broken · not mended | a | Broke in build 101."
 }
 
 test "a group isn't over while one of its unmended tests is reported, and only that one counts" {
   tab = open_with(sketch([("a", broken_until(110, "_")), ("b", broken_until(200, "_"))]))
-  expect text_of(tab, "#alarm b") == "1 test still broken."
+  expect alarm(tab) == "1 test still broken."
   tab.click("Findings")
   expect text_of(tab, ".findings .kind, .findings b") == "Broken · not mended | a and b"
 }

@@ -1,16 +1,10 @@
 // How spells are joined and grouped across platforms.
 import test_tabs { css }
 import ./diagnosis { Cause, Diagnosis, Status, diagnose }
-import ./history { History }
-import ./shop { best_one, findings, open_with, text_of }
+import ./drawn { drawn_letters }
+import ./page_helpers { alarm, best_one, findings, open_with, text_of }
 import ./sketches { failures, from_build, on_three_platforms, passes, sketch, sketch_platforms }
-
-fn causes_in(history: History) -> List<Text> {
-  diagnose(history).causes.map(cause => {
-    tests = cause.tests.map(at => "{history.tests[at].name}/{history.tests[at].platform}")
-    "{cause.kind.name} {tests.join(" ")}"
-  })
-}
+import ./summaries { causes_in }
 
 // Of 400 builds, each of these needs a rerun.
 fn flaky(first: Size, last: Size) -> Text {
@@ -98,13 +92,8 @@ test "a finding is mended only once it's mended on all of its platforms" {
   expect diagnose(history).causes.map(it => it.status) == [status]
 }
 
-fn drawn_letters(streaks: [(u8, u8)]) -> Text {
-  patterns = [".", ".", "x", "s", "r", ".x.", "x...", "_"]
-  "." + streaks.map(((pattern, count)) => patterns[pattern % 8].repeat(count % 16)).join("")
-}
-
 test "with just one platform, the diagnosis is as it is with none" (rows: [List<(u8, u8)>; 3]) {
-  letters = rows.map(drawn_letters)
+  letters = rows.map(streaks => "." + drawn_letters(streaks))
   with_one = diagnose(sketch_platforms(List.filled_by(3, n => ("{n}", "win", letters[n]))))
   with_none = diagnose(sketch(List.filled_by(3, n => ("{n}", letters[n]))))
   unnamed = with_one.causes.map(cause => Cause {
@@ -120,7 +109,7 @@ test "on any platform, a failure's cause is of its period's kind, and only its o
   rows: [List<(u8, u8)>; 4],
 ) {
   history =
-    sketch_platforms(List.filled_by(4, n => ("t{n / 2}", "p{n % 2}", drawn_letters(rows[n]))))
+    sketch_platforms(List.filled_by(4, n => ("t{n / 2}", "p{n % 2}", "." + drawn_letters(rows[n]))))
   Diagnosis { periods, causes, failures: listed } = diagnose(history)
   for failure in listed {
     cause = causes[failure.cause]
@@ -168,5 +157,5 @@ test "a test's break is two findings if one platform had only skipped it before"
   expect findings(tab)
     == "Broken · not mended | a | On win. | Broken from the first run. | "
       + "Broken · not mended | a | On linux. | Broke in build 50."
-  expect text_of(tab, "#alarm b") == "1 test still broken."
+  expect alarm(tab) == "1 test still broken."
 }

@@ -1,7 +1,8 @@
 // What the page says of a test that fails eight builds without passing, and of some that nearly do.
 import test_tabs { css }
-import ./shop { findings, open_with, outlines, text_of }
+import ./page_helpers { alarm, findings, open_with }
 import ./sketches { failures, from_build, passes, sketch, sketch_matrix }
+import ./summaries { outlines }
 
 with test_tabs
 
@@ -15,7 +16,7 @@ test "a long break that follows a flaky build raises the alarm" {
   history = sketch([("a", from_build(301, "R" + failures(38)))])
   expect outlines(history) == ["healthy 1-300, unreliable 301-301, broken 302-339"]
   tab = open_with(history)
-  expect text_of(tab, "#alarm b") == "1 test still broken."
+  expect alarm(tab) == "1 test still broken."
   expect findings(tab).starts_with("Broken · not mended | a | Broke in build 302. | Unreliable")
 }
 
@@ -39,7 +40,7 @@ test "skips neither count toward a long break nor end it, and make its turn a ra
 
 // This is a limit that README.md gives.
 test "after a lucky pass in a break on two machines, the alarm waits for eight more builds" {
-  (end, outline, alarm) = each(
+  (end, outline, warning) = each(
     (138, "unreliable 131-138", ""),
     (139, "unreliable 131-131, broken 132-139", "1 test still broken."),
   )
@@ -47,5 +48,5 @@ test "after a lucky pass in a break on two machines, the alarm waits for eight m
   lucky = "{broken.first_bytes(131)}.{broken[132..]}"
   history = sketch_matrix([("a", "elm", lucky), ("a", "oak", broken)])
   expect outlines(history) == ["healthy 1-100, broken 101-130, {outline}"]
-  expect text_of(open_with(history), "#alarm b") == alarm
+  expect alarm(open_with(history)) == warning
 }

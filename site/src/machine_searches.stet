@@ -32,8 +32,8 @@ pub fn search_jobs(history: History, suite: Suite) -> List<Blame> {
   blames
 }
 
-// A job is all that one machine ran in one attempt. It fails its trial if it had a peculiar failure,
-// so one bad moment that fails a hundred tests is only counted once.
+// A job is all that one machine ran in one attempt. It fails its trial if it had a peculiar
+// failure, so one bad moment that fails a hundred tests is only counted once.
 fn trials_of_jobs(history: History, suite: Suite) -> List<Trial> {
   var has_failed = Map<(Int, Int, Int), Bool>()
   for number in suite.tests {

@@ -1,12 +1,11 @@
 // Whether a machine's trouble is mended, not mended, or no longer reported.
 import test_tabs { css }
 import ./diagnosis { Cause, Status, diagnose }
-import ./fleets { drawn_fleet, fleet_builds }
+import ./drawn { drawn_fleet, fleet_builds }
 import ./history { History }
-import ./shop { best_one, findings, machine_findings, open_with, text_of }
+import ./page_helpers { best_one, findings, ongoing_box, open_with, text_of }
 import ./sketches { from_build, passes, sketch, sketch_fleet, sketch_matrix }
-
-const box = "Only what's still going on"
+import ./summaries { machine_findings }
 
 // Elm flakes on a in each odd build to 199, and oak on another test in each even one.
 fn with_build_201(a_on_elm: Str, a_on_oak: Str) -> History {
@@ -26,7 +25,7 @@ test "one more build that skips the test, or runs it elsewhere, doesn't mend a m
     with test_tabs {
   set_time_limit(120s)
   tab = open_with(each(with_build_201("s", "s"), with_build_201("_", ".")))
-  tab.click(box)
+  tab.click(ongoing_box)
   expect text_of(tab, ".stakes b, .stakes .kind") == "elm | One machine · not mended"
   expect best_one(tab) == "1 h 40 min | elm"
 }
@@ -49,7 +48,7 @@ test "a machine that was retired in trouble, or whose test was, is no longer rep
   tab = open_with(sketch_matrix(others + [failing_on_elm(31, 60, "_")]))
   expect text_of(tab, ".stakes .kind") == "One machine · no longer reported"
   expect best_one(tab) == "30 min | elm"
-  tab.click(box)
+  tab.click(ongoing_box)
   expect tab.count(css(".stakes li")) == 0
   tab.click("Findings")
   expect text_of(tab, ".findings .kind, .findings b") == "One machine · no longer reported | elm"

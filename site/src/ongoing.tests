@@ -2,13 +2,15 @@
 import random
 import test_tabs { BrowserTab, css, open_tab }
 import ./history { History }
+import ./page_helpers {
+  drag_across_chart, drop_file, drop_needless_rerun, findings, ongoing_box, open_with, pick, picked,
+  text_of,
+}
 import ./results_file { write_results }
-import ./shop { carpet_point, drop_file, findings, open_with, text_of }
 import ./sketches { from_build, passes, sketch, sketch_platforms }
 
 with test_tabs
 
-const box = "Only what's still going on"
 const nothing_left = "Nothing that's still going on was behind these reruns."
 
 // Builds are named 1 to 200. Test a is broken in 21 to 50, and then has these letters.
@@ -31,18 +33,11 @@ fn mended_on_linux_alone() -> History {
 
 fn listed(tab: BrowserTab) -> Text { text_of(tab, ".stakes b, .stakes .kind") }
 
-fn picked(tab: BrowserTab) -> Text { text_of(tab, ".stakes :checked + b") }
-
 fn saving(tab: BrowserTab) -> Text { text_of(tab, "#saving p") }
 
-fn pick(tab: BrowserTab, title: Str) { tab.click(css(".stakes b", showing: title)) }
-
-// Drags across the chart, in a history whose builds are named 1 to 200.
+// Puts the cursors round these builds, in a history whose builds are named 1 to 200.
 fn measure(tab: BrowserTab, first: Int, last: Int) {
-  tab.point_at(css("#reruns"), carpet_point(tab, (F64(first) - 0.5) / 200.0, 0.0).0, 20.0)
-  tab.pointer_down()
-  tab.point_at(css("#reruns"), carpet_point(tab, (F64(last) - 0.5) / 200.0, 0.0).0, 20.0)
-  tab.pointer_up()
+  drag_across_chart(tab, (F64(first) - 0.5) / 200.0, (F64(last) - 0.5) / 200.0)
 }
 
 test "each cause gives its standing, and one that's over gives just its kind" {
@@ -85,8 +80,8 @@ test "the longest standing leaves room for the title on a phone" {
 
 test "the box keeps only what's not mended, and the chosen Best is worked out again" {
   tab = open_with(four_faults())
-  expect not tab.is_checked(box)
-  tab.click(box)
+  expect not tab.is_checked(ongoing_box)
+  tab.click(ongoing_box)
   expect listed(tab) == "b | Unreliable · not mended | c | Broken · not mended"
   expect text_of(tab, ".ladder [aria-pressed=true] span") == "Best 3"
   expect saving(tab)
@@ -99,14 +94,14 @@ test "the box keeps only what's not mended, and the chosen Best is worked out ag
   tab.click("Findings")
   expect text_of(tab, ".findings b") == "c | b | a"
   tab.click("Repairs")
-  expect tab.is_checked(box) and picked(tab) == "b"
-  tab.click(box)
+  expect tab.is_checked(ongoing_box) and picked(tab) == "b"
+  tab.click(ongoing_box)
   expect picked(tab) == "a" and text_of(tab, ".figure") == "30 min"
 }
 
 test "standing is as of the file's end, wherever the cursors are" {
   tab = open_with(four_faults())
-  tab.click(box)
+  tab.click(ongoing_box)
   measure(tab, 21, 40)
   expect text_of(tab, "#measured").starts_with("20 min on 20 reruns")
   expect saving(tab)
@@ -114,7 +109,7 @@ test "standing is as of the file's end, wherever the cursors are" {
       + "0% of the 20 min between the cursors, or 0 of 20 reruns."
   expect listed(tab) == "" and tab.is_visible(nothing_left)
   measure(tab, 1, 20)
-  expect tab.is_visible("Nothing was rerun between the cursors.") and tab.is_checked(box)
+  expect tab.is_visible("Nothing was rerun between the cursors.") and tab.is_checked(ongoing_box)
   expect not tab.is_visible(nothing_left)
   measure(tab, 101, 150)
   expect listed(tab) == "b | Unreliable · not mended" and not tab.is_visible(nothing_left)
@@ -127,9 +122,9 @@ test "the box drops the ticks that it leaves out, for good" {
   tab = open_with(four_faults())
   pick(tab, "b")
   expect picked(tab) == "a | c" and text_of(tab, ".figure") == "33 min"
-  tab.click(box)
+  tab.click(ongoing_box)
   expect picked(tab) == "c" and text_of(tab, ".figure") == "3 min"
-  tab.click(box)
+  tab.click(ongoing_box)
   expect text_of(tab, ".stakes b") == "a | b | c | d"
   expect picked(tab) == "c" and text_of(tab, ".figure") == "3 min"
 }
@@ -139,7 +134,7 @@ test "ticks that the cursors have left are dropped or kept in the same way" {
   pick(tab, "b")
   measure(tab, 61, 80)
   expect text_of(tab, ".stakes b") == "d | a | c"
-  tab.click(box)
+  tab.click(ongoing_box)
   expect text_of(tab, ".stakes b") == "c"
     and picked(tab) == "c"
     and not tab.is_visible(nothing_left)
@@ -150,20 +145,20 @@ test "ticks that the cursors have left are dropped or kept in the same way" {
 test "the box leaves out what's no longer reported, and is off when other results are opened" {
   tab = open_with(four_faults(rest_of_a: "_".repeat(150)))
   tab.click("Best 1")
-  tab.click(box)
+  tab.click(ongoing_box)
   expect text_of(tab, ".stakes b") == "b | c" and text_of(tab, ".figure") == "20 min"
   drop_file(tab, "refused.csv", "test\n")
-  expect tab.count(css(".alert")) == 1 and tab.is_checked(box)
+  expect tab.count(css(".alert")) == 1 and tab.is_checked(ongoing_box)
   tab.click("Back to the sample")
-  expect not tab.is_checked(box)
-  tab.click(box)
+  expect not tab.is_checked(ongoing_box)
+  tab.click(ongoing_box)
   drop_file(tab, "again.csv", write_results(four_faults()))
-  expect not tab.is_checked(box) and picked(tab) == "a | b | c"
+  expect not tab.is_checked(ongoing_box) and picked(tab) == "a | b | c"
 }
 
 test "a cause that's not mended on one platform is planned for on all of them" {
   tab = open_with(mended_on_linux_alone())
-  tab.click(box)
+  tab.click(ongoing_box)
   tab.click("Best 1")
   expect listed(tab) == "a | Broken · not mended"
   expect saving(tab)
@@ -173,7 +168,7 @@ test "a cause that's not mended on one platform is planned for on all of them" {
 
 test "a rerun that also had a left-out cause behind it isn't saved" {
   tab = open_with(sketch([("a", from_build(198, "XXX")), ("b", from_build(199, "r"))]))
-  tab.click(box)
+  tab.click(ongoing_box)
   expect text_of(tab, ".stakes b, .stakes small") == "a | Behind 3 reruns. Saves 2 min alone."
   expect saving(tab)
     == "1 repair would have saved | 2 min | "
@@ -182,17 +177,9 @@ test "a rerun that also had a left-out cause behind it isn't saved" {
 
 test "a list that's empty with the box off doesn't speak of what's going on" {
   tab = open_with(four_faults())
-  drop_file(
-    tab,
-    "one.csv",
-    """
-      test,build,attempt,machine,outcome,started,seconds
-      a,1,1,oak,passed,2026-03-01,5
-      a,1,2,oak,passed,2026-03-01,5
-      """,
-  )
+  drop_needless_rerun(tab)
   expect listed(tab) == "" and not tab.is_visible(nothing_left)
-  tab.click(box)
+  tab.click(ongoing_box)
   expect tab.is_visible(nothing_left)
 }
 
@@ -203,7 +190,7 @@ test "Show all counts only the causes that are left" {
   )
   tab = open_with(sketch(broken + [("lone", from_build(10, "r")), ("over", from_build(21, "XXX"))]))
   expect tab.is_visible("Show all 9 causes")
-  tab.click(box)
+  tab.click(ongoing_box)
   expect tab.count(css(".stakes li")) == 6
   tab.click("Show all 7 causes")
   expect tab.texts(css(".stakes .kind")) == List.filled(7, "Broken · not mended")
@@ -225,17 +212,17 @@ test "the chart follows the box, and the rest of the page takes no notice" {
 
   // Each bar has two builds, so b's last rerun shares one with c's first.
   expect saved_bars(tab) == (15, 21)
-  tab.click(box)
+  tab.click(ongoing_box)
   expect saved_bars(tab) == (0, 21)
   expect text_of(tab, rest) == before and findings(tab) == found
 }
 
 test "the sample with platforms no longer sends anyone to the fault that was mended in March" {
   tab = open_tab("/")
-  expect not tab.is_checked(box)
+  expect not tab.is_checked(ongoing_box)
   tab.click("Sample with platforms")
   expect picked(tab) == "net/reconnect | files/locking and files/symlinks | db/migrate and db/pool"
-  tab.click(box)
+  tab.click(ongoing_box)
   expect picked(tab) == "net/reconnect | files/locking and files/symlinks"
 }
 
@@ -247,7 +234,7 @@ test "whatever is clicked, with the box on all that's ticked is not mended" {
     titles = tab.texts(css(".stakes b"))
     match rng.below(5) {
       0 => {
-        tab.click(box)
+        tab.click(ongoing_box)
         is_on = not is_on
       }
       1 => tab.click("Best {rng.below(5) + 1}")
@@ -257,7 +244,7 @@ test "whatever is clicked, with the box on all that's ticked is not mended" {
 
     // The count would show a tick that's hidden.
     ticked = tab.texts(css(".stakes :checked + b"))
-    expect tab.is_checked(box) == is_on and saving(tab).starts_with("{ticked.size} repair")
+    expect tab.is_checked(ongoing_box) == is_on and saving(tab).starts_with("{ticked.size} repair")
     if is_on { expect ticked.all(title => title == "b" or title == "c") }
   }
 }

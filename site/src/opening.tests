@@ -1,5 +1,6 @@
 import test_tabs { css, open_tab }
-import ./shop { drop_file, findings, open_with, shop, text_of }
+import ./page_helpers { alarm, drop_file, findings, open_with, text_of }
+import ./shop { shop }
 
 with test_tabs
 
@@ -47,7 +48,7 @@ test "the sample with platforms can be opened or downloaded, and is the same eit
   tab.click("Sample with platforms")
   (_, counts) = text_of(tab, "#source").cut(':')
   expect (counts else "").ends_with("results of 14 tests, on 3 platforms and 6 machines")
-  expect text_of(tab, "#alarm b") == "2 tests still broken."
+  expect alarm(tab) == "2 tests still broken."
   found = findings(tab)
   tab.click("Back to the sample")
   expect tab.count(css(".names button")) == 40

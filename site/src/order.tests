@@ -2,12 +2,12 @@
 import random
 import test_tabs { open_tab }
 import ./diagnosis { diagnose }
-import ./fleets { drawn_fleet, fleet_builds, fleet_machines }
+import ./drawn { drawn_fleet, fleet_builds, fleet_machines }
 import ./history { History }
+import ./page_helpers { alarm, drop_file, findings }
 import ./repairs { best_plan }
 import ./reruns { reruns_of }
 import ./results_file { read_results, write_results }
-import ./shop { drop_file, findings, text_of }
 import ./sketches { failures, from_build, passes, sketch_fleet, sketch_matrix }
 import ./words { cause_title }
 
@@ -122,7 +122,7 @@ test "passing rows on another platform, and any of its machines, change nothing"
 
 // This is a limit that README.md gives.
 test "builds that start together go by name, which can raise or hide the alarm" with test_tabs {
-  (last_day, found, alarm) = each(
+  (last_day, found, warning) = each(
     (
       [("c771", "failed"), ("e02b", "failed"), ("1b44", "passed")],
       "Broken · not mended | a | Broke in build c771.",
@@ -142,5 +142,5 @@ test "builds that start together go by name, which can raise or hide the alarm" 
   for (build, outcome) in last_day { file.add("a,{build},1,oak,{outcome},2026-01-28,60\n") }
   tab = open_tab("/")
   drop_file(tab, "hashes.csv", file)
-  expect findings(tab) == found and text_of(tab, "#alarm b") == alarm
+  expect findings(tab) == found and alarm(tab) == warning
 }

@@ -1,19 +1,19 @@
 // What the page says of files with several platforms.
 import test_tabs { BrowserTab, css }
 import ./history { History }
+import ./page_helpers { alarm, color_at, drop_file, findings, open_with, text_of }
 import ./results_file { write_results }
-import ./shop { color_at, drop_file, findings, open_with, outlines, shop, text_of }
+import ./shop { shop }
 import ./sketches {
   failures, from_build, on_three_platforms, passes, sketch_fleet, sketch_platforms,
 }
+import ./summaries { outlines }
 
 with test_tabs
 
 const healthy = "healthy 1-200"
 
 fn failing_from(first: Size) -> Text { from_build(first, failures(201 - first)) }
-
-fn alarm(tab: BrowserTab) -> Text { text_of(tab, "#alarm b") }
 
 fn two_breaks_on_win() -> History {
   on_three_platforms([("a", "win", failing_from(51)), ("b", "win", failing_from(151))])

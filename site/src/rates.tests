@@ -4,11 +4,9 @@ import test_tabs { css }
 import ./change_points { steady_stretches }
 import ./diagnosis { diagnose }
 import ./history { History, Outcome, Run, Span }
+import ./page_helpers { ongoing_box, open_with, text_of }
 import ./periods { periods_of }
-import ./shop { open_with, text_of }
 import ./sketches { passes, sketch }
-
-const box = "Only what's still going on"
 
 // Builds are named 1 to 5,000. Test a flakes in every `before`th up to `turn`, and then in every
 // `after`th.
@@ -23,7 +21,7 @@ test "a test that goes from 1 flake in 64 to 1 in 10 turns unreliable" with test
   expect periods.map(it => it.verdict) == [:healthy, :unreliable]
   expect (periods[1].span.first + 1 - 4800).abs() <= 100
   tab = open_with(history)
-  tab.click(box)
+  tab.click(ongoing_box)
   tab.click("Best 1")
   expect text_of(tab, ".stakes :checked + b, .stakes .kind") == "a | Unreliable · not mended"
 }
@@ -35,7 +33,7 @@ test "one that goes from 1 in 10 to 1 in 60 is mended" with test_tabs {
   expect (periods[1].span.first + 1 - 1000).abs() <= 100
   tab = open_with(history)
   expect tab.texts(css(".stakes .kind")) == ["Unreliable", "Lone failure"]
-  tab.click(box)
+  tab.click(ongoing_box)
   expect tab.count(css(".stakes li")) == 0
 }
 

@@ -1,13 +1,10 @@
 import test_tabs { BrowserTab, css }
+import ./page_helpers { drop_file, drop_needless_rerun, open_with, pick, picked, text_of }
 import ./results_file { write_results }
-import ./shop { drop_file, open_with, shop, text_of }
+import ./shop { shop }
 import ./sketches { from_build, passes, sketch }
 
 with test_tabs
-
-fn pick(tab: BrowserTab, title: Str) { tab.click(css(".stakes b", text: title)) }
-
-fn picked(tab: BrowserTab) -> Text { text_of(tab, ".stakes :checked + b") }
 
 test "the best repairs are picked, with what they would have saved" {
   tab = open_with(shop())
@@ -54,15 +51,7 @@ test "a new file forgets what was picked, and a rerun of a pass is never saved" 
   tab = open_with(shop())
   pick(tab, "mail")
   tab.press_in("Start cursor", "shift+right")
-  drop_file(
-    tab,
-    "one.csv",
-    """
-      test,build,attempt,machine,outcome,started,seconds
-      a,1,1,oak,passed,2026-03-01,5
-      a,1,2,oak,passed,2026-03-01,5
-      """,
-  )
+  drop_needless_rerun(tab)
   expect tab.texts(css("#saving p"))[..2] == ["0 repairs would have saved", "0 s"]
   expect tab.has_text(
     css("#small-print"),

@@ -1,6 +1,7 @@
 import test_tabs { BrowserTab, css }
+import ./page_helpers { drop_file, open_with, text_of }
 import ./results_file { write_results }
-import ./shop { drop_file, open_with, shop, text_of }
+import ./shop { shop }
 import ./sketches { passes, sketch, sketch_platforms }
 
 with test_tabs

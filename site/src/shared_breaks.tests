@@ -1,7 +1,7 @@
 import ./diagnosis { diagnose }
 import ./history { History }
-import ./shop { outlines }
 import ./sketches { from_build, on_three_platforms, passes, sketch_fleet, sketch_platforms }
+import ./summaries { outlines }
 import ./tally { Verdict, tally_of }
 
 const healthy = "healthy 1-200"
@@ -64,7 +64,8 @@ test "such a break's range goes back to the last pass on its own platform" {
     == [Span { first: 100, last: 100 }, Span { first: 97, last: 100 }]
 }
 
-// A test's periods as the ticket has them, from those that it has with each platform by itself.
+// A test's periods as README.md's rule has them, from those that it has with each platform by
+// itself.
 fn modeled(history: History, alone: [List<Period>], test: Int) -> List<(Verdict?, Span)> {
   runs = history.tests[test].runs
   var found = List<(Verdict?, Span)>()

@@ -1,7 +1,8 @@
 // What the page says of a test that fails twice without passing, and of some that nearly do.
 import test_tabs { BrowserTab, css }
-import ./shop { color_at, findings, open_with, outlines, text_of }
+import ./page_helpers { color_at, findings, open_with, text_of }
 import ./sketches { from_build, passes, sketch }
+import ./summaries { outlines }
 
 with test_tabs
 

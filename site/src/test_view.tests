@@ -1,6 +1,7 @@
 import test_tabs { BrowserTab, css, wait }
-import ./shop { drop_file, findings, open_with, point_at, shop, text_of }
+import ./page_helpers { drop_file, findings, open_with, point_at, text_of }
 import ./results_file { write_results }
+import ./shop { shop }
 import ./sketches { failures, from_build, passes, sketch, sketch_matrix, sketch_platforms }
 
 with test_tabs

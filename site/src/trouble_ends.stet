@@ -1,8 +1,8 @@
 // Settles the last build of a machine's trouble. Only a pass after that build mends the machine.
 //
-// The trouble takes in all of its slump's last stretch, since the passes that follow its last failure
-// there may be luck. But if the machine had failed in every build, a pass is no luck, so it ends at
-// that failure.
+// The trouble takes in all of its slump's last stretch, since the passes that follow its last
+// failure there may be luck. But if the machine had failed in every build, a pass is no luck, so it
+// ends at that failure.
 import ./change_points { stretches_of }
 import ./history { Span, Test }
 import ./machine_blame { Blame }
@@ -18,7 +18,8 @@ pub fn span_of(slump: Slump) -> Span {
 // The same for a slump in a machine's jobs, once it's known which tests the machine is blamed for.
 //
 // Jobs that leave out those tests pass, and so make the slump seem to end at its last failure. A
-// lucky pass after that would mend it. So the rule is tried again without them, and may end it later.
+// lucky pass after that would mend it. So the rule is tried again without them, and may end it
+// later.
 pub fn span_by_own_tests(slump: Slump, blame: Blame, tests: [Test]) -> Span {
   span = blame.span
   jobs = jobs_with_own_tests(slump, blame, tests)

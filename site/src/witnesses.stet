@@ -152,7 +152,9 @@ pub fn Witnesses.around(self, run: Run, wanted: Int) -> Tally {
   tally
 }
 
-fn Witnesses.place_of(self, build: Int) -> Int { @sightings.partition_point(it => it.build < build) }
+fn Witnesses.place_of(self, build: Int) -> Int {
+  @sightings.partition_point(it => it.build < build)
+}
 
 fn Witnesses.others_in(self, sighting: Sighting, machine: Int) -> Sighting {
   own = @shares.get((sighting.build, machine)) else return sighting

@@ -1,5 +1,18 @@
-// Draws small fleets with flaky tests, bad machines, breaks and skips, as rows for `sketch_matrix`.
+// Helpers that make histories from a test's generated inputs.
 import random { Rng }
+import ./history { History }
+import ./sketches { sketch }
+
+// Streaks of these patterns, as letters for `sketch`. With three machines, ".x." fails on just one.
+pub fn drawn_letters(streaks: [(u8, u8)]) -> Text {
+  patterns = [".", ".", "x", "s", "r", ".x.", "x...", "_"]
+  streaks.map(((pattern, count)) => patterns[pattern % 8].repeat(count % 16)).join("")
+}
+
+// Three such tests, on three machines.
+pub fn drawn_history(rows: [List<(u8, u8)>; 3]) -> History {
+  sketch(List.filled_by(3, n => ("{n}", drawn_letters(rows[n]))), machines: ["oak", "elm", "ash"])
+}
 
 pub const fleet_builds = 120
 pub const fleet_machines: List<Text> = ["elm", "oak", "ash", "fir"]
@@ -24,6 +37,7 @@ fn drawn_faults(edit rng: Rng, machines: Int) -> List<Fault> {
   faults
 }
 
+// A small fleet with flaky tests, bad machines, breaks and skips, as rows for `sketch_matrix`.
 // A build runs a test on all of the machines, or on one that's picked at random.
 pub fn drawn_fleet(seed: Int) -> List<(Text, Text, Text)> {
   var rng = random.new(seed), rows = List<(Text, Text, Text)>()

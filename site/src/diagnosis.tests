@@ -1,5 +1,5 @@
-import ./drawn { drawn_history }
-import ./sketches { failures, passes, sketch, sketch_matrix }
+import ./drawn { Builds, drawn_history }
+import ./sketches { failures, passes, sketch }
 import ./summaries { causes_in }
 import ./tally { Verdict }
 
@@ -62,38 +62,6 @@ test "breaking doesn't mend an unreliable test, and only turning healthy does" {
   causes = diagnose(sketch([("a", unreliable_then_broken + ending)])).causes
   status: Status = if ending.is_empty() { :unmended } else { :over }
   expect causes.map(it => (it.kind, it.status)) == [(:broken, status), (:unreliable, status)]
-}
-
-test "a test that fails only on one machine stays healthy, and gains no passes by it" {
-  letters = passes(60) + ".x.".repeat(10) + passes(60)
-  history = sketch([("a", letters)], machines: ["oak", "elm", "ash"])
-  expect causes_in(history) == ["machine a"]
-  expect diagnose(history).periods[0].map(it => (it.verdict.name, it.tally.passes))
-    == [("healthy", 140)]
-}
-
-test "failures that a machine is blamed for don't count toward a short break" {
-  machines: List<Text> = ["oak", "elm", "ash"]
-  twice_on_elm = passes(60) + ".X.".repeat(10) + passes(60)
-  expect causes_in(sketch([("a", twice_on_elm)], machines: machines)) == ["machine a"]
-
-  // Test a fails once on oak, and doesn't pass before the last of its failures on elm.
-  tests: List<(Text, Text)> = [
-    ("a", passes(60) + ".x.".repeat(25) + "xsssx." + passes(60)),
-    ("b", passes(60) + ".x.".repeat(27) + passes(60)),
-  ]
-  expect causes_in(sketch(tests, machines: machines)) == ["machine a b", "lone a"]
-}
-
-test "a failure that a machine is blamed for doesn't count toward a long break" {
-  // Elm always fails the test, and has build 230, just before the streak on oak.
-  streak = each(7, 8)
-  history = sketch_matrix([
-    ("a", "oak", passes(200) + "xx.".repeat(10) + "_s" + failures(streak) + ".xx".repeat(10) + "."),
-    ("a", "elm", failures(200) + "_".repeat(30) + "x"),
-  ])
-  breaks = diagnose(history).causes.filter(it => it.kind == :broken).map(it => it.span)
-  expect breaks == if streak == 8 { [Span { first: 232, last: 239 }] } else { [] }
 }
 
 test "a long break in an unreliable test is grouped with the others that broke then" {
@@ -161,32 +129,6 @@ test "a failure's cause is of its period's kind, and one repair mends all of a p
   }
 
   for cause in 0..causes.size { expect listed.any(it => it.cause == cause) }
-}
-
-type Builds = Int where 0 <= it <= 40
-
-// What became of a test's run on another machine.
-table Absence | letter: Str {
-  skipped     | "s"
-  missing     | "_"
-}
-
-test "a troubled machine never hides the one break in a test's history" (
-  healthy: Builds,
-  only_on_oak: Builds,
-  broken: Builds,
-  mended: Builds,
-  absence: Absence,
-) {
-  (first, length) = (20 + healthy + only_on_oak, broken + 2)
-  on_oak = passes(first) + failures(length) + passes(mended)
-  on_elm = passes(20 + healthy) + absence.letter.repeat(only_on_oak + length) + passes(mended)
-  diagnosis = diagnose(sketch_matrix([
-    ("a", "oak", on_oak), ("a", "elm", on_elm),
-    ("b", "oak", failures(on_oak.size)), ("b", "elm", passes(on_oak.size)),
-  ]))
-  expect diagnosis.causes.map(it => (it.kind.name, it.tests)) == [("machine", [1]), ("broken", [0])]
-  expect diagnosis.causes[1].span == Span { first, last: first + length - 1 }
 }
 
 test "a test among skips is one repair with another just if that wasn't mended before it failed" (
@@ -267,26 +209,4 @@ test "a new test whose only run failed is broken, and raises the alarm" {
   history = sketch([("a", passes(50)), ("b", "_".repeat(49) + "x")])
   expect causes_in(history) == ["broken b"]
   expect still_broken(history, diagnose(history)) == [1]
-}
-
-test "a test that fails on two machines of five names neither" {
-  (fine, bad) = (passes(60), failures(60))
-  history = sketch_matrix([
-    ("a", "oak", bad),
-    ("a", "elm", bad),
-    ("a", "ash", fine),
-    ("a", "fir", fine),
-    ("a", "yew", fine),
-  ])
-  expect causes_in(history) == ["unreliable a"]
-}
-
-test "a machine's overlapping troubles are one repair" {
-  history = sketch_matrix([
-    ("a", "oak", passes(90)),
-    ("a", "elm", failures(90)),
-    ("b", "oak", passes(90)),
-    ("b", "elm", passes(30) + failures(30) + passes(30)),
-  ])
-  expect causes_in(history) == ["machine a b"]
 }

@@ -3,6 +3,8 @@ import random { Rng }
 import ./history { History }
 import ./sketches { sketch }
 
+pub type Builds = Int where 0 <= it <= 40
+
 // Streaks of these patterns, as letters for `sketch`. With three machines, ".x." fails on just one.
 pub fn drawn_letters(streaks: [(u8, u8)]) -> Text {
   patterns = [".", ".", "x", "s", "r", ".x.", "x...", "_"]

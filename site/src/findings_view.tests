@@ -1,7 +1,7 @@
 import test_tabs { css, wait }
 import ./page_helpers { alarm, findings, open_with, text_of }
 import ./shop { shop }
-import ./sketches { failures, from_build, passes, sketch, sketch_matrix }
+import ./sketches { failures, from_build, passes, sketch }
 import ./summaries { outlines }
 
 with test_tabs
@@ -72,43 +72,6 @@ test "a group's mended tests don't keep the alarm on for one that's no longer re
   expect findings(tab).starts_with("Broken · no longer reported | a and b")
 }
 
-test "a break that only one machine saw raises the alarm, and isn't put down to that machine" {
-  // Once a test has failed on oak, its runs on elm are called off.
-  called_off = each("_", "s").repeat(20)
-  tab = open_with(sketch_matrix([
-    ("a", "oak", passes(60) + failures(20) + passes(20)),
-    ("a", "elm", passes(60) + called_off + passes(20)),
-    ("b", "oak", passes(80) + failures(20)),
-    ("b", "elm", passes(80) + called_off),
-  ]))
-  tab.click("Findings")
-  expect text_of(tab, ".findings .kind, .findings b, .findings .story")
-    == "Broken · not mended | b | Broke in build 80. | Broken | a | Broke in build 60."
-  expect alarm(tab) == "1 test still broken."
-}
-
-test "two machines that each fail a test of their own are both noticed" {
-  (fine, bad) = (passes(60), passes(30) + failures(30))
-  tab = open_with(sketch_matrix([
-    ("a", "oak", bad), ("a", "elm", fine), ("a", "ash", fine),
-    ("b", "oak", fine), ("b", "elm", bad), ("b", "ash", fine),
-  ]))
-  tab.click("Findings")
-  expect text_of(tab, ".findings .kind, .findings b")
-    == "One machine · not mended | oak | One machine · not mended | elm"
-}
-
-test "skipping a test on the machine that fails it doesn't mend the machine" {
-  tab = open_with(sketch_matrix([
-    ("a", "oak", passes(90)),
-    ("a", "elm", passes(30) + failures(30) + "s".repeat(30)),
-    ("b", "oak", passes(90)),
-    ("b", "elm", passes(90)),
-  ]))
-  tab.click("Findings")
-  expect text_of(tab, ".findings .kind, .findings b") == "One machine · not mended | elm"
-}
-
 // Test a fails from build 101 to this one of 200, and is then skipped or has no row.
 fn broken_until(last: Size, afterward: Str) -> Text {
   from_build(101, failures(last - 100) + afterward.repeat(200 - last))
@@ -152,15 +115,4 @@ test "findings that are no longer reported are listed with the mended, and the a
     "Broken · not mended", "a", "Unreliable · not mended", "e",
     "Unreliable · no longer reported", "d", "Broken", "c", "Broken · no longer reported", "b",
   ]
-}
-
-test "a machine whose tests are no longer reported says so, and isn't called mended" {
-  tab = open_with(sketch_matrix([
-    ("a", "oak", passes(60)),
-    ("a", "elm", passes(30) + failures(30)),
-    ("b", "oak", passes(120)),
-    ("b", "elm", passes(120)),
-  ]))
-  tab.click("Findings")
-  expect text_of(tab, ".findings .kind, .findings b") == "One machine · no longer reported | elm"
 }

@@ -2,10 +2,13 @@
 import test_tabs { css }
 import ./diagnosis { Cause, Status, diagnose }
 import ./drawn { drawn_fleet, fleet_builds }
-import ./history { History }
-import ./page_helpers { best_one, findings, ongoing_box, open_with, text_of }
-import ./sketches { from_build, passes, sketch, sketch_fleet, sketch_matrix }
-import ./summaries { machine_findings }
+import ./history { History, Outcome }
+import ./machines { find_troubles }
+import ./page_helpers { best_one, findings, listed, ongoing_box, open_with, text_of }
+import ./sketches {
+  elm_fails_on, failures, from_build, passes, sketch, sketch_fleet, sketch_matrix,
+}
+import ./summaries { is_ongoing, machine_findings, ongoing_on, troubles_in }
 
 // Elm flakes on a in each odd build to 199, and oak on another test in each even one.
 fn with_build_201(a_on_elm: Str, a_on_oak: Str) -> History {
@@ -26,7 +29,7 @@ test "one more build that skips the test, or runs it elsewhere, doesn't mend a m
   set_time_limit(120s)
   tab = open_with(each(with_build_201("s", "s"), with_build_201("_", ".")))
   tab.click(ongoing_box)
-  expect text_of(tab, ".stakes b, .stakes .kind") == "elm | One machine · not mended"
+  expect listed(tab) == "elm | One machine · not mended"
   expect best_one(tab) == "1 h 40 min | elm"
 }
 
@@ -84,11 +87,11 @@ fn standing_by_rule(history: History, cause: Cause) -> Status {
   status
 }
 
-type Builds = Int where 0 <= it <= 60
+type ManyBuilds = Int where 0 <= it <= 60
 
 test "each machine's finding has the standing that its tests' rows on that machine give it" (
   seed: u16,
-  endings: [(Builds, Builds); 12],
+  endings: [(ManyBuilds, ManyBuilds); 12],
 ) {
   // Each test ends on each machine with some skips, and then some builds with no row.
   var rows: List<(Text, Text, Text)> = [("steady", "oak", passes(fleet_builds))]
@@ -111,8 +114,8 @@ test "builds in which its test doesn't really run on a machine never mend it" (
   gap: Gap,
   offset: Gap,
   flakes: Bool,
-  neighbors: Builds,
-  added: Builds,
+  neighbors: ManyBuilds,
+  added: ManyBuilds,
   is_skipped: Bool,
   runs_on_oak: Bool,
 ) {
@@ -134,7 +137,7 @@ test "builds in which its test doesn't really run on a machine never mend it" (
   }
 }
 
-test "one pass mends a machine that had failed in every build" (failed: Builds, flakes: Bool) {
+test "one pass mends a machine that had failed in every build" (failed: ManyBuilds, flakes: Bool) {
   (last, letter) = (failed + 40, if flakes { "r" } else { "X" })
   history = sketch_matrix([
     ("a", "elm", passes(30) + letter.repeat(last - 29) + "."),
@@ -180,4 +183,73 @@ test "passes after a machine's last flake are part of its trouble, until they're
   tab = open_with(history)
   expect best_one(tab) == "50 min | elm"
   expect findings(tab).starts_with("{standing} | elm | ")
+}
+
+test "a machine isn't mended by being retired, or by skipping its tests" {
+  letters = passes(60) + ".x.".repeat(10) + each("._.", ".s.").repeat(20)
+  expect troubles_in([("a", letters)]).map(it => is_ongoing(it)) == [true]
+}
+
+test "a machine is mended just when each test that it failed has really passed on it again" (
+  later: [List<Outcome>; 2],
+) {
+  var rows: List<(Text, Text, Text)> = [("c", "elm", passes(200))]
+  for number, outcomes in later {
+    letters = outcomes.filter(it => it != :failed).map(it => if it == :passed { "." } else { "s" })
+    rows.push(("{number}", "elm", passes(30) + failures(30) + letters.join("")))
+    rows.push(("{number}", "oak", passes(200)))
+  }
+
+  is_mended = later.all(outcomes => outcomes.has(:passed))
+  expect find_troubles(sketch_matrix(rows)).map(it => is_ongoing(it)) == [not is_mended]
+}
+
+test "a machine isn't mended on one platform by passing on another" {
+  history = elm_fails_on([
+    ("py2", passes(30) + failures(30) + each("s", "_").repeat(140)),
+    ("py3", passes(30) + failures(30)),
+  ])
+  expect find_troubles(history).map(it => ongoing_on(it, history)) == [["py2"]]
+}
+
+test "skipping a test on the machine that fails it doesn't mend the machine" with test_tabs {
+  tab = open_with(sketch_matrix([
+    ("a", "oak", passes(90)),
+    ("a", "elm", passes(30) + failures(30) + "s".repeat(30)),
+    ("b", "oak", passes(90)),
+    ("b", "elm", passes(90)),
+  ]))
+  tab.click("Findings")
+  expect text_of(tab, ".findings .kind, .findings b") == "One machine · not mended | elm"
+}
+
+test "a machine whose tests are no longer reported says so, and isn't called mended"
+    with test_tabs {
+  tab = open_with(sketch_matrix([
+    ("a", "oak", passes(60)),
+    ("a", "elm", passes(30) + failures(30)),
+    ("b", "oak", passes(120)),
+    ("b", "elm", passes(120)),
+  ]))
+  tab.click("Findings")
+  expect text_of(tab, ".findings .kind, .findings b") == "One machine · no longer reported | elm"
+}
+
+test "a machine gives its standing too" with test_tabs {
+  (after, standing) = each(("", "One machine · not mended"), (passes(60), "One machine"))
+  letters = passes(60) + ".X.".repeat(10) + after
+  tab = open_with(sketch([("a", letters)], machines: ["oak", "elm", "ash"]))
+  expect listed(tab) == "elm | {standing}"
+}
+
+test "a machine's finding counts a test once, and says where it isn't mended" with test_tabs {
+  tab = open_with(sketch_fleet([
+    ("a", "py3", "oak", passes(90)),
+    ("a", "py3", "elm", passes(20) + failures(70)),
+    ("a", "py2", "oak", passes(90)),
+    ("a", "py2", "elm", passes(30) + failures(30) + passes(30)),
+  ]))
+  expect findings(tab)
+    == "One machine · not mended | elm | On py2 and py3. Not mended on py3. | "
+      + "1 test failed here while passing on the other machines."
 }

@@ -1,32 +1,19 @@
+// Whether a bad machine is noticed, and a good one left alone.
 import random
-import ./history { Outcome, Span }
-import ./sketches { failures, passes, sketch, sketch_fleet, sketch_matrix, sketch_platforms }
-
-// The machines take turns, so elm has builds 1, 4, 7 and so on.
-fn troubles_in(tests: [(Text, Text)]) -> List<Trouble> {
-  find_troubles(sketch(tests, machines: ["oak", "elm", "ash"]))
+import test_tabs
+import ./history { Span }
+import ./page_helpers { alarm, findings, open_with, text_of }
+import ./sketches {
+  elm_fails, failing_from, failures, from_build, passes, sketch_fleet, sketch_matrix,
+  sketch_platforms,
 }
-
-fn is_ongoing(trouble: Trouble) -> Bool { trouble.parts.any(part => not part.is_mended) }
-
-// The platforms on which it isn't mended.
-fn ongoing_on(trouble: Trouble, history: History) -> List<Text> {
-  history.platforms_of(trouble.parts.filter(part => not part.is_mended).map(part => part.test))
-}
-
-const elm_fails = passes(60) + ".x.".repeat(10) + passes(60)
+import ./summaries { outlines, troubles_in }
 
 test "a machine is blamed for the tests that fail only on it, while they do" {
   [trouble] = troubles_in([("a", passes(150)), ("b", elm_fails)]) else panic("expected one")
   expect trouble.machine == 1 and trouble.span == Span { first: 61, last: 88 }
   expect trouble.blamed.keys() == [1]
   expect trouble.blamed.get(1) == Set.of(List.filled_by(10, n => 61 + 3 * n))
-}
-
-test "it isn't blamed for a test that's broken or unreliable everywhere at the time" {
-  broken = passes(66) + failures(6) + passes(78)
-  troubles = troubles_in([("a", broken), ("b", elm_fails), ("c", "x......".repeat(21))])
-  expect troubles.map(trouble => trouble.blamed.keys()) == [[1]]
 }
 
 test "a machine that fails a different test each time is noticed" {
@@ -38,29 +25,6 @@ test "skips on the other machines are no evidence against this one" {
   expect troubles_in([("a", passes(150)), ("b", elm_fails.replace(".", "s"))]).is_empty()
   skipped_meanwhile = passes(60) + each("sxs", "_x_").repeat(10) + passes(60)
   expect troubles_in([("a", passes(150)), ("b", skipped_meanwhile)]).is_empty()
-}
-
-test "a test that was skipped on the others meanwhile isn't put down to the machine" {
-  skipped_meanwhile = passes(61) + "x" + "s".repeat(26) + "x" + passes(61)
-  expect troubles_in([("a", skipped_meanwhile), ("b", elm_fails)]).map(it => it.blamed.keys())
-    == [[1]]
-}
-
-test "a machine that keeps failing a test is still blamed when it takes a few builds in a row" {
-  on_elm = "_x_".repeat(10) + "xxxx" + "_x_".repeat(10)
-  on_oak = on_elm.replace("_", ".").replace("x", "_")
-  history = sketch_matrix([("a", "oak", on_oak), ("a", "elm", on_elm)])
-  expect find_troubles(history).map(it => it.blamed.get(0)?.size) == [24]
-}
-
-test "a machine that goes bad twice has two troubles" {
-  expect troubles_in([("a", elm_fails + elm_fails)]).map(it => (it.span, is_ongoing(it)))
-    == [(Span { first: 61, last: 88 }, false), (Span { first: 211, last: 238 }, false)]
-}
-
-test "a machine isn't mended by being retired, or by skipping its tests" {
-  letters = passes(60) + ".x.".repeat(10) + each("._.", ".s.").repeat(20)
-  expect troubles_in([("a", letters)]).map(it => is_ongoing(it)) == [true]
 }
 
 test "one bad moment isn't a bad machine" {
@@ -106,20 +70,6 @@ test "a bad machine is noticed among many lone failures, and isn't blamed for th
   troubles = troubles_in([("a", elm_fails)] + lone)
   expect troubles.map(it => (it.machine, it.span, it.blamed.keys()))
     == [(1, Span { first: 61, last: 88 }, [0])]
-}
-
-test "a machine is mended just when each test that it failed has really passed on it again" (
-  later: [List<Outcome>; 2],
-) {
-  var rows: List<(Text, Text, Text)> = [("c", "elm", passes(200))]
-  for number, outcomes in later {
-    letters = outcomes.filter(it => it != :failed).map(it => if it == :passed { "." } else { "s" })
-    rows.push(("{number}", "elm", passes(30) + failures(30) + letters.join("")))
-    rows.push(("{number}", "oak", passes(200)))
-  }
-
-  is_mended = later.all(outcomes => outcomes.has(:passed))
-  expect find_troubles(sketch_matrix(rows)).map(it => is_ongoing(it)) == [not is_mended]
 }
 
 test "a platform's only machine is never blamed" {
@@ -178,33 +128,34 @@ test "a platform's machines are blamed just as if the file had no other platform
     == blamed_on(sketch_fleet(rows.filter(row => row.1 == platform)), platform)
 }
 
-// Oak always passes the test, and elm fails it in these builds of 200 on each platform.
-fn elm_fails_on(platforms: [(Text, Text)]) -> History {
-  sketch_fleet(platforms.flat_map(((platform, letters)) => {
-    [("a", platform, "oak", passes(200)), ("a", platform, "elm", letters.pad_end(200, fill: '.'))]
-  }))
+test "two machines that each fail a test of their own are both noticed" with test_tabs {
+  (fine, bad) = (passes(60), passes(30) + failures(30))
+  tab = open_with(sketch_matrix([
+    ("a", "oak", bad), ("a", "elm", fine), ("a", "ash", fine),
+    ("b", "oak", fine), ("b", "elm", bad), ("b", "ash", fine),
+  ]))
+  tab.click("Findings")
+  expect text_of(tab, ".findings .kind, .findings b")
+    == "One machine · not mended | oak | One machine · not mended | elm"
 }
 
-test "a machine's troubles on different platforms are one just if they overlap" {
-  start = each(59, 60)
-  history =
-    elm_fails_on([("py2", passes(start) + failures(30)), ("py3", passes(30) + failures(30))])
-  expect find_troubles(history).map(it => (it.span.first, it.span.last, it.blamed.keys()))
-    == if start == 59 { [(30, 88, [1, 0])] } else { [(30, 59, [1]), (60, 89, [0])] }
-}
-
-test "two troubles on one platform are joined by one on another, which mends apart from them" {
-  twice = (passes(30) + failures(30)).repeat(2)
-  history = elm_fails_on([("py2", twice), ("py3", passes(50) + failures(150))])
-  [trouble] = find_troubles(history) else panic("expected one")
-  expect trouble.blamed.map((test, runs) => (test, runs.size)) == [(0, 60), (1, 150)]
-  expect trouble.span == Span { first: 30, last: 199 } and ongoing_on(trouble, history) == ["py3"]
-}
-
-test "a machine isn't mended on one platform by passing on another" {
-  history = elm_fails_on([
-    ("py2", passes(30) + failures(30) + each("s", "_").repeat(140)),
-    ("py3", passes(30) + failures(30)),
+test "a bad machine on one platform is told apart from a break on another" with test_tabs {
+  (odd, even, all) = ("_" + "._".repeat(100), "_" + "_.".repeat(100), from_build(1, ""))
+  history = sketch_fleet([
+    ("a", "linux", "oak", odd),
+    ("a", "linux", "elm", even[..101] + "_x".repeat(50)),
+    ("b", "linux", "oak", odd),
+    ("b", "linux", "elm", even),
+    ("a", "mac", "ash", all),
+    ("b", "mac", "ash", all),
+    ("a", "win", "fir", all),
+    ("b", "win", "fir", failing_from(151)),
   ])
-  expect find_troubles(history).map(it => ongoing_on(it, history)) == [["py2"]]
+  expect outlines(history)[0] == "healthy 1-199"
+  tab = open_with(history)
+  expect findings(tab)
+    == "Broken · not mended | b | On win. | Broke in build 151. | "
+      + "One machine · not mended | elm | On linux. | "
+      + "1 test failed here while passing on the other machines."
+  expect alarm(tab) == "1 test still broken."
 }

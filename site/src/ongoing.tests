@@ -3,8 +3,8 @@ import random
 import test_tabs { BrowserTab, css, open_tab }
 import ./history { History }
 import ./page_helpers {
-  drag_across_chart, drop_file, drop_needless_rerun, findings, ongoing_box, open_with, pick, picked,
-  text_of,
+  drag_across_chart, drop_file, drop_needless_rerun, findings, listed, ongoing_box, open_with, pick,
+  picked, text_of,
 }
 import ./results_file { write_results }
 import ./sketches { from_build, passes, sketch, sketch_platforms }
@@ -30,8 +30,6 @@ fn mended_on_linux_alone() -> History {
     ("a", "win", from_build(21, "X".repeat(30) + "s".repeat(150))),
   ])
 }
-
-fn listed(tab: BrowserTab) -> Text { text_of(tab, ".stakes b, .stakes .kind") }
 
 fn saving(tab: BrowserTab) -> Text { text_of(tab, "#saving p") }
 
@@ -61,13 +59,6 @@ test "a cause that's mended on only some of its platforms says where it isn't" {
   tab = open_with(mended_on_linux_alone())
   expect listed(tab) == "a | Broken · not mended"
   expect text_of(tab, ".stakes .platforms") == "On linux and win. Not mended on win."
-}
-
-test "a machine gives its standing too" {
-  (after, standing) = each(("", "One machine · not mended"), (passes(60), "One machine"))
-  letters = passes(60) + ".X.".repeat(10) + after
-  tab = open_with(sketch([("a", letters)], machines: ["oak", "elm", "ash"]))
-  expect listed(tab) == "elm | {standing}"
 }
 
 test "the longest standing leaves room for the title on a phone" {

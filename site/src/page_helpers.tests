@@ -45,6 +45,8 @@ pub fn best_one(tab: BrowserTab) -> Text {
   text_of(tab, ".stakes :checked + b, .figure")
 }
 
+pub fn listed(tab: BrowserTab) -> Text { text_of(tab, ".stakes b, .stakes .kind") }
+
 pub fn pick(tab: BrowserTab, title: Str) { tab.click(css(".stakes b", text: title)) }
 
 pub fn picked(tab: BrowserTab) -> Text { text_of(tab, ".stakes :checked + b") }

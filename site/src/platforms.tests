@@ -5,15 +5,13 @@ import ./page_helpers { alarm, color_at, drop_file, findings, open_with, text_of
 import ./results_file { write_results }
 import ./shop { shop }
 import ./sketches {
-  failures, from_build, on_three_platforms, passes, sketch_fleet, sketch_platforms,
+  failing_from, failures, from_build, on_three_platforms, passes, sketch_fleet, sketch_platforms,
 }
 import ./summaries { outlines }
 
 with test_tabs
 
 const healthy = "healthy 1-200"
-
-fn failing_from(first: Size) -> Text { from_build(first, failures(201 - first)) }
 
 fn two_breaks_on_win() -> History {
   on_three_platforms([("a", "win", failing_from(51)), ("b", "win", failing_from(151))])
@@ -140,39 +138,6 @@ test "a rerun isn't saved until the failures of every platform are repaired" {
   expect text_of(tab, ".figure") == "2 min"
   tab.click(css(".stakes b", text: each("a", "b")))
   expect text_of(tab, ".figure") == "0 s"
-}
-
-test "a bad machine on one platform is told apart from a break on another" {
-  (odd, even, all) = ("_" + "._".repeat(100), "_" + "_.".repeat(100), from_build(1, ""))
-  history = sketch_fleet([
-    ("a", "linux", "oak", odd),
-    ("a", "linux", "elm", even[..101] + "_x".repeat(50)),
-    ("b", "linux", "oak", odd),
-    ("b", "linux", "elm", even),
-    ("a", "mac", "ash", all),
-    ("b", "mac", "ash", all),
-    ("a", "win", "fir", all),
-    ("b", "win", "fir", failing_from(151)),
-  ])
-  expect outlines(history)[0] == "healthy 1-199"
-  tab = open_with(history)
-  expect findings(tab)
-    == "Broken · not mended | b | On win. | Broke in build 151. | "
-      + "One machine · not mended | elm | On linux. | "
-      + "1 test failed here while passing on the other machines."
-  expect alarm(tab) == "1 test still broken."
-}
-
-test "a machine's finding counts a test once, and says where it isn't mended" {
-  tab = open_with(sketch_fleet([
-    ("a", "py3", "oak", passes(90)),
-    ("a", "py3", "elm", passes(20) + failures(70)),
-    ("a", "py2", "oak", passes(90)),
-    ("a", "py2", "elm", passes(30) + failures(30) + passes(30)),
-  ]))
-  expect findings(tab)
-    == "One machine · not mended | elm | On py2 and py3. Not mended on py3. | "
-      + "1 test failed here while passing on the other machines."
 }
 
 test "failing once on two platforms in the last build raises the alarm" {

@@ -1,6 +1,6 @@
 // What the page says of a test that fails twice without passing, and of some that nearly do.
 import test_tabs { BrowserTab, css }
-import ./page_helpers { color_at, findings, open_with, text_of }
+import ./page_helpers { color_at, findings, listed, open_with, text_of }
 import ./sketches { from_build, passes, sketch }
 import ./summaries { outlines }
 
@@ -56,7 +56,7 @@ test "a lone failure beside a short break is a repair of its own" {
   history = sketch(eight_tests(from_build(101, "X")) + [("i", from_build(101, "r"))])
   expect outlines(history)[8] == "healthy 1-200"
   tab = open_with(history)
-  expect text_of(tab, ".stakes b, .stakes .kind") == "a and 7 more | Broken | i | Lone failure"
+  expect listed(tab) == "a and 7 more | Broken | i | Lone failure"
   expect tab.texts(css(".stakes small")) == List.filled(2, "Behind 1 rerun. Saves nothing alone.")
   tab.click("Best 2")
   expect text_of(tab, ".figure") == "9 min"

@@ -83,6 +83,8 @@ pub fn from_build(first: Size, letters: Str) -> Text {
   ("_" + passes(first - 1) + letters).pad_end(201, fill: '.')
 }
 
+pub fn failing_from(first: Size) -> Text { from_build(first, failures(201 - first)) }
+
 pub fn runs_for(letters: Text) -> List<Run> { sketch([("test", letters)]).tests[0].runs }
 
 // Tests a and b pass builds 1 to 200 on linux, mac and win, unless these rows say otherwise.
@@ -96,4 +98,18 @@ pub fn on_three_platforms(changes: [(Text, Text, Text)]) -> History {
   }
 
   sketch_platforms(rows)
+}
+
+// Where oak, elm and ash take turns, these fail in ten of elm's builds, from 61 to 88.
+pub const elm_fails = passes(60) + ".x.".repeat(10) + passes(60)
+
+// Oak always passes the test, and elm fails it in these builds of 200 on each platform.
+pub fn elm_fails_on(platforms: [(Text, Text)]) -> History {
+  sketch_fleet(platforms.flat_map(((platform, letters)) => {
+    [("a", platform, "oak", passes(200)), ("a", platform, "elm", letters.pad_end(200, fill: '.'))]
+  }))
+}
+
+pub fn with_elm_always_failing(on_oak: Text) -> History {
+  sketch_matrix([("a", "elm", from_build(1, "X".repeat(200))), ("a", "oak", on_oak)])
 }

@@ -1,6 +1,9 @@
-// Helpers that sum up a diagnosis as short lines of text, for a test to compare.
+// Helpers that sum up what was found, in a form that a test can compare.
 import ./diagnosis { diagnose }
 import ./history { History }
+import ./machines { find_troubles }
+import ./sketches { sketch }
+import ./troubles { Trouble }
 
 // Each test's periods, by the names of their builds.
 pub fn outlines(history: History) -> List<Text> {
@@ -28,4 +31,16 @@ pub fn causes_in(history: History) -> List<Text> {
     tests = cause.tests.map(number => history.tests[number].label().replace(" · ", "/"))
     "{cause.kind.name} {tests.join(" ")}"
   })
+}
+
+// The machines take turns, so elm has builds 1, 4, 7 and so on.
+pub fn troubles_in(tests: [(Text, Text)]) -> List<Trouble> {
+  find_troubles(sketch(tests, machines: ["oak", "elm", "ash"]))
+}
+
+pub fn is_ongoing(trouble: Trouble) -> Bool { trouble.parts.any(part => not part.is_mended) }
+
+// The platforms on which it isn't mended.
+pub fn ongoing_on(trouble: Trouble, history: History) -> List<Text> {
+  history.platforms_of(trouble.parts.filter(part => not part.is_mended).map(part => part.test))
 }

@@ -1,19 +1,18 @@
-// What the page says of a bad machine, when its test also fails elsewhere now and then.
+// Which failures are a machine's, and which stay the test's own.
 import random
 import test_tabs
 import ./diagnosis { diagnose }
-import ./drawn { drawn_fleet, fleet_machines }
+import ./drawn { Builds, drawn_fleet, fleet_machines }
 import ./history { History, Run, Span, runs_within }
-import ./page_helpers { best_one, ongoing_box, open_with, text_of }
-import ./sketches { from_build, passes, sketch_matrix }
-import ./summaries { machine_findings, outlines }
+import ./machines { find_troubles }
+import ./page_helpers { alarm, best_one, ongoing_box, open_with, text_of }
+import ./sketches {
+  elm_fails, failures, from_build, passes, sketch, sketch_matrix, with_elm_always_failing,
+}
+import ./summaries { causes_in, machine_findings, outlines, troubles_in }
 
 // It flakes in every so many builds, from 1 to 200.
 fn flaking_every(gap: Size) -> Text { from_build(1, (passes(gap - 1) + "r").repeat(200 / gap)) }
-
-fn with_elm_always_failing(on_oak: Text) -> History {
-  sketch_matrix([("a", "elm", from_build(1, "X".repeat(200))), ("a", "oak", on_oak)])
-}
 
 test "a machine that always fails is one repair, though the test flakes on another" with test_tabs {
   (gap, saved, share) = each(
@@ -172,11 +171,6 @@ test "two failures elsewhere are a short break, and one isn't" {
   expect machine_findings(history) == ["elm 1-200 · not mended"]
 }
 
-test "a trouble goes on through a time when the other machine is nearly as bad" {
-  history = with_elm_always_failing(from_build(31, "X.".repeat(70)))
-  expect machine_findings(history) == ["elm 1-200 · not mended"]
-}
-
 test "a second machine keeps the first from being named only if it's about as bad" {
   (on_oak, found) = each((flaking_every(10), 1), (from_build(1, "x.".repeat(100)), 0))
   clean = ["ash", "fir", "yew"].map(machine => {
@@ -195,4 +189,107 @@ test "a machine isn't blamed for doing most of its work after the test turned fl
     ("a", "oak", passes(1000) + ".x.".repeat(30)),
   ])
   expect machine_findings(history).is_empty()
+}
+
+test "it isn't blamed for a test that's broken or unreliable everywhere at the time" {
+  broken = passes(66) + failures(6) + passes(78)
+  troubles = troubles_in([("a", broken), ("b", elm_fails), ("c", "x......".repeat(21))])
+  expect troubles.map(trouble => trouble.blamed.keys()) == [[1]]
+}
+
+test "a test that was skipped on the others meanwhile isn't put down to the machine" {
+  skipped_meanwhile = passes(61) + "x" + "s".repeat(26) + "x" + passes(61)
+  expect troubles_in([("a", skipped_meanwhile), ("b", elm_fails)]).map(it => it.blamed.keys())
+    == [[1]]
+}
+
+test "a machine that keeps failing a test is still blamed when it takes a few builds in a row" {
+  on_elm = "_x_".repeat(10) + "xxxx" + "_x_".repeat(10)
+  on_oak = on_elm.replace("_", ".").replace("x", "_")
+  history = sketch_matrix([("a", "oak", on_oak), ("a", "elm", on_elm)])
+  expect find_troubles(history).map(it => it.blamed.get(0)?.size) == [24]
+}
+
+test "a test that fails only on one machine stays healthy, and gains no passes by it" {
+  letters = passes(60) + ".x.".repeat(10) + passes(60)
+  history = sketch([("a", letters)], machines: ["oak", "elm", "ash"])
+  expect causes_in(history) == ["machine a"]
+  expect diagnose(history).periods[0].map(it => (it.verdict.name, it.tally.passes))
+    == [("healthy", 140)]
+}
+
+test "failures that a machine is blamed for don't count toward a short break" {
+  machines: List<Text> = ["oak", "elm", "ash"]
+  twice_on_elm = passes(60) + ".X.".repeat(10) + passes(60)
+  expect causes_in(sketch([("a", twice_on_elm)], machines: machines)) == ["machine a"]
+
+  // Test a fails once on oak, and doesn't pass before the last of its failures on elm.
+  tests: List<(Text, Text)> = [
+    ("a", passes(60) + ".x.".repeat(25) + "xsssx." + passes(60)),
+    ("b", passes(60) + ".x.".repeat(27) + passes(60)),
+  ]
+  expect causes_in(sketch(tests, machines: machines)) == ["machine a b", "lone a"]
+}
+
+test "a failure that a machine is blamed for doesn't count toward a long break" {
+  // Elm always fails the test, and has build 230, just before the streak on oak.
+  streak = each(7, 8)
+  history = sketch_matrix([
+    ("a", "oak", passes(200) + "xx.".repeat(10) + "_s" + failures(streak) + ".xx".repeat(10) + "."),
+    ("a", "elm", failures(200) + "_".repeat(30) + "x"),
+  ])
+  breaks = diagnose(history).causes.filter(it => it.kind == :broken).map(it => it.span)
+  expect breaks == if streak == 8 { [Span { first: 232, last: 239 }] } else { [] }
+}
+
+// What became of a test's run on another machine.
+table Absence | letter: Str {
+  skipped     | "s"
+  missing     | "_"
+}
+
+test "a troubled machine never hides the one break in a test's history" (
+  healthy: Builds,
+  only_on_oak: Builds,
+  broken: Builds,
+  mended: Builds,
+  absence: Absence,
+) {
+  (first, length) = (20 + healthy + only_on_oak, broken + 2)
+  on_oak = passes(first) + failures(length) + passes(mended)
+  on_elm = passes(20 + healthy) + absence.letter.repeat(only_on_oak + length) + passes(mended)
+  diagnosis = diagnose(sketch_matrix([
+    ("a", "oak", on_oak), ("a", "elm", on_elm),
+    ("b", "oak", failures(on_oak.size)), ("b", "elm", passes(on_oak.size)),
+  ]))
+  expect diagnosis.causes.map(it => (it.kind.name, it.tests)) == [("machine", [1]), ("broken", [0])]
+  expect diagnosis.causes[1].span == Span { first, last: first + length - 1 }
+}
+
+test "a test that fails on two machines of five names neither" {
+  (fine, bad) = (passes(60), failures(60))
+  history = sketch_matrix([
+    ("a", "oak", bad),
+    ("a", "elm", bad),
+    ("a", "ash", fine),
+    ("a", "fir", fine),
+    ("a", "yew", fine),
+  ])
+  expect causes_in(history) == ["unreliable a"]
+}
+
+test "a break that only one machine saw raises the alarm, and isn't put down to that machine"
+    with test_tabs {
+  // Once a test has failed on oak, its runs on elm are called off.
+  called_off = each("_", "s").repeat(20)
+  tab = open_with(sketch_matrix([
+    ("a", "oak", passes(60) + failures(20) + passes(20)),
+    ("a", "elm", passes(60) + called_off + passes(20)),
+    ("b", "oak", passes(80) + failures(20)),
+    ("b", "elm", passes(80) + called_off),
+  ]))
+  tab.click("Findings")
+  expect text_of(tab, ".findings .kind, .findings b, .findings .story")
+    == "Broken · not mended | b | Broke in build 80. | Broken | a | Broke in build 60."
+  expect alarm(tab) == "1 test still broken."
 }

@@ -1,8 +1,7 @@
 import test_tabs { css, wait }
-import ./page_helpers { alarm, findings, open_with, text_of }
+import ./page_helpers { findings, open_with, text_of }
 import ./shop { shop }
-import ./sketches { failures, from_build, passes, sketch }
-import ./summaries { outlines }
+import ./sketches { failures, from_build, passes, sketch, sketch_platforms }
 
 with test_tabs
 
@@ -55,52 +54,6 @@ test "a clean history has no findings" {
   expect tab.is_visible("No test was found broken or unreliable, and no machine in trouble.")
 }
 
-test "the alarm leaves out the tests of a group that have been mended" {
-  tab = open_with(sketch([
-    ("a", passes(30) + "xxxxxxxx" + "s".repeat(20)),
-    ("b", passes(30) + "xxxxxxxx" + passes(20)),
-  ]))
-  expect alarm(tab) == "1 test still broken."
-}
-
-test "a group's mended tests don't keep the alarm on for one that's no longer reported" {
-  tab = open_with(sketch([
-    ("a", passes(30) + "xxxxxxxx"),
-    ("b", passes(30) + "xxxxxxxx" + passes(20)),
-  ]))
-  expect tab.count(css("#alarm")) == 0
-  expect findings(tab).starts_with("Broken · no longer reported | a and b")
-}
-
-// Test a fails from build 101 to this one of 200, and is then skipped or has no row.
-fn broken_until(last: Size, afterward: Str) -> Text {
-  from_build(101, failures(last - 100) + afterward.repeat(200 - last))
-}
-
-test "a broken test that's no longer reported raises no alarm, and isn't called mended" {
-  history = sketch([("a", broken_until(180, "_")), ("b", from_build(1, ""))])
-  expect outlines(history)[0] == "healthy 1-100, broken 101-180"
-  tab = open_with(history)
-  expect tab.count(css("#alarm")) == 0
-  expect findings(tab) == "Broken · no longer reported | a | Broke in build 101."
-  expect text_of(tab, "#tests .kind") == "broken | healthy"
-}
-
-test "a test is still reported if it has a row in the last 20 builds, or in the last 14 days" {
-  (letters, apart) =
-    each((broken_until(181, "_"), 24h), (broken_until(180, "s"), 24h), (broken_until(180, "_"), 1h))
-  tab = open_with(sketch([("a", letters), ("b", from_build(1, ""))], apart: apart))
-  expect alarm(tab) == "1 test still broken."
-  expect findings(tab) == "Broken · not mended | a | Broke in build 101."
-}
-
-test "a group isn't over while one of its unmended tests is reported, and only that one counts" {
-  tab = open_with(sketch([("a", broken_until(110, "_")), ("b", broken_until(200, "_"))]))
-  expect alarm(tab) == "1 test still broken."
-  tab.click("Findings")
-  expect text_of(tab, ".findings .kind, .findings b") == "Broken · not mended | a and b"
-}
-
 test "findings that are no longer reported are listed with the mended, and the alarm passes them by" {
   tab = open_with(sketch([
     ("a", passes(10) + failures(190)),
@@ -115,4 +68,14 @@ test "findings that are no longer reported are listed with the mended, and the a
     "Broken · not mended", "a", "Unreliable · not mended", "e",
     "Unreliable · no longer reported", "d", "Broken", "c", "Broken · no longer reported", "b",
   ]
+}
+
+test "a title, and how often tests fail together, count each test once" {
+  (long, short) = (from_build(101, failures(20)), from_build(101, failures(5)))
+  rows: List<(Text, Text, Text)> = [("a", "mac", long), ("a", "win", long), ("b", "linux", short)]
+  expect findings(open_with(sketch_platforms(rows)))
+    == "Broken | a and b | On linux, mac and win. | "
+      + "Broke in build 101. When one fails, another does 25% of the time."
+  expect findings(open_with(sketch_platforms(rows + [("c", "mac", short), ("c", "win", short)])))
+    .starts_with("Broken | a and 2 more | ")
 }

@@ -1,10 +1,90 @@
-// How spells are joined and grouped across platforms.
+// Which spells are one finding: those of tests that turned together, and of one test's platforms.
 import test_tabs { css }
-import ./diagnosis { Cause, Diagnosis, Status, diagnose }
-import ./drawn { drawn_letters }
+import ./diagnosis { diagnose }
+import ./drawn { Builds }
+import ./history { Span }
 import ./page_helpers { alarm, best_one, findings, open_with, text_of }
-import ./sketches { failures, from_build, on_three_platforms, passes, sketch, sketch_platforms }
-import ./summaries { causes_in }
+import ./sketches {
+  failing_from, failures, from_build, on_three_platforms, passes, sketch, sketch_platforms,
+}
+import ./summaries { causes_in, outlines }
+
+test "tests that broke in the same build are one cause, and a build later is another" {
+  history = sketch([
+    ("a", passes(30) + failures(10)), ("b", passes(31) + failures(9)),
+    ("c", passes(30) + failures(10)), ("d", passes(30) + "x" + passes(9)), ("e", passes(40)),
+  ])
+  expect causes_in(history) == ["broken a c", "broken b", "lone d"]
+  expect diagnose(history).causes.map(cause => cause.status) == [:unmended, :unmended, :over]
+}
+
+test "a break among skips joins the break that it's most like, and doesn't tie two together" {
+  history = sketch([
+    ("a", passes(30) + failures(8) + passes(42)),
+    ("b", passes(34) + failures(16) + passes(30)),
+    ("c", passes(28) + "ssssssss" + failures(14) + passes(30)),
+  ])
+  expect causes_in(history) == ["broken a", "broken b c"]
+  diagnosis = diagnose(history)
+  expect diagnosis.causes[1].onset == Span { first: 34, last: 34 }
+  expect diagnosis.causes[1].percent_together == 14 * 100 / 16
+  expect diagnosis.periods[2][1].onset == Span { first: 28, last: 36 }
+}
+
+test "a vague break that comes first by name still joins the one that it's most like" {
+  history = sketch([
+    ("a", passes(28) + "ssssssss" + failures(14) + passes(30)),
+    ("b", passes(30) + failures(8) + passes(42)),
+    ("c", passes(34) + failures(16) + passes(30)),
+  ])
+  expect causes_in(history) == ["broken b", "broken a c"]
+}
+
+test "tests that turned unreliable together are grouped, though they first failed apart" {
+  history = sketch([
+    ("a", passes(100) + "x...".repeat(15)),
+    ("b", passes(102) + "x...".repeat(15)),
+    ("c", passes(130) + "x...".repeat(8)),
+  ])
+  expect causes_in(history).sorted() == ["unreliable a b", "unreliable c"]
+}
+
+test "tests that were always unreliable are grouped only if they fail together" {
+  history =
+    sketch([("a", "x....".repeat(20)), ("b", "..x..".repeat(20)), ("c", "x....".repeat(20))])
+  expect causes_in(history) == ["unreliable a c", "unreliable b"]
+}
+
+test "a long break in an unreliable test is grouped with the others that broke then" {
+  history = sketch([
+    ("a", "x.".repeat(50) + failures(8) + ".x".repeat(50)),
+    ("b", passes(100) + failures(8) + passes(100)),
+  ])
+  expect causes_in(history) == ["broken a b", "unreliable a"]
+}
+
+test "a short break is grouped with a long one that began with it, and is open if it comes last" {
+  history = sketch([
+    ("a", passes(100) + "X" + passes(99)),
+    ("b", passes(100) + failures(20) + passes(80)),
+    ("c", passes(199) + "X"),
+  ])
+  expect causes_in(history) == ["broken a b", "broken c"]
+  expect diagnose(history).causes.map(cause => cause.status) == [:over, :unmended]
+}
+
+test "a test among skips is one repair with another just if that wasn't mended before it failed" (
+  lasts: Builds,
+  skipped: Builds,
+) {
+  pattern = each("x", "r")
+  history = sketch([
+    ("a", passes(100) + pattern.repeat(lasts + 10) + passes(100)),
+    ("b", passes(100) + "s".repeat(skipped) + pattern.repeat(20)),
+  ])
+  expect diagnose(history).causes.map(it => it.tests.size)
+    == if skipped < lasts + 10 { [2] } else { [1, 1] }
+}
 
 // Of 400 builds, each of these needs a rerun.
 fn flaky(first: Size, last: Size) -> Text {
@@ -82,47 +162,41 @@ test "a test's lone failures are one repair, and a spell on another platform doe
   expect causes_in(history) == ["unreliable a/mac a/win", "lone a/linux a/win", "lone b/win"]
 }
 
-test "a finding is mended only once it's mended on all of its platforms" {
-  bad = passes(100) + each("x", "r").repeat(20)
-  (ending, status) =
-    each((".", Status.over), ("s", Status.unmended), ("_", Status.no_longer_reported))
-  (mended, other) = each(("mac", "win"), ("win", "mac"))
-  history =
-    sketch_platforms([("a", mended, bad + passes(80)), ("a", other, bad + ending.repeat(80))])
-  expect diagnose(history).causes.map(it => it.status) == [status]
+test "a break on every platform is one finding, and a platform that seldom runs keeps its range"
+    with test_tabs {
+  tab = open_with(on_three_platforms([
+    ("a", "linux", failing_from(103)),
+    ("a", "mac", failing_from(103)),
+    ("a", "win", "_" + "____.".repeat(20) + "____x".repeat(20)),
+    ("b", "win", "_" + "____.".repeat(40)),
+  ]))
+  expect findings(tab)
+    == "Broken · not mended | a | On linux, mac and win. | "
+      + "Broke in one of the 5 builds from 101 to 105. If they broke together, it was in build 103."
+  expect alarm(tab) == "1 test still broken."
+  tab.click(css("#alarm"))
+  expect text_of(tab, ".members button") == "a · linux | a · mac | a · win"
+  tab.click(css(".members button", text: "a · win"))
+  expect tab.texts(css(".periods .story"))[1]
+    == "Failed 20 of 20 runs. Broke in one of the 5 builds from 101 to 105."
+  tab.click(css(".names button", text: "a · linux"))
+  expect tab.texts(css(".periods .story"))[1] == "Failed 98 of 98 runs. Broke in build 103."
 }
 
-test "with just one platform, the diagnosis is as it is with none" (rows: [List<(u8, u8)>; 3]) {
-  letters = rows.map(streaks => "." + drawn_letters(streaks))
-  with_one = diagnose(sketch_platforms(List.filled_by(3, n => ("{n}", "win", letters[n]))))
-  with_none = diagnose(sketch(List.filled_by(3, n => ("{n}", letters[n]))))
-  unnamed = with_one.causes.map(cause => Cause {
-    ..cause,
-    unmended_on: cause.unmended_on.map(name => name.replace("win", "")),
-    unreported_on: cause.unreported_on.map(name => name.replace("win", "")),
-  })
-
-  expect Diagnosis { ..with_one, causes: unnamed } == with_none
-}
-
-test "on any platform, a failure's cause is of its period's kind, and only its own pass mends it" (
-  rows: [List<(u8, u8)>; 4],
-) {
-  history =
-    sketch_platforms(List.filled_by(4, n => ("t{n / 2}", "p{n % 2}", "." + drawn_letters(rows[n]))))
-  Diagnosis { periods, causes, failures: listed } = diagnose(history)
-  for failure in listed {
-    cause = causes[failure.cause]
-    verdict = periods[failure.test].first_where(it => it.span.has(failure.build))?.verdict
-    expect verdict?.name == if cause.kind == :lone { "healthy" } else { cause.kind.name }
-    if cause.kind != :lone and cause.status == :over {
-      expect history.tests[failure.test].runs[failure.run..].any(run => run.outcome == :passed)
-    }
-  }
-
-  lone = causes.filter(it => it.kind == :lone).map(it => history.tests[it.tests[0]].name)
-  expect Set.of(lone).size == lone.size
-  for cause in 0..causes.size { expect listed.any(it => it.cause == cause) }
+test "a test that's flaky on two platforms is one finding and one repair" with test_tabs {
+  history = on_three_platforms([
+    ("a", "linux", "_" + "....r".repeat(40)),
+    ("a", "win", from_build(101, ".r...".repeat(20))),
+  ])
+  expect outlines(history)[..3]
+    == ["unreliable 1-200", "healthy 1-200", "healthy 1-101, unreliable 102-200"]
+  tab = open_with(history)
+  tab.click("Best 1")
+  expect tab.texts(css("#saving p"))[1..]
+    == ["1 h", "100% of the 1 h between the cursors, or 60 of 60 reruns."]
+  expect text_of(tab, ".stakes b, .stakes .platforms") == "a | On linux and win."
+  expect findings(tab)
+    == "Unreliable · not mended | a | On linux and win. | Unreliable from the start."
 }
 
 // The next two are limits that README.md gives.

@@ -5,9 +5,7 @@ import ./drawn { drawn_fleet, fleet_builds }
 import ./history { History, Outcome }
 import ./machines { find_troubles }
 import ./page_helpers { best_one, findings, listed, ongoing_box, open_with, text_of }
-import ./sketches {
-  elm_fails_on, failures, from_build, passes, sketch, sketch_fleet, sketch_matrix,
-}
+import ./sketches { elm_fails_on, failures, from_build, passes, sketch, sketch_fleet, sketch_matrix }
 import ./summaries { is_ongoing, machine_findings, ongoing_on, troubles_in }
 
 // Elm flakes on a in each odd build to 199, and oak on another test in each even one.

@@ -2,10 +2,7 @@
 import random
 import test_tabs { BrowserTab, css, open_tab }
 import ./history { History }
-import ./page_helpers {
-  drag_across_chart, drop_file, drop_needless_rerun, findings, listed, ongoing_box, open_with, pick,
-  picked, text_of,
-}
+import ./page_helpers { drag_across_chart, drop_file, drop_needless_rerun, findings, listed, ongoing_box, open_with, pick, picked, text_of }
 import ./results_file { write_results }
 import ./sketches { from_build, passes, sketch, sketch_platforms }
 

@@ -1,8 +1,8 @@
 import test_tabs { BrowserTab, css }
-import ./page_helpers { drop_file, drop_needless_rerun, open_with, pick, picked, text_of }
+import ./page_helpers { drop_file, drop_needless_rerun, findings, open_with, pick, picked, text_of }
 import ./results_file { write_results }
 import ./shop { shop }
-import ./sketches { from_build, passes, sketch }
+import ./sketches { from_build, on_three_platforms, passes, sketch }
 
 with test_tabs
 
@@ -122,4 +122,32 @@ test "the list begins with six causes, and can show them all and then fewer agai
   expect text_of(tab, ".stakes b") == "{first_six} | t7 | t8"
   tab.click("Show fewer")
   expect text_of(tab, ".stakes b") == first_six
+}
+
+// In build 101, a fails on mac and passes attempt 2. This test fails on win and passes attempt 3.
+fn open_with_two_reruns(test: Text) -> BrowserTab {
+  history =
+    on_three_platforms([("a", "mac", from_build(101, "r")), (test, "win", from_build(101, "x"))])
+  tab = open_with(history)
+  third = "{test},101,3,win-1,passed,2026-04-12T09:00:00Z,60,win"
+  drop_file(tab, "reruns.csv", write_results(history) + third)
+  tab
+}
+
+test "a pass on mac doesn't clear a failure on win, and one repair mends a test's lone failures" {
+  tab = open_with_two_reruns("a")
+  tab.click("Best 1")
+  expect tab.texts(css("#saving p"))[1..]
+    == ["2 min", "100% of the 2 min between the cursors, or 2 of 2 reruns."]
+  expect text_of(tab, ".stakes b, .stakes .platforms") == "a | On mac and win."
+  expect findings(tab) == ""
+}
+
+test "a rerun isn't saved until the failures of every platform are repaired" {
+  tab = open_with_two_reruns("b")
+  expect text_of(tab, ".stakes b, .stakes .platforms") == "a | On mac. | b | On win."
+  expect tab.texts(css(".stakes small")) == List.filled(2, "Behind 2 reruns. Saves nothing alone.")
+  expect text_of(tab, ".figure") == "2 min"
+  tab.click(css(".stakes b", text: each("a", "b")))
+  expect text_of(tab, ".figure") == "0 s"
 }

@@ -1,6 +1,10 @@
+import test_tabs
 import ./diagnosis { diagnose }
 import ./history { History }
-import ./sketches { from_build, on_three_platforms, passes, sketch_fleet, sketch_platforms }
+import ./page_helpers { alarm, color_at, findings, open_with }
+import ./sketches {
+  failing_from, from_build, on_three_platforms, passes, sketch_fleet, sketch_platforms,
+}
 import ./summaries { outlines }
 import ./tally { Verdict, tally_of }
 
@@ -62,6 +66,27 @@ test "such a break's range goes back to the last pass on its own platform" {
     on_three_platforms([("a", "mac", from_build(101, "x")), ("a", "win", from_build(98, "_s_x"))])
   expect diagnose(history).periods[1..3].map(periods => periods[1].onset)
     == [Span { first: 100, last: 100 }, Span { first: 97, last: 100 }]
+}
+
+test "failing once on two platforms in the last build raises the alarm" with test_tabs {
+  history = on_three_platforms([("a", "mac", failing_from(200)), ("a", "win", failing_from(200))])
+  broken = "healthy 1-199, broken 200-200"
+  expect outlines(history)[..3] == [healthy, broken, broken]
+  tab = open_with(history)
+  expect findings(tab) == "Broken · not mended | a | On mac and win. | Broke in build 200."
+  expect alarm(tab) == "1 test still broken."
+}
+
+test "a build apart, they're lone failures, each marked in its own row" with test_tabs {
+  tab = open_with(on_three_platforms([
+    ("a", "mac", from_build(199, "x")), ("a", "win", failing_from(200)),
+  ]))
+  expect findings(tab) == "" and alarm(tab) == ""
+  marks = [0.5, 1.5, 2.5].map(row => {
+    [198.5, 199.5].map(build => color_at(tab, build / 200.0, row / 6.0) == "#ffffff")
+  })
+
+  expect marks == [[false, false], [true, false], [false, true]]
 }
 
 // A test's periods as README.md's rule has them, from those that it has with each platform by

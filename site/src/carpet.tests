@@ -3,6 +3,7 @@ import ./sketches { failures, passes, sketch }
 
 
 
+
 table letter_for(ink: Ink) -> Str {
   :pass            => "."
   :unreliable_pass => ","

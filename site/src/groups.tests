@@ -4,9 +4,7 @@ import ./diagnosis { diagnose }
 import ./drawn { Builds }
 import ./history { Span }
 import ./page_helpers { alarm, best_one, findings, open_with, text_of }
-import ./sketches {
-  failing_from, failures, from_build, on_three_platforms, passes, sketch, sketch_platforms,
-}
+import ./sketches { failing_from, failures, from_build, on_three_platforms, passes, sketch, sketch_platforms }
 import ./summaries { causes_in, outlines }
 
 test "tests that broke in the same build are one cause, and a build later is another" {

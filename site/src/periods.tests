@@ -1,10 +1,7 @@
-import random
+import ./break_models { stretches_without_pass }
 import ./history { Outcome }
-import ./sketches { failures, passes, runs_for, sketch }
-
-fn outline(letters: Text) -> List<Text> {
-  periods_of(runs_for(letters)).map(it => "{it.verdict.name} {it.span.first}-{it.span.last}")
-}
+import ./sketches { failures, passes, runs_for }
+import ./summaries { outline }
 
 fn onsets(letters: Text) -> List<Span?> { periods_of(runs_for(letters)).map(it => it.onset) }
 
@@ -62,21 +59,6 @@ test "a test that always passes on its rerun is unreliable, and not broken" {
   expect outline(passes(50) + "r".repeat(10)) == ["healthy 0-49", "unreliable 50-59"]
 }
 
-test "an unreliable test that gets worse has a period for each rate" {
-  letters = ("x" + passes(19)).repeat(10) + "x.".repeat(30)
-  expect outline(letters) == ["unreliable 0-199", "unreliable 200-259"]
-}
-
-test "a steady rate is seldom cut by chance" {
-  var rng = random.new(1), cuts = 0
-  for _ in 0..50 {
-    letters = List.filled_by(400, _ => if rng.chance(0.2) { "x" } else { "." }).join("")
-    cuts += outline(letters).size - 1
-  }
-
-  expect cuts <= 3
-}
-
 test "skips change nothing, and each real run is in just one period" (
   streaks: List<(Outcome, u8)>,
 ) {
@@ -91,52 +73,6 @@ test "skips change nothing, and each real run is in just one period" (
   for run in real {
     expect periods.count(period => period.span.has(run.build)) == 1
   }
-}
-
-test "a break's own failures don't make the lone ones near it unreliable" {
-  expect outline(passes(95) + "x....xx....x" + passes(95))
-    == ["healthy 0-99", "broken 100-101", "healthy 102-201"]
-  expect outline(passes(100) + "Xr" + passes(100))
-    == ["healthy 0-99", "broken 100-100", "healthy 101-201"]
-}
-
-test "each side of a short break is judged by its own runs" {
-  expect outline(passes(10) + "x" + passes(40) + "x" + passes(40) + "X" + passes(400))
-    == ["unreliable 0-91", "broken 92-92", "healthy 93-492"]
-}
-
-test "a test can have several short breaks, but one that keeps on failing twice is unreliable" {
-  expect outline((passes(49) + "X").repeat(3) + passes(50)) == [
-    "healthy 0-48", "broken 49-49", "healthy 50-98", "broken 99-99", "healthy 100-148",
-    "broken 149-149", "healthy 150-199",
-  ]
-  expect outline("xx...".repeat(40)) == ["unreliable 0-199"]
-}
-
-test "failures in a row are no break at the edge of an unreliable period, or in its worst part" {
-  expect outline(passes(100) + "xx" + "...x".repeat(20)) == ["healthy 0-99", "unreliable 100-181"]
-  expect outline(("x" + passes(19)).repeat(10) + "xxxx.xxx" + (passes(19) + "x").repeat(10))
-    == ["unreliable 0-199", "unreliable 200-207", "unreliable 208-407"]
-}
-
-test "a short break is found in a test that's unreliable at another time" {
-  expect outline(passes(30) + "xx" + passes(30) + "x.".repeat(30))
-    == ["healthy 0-29", "broken 30-31", "healthy 32-61", "unreliable 62-121"]
-}
-
-// The longest stretches with two failures and no pass, found by trying each pair of failures.
-fn stretches_without_pass(runs: [Run]) -> List<Span> {
-  failed = runs.filter(run => run.outcome == :failed)
-  var found = List<Span>()
-  for at, one in failed {
-    for other in failed[at + 1..] {
-      span = Span { first: one.build, last: other.build }
-      if runs.any(run => run.outcome == :passed and span.has(run.build)) { break }
-      found.push(span)
-    }
-  }
-
-  found.filter(span => found.all(other => other == span or other.joined(span) != other))
 }
 
 test "every stretch in a healthy period is a break, and no other break is made or lost" (
@@ -177,82 +113,4 @@ test "a break is never cut in two, and only a real pass mends it" (parts: List<(
       expect runs.any(run => run.outcome == :passed and run.build == period.span.first)
     }
   }
-}
-
-// A build in which the test didn't pass.
-table NoPass   | letter: Str | failures: Int {
-  failed       | "x"         | 1
-  failed_twice | "X"         | 2
-  skipped      | "s"         | 0
-  missing      | "_"         | 0
-}
-
-test "among passes, any stretch with two failures and no pass is a break, with its range" (
-  before: u8,
-  stretch: List<NoPass>,
-  after: u8,
-) {
-  // The second test runs in every build, so that a build with no result still has its number.
-  start = Int(before) + 1
-  letters = passes(start) + stretch.map(it => it.letter).join("") + passes(Int(after) + 1)
-  periods = periods_of(sketch([("a", letters), ("b", passes(letters.size))]).tests[0].runs)
-  if stretch.sum(it => it.failures) < 2 {
-    expect periods.map(it => it.verdict) == [:healthy]
-    return
-  }
-
-  first = start + (stretch.find_where(it => it.failures > 0) else panic("it has failures"))
-  last = start + (stretch.find_last_where(it => it.failures > 0) else panic("it has failures"))
-  expect periods.map(it => (it.verdict, it.span)) == [
-    (:healthy, Span { first: 0, last: start - 1 }),
-    (:broken, Span { first, last }),
-    (:healthy, Span { first: start + stretch.size, last: letters.size - 1 }),
-  ]
-  expect periods[1].onset == Span { first: start, last: first }
-}
-
-// The longest stretches with no pass that have failures in eight builds or more.
-fn long_stretches(runs: [Run]) -> List<Span> {
-  stretches_without_pass(runs).filter(span => {
-    failed = runs.filter(run => run.outcome == :failed and span.has(run.build))
-    Set.of(failed.map(run => run.build)).size >= 8
-  })
-}
-
-test "eight failed builds with no pass are a break wherever they lie" (
-  before: (u8, u8),
-  stretch: List<NoPass>,
-  after: (u8, u8),
-) {
-  patterns = [".", "x.", "r", "R", "xxx.", "x....", "Xs.", "xxxxxxx."]
-  sides = [before, after].map(((pattern, count)) => patterns[pattern % 8].repeat(count % 40))
-  runs = runs_for("{sides[0]}xxxx{stretch.map(it => it.letter).join("")}xxxx{sides[1]}")
-  broken = periods_of(runs).filter(it => it.verdict == :broken).map(it => it.span)
-  expect not long_stretches(runs).is_empty()
-  for span in long_stretches(runs) { expect broken.has(span) }
-}
-
-test "a long break counts builds and not attempts, and a build with a pass isn't one of them" {
-  flaky = "r".repeat(40)
-  expect not outline(flaky + each("XXXXXXX", "xxxxxxxR") + flaky)
-    .any(it => it.starts_with("broken"))
-  expect outline(flaky + "XX_XXsXXXX" + flaky)
-    == ["unreliable 0-39", "broken 40-48", "unreliable 49-88"]
-}
-
-test "each side of a long break is judged by its own runs" {
-  flaky = "xx.".repeat(20)
-  expect outline(passes(100) + "r" + failures(8) + "." + flaky)
-    == ["healthy 0-100", "broken 101-108", "unreliable 109-169"]
-  expect outline(flaky + failures(8) + "." + failures(8) + ".x.x")
-    == ["unreliable 0-59", "broken 60-67", "healthy 68-68", "broken 69-76", "unreliable 77-80"]
-  expect outline(flaky + failures(8) + ".xx" + passes(100))
-    == ["unreliable 0-59", "broken 60-67", "healthy 68-68", "broken 69-70", "healthy 71-170"]
-}
-
-test "a long break doesn't make the failures near it unreliable, or lose a short break elsewhere" {
-  expect outline(passes(300) + "R" + failures(38) + passes(100))
-    == ["healthy 0-300", "broken 301-338", "healthy 339-438"]
-  expect outline(".xx" + passes(30) + "xxxxxxxx.".repeat(12))[..4]
-    == ["healthy 0-0", "broken 1-2", "healthy 3-32", "broken 33-40"]
 }

@@ -2,9 +2,7 @@ import test_tabs
 import ./diagnosis { diagnose }
 import ./history { History }
 import ./page_helpers { alarm, color_at, findings, open_with }
-import ./sketches {
-  failing_from, from_build, on_three_platforms, passes, sketch_fleet, sketch_platforms,
-}
+import ./sketches { failing_from, from_build, on_three_platforms, passes, sketch_fleet, sketch_platforms }
 import ./summaries { outlines }
 import ./tally { Verdict, tally_of }
 

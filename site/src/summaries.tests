@@ -2,8 +2,14 @@
 import ./diagnosis { diagnose }
 import ./history { History }
 import ./machines { find_troubles }
-import ./sketches { sketch }
+import ./periods { periods_of }
+import ./sketches { runs_for, sketch }
 import ./troubles { Trouble }
+
+// One test's periods, from its letters, by the positions of their builds.
+pub fn outline(letters: Text) -> List<Text> {
+  periods_of(runs_for(letters)).map(it => "{it.verdict.name} {it.span.first}-{it.span.last}")
+}
 
 // Each test's periods, by the names of their builds.
 pub fn outlines(history: History) -> List<Text> {

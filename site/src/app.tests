@@ -20,7 +20,7 @@ test "nothing that someone does at random breaks the page" {
   open_with(shop()).run_random_steps(60)
 }
 
-test "nor does it with platforms" {
+test "nothing that someone does at random breaks a page with platforms" {
   set_time_limit(120s)
   open_with(on_three_platforms([
     ("a", "mac", from_build(101, "x")),

@@ -41,7 +41,7 @@ test "a test that goes from 1 flake in 64 to 1 in 10 turns unreliable" with test
   expect text_of(tab, ".stakes :checked + b, .stakes .kind") == "a | Unreliable · not mended"
 }
 
-test "one that goes from 1 in 10 to 1 in 60 is mended" with test_tabs {
+test "a test that goes from 1 flake in 10 to 1 in 60 is mended" with test_tabs {
   history = changing_at(1000, 10, 60)
   periods = diagnose(history).periods[0]
   expect periods.map(it => it.verdict) == [:unreliable, :healthy]
@@ -69,7 +69,7 @@ test "few tests that flake at a steady rate have more than one period" {
   expect cut_of_forty(chance, chance, 1) <= 4
 }
 
-test "most tests whose rate changes halfway have more than one" {
+test "most tests whose rate changes halfway have more than one period" {
   (before, after) = each((0.03, 0.1), (0.15, 0.4))
   expect cut_of_forty(before, after, 1) >= 34
 }
@@ -180,7 +180,7 @@ fn cost_of(levels: [Int], builds: [Tally], model: Model) -> F64 {
   cost
 }
 
-test "no other choice of rates is cheaper" (counts: [(Few, Few); 4]) {
+test "the search finds the cheapest of all choices of rates" (counts: [(Few, Few); 4]) {
   builds = counts.map(((passes, failures)) => Tally { passes, failures })
   model = model_for(sum_of(builds).total())
   var found = -model.toll

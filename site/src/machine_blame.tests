@@ -158,7 +158,7 @@ test "a test that's as flaky on every machine seldom has one blamed" {
   expect blamed <= 2
 }
 
-test "two failures elsewhere are a short break, and one isn't" {
+test "beside a bad machine, two failures elsewhere are a short break, and one isn't" {
   (on_oak, outline) = each(
     ("x", "healthy 1-200"),
     ("X", "healthy 1-100, broken 101-101, healthy 102-200"),
@@ -189,13 +189,13 @@ test "a machine isn't blamed for doing most of its work after the test turned fl
   expect machine_findings(history).is_empty()
 }
 
-test "it isn't blamed for a test that's broken or unreliable everywhere at the time" {
+test "a bad machine isn't blamed for a test that's broken or unreliable everywhere at the time" {
   broken = passes(66) + failures(6) + passes(78)
   troubles = troubles_in([("a", broken), ("b", elm_fails), ("c", "x......".repeat(21))])
   expect troubles.map(trouble => trouble.blamed.keys()) == [[1]]
 }
 
-test "a test that was skipped on the others meanwhile isn't put down to the machine" {
+test "a bad machine isn't blamed for a test that the other machines skipped at the time" {
   skipped_meanwhile = passes(61) + "x" + "s".repeat(26) + "x" + passes(61)
   expect troubles_in([("a", skipped_meanwhile), ("b", elm_fails)]).map(it => it.blamed.keys())
     == [[1]]

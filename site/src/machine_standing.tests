@@ -61,7 +61,7 @@ test "a skip on the machine keeps its trouble going, and a pass there mends it" 
     == ["elm 31-60{note}"]
 }
 
-test "it takes 20 builds with no row on the machine" {
+test "a machine is no longer reported only after 20 builds with no row on it" {
   (last, note) = each((180, "no longer reported"), (181, "not mended"))
   expect machine_findings(sketch_matrix([clean_oak, failing_on_elm(151, last, "_")]))
     == ["elm 151-{last} · {note}"]
@@ -108,7 +108,7 @@ test "each machine's finding has the standing that its tests' rows on that machi
 
 type Gap = Int where 1 <= it <= 12
 
-test "builds in which its test doesn't really run on a machine never mend it" (
+test "a machine is never mended by builds in which its test doesn't really run there" (
   gap: Gap,
   offset: Gap,
   flakes: Bool,
@@ -159,7 +159,7 @@ test "each of a machine's platforms has its own standing" with test_tabs {
   )
 }
 
-test "14 days with no row on the machine are needed too" {
+test "a machine is no longer reported only after 14 days with no row on it" {
   (apart, note) = each((12h, "no longer reported"), (12h - 1ms, "not mended"))
   letters = passes(60) + ".x.".repeat(10) + "._.".repeat(9)
   expect machine_findings(
@@ -233,7 +233,7 @@ test "a machine whose tests are no longer reported says so, and isn't called men
   expect text_of(tab, ".findings .kind, .findings b") == "One machine · no longer reported | elm"
 }
 
-test "a machine gives its standing too" with test_tabs {
+test "Repairs gives a machine's standing" with test_tabs {
   (after, standing) = each(("", "One machine · not mended"), (passes(60), "One machine"))
   letters = passes(60) + ".X.".repeat(10) + after
   tab = open_with(sketch([("a", letters)], machines: ["oak", "elm", "ash"]))

@@ -18,7 +18,7 @@ test "a machine that fails a different test each time is noticed" {
   expect troubles_in(tests).map(trouble => trouble.blamed.size) == [10]
 }
 
-test "skips on the other machines are no evidence against this one" {
+test "skips on the other machines are no evidence against the one that fails" {
   expect troubles_in([("a", passes(150)), ("b", elm_fails.replace(".", "s"))]).is_empty()
   skipped_meanwhile = passes(60) + each("sxs", "_x_").repeat(10) + passes(60)
   expect troubles_in([("a", passes(150)), ("b", skipped_meanwhile)]).is_empty()

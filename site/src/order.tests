@@ -72,7 +72,7 @@ test "swapping two machines' names changes nothing else" {
   expect answer(swapped) == answer(sketch_matrix(three_machines))
 }
 
-test "nor do another platform's passing rows" {
+test "another platform's passing rows don't change the answer for three machines" {
   py3 = three_machines.map(((test, machine, letters)) => {
     row: (Text, Text, Text, Text) = (test, "py3", machine, letters)
     row
@@ -94,7 +94,7 @@ test "any fleet's rows get one answer, in any order" (seed: u32, order: u8) {
   expect answer(shuffled(history, order)) == answer(history)
 }
 
-test "renaming any of its machines changes only their names" (seed: u32, renames: [Bool; 4]) {
+test "renaming any of a fleet's machines changes only their names" (seed: u32, renames: [Bool; 4]) {
   rows = drawn_fleet(seed)
   renamed = rows.map(((test, machine, letters)) => {
     is_renamed = renames[fleet_machines.find(machine) else panic("it's in the fleet")]
@@ -106,7 +106,7 @@ test "renaming any of its machines changes only their names" (seed: u32, renames
     == answer(sketch_matrix(rows))
 }
 
-test "passing rows on another platform, and any of its machines, change nothing" (
+test "passing rows on another platform, on any machines, change nothing for any fleet" (
   seed: u32,
   others: List<u8>,
 ) {

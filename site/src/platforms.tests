@@ -27,7 +27,7 @@ test "a test that always fails on one platform is broken there" with test_tabs {
   expect alarm(tab) == "2 tests still broken."
 }
 
-test "without the column, the same failures are put down to a machine" with test_tabs {
+test "without the platform column, one platform's failures are put down to its machine" with test_tabs {
   tab = open_with(shop())
   lines = write_results(two_breaks_on_win()).lines().map(line => line.cut_last(',').0)
   drop_file(tab, "plain.csv", lines.join("\n"))

@@ -269,7 +269,7 @@ test "the box drops the ticks that it leaves out, for good" {
   expect picked(tab) == "c" and text_of(tab, ".figure") == "3 min"
 }
 
-test "ticks that the cursors have left are dropped or kept in the same way" {
+test "the box drops or keeps a tick by its standing, even if the cursors have left it" {
   tab = open_with(four_faults())
   pick(tab, "b")
   measure(tab, 61, 80)

@@ -21,7 +21,7 @@ test "every fault that was planted in the sample is found, and nothing else" {
   ]
 }
 
-test "so is every fault in the sample with platforms, each as one finding" {
+test "every fault that was planted in the sample with platforms is one finding, and nothing else is" {
   history = platforms_sample(seed: each(1..=12))
   found = diagnose(history).causes.filter(cause => cause.kind != :lone).map(cause => {
     label = cause.machine.map(machine => history.machines[machine]) else cause.kind.name

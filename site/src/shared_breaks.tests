@@ -2,7 +2,9 @@ import test_tabs
 import ./diagnosis { diagnose }
 import ./history { History }
 import ./page_helpers { alarm, color_at, findings, open_with }
-import ./sketches { failing_from, from_build, on_three_platforms, passes, sketch_fleet, sketch_platforms }
+import ./sketches {
+  failing_from, from_build, on_three_platforms, passes, sketch_fleet, sketch_platforms,
+}
 import ./summaries { outlines }
 import ./tally { Verdict, tally_of }
 
@@ -23,15 +25,15 @@ test "lone failures on two platforms in one build are breaks, whatever happens o
   expect outlines_from_101("x", "x", "x") == List<Text>.filled(3, broken_in_101)
 }
 
-test "they aren't if one of them passed in that build, or they're a build apart" {
+test "failures on two platforms are no break if one also passed there, or they're a build apart" {
   expect outlines_from_101(".", each("r", "R", ".x"), "x") == List<Text>.filled(3, healthy)
 }
 
-test "a failure that isn't lone doesn't make a break of one that is" {
+test "a failure that isn't lone doesn't make a break of a lone one on another platform" {
   expect outlines_from_101(".", each("X", "xx", "x.".repeat(20)), "x")[2] == healthy
 }
 
-test "nor does another test's, or one that a machine is blamed for" {
+test "another test's failure, or a machine's, doesn't make a break of a lone one elsewhere" {
   once = from_build(101, "x")
   expect outlines(on_three_platforms([("a", "mac", once), ("b", "win", once)]))
     == List<Text>.filled(6, healthy)
@@ -43,7 +45,7 @@ test "nor does another test's, or one that a machine is blamed for" {
   expect outlines(history) == ["healthy 1-199", healthy]
 }
 
-test "each side is judged by its own runs, once all such breaks have been found" {
+test "each side of a shared break is judged by its own runs, once all of them have been found" {
   side = "x" + passes(30)
   history = sketch_platforms([
     ("a", "mac", passes(10) + side + side + side + passes(900)),
@@ -59,7 +61,7 @@ test "each side is judged by its own runs, once all such breaks have been found"
       + "healthy 73-1002"
 }
 
-test "such a break's range goes back to the last pass on its own platform" {
+test "a shared break's range goes back to the last pass on its own platform" {
   history =
     on_three_platforms([("a", "mac", from_build(101, "x")), ("a", "win", from_build(98, "_s_x"))])
   expect diagnose(history).periods[1..3].map(periods => periods[1].onset)
@@ -75,7 +77,8 @@ test "failing once on two platforms in the last build raises the alarm" with tes
   expect alarm(tab) == "1 test still broken."
 }
 
-test "a build apart, they're lone failures, each marked in its own row" with test_tabs {
+test "failures on two platforms a build apart are lone, and each is marked in its own row"
+    with test_tabs {
   tab = open_with(on_three_platforms([
     ("a", "mac", from_build(199, "x")), ("a", "win", failing_from(200)),
   ]))

@@ -54,40 +54,40 @@ test "a history with a fresh machine for each job is diagnosed in good time" {
   expect machine_scores(history, 0).size == many
 }
 
-test "so is one whose every test has a machine to itself" {
+test "a history whose every test has a machine to itself is diagnosed in good time" {
   history = history_of(Shape { tests: many, machines: many }, (_, _) => false)
   expect diagnose(history).causes.is_empty()
 }
 
-test "so is one in which a great many tests break together" {
+test "a great many tests that break together are diagnosed in good time" {
   history = history_of(Shape { tests: many, builds: 3 }, (build, _) => build > 0)
   expect diagnose(history).causes.map(cause => (cause.kind, cause.tests.size)) == [(:broken, many)]
 }
 
-test "so is one in which a great many lone failures are behind one rerun" {
+test "a great many lone failures behind one rerun are diagnosed in good time" {
   history = history_of(Shape { tests: many, attempts: 2 }, (_, attempt) => attempt == 1)
   expect reruns_of(history, diagnose(history).failures).map(it => it.causes.size) == [many]
 }
 
-test "so is one in which a very flaky test has thousands of long breaks" {
+test "a very flaky test with thousands of long breaks is diagnosed in good time" {
   history = history_of(Shape { builds: many }, (build, _) => build % 50 < 9 or build % 2 == 0)
   diagnosis = diagnose(history)
   expect diagnosis.causes.count(cause => cause.kind == :broken) == many / 50
   expect threads_of(history, diagnosis)[0].stitches.all(stitch => stitch.ink == :unreliable_pass)
 }
 
-test "so is one in which a test fails once on a great many platforms" {
+test "a test that fails once on a great many platforms is diagnosed in good time" {
   shape = Shape { tests: many / 4, builds: 4, platforms: many / 4 }
   causes = diagnose(history_of(shape, (build, _) => build == 3)).causes
   expect causes.map(cause => (cause.kind, cause.unmended_on.size)) == [(:broken, many / 4)]
 }
 
-test "so is one in which each build has a platform of its own, with two machines" {
+test "a history with a fresh platform of two machines for each build is diagnosed in good time" {
   shape = Shape { builds: many / 2, attempts: 2, machines: 2, platforms: many / 2 }
   expect diagnose(history_of(shape, (_, _) => false)).causes.is_empty()
 }
 
-test "so is one in which a machine goes bad a thousand times" {
+test "a machine that goes bad a thousand times is diagnosed in good time" {
   history = history_of(
     Shape { builds: many, machines: 2 },
     (build, _) => build % 200 < 60 and build % 2 == 0,

@@ -71,7 +71,7 @@ test "a group isn't over while one of its unmended tests is reported, and only t
   expect text_of(tab, ".findings .kind, .findings b") == "Broken · not mended | a and b"
 }
 
-test "14 days of silence are enough, to the millisecond" {
+test "a test is no longer reported after 14 days of silence, to the millisecond" {
   apart = each(12h, 12h - 1ms)
   history = sketch([("a", "..xx"), ("b", passes(32))], apart: apart)
   expect history.is_still_reported(0) == (apart < 12h)
@@ -168,7 +168,7 @@ test "a platform that's no longer reported raises no alarm" with test_tabs {
   expect alarm(tab) == ""
 }
 
-test "nor is it passed off as mended, beside one that isn't" with test_tabs {
+test "a platform that's no longer reported is named, beside one that's not mended" with test_tabs {
   tab = open_with(on_three_platforms([
     ("a", "linux", after_break("_")), ("a", "mac", after_break(".")),
     ("a", "win", after_break("x")),

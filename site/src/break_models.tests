@@ -1,12 +1,13 @@
-// Helpers for the tests of long and short breaks. The model is slow, and shares no code with the rules.
+// Helpers for the tests of long and short breaks. The model is slow, and shares no code with the
+// rules.
 import ./history { Run, Span }
 
 // A build in which the test didn't pass.
-pub table NoPass   | letter: Str | failures: Int {
-  failed       | "x"         | 1
-  failed_twice | "X"         | 2
-  skipped      | "s"         | 0
-  missing      | "_"         | 0
+pub table NoPass | letter: Str | failures: Int {
+  failed         | "x"         | 1
+  failed_twice   | "X"         | 2
+  skipped        | "s"         | 0
+  missing        | "_"         | 0
 }
 
 // The longest stretches with two failures and no pass, found by trying each pair of failures.

@@ -1,9 +1,5 @@
 import ./sketches { failures, passes, sketch }
 
-
-
-
-
 table letter_for(ink: Ink) -> Str {
   :pass            => "."
   :unreliable_pass => ","

@@ -3,13 +3,15 @@ import ./diagnosis_rules {
   has_no_repeats, is_among, is_excused, is_fair, lists_all, lists_the_failures, own_runs,
 }
 import ./groups {
-  Group, Part, Spell, group_spells, is_mended_with_its_parts, join_platforms, percent_together,
+  Group, Spell, group_spells, is_mended_with_its_parts, join_platforms, percent_together,
 }
-import ./history { History, Run, Span, Test, has_recent_row, is_in_order, runs_within }
+import ./history { History, Run, Span, Test, is_in_order, runs_within }
 import ./machines { find_troubles }
 import ./period_rules { are_periods_of }
 import ./periods { Period }
 import ./shared_breaks { periods_of_tests, share_no_break }
+import ./standing { Part, Standings, is_still_reported, standings_of }
+import ./standing_rules { are_standings_of, has_recent_row }
 import ./troubles { Trouble }
 
 pub table Kind | label: Str {
@@ -17,13 +19,6 @@ pub table Kind | label: Str {
   unreliable   | "Unreliable"
   machine      | "One machine"
   lone         | "Lone failure"
-}
-
-// Only what's unmended is still going on. The note follows the kind's label in Findings.
-pub table Status     | note: Str {
-  unmended           | " · not mended"
-  no_longer_reported | " · no longer reported"
-  over               | ""
 }
 
 pub data Cause {
@@ -35,13 +30,10 @@ pub data Cause {
   widest_onset: Span? = none,
   machine: Int? = none,
   percent_together: Int = 0,
-  status: Status = :over,
-  // The platforms where it's "not mended", and those where it's "no longer reported".
-  unmended_on: List<Text> = [],
-  unreported_on: List<Text> = [],
+  standings: Standings = Standings {},
 }
 
-pub fn Cause.is_ongoing(self) -> Bool { @status == :unmended }
+pub fn Cause.is_ongoing(self) -> Bool { @standings.overall == :unmended }
 
 // `run` is a position among the test's runs, and `cause` is one among the Diagnosis's causes.
 pub data Failure { test: Int, run: Int, build: Int, attempt: Int, cause: Int }
@@ -118,7 +110,7 @@ pub fn still_broken(history: History, diagnosis: Diagnosis) -> List<Int> {
   })
 
   List.filled_by(diagnosis.periods.size, test => test).filter(test => {
-    diagnosis.periods[test].last()?.verdict == :broken and history.is_still_reported(test)
+    diagnosis.periods[test].last()?.verdict == :broken and is_still_reported(history, test)
   })
 }
 
@@ -177,10 +169,7 @@ fn Inquiry.blame_machine(edit self, trouble: Trouble, history: History) {
     and added.kind == :machine
     and added.machine == trouble.machine
     and added.span == trouble.span
-    and (added.status == :over) == (every it in trouble.parts { it.is_mended })
-    and (added.status == :unmended) == any it in trouble.parts {
-      not it.is_mended and has_recent_row(history, it.test, trouble.machine)
-    }
+    and are_standings_of(added.standings, trouble.parts, history, trouble.machine)
 
   claim every (test, run), cause in @blame {
     (old @blame).get((test, run)) == cause
@@ -197,71 +186,23 @@ fn Inquiry.blame_machine(edit self, trouble: Trouble, history: History) {
     for run in runs { @blame[(test, run)] = @causes.size }
   }
 
-  (unmended_on, unreported_on) = open_platforms(parts, history, machine)
-  @causes.push(Cause {
-    kind: :machine,
-    tests: blamed.keys().sorted(),
-    span,
-    machine,
-    status: status_of(parts, history, machine),
-    unmended_on,
-    unreported_on,
-  })
+  standings = standings_of(parts, history, machine: machine)
+  @causes.push(Cause { kind: :machine, tests: blamed.keys().sorted(), span, machine, standings })
 }
 
 fn Inquiry.blame_group(edit self, group: Group, history: History) {
   claim if (old self).is_fair(history.tests) { @is_fair(history.tests) and @excuses_as(old self) }
 
   parts = group.spells.flat_map(spell => spell.parts)
-  (unmended_on, unreported_on) = open_platforms(parts, history, none)
   cause = Cause {
     ..cause_of(if group.verdict == :broken { :broken } else { :unreliable }, parts),
     onset: group.onset,
     widest_onset: group.widest_onset(),
     percent_together: percent_together(group.spells, history.tests),
-    status: status_of(parts, history, none),
-    unmended_on,
-    unreported_on,
+    standings: standings_of(parts, history),
   }
 
   @blame_parts(cause, parts, history)
-}
-
-// For a machine's trouble, only the rows on that machine count as reports.
-fn status_of(parts: [Part], history: History, machine: Int?) -> Status {
-  claim (result == :over) == every it in parts { it.is_mended }
-  claim (result == :unmended) == any it in parts {
-    not it.is_mended and has_recent_row(history, it.test, machine)
-  }
-
-  unmended = parts.filter(part => not part.is_mended)
-  if unmended.is_empty() { return :over }
-  is_reported = unmended.any(part => history.is_still_reported(part.test, machine: machine))
-  if is_reported { :unmended } else { :no_longer_reported }
-}
-
-// The platforms that are unmended, and those that are no longer reported, each by its own parts.
-fn open_platforms(parts: [Part], history: History, machine: Int?) -> (List<Text>, List<Text>) {
-  claim every platform: Text {
-    result.0.has(platform) == any it in parts {
-      is_open_on(platform, it, history) and has_recent_row(history, it.test, machine)
-    }
-  }
-
-  claim every platform: Text {
-    result.1.has(platform)
-      == (not result.0.has(platform) and any it in parts { is_open_on(platform, it, history) })
-  }
-
-  open = parts.filter(part => not part.is_mended).map(part => part.test)
-  unmended =
-    history.platforms_of(open.filter(test => history.is_still_reported(test, machine: machine)))
-  reported = Set.of(unmended)
-  (unmended, history.platforms_of(open).filter(platform => not reported.has(platform)))
-}
-
-spec fn is_open_on(platform: Text, part: Part, history: History) -> Bool {
-  not part.is_mended and history.tests.get(part.test)?.platform == platform
 }
 
 // These are one test, on each of its platforms.

@@ -1,5 +1,6 @@
 import ./drawn { drawn_history, drawn_letters }
 import ./sketches { failures, sketch, sketch_platforms }
+import ./standing { is_still_reported }
 import ./summaries { causes_in }
 import ./tally { Verdict }
 
@@ -51,8 +52,10 @@ test "a failure's cause is of its period's kind, and one repair mends all of a p
     // A test that's still broken is announced. If it's no longer reported, it still isn't mended.
     if found.last()?.verdict == :broken {
       breaks = causes.filter(it => it.kind == :broken and it.tests.has(test))
-      expect breaks.any(it => it.status != :over)
-      if history.is_still_reported(test) { expect breaks.any(it => it.status == :unmended) }
+      expect breaks.any(it => it.standings.overall != :over)
+      if is_still_reported(history, test) {
+        expect breaks.any(it => it.standings.overall == :unmended)
+      }
     }
   }
 
@@ -69,7 +72,7 @@ test "on any platform, a failure's cause is of its period's kind, and only its o
     cause = causes[failure.cause]
     verdict = periods[failure.test].first_where(it => it.span.has(failure.build))?.verdict
     expect verdict?.name == if cause.kind == :lone { "healthy" } else { cause.kind.name }
-    if cause.kind != :lone and cause.status == :over {
+    if cause.kind != :lone and cause.standings.overall == :over {
       expect history.tests[failure.test].runs[failure.run..].any(run => run.outcome == :passed)
     }
   }

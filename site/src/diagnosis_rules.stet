@@ -39,7 +39,9 @@ spec fn could_explain(cause: Cause, test: Int, run: Run) -> Bool {
 
 // A machine isn't called mended unless the test really passed on it, in a build after this failure.
 spec fn is_not_let_off(cause: Cause, test: Test, run: Run) -> Bool {
-  cause.kind != :machine or cause.status != :over or test.passed_after(run.machine, run.build)
+  cause.kind != :machine
+    or cause.standings.overall != :over
+    or test.passed_after(run.machine, run.build)
 }
 
 // All three positions exist, and that cause could explain that run, and isn't let off for it.

@@ -2,17 +2,17 @@
 import ./diagnosis { Cause, still_broken }
 import ./results
 import ./selection
-import ./words { cause_story, cause_title, counted, days_text, platforms_text, standing_text }
+import ./words { cause_story, cause_title, counted, days_text, kind_and_standing, platforms_text }
 
 // What's still going on comes first, with breaks ahead of the rest. Then the latest is first.
 fn by_urgency(causes: [Cause]) -> List<Int> {
   List.filled_by(causes.size, at => at).filter(at => causes[at].kind != :lone).sorted_by(at => {
     cause = causes[at]
-    (cause.status != :unmended, not is_open_break(cause), -cause.span.first)
+    (not cause.is_ongoing(), not is_open_break(cause), -cause.span.first)
   })
 }
 
-fn is_open_break(cause: Cause) -> Bool { cause.status == :unmended and cause.kind == :broken }
+fn is_open_break(cause: Cause) -> Bool { cause.is_ongoing() and cause.kind == :broken }
 
 live findings = by_urgency(results.diagnosis.causes)
 
@@ -46,14 +46,12 @@ view Finding(number: Int, cause: Cause) {
       on.click={selection.show_finding(number)}
     >
       <span class="row">
-        <span class="kind">{cause.kind.label}{cause.status.note}</span>
+        <span class="kind">{kind_and_standing(cause)}</span>
         <small class="muted end">{days_text(results.history, cause.span)}</small>
       </span>
       <b>{cause_title(results.history, cause)}</b>
       if results.history.has_platforms() {
-        <span class="platforms">
-          {platforms_text(results.history, cause)}{standing_text(results.history, cause)}
-        </span>
+        <span class="platforms">{platforms_text(results.history, cause)}</span>
       }
       <span class="muted story">{cause_story(results.history, cause)}</span>
     </button>

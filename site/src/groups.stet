@@ -1,9 +1,7 @@
 // Groups the tests that went bad together.
 import ./history { Span, Test }
+import ./standing { Part }
 import ./tally { Verdict }
-
-// A time for which one test failed on one platform.
-pub data Part { test: Int, span: Span, is_mended: Bool }
 
 // A time for which one test was broken on one platform, or unreliable on any of them.
 pub data Spell {

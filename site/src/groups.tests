@@ -4,7 +4,9 @@ import ./diagnosis { diagnose }
 import ./drawn { Builds }
 import ./history { Span }
 import ./page_helpers { alarm, best_one, findings, open_with, text_of }
-import ./sketches { failing_from, failures, from_build, on_three_platforms, passes, sketch, sketch_platforms }
+import ./sketches {
+  failing_from, failures, from_build, on_three_platforms, passes, sketch, sketch_platforms,
+}
 import ./summaries { causes_in, outlines }
 
 test "tests that broke in the same build are one cause, and a build later is another" {
@@ -13,7 +15,8 @@ test "tests that broke in the same build are one cause, and a build later is ano
     ("c", passes(30) + failures(10)), ("d", passes(30) + "x" + passes(9)), ("e", passes(40)),
   ])
   expect causes_in(history) == ["broken a c", "broken b", "lone d"]
-  expect diagnose(history).causes.map(cause => cause.status) == [:unmended, :unmended, :over]
+  expect diagnose(history).causes.map(cause => cause.standings.overall)
+    == [:unmended, :unmended, :over]
 }
 
 test "a break among skips joins the break that it's most like, and doesn't tie two together" {
@@ -68,7 +71,7 @@ test "a short break is grouped with a long one that began with it, and is open i
     ("c", passes(199) + "X"),
   ])
   expect causes_in(history) == ["broken a b", "broken c"]
-  expect diagnose(history).causes.map(cause => cause.status) == [:over, :unmended]
+  expect diagnose(history).causes.map(cause => cause.standings.overall) == [:over, :unmended]
 }
 
 test "a test among skips is one repair with another just if that wasn't mended before it failed" (

@@ -26,10 +26,6 @@ pub type History {
   claim every at in 1..@builds.size { @builds[at - 1].started <= @builds[at].started }
   claim every test in @tests { are_within(test.runs, @builds.size) }
 
-// A test is no longer reported once it has had no row for both this many builds and this long.
-const silent_builds = 20
-const silent_time = 24h * 14
-
 // The builds from `first` to `last`, including both.
 pub data Span { first: Int, last: Int }
 
@@ -82,27 +78,6 @@ pub fn History.platforms_of(self, tests: [Int]) -> List<Text> {
   claim every at in 1..result.size { result[at - 1] <= result[at] }
 
   Set.of(tests.map(test => @tests[test].platform)).keys().sorted()
-}
-
-// It has a row, if only a skip, in the last 20 builds, or less than 14 days before the last build.
-// If a machine is given, only the rows on that machine count.
-pub spec fn has_recent_row(history: History, test: Int, machine: Int?) -> Bool {
-  (some(found), some(end)) = (history.tests.get(test), history.builds.last()) else return false
-  any run in found.runs {
-    (machine is none or machine == run.machine)
-      and (run.build >= history.builds.size - 20
-        or (history.builds.get(run.build) is some(build) and end.started - build.started < 336h))
-  }
-}
-
-pub fn History.is_still_reported(self, test: Int, machine: Int? = none) -> Bool {
-  claim result == has_recent_row(self, test, machine)
-
-  latest =
-    @tests[test].runs.last_where(run => machine is none or machine == run.machine) else return false
-  end = @span().last
-  end - latest.build < silent_builds
-    or @builds[end].started - @builds[latest.build].started < silent_time
 }
 
 pub fn Test.runs_in(self, span: Span) -> [Run] { runs_within(@runs, span) }

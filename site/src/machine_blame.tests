@@ -6,7 +6,9 @@ import ./drawn { Builds, drawn_fleet, fleet_machines }
 import ./history { History, Run, Span, runs_within }
 import ./machines { find_troubles }
 import ./page_helpers { alarm, best_one, ongoing_box, open_with, text_of }
-import ./sketches { elm_fails, failures, from_build, passes, sketch, sketch_matrix, with_elm_always_failing }
+import ./sketches {
+  elm_fails, failures, from_build, passes, sketch, sketch_matrix, with_elm_always_failing,
+}
 import ./summaries { causes_in, machine_findings, outlines, troubles_in }
 
 // It flakes in every so many builds, from 1 to 200.

@@ -1,7 +1,7 @@
 // What's promised of a machine's trouble, in terms of the runs. Nothing here is run.
-import ./groups { Part }
 import ./history { Run, Span, Test }
 import ./machine_blame { Blame }
+import ./standing { Part }
 import ./troubles { Trouble }
 
 // This position has a failure on that machine, in those builds.

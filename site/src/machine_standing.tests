@@ -1,11 +1,14 @@
 // Whether a machine's trouble is mended, not mended, or no longer reported.
 import test_tabs { css }
-import ./diagnosis { Cause, Status, diagnose }
+import ./diagnosis { Cause, diagnose }
 import ./drawn { drawn_fleet, fleet_builds }
 import ./history { History, Outcome }
 import ./machines { find_troubles }
 import ./page_helpers { best_one, findings, listed, ongoing_box, open_with, text_of }
-import ./sketches { elm_fails_on, failures, from_build, passes, sketch, sketch_fleet, sketch_matrix }
+import ./sketches {
+  elm_fails_on, failures, from_build, passes, sketch, sketch_fleet, sketch_matrix,
+}
+import ./standing { Standing }
 import ./summaries { is_ongoing, machine_findings, ongoing_on, troubles_in }
 
 // Elm flakes on a in each odd build to 199, and oak on another test in each even one.
@@ -68,8 +71,8 @@ test "a machine is no longer reported only after 20 builds with no row on it" {
 }
 
 // The standing that the rule gives a machine's finding, worked out from the rows alone.
-fn standing_by_rule(history: History, cause: Cause) -> Status {
-  var status = Status.over
+fn standing_by_rule(history: History, cause: Cause) -> Standing {
+  var standing = Standing.over
   for test in cause.tests {
     rows = history.tests[test].runs.filter(run => run.machine == cause.machine)
     if rows.any(run => run.outcome == :passed and run.build > cause.span.last) { continue }
@@ -79,10 +82,10 @@ fn standing_by_rule(history: History, cause: Cause) -> Status {
     })
 
     if is_reported { return :unmended }
-    status = :no_longer_reported
+    standing = :no_longer_reported
   }
 
-  status
+  standing
 }
 
 type ManyBuilds = Int where 0 <= it <= 60
@@ -102,7 +105,9 @@ test "each machine's finding has the standing that its tests' rows on that machi
 
   history = sketch_matrix(rows)
   for cause in diagnose(history).causes {
-    if cause.kind == :machine { expect cause.status == standing_by_rule(history, cause) }
+    if cause.kind == :machine {
+      expect cause.standings.overall == standing_by_rule(history, cause)
+    }
   }
 }
 
@@ -131,7 +136,7 @@ test "a machine is never mended by builds in which its test doesn't really run t
   })
 
   for history in [sketch_matrix(rows), sketch_matrix(longer)] {
-    expect diagnose(history).causes.all(it => it.kind != :machine or it.status != :over)
+    expect diagnose(history).causes.all(it => it.kind != :machine or it.standings.overall != :over)
   }
 }
 

@@ -3,7 +3,10 @@ import random
 import test_tabs
 import ./history { Span }
 import ./page_helpers { alarm, findings, open_with, text_of }
-import ./sketches { elm_fails, failing_from, failures, from_build, passes, sketch_fleet, sketch_matrix, sketch_platforms }
+import ./sketches {
+  elm_fails, failing_from, failures, from_build, passes, sketch_fleet, sketch_matrix,
+  sketch_platforms,
+}
 import ./summaries { outlines, troubles_in }
 
 test "a machine is blamed for the tests that fail only on it, while they do" {

@@ -24,7 +24,9 @@ fn answer(history: History, platform: Str = "") -> List<Text> {
 
   for it in diagnosis.causes {
     (title, names) = (cause_title(history, it), history.names_of(it.tests).join(" "))
-    lines.push("{title} {it.kind.name} {it.status.name} {it.span.first}-{it.span.last} {names}")
+    lines.push(
+      "{title} {it.kind.name} {it.standings.overall.name} {it.span.first}-{it.span.last} {names}"
+    )
   }
 
   reruns = reruns_of(history, diagnosis.failures)

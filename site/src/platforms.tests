@@ -7,6 +7,7 @@ import ./page_helpers { alarm, drop_file, findings, open_with, text_of }
 import ./results_file { write_results }
 import ./shop { shop }
 import ./sketches { failing_from, on_three_platforms, sketch, sketch_fleet, sketch_platforms }
+import ./standing { Standings }
 import ./summaries { outlines }
 
 fn two_breaks_on_win() -> History {
@@ -27,7 +28,8 @@ test "a test that always fails on one platform is broken there" with test_tabs {
   expect alarm(tab) == "2 tests still broken."
 }
 
-test "without the platform column, one platform's failures are put down to its machine" with test_tabs {
+test "without the platform column, one platform's failures are put down to its machine"
+    with test_tabs {
   tab = open_with(shop())
   lines = write_results(two_breaks_on_win()).lines().map(line => line.cut_last(',').0)
   drop_file(tab, "plain.csv", lines.join("\n"))
@@ -48,8 +50,11 @@ test "with just one platform, the diagnosis is as it is with none" (rows: [List<
   with_none = diagnose(sketch(List.filled_by(3, n => ("{n}", letters[n]))))
   unnamed = with_one.causes.map(cause => Cause {
     ..cause,
-    unmended_on: cause.unmended_on.map(name => name.replace("win", "")),
-    unreported_on: cause.unreported_on.map(name => name.replace("win", "")),
+    standings: Standings {
+      ..cause.standings,
+      unmended_on: cause.standings.unmended_on.map(name => name.replace("win", "")),
+      unreported_on: cause.standings.unreported_on.map(name => name.replace("win", "")),
+    },
   })
 
   expect Diagnosis { ..with_one, causes: unnamed } == with_none

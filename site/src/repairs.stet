@@ -43,7 +43,7 @@ pub fn best_ongoing_plan(reruns: [Rerun], causes: [Cause], most: Int) -> Plan {
   claim result.causes.size <= max(most, 0) and are_distinct(result.causes)
 
   // Nobody is sent to a fault that's over.
-  claim every cause in result.causes { causes.get(cause)?.status == :unmended }
+  claim every cause in result.causes { causes.get(cause)?.standings.overall == :unmended }
 
   plan = best_plan(reruns.filter(rerun => is_within_reach(rerun, causes)), most)
   proof nothing_within_reach_is_lost(reruns, causes, plan.causes)
@@ -58,7 +58,7 @@ fn is_within_reach(rerun: Rerun, causes: [Cause]) -> Bool {
 // Leaving those out changes nothing of what any choice of "not mended" causes would save.
 pub proof fn nothing_within_reach_is_lost(reruns: [Rerun], causes: [Cause], repaired: [Int]) {
   require every it in reruns { is_within_reach(it, causes) returns _ }
-  require every cause in repaired { causes.get(cause)?.status == :unmended }
+  require every cause in repaired { causes.get(cause)?.standings.overall == :unmended }
   claim identical(
     reruns.filter(it => is_within_reach(it, causes)).filter(it => it.is_saved_by(repaired)),
     reruns.filter(it => it.is_saved_by(repaired)),
@@ -70,7 +70,7 @@ pub proof fn nothing_within_reach_is_lost(reruns: [Rerun], causes: [Cause], repa
 }
 
 pub fn ongoing_among(picked: [Int], causes: [Cause]) -> List<Int> {
-  claim result == picked.filter(cause => causes.get(cause)?.status == :unmended)
+  claim result == picked.filter(cause => causes.get(cause)?.standings.overall == :unmended)
 
   picked.filter(cause => causes[cause].is_ongoing())
 }

@@ -1,6 +1,6 @@
-import ./diagnosis { Status }
 import ./history { Span }
 import ./reruns { bill_for }
+import ./standing { Standing, Standings }
 
 type Budget = Int where 0 <= it <= 5
 
@@ -63,18 +63,18 @@ test "a search with little effort is either right, or says that it gave up" (
   }
 }
 
-// Cause n has the nth status, and any further ones up to 7 are unmended.
-fn causes_with(statuses: [Status]) -> List<Cause> {
+// Cause n has the nth standing, and any further ones up to 7 are unmended.
+fn causes_with(standings: [Standing]) -> List<Cause> {
   List.filled_by(8, at => Cause {
     kind: :broken,
     tests: [at],
     span: Span { first: 0, last: 0 },
-    status: statuses.get(at) else :unmended,
+    standings: Standings { overall: standings.get(at) else :unmended },
   })
 }
 
 test "a rerun with a mended cause behind it is no reason to pick another" {
-  causes = causes_with([:unmended, each(Status.over, Status.no_longer_reported)])
+  causes = causes_with([:unmended, each(Standing.over, Standing.no_longer_reported)])
   expect best_ongoing_plan(tangled, causes, 3)
     == Plan { causes: [0, 2], saved_millis: 55, is_best: true }
   expect best_ongoing_plan([rerun(40, [1, 2])], causes, 3).causes.is_empty()
@@ -83,13 +83,13 @@ test "a rerun with a mended cause behind it is no reason to pick another" {
 
 test "a plan of what's going on saves as much as the best choice of such causes" (
   drawn: List<(u8, u8, u8)>,
-  statuses: List<Status>,
+  standings: List<Standing>,
   most: Budget,
 ) {
   reruns = drawn.map(((millis, a, b)) => rerun(millis, causes_in(a & b)))
-  causes = causes_with(statuses)
+  causes = causes_with(standings)
   choices = List.filled_by(256, bits => causes_in(bits)).filter(choice => {
-    choice.size <= most and choice.all(cause => causes[cause].status == :unmended)
+    choice.size <= most and choice.all(cause => causes[cause].standings.overall == :unmended)
   })
 
   plan = best_ongoing_plan(reruns, causes, most)
@@ -99,12 +99,12 @@ test "a plan of what's going on saves as much as the best choice of such causes"
 }
 
 test "a tangle makes the search give up, and say so, only while it's not mended" {
-  status = each(Status.unmended, Status.over)
-  causes = List.filled_by(40, at => causes_with([if at == 0 { :unmended } else { status }])[0])
+  standing = each(Standing.unmended, Standing.over)
+  causes = List.filled_by(40, at => causes_with([if at == 0 { :unmended } else { standing }])[0])
   var reruns: List<Rerun> = [rerun(1, [0])]
   for one in 1..40 {
     for other in 1..one { reruns.push(rerun(10, [one, other])) }
   }
 
-  expect best_ongoing_plan(reruns, causes, 5).is_best == (status == :over)
+  expect best_ongoing_plan(reruns, causes, 5).is_best == (standing == :over)
 }

@@ -3,7 +3,9 @@ import ./cursors
 import ./repairs { Stake, best_ongoing_plan, best_plan, ongoing_among, stakes_in }
 import ./reruns { bill_for }
 import ./results
-import ./words { cause_title, counted, duration_text, percent_text, platforms_text, standing_text }
+import ./words {
+  cause_title, counted, duration_text, kind_and_standing, percent_text, platforms_text,
+}
 
 const most_repairs = 5
 
@@ -136,11 +138,9 @@ view StakeRow(stake: Stake) {
     <label>
       <input type="checkbox" checked={@repaired.has(stake.cause)} on.change={toggle(stake.cause)}/>
       <b>{cause_title(results.history, cause)}</b>
-      <span class="kind ink-{cause.kind.name}">{cause.kind.label}{cause.status.note}</span>
+      <span class="kind ink-{cause.kind.name}">{kind_and_standing(cause)}</span>
       if results.history.has_platforms() {
-        <span class="platforms">
-          {platforms_text(results.history, cause)}{standing_text(results.history, cause)}
-        </span>
+        <span class="platforms">{platforms_text(results.history, cause)}</span>
       }
       <small>
         "Behind {counted(stake.reruns, "rerun")}. "

@@ -85,12 +85,12 @@ pub fn reruns_of(history: History, failures: [Failure]) -> List<Rerun> {
     invariant every it in reruns { has_right_causes(it, failures, history.tests) }
 
     found = by_build.get(build) else []
-    standings = standings_of(found, history.tests)
+    failing = times_still_failing(found, history.tests)
     for attempt, millis in times {
       invariant has_no_repeats(reruns)
       invariant every it in reruns { it.build < build or not _rest.has(it.attempt) }
 
-      is_failing = standings.any(standing => standing.has(attempt))
+      is_failing = failing.any(it => it.has(attempt))
       causes = if is_failing { causes_before(attempt, found) } else { [] }
       rerun = Rerun { build, attempt, millis, causes }
       prove has_right_causes(rerun, failures, history.tests)
@@ -142,12 +142,13 @@ fn failures_by_build(failures: [Failure]) -> Map<Int, List<Failure>> {
   by_build
 }
 
-// A failure stands from its own attempt until its test next really runs in that build, if it does.
-data Standing { after: Int, until: Int? }
+// A test is still failing from a failure's attempt until it next really runs in that build, if it
+// does.
+data StillFailing { after: Int, until: Int? }
 
-fn Standing.has(self, attempt: Int) -> Bool { @after < attempt <= (@until else attempt) }
+fn StillFailing.has(self, attempt: Int) -> Bool { @after < attempt <= (@until else attempt) }
 
-fn standings_of(failures: [Failure], tests: [Test]) -> List<Standing> {
+fn times_still_failing(failures: [Failure], tests: [Test]) -> List<StillFailing> {
   claim result.size == failures.size
   claim every at, it in failures {
     tests.get(it.test) is some(test) and every attempt: Int {
@@ -156,13 +157,13 @@ fn standings_of(failures: [Failure], tests: [Test]) -> List<Standing> {
     }
   }
 
-  var standings = List<Standing>()
+  var times = List<StillFailing>()
   for failure in failures {
     until = tests[failure.test].next_real_attempt(failure.build, failure.attempt)
-    standings.push(Standing { after: failure.attempt, until })
+    times.push(StillFailing { after: failure.attempt, until })
   }
 
-  standings
+  times
 }
 
 fn causes_before(attempt: Int, failures: [Failure]) -> List<Int> {

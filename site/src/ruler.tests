@@ -1,9 +1,5 @@
 import ./sketches { passes, sketch }
 
-
-
-
-
 fn labels(first: Int, last: Int, width: Int) -> List<Text> {
   builds = sketch([("a", passes(365))]).builds
   ticks_for(builds, Axis(365).showing_items(first, last), width).map(it => "{it.build}: {it.label}")

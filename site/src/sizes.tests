@@ -79,7 +79,8 @@ test "a very flaky test with thousands of long breaks is diagnosed in good time"
 test "a test that fails once on a great many platforms is diagnosed in good time" {
   shape = Shape { tests: many / 4, builds: 4, platforms: many / 4 }
   causes = diagnose(history_of(shape, (build, _) => build == 3)).causes
-  expect causes.map(cause => (cause.kind, cause.unmended_on.size)) == [(:broken, many / 4)]
+  expect causes.map(cause => (cause.kind, cause.standings.unmended_on.size))
+    == [(:broken, many / 4)]
 }
 
 test "a history with a fresh platform of two machines for each build is diagnosed in good time" {

@@ -1,7 +1,7 @@
 // Whether a test's finding is mended, not mended, or no longer reported, and the alarm that
 // follows. A machine's standing is in machine_standing.tests.
 import test_tabs { css }
-import ./diagnosis { Status, diagnose, still_broken }
+import ./diagnosis { diagnose, still_broken }
 import ./drawn { Builds, drawn_history }
 import ./page_helpers { alarm, findings, open_with, text_of }
 import ./sketches { failures, from_build, on_three_platforms, passes, sketch, sketch_platforms }
@@ -11,8 +11,9 @@ test "breaking doesn't mend an unreliable test, and only turning healthy does" {
   unreliable_then_broken = "..x..".repeat(10) + failures(20)
   ending = each("", passes(100))
   causes = diagnose(sketch([("a", unreliable_then_broken + ending)])).causes
-  status: Status = if ending.is_empty() { :unmended } else { :over }
-  expect causes.map(it => (it.kind, it.status)) == [(:broken, status), (:unreliable, status)]
+  standing: Standing = if ending.is_empty() { :unmended } else { :over }
+  expect causes.map(it => (it.kind, it.standings.overall))
+    == [(:broken, standing), (:unreliable, standing)]
 }
 
 test "a new test whose only run failed is broken, and raises the alarm" {
@@ -74,7 +75,7 @@ test "a group isn't over while one of its unmended tests is reported, and only t
 test "a test is no longer reported after 14 days of silence, to the millisecond" {
   apart = each(12h, 12h - 1ms)
   history = sketch([("a", "..xx"), ("b", passes(32))], apart: apart)
-  expect history.is_still_reported(0) == (apart < 12h)
+  expect is_still_reported(history, 0) == (apart < 12h)
 }
 
 // What a test that has gone bad does last, before its rows stop.
@@ -101,7 +102,7 @@ test "a finding goes on just while one of its tests is unmended and still report
   history = sketch(tests + [("steady", passes(120))], apart: 1h * hours)
   unmended = fates.filter(((fate, _)) => fate != :mended)
   reported = unmended.count(((_, silent)) => silent < 20 or silent * hours < 14 * 24)
-  status: Status = if unmended.is_empty() {
+  standing: Standing = if unmended.is_empty() {
     :over
   } else if reported == 0 {
     :no_longer_reported
@@ -110,7 +111,7 @@ test "a finding goes on just while one of its tests is unmended and still report
   }
 
   diagnosis = diagnose(history)
-  expect diagnosis.causes.map(it => it.status) == [status]
+  expect diagnosis.causes.map(it => it.standings.overall) == [standing]
   expect still_broken(history, diagnosis).size == if bad == "x" { reported } else { 0 }
 }
 
@@ -121,25 +122,25 @@ test "a finding is over only if its tests passed after failing, and the alarm ha
   diagnosis = diagnose(history)
   for failure in diagnosis.failures {
     cause = diagnosis.causes[failure.cause]
-    if (cause.kind == :broken or cause.kind == :unreliable) and cause.status == :over {
+    if (cause.kind == :broken or cause.kind == :unreliable) and cause.standings.overall == :over {
       expect history.tests[failure.test].runs[failure.run..].any(run => run.outcome == :passed)
     }
   }
 
   counted = still_broken(history, diagnosis)
-  open = diagnosis.causes.filter(it => it.kind == :broken and it.status == :unmended)
+  open = diagnosis.causes.filter(it => it.kind == :broken and it.standings.overall == :unmended)
   expect counted.all(test => open.any(it => it.tests.has(test)))
   expect open.all(it => it.tests.any(test => counted.has(test)))
 }
 
 test "a finding is mended only once it's mended on all of its platforms" {
   bad = passes(100) + each("x", "r").repeat(20)
-  (ending, status) =
-    each((".", Status.over), ("s", Status.unmended), ("_", Status.no_longer_reported))
+  (ending, standing) =
+    each((".", Standing.over), ("s", Standing.unmended), ("_", Standing.no_longer_reported))
   (mended, other) = each(("mac", "win"), ("win", "mac"))
   history =
     sketch_platforms([("a", mended, bad + passes(80)), ("a", other, bad + ending.repeat(80))])
-  expect diagnose(history).causes.map(it => it.status) == [status]
+  expect diagnose(history).causes.map(it => it.standings.overall) == [standing]
 }
 
 // Test a fails in builds 101 to 110, and then does this to the end.

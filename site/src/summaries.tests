@@ -27,7 +27,7 @@ pub fn outlines(history: History) -> List<Text> {
 pub fn machine_findings(history: History) -> List<Text> {
   diagnose(history).causes.filter_map(cause => {
     (first, last) = (history.builds[cause.span.first].name, history.builds[cause.span.last].name)
-    "{history.machines[try cause.machine]} {first}-{last}{cause.status.note}"
+    "{history.machines[try cause.machine]} {first}-{last}{cause.standings.overall.note}"
   })
 }
 

@@ -5,10 +5,10 @@
 //    settles how long it lasted there, just as if the file had no other platform.
 // 2. One machine may serve several platforms, and one repair mends it on all of them. This round
 //    keeps the builds that it lasted on each, since each platform has its own standing.
-import ./groups { Part }
 import ./history { Span, Test }
 import ./machine_blame { Blame }
 import ./machine_rules { are_confined, is_confined, is_judged }
+import ./standing { Part }
 
 pub data Trouble {
   machine: Int,

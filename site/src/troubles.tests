@@ -1,7 +1,9 @@
 // Which of a machine's troubles are one repair.
 import ./history { Span }
 import ./machines { find_troubles }
-import ./sketches { elm_fails, elm_fails_on, failures, from_build, passes, sketch_matrix, with_elm_always_failing }
+import ./sketches {
+  elm_fails, elm_fails_on, failures, from_build, passes, sketch_matrix, with_elm_always_failing,
+}
 import ./summaries { causes_in, is_ongoing, machine_findings, ongoing_on, troubles_in }
 
 test "a machine that goes bad twice has two troubles" {

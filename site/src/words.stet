@@ -3,6 +3,7 @@ import time
 import ./diagnosis { Cause }
 import ./history { History, Span }
 import ./periods { Period }
+import ./standing { Standings }
 import ./tally { Verdict }
 
 pub fn counted(count: Int, noun: Str) -> Text {
@@ -64,17 +65,18 @@ fn listed(names: [Text]) -> Text {
   if last == 0 { names[0] } else { "{names[..last].join(", ")} and {names[last]}" }
 }
 
-pub fn platforms_text(history: History, cause: Cause) -> Text {
-  "On {listed(history.platforms_of(cause.tests))}."
+pub fn kind_and_standing(cause: Cause) -> Text {
+  "{cause.kind.label}{cause.standings.overall.note}"
 }
 
-// This adds to a finding's status, where that's true of only some of its platforms.
-pub fn standing_text(history: History, cause: Cause) -> Text {
-  count = history.platforms_of(cause.tests).size
-  var text = ""
-  if 0 < cause.unmended_on.size < count { text.add(" Not mended on {listed(cause.unmended_on)}.") }
-  if 0 < cause.unreported_on.size < count {
-    text.add(" No longer reported on {listed(cause.unreported_on)}.")
+// The cause's platforms, and any standing that only some of them have.
+pub fn platforms_text(history: History, cause: Cause) -> Text {
+  platforms = history.platforms_of(cause.tests)
+  Standings { unmended_on, unreported_on, .. } = cause.standings
+  var text = "On {listed(platforms)}."
+  if 0 < unmended_on.size < platforms.size { text.add(" Not mended on {listed(unmended_on)}.") }
+  if 0 < unreported_on.size < platforms.size {
+    text.add(" No longer reported on {listed(unreported_on)}.")
   }
 
   text

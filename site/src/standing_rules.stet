@@ -1,0 +1,42 @@
+// What's promised of a cause's standing, given which of its parts are mended. Nothing here is run.
+import ./history { History }
+import ./standing { Part, Standings }
+
+// It's over just when all of its parts are mended, and "not mended" just when an unmended part's
+// test is still reported. Each of its platforms is judged in the same way.
+pub spec fn are_standings_of(
+  found: Standings,
+  parts: [Part],
+  history: History,
+  machine: Int?,
+) -> Bool {
+  (found.overall == :over) == (every it in parts { it.is_mended })
+    and (found.overall == :unmended) == (any it in parts {
+      not it.is_mended and has_recent_row(history, it.test, machine)
+    })
+    and (every platform: Text {
+      found.unmended_on.has(platform) == any it in parts {
+        is_open_on(platform, it, history) and has_recent_row(history, it.test, machine)
+      }
+    })
+    and every platform: Text {
+      found.unreported_on.has(platform)
+        == (not found.unmended_on.has(platform)
+          and any it in parts { is_open_on(platform, it, history) })
+    }
+}
+
+spec fn is_open_on(platform: Text, part: Part, history: History) -> Bool {
+  not part.is_mended and history.tests.get(part.test)?.platform == platform
+}
+
+// It has a row, if only a skip, in the last 20 builds, or less than 14 days before the last build.
+// If a machine is given, only the rows on that machine count.
+pub spec fn has_recent_row(history: History, test: Int, machine: Int?) -> Bool {
+  (some(found), some(end)) = (history.tests.get(test), history.builds.last()) else return false
+  any run in found.runs {
+    (machine is none or machine == run.machine)
+      and (run.build >= history.builds.size - 20
+        or (history.builds.get(run.build) is some(build) and end.started - build.started < 336h))
+  }
+}

@@ -2,14 +2,13 @@
 import ./diagnosis_rules {
   has_no_repeats, is_among, is_excused, is_fair, lists_all, lists_the_failures, own_runs,
 }
-import ./groups {
-  Group, Spell, group_spells, is_mended_with_its_parts, join_platforms, percent_together,
-}
-import ./history { History, Run, Span, Test, is_in_order, runs_within }
+import ./groups { Group, group_spells, percent_together }
+import ./history { History, Run, Span, Test, is_in_order }
 import ./machines { find_troubles }
 import ./period_rules { are_periods_of }
 import ./periods { Period }
 import ./shared_breaks { periods_of_tests, share_no_break }
+import ./spells { Spell, join_platforms, spells_of }
 import ./standing { Part, Standings, is_still_reported, standings_of }
 import ./standing_rules { are_standings_of, has_recent_row }
 import ./troubles { Trouble }
@@ -128,40 +127,6 @@ fn Inquiry.unexplained_runs(self, number: Int, test: Test) -> List<Run> {
   runs
 }
 
-// An unreliable spell lasts until the test is healthy, through any breaks and changes of rate.
-fn spells_of(test: Int, runs: [Run], periods: [Period]) -> List<Spell> {
-  claim every it in result { is_mended_with_its_parts(it) }
-
-  var spells = List<Spell>(), unreliable: Int? = none
-  for at, period in periods {
-    Period { verdict, span, onset, .. } = period
-    if verdict == :healthy {
-      if unreliable is some(place) { spells[place].mended_by = span.first }
-      unreliable = none
-      continue
-    }
-
-    place = if verdict == :unreliable { unreliable else spells.size } else { spells.size }
-    if verdict == :unreliable { unreliable = place }
-    if place == spells.size {
-      spells.push(Spell { test, verdict, span, onset, failed_in: Set(), mended_by: none })
-    }
-
-    edit spell = spells[place]
-    spell.span.last = span.last
-    if verdict == :broken { spell.mended_by = periods.get(at + 1)?.span.first }
-    for run in runs_within(runs, span) {
-      if run.outcome == :failed { spell.failed_in.add((run.build, run.attempt)) }
-    }
-  }
-
-  for edit spell in spells {
-    spell.parts = [Part { test, span: spell.span, is_mended: spell.mended_by is not none }]
-  }
-
-  spells
-}
-
 fn Inquiry.blame_machine(edit self, trouble: Trouble, history: History) {
   claim @causes.size == old @causes.size + 1
     and identical(@causes[..old @causes.size], (old @causes)[..])
@@ -205,26 +170,6 @@ fn Inquiry.blame_group(edit self, group: Group, history: History) {
   @blame_parts(cause, parts, history)
 }
 
-// These are one test, on each of its platforms.
-fn Inquiry.blame_the_rest(edit self, numbers: [Int], history: History) {
-  claim if (old self).is_fair(history.tests) { @is_fair(history.tests) and @excuses_as(old self) }
-
-  var parts = List<Part>()
-  for test in numbers {
-    rest = @unexplained_runs(test, history.tests[test]).filter(run => run.outcome == :failed)
-    (some(first), some(last)) = (rest.first(), rest.last()) else continue
-    parts.push(Part { test, span: Span { first: first.build, last: last.build }, is_mended: true })
-  }
-
-  if not parts.is_empty() { @blame_parts(cause_of(:lone, parts), parts, history) }
-}
-
-spec fn Cause.covers(self, parts: [Part]) -> Bool {
-  every it in parts {
-    @tests.has(it.test) and @span.first <= it.span.first and it.span.last <= @span.last
-  }
-}
-
 fn cause_of(kind: Kind, parts: [Part]) -> Cause {
   claim result.kind == kind and result.covers(parts)
 
@@ -243,6 +188,25 @@ fn Inquiry.blame_parts(edit self, take added: Cause, parts: [Part], history: His
   }
 
   @causes.push(added)
+}
+
+// All that's left of one test's failures, on any of its platforms, is one cause. A lone failure
+// leaves the test healthy, so there's nothing to mend, and the cause is always over.
+fn Inquiry.blame_the_rest(edit self, numbers: [Int], history: History) {
+  claim if (old self).is_fair(history.tests) { @is_fair(history.tests) and @excuses_as(old self) }
+
+  var tests = List<Int>(), builds: Span? = none
+  for test in numbers {
+    rest = @unexplained_runs(test, history.tests[test]).filter(run => run.outcome == :failed)
+    (some(first), some(last)) = (rest.first(), rest.last()) else continue
+    own = Span { first: first.build, last: last.build }
+    builds = own.joined(builds else own)
+    tests.push(test)
+  }
+
+  span = builds else return
+  for test in tests { @blame_next_cause(test, history.tests[test], span) }
+  @causes.push(Cause { kind: :lone, tests, span })
 }
 
 // Gives this test's unexplained failures in the span to the cause that's about to be added.
@@ -295,6 +259,12 @@ fn failures_in(test: Int, runs: [Run], blame: Map<(Int, Int), Int>) -> List<Fail
 
 spec fn Inquiry.is_fair(self, tests: [Test]) -> Bool {
   every (test, run), cause in @blame { is_fair(@causes, cause, tests, test, run) }
+}
+
+spec fn Cause.covers(self, parts: [Part]) -> Bool {
+  every it in parts {
+    @tests.has(it.test) and @span.first <= it.span.first and it.span.last <= @span.last
+  }
 }
 
 // What's newly blamed is among these runs, and goes to the cause that's about to be added.

@@ -1,21 +1,7 @@
 // Groups the tests that went bad together.
 import ./history { Span, Test }
-import ./standing { Part }
+import ./spells { Spell }
 import ./tally { Verdict }
-
-// A time for which one test was broken on one platform, or unreliable on any of them.
-pub data Spell {
-  // A group has this only once. It's the same for a test's unreliable spells on all platforms.
-  test: Int,
-  verdict: Verdict,
-  span: Span,
-  onset: Span?,
-  // The build and the attempt of each failure.
-  failed_in: Set<(Int, Int)>,
-  // The first build of the period that ended it, if one has.
-  mended_by: Int?,
-  parts: List<Part> = [],
-}
 
 // `onset` has the builds in which all of its tests may have turned.
 pub type Group {
@@ -61,59 +47,6 @@ spec fn lies_within(inner: Span?, outer: Span?) -> Bool {
 spec fn is_in_a_group(groups: [Group], spell: Spell) -> Bool {
   any group in groups {
     any it in group.spells { identical(it, spell) }
-  }
-}
-
-// These are all of one test's spells, in order of platform. Unreliable ones that overlap become
-// one, which is dated by the first to begin.
-pub fn join_platforms(spells: [Spell]) -> List<Spell> {
-  // No platform is lost, and a spell is mended only once it's mended on all of them.
-  claim every spell in spells { is_kept(spell, result) }
-  claim if every it in spells { is_mended_with_its_parts(it) } {
-    every it in result { is_mended_with_its_parts(it) }
-  }
-
-  unreliable = spells.filter(it => it.verdict == :unreliable).sorted_by(it => it.span.first)
-  var joined = List<Spell>()
-  for done, next in unreliable {
-    invariant every it in joined { it.verdict == :unreliable }
-    invariant every it in unreliable[..done] { is_kept(it, joined) }
-    invariant if every it in unreliable { is_mended_with_its_parts(it) } {
-      every it in joined { is_mended_with_its_parts(it) }
-    }
-
-    if edit joined.last() is some(last) and last.span.overlaps(next.span) {
-      last.take_in(next)
-    } else {
-      joined.push(Spell { ..next, test: spells[0].test })
-    }
-  }
-
-  spells.filter(it => it.verdict != :unreliable) + joined
-}
-
-spec fn is_kept(spell: Spell, joined: [Spell]) -> Bool {
-  any it in joined { it.has_parts_of(spell) }
-}
-
-spec fn Spell.has_parts_of(self, other: Spell) -> Bool {
-  @verdict == other.verdict and every part in other.parts { @parts.has(part) }
-}
-
-pub spec fn is_mended_with_its_parts(spell: Spell) -> Bool {
-  (spell.mended_by is not none) == every part in spell.parts { part.is_mended }
-}
-
-fn Spell.take_in(edit self, other: Spell) {
-  claim @verdict == old @verdict and @parts == old @parts + other.parts
-  claim (@mended_by is none) == (old @mended_by is none or other.mended_by is none)
-
-  @span = @span.joined(other.span)
-  @failed_in.add_all(other.failed_in)
-  @parts.extend(other.parts)
-  @mended_by = match (@mended_by, other.mended_by) {
-    (some(own), some(others)) => max(own, others)
-    else => none
   }
 }
 
@@ -192,12 +125,6 @@ pub fn Group.widest_onset(self) -> Span? {
   var widest = try @onset
   for spell in @spells { widest = widest.joined(try spell.onset) }
   widest
-}
-
-// Of the attempts in which either test failed, the percentage in which both did.
-fn Spell.percent_like(self, other: Spell) -> Int {
-  both = @failed_in.count(attempt => other.failed_in.has(attempt))
-  both * 100 / max(@failed_in.size + other.failed_in.size - both, 1)
 }
 
 // Of the attempts in which any of these tests failed, the percentage in which several did. One test

@@ -6,25 +6,22 @@ import ./change_points { steady_stretches }
 import ./division { chain_covers, comes_next, divides, is_chain, is_tight, splits }
 import ./history { Run, Span, happened, is_in_order, runs_within }
 import ./long_breaks { cut_at_long_breaks }
+import ./otherwise_healthy { Backdrop }
 import ./period_rules {
   are_periods_of, brackets_break, brackets_turn, cover_once, hides_no_long_break, is_counted,
   is_dated, is_honest, is_right, real_count,
 }
-import ./short_breaks {
-  but_for_break, cut_at_breaks, cut_at_builds, hides_no_break, is_marked_whole,
-}
-import ./tally { Tally, Verdict, tally_of }
+import ./short_breaks { cut_at_breaks, cut_at_builds, hides_no_break, is_marked_whole }
+import ./tally { Tally, Verdict, tally_of, verdict_in }
 
 // `onset` has the builds in which the turn may have come. It's none if no turn was seen.
 pub data Period { span: Span, verdict: Verdict, tally: Tally, onset: Span? }
 
-// A calm era is healthy, or would be but for a short break.
-data Era { span: Span, is_calm: Bool }
+// A period, before it's cut at any short breaks.
+data Era { span: Span, is_otherwise_healthy: Bool }
 
 // A test that fails once in n runs may well pass n times before it first fails, but seldom 3n.
 const lucky_streaks = 3
-
-fn verdict_in(runs: [Run], span: Span) -> Verdict? { tally_of(runs_within(runs, span)).verdict() }
 
 pub fn periods_of(runs: [Run]) -> List<Period> {
   proved require is_in_order(runs)
@@ -145,7 +142,7 @@ fn cuts_of(runs: [Run]) -> List<Span> {
       if verdict_in(runs, span) == :healthy { hides_no_break(runs, span) }
     }
 
-    if era.is_calm {
+    if era.is_otherwise_healthy {
       spans.append(cut_at_breaks(runs, era.span).map(piece => piece.span))
     } else {
       spans.push(era.span)
@@ -155,60 +152,40 @@ fn cuts_of(runs: [Run]) -> List<Span> {
   spans
 }
 
-// Calm neighbors become one era, since only a break had set them apart.
+// Neighbors that are otherwise healthy become one era, since only a break had set them apart.
 fn eras_of(runs: [Run]) -> List<Era> {
   proved require is_in_order(runs)
   claim divides(runs, result.map(era => era.span))
-  claim every era in result { era.is_calm or verdict_in(runs, era.span) != :healthy }
+  claim every era in result {
+    era.is_otherwise_healthy or verdict_in(runs, era.span) != :healthy
+  }
+
   claim every era in result {
     hides_no_long_break(runs, era.span)
-      and if era.is_calm { happened(runs, :passed, era.span.first, era.span.last) }
+      and if era.is_otherwise_healthy { happened(runs, :passed, era.span.first, era.span.last) }
   }
 
   steady = steady_periods(runs)
-  excused = excused_spans(runs, steady)
+  backdrop = Backdrop(runs, steady)
   spans = cut_at_long_breaks(runs, steady.map(period => period.span))
   var eras = List<Era>()
   for at, span in spans {
     invariant eras.last()?.span.last == spans.get(at - 1)?.last
     invariant is_chain(runs, eras.map(era => era.span))
 
-    // This is the steady period that the span was cut from, and mostly the span is all of it.
-    whole = steady[steady.partition_point(period => period.span.last < span.first)].span
-    is_calm = match verdict_in(runs, span) {
-      some(:healthy) => true
-      some(:unreliable) => excused.has(whole) or (span != whole and is_calm_side(runs, span))
-      else => false
-    }
-
-    if is_calm and eras.last()?.is_calm == true {
+    is_otherwise_healthy = backdrop.is_otherwise_healthy(runs, span)
+    if is_otherwise_healthy and eras.last()?.is_otherwise_healthy == true {
       eras[eras.size - 1].span.last = span.last
     } else {
-      eras.push(Era { span, is_calm })
+      eras.push(Era { span, is_otherwise_healthy })
     }
   }
 
   eras
 }
 
-// What a long break leaves of a period is judged by its own runs, whatever lies across the break.
-fn is_calm_side(runs: [Run], side: Span) -> Bool {
-  tally_of(but_for_break(runs, side)).verdict() == :healthy
-}
-
-// A break's own failures can make a period look unreliable. These are the ones that have a break,
-// and in which nothing looks wrong once it's left out.
-fn excused_spans(runs: [Run], steady: [Period]) -> List<Span> {
-  unreliable = steady.filter(period => period.verdict == :unreliable).map(period => period.span)
-  doubted = unreliable.filter(span => cut_at_breaks(runs, span).any(piece => piece.is_break))
-  if doubted.is_empty() { return [] }
-  otherwise = steady_periods(steady.flat_map(period => but_for_break(runs, period.span)))
-  still_bad = otherwise.filter(period => period.verdict != :healthy)
-  doubted.filter(span => not still_bad.any(period => period.span.overlaps(span)))
-}
-
 // The periods as statistics alone would have them.
-fn steady_periods(runs: [Run]) -> List<Period> {
+pub fn steady_periods(runs: [Run]) -> List<Period> {
   claim every period in result { period.verdict == verdict_in(runs, period.span) }
   claim if is_in_order(runs) { divides(runs, spans_of(result)) }
 

@@ -106,25 +106,7 @@ fn broken_builds(real: [Run]) -> Set<Int> {
   broken
 }
 
-// The span's real runs as they'd be but for its first break. Any further break is left as one
-// failure, so that a test which keeps on failing twice is still seen to be unreliable.
-pub fn but_for_break(runs: [Run], span: Span) -> List<Run> {
-  var kept = List<Run>(), is_first = true
-  for piece in cut_at_breaks(runs, span) {
-    real = real_runs(runs, piece.span)
-    if not piece.is_break {
-      kept.extend(real)
-    } else if is_first {
-      is_first = false
-    } else {
-      kept.push(real[0])
-    }
-  }
-
-  kept
-}
-
-fn real_runs(runs: [Run], span: Span) -> List<Run> {
+pub fn real_runs(runs: [Run], span: Span) -> List<Run> {
   claim if is_in_order(runs) {
     is_in_order(result)
       and result == runs.filter(run => span.has(run.build)).filter(run => run.outcome != :skipped)

@@ -1,5 +1,5 @@
 // Counts outcomes, and says what a count amounts to.
-import ./history { Run }
+import ./history { Run, Span, runs_within }
 
 pub type Verdict = healthy | unreliable | broken
 
@@ -53,6 +53,8 @@ pub fn Tally.verdict(self) -> Verdict? {
   is_rare = @failures <= 1 or @failures * healthy_runs_per_failure < @total()
   if is_rare { :healthy } else { :unreliable }
 }
+
+pub fn verdict_in(runs: [Run], span: Span) -> Verdict? { tally_of(runs_within(runs, span)).verdict() }
 
 // How much better a rate for each explains these than one rate for both, as a log-likelihood.
 pub fn evidence_of_difference(one: Tally, other: Tally) -> F64 {

@@ -10,7 +10,7 @@ import ./periods { Period }
 import ./shared_breaks { periods_of_tests, share_no_break }
 import ./spells { Spell, join_platforms, spells_of }
 import ./standing { Part, Standings, is_still_reported, standings_of }
-import ./standing_rules { are_standings_of, has_recent_row }
+import ./standing_rules { has_recent_row, is_standing_of }
 import ./troubles { Trouble }
 
 pub table Kind | label: Str {
@@ -134,7 +134,7 @@ fn Inquiry.blame_machine(edit self, trouble: Trouble, history: History) {
     and added.kind == :machine
     and added.machine == trouble.machine
     and added.span == trouble.span
-    and are_standings_of(added.standings, trouble.parts, history, trouble.machine)
+    and is_standing_of(added.standings.overall, trouble.parts, history, trouble.machine)
 
   claim every (test, run), cause in @blame {
     (old @blame).get((test, run)) == cause

@@ -19,6 +19,8 @@ pub fn search_jobs(history: History, suite: Suite) -> List<Blame> {
 
   var blames = List<Blame>()
   for slump in slumps_in(trials_of_jobs(history, suite), least_evidence) {
+    invariant are_confined(history.tests, blames)
+
     var blame = blame_for(history, suite, suite.tests, slump.machine, span_of(slump))
     one_offs = blame.runs.count((_, positions) => positions.size == 1)
     if one_offs * failures_per_bystander < blame.runs.values().sum(positions => positions.size) {

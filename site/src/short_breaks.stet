@@ -92,10 +92,12 @@ pub fn cut_at_builds(runs: [Run], span: Span, broken: Set<Int>) -> List<Piece> {
 
 // Enough failures in a row mean a break, unless the test also passed in one of their builds.
 fn broken_builds(real: [Run]) -> Set<Int> {
-  claim if is_in_order(real) { marks_breaks(real, result) }
+  claim if is_in_order(real) { marks_breaks(real, result, real.size) }
 
   var broken = Set<Int>()
   for last in least_failures - 1..real.size {
+    invariant if is_in_order(real) { marks_breaks(real, broken, last) }
+
     first = last + 1 - least_failures
     if real[first].outcome != :failed or real[last].outcome != :failed { continue }
     span = Span { first: real[first].build, last: real[last].build }
@@ -128,10 +130,11 @@ spec fn real_in(runs: [Run], span: Span) -> [Run] {
   runs.filter(run => span.has(run.build)).filter(run => run.outcome != :skipped)
 }
 
-// No marked build has a pass, and two failures in a row with no pass in their builds are marked.
-spec fn marks_breaks(real: [Run], broken: Set<Int>) -> Bool {
+// No marked build has a pass, and two failures in a row with no pass in their builds are marked, if
+// they're among the first `done` runs.
+spec fn marks_breaks(real: [Run], broken: Set<Int>, done: Int) -> Bool {
   (every run in real { run.outcome != :passed or not broken.has(run.build) })
-    and every at in 1..real.size {
+    and every at in 1..min(done, real.size) {
       if real[at - 1].outcome == :failed
           and real[at].outcome == :failed
           and not happened(real, :passed, real[at - 1].build, real[at].build) {
@@ -154,7 +157,7 @@ spec fn is_uniform(piece: Piece, whole: Span, real: [Run], broken: Set<Int>) -> 
 proof fn uniform_is_right(runs: [Run], span: Span, real: [Run], broken: Set<Int>, piece: Piece) {
   require is_in_order(real),
     real == runs.filter(run => span.has(run.build)).filter(run => run.outcome != :skipped)
-  require marks_breaks(real, broken), is_uniform(piece, span, real, broken)
+  require marks_breaks(real, broken, real.size), is_uniform(piece, span, real, broken)
   claim is_cut_right(runs, piece)
 
   if piece.is_break { return }

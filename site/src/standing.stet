@@ -1,6 +1,6 @@
 // Works out a cause's standing at the file's end, by one rule for tests and for machines.
 import ./history { History, Span }
-import ./standing_rules { are_standings_of, has_recent_row }
+import ./standing_rules { has_recent_row, is_standing_of, lists_unmended, lists_unreported }
 
 // Only what's unmended is still going on. The page puts the note after the cause's kind.
 pub table Standing   | note: Str {
@@ -26,22 +26,23 @@ const silent_time = 24h * 14
 // Each platform is judged by its own parts, and the whole stands as its worst platform does. For a
 // machine's trouble, only the rows on that machine count as reports.
 pub fn standings_of(parts: [Part], history: History, machine: Int? = none) -> Standings {
-  claim are_standings_of(result, parts, history, machine)
+  claim is_standing_of(result.overall, parts, history, machine)
+  claim lists_unmended(result, parts, history, machine)
+  claim lists_unreported(result, parts, history)
 
   open = parts.filter(part => not part.is_mended).map(part => part.test)
   reported = open.filter(test => is_still_reported(history, test, machine: machine))
   unmended_on = history.platforms_of(reported)
   taken = Set.of(unmended_on)
   unreported_on = history.platforms_of(open).filter(platform => not taken.has(platform))
-  overall: Standing = if open.is_empty() {
-    :over
-  } else if reported.is_empty() {
-    :no_longer_reported
-  } else {
-    :unmended
-  }
-
+  overall = standing_if(not open.is_empty(), not reported.is_empty())
   Standings { overall, unmended_on, unreported_on }
+}
+
+table standing_if(is_open: Bool, is_reported: Bool) -> Standing {
+  false | _     => :over
+  true  | false => :no_longer_reported
+  true  | true  => :unmended
 }
 
 pub fn is_still_reported(history: History, test: Int, machine: Int? = none) -> Bool {

@@ -1,29 +1,42 @@
 // What's promised of a cause's standing, given which of its parts are mended. Nothing here is run.
 import ./history { History }
-import ./standing { Part, Standings }
+import ./standing { Part, Standing, Standings }
 
 // It's over just when all of its parts are mended, and "not mended" just when an unmended part's
-// test is still reported. Each of its platforms is judged in the same way.
-pub spec fn are_standings_of(
+// test is still reported.
+pub spec fn is_standing_of(
+  found: Standing,
+  parts: [Part],
+  history: History,
+  machine: Int?,
+) -> Bool {
+  (found == :over) == (every it in parts { it.is_mended })
+    and (found == :unmended) == any it in parts {
+      not it.is_mended and has_recent_row(history, it.test, machine)
+    }
+}
+
+// Each platform is judged in the same way. These are just the ones that are "not mended",
+pub spec fn lists_unmended(
   found: Standings,
   parts: [Part],
   history: History,
   machine: Int?,
 ) -> Bool {
-  (found.overall == :over) == (every it in parts { it.is_mended })
-    and (found.overall == :unmended) == (any it in parts {
-      not it.is_mended and has_recent_row(history, it.test, machine)
-    })
-    and (every platform: Text {
-      found.unmended_on.has(platform) == any it in parts {
-        is_open_on(platform, it, history) and has_recent_row(history, it.test, machine)
-      }
-    })
-    and every platform: Text {
-      found.unreported_on.has(platform)
-        == (not found.unmended_on.has(platform)
-          and any it in parts { is_open_on(platform, it, history) })
+  every platform: Text {
+    found.unmended_on.has(platform) == any it in parts {
+      is_open_on(platform, it, history) and has_recent_row(history, it.test, machine)
     }
+  }
+}
+
+// and these are just the others that have an unmended part.
+pub spec fn lists_unreported(found: Standings, parts: [Part], history: History) -> Bool {
+  every platform: Text {
+    found.unreported_on.has(platform)
+      == (not found.unmended_on.has(platform)
+        and any it in parts { is_open_on(platform, it, history) })
+  }
 }
 
 spec fn is_open_on(platform: Text, part: Part, history: History) -> Bool {

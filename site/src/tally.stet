@@ -54,7 +54,9 @@ pub fn Tally.verdict(self) -> Verdict? {
   if is_rare { :healthy } else { :unreliable }
 }
 
-pub fn verdict_in(runs: [Run], span: Span) -> Verdict? { tally_of(runs_within(runs, span)).verdict() }
+pub fn verdict_in(runs: [Run], span: Span) -> Verdict? {
+  tally_of(runs_within(runs, span)).verdict()
+}
 
 // How much better a rate for each explains these than one rate for both, as a log-likelihood.
 pub fn evidence_of_difference(one: Tally, other: Tally) -> F64 {

@@ -21,6 +21,8 @@ pub fn span_of(slump: Slump) -> Span {
 // lucky pass after that would mend it. So the rule is tried again without them, and may end it
 // later.
 pub fn span_by_own_tests(slump: Slump, blame: Blame, tests: [Test]) -> Span {
+  claim result.first == blame.span.first and result.last >= blame.span.last
+
   span = blame.span
   jobs = jobs_with_own_tests(slump, blame, tests)
   if jobs.size == slump.trials.size { return span }

@@ -44,18 +44,34 @@ fn chains_of(blames: [Blame], tests: [Test], bridges_gaps: Bool) -> List<Chain> 
 
   var chains = List<Chain>()
   for next in blames.sorted_by(it => (it.machine, it.span.first)) {
+    invariant if are_confined(tests, blames) {
+      every chain in chains { chain.holds_together(tests) }
+    }
+
     if edit chains.last() is some(last)
         and last.whole.machine == next.machine
         and (last.whole.span.overlaps(next.span)
           or (bridges_gaps and lasts_until(last.whole, next, tests))) {
-      last.whole.take_in(next)
-      last.links.push(next)
+      last.add(next)
     } else {
       chains.push(Chain { links: [next], whole: next })
     }
   }
 
   chains
+}
+
+fn Chain.add(edit self, next: Blame) {
+  claim every tests: List<Test> {
+    if (old self).holds_together(tests)
+        and next.machine == old @whole.machine
+        and is_confined(tests, next.runs, next.machine, next.span) {
+      @holds_together(tests)
+    }
+  }
+
+  @whole.take_in(next)
+  @links.push(next)
 }
 
 // Both hit a test that didn't pass on their machine in the gap between them.

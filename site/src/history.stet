@@ -131,6 +131,17 @@ pub fn runs_within(runs: [Run], span: Span) -> [Run] {
   runs[from..to]
 }
 
+// Those of them that weren't skipped.
+pub fn real_runs(runs: [Run], span: Span) -> List<Run> {
+  claim if is_in_order(runs) { is_in_order(result) and result == real_in(runs, span) }
+
+  runs_within(runs, span).filter(run => run.outcome != :skipped)
+}
+
+pub spec fn real_in(runs: [Run], span: Span) -> [Run] {
+  runs.filter(run => span.has(run.build)).filter(run => run.outcome != :skipped)
+}
+
 // A run as a file reports it, with names in place of positions.
 pub data Report {
   test: Str,

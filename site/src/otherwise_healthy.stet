@@ -2,9 +2,9 @@
 //
 // A short break's own failures can make the builds around it look unreliable. So they're otherwise
 // healthy if they're healthy as they stand, or would be without their first short break.
-import ./history { Run, Span }
+import ./history { Run, Span, real_runs }
 import ./periods { Period, steady_periods }
-import ./short_breaks { cut_at_breaks, real_runs }
+import ./short_breaks { cut_at_breaks }
 import ./tally { tally_of, verdict_in }
 
 // The test's periods by statistics alone, and the unreliable ones that are down to a short break.

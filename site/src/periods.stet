@@ -4,14 +4,14 @@
 // piece is worked out here, from the runs themselves.
 import ./change_points { steady_stretches }
 import ./division { chain_covers, comes_next, divides, is_chain, is_tight, splits }
-import ./history { Run, Span, happened, is_in_order, runs_within }
+import ./history { Run, Span, happened, is_in_order, real_in, real_runs, runs_within }
 import ./long_breaks { cut_at_long_breaks }
 import ./otherwise_healthy { Backdrop }
 import ./period_rules {
   are_periods_of, brackets_break, brackets_turn, cover_once, hides_no_long_break, is_counted,
   is_dated, is_honest, is_right, real_count,
 }
-import ./short_breaks { cut_at_breaks, cut_at_builds, hides_no_break, is_marked_whole }
+import ./short_breaks { cut_at_breaks, cut_at_builds, hides_no_break, is_uniform }
 import ./tally { Tally, Verdict, tally_of, verdict_in }
 
 // `onset` has the builds in which the turn may have come. It's none if no turn was seen.
@@ -86,7 +86,7 @@ fn cut_healthy(runs: [Run], span: Span, builds: Set<Int>) -> List<Span> {
   }
 
   pieces = cut_at_builds(runs, span, builds)
-  prove every it in pieces { is_marked_whole(runs, it, builds) }
+  prove every it in pieces { is_uniform(runs, span, builds, it) }
   prove every it in pieces {
     not it.is_break or not happened(runs, :passed, it.span.first, it.span.last)
   }
@@ -252,7 +252,7 @@ fn turn_range(runs: [Run], before: Period, first_seen: Int, tally: Tally) -> Spa
 
   var first = before.span.last + 1
   if before.verdict == :healthy and tally.failures > 0 {
-    earlier = runs_within(runs, before.span).filter(run => run.outcome != :skipped)
+    earlier = real_runs(runs, before.span)
     lucky_runs = lucky_streaks * tally.passes / tally.failures
     if earlier.get(max(earlier.size - lucky_runs, 0)) is some(run) {
       first = run.build
@@ -266,17 +266,13 @@ fn turn_range(runs: [Run], before: Period, first_seen: Int, tally: Tally) -> Spa
 // Counting back to a run by its position is the same as by its build, but for others in that build.
 proof fn counts_from(runs: [Run], span: Span, real: [Run], at: Int) {
   require 0 <= at < real.size
-  claim if is_in_order(runs)
-      and real == runs.filter(run => span.has(run.build)).filter(run => run.outcome != :skipped) {
+  claim if is_in_order(runs) and real == real_in(runs, span) {
     real_count(runs, span.first, span.last) == real.size
       and real_count(runs, real[at].build, span.last) >= real.size - at
       and real_count(runs, real[at].build + 1, span.last) < real.size - at
   }
 
-  if not is_in_order(runs)
-      or real != runs.filter(run => span.has(run.build)).filter(run => run.outcome != :skipped) {
-    return
-  }
+  if not is_in_order(runs) or real != real_in(runs, span) { return }
 
   build = real[at].build
   prove is_in_order(real) and span.has(build)

@@ -1,6 +1,6 @@
 // Finds the breaks that are too short for statistics, by a rule: two failures with no pass.
 import ./division { are_linked, is_tight, splits }
-import ./history { Run, Span, happened, is_in_order, runs_within }
+import ./history { Run, Span, happened, is_in_order, real_in, real_runs, runs_within }
 
 // A test that fails this many times without passing is broken, if it's otherwise healthy.
 pub const least_failures = 2
@@ -56,11 +56,7 @@ pub fn cut_at_breaks(runs: [Run], span: Span) -> List<Piece> {
 // Divides the span into the breaks that these builds make, and what lies between them.
 pub fn cut_at_builds(runs: [Run], span: Span, broken: Set<Int>) -> List<Piece> {
   claim if is_in_order(runs) {
-    every piece in result { is_uniform(piece, span, real_in(runs, span), broken) }
-  }
-
-  claim if is_in_order(runs) {
-    every piece in result { is_marked_whole(runs, piece, broken) }
+    every piece in result { is_uniform(runs, span, broken, piece) }
   }
 
   claim if is_in_order(runs) and is_tight(runs, span) {
@@ -72,7 +68,7 @@ pub fn cut_at_builds(runs: [Run], span: Span, broken: Set<Int>) -> List<Piece> {
   for at, run in real {
     invariant pieces.last()?.span.last == real[..at].last()?.build
     invariant if is_in_order(runs) {
-      every piece in pieces { is_uniform(piece, span, real, broken) }
+      every piece in pieces { is_uniform(runs, span, broken, piece) }
     }
 
     invariant pieces.first()?.span.first == real[..at].first()?.build
@@ -108,26 +104,17 @@ fn broken_builds(real: [Run]) -> Set<Int> {
   broken
 }
 
-pub fn real_runs(runs: [Run], span: Span) -> List<Run> {
-  claim if is_in_order(runs) {
-    is_in_order(result)
-      and result == runs.filter(run => span.has(run.build)).filter(run => run.outcome != :skipped)
-  }
-
-  runs_within(runs, span).filter(run => run.outcome != :skipped)
-}
-
-// It's a break if the builds of its real runs are among these, and otherwise none of them is.
-pub spec fn is_marked_whole(runs: [Run], piece: Piece, broken: Set<Int>) -> Bool {
-  every run in runs {
-    run.outcome == :skipped
-      or not piece.span.has(run.build)
-      or broken.has(run.build) == piece.is_break
-  }
-}
-
-spec fn real_in(runs: [Run], span: Span) -> [Run] {
-  runs.filter(run => span.has(run.build)).filter(run => run.outcome != :skipped)
+// The piece lies within the whole. If it's a break, the builds of its real runs are all marked, and
+// otherwise none is.
+pub spec fn is_uniform(runs: [Run], whole: Span, broken: Set<Int>, piece: Piece) -> Bool {
+  whole.has(piece.span.first)
+    and whole.has(piece.span.last)
+    and broken.has(piece.span.last) == piece.is_break
+    and every run in runs {
+      run.outcome == :skipped
+        or not piece.span.has(run.build)
+        or broken.has(run.build) == piece.is_break
+    }
 }
 
 // No marked build has a pass, and two failures in a row with no pass in their builds are marked, if
@@ -143,21 +130,10 @@ spec fn marks_breaks(real: [Run], broken: Set<Int>, done: Int) -> Bool {
     }
 }
 
-// The piece lies within the whole, and either all of its builds are marked or none is.
-spec fn is_uniform(piece: Piece, whole: Span, real: [Run], broken: Set<Int>) -> Bool {
-  whole.has(piece.span.first)
-    and whole.has(piece.span.last)
-    and broken.has(piece.span.last) == piece.is_break
-    and every run in real {
-      if piece.span.has(run.build) { broken.has(run.build) == piece.is_break }
-    }
-}
-
 // A stretch that hid a break would have two failures in a row, and so a marked build.
 proof fn uniform_is_right(runs: [Run], span: Span, real: [Run], broken: Set<Int>, piece: Piece) {
-  require is_in_order(real),
-    real == runs.filter(run => span.has(run.build)).filter(run => run.outcome != :skipped)
-  require marks_breaks(real, broken, real.size), is_uniform(piece, span, real, broken)
+  require is_in_order(real), real == real_in(runs, span)
+  require marks_breaks(real, broken, real.size), is_uniform(runs, span, broken, piece)
   claim is_cut_right(runs, piece)
 
   if piece.is_break { return }

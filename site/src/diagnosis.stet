@@ -5,9 +5,9 @@ import ./diagnosis_rules {
 import ./groups { Group, group_spells, percent_together }
 import ./history { History, Run, Span, Test, is_in_order }
 import ./machines { find_troubles }
-import ./period_rules { are_periods_of }
+import ./period_rules { are_periods_of, share_no_break }
 import ./periods { Period }
-import ./shared_breaks { periods_of_tests, share_no_break }
+import ./shared_breaks { periods_of_tests }
 import ./spells { Spell, join_platforms, spells_of }
 import ./standing { Part, Standings, is_still_reported, standings_of }
 import ./standing_rules { has_recent_row, is_standing_of }

@@ -1,4 +1,4 @@
-// What's promised of a diagnosis, in terms of the runs. Nothing here is run.
+// What `diagnose` promises of failures and their causes, in terms of the runs. Nothing here is run.
 import ./diagnosis { Cause, Diagnosis, Failure }
 import ./history { Run, Test }
 
@@ -53,6 +53,7 @@ pub spec fn is_fair(causes: [Cause], cause: Int, tests: [Test], test: Int, run: 
     and is_not_let_off(causes[cause], tests[test], tests[test].runs[run])
 }
 
+// This failure is listed as a machine's, and so isn't held against its test.
 pub spec fn is_excused(diagnosis: Diagnosis, test: Int, run: Int) -> Bool {
   any it in diagnosis.failures {
     it.test == test and it.run == run and diagnosis.causes.get(it.cause)?.kind == :machine

@@ -1,4 +1,5 @@
 // Groups the tests that went bad together.
+import ./group_rules { is_in_a_group, lies_within, outlasts }
 import ./history { Span, Test }
 import ./spells { Spell }
 import ./tally { Verdict }
@@ -30,25 +31,6 @@ pub type Group {
     every earlier in @spells[..later] { outlasts(earlier, spell) and outlasts(spell, earlier) }
   }
   claim if @spells.size > 1 and @onset is some(shared) { shared.first <= shared.last }
-
-// The spell hadn't been mended when the other was first seen.
-spec fn outlasts(spell: Spell, other: Spell) -> Bool {
-  if spell.mended_by is some(build) { other.span.first < build }
-}
-
-spec fn lies_within(inner: Span?, outer: Span?) -> Bool {
-  match (inner, outer) {
-    (some(a), some(b)) => b.first <= a.first and a.last <= b.last
-    (none, none) => true
-    else => false
-  }
-}
-
-spec fn is_in_a_group(groups: [Group], spell: Spell) -> Bool {
-  any group in groups {
-    any it in group.spells { identical(it, spell) }
-  }
-}
 
 // The best-dated spells go first, so that a vague one can't tie two different turns together.
 pub fn group_spells(spells: [Spell]) -> List<Group> {

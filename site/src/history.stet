@@ -82,25 +82,11 @@ pub fn History.platforms_of(self, tests: [Int]) -> List<Text> {
 
 pub fn Test.runs_in(self, span: Span) -> [Run] { runs_within(@runs, span) }
 
-// It really passed on this machine, in a later build than this one.
-pub spec fn Test.passed_after(self, machine: Int, build: Int) -> Bool {
-  any run in @runs {
-    run.outcome == :passed and run.machine == machine and run.build > build
-  }
-}
-
 pub fn Test.next_pass_on(self, machine: Int, after: Int) -> Int? {
   claim (result is not none) == @passed_after(machine, after)
 
   later = @runs[@runs.partition_point(run => run.build <= after)..]
   later.first_where(run => run.outcome == :passed and run.machine == machine)?.build
-}
-
-// It really ran in this build, after one attempt and before another.
-pub spec fn Test.ran_between(self, build: Int, after: Int, before: Int) -> Bool {
-  any run in @runs {
-    run.outcome != :skipped and run.build == build and after < run.attempt < before
-  }
 }
 
 pub fn Test.next_real_attempt(self, build: Int, after: Int) -> Int? {
@@ -111,16 +97,6 @@ pub fn Test.next_real_attempt(self, build: Int, after: Int) -> Int? {
   from = @runs.partition_point(run => (run.build, run.attempt) <= (build, after))
   to = @runs.partition_point(run => run.build <= build)
   @runs[from..to].first_where(run => run.outcome != :skipped)?.attempt
-}
-
-pub spec fn happened(runs: [Run], outcome: Outcome, first: Int, last: Int) -> Bool {
-  any run in runs { run.outcome == outcome and first <= run.build <= last }
-}
-
-pub spec fn is_in_order(runs: [Run]) -> Bool { runs.sorted((a, b) => a.build < b.build) }
-
-spec fn are_within(runs: [Run], build_count: Int) -> Bool {
-  every run in runs { 0 <= run.build < build_count }
 }
 
 pub fn runs_within(runs: [Run], span: Span) -> [Run] {
@@ -136,10 +112,6 @@ pub fn real_runs(runs: [Run], span: Span) -> List<Run> {
   claim if is_in_order(runs) { is_in_order(result) and result == real_in(runs, span) }
 
   runs_within(runs, span).filter(run => run.outcome != :skipped)
-}
-
-pub spec fn real_in(runs: [Run], span: Span) -> [Run] {
-  runs.filter(run => span.has(run.build)).filter(run => run.outcome != :skipped)
 }
 
 // A run as a file reports it, with names in place of positions.
@@ -209,4 +181,34 @@ pub fn Recorder.history(self) -> History {
 
   tests.sort_by(test => (test.name[..], test.platform[..]))
   History { tests, builds, machines }
+}
+
+// The rest are words for claims to use, here and in the files of rules.
+
+pub spec fn happened(runs: [Run], outcome: Outcome, first: Int, last: Int) -> Bool {
+  any run in runs { run.outcome == outcome and first <= run.build <= last }
+}
+
+pub spec fn is_in_order(runs: [Run]) -> Bool { runs.sorted((a, b) => a.build < b.build) }
+
+spec fn are_within(runs: [Run], build_count: Int) -> Bool {
+  every run in runs { 0 <= run.build < build_count }
+}
+
+pub spec fn real_in(runs: [Run], span: Span) -> [Run] {
+  runs.filter(run => span.has(run.build)).filter(run => run.outcome != :skipped)
+}
+
+// It really passed on this machine, in a later build than this one.
+pub spec fn Test.passed_after(self, machine: Int, build: Int) -> Bool {
+  any run in @runs {
+    run.outcome == :passed and run.machine == machine and run.build > build
+  }
+}
+
+// It really ran in this build, after one attempt and before another.
+pub spec fn Test.ran_between(self, build: Int, after: Int, before: Int) -> Bool {
+  any run in @runs {
+    run.outcome != :skipped and run.build == build and after < run.attempt < before
+  }
 }

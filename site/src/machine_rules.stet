@@ -1,4 +1,4 @@
-// What's promised of a machine's trouble, in terms of the runs. Nothing here is run.
+// What `find_troubles` promises of each trouble, in terms of the runs. Nothing here is run.
 import ./history { Run, Span, Test }
 import ./machine_blame { Blame }
 import ./standing { Part }

@@ -1,8 +1,7 @@
-// What's promised of a test's periods, in terms of its runs. Nothing here is run.
+// What `diagnose` promises of a test's periods, in terms of its runs. Nothing here is run.
 import ./division { is_tight }
 import ./history { Run, Span, happened }
 import ./periods { Period }
-import ./short_breaks { hides_no_break }
 import ./tally { Tally }
 
 pub spec fn are_periods_of(runs: [Run], periods: [Period]) -> Bool {
@@ -20,6 +19,16 @@ pub spec fn is_right(runs: [Run], before: Period?, period: Period) -> Bool {
     and hides_no_long_break(runs, period.span)
     and (if before is some(earlier) { spans_the_gap(earlier, period) })
     and if period.verdict == :healthy { hides_no_break(runs, period.span) }
+}
+
+// In any stretch of these builds in which the test never passed, it failed once at most.
+pub spec fn hides_no_break(runs: [Run], span: Span) -> Bool {
+  every first in span.first..=span.last {
+    every last in first..=span.last {
+      happened(runs, :passed, first, last)
+        or runs.count(run => run.outcome == :failed and first <= run.build <= last) <= 1
+    }
+  }
 }
 
 pub spec fn failed_builds(runs: [Run], first: Int, last: Int) -> Int {
@@ -126,5 +135,26 @@ pub spec fn is_dated(runs: [Run], before: Period?, period: Period) -> Bool {
       range.last == period.span.first and brackets_turn(runs, earlier, period.tally, range)
     (none, none) => true
     else => false
+  }
+}
+
+// The test failed in this build and didn't pass in it, and yet it's called healthy.
+pub spec fn fails_while_healthy(runs: [Run], periods: [Period], build: Int) -> Bool {
+  happened(runs, :failed, build, build)
+    and not happened(runs, :passed, build, build)
+    and any it in periods { it.verdict == :healthy and it.span.has(build) }
+}
+
+// In no build is that so on both of these platforms.
+pub spec fn share_no_break(
+  runs: [Run],
+  periods: [Period],
+  other_runs: [Run],
+  other_periods: [Period],
+) -> Bool {
+  opaque
+  every build: Int {
+    not fails_while_healthy(runs, periods, build)
+      or not fails_while_healthy(other_runs, other_periods, build)
   }
 }

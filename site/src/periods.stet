@@ -8,10 +8,10 @@ import ./history { Run, Span, happened, is_in_order, real_in, real_runs, runs_wi
 import ./long_breaks { cut_at_long_breaks }
 import ./otherwise_healthy { Backdrop }
 import ./period_rules {
-  are_periods_of, brackets_break, brackets_turn, cover_once, hides_no_long_break, is_counted,
-  is_dated, is_honest, is_right, real_count,
+  are_periods_of, brackets_break, brackets_turn, cover_once, hides_no_break, hides_no_long_break,
+  is_counted, is_dated, is_honest, is_right, real_count,
 }
-import ./short_breaks { cut_at_breaks, cut_at_builds, hides_no_break, is_uniform }
+import ./short_breaks { cut_at_breaks, cut_at_builds, is_uniform }
 import ./tally { Tally, Verdict, tally_of, verdict_in }
 
 // `onset` has the builds in which the turn may have come. It's none if no turn was seen.
@@ -61,19 +61,6 @@ pub fn with_breaks_in(runs: [Run], periods: [Period], builds: Set<Int>) -> List<
   periods_over(runs, spans)
 }
 
-// The span was in a healthy period, and the test failed in none of these builds within it.
-pub spec fn stays_healthy(runs: [Run], span: Span, periods: [Period], builds: Set<Int>) -> Bool {
-  fails_in_none(runs, span, builds) and any it in periods {
-    it.verdict == :healthy and it.span.has(span.first) and it.span.has(span.last)
-  }
-}
-
-spec fn fails_in_none(runs: [Run], span: Span, builds: Set<Int>) -> Bool {
-  every run in runs {
-    run.outcome != :failed or not span.has(run.build) or not builds.has(run.build)
-  }
-}
-
 fn cut_healthy(runs: [Run], span: Span, builds: Set<Int>) -> List<Span> {
   proved require is_in_order(runs) and is_tight(runs, span) and hides_no_break(runs, span)
   proved require hides_no_long_break(runs, span) and happened(runs, :passed, span.first, span.last)
@@ -121,8 +108,6 @@ fn periods_over(runs: [Run], spans: [Span]) -> List<Period> {
   proof division_covers_once(runs, periods)
   periods
 }
-
-spec fn spans_of(periods: [Period]) -> [Span] { periods.map(period => period.span) }
 
 // The span of each period.
 fn cuts_of(runs: [Run]) -> List<Span> {
@@ -261,6 +246,23 @@ fn turn_range(runs: [Run], before: Period, first_seen: Int, tally: Tally) -> Spa
   }
 
   Span { first, last: first_seen }
+}
+
+// The rest is for proofs alone.
+
+spec fn spans_of(periods: [Period]) -> [Span] { periods.map(period => period.span) }
+
+// The span was in a healthy period, and the test failed in none of these builds within it.
+pub spec fn stays_healthy(runs: [Run], span: Span, periods: [Period], builds: Set<Int>) -> Bool {
+  fails_in_none(runs, span, builds) and any it in periods {
+    it.verdict == :healthy and it.span.has(span.first) and it.span.has(span.last)
+  }
+}
+
+spec fn fails_in_none(runs: [Run], span: Span, builds: Set<Int>) -> Bool {
+  every run in runs {
+    run.outcome != :failed or not span.has(run.build) or not builds.has(run.build)
+  }
 }
 
 // Counting back to a run by its position is the same as by its build, but for others in that build.

@@ -55,20 +55,6 @@ fn is_within_reach(rerun: Rerun, causes: [Cause]) -> Bool {
   rerun.causes.all(cause => causes[cause].is_ongoing())
 }
 
-// Leaving those out changes nothing of what any choice of "not mended" causes would save.
-pub proof fn nothing_within_reach_is_lost(reruns: [Rerun], causes: [Cause], repaired: [Int]) {
-  require every it in reruns { is_within_reach(it, causes) returns _ }
-  require every cause in repaired { causes.get(cause)?.standings.overall == :unmended }
-  claim identical(
-    reruns.filter(it => is_within_reach(it, causes)).filter(it => it.is_saved_by(repaired)),
-    reruns.filter(it => it.is_saved_by(repaired)),
-  )
-
-  if reruns.size > 0 {
-    nothing_within_reach_is_lost(reruns[..reruns.size - 1], causes, repaired)
-  }
-}
-
 pub fn ongoing_among(picked: [Int], causes: [Cause]) -> List<Int> {
   claim result == picked.filter(cause => causes.get(cause)?.standings.overall == :unmended)
 
@@ -159,4 +145,20 @@ pub fn stakes_in(reruns: [Rerun]) -> List<Stake> {
   }
 
   stakes.values().sorted_by(stake => (-stake.millis, stake.cause))
+}
+
+// The rest is for proofs alone.
+
+// Leaving those out changes nothing of what any choice of "not mended" causes would save.
+pub proof fn nothing_within_reach_is_lost(reruns: [Rerun], causes: [Cause], repaired: [Int]) {
+  require every it in reruns { is_within_reach(it, causes) returns _ }
+  require every cause in repaired { causes.get(cause)?.standings.overall == :unmended }
+  claim identical(
+    reruns.filter(it => is_within_reach(it, causes)).filter(it => it.is_saved_by(repaired)),
+    reruns.filter(it => it.is_saved_by(repaired)),
+  )
+
+  if reruns.size > 0 {
+    nothing_within_reach_is_lost(reruns[..reruns.size - 1], causes, repaired)
+  }
 }

@@ -1,6 +1,6 @@
 // Judges each test on each platform, and then finds the breaks that only show across platforms.
 import ./history { Run, Span, Test, happened, is_in_order, runs_within }
-import ./period_rules { are_periods_of }
+import ./period_rules { are_periods_of, fails_while_healthy, share_no_break }
 import ./periods { Period, periods_of, with_breaks_in }
 
 // `runs` has, for each test, those that it's judged by.
@@ -132,27 +132,6 @@ fn shared_with_others(
 }
 
 // The rest is for proofs alone.
-
-// The test failed in this build and didn't pass in it, and yet it's called healthy.
-spec fn fails_while_healthy(runs: [Run], periods: [Period], build: Int) -> Bool {
-  happened(runs, :failed, build, build)
-    and not happened(runs, :passed, build, build)
-    and any it in periods { it.verdict == :healthy and it.span.has(build) }
-}
-
-// That's never so on both of these platforms in one build.
-pub spec fn share_no_break(
-  runs: [Run],
-  periods: [Period],
-  other_runs: [Run],
-  other_periods: [Period],
-) -> Bool {
-  opaque
-  every build: Int {
-    not fails_while_healthy(runs, periods, build)
-      or not fails_while_healthy(other_runs, other_periods, build)
-  }
-}
 
 spec fn holds(holders: Map<(Text, Int), Set<Int>>, key: (Text, Int), test: Int) -> Bool {
   holders.get(key) is some(tests) and tests.has(test)

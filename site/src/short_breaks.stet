@@ -1,31 +1,13 @@
 // Finds the breaks that are too short for statistics, by a rule: two failures with no pass.
 import ./division { are_linked, is_tight, splits }
 import ./history { Run, Span, happened, is_in_order, real_in, real_runs, runs_within }
+import ./period_rules { hides_no_break }
 
 // A test that fails this many times without passing is broken, if it's otherwise healthy.
 pub const least_failures = 2
 
 // A piece begins and ends with a build in which the test really ran.
 pub data Piece { span: Span, is_break: Bool }
-
-// In any stretch of these builds in which the test never passed, it failed once at most.
-pub spec fn hides_no_break(runs: [Run], span: Span) -> Bool {
-  every first in span.first..=span.last {
-    every last in first..=span.last {
-      happened(runs, :passed, first, last)
-        or runs.count(run => run.outcome == :failed and first <= run.build <= last) <= 1
-    }
-  }
-}
-
-spec fn is_cut_right(runs: [Run], piece: Piece) -> Bool {
-  Span { first, last } = piece.span
-  if piece.is_break {
-    not happened(runs, :passed, first, last)
-  } else {
-    hides_no_break(runs, piece.span)
-  }
-}
 
 // Divides the span into its breaks and what lies between them.
 pub fn cut_at_breaks(runs: [Run], span: Span) -> List<Piece> {
@@ -102,6 +84,17 @@ fn broken_builds(real: [Run]) -> Set<Int> {
   }
 
   broken
+}
+
+// The rest is for proofs alone.
+
+spec fn is_cut_right(runs: [Run], piece: Piece) -> Bool {
+  Span { first, last } = piece.span
+  if piece.is_break {
+    not happened(runs, :passed, first, last)
+  } else {
+    hides_no_break(runs, piece.span)
+  }
 }
 
 // The piece lies within the whole. If it's a break, the builds of its real runs are all marked, and

@@ -1,4 +1,5 @@
 // Turns a test's periods into spells, which are what groups.stet compares.
+import ./group_rules { is_kept, is_mended_with_its_parts }
 import ./history { Run, Span, runs_within }
 import ./periods { Period }
 import ./standing { Part }
@@ -104,18 +105,4 @@ fn Spell.take_in(edit self, other: Spell) {
 pub fn Spell.percent_like(self, other: Spell) -> Int {
   both = @failed_in.count(attempt => other.failed_in.has(attempt))
   both * 100 / max(@failed_in.size + other.failed_in.size - both, 1)
-}
-
-// The rest is for proofs alone.
-
-spec fn is_kept(spell: Spell, joined: [Spell]) -> Bool {
-  any it in joined { it.has_parts_of(spell) }
-}
-
-spec fn Spell.has_parts_of(self, other: Spell) -> Bool {
-  @verdict == other.verdict and every part in other.parts { @parts.has(part) }
-}
-
-pub spec fn is_mended_with_its_parts(spell: Spell) -> Bool {
-  (spell.mended_by is not none) == every part in spell.parts { part.is_mended }
 }

@@ -1,4 +1,4 @@
-// What's promised of a cause's standing, given which of its parts are mended. Nothing here is run.
+// What `standings_of` promises, given which of a cause's parts are mended. Nothing here is run.
 import ./history { History }
 import ./standing { Part, Standing, Standings }
 

@@ -82,14 +82,6 @@ pub fn Axis.sees(self, from: Int, to: Int) -> Bool {
   from < @end and (from >= @start or to > @start)
 }
 
-// It's wholly on the screen, at least `least` pixels long, and covers the pixel where `from` is.
-pub spec fn Axis.is_drawn_at(self, from: Int, extent: Extent, pixels: Int, least: Int) -> Bool {
-  0 <= extent.from
-    and extent.to <= pixels
-    and extent.to - extent.from >= least
-    and extent.from <= (max(from, @start) - @start) * pixels / (@end - @start) < extent.to
-}
-
 // Where to draw the steps from `from` up to `to`. However few they are, they get `least` pixels.
 pub fn Axis.extent(self, from: Int, to: Int, pixels: Int, least: Int) -> Extent? {
   require 1 <= least <= pixels
@@ -103,4 +95,14 @@ pub fn Axis.extent(self, from: Int, to: Int, pixels: Int, least: Int) -> Extent?
   // Anything that can spare a pixel leaves a gap before its neighbor.
   gap = if right - left >= 5 { 1 } else { 0 }
   Extent { from: min(left, pixels - least), to: min(max(right - gap, left + least), pixels) }
+}
+
+// The rest is a word for claims to use, here and in carpet_rules.stet.
+
+// It's wholly on the screen, at least `least` pixels long, and covers the pixel where `from` is.
+pub spec fn Axis.is_drawn_at(self, from: Int, extent: Extent, pixels: Int, least: Int) -> Bool {
+  0 <= extent.from
+    and extent.to <= pixels
+    and extent.to - extent.from >= least
+    and extent.from <= (max(from, @start) - @start) * pixels / (@end - @start) < extent.to
 }

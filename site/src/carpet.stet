@@ -1,8 +1,7 @@
 // Works out the rectangles that show the threads at one zoom.
 import ./axis { Axis, Extent, steps_per_item }
-import ./diagnosis { diagnose }
-import ./history { History, Run }
-import ./threads { Band, Ink, Thread, threads_of }
+import ./carpet_rules { shows_row }
+import ./threads { Band, Ink, Thread }
 
 // A failure is at least this many pixels wide and high.
 const least_mark = 2
@@ -29,7 +28,7 @@ fn Frame.row_extent(self, row: Int, least: Int) -> Extent? {
 
 // The rectangles, in the order to paint them. `order` has the test that's in each row.
 pub fn Frame.picture(self, threads: [Thread], order: [Int]) -> List<Patch> {
-  claim every row in 0..order.size { @shows_row(row, threads[order[row]].failures, result) }
+  claim every row in 0..order.size { shows_row(self, row, threads[order[row]].failures, result) }
 
   // Only a failure is ever painted over a failure, and only a lone one over a lone one.
   claim every at, over in result {
@@ -61,30 +60,6 @@ table layer_of(ink: Ink) -> Int {
   :failure(_)               => 3
 }
 
-// The brief's rule from end to end: a failed run has a mark in its test's row and in its build,
-// whenever that build and some of that row are in view.
-pub proof fn every_failure_shows(history: History, order: [Int], frame: Frame, row: Int, run: Run) {
-  claim if diagnose(history) returns diagnosis
-      and threads_of(history, diagnosis) returns threads
-      and frame.picture(threads, order) returns picture
-      and order.get(row) is some(number)
-      and history.tests.get(number) is some(test)
-      and test.runs.has(run)
-      and run.outcome == :failed
-      and frame.builds.start <= run.build * steps_per_item
-      and (run.build + 1) * steps_per_item <= frame.builds.end
-      and frame.rows.start < (row + 1) * steps_per_item
-      and row * steps_per_item < frame.rows.end {
-    any step in run.build * steps_per_item..(run.build + 1) * steps_per_item {
-      any mark in picture {
-        mark.ink is :failure(_)
-          and frame.builds.is_drawn_at(step, mark.across, frame.width, 2)
-          and frame.rows.is_drawn_at(row * steps_per_item, mark.down, frame.height, 2)
-      }
-    }
-  }
-}
-
 // All that isn't a failure.
 fn Frame.ground(self, threads: [Thread], order: [Int]) -> List<Patch> {
   claim every patch in result { patch.ink is not :failure(_) }
@@ -105,7 +80,7 @@ fn Frame.ground(self, threads: [Thread], order: [Int]) -> List<Patch> {
 fn Frame.marks(self, threads: [Thread], order: [Int]) -> List<Patch> {
   claim every mark in result { mark.ink is :failure(_) }
   claim every test in order { 0 <= test < threads.size }
-  claim every row in 0..order.size { @shows_row(row, threads[order[row]].failures, result) }
+  claim every row in 0..order.size { shows_row(self, row, threads[order[row]].failures, result) }
 
   var marks = List<Patch>()
   for row, test in order { marks.append(@row_marks(row, threads[test].failures)) }
@@ -113,22 +88,8 @@ fn Frame.marks(self, threads: [Thread], order: [Int]) -> List<Patch> {
   marks
 }
 
-spec fn Frame.shows_row(self, row: Int, failures: [Band], marks: [Patch]) -> Bool {
-  top = row * steps_per_item
-  if top >= @rows.end or top + steps_per_item <= @rows.start { return true }
-  every failure in failures {
-    if failure.from < @builds.end and max(failure.to, failure.from + 1) > @builds.start {
-      any mark in marks {
-        mark.ink == failure.ink
-          and @builds.is_drawn_at(failure.from, mark.across, @width, 2)
-          and @rows.is_drawn_at(top, mark.down, @height, 2)
-      }
-    }
-  }
-}
-
 fn Frame.row_marks(self, row: Int, failures: [Band]) -> List<Patch> {
-  claim @shows_row(row, failures, result)
+  claim shows_row(self, row, failures, result)
   claim every mark in result {
     any band in failures { band.ink == mark.ink }
   }

@@ -1,4 +1,7 @@
+import ./diagnosis { diagnose }
+import ./history { History }
 import ./sketches { failures, passes, sketch }
+import ./threads { threads_of }
 
 table letter_for(ink: Ink) -> Str {
   :pass            => "."

@@ -1,4 +1,5 @@
-// What's promised of spells, by `join_platforms`, `group_spells` and every Group. Nothing here is run.
+// What's promised of spells, by `join_platforms`, `group_spells` and every Group. Nothing here is
+// run.
 import ./groups { Group }
 import ./history { Span }
 import ./spells { Spell }

@@ -3,7 +3,8 @@
 // Taking the best single repair, and then the next, isn't enough: two causes that fail side by side
 // save nothing until both are repaired. So this searches the combinations, by branch and bound.
 import ./diagnosis { Cause }
-import ./reruns { Rerun, are_distinct, bill_for }
+import ./rerun_rules { are_distinct }
+import ./reruns { Rerun, bill_for }
 
 // `is_best` is false if the search gave up before it had ruled out every other choice.
 pub data Plan { causes: List<Int>, saved_millis: Int, is_best: Bool }

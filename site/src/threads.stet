@@ -1,7 +1,8 @@
 // Lays out each test's history as one thread of the carpet, whatever the zoom.
 import ./axis { steps_per_item }
-import ./diagnosis { Diagnosis, Failure, Kind }
-import ./history { History, Run, Span, happened, is_in_order }
+import ./carpet_rules { are_stitches_for, is_true_to, lies_in, outlines, reaches, stands_for }
+import ./diagnosis { Diagnosis, Kind }
+import ./history { History, Run, Span, is_in_order }
 import ./periods { Period }
 import ./tally { Verdict }
 
@@ -22,91 +23,27 @@ pub type Thread {
   claim has_no_failure(@stitches) and has_no_failure(@streaks) and has_no_failure(@suspects)
   claim every band in @failures { band.ink is :failure(_) }
 
-spec fn has_no_failure(bands: [Band]) -> Bool {
-  every band in bands { band.ink is not :failure(_) }
-}
-
-pub spec fn Band.lies_in(self, build: Int) -> Bool {
-  build * steps_per_item <= @from < (build + 1) * steps_per_item
-    and @from <= @to <= (build + 1) * steps_per_item
-}
-
-// The band is in the failed run's build, in the ink of its cause.
-pub spec fn Band.stands_for(
-  self,
-  failure: Failure,
-  history: History,
-  diagnosis: Diagnosis,
-) -> Bool {
-  run = history.tests.get(failure.test)?.runs.get(failure.run) else return false
-  cause = diagnosis.causes.get(failure.cause) else return false
-  @lies_in(run.build) and @ink == :failure(cause.kind)
-}
-
-// A band in a pass's ink reaches only builds in which the test really passed.
-spec fn is_truthful(runs: [Run], band: Band) -> Bool {
-  if band.ink != :pass and band.ink != :unreliable_pass { return true }
-  every build: Int {
-    not band.reaches(build) or happened(runs, :passed, build, build)
-  }
-}
-
-spec fn Band.reaches(self, build: Int) -> Bool {
-  @from < (build + 1) * steps_per_item and build * steps_per_item < @to
-}
-
-// The band is in the run's build, and in the ink of its outcome.
-spec fn Band.is_stitch_for(self, run: Run) -> Bool {
-  @lies_in(run.build) and match @ink {
-    :pass | :unreliable_pass => run.outcome == :passed
-    :skip => run.outcome == :skipped
-    else => false
-  }
-}
-
-spec fn are_stitches_for(runs: [Run], bands: [Band]) -> Bool {
-  unfailed = runs.filter(run => run.outcome != :failed)
-  bands.size == unfailed.size and every at, band in bands { band.is_stitch_for(unfailed[at]) }
-}
-
-spec fn Thread.is_true_to(self, runs: [Run]) -> Bool {
-  are_stitches_for(runs, @stitches) and every band in @streaks { is_truthful(runs, band) }
-}
-
-// Each break whose range has several builds is outlined, over just those builds.
-spec fn Thread.outlines(self, periods: [Period]) -> Bool {
-  every period in periods {
-    if period.verdict == :broken and period.onset is some(range) and range.first < range.last {
-      any band in @suspects {
-        band.ink == :suspect
-          and band.from == range.first * steps_per_item
-          and band.to == (range.last + 1) * steps_per_item
-      }
-    }
-  }
-}
-
 pub fn threads_of(history: History, diagnosis: Diagnosis) -> List<Thread> {
   claim result.size == history.tests.size
 
   // A skip is never drawn as a pass, from close by or from afar.
-  claim every number, test in history.tests { result[number].is_true_to(test.runs) }
+  claim every number, test in history.tests { is_true_to(result[number], test.runs) }
 
   // A break among skips is drawn as a range.
   claim every number, thread in result {
-    diagnosis.periods.get(number) is some(periods) and thread.outlines(periods)
+    diagnosis.periods.get(number) is some(periods) and outlines(thread, periods)
   }
 
   // Each failure has a band in its test's thread, and there's no other.
   claim every it in diagnosis.failures {
     result.get(it.test) is some(thread)
-      and any band in thread.failures { band.stands_for(it, history, diagnosis) }
+      and any band in thread.failures { stands_for(band, it, history, diagnosis) }
   }
 
   claim every number, thread in result {
     every band in thread.failures {
       any it in diagnosis.failures {
-        it.test == number and band.stands_for(it, history, diagnosis)
+        it.test == number and stands_for(band, it, history, diagnosis)
       }
     }
   }
@@ -129,7 +66,7 @@ pub fn threads_of(history: History, diagnosis: Diagnosis) -> List<Thread> {
 // It has no failures yet.
 fn thread_for(runs: [Run], periods: [Period]) -> Thread {
   proved require is_in_order(runs) and every run in runs { run.build >= 0 }
-  claim result.is_true_to(runs) and result.outlines(periods) and result.failures.is_empty()
+  claim is_true_to(result, runs) and outlines(result, periods) and result.failures.is_empty()
 
   stitches = stitches_of(runs, periods)
   Thread { streaks: streaks_of(stitches), stitches, suspects: suspects_of(periods) }
@@ -138,7 +75,7 @@ fn thread_for(runs: [Run], periods: [Period]) -> Thread {
 // A build's width is shared among the test's runs in it.
 fn band_for(runs: [Run], at: Int, ink: Ink) -> Band {
   claim result.ink == ink
-  claim if is_in_order(runs) { result.lies_in(runs[at].build) }
+  claim if is_in_order(runs) { lies_in(result, runs[at].build) }
 
   build = runs[at].build
   first = runs.partition_point(run => run.build < build)
@@ -190,15 +127,6 @@ fn streaks_of(stitches: [Band]) -> List<Band> {
 
 pub fn Band.build(self) -> Int { @from / steps_per_item }
 
-// Each build that it reaches has a stitch in its ink.
-spec fn is_made_of(stitches: [Band], streak: Band) -> Bool {
-  every build: Int {
-    if streak.reaches(build) {
-      any it in stitches { it.ink == streak.ink and it.from / steps_per_item == build }
-    }
-  }
-}
-
 fn joined(stitches: [Band]) -> List<Band> {
   claim if has_no_failure(stitches) { has_no_failure(result) }
   claim every streak in result { is_made_of(stitches, streak) }
@@ -219,4 +147,19 @@ fn joined(stitches: [Band]) -> List<Band> {
 fn suspects_of(periods: [Period]) -> List<Band> {
   ranges = periods.filter(period => period.verdict == :broken).filter_map(period => period.onset)
   ranges.filter(range => range.size() > 1).map(range => band_over(range, :suspect))
+}
+
+// The rest is for proofs alone.
+
+spec fn has_no_failure(bands: [Band]) -> Bool {
+  every band in bands { band.ink is not :failure(_) }
+}
+
+// Each build that it reaches has a stitch in its ink.
+spec fn is_made_of(stitches: [Band], streak: Band) -> Bool {
+  every build: Int {
+    if reaches(streak, build) {
+      any it in stitches { it.ink == streak.ink and it.from / steps_per_item == build }
+    }
+  }
 }

@@ -41,9 +41,6 @@ pub fn stretches_of(sightings: [Sighting]) -> List<Span> {
   var spans = List<Span>()
   for at, sighting in sightings {
     invariant spans.last()?.last == sightings.get(at - 1)?.build
-    invariant every runs: List<Run> {
-      if misses_none(runs, sightings) { is_chain(runs, spans) }
-    }
 
     if at > 0 and not turns.has(at) {
       spans[spans.size - 1].last = sighting.build

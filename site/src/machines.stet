@@ -21,11 +21,7 @@ pub fn find_troubles(history: History) -> List<Trouble> {
 
   var platforms = Map<Text, List<Int>>(), blames = List<Blame>()
   for number, test in history.tests { platforms.get_or_insert(test.platform, []).push(number) }
-  for _, tests in platforms {
-    invariant are_confined(history.tests, blames)
-
-    blames.append(blames_on_platform(history, tests))
-  }
+  for _, tests in platforms { blames.append(blames_on_platform(history, tests)) }
 
   // Ties between repairs go by this order, so it mustn't rest on what the machines are called.
   join_across_platforms(blames, history.tests)

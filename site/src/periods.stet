@@ -282,6 +282,8 @@ proof fn counts_from(runs: [Run], span: Span, real: [Run], at: Int) {
   prove real_count(runs, build + 1, span.last) == real.count(run => run.build > build)
   prove real[at..].count(run => run.build >= build) == real.size - at
   prove real[..at + 1].count(run => run.build > build) == 0
+
+  // Each count is the sum of those on both sides of the run.
   count_join(real[..at], real[at..], run => run.build >= build)
   count_join(real[..at + 1], real[at + 1..], run => run.build > build)
 }

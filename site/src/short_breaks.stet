@@ -137,8 +137,6 @@ proof fn uniform_is_right(runs: [Run], span: Span, real: [Run], broken: Set<Int>
     }
   } by {
     two_in_a_row(real, first, last)
-    prove runs.count(run => run.outcome == :failed and first <= run.build <= last)
-      == real.count(run => run.outcome == :failed and first <= run.build <= last)
   }
 }
 

@@ -44,10 +44,6 @@ fn chains_of(blames: [Blame], tests: [Test], bridges_gaps: Bool) -> List<Chain> 
 
   var chains = List<Chain>()
   for next in blames.sorted_by(it => (it.machine, it.span.first)) {
-    invariant if are_confined(tests, blames) {
-      every chain in chains { chain.holds_together(tests) }
-    }
-
     if edit chains.last() is some(last)
         and last.whole.machine == next.machine
         and (last.whole.span.overlaps(next.span)

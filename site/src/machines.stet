@@ -7,7 +7,7 @@
 //    what the same test did on the other machines.
 // 5. troubles joins the blames that one repair would mend.
 //
-// Until the last step, each platform is looked at as if the file had no other.
+// Until the last round of joining, each platform is looked at as if the file had no other.
 import ./history { History }
 import ./machine_blame { Blame, Suite, blame_for }
 import ./machine_rules { are_confined, is_confined, is_judged }

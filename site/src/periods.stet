@@ -51,6 +51,8 @@ pub fn with_breaks_in(runs: [Run], periods: [Period], builds: Set<Int>) -> List<
 
     prove is_right(runs, periods.get(at - 1), period)
     if period.verdict == :healthy {
+      // The pieces take up where the spans so far left off.
+      prove comes_next(runs, spans.last()?.last, period.span.first)
       spans.append(cut_healthy(runs, period.span, builds))
     } else {
       prove verdict_in(runs, period.span) != :healthy
